@@ -1,0 +1,51 @@
+fn cells_under(text: Str, headings: [Str]) -> List<Text> {
+  sheet = Sheet.read(text)
+  column = sheet.column(headings)
+  sheet.rows.map(row => copy row.cell(column))
+}
+
+test "any common separator will do" {
+  text = "sku|size\r\nA| M \r\n|\r\nB|\"42,5\"\r\n".replace("|", each(",", ";", "\t"))
+  expect cells_under("\u{feff}{text}", ["size"]) == ["M", "42,5"]
+  expect cells_under("\u{feff}{text}", ["sku"]) == ["A", "B"]
+}
+
+test "a heading is found in English or Turkish capitals" {
+  heading = each("SIZE", "KATEGORİ", "Stok_Kodu")
+  expect cells_under("x,{heading}\n1,2", ["size", "kategori", "stok kodu"]) == ["2"]
+}
+
+test "a column has to be there, and only once" {
+  expect cells_under("a,b\n", ["size", "beden"]) fails BadExport {
+    line: 1,
+    message: "no column is named size or beden",
+  }
+
+  expect cells_under("size,Beden\n", ["size", "beden"]) fails BadExport {
+    line: 1,
+    message: "the columns \"size\" and \"Beden\" mean the same",
+  }
+}
+
+test "a damaged file is refused at its line" {
+  expect Sheet.read("") fails BadExport { line: 1, message: "the file has no headings" }
+  expect Sheet.read("a,b\n1,2\n\n3\n") fails BadExport {
+    line: 4,
+    message: "expected 2 cells, but found 1",
+  }
+
+  expect Sheet.read("a,b\n1,\"2\n") fails BadExport { line: 2, message: "a quote isn't closed" }
+  expect Sheet.read(concat(["a,b\n1,K", [0xfd], "r\n"])) fails BadExport { line: 2, .. }
+}
+
+test "an id is neither empty nor repeated" {
+  expect Sheet.read("id,x\n,1\n").id_column(["id"]) fails BadExport {
+    line: 2,
+    message: "id is empty",
+  }
+
+  expect Sheet.read("id,x\nA,1\nA,2\n").id_column(["id"]) fails BadExport {
+    line: 3,
+    message: "id \"A\" is already on line 2",
+  }
+}
