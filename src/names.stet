@@ -8,6 +8,10 @@ pub fn Name.new(text: Str) -> Name { Name { text: unicode.trim(text), key: key_o
 
 pub fn Name.is_same(self, other: Name) -> Bool { @key == other.key }
 
+pub fn Name.shown(self) -> Str {
+  if @text.is_empty() { "(blank)" } else { @text }
+}
+
 const dot_above = '\u{307}'
 
 // Unicode's default rules pair I with i, which would turn KIR (gray) into kir (dirt).

@@ -1,0 +1,68 @@
+// The seller's export: variants, grouped into families.
+import ./barcodes { Barcode }
+import ./names { Name }
+import ./options { Options }
+import ./sheet { Sheet }
+
+pub type VariantId = index of Catalog.variants
+pub type FamilyId = index of Catalog.families
+
+pub data Variant { sku: Text, family: FamilyId, options: Options, barcode: Barcode? }
+
+// Shirts and trousers that share a name are two families, so a family has just one category.
+pub data Family { name: Name, category: Name }
+
+pub type Catalog {
+  pub readonly variants: List<Variant> = [],
+  pub readonly families: List<Family> = [],
+  family_ids: Map<(Text, Text), FamilyId> = Map(),
+  by_barcode: Map<Text, List<VariantId>> = Map(),
+}
+
+pub fn Catalog.read(bytes: [u8]) -> Catalog {
+  export = Sheet.read(bytes)
+  sku = export.id_column(["sku", "stok kodu"])
+  family = export.column(["family", "style", "model", "model kodu"])
+  category = export.column(["category", "kategori"])
+  color = export.column(["color", "colour", "renk"])
+  size = export.column(["size", "beden"])
+  barcode = export.column(["barcode", "barkod"])
+
+  var catalog = Catalog {}
+  for row in export.rows {
+    family_id = catalog.add_family(Name(row.required(family)), Name(row.required(category)))
+    catalog.add_variant(Variant {
+      sku: row.cell(sku),
+      family: family_id,
+      options: Options { color: Name(row.cell(color)), size: Name(row.cell(size)) },
+      barcode: Barcode.read(row, barcode),
+    })
+  }
+
+  catalog
+}
+
+fn Catalog.add_family(edit self, name: Name, category: Name) -> FamilyId {
+  key = (copy name.key, copy category.key)
+  if @family_ids.get(key) is some(known) { return known }
+  @families.push(Family { name, category })
+  id = FamilyId.at(@families, @families.size - 1)
+  @family_ids[key] = id
+  id
+}
+
+fn Catalog.add_variant(edit self, variant: Variant) {
+  @variants.push(variant)
+  id = VariantId.at(@variants, @variants.size - 1)
+  if variant.barcode is some(barcode) { @by_barcode.get_or_insert(barcode.key, []).push(id) }
+}
+
+pub fn Catalog.with_barcode(self, barcode: Barcode) -> [VariantId] {
+  @by_barcode.get(barcode.key) else []
+}
+
+// A barcode that the seller put on several variants identifies none of them.
+pub fn Catalog.identify(self, barcode: Barcode?) -> VariantId? {
+  [only] = @with_barcode(try barcode) else return none
+  only
+}

@@ -1,0 +1,35 @@
+// The marketplace's export: listings, each on a page.
+import ./barcodes { Barcode }
+import ./names { Name }
+import ./options { Options }
+import ./sheet { Sheet }
+
+pub type ListingId = index of Market.listings
+
+pub data Listing { code: Text, page: Text, options: Options, barcode: Barcode? }
+pub data Market { listings: List<Listing> }
+
+// What the marketplace calls its options, where that isn't one of the usual headings.
+pub data OptionHeadings { color: Text? = none, size: Text? = none }
+
+pub fn Market.read(bytes: [u8], headings: OptionHeadings = OptionHeadings {}) -> Market {
+  export = Sheet.read(bytes)
+  code = export.id_column(["listing", "listing id", "ilan", "ilan no"])
+  page = export.column(["page", "page id", "sayfa"])
+  color = export.column(named_or(headings.color, ["color", "colour", "renk"]))
+  size = export.column(named_or(headings.size, ["size", "beden"]))
+  barcode = export.column(["barcode", "barkod"])
+
+  Market {
+    listings: export.rows.map(row => Listing {
+      code: row.cell(code),
+      page: row.required(page),
+      options: Options { color: Name(row.cell(color)), size: Name(row.cell(size)) },
+      barcode: Barcode.read(row, barcode),
+    }),
+  }
+}
+
+fn named_or(named: Str?, usual: [Str]) -> List<Str> {
+  if named is some(heading) { [heading] } else { copy usual }
+}

@@ -1,0 +1,6 @@
+// A color and a size, in the seller's words or in the marketplace's.
+import ./names { Name }
+
+pub data Options { color: Name, size: Name }
+
+pub fn Options.text(self) -> Text { "{@color.shown()} / {@size.shown()}" }
