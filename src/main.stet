@@ -1,1 +1,58 @@
-fn main() {}
+// The command line: reads both exports, and prints what was asked for.
+import cli
+import io
+import system
+import ./catalog { Catalog }
+import ./market { Market, OptionHeadings }
+import ./matching
+import ./sheet { BadExport }
+import ./tables
+
+// Reconciles a seller's product families with a marketplace's listing pages.
+data Arguments {
+  command: Command,
+  csv: Bool,            // print CSV
+  color_column: Text?,  // the marketplace's heading for colors
+  size_column: Text?,   // the marketplace's heading for sizes
+}
+
+type Command =
+  | matches(seller: cli.File, marketplace: cli.File)  // show the variant that each listing offers
+
+Arguments is cli.Cli {
+  command as "COMMAND"
+  color_column as "--color-column NAME"
+  size_column as "--size-column NAME"
+}
+
+data Unreadable { message: Text }
+
+fn read_export<T: Owned>(file: cli.File, parse: fn([u8]) -> T fails BadExport) -> T {
+  bytes = io.read(file.path()) catch e { fail Unreadable { message: "{e.unquoted()}" } }
+  parse(bytes) catch e {
+    fail Unreadable { message: "{file.text()}:{e.line}: {e.message}" }
+  }
+}
+
+fn run(arguments: Arguments) -> Text {
+  :matches(seller, marketplace) = arguments.command
+  headings = OptionHeadings { color: arguments.color_column, size: arguments.size_column }
+  catalog = read_export(seller, bytes => Catalog.read(bytes))
+  market = read_export(marketplace, bytes => Market.read(bytes, headings))
+  reconciled = matching.reconcile(catalog, market)
+  matches = tables.of_matches(catalog, market, reconciled.outcomes)
+  if arguments.csv { matches.csv() } else { matches.aligned() }
+}
+
+fn main() -> u8 {
+  arguments = cli.read<Arguments>("variants") catch e { return cli.report(e) }
+  output = run(arguments) catch e {
+    return io.report(2, "variants: {system.unquoted_line(e.message)}")
+  }
+
+  io.with_stdout(add => add(output)) catch e {
+    return io.report(3, "variants: the output is incomplete: {e}")
+  }
+
+  0
+}

@@ -1,0 +1,45 @@
+// These tests run the real main on a simulated machine.
+import server/scenarios { CommandResult, run_command, write_file }
+import ./shop { market_headings, seller_headings }
+
+const seller = seller_headings + "KS,Oxford,Gömlek,Kırmızı,S,1\nKM,Oxford,Gömlek,Kırmızı,M,2\n"
+const marketplace = market_headings + "L1,P1,Red,36,1\nL2,P1,Red,38,2\n"
+
+fn with_tool(scene: fn()) {
+  scenarios.run(main, autostart: false, files: [("seller", seller), ("market", marketplace)], scene)
+}
+
+test "matches prints a table" with scenarios {
+  with_tool(() => {
+    expect run_command("matches seller market") == CommandResult {
+      stdout: """
+        listing  page  color  size  sku  result
+        L1       P1    Red    36    KS   by_barcode
+        L2       P1    Red    38    KM   by_barcode
+
+        """,
+    }
+  })
+}
+
+test "an export can't run a formula or steer the terminal" with scenarios {
+  with_tool(() => {
+    write_file("market", "listing,page,Shade,Fit,barcode\n=A1(),P1,Red\u{1b}[2J,36,1\n")
+    command = "matches seller market --color-column Shade --size-column Fit"
+    expect run_command("{command} --csv").stdout.contains("'=A1()")
+    expect run_command(command).stdout.contains("Red\u{fffd}[2J")
+  })
+}
+
+test "an export that can't be read ends with 2" with scenarios {
+  with_tool(() => {
+    expect run_command("matches seller gone")
+      == CommandResult { exit_code: 2, stderr: "variants: gone: no such file or folder\n" }
+    expect run_command("matches market seller") == CommandResult {
+      exit_code: 2,
+      stderr: "variants: market:1: no column is named sku or stok kodu\n",
+    }
+
+    expect run_command("matches seller").exit_code == 2
+  })
+}
