@@ -2,19 +2,23 @@
 import ./catalog { Catalog }
 import ./market { Listing, Market }
 import ./outcomes { Outcome, settle }
+import ./pages { Layout }
 
 // There's an outcome for each listing, in the same order.
-pub data Reconciliation { outcomes: List<Outcome> }
+pub data Reconciliation { layout: Layout, outcomes: List<Outcome> }
 
 pub fn reconcile(catalog: Catalog, market: Market) -> Reconciliation {
-  proposals = market.listings.map(listing => propose(catalog, listing))
-  Reconciliation { outcomes: settle(market.listings, proposals) }
+  layout = Layout(catalog, market)
+  proposals = market.listings.map(listing => propose(catalog, layout, listing))
+  Reconciliation { layout, outcomes: settle(market.listings, proposals) }
 }
 
-fn propose(catalog: Catalog, listing: Listing) -> Outcome {
-  if catalog.identify(listing.barcode) is some(variant) {
-    :matched(variant)
-  } else {
-    :unknown_options
+fn propose(catalog: Catalog, layout: Layout, listing: Listing) -> Outcome {
+  if layout.residents[listing.page].is_empty() { return :unknown_page }
+  variant = catalog.identify(listing.barcode) else return :unknown_options
+  if not layout.is_home(listing.page, catalog.variants[variant].family) {
+    return :wrong_page(variant)
   }
+
+  :matched(variant)
 }

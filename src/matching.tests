@@ -27,3 +27,9 @@ test "two variants offered as one combination are both left unmatched" {
 test "the same options on another page are another combination" {
   expect results(two_blues, "a,P,Blue,36,1\nb,Q,Blue,36,2") == ["MS by_barcode", "LS by_barcode"]
 }
+
+test "a variant on another product's page isn't matched, and doesn't clash" {
+  variants = "{two_blues}\nCS,Chino,Pantolon,Mavi,S,3"
+  expect results(variants, "a,P,Blue,36,1\nb,P,Navy,36,2\nc,P,Blue,36,3\nd,Q,Blue,36,")
+    == ["MS by_barcode", "LS by_barcode", "wrong_page", "unknown_page"]
+}

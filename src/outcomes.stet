@@ -5,7 +5,9 @@ import ./market { Listing }
 pub type Outcome =
   | matched(VariantId)
   | clash(VariantId)  // It would match, but another variant is offered as the same combination.
+  | wrong_page(VariantId)
   | unknown_options
+  | unknown_page
 
 // All that a shopper chooses. The names are keys.
 pub data Combination { page: Text, color: Text, size: Text }

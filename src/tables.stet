@@ -39,6 +39,8 @@ fn result_of(outcome: Outcome) -> Text {
   match outcome {
     :matched(_) => "by_barcode"
     :clash(_) => "clash"
+    :wrong_page(_) => "wrong_page"
     :unknown_options => "unmatched"
+    :unknown_page => "unknown_page"
   }
 }
