@@ -1,0 +1,66 @@
+// Learns what the marketplace's labels mean, from votes that may include mistakes.
+// A label is the marketplace's name for a color or a size, and a value is the seller's.
+import ./names { Name }
+
+// A voter is a variant, or a family in a category's chart. Repeating a vote adds nothing.
+pub data Vote { label: Name, value: Name, voter: Int }
+
+pub data Entry {
+  label: Name,
+  meaning: Name?,     // None if the votes don't settle it.
+  backers: Int,       // The voters for the most popular value.
+  values: Set<Text>,  // The key of each value that got a vote.
+}
+
+// The entries are by their labels' keys, and the labels by their meanings' keys.
+pub type Chart { pub readonly entries: Map<Text, Entry>, labels: Map<Text, List<Text>> }
+
+pub fn Chart.learn(votes: [Vote]) -> Chart {
+  var entries = Map<Text, Entry>(), labels = Map<Text, List<Text>>()
+  for key, group in votes.group_by(vote => copy vote.label.key) {
+    entry = count(group)
+    if entry.meaning is some(value) { labels.get_or_insert(value.key, []).push(key) }
+    entries[key] = entry
+  }
+
+  for key, edit entry in entries {
+    if entry.meaning is some(value) and looks_like_a_slip(entry, labels[value.key].size) {
+      entry.meaning = none
+    }
+  }
+
+  for _, edit keys in labels { keys.retain(key => entries[key].meaning is not none) }
+  Chart { entries, labels }
+}
+
+// Counts the votes on one label. It takes two thirds to settle its meaning, since a closer result
+// suggests that the marketplace uses the label for two things.
+fn count(votes: [Vote]) -> Entry {
+  var voters = Map<Text, Set<Int>>()
+  for vote in votes { voters.get_or_insert(vote.value.key, Set()).add(vote.voter) }
+  best = votes.max_by(vote => voters[vote.value.key].size) else panic("a label has a vote")
+  backers = voters[best.value.key].size
+  total = voters.map((_, each_value) => each_value.size).sum()
+  Entry {
+    label: best.label,
+    meaning: if 3 * backers >= 2 * total { best.value } else { none },
+    backers,
+    values: Set.of(voters.keys()),
+  }
+}
+
+// One voter isn't enough to give a value a second label. It may be a mislabeled listing, and the
+// label's real owner may have no barcodes to outvote it with.
+fn looks_like_a_slip(entry: Entry, labels_for_value: Int) -> Bool {
+  entry.backers == 1 and labels_for_value > 1 and not entry.is_same_spelling()
+}
+
+pub fn Entry.is_same_spelling(self) -> Bool { @meaning is some(value) and value.is_same(@label) }
+
+pub fn Chart.meaning(self, label: Name) -> Name? { (try @entries.get(label.key)).meaning }
+
+// The best attested label for a value.
+pub fn Chart.label_for(self, value: Name) -> Name? {
+  key = try (try @labels.get(value.key)).max_by(key => (@entries[key].backers, key[..]))
+  @entries[key].label
+}
