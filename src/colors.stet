@@ -1,0 +1,48 @@
+// Learns each family's colors. One family's "Blue" says nothing about another's.
+import ./catalog { Catalog, FamilyId }
+import ./charts { Chart, Vote }
+import ./evidence { Reading, Sighting }
+import ./names { Name }
+
+pub type Colors { pub readonly families: Map<FamilyId, Chart>, pages: Map<(Text, FamilyId), Chart> }
+
+pub fn Colors.learn(catalog: Catalog, sightings: [Sighting]) -> Colors {
+  credible = sightings.filter(seen => {
+    named = catalog.families[seen.family].color_named(seen.shown.color) else return true
+    named.is_same(seen.real.color)
+  })
+
+  var colors = Colors { families: Map(), pages: Map() }
+  for family, group in credible.group_by(seen => seen.family) {
+    colors.families[family] = Chart.learn(group.map(vote_of))
+    for page, on_page in group.group_by(seen => copy seen.page) {
+      colors.pages[(copy page, family)] = Chart.learn(on_page.map(vote_of))
+    }
+  }
+
+  colors
+}
+
+fn vote_of(seen: Sighting) -> Vote {
+  Vote { label: seen.shown.color, value: seen.real.color, voter: Int(seen.variant) }
+}
+
+pub fn Colors.read(self, catalog: Catalog, page: Str, family: FamilyId, label: Name) -> Reading {
+  // A shopper who picks Mavi expects the family's Mavi, whatever the barcodes say.
+  if catalog.families[family].color_named(label) is some(color) { return :means(color, :spelling) }
+
+  entry = @families.get(family)?.entries.get(label.key) else return :unknown
+  usual = if entry.meaning is some(color) { Reading.means(color, :family) } else { :disputed }
+  here = @pages.get((copy page, family))?.entries.get(label.key) else return usual
+
+  // A marketplace with few colors may show both Mavi and Lacivert as Blue, each on its own page.
+  if here.backers >= 2 and here.meaning is some(color) and not usual.agrees_with(color) {
+    return :means(color, :page)
+  }
+
+  if entry.meaning is some(color) and here.values.has(color.key) { usual } else { :disputed }
+}
+
+pub fn Colors.label_for(self, family: FamilyId, color: Name) -> Name? {
+  (try @families.get(family)).label_for(color)
+}
