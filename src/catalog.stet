@@ -10,9 +10,15 @@ pub type FamilyId = index of Catalog.families
 pub data Variant { sku: Text, family: FamilyId, options: Options, barcode: Barcode? }
 
 // Shirts and trousers that share a name are two families, so a family has just one category.
-pub data Family { name: Name, category: Name, colors: Map<Text, Name> = Map() }
+pub data Family {
+  name: Name,
+  category: Name,
+  colors: Map<Text, Name> = Map(),
+  sizes: Map<Text, Name> = Map(),
+}
 
 pub fn Family.color_named(self, name: Name) -> Name? { @colors.get(name.key) }
+pub fn Family.size_named(self, name: Name) -> Name? { @sizes.get(name.key) }
 
 pub type Catalog {
   pub readonly variants: List<Variant> = [],
@@ -54,8 +60,10 @@ fn Catalog.add_family(edit self, name: Name, category: Name) -> FamilyId {
 }
 
 fn Catalog.add_variant(edit self, variant: Variant) {
-  color = variant.options.color
-  _ = @families[variant.family].colors.get_or_insert(color.key, color)
+  Options { color, size } = variant.options
+  edit family = @families[variant.family]
+  _ = family.colors.get_or_insert(color.key, color)
+  _ = family.sizes.get_or_insert(size.key, size)
   @variants.push(variant)
   id = VariantId.at(@variants, @variants.size - 1)
   if variant.barcode is some(barcode) { @by_barcode.get_or_insert(barcode.key, []).push(id) }

@@ -64,3 +64,25 @@ pub fn Chart.label_for(self, value: Name) -> Name? {
   key = try (try @labels.get(value.key)).max_by(key => (@entries[key].backers, key[..]))
   @entries[key].label
 }
+
+pub fn Chart.means(self, label: Name, value: Name) -> Bool {
+  @meaning(label) is some(meant) and meant.is_same(value)
+}
+
+// Each settled label, as one voter's votes in a wider chart.
+pub fn Chart.conclusions(self, voter: Int) -> List<Vote> {
+  @entries.filter_map((_, entry) => Vote { label: entry.label, value: try entry.meaning, voter })
+}
+
+pub fn Chart.is_part_of(self, wider: Chart) -> Bool {
+  @entries.all((_, entry) => if entry.meaning is some(value) {
+    wider.means(entry.label, value)
+  } else {
+    true
+  })
+}
+
+// Whether no label is known to translate its value.
+pub fn Chart.keeps_spelling(self) -> Bool {
+  @entries.all((_, entry) => entry.meaning is none or entry.is_same_spelling())
+}

@@ -1,0 +1,104 @@
+// Learns sizes. Each category is learned apart, since 38 is a shirt's M and a pair of trousers' XL.
+import ./catalog { Catalog, FamilyId }
+import ./charts { Chart, Vote }
+import ./evidence { Reading, Sighting }
+import ./names { Name }
+
+// By the category's key.
+pub type Sizes { pub readonly categories: Map<Text, CategorySizes> }
+
+pub data CategorySizes {
+  chart: Chart,  // Each family has one vote here, however many variants it has.
+  keeps_spelling: Bool,
+  families: Map<FamilyId, FamilySizes>,
+}
+
+pub data FamilySizes {
+  chart: Chart,
+  follows_category: Bool,
+  keeps_spelling: Bool,
+  // Pages where at least half of the barcodes contradict the chart, as if they had another.
+  odd_pages: Set<Text>,
+}
+
+pub fn Sizes.learn(catalog: Catalog, sightings: [Sighting]) -> Sizes {
+  var categories = Map<Text, CategorySizes>()
+  for category, group in sightings.group_by(
+    seen => copy catalog.families[seen.family].category.key
+  ) {
+    categories[category] = learn_category(group)
+  }
+
+  Sizes { categories }
+}
+
+fn learn_category(sightings: [Sighting]) -> CategorySizes {
+  groups = sightings.group_by(seen => seen.family)
+  var charts = Map<FamilyId, Chart>(), votes = List<Vote>()
+  for family, group in groups {
+    chart = Chart.learn(group.map(seen => Vote {
+      label: seen.shown.size,
+      value: seen.real.size,
+      voter: Int(seen.variant),
+    }))
+
+    votes.append(chart.conclusions(Int(family)))
+    charts[family] = chart
+  }
+
+  shared_chart = Chart.learn(votes)
+  var families = Map<FamilyId, FamilySizes>()
+  for family, chart in charts {
+    families[family] = FamilySizes {
+      chart,
+      follows_category: chart.is_part_of(shared_chart),
+      keeps_spelling: chart.keeps_spelling(),
+      odd_pages: odd_pages(chart, groups[family]),
+    }
+  }
+
+  CategorySizes { chart: shared_chart, keeps_spelling: shared_chart.keeps_spelling(), families }
+}
+
+fn odd_pages(chart: Chart, sightings: [Sighting]) -> Set<Text> {
+  Set.of(sightings.group_by(seen => copy seen.page).filter_map((page, group) => {
+    wrong = group.count(seen => not chart.means(seen.shown.size, seen.real.size))
+    if 2 * wrong >= group.size { copy page } else { none }
+  }))
+}
+
+// A family's own barcodes come first, then its category's, and then the label's spelling.
+pub fn Sizes.read(self, catalog: Catalog, family: FamilyId, label: Name) -> Reading {
+  by_spelling = if catalog.families[family].size_named(label) is some(size) {
+    Reading.means(size, :spelling)
+  } else {
+    :unknown
+  }
+
+  category = @categories.get(catalog.families[family].category.key) else return by_spelling
+  own = category.families.get(family)
+  if own?.chart.entries.get(label.key) is some(entry) {
+    return if entry.meaning is some(size) { :means(size, :family) } else { :disputed }
+  }
+
+  if (own?.follows_category else true) and category.chart.entries.get(label.key) is some(entry) {
+    size = entry.meaning else return :disputed
+    if own?.chart.label_for(size) is none { return :means(size, :category) }
+  }
+
+  // Where the seller's M is shown as S, an L is unlikely to be an L.
+  if own?.keeps_spelling else category.keeps_spelling { by_spelling } else { :unknown }
+}
+
+pub fn Sizes.is_odd_page(self, catalog: Catalog, page: Str, family: FamilyId) -> Bool {
+  category = @categories.get(catalog.families[family].category.key) else return false
+  category.families.get(family) is some(own) and own.odd_pages.has(page)
+}
+
+// The label that `read` would take for this size, if one has been learned.
+pub fn Sizes.label_for(self, catalog: Catalog, family: FamilyId, size: Name) -> Name? {
+  category = try @categories.get(catalog.families[family].category.key)
+  label =
+    try (category.families.get(family)?.chart.label_for(size) else category.chart.label_for(size))
+  if @read(catalog, family, label).agrees_with(size) { label } else { none }
+}

@@ -1,0 +1,55 @@
+import ./evidence { sightings_of }
+import ./pages { Layout }
+import ./shop { Shop }
+
+// A, B and C are shirts and T is trousers, each in S, M and L and on a page of its own. A word such
+// as AM=38 is a listing with a barcode.
+fn reading(listed: Str, family: Str, label: Str) -> Reading {
+  var variants = "", listings = ""
+  for name in ["A", "B", "C", "T"] {
+    category = if name == "T" { "Pantolon" } else { "Gömlek" }
+    for size in ["S", "M", "L"] {
+      variants += "{name}{size},{name},{category},,{size},{name}{size}\n"
+    }
+  }
+
+  for word in listed.words() { listings += "{word},{word[..1]},,{word[3..]},{word[..2]}\n" }
+
+  Shop { catalog, market } = Shop(variants, listings)
+  sizes = Sizes.learn(catalog, sightings_of(catalog, market, Layout(catalog, market)))
+  asked = catalog.variants.first_where(variant => variant.sku.starts_with(family))
+    else panic("the family is one of the four")
+  sizes.read(catalog, asked.family, Name(label))
+}
+
+test "a family's own barcodes outrank its category's" {
+  expect reading("AM=38 BL=38 CL=38", "A", "38") == :means(Name("M"), :family)
+}
+
+test "a family borrows a size from its category" {
+  expect reading("AS=36 BS=36 BM=38", each("A", "C"), "38") == :means(Name("M"), :category)
+}
+
+test "a size never spreads to another category" {
+  expect reading("AS=36 AM=38 TS=36", "T", "38") == :unknown
+  expect reading("AM=38", "T", "38") == :unknown
+  expect reading("AM=38 BM=38 TL=38", "C", "38") == :means(Name("M"), :category)
+}
+
+test "a family that's sized differently borrows nothing" {
+  expect reading("AS=38 BM=38 BL=40 CM=38 CL=40", "A", "40") == :unknown
+}
+
+test "a size that the family has a label for isn't borrowed" {
+  expect reading("AM=M BM=38 CM=38", "A", "38") == :unknown
+}
+
+test "a size that the category's families disagree on isn't borrowed" {
+  expect reading("BM=38 CL=38", "A", "38") == :disputed
+}
+
+test "a size's spelling counts only where sizes aren't translated" {
+  expect reading("AS=S", each("A", "B", "T"), "l") == :means(Name("L"), :spelling)
+  expect reading("AM=S", each("A", "B"), "L") == :unknown
+  expect reading("AS=S", "A", "XL") == :unknown
+}
