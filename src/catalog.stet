@@ -24,6 +24,7 @@ pub type Catalog {
   pub readonly variants: List<Variant> = [],
   pub readonly families: List<Family> = [],
   family_ids: Map<(Text, Text), FamilyId> = Map(),
+  by_options: Map<(FamilyId, Text, Text), List<VariantId>> = Map(),
   by_barcode: Map<Text, List<VariantId>> = Map(),
 }
 
@@ -66,7 +67,13 @@ fn Catalog.add_variant(edit self, variant: Variant) {
   _ = family.sizes.get_or_insert(size.key, size)
   @variants.push(variant)
   id = VariantId.at(@variants, @variants.size - 1)
+  @by_options.get_or_insert((variant.family, copy color.key, copy size.key), []).push(id)
   if variant.barcode is some(barcode) { @by_barcode.get_or_insert(barcode.key, []).push(id) }
+}
+
+// A seller may have several SKUs with the same options.
+pub fn Catalog.with_options(self, family: FamilyId, options: Options) -> [VariantId] {
+  @by_options.get((family, copy options.color.key, copy options.size.key)) else []
 }
 
 pub fn Catalog.with_barcode(self, barcode: Barcode) -> [VariantId] {

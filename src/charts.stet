@@ -23,7 +23,7 @@ pub fn Chart.learn(votes: [Vote]) -> Chart {
     entries[key] = entry
   }
 
-  for key, edit entry in entries {
+  for _, edit entry in entries {
     if entry.meaning is some(value) and looks_like_a_slip(entry, labels[value.key].size) {
       entry.meaning = none
     }

@@ -40,7 +40,7 @@ fn run(arguments: Arguments) -> Text {
   catalog = read_export(seller, bytes => Catalog.read(bytes))
   market = read_export(marketplace, bytes => Market.read(bytes, headings))
   reconciled = matching.reconcile(catalog, market)
-  matches = tables.of_matches(catalog, market, reconciled.outcomes)
+  matches = tables.of_matches(catalog, market, reconciled)
   if arguments.csv { matches.csv() } else { matches.aligned() }
 }
 

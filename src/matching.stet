@@ -1,24 +1,89 @@
 // Decides which variant each listing offers.
-import ./catalog { Catalog }
+import ./catalog { Catalog, FamilyId, Variant, VariantId }
+import ./glossary { Glossary, Translation }
 import ./market { Listing, Market }
 import ./outcomes { Outcome, settle }
 import ./pages { Layout }
 
 // There's an outcome for each listing, in the same order.
-pub data Reconciliation { layout: Layout, outcomes: List<Outcome> }
+pub data Reconciliation { layout: Layout, glossary: Glossary, outcomes: List<Outcome> }
 
 pub fn reconcile(catalog: Catalog, market: Market) -> Reconciliation {
   layout = Layout(catalog, market)
-  proposals = market.listings.map(listing => propose(catalog, layout, listing))
-  Reconciliation { layout, outcomes: settle(market.listings, proposals) }
+  glossary = Glossary.learn(catalog, market, layout)
+  proposals = market.listings.map(listing => propose(catalog, layout, glossary, listing))
+  outcomes = settle(market.listings, proposals)
+  Reconciliation { layout, glossary, outcomes }
 }
 
-fn propose(catalog: Catalog, layout: Layout, listing: Listing) -> Outcome {
-  if layout.residents[listing.page].is_empty() { return :unknown_page }
-  variant = catalog.identify(listing.barcode) else return :unknown_options
-  if not layout.is_home(listing.page, catalog.variants[variant].family) {
-    return :wrong_page(variant)
+fn propose(catalog: Catalog, layout: Layout, glossary: Glossary, listing: Listing) -> Outcome {
+  families = layout.residents[listing.page]
+  if families.is_empty() { return :unknown_page }
+  id = catalog.identify(listing.barcode)
+    else return by_options(catalog, glossary, listing, families)
+
+  variant = catalog.variants[id]
+  if not families.has(variant.family) { return :wrong_page(id) }
+  if glossary.translate(catalog, listing, variant.family).contradicts(variant.options) {
+    return :wrong_option(id)
   }
 
-  :matched(variant)
+  :matched(id)
+}
+
+// Matches a listing that no barcode identifies, if just one variant on its page could be meant.
+fn by_options(
+  catalog: Catalog,
+  glossary: Glossary,
+  listing: Listing,
+  families: Set<FamilyId>,
+) -> Outcome {
+  var named = List<VariantId>(), unread = List<(FamilyId, Translation)>()
+  for family in families {
+    var translation = glossary.translate(catalog, listing, family)
+    if glossary.sizes.is_odd_page(catalog, listing.page, family) { translation.size = :disputed }
+    if translation.options() is some(options) {
+      named.extend(catalog.with_options(family, options))
+    } else {
+      unread.push((family, translation))
+    }
+  }
+
+  if named.is_empty() {
+    return if unread.is_empty() { :not_made } else { :unknown_options }
+  }
+
+  possible = named.filter(id => barcodes_agree(catalog, listing, catalog.variants[id]))
+  if possible.is_empty() { return :wrong_barcode(named) }
+  [only] = possible else return :ambiguous(possible)
+  variant = catalog.variants[only]
+  if unread.any(((family, translation)) => may_also_offer(catalog, family, translation, variant)) {
+    return :ambiguous(possible)
+  }
+
+  :matched(only)
+}
+
+// A marketplace may give a barcode of its own to a variant that has none.
+fn barcodes_agree(catalog: Catalog, listing: Listing, variant: Variant) -> Bool {
+  listed = listing.barcode else return true
+  own = variant.barcode else return catalog.with_barcode(listed).is_empty()
+  own.key == listed.key
+}
+
+// On a merged page, a family that hasn't learned a label isn't ruled out by that. The listing could
+// be its own, if it comes in the color that the label means to the other family.
+fn may_also_offer(
+  catalog: Catalog,
+  family: FamilyId,
+  partial: Translation,
+  variant: Variant,
+) -> Bool {
+  color = match partial.color {
+    :means(known, _) => known
+    :unknown => variant.options.color
+    :disputed => return true
+  }
+
+  catalog.families[family].color_named(color) is not none
 }

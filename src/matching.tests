@@ -4,8 +4,8 @@ import ./tables
 // Each listing's SKU, if it's matched, and its result.
 fn results(variants: Str, listings: Str) -> List<Text> {
   example = Shop(variants, listings)
-  outcomes = reconcile(example.catalog, example.market).outcomes
-  rows = tables.of_matches(example.catalog, example.market, outcomes).rows
+  reconciled = reconcile(example.catalog, example.market)
+  rows = tables.of_matches(example.catalog, example.market, reconciled).rows
   rows[1..].map(row => copy "{row[4]} {row[5]}".trim())
 }
 
@@ -32,4 +32,66 @@ test "a variant on another product's page isn't matched, and doesn't clash" {
   variants = "{two_blues}\nCS,Chino,Pantolon,Mavi,S,3"
   expect results(variants, "a,P,Blue,36,1\nb,P,Navy,36,2\nc,P,Blue,36,3\nd,Q,Blue,36,")
     == ["MS by_barcode", "LS by_barcode", "wrong_page", "unknown_page"]
+}
+
+const oxford = """
+  KS,Oxford,Gömlek,Kırmızı,S,1
+  KM,Oxford,Gömlek,Kırmızı,M,2
+  MS,Oxford,Gömlek,Mavi,S,3
+  MM,Oxford,Gömlek,Mavi,M,
+  YS,Oxford,Gömlek,Yeşil,S,4
+  KL,Oxford,Gömlek,Kırmızı,L,5
+
+  """
+
+// The result for one more listing, after some that teach Red, Blue, Green, 36 and 38.
+fn result_for(listing: Str, more_variants: Str = "", more_listings: Str = "") -> Text {
+  taught = "a,P,Red,36,1\nb,P,Red,38,2\nc,P,Blue,36,3\nd,P,Green,36,4\n"
+  results(oxford + more_variants, "{taught}{more_listings}\nx,{listing}").last()
+    else panic("x is there")
+}
+
+test "a listing with no barcode is matched by what the others taught" {
+  expect result_for("P,BLUE,38,") == "MM by_options"
+  expect result_for("P,MAVİ,38,") == "MM by_options"
+  expect result_for(each("P,Pink,38,", "P,MAVI,38,", "P,Red,40,")) == "unmatched"
+  expect result_for("P,Green,38,") == "not_made"
+}
+
+test "a size is borrowed from the category, and from no other" {
+  expect result_for("P,Red,40,", "T,Keten,Gömlek,Bej,L,9", "t,Q,Beige,40,9")
+    == "KL by_category_size"
+  expect result_for("P,Red,40,", "T,Keten,Pantolon,Bej,L,9", "t,Q,Beige,40,9") == "unmatched"
+}
+
+test "a listing whose labels mean another variant isn't matched" {
+  expect result_for("P,Red,36,3") == "wrong_option"
+  expect result_for("P,Red,36,5") == "wrong_option"
+}
+
+test "a barcode that the seller doesn't know only fits a variant that has none" {
+  expect result_for("P,Blue,38,77") == "MM by_options"
+  expect result_for("P,Blue,36,77") == "wrong_barcode"
+}
+
+test "a barcode on several variants fits only those" {
+  twins = "YM,Oxford,Gömlek,Yeşil,M,8\nYL,Oxford,Gömlek,Yeşil,L,8"
+  expect result_for("P,Green,38,8", twins) == "YM by_options"
+  expect result_for("P,Blue,38,8", twins) == "wrong_barcode"
+}
+
+test "two SKUs with the same options can't be told apart" {
+  expect result_for("P,Blue,38,", "MM2,Oxford,Gömlek,Mavi,M,") == "unmatched"
+}
+
+test "on a merged page, a listing is matched only if the other family can't have it" {
+  keten = "T,Keten,Gömlek,Bej,S,9\n"
+  merged = "t,P,Beige,36,9"
+  expect result_for("P,Blue,38,", keten, merged) == "MM by_options"
+  expect result_for("P,Blue,38,", keten + "U,Keten,Gömlek,Mavi,M,", merged) == "unmatched"
+}
+
+test "nothing is inferred on a page that seems to have another size chart" {
+  expect result_for("Q,Blue,38,", more_listings: "e,Q,Red,40,5") == "MM by_options"
+  expect result_for("Q,Blue,38,", more_listings: "e,Q,Red,36,5") == "unmatched"
 }

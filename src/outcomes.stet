@@ -6,6 +6,10 @@ pub type Outcome =
   | matched(VariantId)
   | clash(VariantId)  // It would match, but another variant is offered as the same combination.
   | wrong_page(VariantId)
+  | wrong_option(VariantId)  // The barcode is this variant's, but the labels mean something else.
+  | wrong_barcode(List<VariantId>)  // The labels mean these variants, but the barcode isn't theirs.
+  | not_made  // The labels mean a combination that the seller doesn't have.
+  | ambiguous(List<VariantId>)  // It may be any of these, or another family's on a merged page.
   | unknown_options
   | unknown_page
 

@@ -2,7 +2,10 @@
 import csv
 import unicode
 import ./catalog { Catalog }
-import ./market { Market }
+import ./glossary { Glossary }
+import ./market { Listing, Market }
+import ./matching { Reconciliation }
+import ./options { Options }
 import ./outcomes { Outcome }
 
 // The first row has the headings.
@@ -17,30 +20,32 @@ pub fn Table.csv(self) -> Text {
   writer.take_text()
 }
 
-pub fn of_matches(catalog: Catalog, market: Market, outcomes: [Outcome]) -> Table {
+pub fn of_matches(catalog: Catalog, market: Market, reconciled: Reconciliation) -> Table {
   var rows: List<List<Text>> = [["listing", "page", "color", "size", "sku", "result"]]
   for at, listing in market.listings {
-    sku = if outcomes[at].matched_variant() is some(id) { catalog.variants[id].sku[..] } else { "" }
-    shown = listing.options
-    rows.push([
-      listing.code,
-      listing.page,
-      shown.color.text,
-      shown.size.text,
-      sku,
-      result_of(outcomes[at]),
-    ])
+    outcome = reconciled.outcomes[at]
+    sku = if outcome.matched_variant() is some(id) { catalog.variants[id].sku[..] } else { "" }
+    Options { color, size } = listing.options
+    verdict = result_of(catalog, reconciled.glossary, listing, outcome)
+    rows.push([listing.code, listing.page, color.text, size.text, sku, verdict])
   }
 
   Table { rows }
 }
 
-fn result_of(outcome: Outcome) -> Text {
+fn result_of(catalog: Catalog, glossary: Glossary, listing: Listing, outcome: Outcome) -> Text {
   match outcome {
-    :matched(_) => "by_barcode"
+    :matched(id) => {
+      if catalog.identify(listing.barcode) is not none { return "by_barcode" }
+      size = glossary.translate(catalog, listing, catalog.variants[id].family).size
+      if size is :means(_, :category) { "by_category_size" } else { "by_options" }
+    }
     :clash(_) => "clash"
     :wrong_page(_) => "wrong_page"
-    :unknown_options => "unmatched"
+    :wrong_option(_) => "wrong_option"
+    :wrong_barcode(_) => "wrong_barcode"
+    :not_made => "not_made"
+    :ambiguous(_) | :unknown_options => "unmatched"
     :unknown_page => "unknown_page"
   }
 }

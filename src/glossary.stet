@@ -1,0 +1,38 @@
+// Translates between the marketplace's options and the seller's.
+import ./catalog { Catalog, FamilyId }
+import ./colors { Colors }
+import ./evidence { Reading, sightings_of }
+import ./market { Listing, Market }
+import ./options { Options }
+import ./pages { Layout }
+import ./sizes { Sizes }
+
+pub data Glossary { colors: Colors, sizes: Sizes }
+
+pub fn Glossary.learn(catalog: Catalog, market: Market, layout: Layout) -> Glossary {
+  sightings = sightings_of(catalog, market, layout)
+  Glossary { colors: Colors.learn(catalog, sightings), sizes: Sizes.learn(catalog, sightings) }
+}
+
+// What a listing's labels mean, if it's one of this family's.
+pub fn Glossary.translate(
+  self,
+  catalog: Catalog,
+  listing: Listing,
+  family: FamilyId,
+) -> Translation {
+  Translation {
+    color: @colors.read(catalog, listing.page, family, listing.options.color),
+    size: @sizes.read(catalog, family, listing.options.size),
+  }
+}
+
+pub data Translation { color: Reading, size: Reading }
+
+pub fn Translation.options(self) -> Options? {
+  Options { color: try @color.value(), size: try @size.value() }
+}
+
+pub fn Translation.contradicts(self, real: Options) -> Bool {
+  @color.contradicts(real.color) or @size.contradicts(real.size)
+}
