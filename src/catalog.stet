@@ -17,6 +17,7 @@ pub data Family {
   sizes: Map<Text, Name> = Map(),
 }
 
+pub fn Family.text(self) -> Text { "{@name.text} ({@category.text})" }
 pub fn Family.color_named(self, name: Name) -> Name? { @colors.get(name.key) }
 pub fn Family.size_named(self, name: Name) -> Name? { @sizes.get(name.key) }
 
@@ -84,4 +85,8 @@ pub fn Catalog.with_barcode(self, barcode: Barcode) -> [VariantId] {
 pub fn Catalog.identify(self, barcode: Barcode?) -> VariantId? {
   [only] = @with_barcode(try barcode) else return none
   only
+}
+
+pub fn Catalog.describe(self, id: VariantId) -> Text {
+  "{@families[@variants[id].family].text()} in {@variants[id].options.text()}"
 }

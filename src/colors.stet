@@ -43,6 +43,9 @@ pub fn Colors.read(self, catalog: Catalog, page: Str, family: FamilyId, label: N
   if entry.meaning is some(color) and here.values.has(color.key) { usual } else { :disputed }
 }
 
-pub fn Colors.label_for(self, family: FamilyId, color: Name) -> Name? {
-  (try @families.get(family)).label_for(color)
+// The label that `read` would take for this color on the page, if one has been learned.
+pub fn Colors.label_for(self, catalog: Catalog, page: Str, family: FamilyId, color: Name) -> Name? {
+  label = try (@pages.get((copy page, family))?.label_for(color)
+    else @families.get(family)?.label_for(color))
+  if @read(catalog, page, family, label).agrees_with(color) { label } else { none }
 }

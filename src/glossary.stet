@@ -1,5 +1,5 @@
 // Translates between the marketplace's options and the seller's.
-import ./catalog { Catalog, FamilyId }
+import ./catalog { Catalog, FamilyId, Variant }
 import ./colors { Colors }
 import ./evidence { Reading, sightings_of }
 import ./market { Listing, Market }
@@ -24,6 +24,14 @@ pub fn Glossary.translate(
   Translation {
     color: @colors.read(catalog, listing.page, family, listing.options.color),
     size: @sizes.read(catalog, family, listing.options.size),
+  }
+}
+
+// How the page would show a variant, if both of its labels have been learned.
+pub fn Glossary.labels_for(self, catalog: Catalog, page: Str, variant: Variant) -> Options? {
+  Options {
+    color: try @colors.label_for(catalog, page, variant.family, variant.options.color),
+    size: try @sizes.label_for(catalog, variant.family, variant.options.size),
   }
 }
 

@@ -2,6 +2,7 @@
 import cli
 import io
 import system
+import ./audit
 import ./catalog { Catalog }
 import ./market { Market, OptionHeadings }
 import ./matching
@@ -17,6 +18,8 @@ data Arguments {
 }
 
 type Command =
+  // report the problems, and exit with 1 if there are any
+  | check(seller: cli.File, marketplace: cli.File)
   | matches(seller: cli.File, marketplace: cli.File)  // show the variant that each listing offers
 
 Arguments is cli.Cli {
@@ -34,14 +37,32 @@ fn read_export<T: Owned>(file: cli.File, parse: fn([u8]) -> T fails BadExport) -
   }
 }
 
-fn run(arguments: Arguments) -> Text {
-  :matches(seller, marketplace) = arguments.command
+data Output { text: Text, exit_code: u8 = 0 }
+
+fn run(arguments: Arguments) -> Output {
+  :check(seller, marketplace) | :matches(seller, marketplace) = arguments.command
   headings = OptionHeadings { color: arguments.color_column, size: arguments.size_column }
   catalog = read_export(seller, bytes => Catalog.read(bytes))
   market = read_export(marketplace, bytes => Market.read(bytes, headings))
   reconciled = matching.reconcile(catalog, market)
-  matches = tables.of_matches(catalog, market, reconciled)
-  if arguments.csv { matches.csv() } else { matches.aligned() }
+
+  match arguments.command {
+    :check(..) => {
+      found = audit.audit(catalog, market, reconciled)
+      text = if arguments.csv {
+        found.table().csv()
+      } else {
+        found.text() + audit.summary(reconciled, found)
+      }
+
+      Output { text, exit_code: if found.size() == 0 { 0 } else { 1 } }
+    }
+    :matches(..) => table_output(tables.of_matches(catalog, market, reconciled), arguments.csv)
+  }
+}
+
+fn table_output(rows: tables.Table, as_csv: Bool) -> Output {
+  Output { text: if as_csv { rows.csv() } else { rows.aligned() } }
 }
 
 fn main() -> u8 {
@@ -50,9 +71,9 @@ fn main() -> u8 {
     return io.report(2, "variants: {system.unquoted_line(e.message)}")
   }
 
-  io.with_stdout(add => add(output)) catch e {
+  io.with_stdout(add => add(output.text)) catch e {
     return io.report(3, "variants: the output is incomplete: {e}")
   }
 
-  0
+  output.exit_code
 }

@@ -22,6 +22,33 @@ test "matches prints a table" with scenarios {
   })
 }
 
+test "check ends with 1 if it finds a problem" with scenarios {
+  with_tool(() => {
+    expect run_command("check seller market")
+      == CommandResult { stdout: "Matched 2 of 2 listings, and found 0 problems.\n" }
+
+    write_file("market", "{marketplace}L3,P1,Red,36,9\u{1b}\n")
+    expect run_command("check seller market") == CommandResult {
+      exit_code: 1,
+      stdout: """
+        Barcodes that don't fit their options (1): may send the wrong item
+          Red / 36 means Oxford (Gömlek) in Kırmızı / S, whose barcode isn't 9\u{fffd}.
+            page P1; listing L3; SKU KS
+
+        Matched 2 of 3 listings, and found 1 problem.
+
+        """,
+    }
+
+    as_csv = run_command("check seller market --csv")
+    expect as_csv.exit_code == 1
+    expect as_csv.stdout
+      == "\u{feff}kind,wrong_item_risk,pages,listings,skus,detail\n"
+        + `"wrong_barcode","yes","P1","L3","KS",`
+        + "\"Red / 36 means Oxford (Gömlek) in Kırmızı / S, whose barcode isn't 9\u{1b}.\"\n"
+  })
+}
+
 test "an export can't run a formula or steer the terminal" with scenarios {
   with_tool(() => {
     write_file("market", "listing,page,Shade,Fit,barcode\n=A1(),P1,Red\u{1b}[2J,36,1\n")

@@ -31,6 +31,15 @@ pub fn Outcome.matched_variant(self) -> VariantId? {
   if self is :matched(variant) { variant } else { none }
 }
 
+// The variants that the listing has to do with, whether or not it's matched.
+pub fn Outcome.variants(self) -> List<VariantId> {
+  match self {
+    :matched(id) | :clash(id) | :wrong_page(id) | :wrong_option(id) => [id]
+    :wrong_barcode(ids) | :ambiguous(ids) => ids
+    :not_made | :unknown_options | :unknown_page => []
+  }
+}
+
 // Whether another variant than this one is matched to the combination.
 pub spec fn has_rival(
   listings: [Listing],

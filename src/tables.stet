@@ -17,7 +17,7 @@ pub fn Table.aligned(self) -> Text { unicode.format_table(@rows, []) }
 pub fn Table.csv(self) -> Text {
   var writer = csv.Writer.for_people(',', line_ending: :lf)
   for row in @rows { writer.write_row(row) }
-  writer.take_text()
+  "\u{feff}{writer.take_text()}"  // Without this mark, Excel garbles Turkish letters.
 }
 
 pub fn of_matches(catalog: Catalog, market: Market, reconciled: Reconciliation) -> Table {

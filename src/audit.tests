@@ -1,0 +1,107 @@
+import ./findings { Kind }
+import ./matching { reconcile }
+import ./shop { Shop }
+
+const oxford = """
+  KS,Oxford,Gömlek,Kırmızı,S,1
+  KM,Oxford,Gömlek,Kırmızı,M,2
+  MS,Oxford,Gömlek,Mavi,S,3
+  MM,Oxford,Gömlek,Mavi,M,4
+
+  """
+
+const oxford_page = "a,P,Red,36,1\nb,P,Red,38,2\nc,P,Blue,36,3\nd,P,Blue,38,4\n"
+
+// Each finding of one kind, as its pages, listings, SKUs and detail.
+fn found(kind: Kind, variants: Str, listings: Str) -> List<Text> {
+  Shop { catalog, market } = Shop(variants, listings)
+  rows = audit(catalog, market, reconcile(catalog, market)).table().rows
+  rows.filter(row => row[0] == kind.name).map(row => row[2..].join("|"))
+}
+
+test "a sound page has no findings" { expect found(each(Kind.all), oxford, oxford_page) == [] }
+
+test "a variant on the wrong page" {
+  expect found(
+    :wrong_page,
+    "{oxford}T,Keten,Gömlek,Bej,S,5",
+    "{oxford_page}x,P,Red,36,5\ny,Q,Beige,36,5",
+  )
+    == [
+      "P|x|T|Red / 36 sends Keten (Gömlek) in Bej / S, on a page for Oxford (Gömlek). It belongs on Q.",
+    ]
+}
+
+test "options that name another variant" {
+  expect found(:wrong_option, "{oxford}T,Oxford,Gömlek,Bej,L,5", "{oxford_page}x,P,Mavi,38,5")
+    == ["P|x|T|Mavi / 38 sends Oxford (Gömlek) in Bej / L, but it's shown as Mavi and 38 means M."]
+}
+
+test "a clash is one finding" {
+  expect found(:clash, oxford, "a,P,Red,36,1\nb,P,RED,36,3")
+    == ["P|a, b|KS, MS|Red / 36 stands for more than one variant."]
+}
+
+test "a barcode that doesn't fit" {
+  expect found(:wrong_barcode, oxford, "{oxford_page}x,P,Red,36,099")
+    == ["P|x|KS|Red / 36 means Oxford (Gömlek) in Kırmızı / S, whose barcode isn't 099."]
+}
+
+test "a combination that the seller lacks" {
+  expect found(
+    :not_made,
+    "{oxford}T,Oxford,Gömlek,Mavi,L,5",
+    "{oxford_page}x,P,Blue,40,5\ny,P,Red,40,",
+  ) == ["P|y||Red / 40 isn't a variant of Oxford (Gömlek)."]
+}
+
+test "a lone listing that gives a color a second label" {
+  expect found(:doubtful_option, "{oxford}T,Oxford,Gömlek,Mavi,L,5", "{oxford_page}x,P,Green,40,5")
+    == [
+      "P|x|T|Green / 40 sends Oxford (Gömlek) in Mavi / L, but other barcodes leave Green in doubt.",
+    ]
+}
+
+test "listings and pages that can't be placed" {
+  listings = "{oxford_page}x,P,Red,40,\ny,Q,Red,36,\nz,Q,Red,38,"
+  expect found(:unmatched, oxford, listings)
+    == ["P|x||Red / 40 can't be translated, since no barcode settles 40."]
+  expect found(:unknown_page, oxford, listings) == ["Q|y, z||Nothing ties Q to a family."]
+}
+
+test "split and merged families" {
+  variants = "{oxford}T,Keten,Gömlek,Bej,S,5"
+  listings = "a,P,Red,36,1\nb,P,Red,38,2\nc,Q,Blue,36,3\nd,Q,Blue,38,4\nx,Q,Beige,36,5"
+  expect found(:split, variants, listings) == ["P, Q|||Oxford (Gömlek) is spread over 2 pages."]
+  expect found(:merged, variants, listings)
+    == ["Q|||One page holds Oxford (Gömlek), Keten (Gömlek)."]
+}
+
+test "a missing combination is named in the marketplace's words, on its color's page" {
+  expect found(:missing, oxford, "a,P,Red,36,1\nb,P,Red,38,2\nc,Q,Blue,36,3")
+    == ["Q||MM|Oxford (Gömlek) in Mavi / M has no listing. It would be Blue / 38."]
+}
+
+test "a missing combination may be a listing that couldn't be matched" {
+  expect found(:missing, "{oxford}T,Oxford,Gömlek,Mavi,L,", "{oxford_page}x,P,Blue,40,") == [
+    "P||T|Oxford (Gömlek) in Mavi / L has no listing. It may be one of the page's unmatched listings.",
+  ]
+}
+
+test "a family with no page is one finding" {
+  expect found(:missing, oxford, "") == ["||KS, KM, MS, MM|No page is known for Oxford (Gömlek)."]
+}
+
+test "a variant with a faulty listing isn't also missing" {
+  expect found(:missing, "{oxford}T,Oxford,Gömlek,Mavi,L,5", "{oxford_page}x,P,Blue,38,5") == []
+}
+
+test "duplicates are found across pages, with or without a barcode" {
+  expect found(:duplicate, oxford, "{oxford_page}x,P,RED,36,\ny,Q,Red,36,1")
+    == ["P, Q|a, x, y|KS|Oxford (Gömlek) in Kırmızı / S is offered 3 times."]
+}
+
+test "a barcode that the seller repeats" {
+  expect found(:shared_barcode, "{oxford}T,Keten,Gömlek,Bej,S,04", oxford_page)
+    == ["||MM, T|4 is on 2 variants, so it identifies none of them."]
+}

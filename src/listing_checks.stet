@@ -1,0 +1,122 @@
+// Explains each listing that isn't safely matched.
+import ./catalog { Catalog, FamilyId, VariantId }
+import ./evidence { Reading }
+import ./findings { Findings, Kind }
+import ./market { Listing, Market }
+import ./matching { Reconciliation }
+import ./names { Name }
+import ./outcomes { Outcome, combination_of }
+
+pub fn check_listings(
+  edit found: Findings,
+  catalog: Catalog,
+  market: Market,
+  reconciled: Reconciliation,
+) {
+  for at, listing in market.listings {
+    outcome = reconciled.outcomes[at]
+    (kind, detail) = explain(catalog, reconciled, listing, outcome) else continue
+    edit finding = found.about(kind, topic_of(kind, listing), detail)
+    finding.pages.add(listing.page)
+    finding.listings.add(listing.code)
+    for id in outcome.variants() { finding.skus.add(catalog.variants[id].sku) }
+  }
+}
+
+fn topic_of(kind: Kind, listing: Listing) -> List<Text> {
+  combination = combination_of(listing)
+  match kind {
+    :unknown_page => [listing.page]
+    :clash => [combination.page, combination.color, combination.size]
+    else => [listing.code]
+  }
+}
+
+fn explain(
+  catalog: Catalog,
+  reconciled: Reconciliation,
+  listing: Listing,
+  outcome: Outcome,
+) -> (Kind, Text)? {
+  shown = listing.options.text()
+  residents = reconciled.layout.residents[listing.page]
+  match outcome {
+    :matched(id) => {
+      label = try unsettled_label(catalog, reconciled, listing, catalog.variants[id].family)
+      (
+        :doubtful_option,
+        "{shown} sends {catalog.describe(id)}, but other barcodes leave {label.shown()} in doubt.",
+      )
+    }
+    :clash(_) => (:clash, "{shown} stands for more than one variant.")
+    :wrong_page(id) => {
+      home = match reconciled.layout.homes[catalog.variants[id].family] {
+        [page] => " It belongs on {page}."
+        else => ""
+      }
+
+      (
+        :wrong_page,
+        "{shown} sends {catalog.describe(id)}, on a page for {owner(catalog, residents)}.{home}",
+      )
+    }
+    :wrong_option(id) => {
+      variant = catalog.variants[id]
+      meant = reconciled.glossary.translate(catalog, listing, variant.family)
+      errors = [
+        mistake(listing.options.color, meant.color, variant.options.color),
+        mistake(listing.options.size, meant.size, variant.options.size),
+      ].filter_map(error => error)
+      (:wrong_option, "{shown} sends {catalog.describe(id)}, but {errors.join(" and ")}.")
+    }
+    :wrong_barcode(ids) => {
+      barcode = listing.barcode else panic("only a barcode can disagree")
+      (
+        :wrong_barcode,
+        "{shown} means {catalog.describe(ids[0])}, whose barcode isn't {barcode.text}.",
+      )
+    }
+    :not_made => (:not_made, "{shown} isn't a variant of {owner(catalog, residents)}.")
+    :ambiguous(_) => (:unmatched, "{shown} could be more than one variant.")
+    :unknown_options =>
+      (:unmatched, "{shown} can't be translated{unread_part(catalog, reconciled, listing)}.")
+    :unknown_page => (:unknown_page, "Nothing ties {listing.page} to a family.")
+  }
+}
+
+fn owner(catalog: Catalog, residents: Set<FamilyId>) -> Text {
+  if residents.size == 1 {
+    catalog.families[residents.key_at(0)].text()
+  } else {
+    "{residents.size} merged families"
+  }
+}
+
+fn mistake(label: Name, reading: Reading, real: Name) -> Text? {
+  if not reading.contradicts(real) { return none }
+  meant = try reading.value()
+  if meant.is_same(label) {
+    "it's shown as {label.shown()}"
+  } else {
+    "{label.shown()} means {meant.shown()}"
+  }
+}
+
+fn unsettled_label(
+  catalog: Catalog,
+  reconciled: Reconciliation,
+  listing: Listing,
+  family: FamilyId,
+) -> Name? {
+  meant = reconciled.glossary.translate(catalog, listing, family)
+  if meant.color.value() is none { return listing.options.color }
+  if meant.size.value() is none { listing.options.size } else { none }
+}
+
+fn unread_part(catalog: Catalog, reconciled: Reconciliation, listing: Listing) -> Text {
+  residents = reconciled.layout.residents[listing.page]
+  if residents.size > 1 { return " for each family on the page" }
+  label = unsettled_label(catalog, reconciled, listing, residents.key_at(0))
+    else return ", since the page's sizes don't follow the family's"
+  ", since no barcode settles {label.shown()}"
+}
