@@ -21,6 +21,7 @@ type Command =
   // report the problems, and exit with 1 if there are any
   | check(seller: cli.File, marketplace: cli.File)
   | matches(seller: cli.File, marketplace: cli.File)  // show the variant that each listing offers
+  | options(seller: cli.File, marketplace: cli.File)  // show how colors and sizes were translated
 
 Arguments is cli.Cli {
   command as "COMMAND"
@@ -40,7 +41,10 @@ fn read_export<T: Owned>(file: cli.File, parse: fn([u8]) -> T fails BadExport) -
 data Output { text: Text, exit_code: u8 = 0 }
 
 fn run(arguments: Arguments) -> Output {
-  :check(seller, marketplace) | :matches(seller, marketplace) = arguments.command
+  (seller, marketplace) = match arguments.command {
+    :check(a, b) | :matches(a, b) | :options(a, b) => (a, b)
+  }
+
   headings = OptionHeadings { color: arguments.color_column, size: arguments.size_column }
   catalog = read_export(seller, bytes => Catalog.read(bytes))
   market = read_export(marketplace, bytes => Market.read(bytes, headings))
@@ -58,6 +62,7 @@ fn run(arguments: Arguments) -> Output {
       Output { text, exit_code: if found.size() == 0 { 0 } else { 1 } }
     }
     :matches(..) => table_output(tables.of_matches(catalog, market, reconciled), arguments.csv)
+    :options(..) => table_output(tables.of_options(catalog, market, reconciled), arguments.csv)
   }
 }
 

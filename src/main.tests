@@ -22,6 +22,22 @@ test "matches prints a table" with scenarios {
   })
 }
 
+test "options shows each label once" with scenarios {
+  with_tool(() => {
+    write_file("market", "{marketplace}L3,P1,KIRMIZI,38,\n")
+    expect run_command("options seller market") == CommandResult {
+      stdout: """
+        family  category  option  marketplace  seller   source
+        Oxford  Gömlek    color   KIRMIZI      Kırmızı  spelling
+        Oxford  Gömlek    color   Red          Kırmızı  family
+        Oxford  Gömlek    size    36           S        family
+        Oxford  Gömlek    size    38           M        family
+
+        """,
+    }
+  })
+}
+
 test "check ends with 1 if it finds a problem" with scenarios {
   with_tool(() => {
     expect run_command("check seller market")

@@ -1,7 +1,7 @@
 // Lays out the results as tables, for a terminal or a spreadsheet.
 import csv
 import unicode
-import ./catalog { Catalog }
+import ./catalog { Catalog, FamilyId }
 import ./glossary { Glossary }
 import ./market { Listing, Market }
 import ./matching { Reconciliation }
@@ -48,4 +48,32 @@ fn result_of(catalog: Catalog, glossary: Glossary, listing: Listing, outcome: Ou
     :ambiguous(_) | :unknown_options => "unmatched"
     :unknown_page => "unknown_page"
   }
+}
+
+// What each label was taken to mean, wherever a listing's family is known.
+pub fn of_options(catalog: Catalog, market: Market, reconciled: Reconciliation) -> Table {
+  var by_topic = Map<(FamilyId, List<Text>), List<Text>>()
+  for at, listing in market.listings {
+    :matched(id) | :clash(id) | :wrong_option(id) = reconciled.outcomes[at] else continue
+    family_id = catalog.variants[id].family
+    family = catalog.families[family_id]
+    meant = reconciled.glossary.translate(catalog, listing, family_id)
+    for (option, label, reading) in [
+      ("color", listing.options.color, meant.color),
+      ("size", listing.options.size, meant.size),
+    ] {
+      (value, source): (Text, Text) = match reading {
+        :means(value, :page) => (value.text, "page {listing.page}")
+        :means(value, source) => (value.text, source.name)
+        :disputed | :unknown => ("", "unsettled")
+      }
+
+      row: List<Text> = [family.name.text, family.category.text, option, label.text, value, source]
+      _ = by_topic.get_or_insert((family_id, [option, label.key, source]), row)
+    }
+  }
+
+  var rows: List<List<Text>> = [["family", "category", "option", "marketplace", "seller", "source"]]
+  for topic in by_topic.keys().sorted() { rows.push(by_topic[topic]) }
+  Table { rows }
 }
