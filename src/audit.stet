@@ -2,13 +2,14 @@
 import ./catalog { Catalog }
 import ./family_checks { check_duplicates, check_layout, check_missing, check_shared_barcodes }
 import ./findings { Findings }
-import ./listing_checks { check_listings }
+import ./listing_checks { check_listings, check_unusual_options }
 import ./market { Market }
 import ./matching { Reconciliation }
 
 pub fn audit(catalog: Catalog, market: Market, reconciled: Reconciliation) -> Findings {
   var found = Findings()
   check_listings(edit found, catalog, market, reconciled)
+  check_unusual_options(edit found, catalog, market, reconciled)
   check_layout(edit found, catalog, reconciled.layout)
   check_missing(edit found, catalog, market, reconciled)
   check_duplicates(edit found, catalog, market, reconciled)

@@ -105,3 +105,23 @@ test "a barcode that the seller repeats" {
   expect found(:shared_barcode, "{oxford}T,Keten,Gömlek,Bej,S,04", oxford_page)
     == ["||MM, T|4 is on 2 variants, so it identifies none of them."]
 }
+
+test "one label for two colors, each on its own page" {
+  expect found(
+    :unusual_option,
+    oxford,
+    "a,P,Dark,36,1\nb,P,Dark,38,2\nc,Q,Dark,36,3\nd,Q,Dark,38,4",
+  )
+    == [
+      "P|a, b|KS, KM|Dark is Kırmızı here, but not on every page of Oxford (Gömlek).",
+      "Q|c, d|MS, MM|Dark is Mavi here, but not on every page of Oxford (Gömlek).",
+    ]
+}
+
+test "a size that rests on one barcode, against its category" {
+  variants = "{oxford}T,Keten,Gömlek,Bej,M,5\nU,İpek,Gömlek,Bej,S,6"
+  listings = "{oxford_page}x,Q,Beige,38,5\ny,R,Beige,38,6"
+  expect found(:unusual_option, variants, listings)
+    == ["R|y|U|38 is S in İpek (Gömlek), but M in most of its category."]
+  expect found(:unusual_option, variants.replace("İpek,Gömlek", "İpek,Elbise"), listings) == []
+}

@@ -1,10 +1,12 @@
 // Explains each listing that isn't safely matched.
-import ./catalog { Catalog, FamilyId, VariantId }
+import ./catalog { Catalog, FamilyId, Variant, VariantId }
 import ./evidence { Reading }
 import ./findings { Findings, Kind }
+import ./glossary { Glossary }
 import ./market { Listing, Market }
 import ./matching { Reconciliation }
 import ./names { Name }
+import ./options { Options }
 import ./outcomes { Outcome, combination_of }
 
 pub fn check_listings(
@@ -119,4 +121,48 @@ fn unread_part(catalog: Catalog, reconciled: Reconciliation, listing: Listing) -
   label = unsettled_label(catalog, reconciled, listing, residents.key_at(0))
     else return ", since the page's sizes don't follow the family's"
   ", since no barcode settles {label.shown()}"
+}
+
+// Points out matches that may be right, but rest on a label that has another meaning nearby.
+pub fn check_unusual_options(
+  edit found: Findings,
+  catalog: Catalog,
+  market: Market,
+  reconciled: Reconciliation,
+) {
+  for at, listing in market.listings {
+    :matched(id) = reconciled.outcomes[at] else continue
+    variant = catalog.variants[id]
+    for detail in oddities(catalog, reconciled.glossary, listing, variant) {
+      edit finding = found.about(:unusual_option, [listing.page, detail], detail)
+      finding.pages.add(listing.page)
+      finding.listings.add(listing.code)
+      finding.skus.add(variant.sku)
+    }
+  }
+}
+
+fn oddities(
+  catalog: Catalog,
+  glossary: Glossary,
+  listing: Listing,
+  variant: Variant,
+) -> List<Text> {
+  Options { color, size } = listing.options
+  family = catalog.families[variant.family]
+  var details = List<Text>()
+  if glossary.colors.read(catalog, listing.page, variant.family, color) is :means(here, :page) {
+    details.push(
+      "{color.shown()} is {here.shown()} here, but not on every page of {family.text()}."
+    )
+  }
+
+  if glossary.sizes.usual_meaning(catalog, variant.family, size) is some(usual) {
+    here = variant.options.size.shown()
+    details.push(
+      "{size.shown()} is {here} in {family.text()}, but {usual.shown()} in most of its category."
+    )
+  }
+
+  details
 }

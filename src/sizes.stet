@@ -102,3 +102,12 @@ pub fn Sizes.label_for(self, catalog: Catalog, family: FamilyId, size: Name) -> 
     try (category.families.get(family)?.chart.label_for(size) else category.chart.label_for(size))
   if @read(catalog, family, label).agrees_with(size) { label } else { none }
 }
+
+// What the category means by a label, if just one of the family's barcodes says otherwise. In a
+// family of one color, nothing else can show that two sizes were swapped.
+pub fn Sizes.usual_meaning(self, catalog: Catalog, family: FamilyId, label: Name) -> Name? {
+  category = try @categories.get(catalog.families[family].category.key)
+  entry = try category.families.get(family)?.chart.entries.get(label.key)
+  usual = try category.chart.meaning(label)
+  if entry.backers == 1 and not usual.is_same(try entry.meaning) { usual } else { none }
+}
