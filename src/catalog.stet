@@ -25,6 +25,7 @@ pub type Catalog {
   pub readonly variants: List<Variant> = [],
   pub readonly families: List<Family> = [],
   family_ids: Map<(Text, Text), FamilyId> = Map(),
+  by_name: Map<Text, List<FamilyId>> = Map(),
   by_options: Map<(FamilyId, Text, Text), List<VariantId>> = Map(),
   by_barcode: Map<Text, List<VariantId>> = Map(),
 }
@@ -58,6 +59,7 @@ fn Catalog.add_family(edit self, name: Name, category: Name) -> FamilyId {
   @families.push(Family { name, category })
   id = FamilyId.at(@families, @families.size - 1)
   @family_ids[key] = id
+  @by_name.get_or_insert(name.key, []).push(id)
   id
 }
 
@@ -70,6 +72,12 @@ fn Catalog.add_variant(edit self, variant: Variant) {
   id = VariantId.at(@variants, @variants.size - 1)
   @by_options.get_or_insert((variant.family, copy color.key, copy size.key), []).push(id)
   if variant.barcode is some(barcode) { @by_barcode.get_or_insert(barcode.key, []).push(id) }
+}
+
+// A name that's used in several categories identifies no family.
+pub fn Catalog.family_named(self, name: Name?) -> FamilyId? {
+  [only] = try @by_name.get((try name).key) else return none
+  only
 }
 
 // A seller may have several SKUs with the same options.

@@ -6,7 +6,7 @@ import ./sheet { Sheet }
 
 pub type ListingId = index of Market.listings
 
-pub data Listing { code: Text, page: Text, options: Options, barcode: Barcode? }
+pub data Listing { code: Text, page: Text, title: Name?, options: Options, barcode: Barcode? }
 pub data Market { listings: List<Listing> }
 
 // What the marketplace calls its options, where that isn't one of the usual headings.
@@ -16,6 +16,7 @@ pub fn Market.read(bytes: [u8], headings: OptionHeadings = OptionHeadings {}) ->
   export = Sheet.read(bytes)
   code = export.id_column(["listing", "listing id", "ilan", "ilan no"])
   page = export.column(["page", "page id", "sayfa"])
+  title = export.optional_column(["title", "başlık", "ürün adı"])
   color = export.column(named_or(headings.color, ["color", "colour", "renk"]))
   size = export.column(named_or(headings.size, ["size", "beden"]))
   barcode = export.column(["barcode", "barkod"])
@@ -24,6 +25,7 @@ pub fn Market.read(bytes: [u8], headings: OptionHeadings = OptionHeadings {}) ->
     listings: export.rows.map(row => Listing {
       code: row.cell(code),
       page: row.required(page),
+      title: title.map(column => Name(row.cell(column))),
       options: Options { color: Name(row.cell(color)), size: Name(row.cell(size)) },
       barcode: Barcode.read(row, barcode),
     }),

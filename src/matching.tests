@@ -1,13 +1,14 @@
-import ./shop { Shop }
+import ./shop { Shop, seller_headings }
 import ./tables
 
 // Each listing's SKU, if it's matched, and its result.
-fn results(variants: Str, listings: Str) -> List<Text> {
-  example = Shop(variants, listings)
+fn results_of(example: Shop) -> List<Text> {
   reconciled = reconcile(example.catalog, example.market)
   rows = tables.of_matches(example.catalog, example.market, reconciled).rows
   rows[1..].map(row => copy "{row[4]} {row[5]}".trim())
 }
+
+fn results(variants: Str, listings: Str) -> List<Text> { results_of(Shop(variants, listings)) }
 
 const two_blues = """
   MS,Oxford,Gömlek,Mavi,S,1
@@ -94,4 +95,25 @@ test "on a merged page, a listing is matched only if the other family can't have
 test "nothing is inferred on a page that seems to have another size chart" {
   expect result_for("Q,Blue,38,", more_listings: "e,Q,Red,40,5") == "MM by_options"
   expect result_for("Q,Blue,38,", more_listings: "e,Q,Red,36,5") == "unmatched"
+}
+
+fn titled_results(variants: Str, listings: Str) -> List<Text> {
+  results_of(Shop {
+    catalog: Catalog.read(seller_headings + variants),
+    market: Market.read("listing,page,title,color,size,barcode\n{listings}"),
+  })
+}
+
+test "a title places a page that has no barcodes" {
+  variants = "{oxford}T,İpek,Gömlek,Sarı,M,"
+  expect titled_results(variants, "a,P,,Red,38,2\nx,Q,İPEK,SARI,38,")
+    == ["KM by_barcode", "T by_category_size"]
+  expect titled_results(variants, "x,Q,IPEK,SARI,M,") == ["unknown_page"]
+  expect titled_results("{variants}\nU,İpek,Elbise,Sarı,M,", "x,Q,İpek,SARI,M,") == ["unknown_page"]
+}
+
+test "a title outranks a stray barcode" {
+  listings = "a,P,,Red,36,1\nx,Q,İpek,Red,38,2\ny,Q,İpek,Sarı,36,"
+  expect titled_results("{oxford}T,İpek,Gömlek,Sarı,S,", listings)
+    == ["KS by_barcode", "wrong_page", "T by_category_size"]
 }

@@ -1,4 +1,4 @@
-// Works out from the barcodes which families each page is for.
+// Works out from barcodes and titles which families each page is for.
 import ./catalog { Catalog, FamilyId, VariantId }
 import ./market { Market }
 
@@ -10,7 +10,7 @@ pub type Layout {
 }
 
 pub fn Layout.new(catalog: Catalog, market: Market) -> Layout {
-  pages = count_barcodes(catalog, market)
+  pages = survey(catalog, market)
   standings = standings_of(catalog, pages)
   var residents = Map<Text, Set<FamilyId>>()
   var homes = SideTable<FamilyId, List<Text>>.filled(catalog.families, [])
@@ -18,13 +18,13 @@ pub fn Layout.new(catalog: Catalog, market: Market) -> Layout {
     edit families = residents.get_or_insert(code, Set())
     leaders = page.leaders()
     categories = Set.of(leaders.map(leader => copy catalog.families[leader].category.key))
+    for family in leaders { families.add(family) }
     for family, variants in page.variants {
       fits = categories.has(catalog.families[family].category.key)
-      if leaders.has(family) or fits and not standings[family].has_better_page(variants.size) {
-        families.add(family)
-        homes[family].push(code)
-      }
+      if fits and not standings[family].has_better_page(variants.size) { families.add(family) }
     }
+
+    for family in families { homes[family].push(code) }
   }
 
   Layout { residents, homes }
@@ -32,13 +32,17 @@ pub fn Layout.new(catalog: Catalog, market: Market) -> Layout {
 
 pub fn Layout.is_home(self, page: Str, family: FamilyId) -> Bool { @residents[page].has(family) }
 
-// The variants that a page's barcodes identify. One that's listed twice counts once.
-data Page { variants: Map<FamilyId, Set<VariantId>> = Map() }
+data Page {
+  // The variants that the page's barcodes identify. One that's listed twice counts once.
+  variants: Map<FamilyId, Set<VariantId>> = Map(),
+  titled: Set<FamilyId> = Set(),
+}
 
-fn count_barcodes(catalog: Catalog, market: Market) -> Map<Text, Page> {
+fn survey(catalog: Catalog, market: Market) -> Map<Text, Page> {
   var pages = Map<Text, Page>()
   for listing in market.listings {
     edit page = pages.get_or_insert(listing.page, Page {})
+    if catalog.family_named(listing.title) is some(family) { page.titled.add(family) }
     variant = catalog.identify(listing.barcode) else continue
     page.variants.get_or_insert(catalog.variants[variant].family, Set()).add(variant)
   }
@@ -46,8 +50,9 @@ fn count_barcodes(catalog: Catalog, market: Market) -> Map<Text, Page> {
   pages
 }
 
-// The families with the most variants on the page.
+// A shopper goes by the title. If that names no family, those with the most variants lead.
 fn Page.leaders(self) -> Set<FamilyId> {
+  if not @titled.is_empty() { return @titled }
   most = @variants.map((_, variants) => variants.size).max() else return Set()
   Set.of(@variants.filter_map((family, variants) => if variants.size == most {
     family
