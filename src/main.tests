@@ -86,3 +86,22 @@ test "an export that can't be read ends with 2" with scenarios {
     expect run_command("matches seller").exit_code == 2
   })
 }
+
+test "a damaged export is read or refused, and never crashes the tool" (
+  position: u16,
+  byte: u8?,
+  damages_seller: Bool,
+) with scenarios {
+  var damaged = copy (if damages_seller { seller } else { marketplace }).bytes
+  at = Int(position) % damaged.size
+  if byte is some(new) { damaged[at] = new } else { damaged.truncate(at) }
+  with_tool(() => {
+    write_file(if damages_seller { "seller" } else { "market" }, damaged)
+    ran = run_command("check seller market")
+    if ran.exit_code == 2 {
+      expect ran.stdout == "" and ran.stderr.starts_with("variants: ")
+    } else {
+      expect ran.exit_code <= 1 and ran.stdout.contains("Matched ") and ran.stderr == ""
+    }
+  })
+}

@@ -1,0 +1,188 @@
+// Tries the rules in NOTES.md on generated shops, whose rows may be wrong in any way.
+import random
+import ./audit { audit }
+import ./findings { Kind }
+import ./matching { reconcile }
+import ./shop { Shop }
+import ./tables
+
+// The key is written out here, so that these tests don't rely on the code that compares names.
+table Color  | text: Str | key: Str {
+  gray       | "Kır"     | "kır"
+  loud_gray  | "KIR"     | "kır"
+  dirt       | "KİR"     | "kir"
+  blue       | "Mavi"    | "mavi"
+  translated | "Blue"    | "blue"
+}
+
+type Digit = Int where 0 <= it <= 2
+
+// Families 0 and 1 are shirts, and 2 is trousers. The barcode 0 is none.
+data VariantRow { family: Digit, color: Color, size: Digit, barcode: Int }
+data ListingRow { page: Digit, color: Color, size: Digit, barcode: Int }
+data Rows { variants: List<VariantRow>, listings: List<ListingRow> }
+
+// Most listings follow a variant, so that there's something to learn, and the rest are noise. The
+// seller's sizes are S0 to S2, and the marketplace's are 0 to 2.
+fn draw(seed: u64) -> Rows {
+  var rng = random.new(seed), rows = Rows { variants: [], listings: [] }
+  for number in 1..=1 + rng.below(14) {
+    barcode = match rng.below(10) {
+      0..=2 => 0
+      3 => 1
+      else => number
+    }
+
+    color = Color.all[rng.below(4)]
+    rows.variants.push(VariantRow { family: rng.below(3), color, size: rng.below(3), barcode })
+  }
+
+  for _ in 0..rng.below(24) {
+    variant = rows.variants[rng.below(rows.variants.size)]
+    color = if variant.color == :blue { Color.translated } else { variant.color }
+    rows.listings.push(ListingRow {
+      page: if rng.below(6) == 0 { rng.below(3) } else { variant.family },
+      color: if rng.below(6) == 0 { Color.all[rng.below(5)] } else { color },
+      size: if rng.below(6) == 0 { rng.below(3) } else { variant.size },
+      barcode: match rng.below(10) {
+        0..=3 => 0
+        4 => rng.below(20)
+        else => variant.barcode
+      },
+    })
+  }
+
+  rows
+}
+
+fn Rows.variant_lines(self) -> List<Text> {
+  List.filled_by(@variants.size, at => {
+    row = @variants[at]
+    category = if row.family == 2 { "Pantolon" } else { "Gömlek" }
+    "{at},F{row.family},{category},{row.color.text},S{row.size},{row.barcode}"
+  })
+}
+
+fn Rows.listing_lines(self) -> List<Text> {
+  List.filled_by(@listings.size, at => {
+    row = @listings[at]
+    "{at},P{row.page},{row.color.text},{row.size},{row.barcode}"
+  })
+}
+
+fn Rows.shop(self) -> Shop {
+  Shop(@variant_lines().join("\n"), @listing_lines().join("\n"))
+}
+
+// The rows of the `matches` table, without its headings.
+fn match_rows(example: Shop) -> List<List<Text>> {
+  reconciled = reconcile(example.catalog, example.market)
+  copy tables.of_matches(example.catalog, example.market, reconciled).rows[1..]
+}
+
+// Each matched listing, with its variant's position.
+fn Rows.matches(self) -> List<(ListingRow, Int)> {
+  match_rows(@shop()).filter_map(row => (@listings[try row[0].to_int()], try row[4].to_int()))
+}
+
+test "two variants are never matched to one combination" (seed: u64) {
+  matches = draw(seed).matches()
+  for (a, first) in matches {
+    for (b, second) in matches {
+      if a.page == b.page and a.color.key == b.color.key and a.size == b.size {
+        expect first == second
+      }
+    }
+  }
+}
+
+test "a matched size was seen with a barcode in the same category" (seed: u64) {
+  rows = draw(seed)
+  for (listing, at) in rows.matches() {
+    variant = rows.variants[at]
+    expect rows.variants.any(teacher => {
+      (teacher.family == 2) == (variant.family == 2)
+        and teacher.size == variant.size
+        and teacher.barcode != 0
+        and rows.listings.any(seen => seen.barcode == teacher.barcode and seen.size == listing.size)
+    })
+  }
+}
+
+test "a match never goes against a barcode" (seed: u64) {
+  rows = draw(seed)
+  for (listing, at) in rows.matches() {
+    own = rows.variants[at].barcode
+    is_known = rows.variants.any(variant => variant.barcode == listing.barcode)
+    expect listing.barcode == 0 or listing.barcode == own or own == 0 and not is_known
+  }
+}
+
+test "every variant and listing is matched or reported" (seed: u64) {
+  example = draw(seed).shop()
+  found = audit(example.catalog, example.market, reconcile(example.catalog, example.market))
+  all_found = Kind.all.flat_map(kind => found.of_kind(kind))
+  rows = match_rows(example)
+  for row in rows {
+    expect row[4] != "" or all_found.any(finding => finding.listings.has(row[0]))
+  }
+
+  for variant in example.catalog.variants {
+    is_matched = rows.any(row => row[4] == variant.sku)
+    expect is_matched or all_found.any(finding => finding.skus.has(variant.sku))
+    if is_matched {
+      expect not found.of_kind(:missing).any(gap => gap.skus.has(variant.sku))
+    }
+  }
+}
+
+test "the order of the rows changes no result" (seed: u64, order: u64) {
+  rows = draw(seed)
+  var rng = random.new(order), variants = rows.variant_lines(), listings = rows.listing_lines()
+  rng.shuffle(edit variants)
+  rng.shuffle(edit listings)
+  shuffled = Shop(variants.join("\n"), listings.join("\n"))
+  expect match_rows(shuffled).sorted() == match_rows(rows.shop()).sorted()
+}
+
+test "the generated shops reach every result" {
+  var seen = Set<Text>()
+  for seed in 0..500 {
+    for row in match_rows(draw(u64(seed)).shop()) { seen.add(row[5]) }
+  }
+
+  expect seen.keys().sorted() == [
+    "by_barcode", "by_category_size", "by_options", "clash", "not_made", "unknown_page",
+    "unmatched", "wrong_barcode", "wrong_option", "wrong_page",
+  ]
+}
+
+// The test knows the true answer here. Each family translates the colors in its own way, each
+// category the sizes, and the marketplace makes no mistakes, though it may split a family by color.
+test "a faithful marketplace is matched exactly, and fully once each label has a barcode" (
+  seed: u64,
+) {
+  var rng = random.new(seed), variants = "", listings = ""
+  var expected = List<(Text, Bool)>()
+  for family in 0..4 {
+    category = family % 2
+    is_split = rng.below(2) == 0
+    has_barcode = List.filled_by(9, _ => rng.below(3) > 0)
+    for at in 0..9 {
+      (color, size) = (at / 3, at % 3)
+      sku = "{family}-{at}"
+      barcode = if has_barcode[at] { sku[..] } else { "" }
+      page = if is_split { "{family}-{color}" } else { "{family}" }
+      variants += "{sku},F{family},C{category},renk{color},beden{size},{barcode}\n"
+      listings += "{sku},{page},color{(color + family) % 3},size{(size + category) % 3},{barcode}\n"
+      color_is_taught = [0, 1, 2].any(other => has_barcode[color * 3 + other])
+      size_is_taught = [0, 1, 2].any(other => has_barcode[other * 3 + size])
+      expected.push((sku, color_is_taught and size_is_taught))
+    }
+  }
+
+  for at, row in match_rows(Shop(variants, listings)) {
+    (sku, is_taught) = expected[at]
+    expect row[4] == sku or not is_taught and row[5] is "unmatched" | "unknown_page"
+  }
+}
