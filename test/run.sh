@@ -1,0 +1,41 @@
+#!/bin/sh
+# Runs the built program on a large shop, with one mistake of a known kind in every tenth family.
+set -e
+
+families=${FAMILIES:-10000}
+awk -v families="$families" 'BEGIN {
+  split("Kırmızı Mavi Yeşil Sarı", colors); split("Red Blue Green Yellow", labels)
+  split("XS S M L XL", sizes)
+  print "sku;family;category;color;size;barcode" > "seller.csv"
+  print "listing,page,color,size,barcode" > "market.csv"
+  for (f = 0; f < families; f++) for (c = 1; c <= 4; c++) for (s = 1; s <= 5; s++) {
+    sku = f "-" c "-" s
+    barcode = (c == s) ? "" : sprintf("869%08d%d%d", f, c, s)
+    print sku ";Model " f ";Kategori " f % 7 ";" colors[c] ";" sizes[s] ";" barcode > "seller.csv"
+
+    page = f; size = 30 + 2 * (s + f % 7); is_first = (c == 1 && s == 2)
+    if (f % 50 == 0 && is_first) page = f + 1
+    if (f % 50 == 10 && is_first) size += 2
+    if (f % 50 == 20 && is_first) continue
+    if (f % 50 == 30 && c == 4) page = f "b"
+    rest = ",P" page "," labels[c] "," size ","
+    print "L" sku rest barcode > "market.csv"
+    if (f % 50 == 40 && is_first) print "again" sku rest > "market.csv"
+  }
+}'
+
+code=0
+"$PROGRAM" check seller.csv market.csv --csv > findings.csv || code=$?
+test "$code" = 1
+tail -n +2 findings.csv | cut -d, -f1 | tr -d '"' | sort | uniq -c | awk '{ print $2, $1 }' > counts
+for kind in duplicate missing split wrong_option wrong_page; do
+  echo "$kind $((families / 50))"
+done | diff - counts
+
+# Each listing is named after its true SKU.
+"$PROGRAM" matches seller.csv market.csv > matches
+right=$(awk '$1 == "L" $5 || $1 == "again" $5' matches | wc -l)
+test "$right" -eq $((families * 20 - families / 25))
+
+"$PROGRAM" options seller.csv market.csv > options
+test "$(wc -l < options)" -eq $((families * 9 + 1))
