@@ -72,7 +72,7 @@ pub fn check_missing(
         _ = color_pages.get_or_insert((variant.family, copy variant.options.color.key), page)
       }
       :clash(id) | :wrong_page(id) | :wrong_option(id) => listed.add(id)
-      :ambiguous(_) | :unknown_options => unsure_pages.add(page)
+      :ambiguous | :unknown_options => unsure_pages.add(page)
       :wrong_barcode(_) | :not_made | :unknown_page => {}
     }
   }

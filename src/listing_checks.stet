@@ -21,7 +21,7 @@ pub fn check_listings(
     edit finding = found.about(kind, topic_of(kind, listing), detail)
     finding.pages.add(listing.page)
     finding.listings.add(listing.code)
-    for id in outcome.variants() { finding.skus.add(catalog.variants[id].sku) }
+    if outcome.variant() is some(id) { finding.skus.add(catalog.variants[id].sku) }
   }
 }
 
@@ -71,15 +71,12 @@ fn explain(
       ].filter_map(error => error)
       (:wrong_option, "{shown} sends {catalog.describe(id)}, but {errors.join(" and ")}.")
     }
-    :wrong_barcode(ids) => {
+    :wrong_barcode(id) => {
       barcode = listing.barcode else panic("only a barcode can disagree")
-      (
-        :wrong_barcode,
-        "{shown} means {catalog.describe(ids[0])}, whose barcode isn't {barcode.text}.",
-      )
+      (:wrong_barcode, "{shown} means {catalog.describe(id)}, whose barcode isn't {barcode.text}.")
     }
     :not_made => (:not_made, "{shown} isn't a variant of {owner(catalog, residents)}.")
-    :ambiguous(_) => (:unmatched, "{shown} could be more than one variant.")
+    :ambiguous => (:unmatched, "{shown} could be more than one variant.")
     :unknown_options =>
       (:unmatched, "{shown} can't be translated{unread_part(catalog, reconciled, listing)}.")
     :unknown_page => (:unknown_page, "Nothing ties {listing.page} to a family.")

@@ -38,30 +38,35 @@ fn by_options(
   listing: Listing,
   families: Set<FamilyId>,
 ) -> Outcome {
-  var named = List<VariantId>(), unread = List<(FamilyId, Translation)>()
+  var possible: VariantId? = none, ruled_out: VariantId? = none
+  var unread = List<(FamilyId, Translation)>()
   for family in families {
     var translation = glossary.translate(catalog, listing, family)
     if glossary.sizes.is_odd_page(catalog, listing.page, family) { translation.size = :disputed }
-    if translation.options() is some(options) {
-      named.extend(catalog.with_options(family, options))
-    } else {
+    options = translation.options() else {
       unread.push((family, translation))
+      continue
+    }
+
+    for id in catalog.with_options(family, options) {
+      if not barcodes_agree(catalog, listing, catalog.variants[id]) {
+        ruled_out = id
+      } else if possible is none {
+        possible = id
+      } else {
+        return :ambiguous
+      }
     }
   }
 
-  if named.is_empty() {
-    return if unread.is_empty() { :not_made } else { :unknown_options }
+  if possible is some(id) {
+    variant = catalog.variants[id]
+    has_rival = unread.any(((family, partial)) => may_also_offer(catalog, family, partial, variant))
+    return if has_rival { :ambiguous } else { :matched(id) }
   }
 
-  possible = named.filter(id => barcodes_agree(catalog, listing, catalog.variants[id]))
-  if possible.is_empty() { return :wrong_barcode(named) }
-  [only] = possible else return :ambiguous(possible)
-  variant = catalog.variants[only]
-  if unread.any(((family, translation)) => may_also_offer(catalog, family, translation, variant)) {
-    return :ambiguous(possible)
-  }
-
-  :matched(only)
+  if ruled_out is some(id) { return :wrong_barcode(id) }
+  if unread.is_empty() { :not_made } else { :unknown_options }
 }
 
 // A marketplace may give a barcode of its own to a variant that has none.

@@ -6,10 +6,10 @@ pub type Outcome =
   | matched(VariantId)
   | clash(VariantId)  // It would match, but another variant is offered as the same combination.
   | wrong_page(VariantId)
-  | wrong_option(VariantId)  // The barcode is this variant's, but the labels mean something else.
-  | wrong_barcode(List<VariantId>)  // The labels mean these variants, but the barcode isn't theirs.
-  | not_made  // The labels mean a combination that the seller doesn't have.
-  | ambiguous(List<VariantId>)  // It may be any of these, or another family's on a merged page.
+  | wrong_option(VariantId)   // The barcode is this variant's, but the labels mean something else.
+  | wrong_barcode(VariantId)  // The labels mean this variant, but the barcode isn't its own.
+  | not_made                  // The labels mean a combination that the seller doesn't have.
+  | ambiguous                 // More than one variant could be meant.
   | unknown_options
   | unknown_page
 
@@ -31,12 +31,11 @@ pub fn Outcome.matched_variant(self) -> VariantId? {
   if self is :matched(variant) { variant } else { none }
 }
 
-// The variants that the listing has to do with, whether or not it's matched.
-pub fn Outcome.variants(self) -> List<VariantId> {
+// The variant that the listing has to do with, whether or not it's matched.
+pub fn Outcome.variant(self) -> VariantId? {
   match self {
-    :matched(id) | :clash(id) | :wrong_page(id) | :wrong_option(id) => [id]
-    :wrong_barcode(ids) | :ambiguous(ids) => ids
-    :not_made | :unknown_options | :unknown_page => []
+    :matched(id) | :clash(id) | :wrong_page(id) | :wrong_option(id) | :wrong_barcode(id) => id
+    :not_made | :ambiguous | :unknown_options | :unknown_page => none
   }
 }
 

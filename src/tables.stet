@@ -45,7 +45,7 @@ fn result_of(catalog: Catalog, glossary: Glossary, listing: Listing, outcome: Ou
     :wrong_option(_) => "wrong_option"
     :wrong_barcode(_) => "wrong_barcode"
     :not_made => "not_made"
-    :ambiguous(_) | :unknown_options => "unmatched"
+    :ambiguous | :unknown_options => "unmatched"
     :unknown_page => "unknown_page"
   }
 }

@@ -39,3 +39,17 @@ test "$right" -eq $((families * 20 - families / 25))
 
 "$PROGRAM" options seller.csv market.csv > options
 test "$(wc -l < options)" -eq $((families * 9 + 1))
+
+# The report stays small when thousands of SKUs share one combination.
+awk 'BEGIN {
+  print "sku,family,category,color,size,barcode" > "seller.csv"
+  print "listing,page,color,size,barcode" > "market.csv"
+  for (n = 1; n <= 5000; n++) {
+    print n ",F,C,,," n > "seller.csv"
+    print n ",P,,," (n % 2 ? n : "") > "market.csv"
+  }
+}'
+code=0
+"$PROGRAM" check seller.csv market.csv > report || code=$?
+test "$code" = 1
+test "$(wc -c < report)" -lt 1000000
