@@ -9,6 +9,8 @@ pub type FamilyId = index of Catalog.families
 
 pub data Variant { sku: Text, family: FamilyId, options: Options, barcode: Barcode? }
 
+pub spec fn Variant.has_barcode(self, key: Str) -> Bool { @barcode is some(own) and own.key == key }
+
 // Shirts and trousers that share a name are two families, so a family has just one category.
 pub data Family {
   name: Name,
@@ -29,6 +31,13 @@ pub type Catalog {
   by_options: Map<(FamilyId, Text, Text), List<VariantId>> = Map(),
   by_barcode: Map<Text, List<VariantId>> = Map(),
 }
+  claim every key, ids in @by_barcode {
+    every id in ids {
+      0 <= Int(id) < @variants.size and @variants[id].has_barcode(key)
+    }
+  }
+
+pub spec fn Catalog.has_variant(self, id: VariantId) -> Bool { 0 <= Int(id) < @variants.size }
 
 pub fn Catalog.read(bytes: [u8]) -> Catalog {
   export = Sheet.read(bytes)

@@ -8,7 +8,35 @@ import ./pages { Layout }
 // There's an outcome for each listing, in the same order.
 pub data Reconciliation { layout: Layout, glossary: Glossary, outcomes: List<Outcome> }
 
+spec fn looks_different(a: Listing, b: Listing) -> Bool {
+  a.page != b.page
+    or a.options.color.key != b.options.color.key
+    or a.options.size.key != b.options.size.key
+}
+
+spec fn may_carry_barcode(catalog: Catalog, id: VariantId, listing: Listing) -> Bool {
+  listed = listing.barcode else return true
+  catalog.has_variant(id)
+    and (catalog.variants[id].barcode is none or catalog.variants[id].has_barcode(listed.key))
+}
+
 pub fn reconcile(catalog: Catalog, market: Market) -> Reconciliation {
+  claim result.outcomes.size == market.listings.size
+
+  // Two different variants are never matched to the same color and size on a page.
+  claim every i in 0..market.listings.size {
+    every j in 0..market.listings.size {
+      if result.outcomes[i] is :matched(a) and result.outcomes[j] is :matched(b) and a != b {
+        looks_different(market.listings[i], market.listings[j])
+      }
+    }
+  }
+
+  // A match never goes against a barcode.
+  claim every at in 0..market.listings.size {
+    if result.outcomes[at] is :matched(id) { may_carry_barcode(catalog, id, market.listings[at]) }
+  }
+
   layout = Layout(catalog, market)
   glossary = Glossary.learn(catalog, market, layout)
   proposals = market.listings.map(listing => propose(catalog, layout, glossary, listing))
@@ -17,6 +45,8 @@ pub fn reconcile(catalog: Catalog, market: Market) -> Reconciliation {
 }
 
 fn propose(catalog: Catalog, layout: Layout, glossary: Glossary, listing: Listing) -> Outcome {
+  claim if result is :matched(id) { may_carry_barcode(catalog, id, listing) }
+
   families = layout.residents[listing.page]
   if families.is_empty() { return :unknown_page }
   id = catalog.identify(listing.barcode)
@@ -38,6 +68,8 @@ fn by_options(
   listing: Listing,
   families: Set<FamilyId>,
 ) -> Outcome {
+  claim if result is :matched(id) { may_carry_barcode(catalog, id, listing) }
+
   var possible: VariantId? = none, ruled_out: VariantId? = none
   var unread = List<(FamilyId, Translation)>()
   for family in families {
