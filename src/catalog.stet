@@ -12,12 +12,13 @@ pub data Variant { sku: Text, family: FamilyId, options: Options, barcode: Barco
 pub spec fn Variant.has_barcode(self, key: Str) -> Bool { @barcode is some(own) and own.key == key }
 
 // Shirts and trousers that share a name are two families, so a family has just one category.
-pub data Family {
-  name: Name,
-  category: Name,
+pub type Family {
+  pub readonly name: Name,
+  pub readonly category: Name,
   colors: Map<Text, Name> = Map(),
   sizes: Map<Text, Name> = Map(),
 }
+  claim every key, size in @sizes { size.key == key }
 
 pub fn Family.text(self) -> Text { "{@name.text} ({@category.text})" }
 pub fn Family.color_named(self, name: Name) -> Name? { @colors.get(name.key) }
@@ -36,6 +37,18 @@ pub type Catalog {
       0 <= Int(id) < @variants.size and @variants[id].has_barcode(key)
     }
   }
+
+  claim every key, ids in @by_options {
+    every id in ids {
+      0 <= Int(id) < @variants.size
+        and @variants[id].family == key.0
+        and @variants[id].options.size.key == key.2
+    }
+  }
+
+pub spec fn Catalog.is_in(self, family: FamilyId, category: Str) -> Bool {
+  0 <= Int(family) < @families.size and @families[family].category.key == category
+}
 
 pub spec fn Catalog.has_variant(self, id: VariantId) -> Bool { 0 <= Int(id) < @variants.size }
 

@@ -15,7 +15,17 @@ pub data Entry {
 // The entries are by their labels' keys, and the labels by their meanings' keys.
 pub type Chart { pub readonly entries: Map<Text, Entry>, labels: Map<Text, List<Text>> }
 
+// The label and the value are keys.
+pub spec fn has_vote(votes: [Vote], label: Str, value: Str) -> Bool {
+  any vote in votes { vote.label.key == label and vote.value.key == value }
+}
+
 pub fn Chart.learn(votes: [Vote]) -> Chart {
+  // No meaning is made up.
+  claim every key, entry in result.entries {
+    entry.label.key == key and if entry.meaning is some(value) { has_vote(votes, key, value.key) }
+  }
+
   var entries = Map<Text, Entry>(), labels = Map<Text, List<Text>>()
   for key, group in votes.group_by(vote => copy vote.label.key) {
     entry = count(group)
@@ -36,6 +46,10 @@ pub fn Chart.learn(votes: [Vote]) -> Chart {
 // Counts the votes on one label. It takes two thirds to settle its meaning, since a closer result
 // suggests that the marketplace uses the label for two things.
 fn count(votes: [Vote]) -> Entry {
+  claim any vote in votes {
+    vote.label == result.label and (result.meaning is none or result.meaning == vote.value)
+  }
+
   var voters = Map<Text, Set<Int>>()
   for vote in votes { voters.get_or_insert(vote.value.key, Set()).add(vote.voter) }
   best = votes.max_by(vote => voters[vote.value.key].size) else panic("a label has a vote")
@@ -56,6 +70,11 @@ fn looks_like_a_slip(entry: Entry, labels_for_value: Int) -> Bool {
 }
 
 pub fn Entry.is_same_spelling(self) -> Bool { @meaning is some(value) and value.is_same(@label) }
+
+// The label and the value are keys.
+pub spec fn Chart.says(self, label: Str, value: Str) -> Bool {
+  @entries.get(label) is some(entry) and entry.meaning is some(meant) and meant.key == value
+}
 
 pub fn Chart.meaning(self, label: Name) -> Name? { (try @entries.get(label.key)).meaning }
 

@@ -8,21 +8,62 @@ import ./pages { Layout }
 // A listing whose barcode identifies its variant, with the options that each side gives it.
 pub data Sighting {
   page: Text,
+  category: Text,  // Its key.
   family: FamilyId,
   variant: VariantId,
   shown: Options,
   real: Options,
 }
 
+// Whether one of these listings shows this size under this label. All three are keys.
+pub spec fn shows_size(sightings: [Sighting], category: Str, label: Str, size: Str) -> Bool {
+  any seen in sightings {
+    seen.category == category and seen.shown.size.key == label and seen.real.size.key == size
+  }
+}
+
+// The same, in terms of the two exports: a listing with this label has the barcode of a variant
+// that has this size, and is in this category.
+pub spec fn is_attested(
+  catalog: Catalog,
+  market: Market,
+  category: Str,
+  label: Str,
+  size: Str,
+) -> Bool {
+  any listing in market.listings {
+    listing.options.size.key == label
+      and listing.barcode is some(barcode)
+      and any variant in catalog.variants {
+        variant.has_barcode(barcode.key)
+          and variant.options.size.key == size
+          and catalog.is_in(variant.family, category)
+      }
+  }
+}
+
 // A listing on another product's page uses that product's labels, so it teaches nothing.
 pub fn sightings_of(catalog: Catalog, market: Market, layout: Layout) -> List<Sighting> {
-  market.listings.filter_map(listing => {
-    variant = try catalog.identify(listing.barcode)
-    family = catalog.variants[variant].family
-    if not layout.is_home(listing.page, family) { return none }
-    real = catalog.variants[variant].options
-    Sighting { page: listing.page, family, variant, shown: listing.options, real }
-  })
+  claim every seen in result {
+    is_attested(catalog, market, seen.category, seen.shown.size.key, seen.real.size.key)
+  }
+
+  var sightings = List<Sighting>()
+  for listing in market.listings {
+    id = catalog.identify(listing.barcode) else continue
+    variant = catalog.variants[id]
+    if not layout.is_home(listing.page, variant.family) { continue }
+    sightings.push(Sighting {
+      page: listing.page,
+      category: catalog.families[variant.family].category.key,
+      family: variant.family,
+      variant: id,
+      shown: listing.options,
+      real: variant.options,
+    })
+  }
+
+  sightings
 }
 
 // What a label means in the seller's words.

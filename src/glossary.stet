@@ -1,7 +1,7 @@
 // Translates between the marketplace's options and the seller's.
 import ./catalog { Catalog, FamilyId, Variant }
 import ./colors { Colors }
-import ./evidence { Reading, sightings_of }
+import ./evidence { Reading, is_attested, sightings_of }
 import ./market { Listing, Market }
 import ./options { Options }
 import ./pages { Layout }
@@ -10,8 +10,14 @@ import ./sizes { Sizes }
 pub data Glossary { colors: Colors, sizes: Sizes }
 
 pub fn Glossary.learn(catalog: Catalog, market: Market, layout: Layout) -> Glossary {
+  claim every category: Text, label: Text, size: Text {
+    if result.sizes.knows(category, label, size) {
+      is_attested(catalog, market, category, label, size)
+    }
+  }
+
   sightings = sightings_of(catalog, market, layout)
-  Glossary { colors: Colors.learn(catalog, sightings), sizes: Sizes.learn(catalog, sightings) }
+  Glossary { colors: Colors.learn(catalog, sightings), sizes: Sizes.learn(sightings) }
 }
 
 // What a listing's labels mean, if it's one of this family's.

@@ -1,5 +1,6 @@
 // Decides which variant each listing offers.
 import ./catalog { Catalog, FamilyId, Variant, VariantId }
+import ./evidence { is_attested }
 import ./glossary { Glossary, Translation }
 import ./market { Listing, Market }
 import ./outcomes { Outcome, settle }
@@ -20,6 +21,32 @@ spec fn may_carry_barcode(catalog: Catalog, id: VariantId, listing: Listing) -> 
     and (catalog.variants[id].barcode is none or catalog.variants[id].has_barcode(listed.key))
 }
 
+// Whether the listing's size is spelled like the variant's, or a barcode in the variant's own
+// category shows that the one stands for the other.
+spec fn size_is_founded(catalog: Catalog, market: Market, listing: Listing, id: VariantId) -> Bool {
+  if not catalog.has_variant(id) { return false }
+  variant = catalog.variants[id]
+  family = catalog.families.get(Int(variant.family)) else return false
+  label = listing.options.size.key
+  size = variant.options.size.key
+  label == size or is_attested(catalog, market, family.category.key, label, size)
+}
+
+// The same, in terms of what was learned.
+spec fn size_is_known(
+  catalog: Catalog,
+  glossary: Glossary,
+  listing: Listing,
+  id: VariantId,
+) -> Bool {
+  if not catalog.has_variant(id) { return false }
+  variant = catalog.variants[id]
+  family = catalog.families.get(Int(variant.family)) else return false
+  label = listing.options.size.key
+  size = variant.options.size.key
+  label == size or glossary.sizes.knows(family.category.key, label, size)
+}
+
 pub fn reconcile(catalog: Catalog, market: Market) -> Reconciliation {
   claim result.outcomes.size == market.listings.size
 
@@ -29,6 +56,13 @@ pub fn reconcile(catalog: Catalog, market: Market) -> Reconciliation {
       if result.outcomes[i] is :matched(a) and result.outcomes[j] is :matched(b) and a != b {
         looks_different(market.listings[i], market.listings[j])
       }
+    }
+  }
+
+  // What a size is called in one category is never used to match a listing in another.
+  claim every at in 0..market.listings.size {
+    if result.outcomes[at] is :matched(id) {
+      size_is_founded(catalog, market, market.listings[at], id)
     }
   }
 
@@ -46,6 +80,13 @@ pub fn reconcile(catalog: Catalog, market: Market) -> Reconciliation {
 
 fn propose(catalog: Catalog, layout: Layout, glossary: Glossary, listing: Listing) -> Outcome {
   claim if result is :matched(id) { may_carry_barcode(catalog, id, listing) }
+  claim if result is :matched(id) {
+    size_is_known(catalog, glossary, listing, id)
+      or listing.barcode is some(barcode)
+        and catalog.has_variant(id)
+        and catalog.variants[id].has_barcode(barcode.key)
+        and 0 <= Int(catalog.variants[id].family) < catalog.families.size
+  }
 
   families = layout.residents[listing.page]
   if families.is_empty() { return :unknown_page }
@@ -69,6 +110,7 @@ fn by_options(
   families: Set<FamilyId>,
 ) -> Outcome {
   claim if result is :matched(id) { may_carry_barcode(catalog, id, listing) }
+  claim if result is :matched(id) { size_is_known(catalog, glossary, listing, id) }
 
   var possible: VariantId? = none, ruled_out: VariantId? = none
   var unread = List<(FamilyId, Translation)>()

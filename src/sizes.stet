@@ -1,7 +1,7 @@
 // Learns sizes. Each category is learned apart, since 38 is a shirt's M and a pair of trousers' XL.
 import ./catalog { Catalog, FamilyId }
 import ./charts { Chart, Vote }
-import ./evidence { Reading, Sighting }
+import ./evidence { Reading, Sighting, shows_size }
 import ./names { Name }
 
 // By the category's key.
@@ -21,27 +21,56 @@ pub data FamilySizes {
   odd_pages: Set<Text>,
 }
 
-pub fn Sizes.learn(catalog: Catalog, sightings: [Sighting]) -> Sizes {
+// Whether each size in the chart was seen under its label, in this category.
+spec fn rests_on(chart: Chart, sightings: [Sighting], category: Str) -> Bool {
+  every label, entry in chart.entries {
+    entry.label.key == label
+      and if entry.meaning is some(size) { shows_size(sightings, category, label, size.key) }
+  }
+}
+
+spec fn CategorySizes.rests_on(self, sightings: [Sighting], category: Str) -> Bool {
+  rests_on(@chart, sightings, category)
+    and every _, own in @families { rests_on(own.chart, sightings, category) }
+}
+
+// Whether any of the category's charts gives the label this meaning. All three are keys.
+pub spec fn Sizes.knows(self, category: Str, label: Str, size: Str) -> Bool {
+  @categories.get(category) is some(learned)
+    and (learned.chart.says(label, size)
+      or any _, own in learned.families { own.chart.says(label, size) })
+}
+
+pub fn Sizes.learn(sightings: [Sighting]) -> Sizes {
+  claim every category: Text, label: Text, size: Text {
+    if result.knows(category, label, size) { shows_size(sightings, category, label, size) }
+  }
+
   var categories = Map<Text, CategorySizes>()
-  for category, group in sightings.group_by(
-    seen => copy catalog.families[seen.family].category.key
-  ) {
-    categories[category] = learn_category(group)
+  for category, group in sightings.group_by(seen => copy seen.category) {
+    invariant every key, learned in categories { learned.rests_on(sightings, key) }
+
+    categories[category] = learn_category(category, group)
   }
 
   Sizes { categories }
 }
 
-fn learn_category(sightings: [Sighting]) -> CategorySizes {
+fn learn_category(category: Str, sightings: [Sighting]) -> CategorySizes {
+  proved require every seen in sightings { seen.category == category }
+
+  claim result.rests_on(sightings, category)
+
   groups = sightings.group_by(seen => seen.family)
   var charts = Map<FamilyId, Chart>(), votes = List<Vote>()
   for family, group in groups {
-    chart = Chart.learn(group.map(seen => Vote {
-      label: seen.shown.size,
-      value: seen.real.size,
-      voter: Int(seen.variant),
-    }))
+    invariant every _, learned in charts { rests_on(learned, sightings, category) }
+    invariant every vote in votes {
+      shows_size(sightings, category, vote.label.key, vote.value.key)
+    }
 
+    chart = Chart.learn(group.map(vote_of))
+    prove rests_on(chart, sightings, category)
     votes.append(chart.conclusions(Int(family)))
     charts[family] = chart
   }
@@ -49,6 +78,8 @@ fn learn_category(sightings: [Sighting]) -> CategorySizes {
   shared_chart = Chart.learn(votes)
   var families = Map<FamilyId, FamilySizes>()
   for family, chart in charts {
+    invariant every _, own in families { rests_on(own.chart, sightings, category) }
+
     families[family] = FamilySizes {
       chart,
       follows_category: chart.is_part_of(shared_chart),
@@ -60,6 +91,10 @@ fn learn_category(sightings: [Sighting]) -> CategorySizes {
   CategorySizes { chart: shared_chart, keeps_spelling: shared_chart.keeps_spelling(), families }
 }
 
+fn vote_of(seen: Sighting) -> Vote {
+  Vote { label: seen.shown.size, value: seen.real.size, voter: Int(seen.variant) }
+}
+
 fn odd_pages(chart: Chart, sightings: [Sighting]) -> Set<Text> {
   Set.of(sightings.group_by(seen => copy seen.page).filter_map((page, group) => {
     wrong = group.count(seen => not chart.means(seen.shown.size, seen.real.size))
@@ -69,6 +104,10 @@ fn odd_pages(chart: Chart, sightings: [Sighting]) -> Set<Text> {
 
 // A family's own barcodes come first, then its category's, and then the label's spelling.
 pub fn Sizes.read(self, catalog: Catalog, family: FamilyId, label: Name) -> Reading {
+  claim if result is :means(size, _) {
+    size.key == label.key or @knows(catalog.families[family].category.key, label.key, size.key)
+  }
+
   by_spelling = if catalog.families[family].size_named(label) is some(size) {
     Reading.means(size, :spelling)
   } else {
