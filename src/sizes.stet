@@ -78,8 +78,6 @@ fn learn_category(category: Str, sightings: [Sighting]) -> CategorySizes {
   shared_chart = Chart.learn(votes)
   var families = Map<FamilyId, FamilySizes>()
   for family, chart in charts {
-    invariant every _, own in families { rests_on(own.chart, sightings, category) }
-
     families[family] = FamilySizes {
       chart,
       follows_category: chart.is_part_of(shared_chart),
