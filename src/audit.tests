@@ -118,10 +118,17 @@ test "one label for two colors, each on its own page" {
     ]
 }
 
-test "a size that rests on one barcode, against its category" {
+test "a size that goes against its category" {
   variants = "{oxford}T,Keten,Gömlek,Bej,M,5\nU,İpek,Gömlek,Bej,S,6"
   listings = "{oxford_page}x,Q,Beige,38,5\ny,R,Beige,38,6"
   expect found(:unusual_option, variants, listings)
-    == ["R|y|U|38 is S in İpek (Gömlek), but M in most of its category."]
+    == ["R|y|U|38 is S in İpek (Gömlek), but is usually M."]
   expect found(:unusual_option, variants.replace("İpek,Gömlek", "İpek,Elbise"), listings) == []
+}
+
+test "two sizes that are swapped in every color" {
+  expect found(:unusual_option, oxford, "a,P,Red,M,1\nb,P,Red,S,2\nc,P,Blue,M,3\nd,P,Blue,S,4") == [
+    "P|a, c|KS, MS|M is S in Oxford (Gömlek), but is usually M.",
+    "P|b, d|KM, MM|S is M in Oxford (Gömlek), but is usually S.",
+  ]
 }

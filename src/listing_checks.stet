@@ -154,10 +154,11 @@ fn oddities(
     )
   }
 
-  if glossary.sizes.usual_meaning(catalog, variant.family, size) is some(usual) {
-    here = variant.options.size.shown()
+  real = variant.options.size
+  if glossary.sizes.usual_meaning(catalog, variant.family, size) is some(usual)
+      and not usual.is_same(real) {
     details.push(
-      "{size.shown()} is {here} in {family.text()}, but {usual.shown()} in most of its category."
+      "{size.shown()} is {real.shown()} in {family.text()}, but is usually {usual.shown()}."
     )
   }
 

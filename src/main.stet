@@ -18,8 +18,7 @@ data Arguments {
 }
 
 type Command =
-  // report the problems, and exit with 1 if there are any
-  | check(seller: cli.File, marketplace: cli.File)
+  | check(seller: cli.File, marketplace: cli.File)    // report problems, and exit with 1 if any
   | matches(seller: cli.File, marketplace: cli.File)  // show the variant that each listing offers
   | options(seller: cli.File, marketplace: cli.File)  // show how colors and sizes were translated
 

@@ -140,11 +140,13 @@ pub fn Sizes.label_for(self, catalog: Catalog, family: FamilyId, size: Name) -> 
   if @read(catalog, family, label).agrees_with(size) { label } else { none }
 }
 
-// What the category means by a label, if just one of the family's barcodes says otherwise. In a
-// family of one color, nothing else can show that two sizes were swapped.
+// What a label would mean if the family's own barcodes were left aside. When two sizes are swapped
+// in every color, those barcodes agree with each other, and only this can show it.
 pub fn Sizes.usual_meaning(self, catalog: Catalog, family: FamilyId, label: Name) -> Name? {
-  category = try @categories.get(catalog.families[family].category.key)
-  entry = try category.families.get(family)?.chart.entries.get(label.key)
-  usual = try category.chart.meaning(label)
-  if entry.backers == 1 and not usual.is_same(try entry.meaning) { usual } else { none }
+  category = @categories.get(catalog.families[family].category.key)
+  if category?.chart.entries.get(label.key) is some(entry) and entry.backers >= 2 {
+    if entry.meaning is some(size) { return size }
+  }
+
+  catalog.families[family].size_named(label)
 }
