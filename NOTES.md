@@ -11,6 +11,8 @@ SPEC.md is a brief, so these were decided without the owner.
   its category, but only where its own barcodes say nothing.
 - **When is a family on another's page a merge, and when a mistake?** It's a mistake if the family
   has a better home, or is of another category. Otherwise it's a merge.
+- **Is a split always a problem?** It's reported, and `check` ends with 1, even where the
+  marketplace gives every color its own page.
 
 ## Rules that must always hold
 1. Two different variants are never matched to the same color and size on a page.
@@ -19,3 +21,38 @@ SPEC.md is a brief, so these were decided without the owner.
 4. A listing is never matched to a variant that its barcode says it isn't.
 5. Nothing drops out silently: each variant and each listing is matched, or is in the report.
 6. The order of the rows in an export never changes what's matched.
+
+## Other rules
+A *label* is the marketplace's name for a color or a size.
+
+### Reading
+- Names ignore case and spacing, but not accents. Case is always Turkish, so WHITE isn't White.
+- SKUs, listing ids and page ids are compared exactly, apart from spaces around them.
+- The same family name in two categories is two families, and as a title it names neither.
+- Zeros in front of a numeric barcode don't count. `-`, `yok`, `n/a`, `none`, `null` and `0` are no
+  barcode. Check digits aren't tested, since sellers make up codes of their own.
+- A barcode that a spreadsheet has rounded, such as 8,69E+12, gets the export refused.
+
+### Pages
+- A page is led by the family in its title, or else by those with the most variants by barcode.
+- Another family there is on the wrong page if it leads some other page, has more variants on
+  another, or shares no leader's category. Its listings there teach nothing.
+
+### Learning
+- A label means what two thirds of its variants say. A variant that's listed twice counts once.
+- If a color or size has several labels, any that rests on one variant is in doubt, unless it's the
+  seller's own word.
+- A label that's spelled like one of the family's colors always means that color.
+- Two variants can give a color label a meaning of its own on their page. Sizes are family-wide.
+- A category's sizes are learned in the same way, with a vote for each family. A family borrows one
+  only if all its own sizes agree with the category's, and it has no label for that size.
+- A size is matched by its spelling only if none of the family's sizes is known to be translated.
+  A family with no barcodes goes by its category in this.
+
+### Matching
+- A listing that no barcode identifies is matched only if just one variant on its page could be
+  meant. On a merged page, a family that can't read the labels still could be, if it has that color.
+- Nothing is matched by options on a page where half of the family's barcodes go against its sizes.
+- A barcode that the seller doesn't know fits only a variant that has none. One that the seller
+  repeats teaches nothing, and fits only the variants that have it.
+- A variant whose barcode is on a faulty listing is reported with that listing, and not as missing.
