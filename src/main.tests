@@ -1,6 +1,6 @@
 // These tests run the real main on a simulated machine.
 import server/scenarios { CommandResult, run_command, write_file }
-import ./shop { market_headings, seller_headings }
+import ./shop { market_headings, seller_headings, titled_headings }
 
 const seller = seller_headings + "KS,Oxford,Gömlek,Kırmızı,S,1\nKM,Oxford,Gömlek,Kırmızı,M,2\n"
 const marketplace = market_headings + "L1,P1,Red,36,1\nL2,P1,Red,38,2\n"
@@ -102,6 +102,185 @@ test "a damaged export is read or refused, and never crashes the tool" (
       expect ran.stdout == "" and ran.stderr.starts_with("variants: ")
     } else {
       expect ran.exit_code <= 1 and ran.stdout.contains("Matched ") and ran.stderr == ""
+    }
+  })
+}
+
+const oxfords = """
+  OX-S,Oxford,Gömlek,Mavi,S,101
+  OX-M,Oxford,Gömlek,Mavi,M,102
+  OX-L,Oxford,Gömlek,Mavi,L,103
+
+  """
+
+const ketens = """
+  KT-S,Keten,Gömlek,Mavi,S,301
+  KT-M,Keten,Gömlek,Mavi,M,302
+  KT-L,Keten,Gömlek,Mavi,L,303
+  KT-XL,Keten,Gömlek,Mavi,XL,
+
+  """
+
+const chinos = "CH-30,Chino,Pantolon,Haki,30,201\nCH-32,Chino,Pantolon,Haki,32,202\n"
+
+fn write_titled(variants: Str, listings: Str) {
+  write_file("seller", seller_headings + variants)
+  write_file("market", titled_headings + listings)
+}
+
+test "a stray listing that keeps its own title is on the wrong page" with scenarios {
+  listings = """
+    L1,P1,Oxford,Blue,S,101
+    L2,P1,Oxford,Blue,M,102
+    L3,P2,Oxford,Blue,L,103
+    L4,P2,Chino,Khaki,30,201
+    L5,P2,Chino,Khaki,32,202
+    """
+
+  with_tool(() => {
+    write_titled(oxfords + chinos, listings)
+    expect run_command("check seller market") == CommandResult {
+      exit_code: 1,
+      stdout: """
+        Variants on the wrong page (1): may send the wrong item
+          Blue / L sends Oxford (Gömlek) in Mavi / L, on a page for Chino (Pantolon). It belongs on P1.
+            page P2; listing L3; SKU OX-L
+
+        Matched 4 of 5 listings, and found 1 problem.
+
+        """,
+    }
+  })
+}
+
+test "a titled stray is on the wrong page in its own category too" with scenarios {
+  listings = """
+    L1,P1,Oxford,Blue,S,101
+    L2,P1,Oxford,Blue,M,102
+    L3,P2,OXFORD,Navy,L,103
+    L4,P2,Keten,Blue,S,301
+    L5,P2,Keten,Blue,M,302
+    L6,P2,Keten,Blue,L,303
+    L7,P2,Keten,Blue,XL,
+    """
+
+  with_tool(() => {
+    write_titled(oxfords + ketens, listings)
+    expect run_command("check seller market") == CommandResult {
+      exit_code: 1,
+      stdout: """
+        Variants on the wrong page (1): may send the wrong item
+          Navy / L sends Oxford (Gömlek) in Mavi / L, on a page for Keten (Gömlek). It belongs on P1.
+            page P2; listing L3; SKU OX-L
+
+        Matched 6 of 7 listings, and found 1 problem.
+
+        """,
+    }
+  })
+}
+
+test "a titled stray with no barcode isn't matched to the page's own variant" with scenarios {
+  listings = """
+    L1,P1,Oxford,Blue,S,101
+    L2,P1,Oxford,Blue,M,102
+    L3,P2,Oxford,Blue,L,
+    L4,P2,Keten,Blue,S,301
+    L5,P2,Keten,Blue,M,302
+    L6,P2,Keten,Blue,XL,
+    """
+
+  with_tool(() => {
+    write_titled(oxfords + ketens, listings)
+    expect run_command("matches seller market --csv") == CommandResult {
+      stdout: """
+        \u{feff}listing,page,color,size,sku,result
+        L1,P1,Blue,S,OX-S,by_barcode
+        L2,P1,Blue,M,OX-M,by_barcode
+        L3,P2,Blue,L,,wrong_page
+        L4,P2,Blue,S,KT-S,by_barcode
+        L5,P2,Blue,M,KT-M,by_barcode
+        L6,P2,Blue,XL,KT-XL,by_options
+
+        """,
+    }
+  })
+}
+
+test "a family that's outnumbered in the titles is merged, even with no barcodes" with scenarios {
+  listings = """
+    L1,P1,Oxford,Blue,S,101
+    L2,P1,Oxford,Blue,M,102
+    L3,P1,Oxford,Blue,L,103
+    L4,P1,Keten,Bej,S,
+    L5,P1,Keten,Bej,M,
+    """
+
+  with_tool(() => {
+    write_titled(oxfords + "KT-S,Keten,Gömlek,Bej,S,\nKT-M,Keten,Gömlek,Bej,M,\n", listings)
+    expect run_command("check seller market") == CommandResult {
+      exit_code: 1,
+      stdout: """
+        Merged families (1)
+          One page holds Oxford (Gömlek), Keten (Gömlek).
+            page P1
+
+        Matched 5 of 5 listings, and found 1 problem.
+
+        """,
+    }
+  })
+}
+
+test "families that are named equally often lead together" with scenarios {
+  listings = """
+    L1,P1,Oxford,Blue,S,101
+    L2,P1,Oxford,Blue,M,102
+    L3,P1,Chino,Khaki,30,201
+    L4,P1,Chino,Khaki,32,202
+    """
+
+  with_tool(() => {
+    write_titled(
+      "OX-S,Oxford,Gömlek,Mavi,S,101\nOX-M,Oxford,Gömlek,Mavi,M,102\n" + chinos,
+      listings,
+    )
+    expect run_command("check seller market") == CommandResult {
+      exit_code: 1,
+      stdout: """
+        Merged families (1)
+          One page holds Oxford (Gömlek), Chino (Pantolon).
+            page P1
+
+        Matched 4 of 4 listings, and found 1 problem.
+
+        """,
+    }
+  })
+}
+
+test "a title outranks the page's barcodes" with scenarios {
+  listings = """
+    L1,P1,Oxford,Blue,S,101
+    L2,P2,Chino,Khaki,30,201
+    L3,P2,Chino,Blue,M,102
+    L4,P2,Chino,Blue,L,103
+    """
+
+  with_tool(() => {
+    write_titled(oxfords + "CH-30,Chino,Pantolon,Haki,30,201\n", listings)
+    expect run_command("check seller market") == CommandResult {
+      exit_code: 1,
+      stdout: """
+        Variants on the wrong page (2): may send the wrong item
+          Blue / M sends Oxford (Gömlek) in Mavi / M, on a page for Chino (Pantolon). It belongs on P1.
+            page P2; listing L3; SKU OX-M
+          Blue / L sends Oxford (Gömlek) in Mavi / L, on a page for Chino (Pantolon). It belongs on P1.
+            page P2; listing L4; SKU OX-L
+
+        Matched 2 of 4 listings, and found 2 problems.
+
+        """,
     }
   })
 }

@@ -1,4 +1,4 @@
-import ./shop { Shop, seller_headings }
+import ./shop { Shop }
 import ./tables
 
 // Each listing's SKU, if it's matched, and its result.
@@ -98,10 +98,7 @@ test "nothing is inferred on a page that seems to have another size chart" {
 }
 
 fn titled_results(variants: Str, listings: Str) -> List<Text> {
-  results_of(Shop {
-    catalog: Catalog.read(seller_headings + variants),
-    market: Market.read("listing,page,title,color,size,barcode\n{listings}"),
-  })
+  results_of(Shop.titled(variants, listings))
 }
 
 test "a title places a page that has no barcodes" {

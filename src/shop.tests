@@ -13,3 +13,12 @@ pub fn Shop.new(variants: Str, listings: Str) -> Shop {
     market: Market.read(market_headings + listings),
   }
 }
+
+pub const titled_headings = "listing,page,title,color,size,barcode\n"
+
+pub fn Shop.titled(variants: Str, listings: Str) -> Shop {
+  Shop {
+    catalog: Catalog.read(seller_headings + variants),
+    market: Market.read(titled_headings + listings),
+  }
+}
