@@ -4,7 +4,7 @@ import ./evidence { is_attested }
 import ./glossary { Glossary, Translation }
 import ./market { Listing, Market }
 import ./outcomes { Outcome, settle }
-import ./pages { Layout }
+import ./pages { Layout, may_be_on }
 
 // There's an outcome for each listing, in the same order.
 pub data Reconciliation { layout: Layout, glossary: Glossary, outcomes: List<Outcome> }
@@ -47,6 +47,10 @@ spec fn size_is_known(
   label == size or glossary.sizes.knows(family.category.key, label, size)
 }
 
+spec fn family_by_title_alone(catalog: Catalog, listing: Listing) -> FamilyId? {
+  if catalog.identify(listing.barcode) is none { catalog.family_named(listing.title) } else { none }
+}
+
 pub fn reconcile(catalog: Catalog, market: Market) -> Reconciliation {
   claim result.outcomes.size == market.listings.size
 
@@ -69,6 +73,21 @@ pub fn reconcile(catalog: Catalog, market: Market) -> Reconciliation {
   // A match never goes against a barcode.
   claim every at in 0..market.listings.size {
     if result.outcomes[at] is :matched(id) { may_carry_barcode(catalog, id, market.listings[at]) }
+  }
+
+  // A listing is never matched to a variant of a family that's on the wrong page there.
+  claim every at, listing in market.listings {
+    if result.outcomes[at] is :matched(id) {
+      may_be_on(catalog, market.listings, listing.page, catalog.variants[id].family)
+    }
+  }
+
+  // Nor is it matched at all if its title names such a family, unless a barcode identifies it.
+  claim every at, listing in market.listings {
+    if result.outcomes[at] is :matched(_)
+        and family_by_title_alone(catalog, listing) is some(family) {
+      may_be_on(catalog, market.listings, listing.page, family)
+    }
   }
 
   layout = Layout(catalog, market)

@@ -1,6 +1,6 @@
 // Works out from barcodes and titles which families each page is for.
 import ./catalog { Catalog, FamilyId, VariantId }
-import ./market { Market }
+import ./market { Listing, Market }
 
 pub type Layout {
   // The families that each page is for. Several mean a merge, and none that the page is unknown.
@@ -9,7 +9,60 @@ pub type Layout {
   pub readonly homes: SideTable<FamilyId, List<Text>>,
 }
 
+spec fn title_count(catalog: Catalog, listings: [Listing], page: Str, family: FamilyId) -> Int {
+  listings.count(listing => listing.page == page and catalog.family_named(listing.title) == family)
+}
+
+spec fn is_listed(catalog: Catalog, listings: [Listing], page: Str, id: VariantId) -> Bool {
+  any listing in listings {
+    listing.page == page and catalog.identify(listing.barcode) == id
+  }
+}
+
+// How many of the family's variants the page's barcodes identify.
+spec fn variant_count(catalog: Catalog, listings: [Listing], page: Str, family: FamilyId) -> Int {
+  claim result >= 0
+
+  last = listings.last() else return 0
+  before = listings[..listings.size - 1]
+  is_new = last.page == page
+    and catalog.identify(last.barcode) is some(id)
+    and catalog.variants.get(Int(id))?.family == family
+    and not is_listed(catalog, before, page, id)
+  variant_count(catalog, before, page, family) + if is_new { 1 } else { 0 }
+}
+
+spec fn leads(catalog: Catalog, listings: [Listing], page: Str, family: FamilyId) -> Bool {
+  if any other: FamilyId { title_count(catalog, listings, page, other) > 0 } {
+    titles = title_count(catalog, listings, page, family)
+    every other: FamilyId { title_count(catalog, listings, page, other) <= titles }
+  } else {
+    variants = variant_count(catalog, listings, page, family)
+    variants > 0
+      and every other: FamilyId { variant_count(catalog, listings, page, other) <= variants }
+  }
+}
+
+// Whether the family leads the page, or has no better one and shares a leader's category.
+pub spec fn may_be_on(catalog: Catalog, listings: [Listing], page: Str, family: FamilyId) -> Bool {
+  if leads(catalog, listings, page, family) { return true }
+  category = catalog.families.get(Int(family))?.category.key else return false
+  variants = variant_count(catalog, listings, page, family)
+  (any leader: FamilyId {
+    leads(catalog, listings, page, leader) and catalog.is_in(leader, category)
+  })
+    and every other: Text {
+      not leads(catalog, listings, other, family)
+        and variant_count(catalog, listings, other, family) <= variants
+    }
+}
+
 pub fn Layout.new(catalog: Catalog, market: Market) -> Layout {
+  // No page is taken to be for a family that's on the wrong page there.
+  claim every code, families in result.residents {
+    every family in families { may_be_on(catalog, market.listings, code, family) }
+  }
+
   pages = survey(catalog, market)
   standings = standings_of(catalog, pages)
   var residents = Map<Text, Set<FamilyId>>()

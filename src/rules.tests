@@ -19,13 +19,14 @@ type Digit = Int where 0 <= it <= 2
 
 // Families 0 and 1 are shirts, and 2 is trousers. The barcode 0 is none.
 data VariantRow { family: Digit, color: Color, size: Digit, barcode: Int }
-data ListingRow { page: Digit, color: Color, size: Digit, barcode: Int }
+data ListingRow { page: Digit, title: Digit?, color: Color, size: Digit, barcode: Int }
 data Rows { variants: List<VariantRow>, listings: List<ListingRow> }
 
 // Most listings follow a variant, so that there's something to learn, and the rest are noise. The
-// seller's sizes are S0 to S2, and the marketplace's are 0 to 2.
+// seller's sizes are S0 to S2, and the marketplace's are 0 to 2. Half of the shops have titles.
 fn draw(seed: u64) -> Rows {
   var rng = random.new(seed), rows = Rows { variants: [], listings: [] }
+  has_titles = rng.below(2) == 0
   for number in 1..=1 + rng.below(14) {
     barcode = match rng.below(10) {
       0..=2 => 0
@@ -42,6 +43,7 @@ fn draw(seed: u64) -> Rows {
     color = if variant.color == :blue { Color.translated } else { variant.color }
     rows.listings.push(ListingRow {
       page: if rng.below(6) == 0 { rng.below(3) } else { variant.family },
+      title: if has_titles { draw_title(edit rng, variant.family) } else { none },
       color: if rng.below(6) == 0 { Color.all[rng.below(5)] } else { color },
       size: if rng.below(6) == 0 { rng.below(3) } else { variant.size },
       barcode: match rng.below(10) {
@@ -55,6 +57,14 @@ fn draw(seed: u64) -> Rows {
   rows
 }
 
+fn draw_title(edit rng: random.Rng, family: Digit) -> Digit? {
+  match rng.below(8) {
+    0 | 1 => none
+    2 => rng.below(3)
+    else => family
+  }
+}
+
 fn Rows.variant_lines(self) -> List<Text> {
   List.filled_by(@variants.size, at => {
     row = @variants[at]
@@ -66,12 +76,13 @@ fn Rows.variant_lines(self) -> List<Text> {
 fn Rows.listing_lines(self) -> List<Text> {
   List.filled_by(@listings.size, at => {
     row = @listings[at]
-    "{at},P{row.page},{row.color.text},{row.size},{row.barcode}"
+    title = if row.title is some(family) { "F{family}" } else { "" }
+    "{at},P{row.page},{title},{row.color.text},{row.size},{row.barcode}"
   })
 }
 
 fn Rows.shop(self) -> Shop {
-  Shop(@variant_lines().join("\n"), @listing_lines().join("\n"))
+  Shop.titled(@variant_lines().join("\n"), @listing_lines().join("\n"))
 }
 
 // The rows of the `matches` table, without its headings.
@@ -141,8 +152,106 @@ test "the order of the rows changes no result" (seed: u64, order: u64) {
   var rng = random.new(order), variants = rows.variant_lines(), listings = rows.listing_lines()
   rng.shuffle(edit variants)
   rng.shuffle(edit listings)
-  shuffled = Shop(variants.join("\n"), listings.join("\n"))
+  shuffled = Shop.titled(variants.join("\n"), listings.join("\n"))
   expect match_rows(shuffled).sorted() == match_rows(rows.shop()).sorted()
+}
+
+// A slow model of the rules for pages, which shares nothing with pages.stet.
+const digits: List<Digit> = [0, 1, 2]
+
+fn Rows.family_by_title(self, listing: ListingRow) -> Digit? {
+  family = try listing.title
+  if @variants.any(variant => variant.family == family) { family } else { none }
+}
+
+fn Rows.family_by_barcode(self, listing: ListingRow) -> Digit? {
+  if listing.barcode == 0 { return none }
+  [only] = @variants.filter(variant => variant.barcode == listing.barcode) else return none
+  only.family
+}
+
+fn Rows.title_count(self, page: Digit, family: Digit) -> Int {
+  @listings.count(listing => listing.page == page and @family_by_title(listing) == family)
+}
+
+fn Rows.variant_count(self, page: Digit, family: Digit) -> Int {
+  own = @listings.filter(listing => listing.page == page and @family_by_barcode(listing) == family)
+  Set.of(own.map(listing => listing.barcode)).size
+}
+
+fn Rows.leads(self, page: Digit, family: Digit) -> Bool {
+  by_title = digits.map(other => @title_count(page, other))
+  counts = if by_title.sum() > 0 {
+    by_title
+  } else {
+    digits.map(other => @variant_count(page, other))
+  }
+
+  counts[family] > 0 and counts.all(count => count <= counts[family])
+}
+
+type Place = absent | leading | merged | wrong_page
+
+fn Rows.place(self, page: Digit, family: Digit) -> Place {
+  if @title_count(page, family) + @variant_count(page, family) == 0 { return :absent }
+  if @leads(page, family) { return :leading }
+  has_better_page = digits.any(other => {
+    @leads(other, family) or @variant_count(other, family) > @variant_count(page, family)
+  })
+
+  fits = digits.any(leader => @leads(page, leader) and (leader == 2) == (family == 2))
+  if fits and not has_better_page { :merged } else { :wrong_page }
+}
+
+test "a page is for its leaders, and for the families that fit and have no better page" (
+  seed: u64,
+) {
+  rows = draw(seed)
+  Shop { catalog, market } = rows.shop()
+  residents = reconcile(catalog, market).layout.residents
+  for listing in rows.listings {
+    names = residents["P{listing.page}"].map(id => copy catalog.families[id].name.text)
+    expected = digits.filter(family => rows.place(listing.page, family) is :leading | :merged)
+    expect names.sorted() == expected.map(family => "F{family}")
+  }
+}
+
+test "just the strays are reported as on the wrong page, by barcode or else by title" (seed: u64) {
+  rows = draw(seed)
+  example = rows.shop()
+  found = audit(example.catalog, example.market, reconcile(example.catalog, example.market))
+  for at, row in match_rows(example) {
+    listing = rows.listings[at]
+    family = rows.family_by_barcode(listing) else rows.family_by_title(listing)
+    reports = found.of_kind(:wrong_page).filter(finding => finding.listings.has(row[0]))
+    if family is some(own) and rows.place(listing.page, own) == :wrong_page {
+      expect row[4] == "" and row[5] == "wrong_page"
+      expect reports.size == 1 and reports[0].detail.contains("F{own}")
+      expect reports[0].skus.is_empty() == (rows.family_by_barcode(listing) is none)
+    } else {
+      expect row[5] != "wrong_page" and reports.is_empty()
+    }
+  }
+}
+
+test "no listing is matched to a family that's on the wrong page there" (seed: u64) {
+  rows = draw(seed)
+  for (listing, at) in rows.matches() {
+    expect rows.place(listing.page, rows.variants[at].family) is :leading | :merged
+  }
+}
+
+test "the generated titles name families in every place, with barcodes and without" {
+  var seen = Set<(Place, Bool)>()
+  for seed in 0..500 {
+    rows = draw(u64(seed))
+    for listing in rows.listings {
+      family = rows.family_by_title(listing) else continue
+      seen.add((rows.place(listing.page, family), rows.variant_count(listing.page, family) > 0))
+    }
+  }
+
+  expect seen.size == 6
 }
 
 test "the generated shops reach every result" {
