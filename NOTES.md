@@ -21,6 +21,9 @@ SPEC.md is a brief, so these were decided without the owner.
 4. A listing is never matched to a variant that its barcode says it isn't.
 5. Nothing drops out silently: each variant and each listing is matched, or is in the report.
 6. The order of the rows in an export never changes what's matched.
+7. A family that's outnumbered in a page's titles, and leads another page, is never accepted as
+   merged there.
+8. A listing is never matched to a variant of a family that's on the wrong page there.
 
 ## Other rules
 A *label* is the marketplace's name for a color or a size.
@@ -34,9 +37,13 @@ A *label* is the marketplace's name for a color or a size.
 - A barcode that a spreadsheet has rounded, such as 8,69E+12, gets the export refused.
 
 ### Pages
-- A page is led by the family in its title, or else by those with the most variants by barcode.
-- Another family there is on the wrong page if it leads some other page, has more variants on
-  another, or shares no leader's category. Its listings there teach nothing.
+- A page is led by the family that the most of its listings name in their titles. If they name none,
+  it's led by the one with the most variants by barcode. Equals lead together.
+- Another family there, by title or by barcode, is on the wrong page if it leads some other page, has
+  more variants by barcode on another, or shares no leader's category. Its barcodes there teach
+  nothing. Otherwise it's merged, even if it has no barcodes.
+- A listing that no barcode identifies is on the wrong page if its title's family is. It's matched to
+  nothing, and keeps no variant from being missing.
 
 ### Learning
 - A label means what two thirds of its variants say. A variant that's listed twice counts once.
@@ -55,4 +62,4 @@ A *label* is the marketplace's name for a color or a size.
 - Nothing is matched by options on a page where half of the family's barcodes go against its sizes.
 - A barcode that the seller doesn't know fits only a variant that has none. One that the seller
   repeats teaches nothing, and fits only the variants that have it.
-- A variant whose barcode is on a faulty listing is reported with that listing, and not as missing.
+- A variant whose barcode identifies a faulty listing is reported with that listing, and not as missing.

@@ -47,15 +47,15 @@ Both are UTF-8 CSV with headings, separated by commas, semicolons or tabs. Other
 | both | barcode | barkod | yes |
 
 If the marketplace has other headings for its options, name them, as in
-`--color-column Shade --size-column Fit`. A title that's a family's name ties its page to that
-family, even with no barcodes. NOTES.md has the rules for learning and matching.
+`--color-column Shade --size-column Fit`. A page is for the family whose name is the title of the most
+of its listings, even with no barcodes. NOTES.md has the rules for pages, learning and matching.
 
 ## What `check` reports
 The first six may send the wrong item.
 
 | Kind | Meaning |
 |-|-|
-| wrong_page | The barcode is a variant of another product than the page's. |
+| wrong_page | The barcode, or else the title, is of another product than the page's. |
 | wrong_option | The barcode is one variant's, but the color or size means something else. |
 | clash | Different variants are offered as one combination, so none of them is matched. |
 | wrong_barcode | The options mean a variant, but the barcode isn't that variant's. |
@@ -75,11 +75,18 @@ Proved of the matching, for any two exports once they've been read:
 - A listing is matched only if its size is spelled like the variant's, or a barcode in that
   variant's own category shows the same label on the same size.
 - A listing that has a barcode is never matched to a variant that has a different one.
+- A family that doesn't lead a page is never accepted as merged there if it leads another page, has
+  more variants by barcode on another, or shares no leader's category.
+- No listing there is matched to such a family. If a listing's title names one, and no barcode
+  identifies the listing, it isn't matched at all.
 
-Those proofs take as given which names and barcodes count as the same, and they don't say that
-anything is matched at all. The rest is only tested:
+Those proofs take as given which names and barcodes count as the same, which family a title names
+and which variant a barcode identifies. They don't say that anything is matched, merged or reported
+at all. The rest is only tested:
 - Dotted and dotless letters stay apart, which is tried for every Unicode character.
 - On generated shops, a faithful marketplace is matched correctly, every variant and listing is
   matched or reported, and the order of the rows changes no match.
-- Reading the exports, finding splits, merges and wrong pages, and the reports have examples, and a
-  script runs the program on 200,000 variants.
+- On those shops, each page's families and the listings that are reported as on the wrong page are
+  the same as a slow model's.
+- Reading the exports, finding splits and merges, and the reports have examples, and a script runs
+  the program on 200,000 variants.

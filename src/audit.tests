@@ -13,10 +13,14 @@ const oxford = """
 const oxford_page = "a,P,Red,36,1\nb,P,Red,38,2\nc,P,Blue,36,3\nd,P,Blue,38,4\n"
 
 // Each finding of one kind, as its pages, listings, SKUs and detail.
-fn found(kind: Kind, variants: Str, listings: Str) -> List<Text> {
-  Shop { catalog, market } = Shop(variants, listings)
+fn found_in(kind: Kind, example: Shop) -> List<Text> {
+  Shop { catalog, market } = example
   rows = audit(catalog, market, reconcile(catalog, market)).table().rows
   rows.filter(row => row[0] == kind.name).map(row => row[2..].join("|"))
+}
+
+fn found(kind: Kind, variants: Str, listings: Str) -> List<Text> {
+  found_in(kind, Shop(variants, listings))
 }
 
 test "a sound page has no findings" { expect found(each(Kind.all), oxford, oxford_page) == [] }
@@ -30,6 +34,30 @@ test "a variant on the wrong page" {
     == [
       "P|x|T|Red / 36 sends Keten (Gömlek) in Bej / S, on a page for Oxford (Gömlek). It belongs on Q.",
     ]
+}
+
+test "a stray that only its title identifies keeps no variant from being missing" {
+  // It has no barcode, an unknown one, or one that the seller repeats.
+  barcode = each("", "99", "6")
+  example = Shop.titled(
+    "{oxford}T,Keten,Gömlek,Mavi,S,5\nU,Keten,Gömlek,Mavi,M,6\nV,Keten,Gömlek,Mavi,L,6",
+    """
+      a,P,Oxford,Red,36,1
+      b,P,Oxford,Red,38,2
+      c,P,Oxford,Blue,36,3
+      x,P,KETEN,Blue,38,{barcode}
+      y,Q,Keten,Blue,36,5
+      """,
+  )
+
+  expect found_in(:wrong_page, example) == [
+    "P|x||Blue / 38 has the title of Keten (Gömlek), on a page for Oxford (Gömlek). It belongs on Q.",
+  ]
+  expect found_in(:missing, example) == [
+    "P||MM|Oxford (Gömlek) in Mavi / M has no listing. It would be Blue / 38.",
+    "Q||U|Keten (Gömlek) in Mavi / M has no listing. It would be Blue / 38.",
+    "Q||V|Keten (Gömlek) in Mavi / L has no listing.",
+  ]
 }
 
 test "options that name another variant" {

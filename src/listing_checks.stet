@@ -8,6 +8,7 @@ import ./matching { Reconciliation }
 import ./names { Name }
 import ./options { Options }
 import ./outcomes { Outcome, combination_of }
+import ./pages { Layout }
 
 pub fn check_listings(
   edit found: Findings,
@@ -52,15 +53,12 @@ fn explain(
     }
     :clash(_) => (:clash, "{shown} stands for more than one variant.")
     :wrong_page(id) => {
-      home = match reconciled.layout.homes[catalog.variants[id].family] {
-        [page] => " It belongs on {page}."
-        else => ""
-      }
-
-      (
-        :wrong_page,
-        "{shown} sends {catalog.describe(id)}, on a page for {owner(catalog, residents)}.{home}",
-      )
+      place = misplacement(catalog, reconciled.layout, listing, catalog.variants[id].family)
+      (:wrong_page, "{shown} sends {catalog.describe(id)}, {place}")
+    }
+    :stray_title(family) => {
+      place = misplacement(catalog, reconciled.layout, listing, family)
+      (:wrong_page, "{shown} has the title of {catalog.families[family].text()}, {place}")
     }
     :wrong_option(id) => {
       variant = catalog.variants[id]
@@ -81,6 +79,15 @@ fn explain(
       (:unmatched, "{shown} can't be translated{unread_part(catalog, reconciled, listing)}.")
     :unknown_page => (:unknown_page, "Nothing ties {listing.page} to a family.")
   }
+}
+
+fn misplacement(catalog: Catalog, layout: Layout, listing: Listing, family: FamilyId) -> Text {
+  home = match layout.homes[family] {
+    [page] => " It belongs on {page}."
+    else => ""
+  }
+
+  "on a page for {owner(catalog, layout.residents[listing.page])}.{home}"
 }
 
 fn owner(catalog: Catalog, residents: Set<FamilyId>) -> Text {

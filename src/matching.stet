@@ -107,10 +107,20 @@ fn propose(catalog: Catalog, layout: Layout, glossary: Glossary, listing: Listin
         and 0 <= Int(catalog.variants[id].family) < catalog.families.size
   }
 
+  claim if result is :matched(id) { layout.is_home(listing.page, catalog.variants[id].family) }
+  claim if result is :matched(_) and family_by_title_alone(catalog, listing) is some(family) {
+    layout.is_home(listing.page, family)
+  }
+
   families = layout.residents[listing.page]
   if families.is_empty() { return :unknown_page }
-  id = catalog.identify(listing.barcode)
-    else return by_options(catalog, glossary, listing, families)
+  id = catalog.identify(listing.barcode) else {
+    if catalog.family_named(listing.title) is some(family) and not families.has(family) {
+      return :stray_title(family)
+    }
+
+    return by_options(catalog, glossary, listing, families)
+  }
 
   variant = catalog.variants[id]
   if not families.has(variant.family) { return :wrong_page(id) }
@@ -130,6 +140,7 @@ fn by_options(
 ) -> Outcome {
   claim if result is :matched(id) { may_carry_barcode(catalog, id, listing) }
   claim if result is :matched(id) { size_is_known(catalog, glossary, listing, id) }
+  claim if result is :matched(id) { families.has(catalog.variants[id].family) }
 
   var possible: VariantId? = none, ruled_out: VariantId? = none
   var unread = List<(FamilyId, Translation)>()

@@ -114,3 +114,9 @@ test "a title outranks a stray barcode" {
   expect titled_results("{oxford}T,İpek,Gömlek,Sarı,S,", listings)
     == ["KS by_barcode", "wrong_page", "T by_category_size"]
 }
+
+test "a barcode outranks its own listing's title" {
+  listings = "a,P,Oxford,Red,36,1\nb,P,Oxford,Red,38,2\nx,P,İpek,Blue,36,3\ny,Q,İpek,Sarı,36,"
+  expect titled_results("{oxford}T,İpek,Gömlek,Sarı,S,", listings)
+    == ["KS by_barcode", "KM by_barcode", "MS by_barcode", "T by_category_size"]
+}

@@ -2,6 +2,8 @@
 import ./catalog { Catalog, FamilyId, VariantId }
 import ./market { Listing, Market }
 
+part pages_proof
+
 pub type Layout {
   // The families that each page is for. Several mean a merge, and none that the page is unknown.
   pub readonly residents: Map<Text, Set<FamilyId>>,
@@ -67,14 +69,33 @@ pub fn Layout.new(catalog: Catalog, market: Market) -> Layout {
   standings = standings_of(catalog, pages)
   var residents = Map<Text, Set<FamilyId>>()
   var homes = SideTable<FamilyId, List<Text>>.filled(catalog.families, [])
+  prove every code: Text, family: FamilyId {
+    leads(catalog, market.listings, code, family)
+      == (pages.get(code) is some(page) and page.is_led_by(family))
+  } by {
+    leads_is_surveyed(pages, catalog, market.listings, code, family)
+  }
+
   for code, page in pages {
+    invariant every done, families in residents {
+      every family in families { may_be_on(catalog, market.listings, done, family) }
+    }
+
     edit families = residents.get_or_insert(code, Set())
     leaders = page.leaders()
     categories = Set.of(leaders.map(leader => copy catalog.families[leader].category.key))
-    for family in leaders { families.add(family) }
-    for family, variants in page.variants {
+    for family in leaders {
+      invariant every known in families { may_be_on(catalog, market.listings, code, known) }
+
+      families.add(family)
+    }
+
+    for family in page.titles.keys() + page.variants.keys() {
+      invariant every known in families { may_be_on(catalog, market.listings, code, known) }
+
       fits = categories.has(catalog.families[family].category.key)
-      if fits and not standings[family].has_better_page(variants.size) { families.add(family) }
+      variants_here = page.variants.get(family)?.size else 0
+      if fits and not standings[family].has_better_page(variants_here) { families.add(family) }
     }
 
     for family in families { homes[family].push(code) }
@@ -88,14 +109,26 @@ pub fn Layout.is_home(self, page: Str, family: FamilyId) -> Bool { @residents[pa
 data Page {
   // The variants that the page's barcodes identify. One that's listed twice counts once.
   variants: Map<FamilyId, Set<VariantId>> = Map(),
-  titled: Set<FamilyId> = Set(),
+  // How many listings have each family's name as their title.
+  titles: Map<FamilyId, Int> = Map(),
 }
 
 fn survey(catalog: Catalog, market: Market) -> Map<Text, Page> {
+  claim is_survey(result, catalog, market.listings)
+
   var pages = Map<Text, Page>()
-  for listing in market.listings {
+  for at, listing in market.listings {
+    invariant is_survey(pages, catalog, market.listings[..at])
+    invariant every code: Text, id: VariantId {
+      if catalog.has_variant(id) {
+        is_listed(catalog, market.listings[..at], code, id)
+          == (pages.get(code)?.variants.get(catalog.variants[id].family) is some(seen)
+            and seen.has(id))
+      }
+    }
+
     edit page = pages.get_or_insert(listing.page, Page {})
-    if catalog.family_named(listing.title) is some(family) { page.titled.add(family) }
+    if catalog.family_named(listing.title) is some(family) { page.titles.increment(family) }
     variant = catalog.identify(listing.barcode) else continue
     page.variants.get_or_insert(catalog.variants[variant].family, Set()).add(variant)
   }
@@ -103,15 +136,20 @@ fn survey(catalog: Catalog, market: Market) -> Map<Text, Page> {
   pages
 }
 
-// A shopper goes by the title. If that names no family, those with the most variants lead.
+// A shopper goes by the titles. If they name no family, those with the most variants lead.
 fn Page.leaders(self) -> Set<FamilyId> {
-  if not @titled.is_empty() { return @titled }
-  most = @variants.map((_, variants) => variants.size).max() else return Set()
-  Set.of(@variants.filter_map((family, variants) => if variants.size == most {
-    family
+  claim every family: FamilyId { result.has(family) == @is_led_by(family) }
+
+  if @titles.is_empty() {
+    with_most(@variants, variants => variants.size)
   } else {
-    none
-  }))
+    with_most(@titles, listings => listings)
+  }
+}
+
+fn with_most<V>(families: Map<FamilyId, V>, count: fn(V) -> Int) -> Set<FamilyId> {
+  most = families.map((_, value) => count(value)).max() else return Set()
+  Set.of(families.filter_map((family, value) => if count(value) == most { family } else { none }))
 }
 
 // How a family does across all the pages.
@@ -123,10 +161,47 @@ fn Standing.has_better_page(self, variants_here: Int) -> Bool {
 }
 
 fn standings_of(catalog: Catalog, pages: Map<Text, Page>) -> SideTable<FamilyId, Standing> {
+  claim every family: FamilyId {
+    if result.get(family) is some(standing) {
+      standing.most_variants >= 0 and every _, page in pages { standing.covers(page, family) }
+    }
+  }
+
   var standings = SideTable<FamilyId, Standing>.filled(catalog.families, Standing {})
   for _, page in pages {
-    for family in page.leaders() { standings[family].leads_a_page = true }
+    invariant every id: FamilyId {
+      if standings.get(id) is some(standing) {
+        standing.most_variants >= 0
+          and every code, done in pages { _rest.has(code) or standing.covers(done, id) }
+      }
+    }
+
+    leaders = page.leaders()
+    spec before = standings
+    for family in leaders {
+      invariant standings.items.size == before.items.size
+      invariant every id: FamilyId {
+        if standings.get(id) is some(standing) {
+          standing.most_variants == before[id].most_variants
+            and standing.leads_a_page
+              == (before[id].leads_a_page or page.is_led_by(id) and not _rest.has(id))
+        }
+      }
+
+      standings[family].leads_a_page = true
+    }
+
+    spec led = standings
     for family, variants in page.variants {
+      invariant standings.items.size == led.items.size
+      invariant every id: FamilyId {
+        if standings.get(id) is some(standing) {
+          standing.leads_a_page == led[id].leads_a_page
+            and standing.most_variants >= led[id].most_variants
+            and (_rest.has(id) or standing.most_variants >= (page.variants.get(id)?.size else 0))
+        }
+      }
+
       standings[family].most_variants = max(standings[family].most_variants, variants.size)
     }
   }
