@@ -89,4 +89,4 @@ at all. The rest is only tested:
 - On those shops, each page's families and the listings that are reported as on the wrong page are
   the same as a slow model's.
 - Reading the exports, finding splits and merges, and the reports have examples, and a script runs
-  the program on 200,000 variants.
+  the program on 200,000 variants, with titles and without.

@@ -32,6 +32,16 @@ for kind in duplicate missing split wrong_option wrong_page; do
   echo "$kind $((families / 50))"
 done | diff - counts
 
+# The findings are the same when each listing has its own family's name as its title.
+awk -F, '{
+  family = $1; sub(/^[A-Za-z]+/, "", family); sub(/-.*/, "", family)
+  print $0 "," (NR == 1 ? "title" : "Model " family)
+}' market.csv > titled.csv
+code=0
+"$PROGRAM" check seller.csv titled.csv --csv > titled_findings.csv || code=$?
+test "$code" = 1
+cmp findings.csv titled_findings.csv
+
 # Each listing is named after its true SKU.
 "$PROGRAM" matches seller.csv market.csv > matches
 right=$(awk '$1 == "L" $5 || $1 == "again" $5' matches | wc -l)
