@@ -1,18 +1,10 @@
 # Notes
 
 ## Open questions
-SPEC.md is a brief, so these were decided without the owner.
-
-- **What do the exports look like?** They're taken to be CSV, with one row for each variant or
-  listing. The marketplace's "own option names" are taken to be its names for colors and sizes, each
-  in a column of its own.
-- **How far does a correspondence reach?** The brief learns "within each family", and also keeps
-  sizes inside a category. So a color never leaves its family, and a family can borrow a size from
-  its category, but only where its own barcodes say nothing.
-- **When is a family on another's page a merge, and when a mistake?** It's a mistake if the family
-  has a better home, or is of another category. Otherwise it's a merge.
-- **Is a split always a problem?** It's reported, and `check` ends with 1, even where the
-  marketplace gives every color its own page.
+- **Should a title that goes against its own listing's barcode be reported?** A listing that's titled
+  Oxford, with a Chino's barcode on Chino's page, is matched by its barcode, and isn't reported.
+- **Should a title choose among a merged page's families?** It doesn't. A listing there that no
+  barcode identifies is matched by its options alone, even to another family than its title's.
 
 ## Rules that must always hold
 1. Two different variants are never matched to the same color and size on a page.
@@ -29,6 +21,8 @@ SPEC.md is a brief, so these were decided without the owner.
 A *label* is the marketplace's name for a color or a size.
 
 ### Reading
+- The exports are CSV, with one row for each variant or listing. The marketplace's "own option names"
+  are its names for colors and sizes, each in a column of its own.
 - Names ignore case and spacing, but not accents. Case is always Turkish, so WHITE isn't White.
 - SKUs, listing ids and page ids are compared exactly, apart from spaces around them.
 - The same family name in two categories is two families, and as a title it names neither.
@@ -44,8 +38,11 @@ A *label* is the marketplace's name for a color or a size.
   nothing. Otherwise it's merged, even if it has no barcodes.
 - A listing that no barcode identifies is on the wrong page if its title's family is. It's matched to
   nothing, and keeps no variant from being missing.
+- Every split is reported, and `check` ends with 1, even where each color has its own page.
 
 ### Learning
+- A color never leaves its family. A family can borrow a size from its category, but only where its
+  own barcodes say nothing.
 - A label means what two thirds of its variants say. A variant that's listed twice counts once.
 - If a color or size has several labels, any that rests on one variant is in doubt, unless it's the
   seller's own word.
