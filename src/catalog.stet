@@ -38,6 +38,17 @@ pub type Catalog {
     }
   }
 
+  // The index of barcodes has each variant that has one, just once.
+  claim every at, variant in @variants {
+    if variant.barcode is some(barcode) {
+      @by_barcode.get(barcode.key) is some(ids) and any id in ids { Int(id) == at }
+    }
+  }
+
+  claim every _, ids in @by_barcode {
+    ids.size > 0 and every at in 1..ids.size { ids[0] < ids[at] }
+  }
+
   claim every key, ids in @by_options {
     every id in ids {
       0 <= Int(id) < @variants.size
@@ -51,6 +62,13 @@ pub spec fn Catalog.is_in(self, family: FamilyId, category: Str) -> Bool {
 }
 
 pub spec fn Catalog.has_variant(self, id: VariantId) -> Bool { 0 <= Int(id) < @variants.size }
+
+// Whether this variant has the barcode, and no other does.
+pub spec fn Catalog.is_only_owner(self, id: VariantId, key: Str) -> Bool {
+  @has_variant(id) and @variants[id].has_barcode(key) and every at, variant in @variants {
+    if variant.has_barcode(key) { at == Int(id) }
+  }
+}
 
 pub fn Catalog.read(bytes: [u8]) -> Catalog {
   export = Sheet.read(bytes)
@@ -108,11 +126,21 @@ pub fn Catalog.with_options(self, family: FamilyId, options: Options) -> [Varian
 }
 
 pub fn Catalog.with_barcode(self, barcode: Barcode) -> [VariantId] {
+  claim every id: VariantId {
+    result.has(id) == (@has_variant(id) and @variants[id].has_barcode(barcode.key))
+  }
+
+  claim result.is_empty() == every variant in @variants { not variant.has_barcode(barcode.key) }
+
   @by_barcode.get(barcode.key) else []
 }
 
 // A barcode that the seller put on several variants identifies none of them.
 pub fn Catalog.identify(self, barcode: Barcode?) -> VariantId? {
+  claim every id: VariantId {
+    (result == id) == (barcode is some(listed) and @is_only_owner(id, listed.key))
+  }
+
   [only] = @with_barcode(try barcode) else return none
   only
 }

@@ -15,10 +15,14 @@ spec fn looks_different(a: Listing, b: Listing) -> Bool {
     or a.options.size.key != b.options.size.key
 }
 
+// Whether the listing's barcode, if it has one, is the variant's own. A variant that has none may
+// also carry one that the seller doesn't know.
 spec fn may_carry_barcode(catalog: Catalog, id: VariantId, listing: Listing) -> Bool {
   listed = listing.barcode else return true
-  catalog.has_variant(id)
-    and (catalog.variants[id].barcode is none or catalog.variants[id].has_barcode(listed.key))
+  if not catalog.has_variant(id) { return false }
+  catalog.variants[id].has_barcode(listed.key)
+    or catalog.variants[id].barcode is none
+      and every other in catalog.variants { not other.has_barcode(listed.key) }
 }
 
 // Whether the listing's size is spelled like the variant's, or a barcode in the variant's own
@@ -73,6 +77,15 @@ pub fn reconcile(catalog: Catalog, market: Market) -> Reconciliation {
   // A match never goes against a barcode.
   claim every at in 0..market.listings.size {
     if result.outcomes[at] is :matched(id) { may_carry_barcode(catalog, id, market.listings[at]) }
+  }
+
+  // A shopper who orders a barcode that the seller knows is sent a variant that has it.
+  claim every at, listing in market.listings {
+    if result.outcomes[at] is :matched(id) and listing.barcode is some(listed) {
+      if any variant in catalog.variants { variant.has_barcode(listed.key) } {
+        catalog.variants[id].has_barcode(listed.key)
+      }
+    }
   }
 
   // A listing is never matched to a variant of a family that's on the wrong page there.
@@ -145,6 +158,12 @@ fn by_options(
   var possible: VariantId? = none, ruled_out: VariantId? = none
   var unread = List<(FamilyId, Translation)>()
   for family in families {
+    invariant if possible is some(id) {
+      may_carry_barcode(catalog, id, listing)
+        and size_is_known(catalog, glossary, listing, id)
+        and families.has(catalog.variants[id].family)
+    }
+
     var translation = glossary.translate(catalog, listing, family)
     if glossary.sizes.is_odd_page(catalog, listing.page, family) { translation.size = :disputed }
     options = translation.options() else {
@@ -153,6 +172,12 @@ fn by_options(
     }
 
     for id in catalog.with_options(family, options) {
+      invariant if possible is some(found) {
+        may_carry_barcode(catalog, found, listing)
+          and size_is_known(catalog, glossary, listing, found)
+          and families.has(catalog.variants[found].family)
+      }
+
       if not barcodes_agree(catalog, listing, catalog.variants[id]) {
         ruled_out = id
       } else if possible is none {
