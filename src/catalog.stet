@@ -49,6 +49,27 @@ pub type Catalog {
     ids.size > 0 and every at in 1..ids.size { ids[0] < ids[at] }
   }
 
+  // The index of names has each family just once.
+  claim every key, ids in @by_name {
+    every id in ids {
+      0 <= Int(id) < @families.size and @families[id].name.key == key
+    }
+  }
+
+  claim every at, family in @families {
+    @by_name.get(family.name.key) is some(ids) and any id in ids { Int(id) == at }
+  }
+
+  claim every _, ids in @by_name {
+    ids.size > 0 and every at in 1..ids.size { ids[0] < ids[at] }
+  }
+
+  // No two families have the same name and category.
+  claim every key, id in @family_ids { @is_in(id, key.1) and @families[id].name.key == key.0 }
+  claim every at, family in @families {
+    @family_ids.get((family.name.key, family.category.key)) is some(id) and Int(id) == at
+  }
+
   claim every key, ids in @by_options {
     every id in ids {
       0 <= Int(id) < @variants.size
@@ -68,6 +89,15 @@ pub spec fn Catalog.is_only_owner(self, id: VariantId, key: Str) -> Bool {
   @has_variant(id) and @variants[id].has_barcode(key) and every at, variant in @variants {
     if variant.has_barcode(key) { at == Int(id) }
   }
+}
+
+// Whether this family has the name, and no other does.
+spec fn Catalog.is_only_family(self, id: FamilyId, key: Str) -> Bool {
+  0 <= Int(id) < @families.size
+    and @families[id].name.key == key
+    and every at, family in @families {
+      if family.name.key == key { at == Int(id) }
+    }
 }
 
 pub fn Catalog.read(bytes: [u8]) -> Catalog {
@@ -94,6 +124,8 @@ pub fn Catalog.read(bytes: [u8]) -> Catalog {
 }
 
 fn Catalog.add_family(edit self, name: Name, category: Name) -> FamilyId {
+  claim @is_in(result, category.key) and @families[result].name.key == name.key
+
   key = (copy name.key, copy category.key)
   if @family_ids.get(key) is some(known) { return known }
   @families.push(Family { name, category })
@@ -116,6 +148,10 @@ fn Catalog.add_variant(edit self, variant: Variant) {
 
 // A name that's used in several categories identifies no family.
 pub fn Catalog.family_named(self, name: Name?) -> FamilyId? {
+  claim every id: FamilyId {
+    (result == id) == (name is some(title) and @is_only_family(id, title.key))
+  }
+
   [only] = try @by_name.get((try name).key) else return none
   only
 }
