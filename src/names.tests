@@ -26,5 +26,31 @@ test "no other character becomes a dotted or a dotless i" {
     letter = Char.of(u32(code)) else continue
     expect (turkish_lower(letter) == 'i') == (letter is 'i' | 'İ')
     expect (turkish_lower(letter) == 'ı') == (letter is 'ı' | 'I')
+    if unicode.fold_char(letter) is 'i' | 'İ' | 'ı' | 'I' { expect letter is 'i' | 'İ' | 'ı' | 'I' }
   }
+}
+
+// The Turkish alphabet, with the circumflexes that some words keep.
+const lower = "abcçdefgğhıijklmnoöprsştuüvyzâîû"
+const upper = "ABCÇDEFGĞHIİJKLMNOÖPRSŞTUÜVYZÂÎÛ"
+
+type Place = Int where 0 <= it < 32
+data Typed { place: Place, is_capital: Bool, is_decomposed: Bool }
+
+test "a name's key is its words in small letters, however they were typed" (
+  words: List<List<Typed>>,
+) {
+  gap = each(" ", "\t\u{a0} ")
+  var written = "", expected = List<Text>()
+  for word in words.filter(word => not word.is_empty()) {
+    written += gap
+    for typed in word {
+      letter = "{(if typed.is_capital { upper } else { lower }).char_list()[typed.place]}"
+      written += if typed.is_decomposed { unicode.nfd(letter) } else { letter }
+    }
+
+    expected.push(word.map(typed => "{lower.char_list()[typed.place]}").join(""))
+  }
+
+  expect key_of(written) == expected.join(" ")
 }
