@@ -10,6 +10,30 @@ pub type Layout {
   // The pages that are for each family. Several mean a split.
   pub readonly homes: SideTable<FamilyId, List<Text>>,
 }
+  claim lists_homes(@homes, @residents)
+
+spec fn holds(residents: Map<Text, Set<FamilyId>>, page: Str, family: FamilyId) -> Bool {
+  residents.get(page) is some(families) and families.has(family)
+}
+
+spec fn has_no_repeats(pages: [Text]) -> Bool {
+  every i in 0..pages.size {
+    every j in 0..i { pages[i] != pages[j] }
+  }
+}
+
+// Whether each family's homes are just the pages that are for it, with none there twice.
+spec fn lists_homes(
+  homes: SideTable<FamilyId, List<Text>>,
+  residents: Map<Text, Set<FamilyId>>,
+) -> Bool {
+  every family: FamilyId {
+    if homes.get(family) is some(pages) {
+      has_no_repeats(pages)
+        and every page: Text { pages.has(page) == holds(residents, page, family) }
+    }
+  }
+}
 
 spec fn title_count(catalog: Catalog, listings: [Listing], page: Str, family: FamilyId) -> Int {
   listings.count(listing => listing.page == page and catalog.family_named(listing.title) == family)
@@ -59,49 +83,116 @@ pub spec fn may_be_on(catalog: Catalog, listings: [Listing], page: Str, family: 
     }
 }
 
+// Whether a title or a barcode on the page names the family, and it may be there.
+pub spec fn is_page_for(
+  catalog: Catalog,
+  listings: [Listing],
+  page: Str,
+  family: FamilyId,
+) -> Bool {
+  title_count(catalog, listings, page, family) + variant_count(catalog, listings, page, family) > 0
+    and may_be_on(catalog, listings, page, family)
+}
+
 pub fn Layout.new(catalog: Catalog, market: Market) -> Layout {
   // No page is taken to be for a family that's on the wrong page there.
   claim every code, families in result.residents {
     every family in families { may_be_on(catalog, market.listings, code, family) }
   }
 
+  // Nor is any other family turned away.
+  claim every code: Text, family: FamilyId {
+    result.places(code, family) == is_page_for(catalog, market.listings, code, family)
+  }
+
   pages = survey(catalog, market)
   standings = standings_of(catalog, pages)
   var residents = Map<Text, Set<FamilyId>>()
-  var homes = SideTable<FamilyId, List<Text>>.filled(catalog.families, [])
-  prove every code: Text, family: FamilyId {
-    leads(catalog, market.listings, code, family)
-      == (pages.get(code) is some(page) and page.is_led_by(family))
-  } by {
-    leads_is_surveyed(pages, catalog, market.listings, code, family)
-  }
-
   for code, page in pages {
     invariant every done, families in residents {
-      every family in families { may_be_on(catalog, market.listings, done, family) }
+      every family: FamilyId {
+        families.has(family) == is_page_for(catalog, market.listings, done, family)
+      }
     }
 
-    edit families = residents.get_or_insert(code, Set())
-    leaders = page.leaders()
-    categories = Set.of(leaders.map(leader => copy catalog.families[leader].category.key))
-    for family in leaders {
-      invariant every known in families { may_be_on(catalog, market.listings, code, known) }
+    invariant every done, _ in pages { _rest.has(done) or residents.has(done) }
 
-      families.add(family)
+    families = page.residents(catalog, standings)
+    prove every family: FamilyId {
+      families.has(family) == is_page_for(catalog, market.listings, code, family)
+    } by {
+      admits_is_page_for(pages, standings, catalog, market.listings, code, family)
     }
 
-    for family in page.titles.keys() + page.variants.keys() {
-      invariant every known in families { may_be_on(catalog, market.listings, code, known) }
-
-      fits = categories.has(catalog.families[family].category.key)
-      variants_here = page.variants.get(family)?.size else 0
-      if fits and not standings[family].has_better_page(variants_here) { families.add(family) }
-    }
-
-    for family in families { homes[family].push(code) }
+    residents[code] = families
   }
 
-  Layout { residents, homes }
+  Layout { residents, homes: homes_of(catalog, residents) }
+}
+
+fn Page.residents(
+  self,
+  catalog: Catalog,
+  standings: SideTable<FamilyId, Standing>,
+) -> Set<FamilyId> {
+  claim every family: FamilyId { result.has(family) == @admits(catalog, standings, family) }
+
+  var families = @leaders()
+  categories = Set.of(families.map(leader => copy catalog.families[leader].category.key))
+  prove every category: Text {
+    categories.has(category) == @has_leader_in(catalog, category)
+  }
+
+  named = @titles.keys() + @variants.keys()
+  for at, family in named {
+    invariant every id: FamilyId {
+      families.has(id)
+        == (@is_led_by(id) or named[..at].has(id) and @admits(catalog, standings, id))
+    }
+
+    fits = categories.has(catalog.families[family].category.key)
+    variants_here = @variants.get(family)?.size else 0
+    if fits and not standings[family].has_better_page(variants_here) { families.add(family) }
+  }
+
+  families
+}
+
+fn homes_of(
+  catalog: Catalog,
+  residents: Map<Text, Set<FamilyId>>,
+) -> SideTable<FamilyId, List<Text>> {
+  claim lists_homes(result, residents)
+
+  var homes = SideTable<FamilyId, List<Text>>.filled(catalog.families, [])
+  for code, families in residents {
+    invariant every id: FamilyId {
+      if homes.get(id) is some(pages) {
+        has_no_repeats(pages) and every page: Text {
+          pages.has(page) == (holds(residents, page, id) and not _rest.has(page))
+        }
+      }
+    }
+
+    spec before = homes
+    for family in families {
+      invariant homes.items.size == before.items.size
+      invariant every id: FamilyId {
+        if homes.get(id) is some(pages) {
+          pages
+            == if families.has(id) and not _rest.has(id) { before[id] + [code] } else { before[id] }
+        }
+      }
+
+      homes[family].push(code)
+    }
+  }
+
+  homes
+}
+
+pub spec fn Layout.places(self, page: Str, family: FamilyId) -> Bool {
+  holds(@residents, page, family)
 }
 
 pub fn Layout.is_home(self, page: Str, family: FamilyId) -> Bool { @residents[page].has(family) }
@@ -167,6 +258,12 @@ fn standings_of(catalog: Catalog, pages: Map<Text, Page>) -> SideTable<FamilyId,
     }
   }
 
+  claim every family: FamilyId {
+    if result.get(family) is some(standing) { standing.is_earned(pages, family) }
+  }
+
+  claim result.items.size == catalog.families.size
+
   var standings = SideTable<FamilyId, Standing>.filled(catalog.families, Standing {})
   for _, page in pages {
     invariant every id: FamilyId {
@@ -174,6 +271,10 @@ fn standings_of(catalog: Catalog, pages: Map<Text, Page>) -> SideTable<FamilyId,
         standing.most_variants >= 0
           and every code, done in pages { _rest.has(code) or standing.covers(done, id) }
       }
+    }
+
+    invariant every id: FamilyId {
+      if standings.get(id) is some(standing) { standing.is_earned(pages, id) }
     }
 
     leaders = page.leaders()
@@ -197,8 +298,10 @@ fn standings_of(catalog: Catalog, pages: Map<Text, Page>) -> SideTable<FamilyId,
       invariant every id: FamilyId {
         if standings.get(id) is some(standing) {
           standing.leads_a_page == led[id].leads_a_page
-            and standing.most_variants >= led[id].most_variants
-            and (_rest.has(id) or standing.most_variants >= (page.variants.get(id)?.size else 0))
+            and standing.most_variants == max(
+              led[id].most_variants,
+              if _rest.has(id) { 0 } else { page.variants.get(id)?.size else 0 },
+            )
         }
       }
 

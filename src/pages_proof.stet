@@ -38,9 +38,87 @@ proof fn leads_is_surveyed(
 
   claim leads(catalog, listings, code, family)
     == (pages.get(code) is some(page) and page.is_led_by(family))
+
+  if pages.get(code) is some(page) {
+    prove page.counts(catalog, listings, code)
+    spec has_titles = any other: FamilyId { title_count(catalog, listings, code, other) > 0 }
+    prove if not page.titles.is_empty() {
+      title_count(catalog, listings, code, page.titles.keys()[0]) > 0
+    }
+
+    prove has_titles == not page.titles.is_empty()
+    prove every other, count in page.titles { count == title_count(catalog, listings, code, other) }
+    prove every other, seen in page.variants {
+      seen.size == variant_count(catalog, listings, code, other)
+    }
+  }
 }
 
 spec fn Standing.covers(self, page: Page, family: FamilyId) -> Bool {
   (@leads_a_page or not page.is_led_by(family))
     and (page.variants.get(family)?.size else 0) <= @most_variants
+}
+
+// Whether some page gave the family this standing.
+spec fn Standing.is_earned(self, pages: Map<Text, Page>, family: FamilyId) -> Bool {
+  (not @leads_a_page or any _, page in pages { page.is_led_by(family) })
+    and (@most_variants == 0
+      or any _, page in pages { page.variants.get(family)?.size == @most_variants })
+}
+
+spec fn Page.has_leader_in(self, catalog: Catalog, category: Str) -> Bool {
+  any leader: FamilyId { @is_led_by(leader) and catalog.is_in(leader, category) }
+}
+
+spec fn Page.admits(
+  self,
+  catalog: Catalog,
+  standings: SideTable<FamilyId, Standing>,
+  family: FamilyId,
+) -> Bool {
+  if @is_led_by(family) { return true }
+  category = catalog.families.get(Int(family))?.category.key else return false
+  standing = standings.get(family) else return false
+  (@titles.has(family) or @variants.has(family))
+    and @has_leader_in(catalog, category)
+    and not standing.leads_a_page
+    and standing.most_variants <= (@variants.get(family)?.size else 0)
+}
+
+proof fn admits_is_page_for(
+  pages: Map<Text, Page>,
+  standings: SideTable<FamilyId, Standing>,
+  catalog: Catalog,
+  listings: [Listing],
+  code: Str,
+  family: FamilyId,
+) {
+  require is_survey(pages, catalog, listings), pages.has(code)
+  require standings.items.size == catalog.families.size
+  require if standings.get(family) is some(standing) {
+    standing.is_earned(pages, family) and every _, page in pages { standing.covers(page, family) }
+  }
+
+  claim pages[code].admits(catalog, standings, family)
+    == is_page_for(catalog, listings, code, family)
+
+  prove every other: Text, id: FamilyId {
+    leads(catalog, listings, other, id) == (pages.get(other) is some(page) and page.is_led_by(id))
+  } by {
+    leads_is_surveyed(pages, catalog, listings, other, id)
+  }
+
+  prove every other: Text {
+    variant_count(catalog, listings, other, family)
+      == (pages.get(other)?.variants.get(family)?.size else 0)
+  }
+
+  spec variants = variant_count(catalog, listings, code, family)
+  prove (pages[code].titles.has(family) or pages[code].variants.has(family))
+    == (title_count(catalog, listings, code, family) + variants > 0)
+  if standings.get(family) is some(standing) {
+    prove standing.leads_a_page == any other: Text { leads(catalog, listings, other, family) }
+    prove (standing.most_variants <= variants)
+      == every other: Text { variant_count(catalog, listings, other, family) <= variants }
+  }
 }
