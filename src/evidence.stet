@@ -1,9 +1,9 @@
 // What the barcodes show about the marketplace's labels, and what can be concluded from that.
 import ./catalog { Catalog, FamilyId, VariantId }
-import ./market { Market }
+import ./market { Listing, Market }
 import ./names { Name }
 import ./options { Options }
-import ./pages { Layout }
+import ./pages { Layout, is_page_for }
 
 // A listing whose barcode identifies its variant, with the options that each side gives it.
 pub data Sighting {
@@ -42,14 +42,40 @@ pub spec fn is_attested(
   }
 }
 
+// What the listing teaches, in terms of the two exports.
+spec fn lesson_of(catalog: Catalog, listings: [Listing], listing: Listing) -> Sighting? {
+  id = try catalog.identify(listing.barcode)
+  variant = try catalog.variants.get(Int(id))
+  family = try catalog.families.get(Int(variant.family))
+  if not is_page_for(catalog, listings, listing.page, variant.family) { return none }
+  Sighting {
+    page: listing.page,
+    category: family.category.key,
+    family: variant.family,
+    variant: id,
+    shown: listing.options,
+    real: variant.options,
+  }
+}
+
+pub spec fn lessons(catalog: Catalog, listings: [Listing]) -> [Sighting] {
+  listings.filter_map(listing => lesson_of(catalog, listings, listing))
+}
+
 // A listing on another product's page uses that product's labels, so it teaches nothing.
 pub fn sightings_of(catalog: Catalog, market: Market, layout: Layout) -> List<Sighting> {
+  proved require layout.is_of(catalog, market.listings)
+
+  claim result == lessons(catalog, market.listings)
   claim every seen in result {
     is_attested(catalog, market, seen.category, seen.shown.size.key, seen.real.size.key)
   }
 
   var sightings = List<Sighting>()
-  for listing in market.listings {
+  for at, listing in market.listings {
+    invariant sightings
+      == market.listings[..at].filter_map(done => lesson_of(catalog, market.listings, done))
+
     id = catalog.identify(listing.barcode) else continue
     variant = catalog.variants[id]
     if not layout.is_home(listing.page, variant.family) { continue }

@@ -1,10 +1,11 @@
 // Decides which variant each listing offers.
 import ./catalog { Catalog, FamilyId, Variant, VariantId }
-import ./evidence { is_attested }
+import ./evidence { is_attested, lessons }
 import ./glossary { Glossary, Translation }
 import ./market { Listing, Market }
 import ./outcomes { Outcome, settle }
 import ./pages { Layout, may_be_on }
+import ./sizes { in_category, only_own_category_is_read }
 
 // There's an outcome for each listing, in the same order.
 pub data Reconciliation { layout: Layout, glossary: Glossary, outcomes: List<Outcome> }
@@ -57,6 +58,8 @@ spec fn family_by_title_alone(catalog: Catalog, listing: Listing) -> FamilyId? {
 
 pub fn reconcile(catalog: Catalog, market: Market) -> Reconciliation {
   claim result.outcomes.size == market.listings.size
+  claim result.layout.is_of(catalog, market.listings)
+  claim result.glossary.sizes.is_learned_from(lessons(catalog, market.listings))
 
   // Two different variants are never matched to the same color and size on a page.
   claim every i in 0..market.listings.size {
@@ -108,6 +111,30 @@ pub fn reconcile(catalog: Catalog, market: Market) -> Reconciliation {
   proposals = market.listings.map(listing => propose(catalog, layout, glossary, listing))
   outcomes = settle(market.listings, proposals)
   Reconciliation { layout, glossary, outcomes }
+}
+
+// If two marketplaces' barcodes teach the same in a category, its sizes are read in the same way,
+// whatever they teach in any other.
+pub proof fn sizes_stay_in_their_category(
+  catalog: Catalog,
+  a: Market,
+  b: Market,
+  category: Str,
+  family: FamilyId,
+) {
+  require catalog.is_in(family, category)
+  require in_category(lessons(catalog, a.listings), category)
+    == in_category(lessons(catalog, b.listings), category)
+
+  claim if reconcile(catalog, a) returns first and reconcile(catalog, b) returns second {
+    first.glossary.sizes.agrees_with(second.glossary.sizes, catalog, family)
+  }
+
+  if reconcile(catalog, a) returns first and reconcile(catalog, b) returns second {
+    only_own_category_is_read(
+      catalog, first.glossary.sizes, second.glossary.sizes, category, family,
+    )
+  }
 }
 
 fn propose(catalog: Catalog, layout: Layout, glossary: Glossary, listing: Listing) -> Outcome {

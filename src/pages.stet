@@ -101,9 +101,7 @@ pub fn Layout.new(catalog: Catalog, market: Market) -> Layout {
   }
 
   // Nor is any other family turned away.
-  claim every code: Text, family: FamilyId {
-    result.places(code, family) == is_page_for(catalog, market.listings, code, family)
-  }
+  claim result.is_of(catalog, market.listings)
 
   pages = survey(catalog, market)
   standings = standings_of(catalog, pages)
@@ -193,6 +191,13 @@ fn homes_of(
 
 pub spec fn Layout.places(self, page: Str, family: FamilyId) -> Bool {
   holds(@residents, page, family)
+}
+
+// Whether each page is for just the families that the exports say.
+pub spec fn Layout.is_of(self, catalog: Catalog, listings: [Listing]) -> Bool {
+  every page: Text, family: FamilyId {
+    @places(page, family) == is_page_for(catalog, listings, page, family)
+  }
 }
 
 pub fn Layout.is_home(self, page: Str, family: FamilyId) -> Bool { @residents[page].has(family) }

@@ -41,14 +41,38 @@ pub spec fn Sizes.knows(self, category: Str, label: Str, size: Str) -> Bool {
       or any _, own in learned.families { own.chart.says(label, size) })
 }
 
+pub spec fn in_category(sightings: [Sighting], category: Str) -> [Sighting] {
+  sightings.filter(seen => seen.category == category)
+}
+
+// Whether each category's sizes were learned from its own sightings, and from nothing else.
+pub spec fn Sizes.is_learned_from(self, sightings: [Sighting]) -> Bool {
+  (every category: Text {
+    @categories.has(category) == (in_category(sightings, category).size > 0)
+  })
+    and every category, learned in @categories {
+      identical(learned, learn_category(category, in_category(sightings, category)))
+    }
+}
+
 pub fn Sizes.learn(sightings: [Sighting]) -> Sizes {
   claim every category: Text, label: Text, size: Text {
     if result.knows(category, label, size) { shows_size(sightings, category, label, size) }
   }
 
+  claim result.is_learned_from(sightings)
+
   var categories = Map<Text, CategorySizes>()
-  for category, group in sightings.group_by(seen => copy seen.category) {
+  groups = sightings.group_by(seen => copy seen.category)
+  for category, group in groups {
     invariant every key, learned in categories { learned.rests_on(sightings, key) }
+    invariant every key: Text {
+      categories.has(key) == (groups.has(key) and not _rest.has(key))
+    }
+
+    invariant every key, learned in categories {
+      identical(learned, learn_category(key, in_category(sightings, key)))
+    }
 
     categories[category] = learn_category(category, group)
   }
@@ -149,4 +173,41 @@ pub fn Sizes.usual_meaning(self, catalog: Catalog, family: FamilyId, label: Name
   }
 
   catalog.families[family].size_named(label)
+}
+
+// Whether both say the same about the family's sizes, wherever they both answer.
+pub spec fn Sizes.agrees_with(self, other: Sizes, catalog: Catalog, family: FamilyId) -> Bool {
+  (every name: Name {
+    (if @read(catalog, family, name) returns ours
+        and other.read(catalog, family, name) returns theirs {
+      ours == theirs
+    })
+      and (if @label_for(catalog, family, name) returns ours
+          and other.label_for(catalog, family, name) returns theirs {
+            ours == theirs
+          })
+      and (if @usual_meaning(catalog, family, name) returns ours
+          and other.usual_meaning(catalog, family, name) returns theirs {
+            ours == theirs
+          })
+  })
+    and every page: Text {
+      if @is_odd_page(catalog, page, family) returns ours
+          and other.is_odd_page(catalog, page, family) returns theirs {
+        ours == theirs
+      }
+    }
+}
+
+pub proof fn only_own_category_is_read(
+  catalog: Catalog,
+  a: Sizes,
+  b: Sizes,
+  category: Str,
+  family: FamilyId,
+) {
+  require catalog.is_in(family, category)
+  require identical(a.categories.get(category), b.categories.get(category))
+
+  claim a.agrees_with(b, catalog, family)
 }

@@ -53,3 +53,9 @@ test "a size's spelling counts only where sizes aren't translated" {
   expect reading("AM=S", each("A", "B"), "L") == :unknown
   expect reading("AS=S", "A", "XL") == :unknown
 }
+
+test "another category's votes neither settle a size nor unsettle one" {
+  expect reading("BM=38 CL=38 {each("TM=38", "TL=38")}", "A", "38") == :disputed
+  expect reading("BM=38 TL=38", "A", "38") == :means(Name("M"), :category)
+  expect reading("AS=S TM=S", "B", "L") == :means(Name("L"), :spelling)
+}

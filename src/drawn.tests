@@ -1,0 +1,122 @@
+// Generates shops with several families in a category, whose marketplace translates, splits and
+// merges them, and makes mistakes. Each name here is a key, which an export may spell in any way.
+import random { Rng }
+import ./audit { audit }
+import ./matching { reconcile }
+import ./shop { Shop }
+import ./tables
+
+pub data Family { name: Text, category: Text }
+
+// An empty barcode or title is none.
+pub data Variant { sku: Text, family: Family, color: Text, size: Text, barcode: Text }
+pub data Listing { code: Text, page: Text, title: Text, color: Text, size: Text, barcode: Text }
+pub data Drawn { variants: List<Variant> = [], listings: List<Listing> = [] }
+
+const names: List<Text> = ["ilgi", "ılgı", "ipek", "keten", "oxford"]
+
+// The seller uses the first three of each, and the marketplace any.
+const colors: List<Text> = ["kır", "kir", "mavi", "gray", "brown", "blue"]
+const sizes: List<Text> = ["s", "m", "l", "36", "38", "40", "42"]
+
+// Shops that have different tags share no category, family, page, code or barcode.
+pub fn Drawn.new(seed: u64, tag: Str = "") -> Drawn {
+  var rng = random.new(seed), drawn = Drawn {}
+  has_titles = rng.below(2) == 0
+  usual_shifts = [[3, 3, 0, 1][rng.below(4)], 3 + rng.below(2)]
+  for number in 0..1 + rng.below(names.size) {
+    category = if rng.below(4) == 0 { 1 } else { 0 }
+    family = Family {
+      name: tag + names[if rng.below(10) == 0 { 0 } else { number }],
+      category: tag + ["gömlek", "pantolon"][category],
+    }
+
+    page = "{tag}P{if rng.below(4) == 0 { rng.below(number + 1) } else { number }}"
+    size_shift = if rng.below(4) == 0 { rng.below(5) } else { usual_shifts[category] }
+    drawn.add_family(edit rng, tag, family, page, size_shift)
+  }
+
+  for edit listing in drawn.listings {
+    if not has_titles or rng.below(4) == 0 { listing.title = "" }
+  }
+
+  drawn.add_mistakes(edit rng, tag)
+  drawn
+}
+
+fn Drawn.add_family(
+  edit self,
+  edit rng: Rng,
+  tag: Str,
+  family: Family,
+  page: Str,
+  size_shift: Int,
+) {
+  is_split = rng.below(3) == 0
+  barcode_odds = rng.below(5)
+  labels = [[0, 1, 2], [3, 4, 5], [4, 5, 3], [3, 5, 5]][rng.below(4)]
+  for color in 0..3 {
+    for size in 0..3 {
+      for _ in 0..[0, 0, 0, 0, 1, 1, 1, 1, 1, 1, 1, 2][rng.below(12)] {
+        barcode = if rng.below(4) < barcode_odds { "{tag}{100 + @variants.size}" } else { "" }
+        sku = "{tag}V{@variants.size}"
+        @variants.push(Variant { sku, family, color: colors[color], size: sizes[size], barcode })
+        for _ in 0..[0, 1, 1, 1, 1, 1, 1, 2][rng.below(8)] {
+          @listings.push(Listing {
+            code: "{tag}L{@listings.size}",
+            page: if is_split { "{page}-{color}" } else { page },
+            title: family.name,
+            color: colors[labels[color]],
+            size: sizes[size + size_shift],
+            barcode: if rng.below(5) == 0 { "" } else { barcode },
+          })
+        }
+      }
+    }
+  }
+}
+
+fn Drawn.add_mistakes(edit self, edit rng: Rng, tag: Str) {
+  if @listings.is_empty() { return }
+  for _ in 0..rng.below(2 + @listings.size / 2) {
+    other = copy @listings[rng.below(@listings.size)]
+    at = rng.below(@listings.size)
+    match rng.below(8) {
+      0 => @listings[at].page = other.page
+      1 => @listings[at].page = "{tag}Q"
+      2 => @listings[at].title = other.title
+      3 => @listings[at].color = colors[rng.below(colors.size)]
+      4 => @listings[at].size = sizes[rng.below(sizes.size)]
+      5 => @listings[at].barcode = other.barcode
+      6 => @listings[at].barcode = "{tag}99"
+      else => @variants[rng.below(@variants.size)].barcode = other.barcode
+    }
+  }
+}
+
+pub fn Drawn.joined(self, other: Drawn) -> Drawn {
+  Drawn { variants: @variants + other.variants, listings: @listings + other.listings }
+}
+
+// The rows of each command's table, without their headings.
+pub data Printed { matches: List<List<Text>>, options: List<List<Text>>, check: List<List<Text>> }
+
+pub fn Drawn.printed(self) -> Printed {
+  Shop { catalog, market } = Shop.titled(
+    @variants
+      .map(
+        row => "{row.sku},{row.family.name},{row.family.category},{row.color},{row.size},{row.barcode}"
+      )
+      .join("\n"),
+    @listings
+      .map(row => "{row.code},{row.page},{row.title},{row.color},{row.size},{row.barcode}")
+      .join("\n"),
+  )
+
+  reconciled = reconcile(catalog, market)
+  Printed {
+    matches: copy tables.of_matches(catalog, market, reconciled).rows[1..],
+    options: copy tables.of_options(catalog, market, reconciled).rows[1..],
+    check: copy audit(catalog, market, reconciled).table().rows[1..],
+  }
+}
