@@ -1,0 +1,312 @@
+// A slow model of the rules in NOTES.md for pages, learning and matching. It calls none of the
+// program's code, so that a slip there can't change it too.
+import ./drawn { Drawn, Family, Listing, Variant }
+
+pub data Model { shop: Drawn, residents: Map<Text, List<Family>>, teachers: List<Teacher> }
+
+// A listing whose barcode identifies a variant that belongs on its page.
+pub data Teacher { listing: Listing, variant: Variant }
+
+pub fn Model.new(shop: Drawn) -> Model {
+  pages = Set.of(shop.listings.map(listing => copy listing.page)).keys()
+  families = Set.of(shop.variants.map(variant => copy variant.family)).keys()
+  leaders = Map.of(pages, page => (copy page, leaders_of(shop, families, page)))
+  residents = Map.of(
+    pages,
+    page => (
+      copy page,
+      families.filter(family => {
+        here = variant_count(shop, page, family)
+        is_there = here + title_count(shop, page, family) > 0
+        fits = leaders[page].any(leader => leader.category == family.category)
+        has_better_page = pages.any(
+          other => leaders[other].has(family) or variant_count(shop, other, family) > here
+        )
+        leaders[page].has(family) or is_there and fits and not has_better_page
+      }),
+    ),
+  )
+
+  teachers = shop.listings
+    .filter_map(listing => Teacher { listing, variant: try identified(shop, listing) })
+    .filter(teacher => residents[teacher.listing.page].has(teacher.variant.family))
+  Model { shop, residents, teachers }
+}
+
+pub fn identified(shop: Drawn, listing: Listing) -> Variant? {
+  if listing.barcode == "" { return none }
+  [only] = shop.variants.filter(variant => variant.barcode == listing.barcode) else return none
+  only
+}
+
+fn named(shop: Drawn, listing: Listing) -> Family? {
+  own = shop.variants.filter(variant => variant.family.name == listing.title)
+  [only] = Set.of(own.map(variant => copy variant.family)).keys() else return none
+  only
+}
+
+fn title_count(shop: Drawn, page: Str, family: Family) -> Int {
+  shop.listings.count(listing => listing.page == page and named(shop, listing) == family)
+}
+
+fn variant_count(shop: Drawn, page: Str, family: Family) -> Int {
+  shop.variants.count(variant => {
+    variant.family == family
+      and shop.listings.any(
+        listing => listing.page == page and identified(shop, listing) == variant
+      )
+  })
+}
+
+fn leaders_of(shop: Drawn, families: [Family], page: Str) -> List<Family> {
+  has_titles = families.any(family => title_count(shop, page, family) > 0)
+  scores = Map.of(families, family => {
+    (
+      copy family,
+      if has_titles { title_count(shop, page, family) } else { variant_count(shop, page, family) },
+    )
+  })
+
+  families.filter(family => scores[family] > 0 and scores.values().max() == scores[family])
+}
+
+pub data Vote { label: Text, value: Text, voter: Text }
+
+pub fn backers(votes: Set<Vote>, label: Str, value: Str) -> Int {
+  votes.count(vote => vote.label == label and vote.value == value)
+}
+
+fn has_majority(votes: Set<Vote>, vote: Vote) -> Bool {
+  3 * backers(votes, vote.label, vote.value) >= 2 * votes.count(other => other.label == vote.label)
+}
+
+fn is_settled(votes: Set<Vote>, vote: Vote) -> Bool {
+  has_second_label = votes.any(other => {
+    other.value == vote.value and other.label != vote.label and has_majority(votes, other)
+  })
+
+  is_in_doubt =
+    has_second_label and backers(votes, vote.label, vote.value) == 1 and vote.label != vote.value
+  has_majority(votes, vote) and not is_in_doubt
+}
+
+fn settled(votes: Set<Vote>) -> List<Vote> { votes.keys().filter(vote => is_settled(votes, vote)) }
+
+pub fn meaning(votes: Set<Vote>, label: Str) -> Text? {
+  settled(votes).first_where(vote => vote.label == label)?.value
+}
+
+fn has_label(votes: Set<Vote>, label: Str) -> Bool { votes.any(vote => vote.label == label) }
+
+// The value, and its source as the options command names it.
+pub type Reading = means(Text, Text) | disputed | unknown
+
+pub fn Reading.value(self) -> Text? {
+  if self is :means(value, _) { value } else { none }
+}
+
+fn Model.has_color(self, family: Family, color: Str) -> Bool {
+  @shop.variants.any(variant => variant.family == family and variant.color == color)
+}
+
+pub fn Model.has_size(self, family: Family, size: Str) -> Bool {
+  @shop.variants.any(variant => variant.family == family and variant.size == size)
+}
+
+fn Model.color_votes(self, family: Family, page: Str?) -> Set<Vote> {
+  Set.of(@teachers.filter_map(teacher => {
+    Teacher { listing, variant } = teacher
+    is_credible = listing.color == variant.color or not @has_color(family, listing.color)
+    if variant.family != family or not is_credible { return none }
+    if page is not none and page != listing.page { return none }
+    Vote { label: listing.color, value: variant.color, voter: variant.sku }
+  }))
+}
+
+pub fn Model.color(self, listing: Listing, family: Family) -> Reading {
+  label = listing.color
+  if @has_color(family, label) { return :means(label, "spelling") }
+  everywhere = @color_votes(family, none)
+  here = @color_votes(family, listing.page)
+  if not has_label(everywhere, label) { return :unknown }
+  usual = meaning(everywhere, label)
+  if meaning(here, label) is some(own) and own != usual and backers(here, label, own) >= 2 {
+    return :means(own, "page {listing.page}")
+  }
+
+  color = usual else return :disputed
+  if has_label(here, label) and backers(here, label, color) == 0 { return :disputed }
+  :means(color, "family")
+}
+
+fn Model.size_votes(self, family: Family) -> Set<Vote> {
+  own = @teachers.filter(teacher => teacher.variant.family == family)
+  Set.of(own.map(seen => Vote {
+    label: seen.listing.size,
+    value: seen.variant.size,
+    voter: seen.variant.sku,
+  }))
+}
+
+pub fn Model.category_votes(self, category: Str) -> Set<Vote> {
+  var votes = Set<Vote>()
+  for family in Set.of(@teachers.map(teacher => copy teacher.variant.family)) {
+    if family.category != category { continue }
+    for vote in settled(@size_votes(family)) { votes.add(Vote { ..vote, voter: family.name }) }
+  }
+
+  votes
+}
+
+pub fn Model.size(self, listing: Listing, family: Family) -> Reading {
+  label = listing.size
+  own = @size_votes(family)
+  if has_label(own, label) {
+    return :means(meaning(own, label) else return :disputed, "family")
+  }
+
+  wider = @category_votes(family.category)
+  if has_label(wider, label)
+      and settled(own).all(vote => meaning(wider, vote.label) == vote.value) {
+    size = meaning(wider, label) else return :disputed
+    if not settled(own).any(vote => vote.value == size) { return :means(size, "category") }
+  }
+
+  known = settled(if own.is_empty() { wider } else { own })
+  is_spelled = @has_size(family, label) and known.all(vote => vote.label == vote.value)
+  if is_spelled { :means(label, "spelling") } else { :unknown }
+}
+
+pub fn Model.is_odd_page(self, page: Str, family: Family) -> Bool {
+  votes = @size_votes(family)
+  here = @teachers.filter(seen => seen.variant.family == family and seen.listing.page == page)
+  wrong = here.count(seen => meaning(votes, seen.listing.size) != seen.variant.size)
+  wrong > 0 and wrong >= here.size - wrong
+}
+
+// A result as the matches command names it, and the variants that it may be about.
+pub data Verdict { result: Text, variants: List<Variant> = [] }
+
+pub fn Verdict.matched(self) -> Variant? {
+  if @result.starts_with("by_") { @variants[0] } else { none }
+}
+
+// One for each listing.
+pub fn Model.verdicts(self) -> List<Verdict> {
+  alone = @shop.listings.map(listing => @verdict_alone(listing))
+  List.filled_by(alone.size, at => {
+    variant = alone[at].matched() else return alone[at]
+    own = @shop.listings[at]
+    for other, listing in @shop.listings {
+      looks_alike = (listing.page, listing.color, listing.size) == (own.page, own.color, own.size)
+      if looks_alike and alone[other].matched() is some(rival) and rival != variant {
+        return Verdict { result: "clash", variants: [variant] }
+      }
+    }
+
+    alone[at]
+  })
+}
+
+fn Model.verdict_alone(self, listing: Listing) -> Verdict {
+  families = @residents[listing.page]
+  if families.is_empty() { return Verdict { result: "unknown_page" } }
+  if identified(@shop, listing) is some(variant) {
+    color = @color(listing, variant.family).value() else variant.color
+    size = @size(listing, variant.family).value() else variant.size
+    if not families.has(variant.family) {
+      return Verdict { result: "wrong_page", variants: [variant] }
+    }
+
+    is_right = color == variant.color and size == variant.size
+    return Verdict {
+      result: if is_right { "by_barcode" } else { "wrong_option" },
+      variants: [variant],
+    }
+  }
+
+  if named(@shop, listing) is some(family) and not families.has(family) {
+    return Verdict { result: "wrong_page" }
+  }
+
+  @verdict_by_options(listing, families)
+}
+
+fn Model.verdict_by_options(self, listing: Listing, families: [Family]) -> Verdict {
+  unread = families.filter(family => {
+    @color(listing, family).value() is none
+      or @size(listing, family).value() is none
+      or @is_odd_page(listing.page, family)
+  })
+
+  meant = @shop.variants.filter(variant => {
+    families.has(variant.family)
+      and not unread.has(variant.family)
+      and @color(listing, variant.family).value() == variant.color
+      and @size(listing, variant.family).value() == variant.size
+  })
+
+  is_known = @shop.variants.any(variant => variant.barcode == listing.barcode)
+  fitting = meant.filter(variant => {
+    listing.barcode == "" or variant.barcode == if is_known { listing.barcode[..] } else { "" }
+  })
+
+  match fitting {
+    [] if not meant.is_empty() => Verdict { result: "wrong_barcode", variants: meant }
+    [] if unread.is_empty() => Verdict { result: "not_made" }
+    [only] if not unread.any(family => @could_mean(listing, family, only)) => {
+      is_borrowed = @size(listing, only.family) is :means(_, "category")
+      Verdict {
+        result: if is_borrowed { "by_category_size" } else { "by_options" },
+        variants: [only],
+      }
+    }
+    else => Verdict { result: "unmatched" }
+  }
+}
+
+fn Model.could_mean(self, listing: Listing, family: Family, rival: Variant) -> Bool {
+  @color(listing, family) is not :unknown or @has_color(family, rival.color)
+}
+
+test "each listing's result and variant are the model's" (seed: u64) {
+  shop = Drawn(seed)
+  expected =
+    Model(shop).verdicts().map(verdict => (verdict.matched()?.sku else "", copy verdict.result))
+  expect shop.printed().matches.map(row => (copy row[4], copy row[5])) == expected
+}
+
+test "the options command shows just the model's readings" (seed: u64) {
+  shop = Drawn(seed)
+  model = Model(shop)
+  var expected = Set<List<Text>>()
+  for at, verdict in model.verdicts() {
+    if verdict.matched() is none and verdict.result is not "clash" | "wrong_option" { continue }
+    listing = shop.listings[at]
+    family = verdict.variants[0].family
+    for (option, label, reading) in [
+      ("color", listing.color, model.color(listing, family)),
+      ("size", listing.size, model.size(listing, family)),
+    ] {
+      source = if reading is :means(_, source) { source[..] } else { "unsettled" }
+      expected.add([family.name, family.category, option, label, reading.value() else "", source])
+    }
+  }
+
+  expect shop.printed().options.sorted() == expected.keys().sorted()
+}
+
+test "the generated shops reach every result, and every source of a meaning" {
+  var results = Set<Text>(), sources = Set<Text>()
+  for seed in 0..300 {
+    printed = Drawn(u64(seed)).printed()
+    for row in printed.matches { results.add(row[5]) }
+    for row in printed.options { sources.add("{row[2]} {row[5].cut(' ').0}") }
+  }
+
+  expect results.size == 10
+  expect sources.keys().sorted() == [
+    "color family", "color page", "color spelling", "color unsettled", "size category",
+    "size family", "size spelling", "size unsettled",
+  ]
+}
