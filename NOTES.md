@@ -12,7 +12,8 @@
 3. Changing case never mixes up dotted and dotless letters: KIR is kır, and never kir.
 4. A listing is never matched to a variant that its barcode says it isn't.
 5. Nothing drops out silently: each variant and each listing is matched, or is in the report.
-6. The order of the rows in an export never changes what's matched.
+6. The order of the rows in an export never changes what's matched, what's reported or what a label
+   is taken to mean. It only decides the order of what's printed, and which spelling is shown.
 7. A family that's outnumbered in a page's titles, and leads another page, is never accepted as
    merged there.
 8. A listing is never matched to a variant of a family that's on the wrong page there.
@@ -60,3 +61,6 @@ A *label* is the marketplace's name for a color or a size.
 - A barcode that the seller doesn't know fits only a variant that has none. One that the seller
   repeats teaches nothing, and fits only the variants that have it.
 - A variant whose barcode identifies a faulty listing is reported with that listing, and not as missing.
+- A missing variant is reported on a page where its color is matched, or else on one of its family's.
+  Of several pages, or several variants that a wrong barcode's options mean, the id that sorts first
+  is named.

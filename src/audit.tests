@@ -160,3 +160,15 @@ test "two sizes that are swapped in every color" {
     "P|b, d|KM, MM|S is M in Oxford (Gömlek), but is usually S.",
   ]
 }
+
+test "a missing combination is put on the page that sorts first, whichever is listed first" {
+  (first, second) = each(("P", "Q"), ("Q", "P"))
+  gaps = found(:missing, oxford, "a,{first},Red,36,1\nb,{second},Red,36,1")
+  expect gaps.map(gap => copy gap[..5]) == ["P||KM", "P||MS", "P||MM"]
+}
+
+test "a barcode that fits neither of two twins names the SKU that sorts first" {
+  twin = "T,Oxford,Gömlek,Kırmızı,S,5\n"
+  expect found(:wrong_barcode, each(twin + oxford, oxford + twin), "{oxford_page}x,P,Red,36,99")
+    == ["P|x|KS|Red / 36 means Oxford (Gömlek) in Kırmızı / S, whose barcode isn't 99."]
+}

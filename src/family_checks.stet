@@ -69,7 +69,9 @@ pub fn check_missing(
       :matched(id) => {
         listed.add(id)
         variant = catalog.variants[id]
-        _ = color_pages.get_or_insert((variant.family, copy variant.options.color.key), page)
+        edit first =
+          color_pages.get_or_insert((variant.family, copy variant.options.color.key), page)
+        if page < first { first = page }
       }
       :clash(id) | :wrong_page(id) | :wrong_option(id) => listed.add(id)
       :ambiguous | :unknown_options => unsure_pages.add(page)
@@ -77,17 +79,18 @@ pub fn check_missing(
     }
   }
 
+  // Of several pages, the one whose id sorts first is named, so that the rows' order can't matter.
+  first_homes = reconciled.layout.homes.items.map(pages => pages.min())
   for id: VariantId, variant in catalog.variants {
     if listed.has(id) { continue }
-    homes = reconciled.layout.homes[variant.family]
-    if homes.is_empty() {
+    first_home = first_homes[Int(variant.family)] else {
       detail = "No page is known for {catalog.families[variant.family].text()}."
       found.about(:missing, ["family", "{Int(variant.family)}"], detail).skus.add(variant.sku)
       continue
     }
 
     // A split family usually has a page for each color.
-    page = color_pages.get((variant.family, copy variant.options.color.key)) else homes[0]
+    page = color_pages.get((variant.family, copy variant.options.color.key)) else first_home
     var detail = "{catalog.describe(id)} has no listing."
     if reconciled.glossary.labels_for(catalog, page, variant) is some(labels) {
       detail += " It would be {labels.text()}."

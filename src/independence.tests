@@ -1,5 +1,6 @@
 // Changes what mustn't matter in a generated shop, and expects the commands to say the same.
-import ./drawn { Drawn }
+import random
+import ./drawn { Drawn, Printed }
 
 // The other categories have the same sizes and labels, but pair them in their own ways.
 test "no change to other categories changes what's said about this one" (
@@ -14,4 +15,27 @@ test "no change to other categories changes what's said about this one" (
     expect both.options.filter(row => not row[1].starts_with("x")) == alone.options
     expect both.check.filter(row => not row[2..5].join("").starts_with("x")) == alone.check
   }
+}
+
+fn sorted_parts(cell: Str) -> Text { cell.split_text(", ").list().sorted().join(", ") }
+
+// Sorts the rows, and the lists within a finding.
+fn Printed.sorted(self) -> Printed {
+  var check = @check
+  for edit row in check {
+    for at in 2..5 { row[at] = sorted_parts(row[at]) }
+    if row[0] == "merged" {
+      row[5] = sorted_parts(row[5].trim_prefix("One page holds ").trim_suffix("."))
+    }
+  }
+
+  Printed { matches: @matches.sorted(), options: @options.sorted(), check: check.sorted() }
+}
+
+test "the order of the rows changes only the order of what's printed" (seed: u64, order: u64) {
+  var rng = random.new(order), shop = Drawn(seed)
+  expected = shop.printed().sorted()
+  rng.shuffle(edit shop.variants)
+  rng.shuffle(edit shop.listings)
+  expect shop.printed().sorted() == expected
 }

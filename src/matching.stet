@@ -206,7 +206,7 @@ fn by_options(
       }
 
       if not barcodes_agree(catalog, listing, catalog.variants[id]) {
-        ruled_out = id
+        ruled_out = first_by_sku(catalog, ruled_out else id, id)
       } else if possible is none {
         possible = id
       } else {
@@ -223,6 +223,11 @@ fn by_options(
 
   if ruled_out is some(id) { return :wrong_barcode(id) }
   if unread.is_empty() { :not_made } else { :unknown_options }
+}
+
+// Chooses one to name in the report, in a way that the order of the rows can't change.
+fn first_by_sku(catalog: Catalog, a: VariantId, b: VariantId) -> VariantId {
+  if catalog.variants[a].sku <= catalog.variants[b].sku { a } else { b }
 }
 
 // A marketplace may give a barcode of its own to a variant that has none.
