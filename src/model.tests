@@ -33,7 +33,11 @@ pub fn Model.new(shop: Drawn) -> Model {
   Model { shop, residents, teachers }
 }
 
-pub fn identified(shop: Drawn, listing: Listing) -> Variant? {
+pub fn Model.homes(self, family: Family) -> List<Text> {
+  @residents.keys().filter(page => @residents[page].has(family))
+}
+
+fn identified(shop: Drawn, listing: Listing) -> Variant? {
   if listing.barcode == "" { return none }
   [only] = shop.variants.filter(variant => variant.barcode == listing.barcode) else return none
   only
@@ -177,7 +181,7 @@ pub fn Model.size(self, listing: Listing, family: Family) -> Reading {
   if is_spelled { :means(label, "spelling") } else { :unknown }
 }
 
-pub fn Model.is_odd_page(self, page: Str, family: Family) -> Bool {
+fn Model.is_odd_page(self, page: Str, family: Family) -> Bool {
   votes = @size_votes(family)
   here = @teachers.filter(seen => seen.variant.family == family and seen.listing.page == page)
   wrong = here.count(seen => meaning(votes, seen.listing.size) != seen.variant.size)

@@ -1,0 +1,180 @@
+// Expects exactly the findings that the slow model's verdicts call for.
+import ./drawn { Drawn, Listing }
+import ./findings { Kind }
+import ./model { Model, Verdict, backers, meaning }
+
+// A finding's kind, pages, listings and SKUs.
+fn line(kind: Str, pages: [Text], listings: [Text], skus: [Text]) -> Text {
+  "{kind}|{[pages, listings, skus].map(codes => Set.of(codes).keys().sorted().join(" ")).join("|")}"
+}
+
+fn printed_lines(shop: Drawn) -> List<Text> {
+  shop.printed().check
+    .map(row => line(row[0], codes_in(row[2]), codes_in(row[3]), codes_in(row[4])))
+}
+
+fn codes_in(cell: Str) -> List<Text> { cell.split_text(", ").map(code => copy code) }
+
+data Judged { listing: Listing, verdict: Verdict }
+
+fn line_for(kind: Str, group: [Judged]) -> Text {
+  line(
+    kind,
+    group.map(one => copy one.listing.page),
+    group.map(one => copy one.listing.code),
+    group.filter_map(one => one.verdict.variants.map(variant => copy variant.sku).min()),
+  )
+}
+
+fn expected_lines(shop: Drawn) -> List<Text> {
+  model = Model(shop)
+  verdicts = model.verdicts()
+  judged = List.filled_by(verdicts.size, at => Judged {
+    listing: shop.listings[at],
+    verdict: verdicts[at],
+  })
+
+  faulty_listings(model, judged)
+    + unusual_options(model, judged)
+    + splits_and_merges(model)
+    + gaps(model, judged)
+    + duplicates(judged)
+    + shared_barcodes(shop)
+}
+
+fn faulty_listings(model: Model, judged: [Judged]) -> List<Text> {
+  var groups = Map<(Text, Text), List<Judged>>()
+  for one in judged {
+    Listing { code, page, color, size, .. } = one.listing
+    var kind = copy one.verdict.result
+    if one.verdict.matched() is some(variant) {
+      is_settled = model.color(one.listing, variant.family).value() is not none
+        and model.size(one.listing, variant.family).value() is not none
+      if is_settled { continue }
+      kind = "doubtful_option"
+    }
+
+    cause: Text = match kind {
+      "unknown_page" => page
+      "clash" => "{page} {color} {size}"
+      else => code
+    }
+
+    groups.get_or_insert((kind, cause), []).push(one)
+  }
+
+  groups.map((key, group) => line_for(key.0, group))
+}
+
+fn unusual_options(model: Model, judged: [Judged]) -> List<Text> {
+  var groups = Map<Text, List<Judged>>()
+  for one in judged {
+    variant = one.verdict.matched() else continue
+    Listing { page, color, size, .. } = one.listing
+    if model.color(one.listing, variant.family) is :means(_, source) and source == "page {page}" {
+      groups.get_or_insert("{page} {variant.family} {color}", []).push(one)
+    }
+
+    votes = model.category_votes(variant.family.category)
+    is_unusual = if meaning(votes, size) is some(usual) and backers(votes, size, usual) >= 2 {
+      usual != variant.size
+    } else {
+      model.has_size(variant.family, size) and size != variant.size
+    }
+
+    if is_unusual {
+      groups.get_or_insert("{page} {variant.family} {size} {variant.size}", []).push(one)
+    }
+  }
+
+  groups.map((_, group) => line_for("unusual_option", group))
+}
+
+fn splits_and_merges(model: Model) -> List<Text> {
+  families = Set.of(model.shop.variants.map(variant => copy variant.family))
+  splits = families.map(family => model.homes(family)).filter(pages => pages.size > 1)
+  merges = model.residents.keys().filter(page => model.residents[page].size > 1)
+  splits.map(pages => line("split", pages, [], []))
+    + merges.map(page => line("merged", [page], [], []))
+}
+
+fn gaps(model: Model, judged: [Judged]) -> List<Text> {
+  missing = model.shop.variants.filter(variant => {
+    not judged.any(one => {
+      one.verdict.variants == [variant] and one.verdict.result != "wrong_barcode"
+    })
+  })
+
+  var lines = List<Text>()
+  for family, group in missing.group_by(variant => copy variant.family) {
+    home = model.homes(family).min() else {
+      lines.push(line("missing", [], [], group.map(variant => copy variant.sku)))
+      continue
+    }
+
+    for variant in group {
+      alike = judged.filter(one => {
+        one.verdict.matched() is some(other)
+          and other.family == family
+          and other.color == variant.color
+      })
+
+      page = alike.map(one => copy one.listing.page).min() else home
+      lines.push(line("missing", [page], [], [variant.sku]))
+    }
+  }
+
+  lines
+}
+
+fn duplicates(judged: [Judged]) -> List<Text> {
+  judged
+    .filter(one => one.verdict.matched() is not none)
+    .group_by(one => copy one.verdict.variants[0].sku)
+    .filter_map((_, group) => if group.size > 1 { line_for("duplicate", group) } else { none })
+}
+
+fn shared_barcodes(shop: Drawn) -> List<Text> {
+  shop.variants.group_by(variant => copy variant.barcode).filter_map((barcode, owners) => {
+    if barcode == "" or owners.size == 1 { return none }
+    line("shared_barcode", [], [], owners.map(variant => copy variant.sku))
+  })
+}
+
+test "check reports exactly what the model finds" (seed: u64) {
+  shop = Drawn(seed)
+  expect printed_lines(shop).sorted() == expected_lines(shop).sorted()
+}
+
+test "a merge names just the families that the page is for" (seed: u64) {
+  shop = Drawn(seed)
+  model = Model(shop)
+  for row in shop.printed().check.filter(row => row[0] == "merged") {
+    names = codes_in(row[5].trim_prefix("One page holds ").trim_suffix("."))
+    expected = model.residents[row[2]].map(family => "{family.name} ({family.category})")
+    expect names.sorted() == expected.sorted()
+  }
+}
+
+test "the labels that are offered for a missing variant mean that variant" (seed: u64) {
+  shop = Drawn(seed)
+  model = Model(shop)
+  for row in shop.printed().check {
+    (_, some(advice)) = row[5].cut_text("It would be ") else continue
+    (color, some(size)) = advice.cut('.').0.cut_text(" / ") else panic("advice has two labels")
+    listing = Listing { code: "new", page: row[2], title: "", color, size, barcode: "" }
+    variant = shop.variants.first_where(variant => variant.sku == row[4]) else panic("it's a SKU")
+    expect model.color(listing, variant.family).value() == variant.color
+    expect model.size(listing, variant.family).value() == variant.size
+  }
+}
+
+test "the generated shops have every kind of finding, and often lack it too" {
+  var shops_with = Map<Text, Int>()
+  for seed in 0..300 {
+    kinds = Set.of(Drawn(u64(seed)).printed().check.map(row => copy row[0]))
+    for kind in kinds { shops_with.increment(kind) }
+  }
+
+  for kind in Kind.all { expect 5 <= (shops_with.get(kind.name) else 0) <= 295 }
+}
