@@ -172,3 +172,9 @@ test "a barcode that fits neither of two twins names the SKU that sorts first" {
   expect found(:wrong_barcode, each(twin + oxford, oxford + twin), "{oxford_page}x,P,Red,36,99")
     == ["P|x|KS|Red / 36 means Oxford (Gömlek) in Kırmızı / S, whose barcode isn't 99."]
 }
+
+test "an unusual option is one finding, however it's spelled" {
+  variants = oxford.replace("Mavi,S", "Mavi,s")
+  expect found(:unusual_option, variants, "a,P,Red,M,1\nc,P,Blue,m,3")
+    == ["P|a, c|KS, MS|M is S in Oxford (Gömlek), but is usually M."]
+}

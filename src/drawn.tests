@@ -98,6 +98,44 @@ pub fn Drawn.joined(self, other: Drawn) -> Drawn {
   Drawn { variants: @variants + other.variants, listings: @listings + other.listings }
 }
 
+// The same shop, as exports might write it.
+pub fn Drawn.respelled(self, edit rng: Rng) -> Drawn {
+  var shop = self
+  for edit row in shop.variants {
+    row.family.name = respelled(edit rng, row.family.name)
+    row.family.category = respelled(edit rng, row.family.category)
+    row.color = respelled(edit rng, row.color)
+    row.size = respelled(edit rng, row.size)
+    row.barcode = rewritten(edit rng, row.barcode)
+  }
+
+  for edit row in shop.listings {
+    row.title = respelled(edit rng, row.title)
+    row.color = respelled(edit rng, row.color)
+    row.size = respelled(edit rng, row.size)
+    row.barcode = rewritten(edit rng, row.barcode)
+  }
+
+  shop
+}
+
+fn respelled(edit rng: Rng, key: Str) -> Text {
+  match rng.below(4) {
+    0 => key.replace("i", "İ").replace("ı", "I").replace("ö", "Ö").upper_ascii()
+    1 => key.replace("i", "I\u{307}").replace("ö", "o\u{308}")
+    2 => " {key}\u{a0}"
+    else => key
+  }
+}
+
+fn rewritten(edit rng: Rng, barcode: Str) -> Text {
+  if barcode == "" {
+    ["", "-", "YOK", "0"][rng.below(4)]
+  } else {
+    "0".repeat(rng.below(3)) + barcode
+  }
+}
+
 // The rows of each command's table, without their headings.
 pub data Printed { matches: List<List<Text>>, options: List<List<Text>>, check: List<List<Text>> }
 

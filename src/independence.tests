@@ -39,3 +39,22 @@ test "the order of the rows changes only the order of what's printed" (seed: u64
   rng.shuffle(edit shop.listings)
   expect shop.printed().sorted() == expected
 }
+
+// Leaves out the cells that repeat an export's spelling.
+fn Printed.without_names(self) -> Printed {
+  Printed {
+    matches: @matches.map(row => row[..2] + row[4..]),
+    options: @options.map(row => [row[2], row[5]]),
+    check: @check.map(row => copy row[..5]),
+  }
+}
+
+// The shops have names that differ only by a dot, such as kır and kir.
+test "case, spacing and the way that a barcode is written change nothing" (
+  seed: u64,
+  spelling: u64,
+) {
+  var rng = random.new(spelling)
+  shop = Drawn(seed)
+  expect shop.respelled(edit rng).printed().without_names() == shop.printed().without_names()
+}

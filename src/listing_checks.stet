@@ -137,8 +137,9 @@ pub fn check_unusual_options(
   for at, listing in market.listings {
     :matched(id) = reconciled.outcomes[at] else continue
     variant = catalog.variants[id]
-    for detail in oddities(catalog, reconciled.glossary, listing, variant) {
-      edit finding = found.about(:unusual_option, [listing.page, detail], detail)
+    for oddity in oddities(catalog, reconciled.glossary, listing, variant) {
+      topic: List<Text> = [listing.page, "{Int(variant.family)}"]
+      edit finding = found.about(:unusual_option, topic + oddity.cause, oddity.detail)
       finding.pages.add(listing.page)
       finding.listings.add(listing.code)
       finding.skus.add(variant.sku)
@@ -146,28 +147,33 @@ pub fn check_unusual_options(
   }
 }
 
+// The cause is made of keys, so that it's the same however the exports spell the names.
+data Oddity { cause: List<Text>, detail: Text }
+
 fn oddities(
   catalog: Catalog,
   glossary: Glossary,
   listing: Listing,
   variant: Variant,
-) -> List<Text> {
+) -> List<Oddity> {
   Options { color, size } = listing.options
   family = catalog.families[variant.family]
-  var details = List<Text>()
+  var found = List<Oddity>()
   if glossary.colors.read(catalog, listing.page, variant.family, color) is :means(here, :page) {
-    details.push(
-      "{color.shown()} is {here.shown()} here, but not on every page of {family.text()}."
-    )
+    found.push(Oddity {
+      cause: ["color", color.key],
+      detail: "{color.shown()} is {here.shown()} here, but not on every page of {family.text()}.",
+    })
   }
 
   real = variant.options.size
   if glossary.sizes.usual_meaning(catalog, variant.family, size) is some(usual)
       and not usual.is_same(real) {
-    details.push(
-      "{size.shown()} is {real.shown()} in {family.text()}, but is usually {usual.shown()}."
-    )
+    found.push(Oddity {
+      cause: ["size", size.key, real.key],
+      detail: "{size.shown()} is {real.shown()} in {family.text()}, but is usually {usual.shown()}.",
+    })
   }
 
-  details
+  found
 }
