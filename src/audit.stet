@@ -1,12 +1,35 @@
 // Turns a reconciliation into findings.
 import ./catalog { Catalog }
-import ./family_checks { check_duplicates, check_layout, check_missing, check_shared_barcodes }
-import ./findings { Findings }
-import ./listing_checks { check_listings, check_unusual_options }
+import ./family_checks {
+  check_duplicates, check_layout, check_missing, check_shared_barcodes, is_missing,
+}
+import ./findings { Findings, Kind }
+import ./listing_checks { check_listings, check_unusual_options, fault_of }
 import ./market { Market }
 import ./matching { Reconciliation }
 
 pub fn audit(catalog: Catalog, market: Market, reconciled: Reconciliation) -> Findings {
+  proved require reconciled.outcomes.size == market.listings.size
+
+  // Each listing is matched, or is reported under the heading for its fault.
+  claim every at, listing in market.listings {
+    reconciled.outcomes[at] is :matched(_)
+      or fault_of(reconciled.outcomes[at]) is some(kind)
+        and result.names(kind, :listing(listing.code))
+  }
+
+  // Each variant is matched or reported.
+  claim every at, variant in catalog.variants {
+    (any outcome in reconciled.outcomes { outcome is :matched(id) and Int(id) == at })
+      or any kind: Kind { result.names(kind, :sku(variant.sku)) }
+  }
+
+  // Just the variants that no listing offers are reported as missing.
+  claim every sku: Text {
+    result.names(:missing, :sku(sku))
+      == any at in 0..catalog.variants.size { is_missing(catalog, reconciled.outcomes, at, sku) }
+  }
+
   var found = Findings()
   check_listings(edit found, catalog, market, reconciled)
   check_unusual_options(edit found, catalog, market, reconciled)

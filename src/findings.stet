@@ -29,15 +29,64 @@ pub data Finding {
 
 pub type Findings { by_topic: Map<(Kind, List<Text>), Finding> }
 
-pub fn Findings.new() -> Findings { Findings { by_topic: Map() } }
+// What a finding can point a reader to.
+pub type Reference = page(Text) | listing(Text) | sku(Text)
 
-// Returns the finding of this kind on this topic, so that one cause is reported once, however many
-// listings show it. The first detail is kept.
-pub fn Findings.about(edit self, kind: Kind, take topic: List<Text>, detail: Str) -> edit Finding {
-  @by_topic.get_or_insert((kind, topic), Finding { detail })
+pub spec fn Finding.names(self, reference: Reference) -> Bool {
+  match reference {
+    :page(code) => @pages.has(code)
+    :listing(code) => @listings.has(code)
+    :sku(code) => @skus.has(code)
+  }
 }
 
-pub fn Findings.size(self) -> Int { @by_topic.size }
+pub spec fn Findings.names(self, kind: Kind, reference: Reference) -> Bool {
+  opaque
+  any key, finding in @by_topic { key.0 == kind and finding.names(reference) }
+}
+
+// Whether this names all that the earlier one did, and more only under these kinds.
+pub spec fn Findings.extends(self, earlier: Findings, kinds: [Kind]) -> Bool {
+  every kind: Kind, reference: Reference {
+    if earlier.names(kind, reference) {
+      @names(kind, reference)
+    } else {
+      kinds.has(kind) or not @names(kind, reference)
+    }
+  }
+}
+
+pub fn Findings.new() -> Findings {
+  claim every kind: Kind, reference: Reference { not result.names(kind, reference) }
+
+  Findings { by_topic: Map() }
+}
+
+// Findings of one kind on one topic are joined, so that one cause is reported once, however many
+// listings show it. The first detail is kept.
+pub fn Findings.add(edit self, kind: Kind, take topic: List<Text>, take finding: Finding) {
+  claim every other: Kind, reference: Reference {
+    @names(other, reference)
+      == ((old self).names(other, reference) or other == kind and (old finding).names(reference))
+  }
+
+  key = (kind, topic)
+  if edit @by_topic.get(key) is some(known) {
+    known.pages.add_all(finding.pages)
+    known.listings.add_all(finding.listings)
+    known.skus.add_all(finding.skus)
+  } else {
+    @by_topic[key] = finding
+  }
+}
+
+pub fn Findings.size(self) -> Int {
+  claim every kind: Kind, reference: Reference {
+    if @names(kind, reference) { result > 0 }
+  }
+
+  @by_topic.size
+}
 
 pub fn Findings.of_kind(self, kind: Kind) -> List<Finding> {
   @by_topic.filter_map((key, finding) => if key.0 == kind { finding } else { none })

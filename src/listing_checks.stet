@@ -1,7 +1,7 @@
 // Explains each listing that isn't safely matched.
 import ./catalog { Catalog, FamilyId, Variant, VariantId }
 import ./evidence { Reading }
-import ./findings { Findings, Kind }
+import ./findings { Finding, Findings, Kind, Reference }
 import ./glossary { Glossary }
 import ./market { Listing, Market }
 import ./matching { Reconciliation }
@@ -10,20 +10,67 @@ import ./options { Options }
 import ./outcomes { Outcome, combination_of }
 import ./pages { Layout }
 
+pub spec fn fault_of(outcome: Outcome) -> Kind? {
+  match outcome {
+    :matched(_) => none
+    :clash(_) => :clash
+    :wrong_page(_) | :stray_title(_) => :wrong_page
+    :wrong_option(_) => :wrong_option
+    :wrong_barcode(_) => :wrong_barcode
+    :not_made => :not_made
+    :ambiguous | :unknown_options => :unmatched
+    :unknown_page => :unknown_page
+  }
+}
+
+// Whether the listing's fault, if it has one, is reported with it and with its variant.
+pub spec fn reports(found: Findings, catalog: Catalog, listing: Listing, outcome: Outcome) -> Bool {
+  kind = fault_of(outcome) else return true
+  found.names(kind, :listing(listing.code))
+    and if outcome.variant() is some(id) {
+      catalog.has_variant(id) and found.names(kind, :sku(catalog.variants[id].sku))
+    }
+}
+
+const listing_kinds: List<Kind> = [
+  :wrong_page,
+  :wrong_option,
+  :clash,
+  :wrong_barcode,
+  :not_made,
+  :doubtful_option,
+  :unmatched,
+  :unknown_page,
+]
+
 pub fn check_listings(
   edit found: Findings,
   catalog: Catalog,
   market: Market,
   reconciled: Reconciliation,
 ) {
+  claim found.extends(old found, listing_kinds)
+  claim every at, listing in market.listings {
+    reports(found, catalog, listing, reconciled.outcomes[at])
+  }
+
   for at, listing in market.listings {
+    invariant found.extends(old found, listing_kinds)
+    invariant at <= reconciled.outcomes.size
+    invariant every done in 0..at {
+      reports(found, catalog, market.listings[done], reconciled.outcomes[done])
+    }
+
     outcome = reconciled.outcomes[at]
     (kind, detail) = explain(catalog, reconciled, listing, outcome) else continue
-    edit finding = found.about(kind, topic_of(kind, listing), detail)
-    finding.pages.add(listing.page)
-    finding.listings.add(listing.code)
+    var finding = finding_on(listing, detail)
     if outcome.variant() is some(id) { finding.skus.add(catalog.variants[id].sku) }
+    found.add(kind, topic_of(kind, listing), finding)
   }
+}
+
+fn finding_on(listing: Listing, detail: Str) -> Finding {
+  Finding { detail, pages: Set.of([copy listing.page]), listings: Set.of([copy listing.code]) }
 }
 
 fn topic_of(kind: Kind, listing: Listing) -> List<Text> {
@@ -41,6 +88,12 @@ fn explain(
   listing: Listing,
   outcome: Outcome,
 ) -> (Kind, Text)? {
+  claim if fault_of(outcome) is some(kind) {
+    result?.0 == kind
+  } else {
+    result is none or result?.0 == :doubtful_option
+  }
+
   shown = listing.options.text()
   residents = reconciled.layout.residents[listing.page]
   match outcome {
@@ -134,15 +187,20 @@ pub fn check_unusual_options(
   market: Market,
   reconciled: Reconciliation,
 ) {
+  claim found.extends(old found, [:unusual_option])
+
   for at, listing in market.listings {
+    invariant found.extends(old found, [:unusual_option])
+
     :matched(id) = reconciled.outcomes[at] else continue
     variant = catalog.variants[id]
     for oddity in oddities(catalog, reconciled.glossary, listing, variant) {
+      invariant found.extends(old found, [:unusual_option])
+
       topic: List<Text> = [listing.page, "{Int(variant.family)}"]
-      edit finding = found.about(:unusual_option, topic + oddity.cause, oddity.detail)
-      finding.pages.add(listing.page)
-      finding.listings.add(listing.code)
+      var finding = finding_on(listing, oddity.detail)
       finding.skus.add(variant.sku)
+      found.add(:unusual_option, topic + oddity.cause, finding)
     }
   }
 }
