@@ -1,7 +1,8 @@
 // Turns a reconciliation into findings.
-import ./catalog { Catalog }
+import ./catalog { Catalog, FamilyId }
 import ./family_checks {
-  check_duplicates, check_layout, check_missing, check_shared_barcodes, is_missing,
+  check_duplicates, check_merges, check_missing, check_shared_barcodes, check_splits, is_duplicate,
+  is_merged, is_missing, is_split,
 }
 import ./findings { Findings, Kind }
 import ./listing_checks { check_listings, check_unusual_options, fault_of }
@@ -30,10 +31,28 @@ pub fn audit(catalog: Catalog, market: Market, reconciled: Reconciliation) -> Fi
       == any at in 0..catalog.variants.size { is_missing(catalog, reconciled.outcomes, at, sku) }
   }
 
+  // The same goes for the pages that are reported as split or merged, and the duplicate listings.
+  claim every page: Text {
+    result.names(:split, :page(page)) == any id: FamilyId {
+      0 <= Int(id) < catalog.families.size and is_split(reconciled.layout, id, page)
+    }
+  }
+
+  claim every page: Text {
+    result.names(:merged, :page(page)) == is_merged(reconciled.layout, page)
+  }
+
+  claim every code: Text {
+    result.names(:duplicate, :listing(code)) == any at, listing in market.listings {
+      listing.code == code and is_duplicate(reconciled.outcomes, at)
+    }
+  }
+
   var found = Findings()
   check_listings(edit found, catalog, market, reconciled)
   check_unusual_options(edit found, catalog, market, reconciled)
-  check_layout(edit found, catalog, reconciled.layout)
+  check_splits(edit found, catalog, reconciled.layout)
+  check_merges(edit found, catalog, reconciled.layout)
   check_missing(edit found, catalog, market, reconciled)
   check_duplicates(edit found, catalog, market, reconciled)
   check_shared_barcodes(edit found, catalog)

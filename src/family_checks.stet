@@ -6,26 +6,73 @@ import ./matching { Reconciliation }
 import ./outcomes { Outcome }
 import ./pages { Layout }
 
-pub fn check_layout(edit found: Findings, catalog: Catalog, layout: Layout) {
-  claim found.extends(old found, [:split, :merged])
+// Whether the page is one of several that are for this family.
+pub spec fn is_split(layout: Layout, family: FamilyId, page: Str) -> Bool {
+  layout.places(page, family) and any other: Text { other != page and layout.places(other, family) }
+}
+
+pub fn check_splits(edit found: Findings, catalog: Catalog, layout: Layout) {
+  claim found.extends(old found, [:split])
+  claim every page: Text {
+    found.names(:split, :page(page))
+      == ((old found).names(:split, :page(page)) or any id: FamilyId {
+        0 <= Int(id) < catalog.families.size and is_split(layout, id, page)
+      })
+  }
 
   for id: FamilyId, family in catalog.families {
-    invariant found.extends(old found, [:split, :merged])
+    invariant found.extends(old found, [:split])
+    invariant every page: Text {
+      found.names(:split, :page(page))
+        == ((old found).names(:split, :page(page))
+          or any done: FamilyId { 0 <= Int(done) < Int(id) and is_split(layout, done, page) })
+    }
 
     pages = layout.homes[id]
+    prove if pages.size >= 2 {
+      pages[0] != pages[1] and layout.places(pages[0], id) and layout.places(pages[1], id)
+    }
+
+    prove every page: Text {
+      is_split(layout, id, page) == (pages.size >= 2 and pages.has(page))
+    }
+
     if pages.size < 2 { continue }
     detail = "{family.text()} is spread over {pages.size} pages."
     found.add(:split, ["{Int(id)}"], Finding { detail, pages: Set.of(pages) })
   }
+}
+
+pub spec fn is_merged(layout: Layout, page: Str) -> Bool {
+  layout.residents.get(page) is some(families) and families.size >= 2
+}
+
+pub fn check_merges(edit found: Findings, catalog: Catalog, layout: Layout) {
+  claim found.extends(old found, [:merged])
+  claim every page: Text {
+    found.names(:merged, :page(page))
+      == ((old found).names(:merged, :page(page)) or is_merged(layout, page))
+  }
 
   for page, residents in layout.residents {
-    invariant found.extends(old found, [:split, :merged])
+    invariant found.extends(old found, [:merged])
+    invariant every code: Text {
+      found.names(:merged, :page(code))
+        == ((old found).names(:merged, :page(code))
+          or is_merged(layout, code) and not _rest.has(code))
+    }
 
     if residents.size < 2 { continue }
     families = residents.map(id => catalog.families[id].text()).join(", ")
     detail = "One page holds {families}."
     found.add(:merged, [page], Finding { detail, pages: Set.of([copy page]) })
   }
+}
+
+// Whether another listing is matched to the same variant as this one.
+pub spec fn is_duplicate(outcomes: [Outcome], at: Int) -> Bool {
+  outcomes.get(at) is some(:matched(id))
+    and any other, outcome in outcomes { other != at and outcome == :matched(id) }
 }
 
 pub fn check_duplicates(
@@ -36,13 +83,29 @@ pub fn check_duplicates(
 ) {
   claim found.extends(old found, [:duplicate])
 
-  var offers = Map<VariantId, List<Int>>()
-  for at, outcome in reconciled.outcomes {
-    if outcome is :matched(id) { offers.get_or_insert(id, []).push(at) }
+  claim every code: Text {
+    found.names(:duplicate, :listing(code))
+      == ((old found).names(:duplicate, :listing(code)) or any at, listing in market.listings {
+        listing.code == code and is_duplicate(reconciled.outcomes, at)
+      })
   }
 
+  offers = offers_of(reconciled.outcomes)
   for id, positions in offers {
     invariant found.extends(old found, [:duplicate])
+    invariant every code: Text {
+      found.names(:duplicate, :listing(code))
+        == ((old found).names(:duplicate, :listing(code)) or any at, listing in market.listings {
+          listing.code == code
+            and is_duplicate(reconciled.outcomes, at)
+            and reconciled.outcomes[at] is :matched(done)
+            and not _rest.has(done)
+        })
+    }
+
+    prove every at in positions {
+      is_duplicate(reconciled.outcomes, at) == (positions.size >= 2)
+    }
 
     if positions.size < 2 { continue }
     sku = catalog.variants[id].sku
@@ -53,6 +116,30 @@ pub fn check_duplicates(
       skus: Set.of([copy sku]),
     })
   }
+}
+
+// The positions of the listings that are matched to each variant.
+fn offers_of(outcomes: [Outcome]) -> Map<VariantId, List<Int>> {
+  claim lists_offers(result, outcomes)
+
+  var offers = Map<VariantId, List<Int>>()
+  for at, outcome in outcomes {
+    invariant lists_offers(offers, outcomes[..at])
+
+    if outcome is :matched(id) { offers.get_or_insert(id, []).push(at) }
+  }
+
+  offers
+}
+
+spec fn lists_offers(offers: Map<VariantId, List<Int>>, outcomes: [Outcome]) -> Bool {
+  (every at, outcome in outcomes {
+    if outcome is :matched(id) { offers.get(id) is some(positions) and positions.has(at) }
+  })
+    and every id, positions in offers {
+      (every at in positions { 0 <= at < outcomes.size and outcomes[at] == :matched(id) })
+        and every later in 1..positions.size { positions[0] < positions[later] }
+    }
 }
 
 pub fn check_shared_barcodes(edit found: Findings, catalog: Catalog) {
