@@ -18,6 +18,7 @@ pub type Family {
   colors: Map<Text, Name> = Map(),
   sizes: Map<Text, Name> = Map(),
 }
+  claim every key, color in @colors { color.key == key }
   claim every key, size in @sizes { size.key == key }
 
 pub fn Family.text(self) -> Text { "{@name.text} ({@category.text})" }

@@ -26,6 +26,9 @@ pub fn Chart.learn(votes: [Vote]) -> Chart {
     entry.label.key == key and if entry.meaning is some(value) { has_vote(votes, key, value.key) }
   }
 
+  // No label is passed over.
+  claim every vote in votes { result.entries.has(vote.label.key) }
+
   var entries = Map<Text, Entry>(), labels = Map<Text, List<Text>>()
   for key, group in votes.group_by(vote => copy vote.label.key) {
     entry = count(group)

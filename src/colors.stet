@@ -1,12 +1,26 @@
 // Learns each family's colors. One family's "Blue" says nothing about another's.
 import ./catalog { Catalog, FamilyId }
 import ./charts { Chart, Vote }
-import ./evidence { Reading, Sighting }
+import ./evidence { Reading, Sighting, family_shows_color }
 import ./names { Name }
 
 pub type Colors { pub readonly families: Map<FamilyId, Chart>, pages: Map<(Text, FamilyId), Chart> }
 
+spec fn rests_on(chart: Chart, sightings: [Sighting], family: FamilyId) -> Bool {
+  every label, entry in chart.entries {
+    if entry.meaning is some(color) { family_shows_color(sightings, family, label, color.key) }
+  }
+}
+
+// Whether each color in a family's charts was seen under its label, in that family.
+pub spec fn Colors.rest_on(self, sightings: [Sighting]) -> Bool {
+  (every family, chart in @families { rests_on(chart, sightings, family) })
+    and every key, chart in @pages { rests_on(chart, sightings, key.1) }
+}
+
 pub fn Colors.learn(catalog: Catalog, sightings: [Sighting]) -> Colors {
+  claim result.rest_on(sightings)
+
   credible = sightings.filter(seen => {
     named = catalog.families[seen.family].color_named(seen.shown.color) else return true
     named.is_same(seen.real.color)
@@ -14,8 +28,13 @@ pub fn Colors.learn(catalog: Catalog, sightings: [Sighting]) -> Colors {
 
   var colors = Colors { families: Map(), pages: Map() }
   for family, group in credible.group_by(seen => seen.family) {
+    invariant colors.rest_on(sightings)
+
+    prove every seen in group { seen.family == family and sightings.has(seen) }
     colors.families[family] = Chart.learn(group.map(vote_of))
     for page, on_page in group.group_by(seen => copy seen.page) {
+      invariant colors.rest_on(sightings)
+
       colors.pages[(copy page, family)] = Chart.learn(on_page.map(vote_of))
     }
   }

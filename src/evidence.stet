@@ -42,8 +42,31 @@ pub spec fn is_attested(
   }
 }
 
+// Whether one of the family's listings shows this color under this label. Both are keys.
+pub spec fn family_shows_color(
+  sightings: [Sighting],
+  family: FamilyId,
+  label: Str,
+  color: Str,
+) -> Bool {
+  any seen in sightings {
+    seen.family == family and seen.shown.color.key == label and seen.real.color.key == color
+  }
+}
+
+pub spec fn family_shows_size(
+  sightings: [Sighting],
+  family: FamilyId,
+  label: Str,
+  size: Str,
+) -> Bool {
+  any seen in sightings {
+    seen.family == family and seen.shown.size.key == label and seen.real.size.key == size
+  }
+}
+
 // What the listing teaches, in terms of the two exports.
-spec fn lesson_of(catalog: Catalog, listings: [Listing], listing: Listing) -> Sighting? {
+pub spec fn lesson_of(catalog: Catalog, listings: [Listing], listing: Listing) -> Sighting? {
   id = try catalog.identify(listing.barcode)
   variant = try catalog.variants.get(Int(id))
   family = try catalog.families.get(Int(variant.family))

@@ -1,7 +1,7 @@
 // Translates between the marketplace's options and the seller's.
 import ./catalog { Catalog, FamilyId, Variant }
 import ./colors { Colors }
-import ./evidence { Reading, is_attested, lessons, sightings_of }
+import ./evidence { Reading, Sighting, is_attested, lessons, sightings_of }
 import ./market { Listing, Market }
 import ./options { Options }
 import ./pages { Layout }
@@ -9,10 +9,15 @@ import ./sizes { Sizes }
 
 pub data Glossary { colors: Colors, sizes: Sizes }
 
+pub spec fn Glossary.rests_on(self, sightings: [Sighting]) -> Bool {
+  @colors.rest_on(sightings) and @sizes.follow(sightings)
+}
+
 pub fn Glossary.learn(catalog: Catalog, market: Market, layout: Layout) -> Glossary {
   proved require layout.is_of(catalog, market.listings)
 
   claim result.sizes.is_learned_from(lessons(catalog, market.listings))
+  claim result.rests_on(lessons(catalog, market.listings))
   claim every category: Text, label: Text, size: Text {
     if result.sizes.knows(category, label, size) {
       is_attested(catalog, market, category, label, size)

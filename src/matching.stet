@@ -1,11 +1,13 @@
 // Decides which variant each listing offers.
 import ./catalog { Catalog, FamilyId, Variant, VariantId }
-import ./evidence { is_attested, lessons }
+import ./evidence { Sighting, is_attested, lesson_of, lessons }
 import ./glossary { Glossary, Translation }
 import ./market { Listing, Market }
 import ./outcomes { Outcome, settle }
 import ./pages { Layout, may_be_on }
 import ./sizes { in_category, only_own_category_is_read }
+
+part matching_proof
 
 // There's an outcome for each listing, in the same order.
 pub data Reconciliation { layout: Layout, glossary: Glossary, outcomes: List<Outcome> }
@@ -54,6 +56,35 @@ spec fn size_is_known(
 
 spec fn family_by_title_alone(catalog: Catalog, listing: Listing) -> FamilyId? {
   if catalog.identify(listing.barcode) is none { catalog.family_named(listing.title) } else { none }
+}
+
+// Whether none of the family's barcodes gives this listing's labels another meaning, and its color
+// isn't spelled like another of the family's.
+spec fn is_undisputed(catalog: Catalog, sightings: [Sighting], own: Sighting) -> Bool {
+  family = catalog.families.get(Int(own.family)) else return false
+  (own.shown.color.key == own.real.color.key or family.color_named(own.shown.color) is none)
+    and every seen in sightings {
+      if seen.family == own.family {
+        (seen.shown.color.key != own.shown.color.key or seen.real.color.key == own.real.color.key)
+          and (seen.shown.size.key != own.shown.size.key or seen.real.size.key == own.real.size.key)
+      }
+    }
+}
+
+// Whether the listing is matched to the variant, or else clashes with one that looks the same.
+spec fn is_matched_or_clashes(
+  listings: [Listing],
+  outcomes: [Outcome],
+  at: Int,
+  id: VariantId,
+) -> Bool {
+  listing = listings.get(at) else return false
+  outcomes.get(at) == :matched(id)
+    or outcomes.get(at) == :clash(id) and any other, rival in listings {
+      outcomes.get(other) is some(:clash(offered))
+        and offered != id
+        and not looks_different(listing, rival)
+    }
 }
 
 pub fn reconcile(catalog: Catalog, market: Market) -> Reconciliation {
@@ -106,10 +137,36 @@ pub fn reconcile(catalog: Catalog, market: Market) -> Reconciliation {
     }
   }
 
+  // A listing that a barcode identifies, on one of its family's pages, is matched unless something
+  // disputes its labels.
+  claim every at, listing in market.listings {
+    if lesson_of(catalog, market.listings, listing) is some(own)
+        and is_undisputed(catalog, lessons(catalog, market.listings), own) {
+      is_matched_or_clashes(market.listings, result.outcomes, at, own.variant)
+    }
+  }
+
   layout = Layout(catalog, market)
   glossary = Glossary.learn(catalog, market, layout)
+  spec taught = lessons(catalog, market.listings)
   proposals = market.listings.map(listing => propose(catalog, layout, glossary, listing))
   outcomes = settle(market.listings, proposals)
+  prove every at in 0..market.listings.size {
+    if proposals[at] is :matched(id) { is_matched_or_clashes(market.listings, outcomes, at, id) }
+  }
+
+  prove every at, listing in market.listings {
+    if lesson_of(catalog, market.listings, listing) is some(own)
+        and is_undisputed(catalog, taught, own) {
+      proposals[at] == :matched(own.variant)
+    }
+  } by {
+    if lesson_of(catalog, market.listings, listing) is some(own) {
+      prove taught.has(own)
+      undisputed_labels_agree(catalog, glossary, taught, own, listing)
+    }
+  }
+
   Reconciliation { layout, glossary, outcomes }
 }
 
@@ -150,6 +207,14 @@ fn propose(catalog: Catalog, layout: Layout, glossary: Glossary, listing: Listin
   claim if result is :matched(id) { layout.is_home(listing.page, catalog.variants[id].family) }
   claim if result is :matched(_) and family_by_title_alone(catalog, listing) is some(family) {
     layout.is_home(listing.page, family)
+  }
+
+  claim if catalog.identify(listing.barcode) is some(id)
+      and layout.places(listing.page, catalog.variants[id].family) {
+    result == :matched(id)
+      or result == :wrong_option(id)
+        and glossary.translate(catalog, listing, catalog.variants[id].family)
+          .contradicts(catalog.variants[id].options)
   }
 
   families = layout.residents[listing.page]

@@ -1,7 +1,7 @@
 // Learns sizes. Each category is learned apart, since 38 is a shirt's M and a pair of trousers' XL.
 import ./catalog { Catalog, FamilyId }
 import ./charts { Chart, Vote }
-import ./evidence { Reading, Sighting, shows_size }
+import ./evidence { Reading, Sighting, family_shows_size, shows_size }
 import ./names { Name }
 
 // By the category's key.
@@ -34,6 +34,50 @@ spec fn CategorySizes.rests_on(self, sightings: [Sighting], category: Str) -> Bo
     and every _, own in @families { rests_on(own.chart, sightings, category) }
 }
 
+// Whether the chart has each label that the family was seen with, and no meaning from elsewhere.
+spec fn is_own_chart(chart: Chart, sightings: [Sighting], family: FamilyId) -> Bool {
+  (every seen in sightings {
+    if seen.family == family { chart.entries.has(seen.shown.size.key) }
+  })
+    and every label, entry in chart.entries {
+      if entry.meaning is some(size) { family_shows_size(sightings, family, label, size.key) }
+    }
+}
+
+spec fn CategorySizes.has_own_charts(self, sightings: [Sighting]) -> Bool {
+  (every seen in sightings { @families.has(seen.family) })
+    and every family, own in @families { is_own_chart(own.chart, sightings, family) }
+}
+
+spec fn CategorySizes.follows(self, sightings: [Sighting], seen: Sighting) -> Bool {
+  label = seen.shown.size.key
+  entry = @families.get(seen.family)?.chart.entries.get(label) else return false
+  if entry.meaning is some(size) {
+    family_shows_size(sightings, seen.family, label, size.key)
+  } else {
+    true
+  }
+}
+
+proof fn follows_own_chart(
+  learned: CategorySizes,
+  group: [Sighting],
+  sightings: [Sighting],
+  seen: Sighting,
+) {
+  require learned.has_own_charts(group), group.has(seen)
+  require every member in group { sightings.has(member) }
+
+  claim learned.follows(sightings, seen)
+}
+
+// Whether each label that a family was seen with is read by that family's own sightings.
+pub spec fn Sizes.follow(self, sightings: [Sighting]) -> Bool {
+  every seen in sightings {
+    @categories.get(seen.category) is some(learned) and learned.follows(sightings, seen)
+  }
+}
+
 // Whether any of the category's charts gives the label this meaning. All three are keys.
 pub spec fn Sizes.knows(self, category: Str, label: Str, size: Str) -> Bool {
   @categories.get(category) is some(learned)
@@ -61,11 +105,13 @@ pub fn Sizes.learn(sightings: [Sighting]) -> Sizes {
   }
 
   claim result.is_learned_from(sightings)
+  claim result.follow(sightings)
 
   var categories = Map<Text, CategorySizes>()
   groups = sightings.group_by(seen => copy seen.category)
   for category, group in groups {
     invariant every key, learned in categories { learned.rests_on(sightings, key) }
+    invariant every key, learned in categories { learned.has_own_charts(groups[key]) }
     invariant every key: Text {
       categories.has(key) == (groups.has(key) and not _rest.has(key))
     }
@@ -77,6 +123,13 @@ pub fn Sizes.learn(sightings: [Sighting]) -> Sizes {
     categories[category] = learn_category(category, group)
   }
 
+  prove every seen in sightings {
+    categories.get(seen.category) is some(learned) and learned.follows(sightings, seen)
+  } by {
+    prove groups[seen.category].has(seen)
+    follows_own_chart(categories[seen.category], groups[seen.category], sightings, seen)
+  }
+
   Sizes { categories }
 }
 
@@ -84,17 +137,21 @@ fn learn_category(category: Str, sightings: [Sighting]) -> CategorySizes {
   proved require every seen in sightings { seen.category == category }
 
   claim result.rests_on(sightings, category)
+  claim result.has_own_charts(sightings)
 
   groups = sightings.group_by(seen => seen.family)
   var charts = Map<FamilyId, Chart>(), votes = List<Vote>()
   for family, group in groups {
     invariant every _, learned in charts { rests_on(learned, sightings, category) }
+    invariant every id, learned in charts { is_own_chart(learned, sightings, id) }
+    invariant every id: FamilyId { charts.has(id) == (groups.has(id) and not _rest.has(id)) }
     invariant every vote in votes {
       shows_size(sightings, category, vote.label.key, vote.value.key)
     }
 
     chart = Chart.learn(group.map(vote_of))
     prove rests_on(chart, sightings, category)
+    prove is_own_chart(chart, sightings, family)
     votes.append(chart.conclusions(Int(family)))
     charts[family] = chart
   }
@@ -102,6 +159,9 @@ fn learn_category(category: Str, sightings: [Sighting]) -> CategorySizes {
   shared_chart = Chart.learn(votes)
   var families = Map<FamilyId, FamilySizes>()
   for family, chart in charts {
+    invariant every id: FamilyId { families.has(id) == (charts.has(id) and not _rest.has(id)) }
+    invariant every id, own in families { identical(own.chart, charts[id]) }
+
     families[family] = FamilySizes {
       chart,
       follows_category: chart.is_part_of(shared_chart),
