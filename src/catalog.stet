@@ -75,9 +75,24 @@ pub type Catalog {
     every id in ids {
       0 <= Int(id) < @variants.size
         and @variants[id].family == key.0
+        and @variants[id].options.color.key == key.1
         and @variants[id].options.size.key == key.2
     }
   }
+
+  claim every at, variant in @variants {
+    @by_options.get((variant.family, variant.options.color.key, variant.options.size.key))
+        is some(ids)
+      and any id in ids { Int(id) == at }
+  }
+
+  claim every _, ids in @by_options { is_rising(ids) }
+
+spec fn is_rising(ids: [VariantId]) -> Bool {
+  every later in 0..ids.size {
+    every earlier in 0..later { ids[earlier] < ids[later] }
+  }
+}
 
 pub spec fn Catalog.is_in(self, family: FamilyId, category: Str) -> Bool {
   0 <= Int(family) < @families.size and @families[family].category.key == category
@@ -159,6 +174,14 @@ pub fn Catalog.family_named(self, name: Name?) -> FamilyId? {
 
 // A seller may have several SKUs with the same options.
 pub fn Catalog.with_options(self, family: FamilyId, options: Options) -> [VariantId] {
+  claim is_rising(result)
+  claim every id: VariantId {
+    result.has(id)
+      == (@has_variant(id)
+        and @variants[id].family == family
+        and @variants[id].options.is_same(options))
+  }
+
   @by_options.get((family, copy options.color.key, copy options.size.key)) else []
 }
 

@@ -3,6 +3,7 @@ import ./catalog { Catalog, FamilyId, Variant, VariantId }
 import ./evidence { Sighting, is_attested, lesson_of, lessons }
 import ./glossary { Glossary, Translation }
 import ./market { Listing, Market }
+import ./options { Options }
 import ./outcomes { Outcome, settle }
 import ./pages { Layout, may_be_on }
 import ./sizes { in_category, only_own_category_is_read }
@@ -87,6 +88,69 @@ spec fn is_matched_or_clashes(
     }
 }
 
+// What the listing's labels mean to the family, if they can be relied on there.
+fn meaning_for(
+  catalog: Catalog,
+  glossary: Glossary,
+  listing: Listing,
+  family: FamilyId,
+) -> Options? {
+  if glossary.sizes.is_odd_page(catalog, listing.page, family) { return none }
+  glossary.translate(catalog, listing, family).options()
+}
+
+// Whether the variant is of one of these families, and fits the listing's labels and barcode.
+spec fn fits(
+  catalog: Catalog,
+  glossary: Glossary,
+  listing: Listing,
+  families: Set<FamilyId>,
+  id: VariantId,
+) -> Bool {
+  variant = catalog.variants.get(Int(id)) else return false
+  families.has(variant.family)
+    and meaning_for(catalog, glossary, listing, variant.family) is some(meant)
+    and variant.options.is_same(meant)
+    and may_carry_barcode(catalog, id, listing)
+}
+
+spec fn fits_alone(
+  catalog: Catalog,
+  glossary: Glossary,
+  listing: Listing,
+  families: Set<FamilyId>,
+  id: VariantId,
+) -> Bool {
+  every other: VariantId {
+    fits(catalog, glossary, listing, families, other) == (other == id)
+  }
+}
+
+spec fn all_can_read(
+  catalog: Catalog,
+  glossary: Glossary,
+  listing: Listing,
+  families: Set<FamilyId>,
+) -> Bool {
+  every family in families { meaning_for(catalog, glossary, listing, family) is not none }
+}
+
+// Whether the listing has only its options to go by, each family on its page can read them, and
+// they fit just this variant.
+spec fn is_plainly(
+  catalog: Catalog,
+  layout: Layout,
+  glossary: Glossary,
+  listing: Listing,
+  id: VariantId,
+) -> Bool {
+  families = layout.residents.get(listing.page) else return false
+  if catalog.family_named(listing.title) is some(named) and not families.has(named) { return false }
+  catalog.identify(listing.barcode) is none
+    and all_can_read(catalog, glossary, listing, families)
+    and fits_alone(catalog, glossary, listing, families, id)
+}
+
 pub fn reconcile(catalog: Catalog, market: Market) -> Reconciliation {
   claim result.outcomes.size == market.listings.size
   claim result.layout.is_of(catalog, market.listings)
@@ -143,6 +207,23 @@ pub fn reconcile(catalog: Catalog, market: Market) -> Reconciliation {
     if lesson_of(catalog, market.listings, listing) is some(own)
         and is_undisputed(catalog, lessons(catalog, market.listings), own) {
       is_matched_or_clashes(market.listings, result.outcomes, at, own.variant)
+    }
+  }
+
+  // Any other listing is matched only if just one variant on its page fits it.
+  claim every at, listing in market.listings {
+    if result.outcomes[at] is :matched(id) and catalog.identify(listing.barcode) is none {
+      result.layout.residents.get(listing.page) is some(families)
+        and fits_alone(catalog, result.glossary, listing, families, id)
+    }
+  }
+
+  // And then it is matched, if each family there can read its labels.
+  claim every at, listing in market.listings {
+    every id: VariantId {
+      if is_plainly(catalog, result.layout, result.glossary, listing, id) {
+        is_matched_or_clashes(market.listings, result.outcomes, at, id)
+      }
     }
   }
 
@@ -217,6 +298,14 @@ fn propose(catalog: Catalog, layout: Layout, glossary: Glossary, listing: Listin
           .contradicts(catalog.variants[id].options)
   }
 
+  claim if result is :matched(id) and catalog.identify(listing.barcode) is none {
+    fits_alone(catalog, glossary, listing, layout.residents[listing.page], id)
+  }
+
+  claim every id: VariantId {
+    if is_plainly(catalog, layout, glossary, listing, id) { result == :matched(id) }
+  }
+
   families = layout.residents[listing.page]
   if families.is_empty() { return :unknown_page }
   id = catalog.identify(listing.barcode) else {
@@ -246,6 +335,13 @@ fn by_options(
   claim if result is :matched(id) { may_carry_barcode(catalog, id, listing) }
   claim if result is :matched(id) { size_is_known(catalog, glossary, listing, id) }
   claim if result is :matched(id) { families.has(catalog.variants[id].family) }
+  claim if result is :matched(id) { fits_alone(catalog, glossary, listing, families, id) }
+  claim every id: VariantId {
+    if all_can_read(catalog, glossary, listing, families)
+        and fits_alone(catalog, glossary, listing, families, id) {
+      result == :matched(id)
+    }
+  }
 
   var possible: VariantId? = none, ruled_out: VariantId? = none
   var unread = List<(FamilyId, Translation)>()
@@ -256,25 +352,57 @@ fn by_options(
         and families.has(catalog.variants[id].family)
     }
 
+    invariant every id: VariantId {
+      (possible == id)
+        == (fits(catalog, glossary, listing, families, id)
+          and not _rest.has(catalog.variants[id].family))
+    }
+
+    invariant if all_can_read(catalog, glossary, listing, families) { unread.is_empty() }
+
     var translation = glossary.translate(catalog, listing, family)
     if glossary.sizes.is_odd_page(catalog, listing.page, family) { translation.size = :disputed }
+    prove translation.options() == meaning_for(catalog, glossary, listing, family)
     options = translation.options() else {
       unread.push((family, translation))
       continue
     }
 
-    for id in catalog.with_options(family, options) {
+    candidates = catalog.with_options(family, options)
+    spec before = possible
+    prove if before is some(id) {
+      fits(catalog, glossary, listing, families, id) and catalog.variants[id].family != family
+    }
+
+    prove every id: VariantId {
+      (fits(catalog, glossary, listing, families, id) and catalog.variants[id].family == family)
+        == (candidates.has(id) and may_carry_barcode(catalog, id, listing))
+    }
+
+    for at, id in candidates {
+      invariant every found: VariantId {
+        (possible == found)
+          == (before == found
+            or candidates[..at].has(found) and may_carry_barcode(catalog, found, listing))
+      }
+
       invariant if possible is some(found) {
         may_carry_barcode(catalog, found, listing)
           and size_is_known(catalog, glossary, listing, found)
           and families.has(catalog.variants[found].family)
       }
 
+      prove barcodes_agree(catalog, listing, catalog.variants[id])
+        == may_carry_barcode(catalog, id, listing)
       if not barcodes_agree(catalog, listing, catalog.variants[id]) {
         ruled_out = first_by_sku(catalog, ruled_out else id, id)
       } else if possible is none {
         possible = id
       } else {
+        prove possible is some(first)
+          and first != id
+          and fits(catalog, glossary, listing, families, first)
+        prove fits(catalog, glossary, listing, families, id)
         return :ambiguous
       }
     }

@@ -4,3 +4,7 @@ import ./names { Name }
 pub data Options { color: Name, size: Name }
 
 pub fn Options.text(self) -> Text { "{@color.shown()} / {@size.shown()}" }
+
+pub spec fn Options.is_same(self, other: Options) -> Bool {
+  @color.key == other.color.key and @size.key == other.size.key
+}
