@@ -1,6 +1,9 @@
 // Learns what the marketplace's labels mean, from votes that may include mistakes.
 // A label is the marketplace's name for a color or a size, and a value is the seller's.
+import ./counting { distinct, is_counted, same_count }
 import ./names { Name }
+
+part charts_proof
 
 // A voter is a variant, or a family in a category's chart. Repeating a vote adds nothing.
 pub data Vote { label: Name, value: Name, voter: Int }
@@ -28,15 +31,49 @@ pub fn Chart.learn(votes: [Vote]) -> Chart {
 
   // No label is passed over.
   claim every vote in votes { result.entries.has(vote.label.key) }
+  claim result.is_tally_of(votes)
 
   var entries = Map<Text, Entry>(), labels = Map<Text, List<Text>>()
-  for key, group in votes.group_by(vote => copy vote.label.key) {
+  groups = votes.group_by(vote => copy vote.label.key)
+  for key, group in groups {
+    invariant every label: Text {
+      entries.has(label) == (groups.has(label) and not _rest.has(label))
+    }
+
+    invariant every label, entry in entries { entry.is_count_of(votes, label) }
+    invariant lists_labels(labels, entries)
+
     entry = count(group)
+    prove entry.is_count_of(group, key)
+    proof count_is_of_all(entry, group, votes, key)
     if entry.meaning is some(value) { labels.get_or_insert(value.key, []).push(key) }
     entries[key] = entry
   }
 
-  for _, edit entry in entries {
+  spec counted = entries
+  prove every label, entry in counted {
+    if entry.meaning is some(value) {
+      (labels[value.key].size > 1)
+        == any other: Text { other != label and has_majority(votes, other, value.key) }
+    }
+  } by {
+    if entry.meaning is some(value) { second_label(labels, counted, votes, label, value.key) }
+  }
+
+  for key, edit entry in entries {
+    invariant every label: Text { entries.has(label) == counted.has(label) }
+    invariant every label, now in entries {
+      identical(now, Entry { ..counted[label], meaning: now.meaning })
+        and now.meaning
+          == if not _rest.has(label)
+              and counted[label].meaning is some(value)
+              and not is_settled(votes, label, value.key) {
+                none
+              } else {
+                counted[label].meaning
+              }
+    }
+
     if entry.meaning is some(value) and looks_like_a_slip(entry, labels[value.key].size) {
       entry.meaning = none
     }
@@ -49,21 +86,51 @@ pub fn Chart.learn(votes: [Vote]) -> Chart {
 // Counts the votes on one label. It takes two thirds to settle its meaning, since a closer result
 // suggests that the marketplace uses the label for two things.
 fn count(votes: [Vote]) -> Entry {
+  proved require every vote in votes { vote.label.key == votes[0].label.key }
+
   claim any vote in votes {
     vote.label == result.label and (result.meaning is none or result.meaning == vote.value)
   }
 
-  var voters = Map<Text, Set<Int>>()
-  for vote in votes { voters.get_or_insert(vote.value.key, Set()).add(vote.voter) }
+  claim result.is_count_of(votes, result.label.key)
+
+  voters = voters_by_value(votes)
   best = votes.max_by(vote => voters[vote.value.key].size) else panic("a label has a vote")
   backers = voters[best.value.key].size
   total = voters.map((_, each_value) => each_value.size).sum()
+  prove total == turnout(votes, best.label.key)
+  prove every value, known in voters {
+    known.size <= backers and (value == best.value.key or known.size + backers <= total)
+  }
+
   Entry {
     label: best.label,
     meaning: if 3 * backers >= 2 * total { best.value } else { none },
     backers,
     values: Set.of(voters.keys()),
   }
+}
+
+fn voters_by_value(votes: [Vote]) -> Map<Text, Set<Int>> {
+  proved require every vote in votes { vote.label.key == votes[0].label.key }
+
+  claim if votes.first() is some(first) { lists_voters(result, votes, first.label.key) }
+
+  var voters = Map<Text, Set<Int>>()
+  spec var cast: [Ballot] = []
+  for at, vote in votes {
+    invariant holds_ballots(voters, cast, votes[..at])
+
+    spec ballot = Ballot { value: vote.value.key, voter: vote.voter }
+    spec cast = if cast.has(ballot) { cast } else { cast + [ballot] }
+    voters.get_or_insert(vote.value.key, Set()).add(vote.voter)
+  }
+
+  prove if votes.first() is some(first) { lists_voters(voters, votes, first.label.key) } by {
+    ballots_are_counted(voters, cast, votes, votes[0].label.key)
+  }
+
+  voters
 }
 
 // One voter isn't enough to give a value a second label. It may be a mislabeled listing, and the
