@@ -17,6 +17,8 @@ pub data Entry {
 
 // The entries are by their labels' keys, and the labels by their meanings' keys.
 pub type Chart { pub readonly entries: Map<Text, Entry>, labels: Map<Text, List<Text>> }
+  claim every key, entry in @entries { entry.label.key == key }
+  claim lists_labels(@labels, @entries)
 
 // The label and the value are keys.
 pub spec fn has_vote(votes: [Vote], label: Str, value: Str) -> Bool {
@@ -41,7 +43,7 @@ pub fn Chart.learn(votes: [Vote]) -> Chart {
     }
 
     invariant every label, entry in entries { entry.is_count_of(votes, label) }
-    invariant lists_labels(labels, entries)
+    invariant lists_labels(labels, entries) and repeats_no_first(labels)
 
     entry = count(group)
     prove entry.is_count_of(group, key)
@@ -79,7 +81,20 @@ pub fn Chart.learn(votes: [Vote]) -> Chart {
     }
   }
 
-  for _, edit keys in labels { keys.retain(key => entries[key].meaning is not none) }
+  spec listed = labels
+  for _, edit keys in labels {
+    invariant every value: Text { labels.has(value) == listed.has(value) }
+    invariant every value, now in labels {
+      every key: Text {
+        now.has(key)
+          == (listed[value].has(key)
+            and (_rest.has(value) or entries.get(key)?.meaning is not none))
+      }
+    }
+
+    keys.retain(key => entries[key].meaning is not none)
+  }
+
   Chart { entries, labels }
 }
 
@@ -150,6 +165,9 @@ pub fn Chart.meaning(self, label: Name) -> Name? { (try @entries.get(label.key))
 
 // The best attested label for a value.
 pub fn Chart.label_for(self, value: Name) -> Name? {
+  claim (result is none) == every label: Text { not @says(label, value.key) }
+
+  prove if @labels.get(value.key)?.first() is some(first) { @says(first, value.key) }
   key = try (try @labels.get(value.key)).max_by(key => (@entries[key].backers, key[..]))
   @entries[key].label
 }
@@ -160,10 +178,16 @@ pub fn Chart.means(self, label: Name, value: Name) -> Bool {
 
 // Each settled label, as one voter's votes in a wider chart.
 pub fn Chart.conclusions(self, voter: Int) -> List<Vote> {
+  claim every label: Text, value: Text, other: Int {
+    has_ballot(result, label, value, other) == (other == voter and @says(label, value))
+  }
+
   @entries.filter_map((_, entry) => Vote { label: entry.label, value: try entry.meaning, voter })
 }
 
 pub fn Chart.is_part_of(self, wider: Chart) -> Bool {
+  claim result == @is_within(wider)
+
   @entries.all((_, entry) => if entry.meaning is some(value) {
     wider.means(entry.label, value)
   } else {
@@ -173,5 +197,7 @@ pub fn Chart.is_part_of(self, wider: Chart) -> Bool {
 
 // Whether no label is known to translate its value.
 pub fn Chart.keeps_spelling(self) -> Bool {
+  claim result == @translates_nothing()
+
   @entries.all((_, entry) => entry.meaning is none or entry.is_same_spelling())
 }

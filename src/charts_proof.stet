@@ -135,9 +135,14 @@ spec fn lists_labels(labels: Map<Text, List<Text>>, entries: Map<Text, Entry>) -
     if entry.meaning is some(value) { labels.get(value.key) is some(keys) and keys.has(label) }
   })
     and every value, keys in labels {
-      (every key in keys { entries.get(key)?.meaning?.key == value })
-        and every later in 1..keys.size { keys[0] != keys[later] }
+      every key in keys { entries.get(key)?.meaning?.key == value }
     }
+}
+
+spec fn repeats_no_first(labels: Map<Text, List<Text>>) -> Bool {
+  every _, keys in labels {
+    every later in 1..keys.size { keys[0] != keys[later] }
+  }
 }
 
 proof fn second_label(
@@ -147,7 +152,8 @@ proof fn second_label(
   label: Str,
   value: Str,
 ) {
-  require lists_labels(labels, entries), entries.get(label)?.meaning?.key == value
+  require lists_labels(labels, entries), repeats_no_first(labels)
+  require entries.get(label)?.meaning?.key == value
   require every vote in votes { entries.has(vote.label.key) }
   require every key, entry in entries { entry.is_count_of(votes, key) }
 
@@ -217,4 +223,55 @@ proof fn ballots_are_counted(
     prove every voter in voters_for(votes, label, value) { known.keys().has(voter) }
     is_counted(known.keys(), voters_for(votes, label, value))
   }
+}
+
+pub spec fn Chart.is_within(self, wider: Chart) -> Bool {
+  every label: Text, value: Text {
+    if @says(label, value) { wider.says(label, value) }
+  }
+}
+
+pub spec fn Chart.translates_nothing(self) -> Bool {
+  every label: Text, value: Text {
+    if @says(label, value) { label == value }
+  }
+}
+
+// Whether the charts differ only in their order and spelling.
+pub spec fn Chart.is_like(self, other: Chart) -> Bool {
+  (every label: Text { @entries.has(label) == other.entries.has(label) })
+    and (every label: Text, value: Text { @says(label, value) == other.says(label, value) })
+    and every label, ours in @entries {
+      other.entries.get(label) is some(theirs) and ours.is_like(theirs)
+    }
+}
+
+pub spec fn Entry.is_like(self, other: Entry) -> Bool {
+  @meaning?.key == other.meaning?.key
+    and (@meaning is none or @backers == other.backers)
+    and every value: Text { @values.has(value) == other.values.has(value) }
+}
+
+pub proof fn charts_are_alike(first: Chart, a: [Vote], second: Chart, b: [Vote]) {
+  require first.is_tally_of(a), second.is_tally_of(b), have_same_ballots(a, b)
+
+  claim first.is_like(second)
+
+  order_of_votes_is_ignored(first, a, b)
+  prove every label: Text, value: Text { first.says(label, value) == second.says(label, value) }
+  prove every label, ours in first.entries {
+    second.entries.get(label) is some(theirs) and ours.is_like(theirs)
+  } by {
+    prove if ours.meaning is some(value) { second.says(label, value.key) }
+    prove if second.entries[label].meaning is some(value) { first.says(label, value.key) }
+  }
+}
+
+pub proof fn shuffled_votes_are_the_same(a: [Vote], b: [Vote]) {
+  require is_permutation(a, b)
+
+  claim have_same_ballots(a, b)
+
+  permutation_has_same_items(a, b)
+  permutation_has_same_items(b, a)
 }

@@ -1,41 +1,61 @@
 // Learns each family's colors. One family's "Blue" says nothing about another's.
 import ./catalog { Catalog, FamilyId }
-import ./charts { Chart, Vote }
-import ./evidence { Reading, Sighting, family_shows_color }
+import ./charts { Chart, Vote, charts_are_alike, shuffled_votes_are_the_same }
+import ./evidence { Reading, Sighting, family_shows_color, of_family, on_page, shuffled_alike }
 import ./names { Name }
+
+part colors_proof
 
 pub type Colors { pub readonly families: Map<FamilyId, Chart>, pages: Map<(Text, FamilyId), Chart> }
 
-spec fn rests_on(chart: Chart, sightings: [Sighting], family: FamilyId) -> Bool {
-  every label, entry in chart.entries {
-    if entry.meaning is some(color) { family_shows_color(sightings, family, label, color.key) }
-  }
-}
-
-// Whether each color in a family's charts was seen under its label, in that family.
-pub spec fn Colors.rest_on(self, sightings: [Sighting]) -> Bool {
-  (every family, chart in @families { rests_on(chart, sightings, family) })
-    and every key, chart in @pages { rests_on(chart, sightings, key.1) }
-}
-
 pub fn Colors.learn(catalog: Catalog, sightings: [Sighting]) -> Colors {
   claim result.rest_on(sightings)
+  claim result.are_tally_of(credible_among(catalog, sightings))
 
   credible = sightings.filter(seen => {
     named = catalog.families[seen.family].color_named(seen.shown.color) else return true
     named.is_same(seen.real.color)
   })
 
+  prove credible == credible_among(catalog, sightings)
   var colors = Colors { families: Map(), pages: Map() }
-  for family, group in credible.group_by(seen => seen.family) {
+  groups = credible.group_by(seen => seen.family)
+  for family, group in groups {
     invariant colors.rest_on(sightings)
+    invariant every id: FamilyId {
+      if _rest.has(id) {
+        not colors.families.has(id)
+      } else {
+        is_chart_of(colors.families.get(id), of_family(credible, id))
+      }
+    }
+
+    invariant every id: FamilyId, page: Text {
+      if _rest.has(id) {
+        not colors.pages.has((page, id))
+      } else {
+        is_chart_of(colors.pages.get((page, id)), on_page(of_family(credible, id), page))
+      }
+    }
 
     prove every seen in group { seen.family == family and sightings.has(seen) }
+    prove group == of_family(credible, family)
     colors.families[family] = Chart.learn(group.map(vote_of))
-    for page, on_page in group.group_by(seen => copy seen.page) {
+    spec before = colors
+    by_page = group.group_by(seen => copy seen.page)
+    for page, here in by_page {
       invariant colors.rest_on(sightings)
+      invariant identical(colors.families, before.families)
+      invariant every id: FamilyId, code: Text {
+        if id != family or _rest.has(code) {
+          identical(colors.pages.get((code, id)), before.pages.get((code, id)))
+        } else {
+          is_chart_of(colors.pages.get((code, id)), on_page(group, code))
+        }
+      }
 
-      colors.pages[(copy page, family)] = Chart.learn(on_page.map(vote_of))
+      prove here == on_page(group, page)
+      colors.pages[(copy page, family)] = Chart.learn(here.map(vote_of))
     }
   }
 

@@ -132,3 +132,30 @@ pub fn Reading.contradicts(self, real: Name) -> Bool {
 pub fn Reading.agrees_with(self, real: Name) -> Bool {
   self is :means(value, _) and value.is_same(real)
 }
+
+// Whether the readings differ only in spelling.
+pub spec fn Reading.is_like(self, other: Reading) -> Bool {
+  if self is :means(ours, source) {
+    other is :means(theirs, same) and ours.key == theirs.key and source == same
+  } else {
+    self == other
+  }
+}
+
+pub spec fn of_family(sightings: [Sighting], family: FamilyId) -> [Sighting] {
+  sightings.filter(seen => seen.family == family)
+}
+
+pub spec fn on_page(sightings: [Sighting], page: Str) -> [Sighting] {
+  sightings.filter(seen => seen.page == page)
+}
+
+pub proof fn shuffled_alike(a: [Sighting], b: [Sighting], family: FamilyId, page: Str) {
+  require is_permutation(a, b)
+
+  claim is_permutation(of_family(a, family), of_family(b, family))
+  claim is_permutation(on_page(of_family(a, family), page), on_page(of_family(b, family), page))
+
+  permutation_filter(a, b, seen => seen.family == family)
+  permutation_filter(of_family(a, family), of_family(b, family), seen => seen.page == page)
+}
