@@ -1,7 +1,11 @@
 // Learns sizes. Each category is learned apart, since 38 is a shirt's M and a pair of trousers' XL.
 import ./catalog { Catalog, FamilyId }
-import ./charts { Chart, Vote }
-import ./evidence { Reading, Sighting, family_shows_size, shows_size }
+import ./charts {
+  Chart, Vote, charts_are_alike, has_ballot, have_same_ballots, shuffled_votes_are_the_same,
+}
+import ./evidence {
+  Reading, Sighting, family_shows_size, of_family, on_page, shows_size, shuffled_alike,
+}
 import ./names { Name }
 
 part sizes_proof
@@ -30,12 +34,14 @@ pub fn Sizes.learn(sightings: [Sighting]) -> Sizes {
 
   claim result.is_learned_from(sightings)
   claim result.follow(sightings)
+  claim result.are_tally_of(sightings)
 
   var categories = Map<Text, CategorySizes>()
   groups = sightings.group_by(seen => copy seen.category)
   for category, group in groups {
     invariant every key, learned in categories { learned.rests_on(sightings, key) }
     invariant every key, learned in categories { learned.has_own_charts(groups[key]) }
+    invariant every key, learned in categories { learned.is_tally_of(in_category(sightings, key)) }
     invariant every key: Text {
       categories.has(key) == (groups.has(key) and not _rest.has(key))
     }
@@ -62,6 +68,7 @@ fn learn_category(category: Str, sightings: [Sighting]) -> CategorySizes {
 
   claim result.rests_on(sightings, category)
   claim result.has_own_charts(sightings)
+  claim result.is_tally_of(sightings)
 
   groups = sightings.group_by(seen => seen.family)
   var charts = Map<FamilyId, Chart>(), votes = List<Vote>()
@@ -69,6 +76,15 @@ fn learn_category(category: Str, sightings: [Sighting]) -> CategorySizes {
     invariant every _, learned in charts { rests_on(learned, sightings, category) }
     invariant every id, learned in charts { is_own_chart(learned, sightings, id) }
     invariant every id: FamilyId { charts.has(id) == (groups.has(id) and not _rest.has(id)) }
+    invariant every id, learned in charts {
+      learned.is_tally_of(of_family(sightings, id).map(vote_of))
+    }
+
+    invariant every label: Text, size: Text, voter: Int {
+      has_ballot(votes, label, size, voter)
+        == any id, learned in charts { Int(id) == voter and learned.says(label, size) }
+    }
+
     invariant every vote in votes {
       shows_size(sightings, category, vote.label.key, vote.value.key)
     }
@@ -76,6 +92,7 @@ fn learn_category(category: Str, sightings: [Sighting]) -> CategorySizes {
     chart = Chart.learn(group.map(vote_of))
     prove rests_on(chart, sightings, category)
     prove is_own_chart(chart, sightings, family)
+    prove group == of_family(sightings, family)
     votes.append(chart.conclusions(Int(family)))
     charts[family] = chart
   }
@@ -85,7 +102,9 @@ fn learn_category(category: Str, sightings: [Sighting]) -> CategorySizes {
   for family, chart in charts {
     invariant every id: FamilyId { families.has(id) == (charts.has(id) and not _rest.has(id)) }
     invariant every id, own in families { identical(own.chart, charts[id]) }
+    invariant every id, own in families { own.is_tally_of(of_family(sightings, id), shared_chart) }
 
+    prove groups[family] == of_family(sightings, family)
     families[family] = FamilySizes {
       chart,
       follows_category: chart.is_part_of(shared_chart),
@@ -94,6 +113,7 @@ fn learn_category(category: Str, sightings: [Sighting]) -> CategorySizes {
     }
   }
 
+  proof votes_are_the_families(votes, charts, families)
   CategorySizes { chart: shared_chart, keeps_spelling: shared_chart.keeps_spelling(), families }
 }
 
@@ -102,6 +122,8 @@ fn vote_of(seen: Sighting) -> Vote {
 }
 
 fn odd_pages(chart: Chart, sightings: [Sighting]) -> Set<Text> {
+  claim every page: Text { result.has(page) == is_odd(chart, on_page(sightings, page)) }
+
   Set.of(sightings.group_by(seen => copy seen.page).filter_map((page, group) => {
     wrong = group.count(seen => not chart.means(seen.shown.size, seen.real.size))
     if 2 * wrong >= group.size { copy page } else { none }

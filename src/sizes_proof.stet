@@ -115,3 +115,212 @@ pub proof fn only_own_category_is_read(
 
   claim a.agrees_with(b, catalog, family)
 }
+
+spec fn is_odd(chart: Chart, on_page: [Sighting]) -> Bool {
+  wrong = on_page.count(seen => not chart.says(seen.shown.size.key, seen.real.size.key))
+  on_page.size > 0 and 2 * wrong >= on_page.size
+}
+
+spec fn FamilySizes.is_tally_of(self, own: [Sighting], category: Chart) -> Bool {
+  @chart.is_tally_of(own.map(vote_of))
+    and @follows_category == @chart.is_within(category)
+    and @keeps_spelling == @chart.translates_nothing()
+    and every page: Text { @odd_pages.has(page) == is_odd(@chart, on_page(own, page)) }
+}
+
+// Whether these are the families' votes in their category.
+spec fn are_votes_of(votes: [Vote], families: Map<FamilyId, FamilySizes>) -> Bool {
+  every label: Text, size: Text, voter: Int {
+    has_ballot(votes, label, size, voter)
+      == any id, own in families { Int(id) == voter and own.chart.says(label, size) }
+  }
+}
+
+proof fn votes_are_the_families(
+  votes: [Vote],
+  charts: Map<FamilyId, Chart>,
+  families: Map<FamilyId, FamilySizes>,
+) {
+  require every id: FamilyId { identical(families.get(id)?.chart, charts.get(id)) }
+  require every label: Text, size: Text, voter: Int {
+    has_ballot(votes, label, size, voter)
+      == any id, chart in charts { Int(id) == voter and chart.says(label, size) }
+  }
+
+  claim are_votes_of(votes, families)
+
+  prove every id, chart in charts {
+    families.get(id) is some(own) and identical(own.chart, chart)
+  }
+
+  prove every id, own in families { identical(charts.get(id), some(own.chart)) }
+}
+
+spec fn CategorySizes.is_tally_of(self, sightings: [Sighting]) -> Bool {
+  opaque
+  (every id: FamilyId { @families.has(id) == (of_family(sightings, id).size > 0) })
+    and (every id, own in @families { own.is_tally_of(of_family(sightings, id), @chart) })
+    and @keeps_spelling == @chart.translates_nothing()
+    and any votes: List<Vote> { @chart.is_tally_of(votes) and are_votes_of(votes, @families) }
+}
+
+pub spec fn Sizes.are_tally_of(self, sightings: [Sighting]) -> Bool {
+  (every key: Text {
+    @categories.has(key) == (in_category(sightings, key).size > 0)
+  }) and every key, learned in @categories { learned.is_tally_of(in_category(sightings, key)) }
+}
+
+spec fn have_like_charts(first: CategorySizes, second: CategorySizes, id: FamilyId) -> Bool {
+  ours = first.families.get(id) else return not second.families.has(id)
+  second.families.get(id) is some(theirs) and ours.chart.is_like(theirs.chart)
+}
+
+proof fn family_charts_ignore_order(
+  first: CategorySizes,
+  a: [Sighting],
+  second: CategorySizes,
+  b: [Sighting],
+  id: FamilyId,
+) {
+  require first.is_tally_of(a), second.is_tally_of(b), is_permutation(a, b)
+
+  claim have_like_charts(first, second, id)
+
+  shuffled_alike(a, b, id, "")
+  permutation_size(of_family(a, id), of_family(b, id))
+  permutation_map(of_family(a, id), of_family(b, id), vote_of)
+  shuffled_votes_are_the_same(of_family(a, id).map(vote_of), of_family(b, id).map(vote_of))
+  if first.families.get(id) is some(ours) and second.families.get(id) is some(theirs) {
+    charts_are_alike(
+      ours.chart,
+      of_family(a, id).map(vote_of),
+      theirs.chart,
+      of_family(b, id).map(vote_of),
+    )
+  }
+}
+
+proof fn like_families_vote_alike(
+  first: CategorySizes,
+  a: [Vote],
+  second: CategorySizes,
+  b: [Vote],
+) {
+  require are_votes_of(a, first.families), are_votes_of(b, second.families)
+  require every id: FamilyId { have_like_charts(first, second, id) }
+
+  claim have_same_ballots(a, b)
+
+  prove every id, own in first.families {
+    second.families.get(id) is some(theirs) and own.chart.is_like(theirs.chart)
+  } by {
+    prove have_like_charts(first, second, id)
+  }
+
+  prove every id, own in second.families {
+    first.families.get(id) is some(ours) and ours.chart.is_like(own.chart)
+  } by {
+    prove have_like_charts(first, second, id)
+  }
+}
+
+proof fn category_charts_ignore_order(
+  first: CategorySizes,
+  a: [Sighting],
+  second: CategorySizes,
+  b: [Sighting],
+) {
+  require first.is_tally_of(a), second.is_tally_of(b), is_permutation(a, b)
+
+  claim first.chart.is_like(second.chart)
+
+  prove every id: FamilyId { have_like_charts(first, second, id) } by {
+    family_charts_ignore_order(first, a, second, b, id)
+  }
+
+  prove every ours: List<Vote>, theirs: List<Vote> {
+    if first.chart.is_tally_of(ours)
+        and are_votes_of(ours, first.families)
+        and second.chart.is_tally_of(theirs)
+        and are_votes_of(theirs, second.families) {
+      first.chart.is_like(second.chart)
+    }
+  } by {
+    like_families_vote_alike(first, ours, second, theirs)
+    charts_are_alike(first.chart, ours, second.chart, theirs)
+  }
+}
+
+proof fn odd_pages_ignore_order(first: Chart, a: [Sighting], second: Chart, b: [Sighting]) {
+  require first.is_like(second), is_permutation(a, b)
+
+  claim is_odd(first, a) == is_odd(second, b)
+
+  permutation_size(a, b)
+  prove a.count(seen => not first.says(seen.shown.size.key, seen.real.size.key))
+    == a.count(seen => not second.says(seen.shown.size.key, seen.real.size.key))
+}
+
+// Whether all that's used for this family on this page is the same, but for order and spelling.
+spec fn CategorySizes.is_like(self, other: CategorySizes, id: FamilyId, page: Str) -> Bool {
+  @chart.is_like(other.chart)
+    and @keeps_spelling == other.keeps_spelling
+    and have_like_charts(self, other, id)
+    and if @families.get(id) is some(ours) and other.families.get(id) is some(theirs) {
+      ours.follows_category == theirs.follows_category
+        and ours.keeps_spelling == theirs.keeps_spelling
+        and ours.odd_pages.has(page) == theirs.odd_pages.has(page)
+    }
+}
+
+proof fn category_ignores_order(
+  first: CategorySizes,
+  a: [Sighting],
+  second: CategorySizes,
+  b: [Sighting],
+  id: FamilyId,
+  page: Str,
+) {
+  require first.is_tally_of(a), second.is_tally_of(b), is_permutation(a, b)
+
+  claim first.is_like(second, id, page)
+
+  category_charts_ignore_order(first, a, second, b)
+  family_charts_ignore_order(first, a, second, b, id)
+  prove first.chart.translates_nothing() == second.chart.translates_nothing()
+  if first.families.get(id) is some(ours) and second.families.get(id) is some(theirs) {
+    shuffled_alike(a, b, id, page)
+    odd_pages_ignore_order(
+      ours.chart,
+      on_page(of_family(a, id), page),
+      theirs.chart,
+      on_page(of_family(b, id), page),
+    )
+    prove ours.chart.is_within(first.chart) == theirs.chart.is_within(second.chart)
+    prove ours.chart.translates_nothing() == theirs.chart.translates_nothing()
+  }
+}
+
+pub proof fn sizes_ignore_order(
+  catalog: Catalog,
+  first: Sizes,
+  a: [Sighting],
+  second: Sizes,
+  b: [Sighting],
+  page: Str,
+  family: FamilyId,
+  label: Name,
+) {
+  require first.are_tally_of(a), second.are_tally_of(b)
+  require is_permutation(a, b), 0 <= Int(family) < catalog.families.size
+
+  claim first.is_odd_page(catalog, page, family) == second.is_odd_page(catalog, page, family)
+  claim first.read(catalog, family, label).is_like(second.read(catalog, family, label))
+
+  key = catalog.families[family].category.key
+  permutation_filter(a, b, seen => seen.category == key)
+  permutation_size(in_category(a, key), in_category(b, key))
+  if first.categories.get(key) is some(ours) and second.categories.get(key) is some(theirs) {
+    category_ignores_order(ours, in_category(a, key), theirs, in_category(b, key), family, page)
+  }
+}
