@@ -35,3 +35,22 @@ pub proof fn is_counted<T: Exact>(once: [T], items: [T]) {
   pigeonhole(once, item => item, distinct(items))
   pigeonhole(distinct(items), item => item, once)
 }
+
+pub proof fn permutation_filter_map<T: Exact, U: Exact>(a: [T], b: [T], f: fn(T) -> U?) {
+  require is_permutation(a, b)
+
+  claim is_permutation(a.filter_map(f), b.filter_map(f))
+
+  permutation_map(a, b, f)
+  prove every item in a.filter_map(f) + b.filter_map(f) {
+    a.filter_map(f).count_of(item) == b.filter_map(f).count_of(item)
+  } by {
+    count_after_filter_map(a, f, item)
+    count_after_filter_map(b, f, item)
+    permutation_count_of(a.map(f), b.map(f), some(item))
+  }
+}
+
+proof fn count_after_filter_map<T: Exact, U: Exact>(items: [T], f: fn(T) -> U?, item: U) {
+  claim items.filter_map(f).count_of(item) == items.map(f).count_of(some(item))
+}

@@ -1,9 +1,10 @@
 // What the barcodes show about the marketplace's labels, and what can be concluded from that.
 import ./catalog { Catalog, FamilyId, VariantId }
+import ./counting { permutation_filter_map }
 import ./market { Listing, Market }
 import ./names { Name }
 import ./options { Options }
-import ./pages { Layout, is_page_for }
+import ./pages { Layout, is_page_for, pages_ignore_order }
 
 // A listing whose barcode identifies its variant, with the options that each side gives it.
 pub data Sighting {
@@ -158,4 +159,18 @@ pub proof fn shuffled_alike(a: [Sighting], b: [Sighting], family: FamilyId, page
 
   permutation_filter(a, b, seen => seen.family == family)
   permutation_filter(of_family(a, family), of_family(b, family), seen => seen.page == page)
+}
+
+pub proof fn lessons_ignore_order(catalog: Catalog, a: [Listing], b: [Listing]) {
+  require is_permutation(a, b)
+
+  claim is_permutation(lessons(catalog, a), lessons(catalog, b))
+
+  pages_ignore_order(catalog, a, b)
+  prove every listing in a {
+    identical(lesson_of(catalog, a, listing), lesson_of(catalog, b, listing))
+  }
+
+  prove identical(lessons(catalog, a), a.filter_map(listing => lesson_of(catalog, b, listing)))
+  permutation_filter_map(a, b, listing => lesson_of(catalog, b, listing))
 }

@@ -1,5 +1,6 @@
 // Works out from barcodes and titles which families each page is for.
 import ./catalog { Catalog, FamilyId, VariantId }
+import ./counting { distinct, same_count }
 import ./market { Listing, Market }
 
 part pages_proof

@@ -122,3 +122,81 @@ proof fn admits_is_page_for(
       == every other: Text { variant_count(catalog, listings, other, family) <= variants }
   }
 }
+
+// The family's variants that the page's barcodes identify, once for each listing.
+spec fn listed_variants(
+  catalog: Catalog,
+  listings: [Listing],
+  page: Str,
+  family: FamilyId,
+) -> [VariantId] {
+  claim every id: VariantId {
+    result.has(id)
+      == (catalog.variants.get(Int(id))?.family == family
+        and is_listed(catalog, listings, page, id))
+  }
+
+  last = listings.last() else return []
+  before = listed_variants(catalog, listings[..listings.size - 1], page, family)
+  id = catalog.identify(last.barcode) else return before
+  if last.page == page and catalog.variants.get(Int(id))?.family == family {
+    before + [id]
+  } else {
+    before
+  }
+}
+
+proof fn variants_count_once(catalog: Catalog, listings: [Listing], page: Str, family: FamilyId) {
+  claim variant_count(catalog, listings, page, family)
+    == distinct(listed_variants(catalog, listings, page, family)).size
+
+  if listings.size > 0 {
+    variants_count_once(catalog, listings[..listings.size - 1], page, family)
+  }
+}
+
+proof fn counts_ignore_order(
+  catalog: Catalog,
+  a: [Listing],
+  b: [Listing],
+  page: Str,
+  family: FamilyId,
+) {
+  require is_permutation(a, b)
+
+  claim title_count(catalog, a, page, family) == title_count(catalog, b, page, family)
+  claim variant_count(catalog, a, page, family) == variant_count(catalog, b, page, family)
+
+  permutation_has_same_items(a, b)
+  permutation_has_same_items(b, a)
+  prove every id: VariantId {
+    is_listed(catalog, a, page, id) == is_listed(catalog, b, page, id)
+  }
+
+  ours = listed_variants(catalog, a, page, family)
+  theirs = listed_variants(catalog, b, page, family)
+  prove every id in ours { theirs.has(id) }
+  prove every id in theirs { ours.has(id) }
+  same_count(ours, theirs)
+  variants_count_once(catalog, a, page, family)
+  variants_count_once(catalog, b, page, family)
+}
+
+pub proof fn pages_ignore_order(catalog: Catalog, a: [Listing], b: [Listing]) {
+  require is_permutation(a, b)
+
+  claim every page: Text, family: FamilyId {
+    is_page_for(catalog, a, page, family) == is_page_for(catalog, b, page, family)
+  }
+
+  prove every page: Text, family: FamilyId {
+    title_count(catalog, a, page, family) == title_count(catalog, b, page, family)
+      and variant_count(catalog, a, page, family) == variant_count(catalog, b, page, family)
+  } by {
+    counts_ignore_order(catalog, a, b, page, family)
+  }
+
+  prove every page: Text, family: FamilyId {
+    leads(catalog, a, page, family) == leads(catalog, b, page, family)
+  }
+}
