@@ -8,148 +8,10 @@ import ./outcomes { Outcome, settle }
 import ./pages { Layout, may_be_on }
 import ./sizes { in_category, only_own_category_is_read }
 
-part matching_proof
+part matching_terms, matching_proof
 
 // There's an outcome for each listing, in the same order.
 pub data Reconciliation { layout: Layout, glossary: Glossary, outcomes: List<Outcome> }
-
-spec fn looks_different(a: Listing, b: Listing) -> Bool {
-  a.page != b.page
-    or a.options.color.key != b.options.color.key
-    or a.options.size.key != b.options.size.key
-}
-
-// Whether the listing's barcode, if it has one, is the variant's own. A variant that has none may
-// also carry one that the seller doesn't know.
-spec fn may_carry_barcode(catalog: Catalog, id: VariantId, listing: Listing) -> Bool {
-  listed = listing.barcode else return true
-  if not catalog.has_variant(id) { return false }
-  catalog.variants[id].has_barcode(listed.key)
-    or catalog.variants[id].barcode is none
-      and every other in catalog.variants { not other.has_barcode(listed.key) }
-}
-
-// Whether the listing's size is spelled like the variant's, or a barcode in the variant's own
-// category shows that the one stands for the other.
-spec fn size_is_founded(catalog: Catalog, market: Market, listing: Listing, id: VariantId) -> Bool {
-  if not catalog.has_variant(id) { return false }
-  variant = catalog.variants[id]
-  family = catalog.families.get(Int(variant.family)) else return false
-  label = listing.options.size.key
-  size = variant.options.size.key
-  label == size or is_attested(catalog, market, family.category.key, label, size)
-}
-
-// The same, in terms of what was learned.
-spec fn size_is_known(
-  catalog: Catalog,
-  glossary: Glossary,
-  listing: Listing,
-  id: VariantId,
-) -> Bool {
-  if not catalog.has_variant(id) { return false }
-  variant = catalog.variants[id]
-  family = catalog.families.get(Int(variant.family)) else return false
-  label = listing.options.size.key
-  size = variant.options.size.key
-  label == size or glossary.sizes.knows(family.category.key, label, size)
-}
-
-spec fn family_by_title_alone(catalog: Catalog, listing: Listing) -> FamilyId? {
-  if catalog.identify(listing.barcode) is none { catalog.family_named(listing.title) } else { none }
-}
-
-// Whether none of the family's barcodes gives this listing's labels another meaning, and its color
-// isn't spelled like another of the family's.
-spec fn is_undisputed(catalog: Catalog, sightings: [Sighting], own: Sighting) -> Bool {
-  family = catalog.families.get(Int(own.family)) else return false
-  (own.shown.color.key == own.real.color.key or family.color_named(own.shown.color) is none)
-    and every seen in sightings {
-      if seen.family == own.family {
-        (seen.shown.color.key != own.shown.color.key or seen.real.color.key == own.real.color.key)
-          and (seen.shown.size.key != own.shown.size.key or seen.real.size.key == own.real.size.key)
-      }
-    }
-}
-
-// Whether the listing is matched to the variant, or else clashes with one that looks the same.
-spec fn is_matched_or_clashes(
-  listings: [Listing],
-  outcomes: [Outcome],
-  at: Int,
-  id: VariantId,
-) -> Bool {
-  listing = listings.get(at) else return false
-  outcomes.get(at) == :matched(id)
-    or outcomes.get(at) == :clash(id) and any other, rival in listings {
-      outcomes.get(other) is some(:clash(offered))
-        and offered != id
-        and not looks_different(listing, rival)
-    }
-}
-
-// What the listing's labels mean to the family, if they can be relied on there.
-fn meaning_for(
-  catalog: Catalog,
-  glossary: Glossary,
-  listing: Listing,
-  family: FamilyId,
-) -> Options? {
-  if glossary.sizes.is_odd_page(catalog, listing.page, family) { return none }
-  glossary.translate(catalog, listing, family).options()
-}
-
-// Whether the variant is of one of these families, and fits the listing's labels and barcode.
-spec fn fits(
-  catalog: Catalog,
-  glossary: Glossary,
-  listing: Listing,
-  families: Set<FamilyId>,
-  id: VariantId,
-) -> Bool {
-  variant = catalog.variants.get(Int(id)) else return false
-  families.has(variant.family)
-    and meaning_for(catalog, glossary, listing, variant.family) is some(meant)
-    and variant.options.is_same(meant)
-    and may_carry_barcode(catalog, id, listing)
-}
-
-spec fn fits_alone(
-  catalog: Catalog,
-  glossary: Glossary,
-  listing: Listing,
-  families: Set<FamilyId>,
-  id: VariantId,
-) -> Bool {
-  every other: VariantId {
-    fits(catalog, glossary, listing, families, other) == (other == id)
-  }
-}
-
-spec fn all_can_read(
-  catalog: Catalog,
-  glossary: Glossary,
-  listing: Listing,
-  families: Set<FamilyId>,
-) -> Bool {
-  every family in families { meaning_for(catalog, glossary, listing, family) is not none }
-}
-
-// Whether the listing has only its options to go by, each family on its page can read them, and
-// they fit just this variant.
-spec fn is_plainly(
-  catalog: Catalog,
-  layout: Layout,
-  glossary: Glossary,
-  listing: Listing,
-  id: VariantId,
-) -> Bool {
-  families = layout.residents.get(listing.page) else return false
-  if catalog.family_named(listing.title) is some(named) and not families.has(named) { return false }
-  catalog.identify(listing.barcode) is none
-    and all_can_read(catalog, glossary, listing, families)
-    and fits_alone(catalog, glossary, listing, families, id)
-}
 
 pub fn reconcile(catalog: Catalog, market: Market) -> Reconciliation {
   claim result.outcomes.size == market.listings.size
