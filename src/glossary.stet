@@ -1,6 +1,6 @@
 // Translates between the marketplace's options and the seller's.
 import ./catalog { Catalog, FamilyId, Variant }
-import ./colors { Colors }
+import ./colors { Colors, credible_among }
 import ./evidence { Reading, Sighting, is_attested, lessons, sightings_of }
 import ./market { Listing, Market }
 import ./options { Options }
@@ -13,11 +13,17 @@ pub spec fn Glossary.rests_on(self, sightings: [Sighting]) -> Bool {
   @colors.rest_on(sightings) and @sizes.follow(sightings)
 }
 
+pub spec fn Glossary.is_tally_of(self, catalog: Catalog, sightings: [Sighting]) -> Bool {
+  opaque
+  @colors.are_tally_of(credible_among(catalog, sightings)) and @sizes.are_tally_of(sightings)
+}
+
 pub fn Glossary.learn(catalog: Catalog, market: Market, layout: Layout) -> Glossary {
   proved require layout.is_of(catalog, market.listings)
 
   claim result.sizes.is_learned_from(lessons(catalog, market.listings))
   claim result.rests_on(lessons(catalog, market.listings))
+  claim result.is_tally_of(catalog, lessons(catalog, market.listings))
   claim every category: Text, label: Text, size: Text {
     if result.sizes.knows(category, label, size) {
       is_attested(catalog, market, category, label, size)

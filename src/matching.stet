@@ -1,12 +1,13 @@
 // Decides which variant each listing offers.
 import ./catalog { Catalog, FamilyId, Variant, VariantId }
-import ./evidence { Sighting, is_attested, lesson_of, lessons }
+import ./colors { colors_ignore_order }
+import ./evidence { Sighting, is_attested, lesson_of, lessons, lessons_ignore_order }
 import ./glossary { Glossary, Translation }
 import ./market { Listing, Market }
 import ./options { Options }
 import ./outcomes { Outcome, settle }
-import ./pages { Layout, may_be_on }
-import ./sizes { in_category, only_own_category_is_read }
+import ./pages { Layout, may_be_on, pages_ignore_order }
+import ./sizes { in_category, only_own_category_is_read, sizes_ignore_order }
 
 part matching_terms, matching_proof
 
@@ -17,6 +18,7 @@ pub fn reconcile(catalog: Catalog, market: Market) -> Reconciliation {
   claim result.outcomes.size == market.listings.size
   claim result.layout.is_of(catalog, market.listings)
   claim result.glossary.sizes.is_learned_from(lessons(catalog, market.listings))
+  claim result.glossary.is_tally_of(catalog, lessons(catalog, market.listings))
 
   // Two different variants are never matched to the same color and size on a page.
   claim every i in 0..market.listings.size {
@@ -89,6 +91,14 @@ pub fn reconcile(catalog: Catalog, market: Market) -> Reconciliation {
     }
   }
 
+  // In full, a match depends on the layout, the glossary and which other listings there are.
+  claim every at, listing in market.listings {
+    every id: VariantId {
+      (result.outcomes[at] == :matched(id))
+        == is_match(catalog, result.layout, result.glossary, market.listings, listing, id)
+    }
+  }
+
   layout = Layout(catalog, market)
   glossary = Glossary.learn(catalog, market, layout)
   spec taught = lessons(catalog, market.listings)
@@ -108,6 +118,15 @@ pub fn reconcile(catalog: Catalog, market: Market) -> Reconciliation {
       prove taught.has(own)
       undisputed_labels_agree(catalog, glossary, taught, own, listing)
     }
+  }
+
+  prove every at, listing in market.listings {
+    every id: VariantId {
+      (outcomes[at] == :matched(id))
+        == is_match(catalog, layout, glossary, market.listings, listing, id)
+    }
+  } by {
+    match_has_no_rival(catalog, layout, glossary, market.listings, proposals, at)
   }
 
   Reconciliation { layout, glossary, outcomes }
@@ -134,6 +153,23 @@ pub proof fn sizes_stay_in_their_category(
     only_own_category_is_read(
       catalog, first.glossary.sizes, second.glossary.sizes, category, family,
     )
+  }
+}
+
+// A listing is matched to the same variant, or to none, in whatever order the export has it.
+pub proof fn order_of_listings_is_ignored(catalog: Catalog, a: Market, b: Market, i: Int, j: Int) {
+  require is_permutation(a.listings, b.listings)
+  require 0 <= i < a.listings.size, 0 <= j < b.listings.size, a.listings[i] == b.listings[j]
+
+  claim if reconcile(catalog, a) returns first and reconcile(catalog, b) returns second {
+    first.outcomes[i].matched_variant() == second.outcomes[j].matched_variant()
+  }
+
+  if reconcile(catalog, a) returns first and reconcile(catalog, b) returns second {
+    matches_ignore_order(catalog, first, a.listings, second, b.listings, a.listings[i])
+    prove every id: VariantId {
+      (first.outcomes[i] == :matched(id)) == (second.outcomes[j] == :matched(id))
+    }
   }
 }
 
@@ -166,6 +202,10 @@ fn propose(catalog: Catalog, layout: Layout, glossary: Glossary, listing: Listin
 
   claim every id: VariantId {
     if is_plainly(catalog, layout, glossary, listing, id) { result == :matched(id) }
+  }
+
+  claim every id: VariantId {
+    (result == :matched(id)) == is_proposed(catalog, layout, glossary, listing, id)
   }
 
   families = layout.residents[listing.page]
@@ -205,6 +245,10 @@ fn by_options(
     }
   }
 
+  claim every id: VariantId {
+    (result == :matched(id)) == is_only_choice(catalog, glossary, listing, families, id)
+  }
+
   var possible: VariantId? = none, ruled_out: VariantId? = none
   var unread = List<(FamilyId, Translation)>()
   for family in families {
@@ -221,6 +265,18 @@ fn by_options(
     }
 
     invariant if all_can_read(catalog, glossary, listing, families) { unread.is_empty() }
+
+    invariant every other in families {
+      (not _rest.has(other) and meaning_for(catalog, glossary, listing, other) is none)
+        == any pair in unread { pair.0 == other }
+    }
+
+    invariant every pair in unread {
+      families.has(pair.0)
+        and 0 <= Int(pair.0) < catalog.families.size
+        and pair.1.color
+          == glossary.colors.read(catalog, listing.page, pair.0, listing.options.color)
+    }
 
     var translation = glossary.translate(catalog, listing, family)
     if glossary.sizes.is_odd_page(catalog, listing.page, family) { translation.size = :disputed }
@@ -273,6 +329,13 @@ fn by_options(
   if possible is some(id) {
     variant = catalog.variants[id]
     has_rival = unread.any(((family, partial)) => may_also_offer(catalog, family, partial, variant))
+    prove every pair in unread {
+      may_also_offer(catalog, pair.0, pair.1, variant)
+        == is_unread_rival(catalog, glossary, listing, pair.0, variant)
+    }
+
+    prove has_rival
+      == any family in families { is_unread_rival(catalog, glossary, listing, family, variant) }
     return if has_rival { :ambiguous } else { :matched(id) }
   }
 

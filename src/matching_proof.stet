@@ -15,3 +15,149 @@ proof fn undisputed_labels_agree(
     not meant.contradicts(own.real)
   }
 }
+
+spec fn read_alike(
+  catalog: Catalog,
+  first: Glossary,
+  second: Glossary,
+  listing: Listing,
+  family: FamilyId,
+) -> Bool {
+  Options { color, size } = listing.options
+  first.colors.read(catalog, listing.page, family, color)
+      .is_like(second.colors.read(catalog, listing.page, family, color))
+    and first.sizes.read(catalog, family, size).is_like(second.sizes.read(catalog, family, size))
+    and first.sizes.is_odd_page(catalog, listing.page, family)
+      == second.sizes.is_odd_page(catalog, listing.page, family)
+}
+
+proof fn readings_ignore_order(
+  catalog: Catalog,
+  first: Glossary,
+  a: [Sighting],
+  second: Glossary,
+  b: [Sighting],
+  listing: Listing,
+  family: FamilyId,
+) {
+  require first.is_tally_of(catalog, a), second.is_tally_of(catalog, b)
+  require is_permutation(a, b), 0 <= Int(family) < catalog.families.size
+
+  claim read_alike(catalog, first, second, listing, family)
+
+  colors_ignore_order(
+    catalog, first.colors, a, second.colors, b, listing.page, family, listing.options.color,
+  )
+  sizes_ignore_order(
+    catalog, first.sizes, a, second.sizes, b, listing.page, family, listing.options.size,
+  )
+}
+
+proof fn proposed_alike(
+  catalog: Catalog,
+  first: Reconciliation,
+  second: Reconciliation,
+  listing: Listing,
+  id: VariantId,
+) {
+  require every family: FamilyId {
+    first.layout.places(listing.page, family) == second.layout.places(listing.page, family)
+      and if first.layout.places(listing.page, family) {
+        0 <= Int(family) < catalog.families.size
+          and read_alike(catalog, first.glossary, second.glossary, listing, family)
+      }
+  }
+
+  claim is_proposed(catalog, first.layout, first.glossary, listing, id)
+    == is_proposed(catalog, second.layout, second.glossary, listing, id)
+
+  if first.layout.residents.get(listing.page) is some(ours)
+      and second.layout.residents.get(listing.page) is some(theirs)
+      and catalog.variants.get(Int(id)) is some(variant) {
+    prove every family: FamilyId { ours.has(family) == theirs.has(family) }
+    prove every other: VariantId {
+      fits(catalog, first.glossary, listing, ours, other)
+        == fits(catalog, second.glossary, listing, theirs, other)
+    }
+
+    prove every family in ours {
+      is_unread_rival(catalog, first.glossary, listing, family, variant)
+        == is_unread_rival(catalog, second.glossary, listing, family, variant)
+    }
+
+    prove is_only_choice(catalog, first.glossary, listing, ours, id)
+      == is_only_choice(catalog, second.glossary, listing, theirs, id)
+  }
+}
+
+proof fn match_has_no_rival(
+  catalog: Catalog,
+  layout: Layout,
+  glossary: Glossary,
+  listings: [Listing],
+  proposals: [Outcome],
+  at: Int,
+) {
+  require proposals.size == listings.size, 0 <= at < listings.size
+  require every other, listing in listings {
+    every id: VariantId {
+      (proposals[other] == :matched(id)) == is_proposed(catalog, layout, glossary, listing, id)
+    }
+  }
+
+  claim every id: VariantId {
+    is_match(catalog, layout, glossary, listings, listings[at], id)
+      == (proposals[at] == :matched(id)
+        and not outcomes.has_rival(listings, proposals, outcomes.combination_of(listings[at]), id))
+  }
+
+  prove every other, listing in listings {
+    if proposals[other] is :matched(id) { is_proposed(catalog, layout, glossary, listing, id) }
+  }
+}
+
+proof fn matches_ignore_order(
+  catalog: Catalog,
+  first: Reconciliation,
+  a: [Listing],
+  second: Reconciliation,
+  b: [Listing],
+  own: Listing,
+) {
+  require is_permutation(a, b), first.layout.is_of(catalog, a), second.layout.is_of(catalog, b)
+  require first.glossary.is_tally_of(catalog, lessons(catalog, a))
+  require second.glossary.is_tally_of(catalog, lessons(catalog, b))
+
+  claim every id: VariantId {
+    is_match(catalog, first.layout, first.glossary, a, own, id)
+      == is_match(catalog, second.layout, second.glossary, b, own, id)
+  }
+
+  lessons_ignore_order(catalog, a, b)
+  pages_ignore_order(catalog, a, b)
+  prove every listing: Listing, family: FamilyId {
+    if 0 <= Int(family) < catalog.families.size {
+      read_alike(catalog, first.glossary, second.glossary, listing, family)
+    }
+  } by {
+    readings_ignore_order(
+      catalog,
+      first.glossary,
+      lessons(catalog, a),
+      second.glossary,
+      lessons(catalog, b),
+      listing,
+      family,
+    )
+  }
+
+  prove every listing: Listing, id: VariantId {
+    is_proposed(catalog, first.layout, first.glossary, listing, id)
+      == is_proposed(catalog, second.layout, second.glossary, listing, id)
+  } by {
+    proposed_alike(catalog, first, second, listing, id)
+  }
+
+  permutation_has_same_items(a, b)
+  permutation_has_same_items(b, a)
+}

@@ -138,3 +138,70 @@ spec fn is_plainly(
     and all_can_read(catalog, glossary, listing, families)
     and fits_alone(catalog, glossary, listing, families, id)
 }
+
+// Whether a family that can't read the listing's labels could still have it, and not this variant.
+spec fn is_unread_rival(
+  catalog: Catalog,
+  glossary: Glossary,
+  listing: Listing,
+  family: FamilyId,
+  variant: Variant,
+) -> Bool {
+  rival = catalog.families.get(Int(family)) else return false
+  meaning_for(catalog, glossary, listing, family) is none
+    and match glossary.colors.read(catalog, listing.page, family, listing.options.color) {
+      :means(color, _) => rival.color_named(color) is not none
+      :unknown => rival.color_named(variant.options.color) is not none
+      :disputed => true
+    }
+}
+
+spec fn is_only_choice(
+  catalog: Catalog,
+  glossary: Glossary,
+  listing: Listing,
+  families: Set<FamilyId>,
+  id: VariantId,
+) -> Bool {
+  variant = catalog.variants.get(Int(id)) else return false
+  fits_alone(catalog, glossary, listing, families, id) and every family in families {
+    not is_unread_rival(catalog, glossary, listing, family, variant)
+  }
+}
+
+// Whether the listing would be matched to the variant, if no other looked the same.
+spec fn is_proposed(
+  catalog: Catalog,
+  layout: Layout,
+  glossary: Glossary,
+  listing: Listing,
+  id: VariantId,
+) -> Bool {
+  opaque
+  variant = catalog.variants.get(Int(id)) else return false
+  if not layout.places(listing.page, variant.family) { return false }
+  if catalog.identify(listing.barcode) is some(identified) {
+    return identified == id
+      and not glossary.translate(catalog, listing, variant.family).contradicts(variant.options)
+  }
+
+  (if catalog.family_named(listing.title) is some(named) { layout.places(listing.page, named) })
+    and is_only_choice(catalog, glossary, listing, layout.residents[listing.page], id)
+}
+
+spec fn is_match(
+  catalog: Catalog,
+  layout: Layout,
+  glossary: Glossary,
+  listings: [Listing],
+  listing: Listing,
+  id: VariantId,
+) -> Bool {
+  is_proposed(catalog, layout, glossary, listing, id) and every rival in listings {
+    every other: VariantId {
+      other == id
+        or looks_different(listing, rival)
+        or not is_proposed(catalog, layout, glossary, rival, other)
+    }
+  }
+}

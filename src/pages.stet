@@ -162,6 +162,9 @@ fn homes_of(
   residents: Map<Text, Set<FamilyId>>,
 ) -> SideTable<FamilyId, List<Text>> {
   claim lists_homes(result, residents)
+  claim every _, families in residents {
+    every family in families { 0 <= Int(family) < catalog.families.size }
+  }
 
   var homes = SideTable<FamilyId, List<Text>>.filled(catalog.families, [])
   for code, families in residents {
@@ -198,6 +201,7 @@ pub spec fn Layout.places(self, page: Str, family: FamilyId) -> Bool {
 pub spec fn Layout.is_of(self, catalog: Catalog, listings: [Listing]) -> Bool {
   every page: Text, family: FamilyId {
     @places(page, family) == is_page_for(catalog, listings, page, family)
+      and if @places(page, family) { 0 <= Int(family) < catalog.families.size }
   }
 }
 
