@@ -136,21 +136,25 @@ fn rewritten(edit rng: Rng, barcode: Str) -> Text {
   }
 }
 
+pub fn Drawn.variant_lines(self) -> Text {
+  @variants
+    .map(row => {
+      "{row.sku},{row.family.name},{row.family.category},{row.color},{row.size},{row.barcode}"
+    })
+    .join("\n")
+}
+
+pub fn Drawn.listing_lines(self) -> Text {
+  @listings
+    .map(row => "{row.code},{row.page},{row.title},{row.color},{row.size},{row.barcode}")
+    .join("\n")
+}
+
 // The rows of each command's table, without their headings.
 pub data Printed { matches: List<List<Text>>, options: List<List<Text>>, check: List<List<Text>> }
 
 pub fn Drawn.printed(self) -> Printed {
-  Shop { catalog, market } = Shop.titled(
-    @variants
-      .map(
-        row => "{row.sku},{row.family.name},{row.family.category},{row.color},{row.size},{row.barcode}"
-      )
-      .join("\n"),
-    @listings
-      .map(row => "{row.code},{row.page},{row.title},{row.color},{row.size},{row.barcode}")
-      .join("\n"),
-  )
-
+  Shop { catalog, market } = Shop.titled(@variant_lines(), @listing_lines())
   reconciled = reconcile(catalog, market)
   Printed {
     matches: copy tables.of_matches(catalog, market, reconciled).rows[1..],

@@ -1,5 +1,7 @@
 // These tests run the real main on a simulated machine.
+import csv
 import server/scenarios { CommandResult, run_command, write_file }
+import ./drawn { Drawn }
 import ./shop { market_headings, seller_headings, titled_headings }
 
 const seller = seller_headings + "KS,Oxford,Gömlek,Kırmızı,S,1\nKM,Oxford,Gömlek,Kırmızı,M,2\n"
@@ -283,4 +285,40 @@ test "a title outranks the page's barcodes" with scenarios {
         """,
     }
   })
+}
+
+fn csv_rows(command: Str) -> List<List<Text>> {
+  text = run_command("{command} seller market --csv").stdout
+  var rows = List<List<Text>>(), reader = csv.reader(text.trim_prefix("\u{feff}"), ',')
+  while reader.next() { rows.push(reader.row.map(cell => copy cell)) }
+  copy rows[1..]
+}
+
+// The proofs end at the findings, and the model's tests at the tables.
+test "each command prints all that was found, and check ends with 1 if there's any" (seed: u64)
+    with scenarios {
+  shop = Drawn(seed)
+  expected = shop.printed()
+  with_tool(() => {
+    write_titled(shop.variant_lines(), shop.listing_lines())
+    expect csv_rows("matches") == expected.matches
+    expect csv_rows("options") == expected.options
+    expect csv_rows("check") == expected.check
+
+    ran = run_command("check seller market")
+    expect ran.exit_code == if expected.check.is_empty() { 0 } else { 1 }
+    entries =
+      ran.stdout.lines().filter(line => line.starts_with("  ")).map(line => copy line.trim())
+    expect entries == expected.check.flat_map(row => [copy row[5], references_in(row)])
+    matched = expected.matches.count(row => row[4] != "")
+    expect ran.stdout.contains("Matched {matched} of {shop.listings.size} listing")
+    expect ran.stdout.contains("and found {expected.check.size} problem")
+  })
+}
+
+fn references_in(row: [Text]) -> Text {
+  [("page", 2), ("listing", 3), ("SKU", 4)]
+    .filter(((_, at)) => row[at] != "")
+    .map(((noun, at)) => "{noun}{if row[at].contains(", ") { "s" } else { "" }} {row[at]}")
+    .join("; ")
 }

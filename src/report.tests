@@ -146,6 +146,14 @@ test "check reports exactly what the model finds" (seed: u64) {
   expect printed_lines(shop).sorted() == expected_lines(shop).sorted()
 }
 
+test "just the faults that may send the wrong item are marked so" (seed: u64) {
+  for row in Drawn(seed).printed().check {
+    is_risk = row[0] is "wrong_page" | "wrong_option" | "clash" | "wrong_barcode" | "not_made"
+      | "doubtful_option"
+    expect row[1] == if is_risk { "yes" } else { "no" }
+  }
+}
+
 test "a merge names just the families that the page is for" (seed: u64) {
   shop = Drawn(seed)
   model = Model(shop)
