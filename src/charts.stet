@@ -167,7 +167,6 @@ pub fn Chart.meaning(self, label: Name) -> Name? { (try @entries.get(label.key))
 pub fn Chart.label_for(self, value: Name) -> Name? {
   claim (result is none) == every label: Text { not @says(label, value.key) }
 
-  prove if @labels.get(value.key)?.first() is some(first) { @says(first, value.key) }
   key = try (try @labels.get(value.key)).max_by(key => (@entries[key].backers, key[..]))
   @entries[key].label
 }

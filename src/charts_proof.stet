@@ -82,12 +82,10 @@ proof fn same_tally(a: [Vote], b: [Vote], label: Str, value: Str) {
   claim backers_of(a, label, value) == backers_of(b, label, value)
   claim turnout(a, label) == turnout(b, label)
 
-  prove every vote in a { has_ballot(a, vote.label.key, vote.value.key, vote.voter) }
   prove every vote in b { has_ballot(b, vote.label.key, vote.value.key, vote.voter) }
 
   same_count(voters_for(a, label, value), voters_for(b, label, value))
   prove every ballot in ballots_on(a, label) { ballots_on(b, label).has(ballot) }
-  prove every ballot in ballots_on(b, label) { ballots_on(a, label).has(ballot) }
   same_count(ballots_on(a, label), ballots_on(b, label))
 }
 
@@ -208,9 +206,6 @@ proof fn ballots_are_counted(
     cast.has(ballot) == has_ballot(votes, label, ballot.value, ballot.voter)
   }
 
-  prove every ballot in cast { ballots_on(votes, label).has(ballot) }
-  prove every ballot in ballots_on(votes, label) { cast.has(ballot) }
-
   is_counted(cast, ballots_on(votes, label))
   prove every value, known in voters {
     known.size > 0 and known.size == backers_of(votes, label, value)
@@ -259,19 +254,10 @@ pub proof fn charts_are_alike(first: Chart, a: [Vote], second: Chart, b: [Vote])
 
   order_of_votes_is_ignored(first, a, b)
   prove every label: Text, value: Text { first.says(label, value) == second.says(label, value) }
-  prove every label, ours in first.entries {
-    second.entries.get(label) is some(theirs) and ours.is_like(theirs)
-  } by {
-    prove if ours.meaning is some(value) { second.says(label, value.key) }
-    prove if second.entries[label].meaning is some(value) { first.says(label, value.key) }
-  }
 }
 
 pub proof fn shuffled_votes_are_the_same(a: [Vote], b: [Vote]) {
   require is_permutation(a, b)
 
   claim have_same_ballots(a, b)
-
-  permutation_has_same_items(a, b)
-  permutation_has_same_items(b, a)
 }

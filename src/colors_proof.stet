@@ -48,9 +48,6 @@ proof fn shuffled_charts_are_alike(first: Chart?, a: [Sighting], second: Chart?,
 
   claim are_alike(first, second)
 
-  permutation_size(a, b)
-  permutation_map(a, b, vote_of)
-  shuffled_votes_are_the_same(a.map(vote_of), b.map(vote_of))
   if first is some(ours) and second is some(theirs) {
     charts_are_alike(ours, a.map(vote_of), theirs, b.map(vote_of))
   }

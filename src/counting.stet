@@ -41,13 +41,10 @@ pub proof fn permutation_filter_map<T: Exact, U: Exact>(a: [T], b: [T], f: fn(T)
 
   claim is_permutation(a.filter_map(f), b.filter_map(f))
 
-  permutation_map(a, b, f)
   prove every item in a.filter_map(f) + b.filter_map(f) {
     a.filter_map(f).count_of(item) == b.filter_map(f).count_of(item)
   } by {
     count_after_filter_map(a, f, item)
-    count_after_filter_map(b, f, item)
-    permutation_count_of(a.map(f), b.map(f), some(item))
   }
 }
 

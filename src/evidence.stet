@@ -156,9 +156,6 @@ pub proof fn shuffled_alike(a: [Sighting], b: [Sighting], family: FamilyId, page
 
   claim is_permutation(of_family(a, family), of_family(b, family))
   claim is_permutation(on_page(of_family(a, family), page), on_page(of_family(b, family), page))
-
-  permutation_filter(a, b, seen => seen.family == family)
-  permutation_filter(of_family(a, family), of_family(b, family), seen => seen.page == page)
 }
 
 pub proof fn lessons_ignore_order(catalog: Catalog, a: [Listing], b: [Listing]) {
@@ -167,9 +164,6 @@ pub proof fn lessons_ignore_order(catalog: Catalog, a: [Listing], b: [Listing]) 
   claim is_permutation(lessons(catalog, a), lessons(catalog, b))
 
   pages_ignore_order(catalog, a, b)
-  prove every listing in a {
-    identical(lesson_of(catalog, a, listing), lesson_of(catalog, b, listing))
-  }
 
   prove identical(lessons(catalog, a), a.filter_map(listing => lesson_of(catalog, b, listing)))
   permutation_filter_map(a, b, listing => lesson_of(catalog, b, listing))

@@ -21,13 +21,6 @@ pub fn check_splits(edit found: Findings, catalog: Catalog, layout: Layout) {
   }
 
   for id: FamilyId, family in catalog.families {
-    invariant found.extends(old found, [:split])
-    invariant every page: Text {
-      found.names(:split, :page(page))
-        == ((old found).names(:split, :page(page))
-          or any done: FamilyId { 0 <= Int(done) < Int(id) and is_split(layout, done, page) })
-    }
-
     pages = layout.homes[id]
     prove if pages.size >= 2 {
       pages[0] != pages[1] and layout.places(pages[0], id) and layout.places(pages[1], id)
@@ -55,13 +48,6 @@ pub fn check_merges(edit found: Findings, catalog: Catalog, layout: Layout) {
   }
 
   for page, residents in layout.residents {
-    invariant found.extends(old found, [:merged])
-    invariant every code: Text {
-      found.names(:merged, :page(code))
-        == ((old found).names(:merged, :page(code))
-          or is_merged(layout, code) and not _rest.has(code))
-    }
-
     if residents.size < 2 { continue }
     families = residents.map(id => catalog.families[id].text()).join(", ")
     detail = "One page holds {families}."
@@ -146,8 +132,6 @@ pub fn check_shared_barcodes(edit found: Findings, catalog: Catalog) {
   claim found.extends(old found, [:shared_barcode])
 
   for variant in catalog.variants {
-    invariant found.extends(old found, [:shared_barcode])
-
     barcode = variant.barcode else continue
     owners = catalog.with_barcode(barcode).size
     if owners < 2 { continue }
@@ -207,13 +191,6 @@ pub fn check_missing(
   // Of several pages, the one whose id sorts first is named, so that the rows' order can't matter.
   first_homes = reconciled.layout.homes.items.map(pages => pages.min())
   for id: VariantId, variant in catalog.variants {
-    invariant found.extends(old found, [:missing])
-    invariant every sku: Text {
-      found.names(:missing, :sku(sku))
-        == ((old found).names(:missing, :sku(sku))
-          or any done in 0..Int(id) { is_missing(catalog, reconciled.outcomes, done, sku) })
-    }
-
     prove listed.has(id) == is_offered(reconciled.outcomes, Int(id))
     if listed.has(id) { continue }
     skus = Set.of([copy variant.sku])

@@ -195,8 +195,6 @@ pub fn check_unusual_options(
     :matched(id) = reconciled.outcomes[at] else continue
     variant = catalog.variants[id]
     for oddity in oddities(catalog, reconciled.glossary, listing, variant) {
-      invariant found.extends(old found, [:unusual_option])
-
       topic: List<Text> = [listing.page, "{Int(variant.family)}"]
       var finding = finding_on(listing, oddity.detail)
       finding.skus.add(variant.sku)

@@ -115,7 +115,6 @@ pub fn reconcile(catalog: Catalog, market: Market) -> Reconciliation {
     }
   } by {
     if lesson_of(catalog, market.listings, listing) is some(own) {
-      prove taught.has(own)
       undisputed_labels_agree(catalog, glossary, taught, own, listing)
     }
   }

@@ -159,5 +159,4 @@ proof fn matches_ignore_order(
   }
 
   permutation_has_same_items(a, b)
-  permutation_has_same_items(b, a)
 }

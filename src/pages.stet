@@ -178,7 +178,6 @@ fn homes_of(
 
     spec before = homes
     for family in families {
-      invariant homes.items.size == before.items.size
       invariant every id: FamilyId {
         if homes.get(id) is some(pages) {
           pages

@@ -167,19 +167,12 @@ proof fn counts_ignore_order(
   claim title_count(catalog, a, page, family) == title_count(catalog, b, page, family)
   claim variant_count(catalog, a, page, family) == variant_count(catalog, b, page, family)
 
-  permutation_has_same_items(a, b)
-  permutation_has_same_items(b, a)
-  prove every id: VariantId {
-    is_listed(catalog, a, page, id) == is_listed(catalog, b, page, id)
-  }
-
   ours = listed_variants(catalog, a, page, family)
   theirs = listed_variants(catalog, b, page, family)
   prove every id in ours { theirs.has(id) }
   prove every id in theirs { ours.has(id) }
   same_count(ours, theirs)
   variants_count_once(catalog, a, page, family)
-  variants_count_once(catalog, b, page, family)
 }
 
 pub proof fn pages_ignore_order(catalog: Catalog, a: [Listing], b: [Listing]) {

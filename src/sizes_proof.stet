@@ -186,10 +186,7 @@ proof fn family_charts_ignore_order(
 
   claim have_like_charts(first, second, id)
 
-  shuffled_alike(a, b, id, "")
-  permutation_size(of_family(a, id), of_family(b, id))
   permutation_map(of_family(a, id), of_family(b, id), vote_of)
-  shuffled_votes_are_the_same(of_family(a, id).map(vote_of), of_family(b, id).map(vote_of))
   if first.families.get(id) is some(ours) and second.families.get(id) is some(theirs) {
     charts_are_alike(
       ours.chart,
@@ -213,14 +210,10 @@ proof fn like_families_vote_alike(
 
   prove every id, own in first.families {
     second.families.get(id) is some(theirs) and own.chart.is_like(theirs.chart)
-  } by {
-    prove have_like_charts(first, second, id)
   }
 
   prove every id, own in second.families {
     first.families.get(id) is some(ours) and ours.chart.is_like(own.chart)
-  } by {
-    prove have_like_charts(first, second, id)
   }
 }
 
@@ -255,10 +248,6 @@ proof fn odd_pages_ignore_order(first: Chart, a: [Sighting], second: Chart, b: [
   require first.is_like(second), is_permutation(a, b)
 
   claim is_odd(first, a) == is_odd(second, b)
-
-  permutation_size(a, b)
-  prove a.count(seen => not first.says(seen.shown.size.key, seen.real.size.key))
-    == a.count(seen => not second.says(seen.shown.size.key, seen.real.size.key))
 }
 
 // Whether all that's used for this family on this page is the same, but for order and spelling.
@@ -289,7 +278,6 @@ proof fn category_ignores_order(
   family_charts_ignore_order(first, a, second, b, id)
   prove first.chart.translates_nothing() == second.chart.translates_nothing()
   if first.families.get(id) is some(ours) and second.families.get(id) is some(theirs) {
-    shuffled_alike(a, b, id, page)
     odd_pages_ignore_order(
       ours.chart,
       on_page(of_family(a, id), page),
