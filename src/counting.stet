@@ -44,7 +44,9 @@ pub proof fn permutation_filter_map<T: Exact, U: Exact>(a: [T], b: [T], f: fn(T)
   prove every item in a.filter_map(f) + b.filter_map(f) {
     a.filter_map(f).count_of(item) == b.filter_map(f).count_of(item)
   } by {
+    // On each side, an item's count is that of the answers that hold it.
     count_after_filter_map(a, f, item)
+    count_after_filter_map(b, f, item)
   }
 }
 

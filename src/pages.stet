@@ -219,21 +219,23 @@ fn survey(catalog: Catalog, market: Market) -> Map<Text, Page> {
   var pages = Map<Text, Page>()
   for at, listing in market.listings {
     invariant is_survey(pages, catalog, market.listings[..at])
-    invariant every code: Text, id: VariantId {
-      if catalog.has_variant(id) {
-        is_listed(catalog, market.listings[..at], code, id)
-          == (pages.get(code)?.variants.get(catalog.variants[id].family) is some(seen)
-            and seen.has(id))
-      }
-    }
+    invariant has_listed_variants(pages, catalog, market.listings[..at])
 
+    spec before = pages
     edit page = pages.get_or_insert(listing.page, Page {})
-    if catalog.family_named(listing.title) is some(family) { page.titles.increment(family) }
-    variant = catalog.identify(listing.barcode) else continue
-    page.variants.get_or_insert(catalog.variants[variant].family, Set()).add(variant)
+    page.add(catalog, listing)
+    proof survey_grows(before, pages, catalog, market.listings[..at + 1])
   }
 
   pages
+}
+
+fn Page.add(edit self, catalog: Catalog, listing: Listing) {
+  claim @follows(old self, catalog, listing)
+
+  if catalog.family_named(listing.title) is some(family) { @titles.get_or_insert(family, 0) += 1 }
+  variant = catalog.identify(listing.barcode) else return
+  @variants.get_or_insert(catalog.variants[variant].family, Set()).add(variant)
 }
 
 // A shopper goes by the titles. If they name no family, those with the most variants lead.

@@ -19,6 +19,79 @@ spec fn is_survey(pages: Map<Text, Page>, catalog: Catalog, listings: [Listing])
     }
 }
 
+spec fn Page.has_variant(self, family: FamilyId, id: VariantId) -> Bool {
+  @variants.get(family) is some(seen) and seen.has(id)
+}
+
+spec fn has_listed_variants(pages: Map<Text, Page>, catalog: Catalog, listings: [Listing]) -> Bool {
+  every code: Text, id: VariantId {
+    if catalog.has_variant(id) {
+      is_listed(catalog, listings, code, id)
+        == (pages.get(code) is some(page) and page.has_variant(catalog.variants[id].family, id))
+    }
+  }
+}
+
+// Whether this is the earlier page with one more listing.
+spec fn Page.follows(self, earlier: Page, catalog: Catalog, listing: Listing) -> Bool {
+  identified = catalog.identify(listing.barcode)
+  every family: FamilyId {
+    own = if identified is some(id) and catalog.variants.get(Int(id))?.family == family {
+      identified
+    } else {
+      none
+    }
+
+    is_named = catalog.family_named(listing.title) == family
+    is_new = own is some(id) and not earlier.has_variant(family, id)
+    @titles.has(family) == (earlier.titles.has(family) or is_named)
+      and (@titles.get(family) else 0) == (earlier.titles.get(family) else 0) + Int(is_named)
+      and @variants.has(family) == (earlier.variants.has(family) or is_new)
+      and (@variants.get(family)?.size else 0)
+        == (earlier.variants.get(family)?.size else 0) + Int(is_new)
+      and every id: VariantId {
+        @has_variant(family, id) == (earlier.has_variant(family, id) or own == id)
+      }
+  }
+}
+
+proof fn survey_grows(
+  before: Map<Text, Page>,
+  after: Map<Text, Page>,
+  catalog: Catalog,
+  listings: [Listing],
+) {
+  require listings.size > 0
+
+  spec earlier = listings[..listings.size - 1]
+  spec last = listings[listings.size - 1]
+
+  require is_survey(before, catalog, earlier), has_listed_variants(before, catalog, earlier)
+  require after.get(last.page) is some(page)
+    and page.follows(before.get(last.page) else Page {}, catalog, last)
+  require every code: Text {
+    code == last.page or identical(after.get(code), before.get(code))
+  }
+
+  claim is_survey(after, catalog, listings)
+  claim has_listed_variants(after, catalog, listings)
+
+  prove every code: Text, family: FamilyId {
+    title_count(catalog, listings, code, family)
+      == title_count(catalog, earlier, code, family)
+        + Int(code == last.page and catalog.family_named(last.title) == family)
+  }
+
+  prove every code: Text, family: FamilyId {
+    code == last.page
+      or variant_count(catalog, listings, code, family)
+        == variant_count(catalog, earlier, code, family)
+  }
+
+  prove (before.get(last.page) else Page {}).counts(catalog, earlier, last.page)
+  prove after[last.page].counts(catalog, listings, last.page)
+}
+
 spec fn Page.is_led_by(self, family: FamilyId) -> Bool {
   if @titles.is_empty() {
     @variants.get(family) is some(own) and every _, other in @variants { other.size <= own.size }
@@ -172,7 +245,10 @@ proof fn counts_ignore_order(
   prove every id in ours { theirs.has(id) }
   prove every id in theirs { ours.has(id) }
   same_count(ours, theirs)
+
+  // Both counts are of the same set of variants.
   variants_count_once(catalog, a, page, family)
+  variants_count_once(catalog, b, page, family)
 }
 
 pub proof fn pages_ignore_order(catalog: Catalog, a: [Listing], b: [Listing]) {
