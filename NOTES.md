@@ -58,6 +58,7 @@ A *label* is the marketplace's name for a color or a size.
 - A listing that no barcode identifies is matched only if just one variant on its page could be
   meant. On a merged page, a family that can't read the labels still could be, if it has that color.
 - Nothing is matched by options on a page where half of the family's barcodes go against its sizes.
+  A barcode that's listed twice there counts once, and goes against them if either listing does.
 - A barcode that the seller doesn't know fits only a variant that has none. One that the seller
   repeats teaches nothing, and fits only the variants that have it.
 - A variant whose barcode identifies a faulty listing is reported with that listing, and not as missing.

@@ -97,6 +97,13 @@ test "nothing is inferred on a page that seems to have another size chart" {
   expect result_for("Q,Blue,38,", more_listings: "e,Q,Red,36,5") == "unmatched"
 }
 
+test "repeating a listing neither hides another size chart nor suggests one" {
+  odd = "e,Q,Red,36,5\n"
+  expect result_for("Q,Blue,38,", more_listings: "{odd}f,Q,Red,38,2\ng,Q,Red,38,2") == "unmatched"
+  expect result_for("Q,Blue,38,", more_listings: "{odd}f,Q,Red,36,5\ng,Q,Red,38,2\nh,Q,Blue,36,3")
+    == "MM by_options"
+}
+
 fn titled_results(variants: Str, listings: Str) -> List<Text> {
   results_of(Shop.titled(variants, listings))
 }

@@ -184,8 +184,9 @@ pub fn Model.size(self, listing: Listing, family: Family) -> Reading {
 fn Model.is_odd_page(self, page: Str, family: Family) -> Bool {
   votes = @size_votes(family)
   here = @teachers.filter(seen => seen.variant.family == family and seen.listing.page == page)
-  wrong = here.count(seen => meaning(votes, seen.listing.size) != seen.variant.size)
-  wrong > 0 and wrong >= here.size - wrong
+  against = here.filter(seen => meaning(votes, seen.listing.size) != seen.variant.size)
+  wrong = Set.of(against.map(seen => copy seen.listing.barcode)).size
+  wrong > 0 and 2 * wrong >= Set.of(here.map(seen => copy seen.listing.barcode)).size
 }
 
 // A result as the matches command names it, and the variants that it may be about.

@@ -3,6 +3,7 @@ import ./catalog { Catalog, FamilyId }
 import ./charts {
   Chart, Vote, charts_are_alike, has_ballot, have_same_ballots, shuffled_votes_are_the_same,
 }
+import ./counting { distinct, is_counted, same_count }
 import ./evidence {
   Reading, Sighting, family_shows_size, of_family, on_page, shows_size, shuffled_alike,
 }
@@ -125,9 +126,25 @@ fn odd_pages(chart: Chart, sightings: [Sighting]) -> Set<Text> {
   claim every page: Text { result.has(page) == is_odd(chart, on_page(sightings, page)) }
 
   Set.of(sightings.group_by(seen => copy seen.page).filter_map((page, group) => {
-    wrong = group.count(seen => not chart.means(seen.shown.size, seen.real.size))
-    if 2 * wrong >= group.size { copy page } else { none }
+    if goes_against(chart, group) { copy page } else { none }
   }))
+}
+
+// A variant that's listed twice counts once, and is wrong if either listing is.
+fn goes_against(chart: Chart, sightings: [Sighting]) -> Bool {
+  claim result == is_odd(chart, sightings)
+
+  wrong = sightings.filter(seen => not chart.means(seen.shown.size, seen.real.size))
+  prove wrong == against(chart, sightings)
+  not wrong.is_empty() and 2 * count_variants(wrong) >= count_variants(sightings)
+}
+
+fn count_variants(sightings: [Sighting]) -> Int {
+  claim result == variants_in(sightings)
+
+  variants = Set.of(sightings.map(seen => seen.variant))
+  proof is_counted(variants.keys(), sightings.map(seen => seen.variant))
+  variants.size
 }
 
 // A family's own barcodes come first, then its category's, and then the label's spelling.

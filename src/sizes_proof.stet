@@ -116,9 +116,26 @@ pub proof fn only_own_category_is_read(
   claim a.agrees_with(b, catalog, family)
 }
 
+spec fn variants_in(sightings: [Sighting]) -> Int {
+  distinct(sightings.map(seen => seen.variant)).size
+}
+
+spec fn against(chart: Chart, sightings: [Sighting]) -> [Sighting] {
+  sightings.filter(seen => not chart.says(seen.shown.size.key, seen.real.size.key))
+}
+
 spec fn is_odd(chart: Chart, on_page: [Sighting]) -> Bool {
-  wrong = on_page.count(seen => not chart.says(seen.shown.size.key, seen.real.size.key))
-  on_page.size > 0 and 2 * wrong >= on_page.size
+  wrong = against(chart, on_page)
+  wrong.size > 0 and 2 * variants_in(wrong) >= variants_in(on_page)
+}
+
+proof fn variants_ignore_order(a: [Sighting], b: [Sighting]) {
+  require is_permutation(a, b)
+
+  claim variants_in(a) == variants_in(b)
+
+  permutation_map(a, b, seen => seen.variant)
+  same_count(a.map(seen => seen.variant), b.map(seen => seen.variant))
 }
 
 spec fn FamilySizes.is_tally_of(self, own: [Sighting], category: Chart) -> Bool {
@@ -248,6 +265,12 @@ proof fn odd_pages_ignore_order(first: Chart, a: [Sighting], second: Chart, b: [
   require first.is_like(second), is_permutation(a, b)
 
   claim is_odd(first, a) == is_odd(second, b)
+
+  prove against(first, a) == against(second, a)
+  prove is_permutation(against(second, a), against(second, b))
+
+  variants_ignore_order(against(second, a), against(second, b))
+  variants_ignore_order(a, b)
 }
 
 // Whether all that's used for this family on this page is the same, but for order and spelling.
