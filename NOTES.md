@@ -25,6 +25,7 @@ A *label* is the marketplace's name for a color or a size.
 - The exports are CSV, with one row for each variant or listing. The marketplace's "own option names"
   are its names for colors and sizes, each in a column of its own.
 - Names ignore case and spacing, but not accents. Case is always Turkish, so WHITE isn't White.
+- A heading is the one exception to rule 3. It may be in Turkish or English case, so SIZE is size.
 - SKUs, listing ids and page ids are compared exactly, apart from spaces around them.
 - The same family name in two categories is two families, and as a title it names neither.
 - Zeros in front of a numeric barcode don't count. `-`, `yok`, `n/a`, `none`, `null` and `0` are no

@@ -70,23 +70,60 @@ The first six may send the wrong item.
 | unknown_page | No barcode or title ties the page to a family. |
 
 ## What's proved and what's tested
-Proved of the matching, for any two exports once they've been read:
-- Two different variants are never matched to the same color and size on a page.
-- A listing is matched only if its size is spelled like the variant's, or a barcode in that
-  variant's own category shows the same label on the same size.
-- A listing that has a barcode is never matched to a variant that has a different one.
-- A family that doesn't lead a page is never accepted as merged there if it leads another page, has
-  more variants by barcode on another, or shares no leader's category.
-- No listing there is matched to such a family. If a listing's title names one, and no barcode
+The proofs cover any two exports once they've been read, in any run that doesn't crash. They end at
+the matches and the findings, before those are printed.
+
+### Proved
+Names and barcodes:
+- Two names that count as the same have the same dotted and dotless letters, once each accent is
+  joined to its letter. This takes as given that Unicode folds no other character to an i, which a
+  test tries on every character.
+- A barcode loses nothing but the zeros in front of a number, and only a placeholder counts as none.
+- A barcode identifies a variant just when no other has it. A title names a family just when no
+  other has that name.
+
+Pages:
+- A page is for the families that lead it, and for each other one there that leads no other page,
+  has no more variants by barcode on another, and shares a leader's category. It's for no others.
+- No listing there is matched to any other family. If a listing's title names one, and no barcode
   identifies the listing, it isn't matched at all.
 
-Those proofs take as given which names and barcodes count as the same, which family a title names
-and which variant a barcode identifies. They don't say that anything is matched, merged or reported
-at all. The rest is only tested:
-- Dotted and dotless letters stay apart, which is tried for every Unicode character.
-- On generated shops, a faithful marketplace is matched correctly, every variant and listing is
-  matched or reported, and the order of the rows changes no match.
-- On those shops, each page's families and the listings that are reported as on the wrong page are
-  the same as a slow model's.
-- Reading the exports, finding splits and merges, and the reports have examples, and a script runs
-  the program on 200,000 variants, with titles and without.
+Learning:
+- Among the votes of a family, a page or a category, a label means just what two thirds of the voters
+  say, unless it's a second label that rests on one voter and isn't the seller's own word.
+- A listing is matched only if its size is spelled like the variant's, or a barcode in that
+  variant's own category shows the same label on the same size.
+- For one seller's export, two marketplaces whose barcodes teach the same in a category get the same
+  sizes there, whatever they teach in any other. Another category's listings can still take over a
+  page, so that the barcodes there stop teaching, or keep a listing on a merged page from matching.
+
+Matching:
+- Two different variants are never matched to the same color and size on a page.
+- A listing with a barcode that the seller knows is only matched to a variant that has it. One with
+  any other barcode is only matched to a variant that has none.
+- A listing that a barcode identifies, on a page for its family, is matched unless the family's other
+  barcodes dispute its labels, its color is spelled like another of the family's, or it clashes.
+- Any other listing is matched only if its translated options and its barcode fit just one variant
+  of the page's families. If they do, and each of those families can translate them, it is matched,
+  unless it clashes or its title's family is on the wrong page.
+- The order of the marketplace's rows changes no match.
+
+What `check` finds:
+- Each listing is matched, or is named in a finding of the kind for its fault. Each variant is
+  matched, or is named in a finding.
+- Exactly the right pages are named as split or merged, listings as duplicates and SKUs as missing.
+
+### Only tested
+Generated shops are translated, split, merged and given mistakes. On those:
+- All three commands agree with a slow model of the rules in NOTES.md. That covers what the proofs
+  leave out: whether a page, a family, a category or the spelling decides a label, which fault an
+  unmatched listing has, the other kinds of finding, and which codes go together in each finding.
+- Shuffling both exports changes only the order of what each command prints.
+- Changing the case or spacing of names, or the way that barcodes are written, changes no result.
+- Adding other categories, on pages of their own, changes nothing that's said about the first ones.
+- A faithful marketplace is matched correctly.
+- The program prints each match, translation and finding, and `check` ends with 1 just when it has
+  a finding.
+
+Reading the exports and the wording of the report have examples. A script runs the program on 200,000
+variants, with titles and without.
