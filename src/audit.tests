@@ -70,6 +70,11 @@ test "a clash is one finding" {
     == ["P|a, b|KS, MS|Red / 36 stands for more than one variant."]
 }
 
+test "each combination that clashes is a finding of its own" {
+  listings = "a,P,Red,36,1\nb,P,Red,36,3\nc,P,Red,38,2\nd,P,Red,38,4"
+  expect found(:clash, oxford, listings).map(clash => copy clash[..6]) == ["P|a, b", "P|c, d"]
+}
+
 test "a barcode that doesn't fit" {
   expect found(:wrong_barcode, oxford, "{oxford_page}x,P,Red,36,099")
     == ["P|x|KS|Red / 36 means Oxford (Gömlek) in Kırmızı / S, whose barcode isn't 099."]

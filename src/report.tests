@@ -1,5 +1,5 @@
 // Expects exactly the findings that the slow model's verdicts call for.
-import ./drawn { Drawn, Listing }
+import ./drawn { Drawn, Listing, Printed }
 import ./findings { Kind }
 import ./model { Model, Verdict, backers, meaning }
 
@@ -174,6 +174,14 @@ test "the labels that are offered for a missing variant mean that variant" (seed
     variant = shop.variants.first_where(variant => variant.sku == row[4]) else panic("it's a SKU")
     expect model.color(listing, variant.family).value() == variant.color
     expect model.size(listing, variant.family).value() == variant.size
+  }
+}
+
+test "a missing variant may be an unmatched listing just when its page has one" (seed: u64) {
+  Printed { matches, check, .. } = Drawn(seed).printed()
+  for row in check.filter(row => row[0] == "missing") {
+    has_unmatched = matches.any(listing => listing[1] == row[2] and listing[5] == "unmatched")
+    expect row[5].contains("It may be one of the page's unmatched listings.") == has_unmatched
   }
 }
 
