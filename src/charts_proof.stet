@@ -82,8 +82,6 @@ proof fn same_tally(a: [Vote], b: [Vote], label: Str, value: Str) {
   claim backers_of(a, label, value) == backers_of(b, label, value)
   claim turnout(a, label) == turnout(b, label)
 
-  prove every vote in b { has_ballot(b, vote.label.key, vote.value.key, vote.voter) }
-
   same_count(voters_for(a, label, value), voters_for(b, label, value))
   prove every ballot in ballots_on(a, label) { ballots_on(b, label).has(ballot) }
   same_count(ballots_on(a, label), ballots_on(b, label))

@@ -191,7 +191,6 @@ pub fn check_missing(
   // Of several pages, the one whose id sorts first is named, so that the rows' order can't matter.
   first_homes = reconciled.layout.homes.items.map(pages => pages.min())
   for id: VariantId, variant in catalog.variants {
-    prove listed.has(id) == is_offered(reconciled.outcomes, Int(id))
     if listed.has(id) { continue }
     skus = Set.of([copy variant.sku])
     first_home = first_homes[Int(variant.family)] else {

@@ -219,6 +219,8 @@ fn survey(catalog: Catalog, market: Market) -> Map<Text, Page> {
   var pages = Map<Text, Page>()
   for at, listing in market.listings {
     invariant is_survey(pages, catalog, market.listings[..at])
+
+    // This is what tells a variant's first listing on a page from its second.
     invariant has_listed_variants(pages, catalog, market.listings[..at])
 
     spec before = pages

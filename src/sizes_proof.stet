@@ -134,7 +134,6 @@ proof fn variants_ignore_order(a: [Sighting], b: [Sighting]) {
 
   claim variants_in(a) == variants_in(b)
 
-  permutation_map(a, b, seen => seen.variant)
   same_count(a.map(seen => seen.variant), b.map(seen => seen.variant))
 }
 
@@ -267,8 +266,8 @@ proof fn odd_pages_ignore_order(first: Chart, a: [Sighting], second: Chart, b: [
   claim is_odd(first, a) == is_odd(second, b)
 
   prove against(first, a) == against(second, a)
-  prove is_permutation(against(second, a), against(second, b))
 
+  // Neither the wrong variants nor all of them change in number.
   variants_ignore_order(against(second, a), against(second, b))
   variants_ignore_order(a, b)
 }
@@ -307,8 +306,6 @@ proof fn category_ignores_order(
       theirs.chart,
       on_page(of_family(b, id), page),
     )
-    prove ours.chart.is_within(first.chart) == theirs.chart.is_within(second.chart)
-    prove ours.chart.translates_nothing() == theirs.chart.translates_nothing()
   }
 }
 
@@ -330,7 +327,6 @@ pub proof fn sizes_ignore_order(
 
   key = catalog.families[family].category.key
   permutation_filter(a, b, seen => seen.category == key)
-  permutation_size(in_category(a, key), in_category(b, key))
   if first.categories.get(key) is some(ours) and second.categories.get(key) is some(theirs) {
     category_ignores_order(ours, in_category(a, key), theirs, in_category(b, key), family, page)
   }
