@@ -183,3 +183,34 @@ test "an unusual option is one finding, however it's spelled" {
   expect found(:unusual_option, variants, "a,P,Red,M,1\nc,P,Blue,m,3")
     == ["P|a, c|KS, MS|M is S in Oxford (Gömlek), but is usually M."]
 }
+
+// Oxford is the name of a shirt and of a shoe.
+const namesakes = """
+  {oxford}A,Oxford,Ayakkabı,Siyah,42,5
+  TS,Keten,Gömlek,Mavi,S,6
+  TM,Keten,Gömlek,Mavi,M,7
+  TL,Keten,Gömlek,Bej,M,8
+  """
+
+const keten_page = "t,Q,Keten,Blue,36,6\nu,Q,Keten,Beige,38,8\n"
+
+test "a stray doesn't take over a page whose title two families share" {
+  listings = "{keten_page}a,P,Oxford,Red,36,1\nb,P,Oxford,Red,38,2\nx,P,Keten,Blue,38,7"
+  expect found_in(:wrong_page, Shop.titled(namesakes, listings)) == [
+    "P|x|TM|Blue / 38 sends Keten (Gömlek) in Mavi / M, on a page for Oxford (Gömlek). It belongs on Q.",
+  ]
+}
+
+test "nor does it if no barcode says which of the two the page is for" {
+  listings = "{keten_page}a,P,Oxford,Red,36,\nb,P,Oxford,Red,38,\nx,P,Keten,Blue,38,7"
+  example = Shop.titled(namesakes, listings)
+  expect found_in(:wrong_page, example) == [
+    "P|x|TM|Blue / 38 sends Keten (Gömlek) in Mavi / M, on a page for another family. It belongs on Q.",
+  ]
+  expect found_in(:unknown_page, example) == ["P|a, b||Nothing ties P to a family."]
+}
+
+test "a listing with no barcode is a stray if no family with its title is on the page" {
+  expect found_in(:wrong_page, Shop.titled(namesakes, "{keten_page}x,Q,Oxford,Blue,38,"))
+    == ["Q|x||Blue / 38 has the title Oxford, on a page for Keten (Gömlek)."]
+}
