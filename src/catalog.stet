@@ -107,6 +107,10 @@ pub spec fn Catalog.is_only_owner(self, id: VariantId, key: Str) -> Bool {
   }
 }
 
+pub spec fn Catalog.has_name(self, id: FamilyId, name: Name?) -> Bool {
+  name is some(title) and @families.get(Int(id))?.name.key == title.key
+}
+
 // Whether this family has the name, and no other does.
 spec fn Catalog.is_only_family(self, id: FamilyId, key: Str) -> Bool {
   0 <= Int(id) < @families.size

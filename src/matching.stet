@@ -57,11 +57,17 @@ pub fn reconcile(catalog: Catalog, market: Market) -> Reconciliation {
     }
   }
 
-  // Nor is it matched at all if its title names such a family, unless a barcode identifies it.
+  // Nor is it matched at all if its title is only of such families, unless a barcode identifies it.
   claim every at, listing in market.listings {
-    if result.outcomes[at] is :matched(_)
-        and family_by_title_alone(catalog, listing) is some(family) {
-      may_be_on(catalog, market.listings, listing.page, family)
+    if result.outcomes[at] is :matched(_) and catalog.identify(listing.barcode) is none {
+      every named: FamilyId {
+        if catalog.has_name(named, listing.title) {
+          any family: FamilyId {
+            catalog.has_name(family, listing.title)
+              and may_be_on(catalog, market.listings, listing.page, family)
+          }
+        }
+      }
     }
   }
 

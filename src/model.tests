@@ -17,12 +17,12 @@ pub fn Model.new(shop: Drawn) -> Model {
       copy page,
       families.filter(family => {
         here = variant_count(shop, page, family)
-        is_there = here + title_count(shop, page, family) > 0
-        fits = leaders[page].any(leader => leader.category == family.category)
+        fits = leaders[page].is_empty()
+          or leaders[page].any(leader => leader.category == family.category)
         has_better_page = pages.any(
           other => leaders[other].has(family) or variant_count(shop, other, family) > here
         )
-        leaders[page].has(family) or is_there and fits and not has_better_page
+        leaders[page].has(family) or is_there(shop, page, family) and fits and not has_better_page
       }),
     ),
   )
@@ -43,14 +43,13 @@ fn identified(shop: Drawn, listing: Listing) -> Variant? {
   only
 }
 
-fn named(shop: Drawn, listing: Listing) -> Family? {
-  own = shop.variants.filter(variant => variant.family.name == listing.title)
-  [only] = Set.of(own.map(variant => copy variant.family)).keys() else return none
-  only
+fn named(shop: Drawn, title: Str) -> List<Family> {
+  own = shop.variants.filter(variant => variant.family.name == title)
+  Set.of(own.map(variant => copy variant.family)).keys()
 }
 
 fn title_count(shop: Drawn, page: Str, family: Family) -> Int {
-  shop.listings.count(listing => listing.page == page and named(shop, listing) == family)
+  shop.listings.count(listing => listing.page == page and listing.title == family.name)
 }
 
 fn variant_count(shop: Drawn, page: Str, family: Family) -> Int {
@@ -62,16 +61,20 @@ fn variant_count(shop: Drawn, page: Str, family: Family) -> Int {
   })
 }
 
-fn leaders_of(shop: Drawn, families: [Family], page: Str) -> List<Family> {
-  has_titles = families.any(family => title_count(shop, page, family) > 0)
-  scores = Map.of(families, family => {
-    (
-      copy family,
-      if has_titles { title_count(shop, page, family) } else { variant_count(shop, page, family) },
-    )
-  })
+fn is_there(shop: Drawn, page: Str, family: Family) -> Bool {
+  variant_count(shop, page, family) > 0
+    or title_count(shop, page, family) > 0 and named(shop, family.name).size == 1
+}
 
-  families.filter(family => scores[family] > 0 and scores.values().max() == scores[family])
+fn leaders_of(shop: Drawn, families: [Family], page: Str) -> List<Family> {
+  most_titles = families.map(family => title_count(shop, page, family)).max()
+  families.filter(family => {
+    rivals = if most_titles == 0 { copy families } else { named(shop, family.name) }
+    most_variants = rivals.map(rival => variant_count(shop, page, rival)).max()
+    is_there(shop, page, family)
+      and most_titles == title_count(shop, page, family)
+      and most_variants == variant_count(shop, page, family)
+  })
 }
 
 pub data Vote { label: Text, value: Text, voter: Text }
@@ -215,7 +218,6 @@ pub fn Model.verdicts(self) -> List<Verdict> {
 
 fn Model.verdict_alone(self, listing: Listing) -> Verdict {
   families = @residents[listing.page]
-  if families.is_empty() { return Verdict { result: "unknown_page" } }
   if identified(@shop, listing) is some(variant) {
     color = @color(listing, variant.family).value() else variant.color
     size = @size(listing, variant.family).value() else variant.size
@@ -230,7 +232,9 @@ fn Model.verdict_alone(self, listing: Listing) -> Verdict {
     }
   }
 
-  if named(@shop, listing) is some(family) and not families.has(family) {
+  titled = named(@shop, listing.title)
+  if families.is_empty() and titled.size != 1 { return Verdict { result: "unknown_page" } }
+  if not titled.is_empty() and not families.any(family => family.name == listing.title) {
     return Verdict { result: "wrong_page" }
   }
 

@@ -36,8 +36,9 @@ spec fn lists_homes(
   }
 }
 
+// How many of the page's titles are the family's name, whether or not another family has it too.
 spec fn title_count(catalog: Catalog, listings: [Listing], page: Str, family: FamilyId) -> Int {
-  listings.count(listing => listing.page == page and catalog.family_named(listing.title) == family)
+  listings.count(listing => listing.page == page and catalog.has_name(family, listing.title))
 }
 
 spec fn is_listed(catalog: Catalog, listings: [Listing], page: Str, id: VariantId) -> Bool {
@@ -59,23 +60,36 @@ spec fn variant_count(catalog: Catalog, listings: [Listing], page: Str, family: 
   variant_count(catalog, before, page, family) + if is_new { 1 } else { 0 }
 }
 
-spec fn leads(catalog: Catalog, listings: [Listing], page: Str, family: FamilyId) -> Bool {
-  if any other: FamilyId { title_count(catalog, listings, page, other) > 0 } {
-    titles = title_count(catalog, listings, page, family)
-    every other: FamilyId { title_count(catalog, listings, page, other) <= titles }
-  } else {
-    variants = variant_count(catalog, listings, page, family)
-    variants > 0
-      and every other: FamilyId { variant_count(catalog, listings, page, other) <= variants }
+spec fn are_namesakes(catalog: Catalog, a: FamilyId, b: FamilyId) -> Bool {
+  catalog.has_name(a, catalog.families.get(Int(b))?.name)
+}
+
+// Whether a barcode on the page is the family's, or a title there names it and no other.
+spec fn is_there(catalog: Catalog, listings: [Listing], page: Str, family: FamilyId) -> Bool {
+  variant_count(catalog, listings, page, family) > 0 or any listing in listings {
+    listing.page == page and catalog.family_named(listing.title) == family
   }
 }
 
-// Whether the family leads the page, or has no better one and shares a leader's category.
+spec fn leads(catalog: Catalog, listings: [Listing], page: Str, family: FamilyId) -> Bool {
+  titles = title_count(catalog, listings, page, family)
+  variants = variant_count(catalog, listings, page, family)
+  is_there(catalog, listings, page, family) and every other: FamilyId {
+    title_count(catalog, listings, page, other) <= titles
+      and if titles == 0 or are_namesakes(catalog, other, family) {
+        variant_count(catalog, listings, page, other) <= variants
+      }
+  }
+}
+
+// Whether the family leads the page, or has no better one and shares a category with a leader, if
+// the page has any.
 pub spec fn may_be_on(catalog: Catalog, listings: [Listing], page: Str, family: FamilyId) -> Bool {
   if leads(catalog, listings, page, family) { return true }
   category = catalog.families.get(Int(family))?.category.key else return false
   variants = variant_count(catalog, listings, page, family)
-  (any leader: FamilyId {
+  has_leader = any leader: FamilyId { leads(catalog, listings, page, leader) }
+  (not has_leader or any leader: FamilyId {
     leads(catalog, listings, page, leader) and catalog.is_in(leader, category)
   })
     and every other: Text {
@@ -84,15 +98,13 @@ pub spec fn may_be_on(catalog: Catalog, listings: [Listing], page: Str, family: 
     }
 }
 
-// Whether a title or a barcode on the page names the family, and it may be there.
 pub spec fn is_page_for(
   catalog: Catalog,
   listings: [Listing],
   page: Str,
   family: FamilyId,
 ) -> Bool {
-  title_count(catalog, listings, page, family) + variant_count(catalog, listings, page, family) > 0
-    and may_be_on(catalog, listings, page, family)
+  is_there(catalog, listings, page, family) and may_be_on(catalog, listings, page, family)
 }
 
 pub fn Layout.new(catalog: Catalog, market: Market) -> Layout {
@@ -103,6 +115,15 @@ pub fn Layout.new(catalog: Catalog, market: Market) -> Layout {
 
   // Nor is any other family turned away.
   claim result.is_of(catalog, market.listings)
+
+  // A family that's outnumbered in a page's titles, and leads another, is never accepted there.
+  claim every code: Text, family: FamilyId, rival: FamilyId {
+    if result.places(code, family)
+        and title_count(catalog, market.listings, code, rival)
+          > title_count(catalog, market.listings, code, family) {
+      every other: Text { not leads(catalog, market.listings, other, family) }
+    }
+  }
 
   pages = survey(catalog, market)
   standings = standings_of(catalog, pages)
