@@ -27,7 +27,7 @@ A *label* is the marketplace's name for a color or a size.
 - Names ignore case and spacing, but not accents. Case is always Turkish, so WHITE isn't White.
 - A heading is the one exception to rule 3. It may be in Turkish or English case, so SIZE is size.
 - SKUs, listing ids and page ids are compared exactly, apart from spaces around them.
-- The same family name in two categories is two families, and as a title it names neither.
+- The same family name in two categories is two families.
 - Zeros in front of a numeric barcode don't count. `-`, `yok`, `n/a`, `none`, `null` and `0` are no
   barcode. Check digits aren't tested, since sellers make up codes of their own.
 - A barcode that a spreadsheet has rounded, such as 8,69E+12, gets the export refused.
@@ -35,11 +35,15 @@ A *label* is the marketplace's name for a color or a size.
 ### Pages
 - A page is led by the family that the most of its listings name in their titles. If they name none,
   it's led by the one with the most variants by barcode. Equals lead together.
+- A title that several families share is counted too, but puts none of them on the page. If it leads,
+  the one with the most variants by barcode there does. If none has any, the page has no leader, and
+  any category will do there.
 - Another family there, by title or by barcode, is on the wrong page if it leads some other page, has
   more variants by barcode on another, or shares no leader's category. Its barcodes there teach
   nothing. Otherwise it's merged, even if it has no barcodes.
-- A listing that no barcode identifies is on the wrong page if its title's family is. It's matched to
-  nothing, and keeps no variant from being missing.
+- A listing that no barcode identifies is on the wrong page if its title's family is, or if its
+  title is shared and the page is only for other families. It's matched to nothing, and keeps no
+  variant from being missing.
 - Every split is reported, and `check` ends with 1, even where each color has its own page.
 
 ### Learning

@@ -67,7 +67,7 @@ The first six may send the wrong item.
 | shared_barcode | The seller has one barcode on several variants. |
 | unusual_option | A label means something else on another page, in the category or by its spelling. |
 | unmatched | A listing's options can't be translated, or fit several variants. |
-| unknown_page | No barcode or title ties the page to a family. |
+| unknown_page | No barcode or title ties the page to a family that may be there. |
 
 ## What's proved and what's tested
 The proofs cover any two exports once they've been read, in any run that doesn't crash. They end at
@@ -84,9 +84,12 @@ Names and barcodes:
 
 Pages:
 - A page is for the families that lead it, and for each other one there that leads no other page,
-  has no more variants by barcode on another, and shares a leader's category. It's for no others.
-- No listing there is matched to any other family. If a listing's title names one, and no barcode
-  identifies the listing, it isn't matched at all.
+  has no more variants by barcode on another, and shares a category with a leader, if there is one.
+  It's for no others.
+- A family that's outnumbered in a page's titles, and leads another page, is never accepted there,
+  even if several families share the name that outnumbers it.
+- No listing is matched to a family that its page isn't for. If its title is the name of such
+  families alone, and no barcode identifies it, it isn't matched at all.
 
 Learning:
 - Among the votes of a family, a page or a category, a label means just what two thirds of the voters

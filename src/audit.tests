@@ -214,3 +214,9 @@ test "a listing with no barcode is a stray if no family with its title is on the
   expect found_in(:wrong_page, Shop.titled(namesakes, "{keten_page}x,Q,Oxford,Blue,38,"))
     == ["Q|x||Blue / 38 has the title Oxford, on a page for Keten (Gömlek)."]
 }
+
+test "barcodes say which of two families with one name a page is for" {
+  listings = "a,P,Oxford,Red,36,1\nb,P,Oxford,Red,38,2\nc,P,Oxford,Blue,36,3\nx,P,Oxford,Black,42,5"
+  expect found_in(:wrong_page, Shop.titled(namesakes, listings))
+    == ["P|x|A|Black / 42 sends Oxford (Ayakkabı) in Siyah / 42, on a page for Oxford (Gömlek)."]
+}

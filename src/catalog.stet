@@ -166,13 +166,20 @@ fn Catalog.add_variant(edit self, variant: Variant) {
   if variant.barcode is some(barcode) { @by_barcode.get_or_insert(barcode.key, []).push(id) }
 }
 
+pub fn Catalog.with_name(self, name: Name?) -> [FamilyId] {
+  claim every id: FamilyId { result.has(id) == @has_name(id, name) }
+
+  title = name else return []
+  @by_name.get(title.key) else []
+}
+
 // A name that's used in several categories identifies no family.
 pub fn Catalog.family_named(self, name: Name?) -> FamilyId? {
   claim every id: FamilyId {
     (result == id) == (name is some(title) and @is_only_family(id, title.key))
   }
 
-  [only] = try @by_name.get((try name).key) else return none
+  [only] = @with_name(name) else return none
   only
 }
 

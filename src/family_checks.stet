@@ -184,7 +184,7 @@ pub fn check_missing(
       }
       :clash(id) | :wrong_page(id) | :wrong_option(id) => listed.add(id)
       :ambiguous | :unknown_options => unsure_pages.add(page)
-      :stray_title(_) | :wrong_barcode(_) | :not_made | :unknown_page => {}
+      :stray_title | :wrong_barcode(_) | :not_made | :unknown_page => {}
     }
   }
 

@@ -14,7 +14,7 @@ pub spec fn fault_of(outcome: Outcome) -> Kind? {
   match outcome {
     :matched(_) => none
     :clash(_) => :clash
-    :wrong_page(_) | :stray_title(_) => :wrong_page
+    :wrong_page(_) | :stray_title => :wrong_page
     :wrong_option(_) => :wrong_option
     :wrong_barcode(_) => :wrong_barcode
     :not_made => :not_made
@@ -109,7 +109,13 @@ fn explain(
       place = misplacement(catalog, reconciled.layout, listing, catalog.variants[id].family)
       (:wrong_page, "{shown} sends {catalog.describe(id)}, {place}")
     }
-    :stray_title(family) => {
+    :stray_title => {
+      title = listing.title else panic("only a title can make this a stray")
+      family = catalog.family_named(title) else {
+        page_owner = owner(catalog, residents)
+        return (:wrong_page, "{shown} has the title {title.text}, on a page for {page_owner}.")
+      }
+
       place = misplacement(catalog, reconciled.layout, listing, family)
       (:wrong_page, "{shown} has the title of {catalog.families[family].text()}, {place}")
     }
@@ -144,10 +150,10 @@ fn misplacement(catalog: Catalog, layout: Layout, listing: Listing, family: Fami
 }
 
 fn owner(catalog: Catalog, residents: Set<FamilyId>) -> Text {
-  if residents.size == 1 {
-    catalog.families[residents.key_at(0)].text()
-  } else {
-    "{residents.size} merged families"
+  match residents.size {
+    0 => "another family"
+    1 => catalog.families[residents.key_at(0)].text()
+    else => "{residents.size} merged families"
   }
 }
 

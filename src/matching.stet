@@ -189,8 +189,8 @@ fn propose(catalog: Catalog, layout: Layout, glossary: Glossary, listing: Listin
   }
 
   claim if result is :matched(id) { layout.is_home(listing.page, catalog.variants[id].family) }
-  claim if result is :matched(_) and family_by_title_alone(catalog, listing) is some(family) {
-    layout.is_home(listing.page, family)
+  claim if result is :matched(_) and catalog.identify(listing.barcode) is none {
+    title_fits(catalog, layout, listing)
   }
 
   claim if catalog.identify(listing.barcode) is some(id)
@@ -214,10 +214,11 @@ fn propose(catalog: Catalog, layout: Layout, glossary: Glossary, listing: Listin
   }
 
   families = layout.residents[listing.page]
-  if families.is_empty() { return :unknown_page }
   id = catalog.identify(listing.barcode) else {
-    if catalog.family_named(listing.title) is some(family) and not families.has(family) {
-      return :stray_title(family)
+    titled = catalog.with_name(listing.title)
+    if families.is_empty() and titled.size != 1 { return :unknown_page }
+    if not titled.is_empty() and not titled.any(family => families.has(family)) {
+      return :stray_title
     }
 
     return by_options(catalog, glossary, listing, families)

@@ -43,8 +43,11 @@ spec fn size_is_known(
   label == size or glossary.sizes.knows(family.category.key, label, size)
 }
 
-spec fn family_by_title_alone(catalog: Catalog, listing: Listing) -> FamilyId? {
-  if catalog.identify(listing.barcode) is none { catalog.family_named(listing.title) } else { none }
+// Whether the listing's title is no family's name, or that of one which its page is for.
+spec fn title_fits(catalog: Catalog, layout: Layout, listing: Listing) -> Bool {
+  (every family: FamilyId { not catalog.has_name(family, listing.title) }) or any family: FamilyId {
+    catalog.has_name(family, listing.title) and layout.places(listing.page, family)
+  }
 }
 
 // Whether none of the family's barcodes gives this listing's labels another meaning, and its color
@@ -133,8 +136,8 @@ spec fn is_plainly(
   id: VariantId,
 ) -> Bool {
   families = layout.residents.get(listing.page) else return false
-  if catalog.family_named(listing.title) is some(named) and not families.has(named) { return false }
   catalog.identify(listing.barcode) is none
+    and title_fits(catalog, layout, listing)
     and all_can_read(catalog, glossary, listing, families)
     and fits_alone(catalog, glossary, listing, families, id)
 }
@@ -185,7 +188,7 @@ spec fn is_proposed(
       and not glossary.translate(catalog, listing, variant.family).contradicts(variant.options)
   }
 
-  (if catalog.family_named(listing.title) is some(named) { layout.places(listing.page, named) })
+  title_fits(catalog, layout, listing)
     and is_only_choice(catalog, glossary, listing, layout.residents[listing.page], id)
 }
 

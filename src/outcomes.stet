@@ -1,16 +1,17 @@
 // What's decided about each listing, and the rule that keeps two variants off one combination.
-import ./catalog { FamilyId, VariantId }
+import ./catalog { VariantId }
 import ./market { Listing }
 
 pub type Outcome =
   | matched(VariantId)
   | clash(VariantId)  // It would match, but another variant is offered as the same combination.
   | wrong_page(VariantId)
-  | stray_title(FamilyId)  // No barcode identifies it, and its title's family is on the wrong page.
-  | wrong_option(VariantId)  // The barcode is this variant's, but the labels mean something else.
+  // No barcode identifies it, and the page is for no family that its title could mean.
+  | stray_title
+  | wrong_option(VariantId)   // The barcode is this variant's, but the labels mean something else.
   | wrong_barcode(VariantId)  // The labels mean this variant, but the barcode isn't its own.
-  | not_made  // The labels mean a combination that the seller doesn't have.
-  | ambiguous  // More than one variant could be meant.
+  | not_made                  // The labels mean a combination that the seller doesn't have.
+  | ambiguous                 // More than one variant could be meant.
   | unknown_options
   | unknown_page
 
@@ -36,7 +37,7 @@ pub fn Outcome.matched_variant(self) -> VariantId? {
 pub fn Outcome.variant(self) -> VariantId? {
   match self {
     :matched(id) | :clash(id) | :wrong_page(id) | :wrong_option(id) | :wrong_barcode(id) => id
-    :stray_title(_) | :not_made | :ambiguous | :unknown_options | :unknown_page => none
+    :stray_title | :not_made | :ambiguous | :unknown_options | :unknown_page => none
   }
 }
 

@@ -157,22 +157,21 @@ fn Page.residents(
 ) -> Set<FamilyId> {
   claim every family: FamilyId { result.has(family) == @admits(catalog, standings, family) }
 
-  var families = @leaders()
+  var families = @leaders(catalog)
   categories = Set.of(families.map(leader => copy catalog.families[leader].category.key))
   prove every category: Text {
     categories.has(category) == @has_leader_in(catalog, category)
   }
 
-  named = @titles.keys() + @variants.keys()
-  for at, family in named {
+  prove categories.is_empty() == not @has_leader(catalog)
+  for family, variants in @families {
     invariant every id: FamilyId {
       families.has(id)
-        == (@is_led_by(id) or named[..at].has(id) and @admits(catalog, standings, id))
+        == (@is_led_by(catalog, id) or not _rest.has(id) and @admits(catalog, standings, id))
     }
 
-    fits = categories.has(catalog.families[family].category.key)
-    variants_here = @variants.get(family)?.size else 0
-    if fits and not standings[family].has_better_page(variants_here) { families.add(family) }
+    fits = categories.has(catalog.families[family].category.key) or categories.is_empty()
+    if fits and not standings[family].has_better_page(variants.size) { families.add(family) }
   }
 
   families
@@ -228,10 +227,11 @@ pub spec fn Layout.is_of(self, catalog: Catalog, listings: [Listing]) -> Bool {
 pub fn Layout.is_home(self, page: Str, family: FamilyId) -> Bool { @residents[page].has(family) }
 
 data Page {
-  // The variants that the page's barcodes identify. One that's listed twice counts once.
-  variants: Map<FamilyId, Set<VariantId>> = Map(),
-  // How many listings have each family's name as their title.
-  titles: Map<FamilyId, Int> = Map(),
+  // The families that a barcode or a title identifies, each with the variants that the barcodes do.
+  // One that's listed twice counts once.
+  families: Map<FamilyId, Set<VariantId>> = Map(),
+  // How many listings have each name as their title, by its key. Families may share a name.
+  titles: Map<Text, Int> = Map(),
 }
 
 fn survey(catalog: Catalog, market: Market) -> Map<Text, Page> {
@@ -256,25 +256,59 @@ fn survey(catalog: Catalog, market: Market) -> Map<Text, Page> {
 fn Page.add(edit self, catalog: Catalog, listing: Listing) {
   claim @follows(old self, catalog, listing)
 
-  if catalog.family_named(listing.title) is some(family) { @titles.get_or_insert(family, 0) += 1 }
-  variant = catalog.identify(listing.barcode) else return
-  @variants.get_or_insert(catalog.variants[variant].family, Set()).add(variant)
-}
-
-// A shopper goes by the titles. If they name no family, those with the most variants lead.
-fn Page.leaders(self) -> Set<FamilyId> {
-  claim every family: FamilyId { result.has(family) == @is_led_by(family) }
-
-  if @titles.is_empty() {
-    with_most(@variants, variants => variants.size)
-  } else {
-    with_most(@titles, listings => listings)
+  if listing.title is some(title) and not catalog.with_name(title).is_empty() {
+    @titles.get_or_insert(title.key, 0) += 1
   }
+
+  if catalog.family_named(listing.title) is some(family) {
+    _ = @families.get_or_insert(family, Set())
+  }
+
+  variant = catalog.identify(listing.barcode) else return
+  @families.get_or_insert(catalog.variants[variant].family, Set()).add(variant)
 }
 
-fn with_most<V>(families: Map<FamilyId, V>, count: fn(V) -> Int) -> Set<FamilyId> {
-  most = families.map((_, value) => count(value)).max() else return Set()
-  Set.of(families.filter_map((family, value) => if count(value) == most { family } else { none }))
+// A shopper goes by the titles. Where those name no family, or several with one name, those with
+// the most variants lead.
+fn Page.leaders(self, catalog: Catalog) -> Set<FamilyId> {
+  claim every family: FamilyId { result.has(family) == @is_led_by(catalog, family) }
+
+  most_titles = @titles.values().max() else return Set.of(@with_most_variants(@families.keys()))
+  var leaders = Set<FamilyId>()
+  by_name = @families.keys().group_by(id => copy catalog.families[id].name.key)
+  prove every id, _ in @families { 0 <= Int(id) < catalog.families.size }
+  for name, namesakes in by_name {
+    invariant every id: FamilyId {
+      leaders.has(id) == (@is_led_by(catalog, id) and not _rest.has(catalog.families[id].name.key))
+    }
+
+    prove every id: FamilyId {
+      namesakes.has(id) == (@families.has(id) and is_name_of(catalog, name, id))
+    }
+
+    titles = @titles.get(name) else 0
+    prove (titles >= most_titles) == every _, count in @titles { count <= titles }
+    prove every id in namesakes {
+      @is_led_by(catalog, id)
+        == (titles >= most_titles
+          and every other in namesakes { @variants_for(other) <= @variants_for(id) })
+    }
+
+    if titles >= most_titles { leaders.extend(@with_most_variants(namesakes)) }
+  }
+
+  leaders
+}
+
+fn Page.with_most_variants(self, families: [FamilyId]) -> List<FamilyId> {
+  claim every id: FamilyId {
+    result.has(id)
+      == (families.has(id)
+        and every other in families { @variants_for(other) <= @variants_for(id) })
+  }
+
+  most = families.map(family => @families[family].size).max()
+  families.filter(family => most == @families[family].size)
 }
 
 // How a family does across all the pages.
@@ -288,12 +322,13 @@ fn Standing.has_better_page(self, variants_here: Int) -> Bool {
 fn standings_of(catalog: Catalog, pages: Map<Text, Page>) -> SideTable<FamilyId, Standing> {
   claim every family: FamilyId {
     if result.get(family) is some(standing) {
-      standing.most_variants >= 0 and every _, page in pages { standing.covers(page, family) }
+      standing.most_variants >= 0
+        and every _, page in pages { standing.covers(catalog, page, family) }
     }
   }
 
   claim every family: FamilyId {
-    if result.get(family) is some(standing) { standing.is_earned(pages, family) }
+    if result.get(family) is some(standing) { standing.is_earned(catalog, pages, family) }
   }
 
   claim result.items.size == catalog.families.size
@@ -303,15 +338,15 @@ fn standings_of(catalog: Catalog, pages: Map<Text, Page>) -> SideTable<FamilyId,
     invariant every id: FamilyId {
       if standings.get(id) is some(standing) {
         standing.most_variants >= 0
-          and every code, done in pages { _rest.has(code) or standing.covers(done, id) }
+          and every code, done in pages { _rest.has(code) or standing.covers(catalog, done, id) }
       }
     }
 
     invariant every id: FamilyId {
-      if standings.get(id) is some(standing) { standing.is_earned(pages, id) }
+      if standings.get(id) is some(standing) { standing.is_earned(catalog, pages, id) }
     }
 
-    leaders = page.leaders()
+    leaders = page.leaders(catalog)
     spec before = standings
     for family in leaders {
       invariant standings.items.size == before.items.size
@@ -319,7 +354,7 @@ fn standings_of(catalog: Catalog, pages: Map<Text, Page>) -> SideTable<FamilyId,
         if standings.get(id) is some(standing) {
           standing.most_variants == before[id].most_variants
             and standing.leads_a_page
-              == (before[id].leads_a_page or page.is_led_by(id) and not _rest.has(id))
+              == (before[id].leads_a_page or page.is_led_by(catalog, id) and not _rest.has(id))
         }
       }
 
@@ -327,14 +362,14 @@ fn standings_of(catalog: Catalog, pages: Map<Text, Page>) -> SideTable<FamilyId,
     }
 
     spec led = standings
-    for family, variants in page.variants {
+    for family, variants in page.families {
       invariant standings.items.size == led.items.size
       invariant every id: FamilyId {
         if standings.get(id) is some(standing) {
           standing.leads_a_page == led[id].leads_a_page
             and standing.most_variants == max(
               led[id].most_variants,
-              if _rest.has(id) { 0 } else { page.variants.get(id)?.size else 0 },
+              if _rest.has(id) { 0 } else { page.families.get(id)?.size else 0 },
             )
         }
       }

@@ -1,13 +1,31 @@
 // Ties what a survey holds to the listings that it was made from.
 part of pages
 
+// Whether the titles' key is the name of this family.
+spec fn is_name_of(catalog: Catalog, key: Str, family: FamilyId) -> Bool {
+  catalog.families.get(Int(family))?.name.key == key
+}
+
+spec fn Page.titles_for(self, catalog: Catalog, family: FamilyId) -> Int {
+  named = catalog.families.get(Int(family)) else return 0
+  @titles.get(named.name.key) else 0
+}
+
+spec fn Page.variants_for(self, family: FamilyId) -> Int { @families.get(family)?.size else 0 }
+
+// Whether each title is some family's name, and was seen.
+spec fn Page.has_known_titles(self, catalog: Catalog) -> Bool {
+  every key, count in @titles {
+    count > 0 and any family: FamilyId { is_name_of(catalog, key, family) }
+  }
+}
+
 spec fn Page.counts(self, catalog: Catalog, listings: [Listing], code: Str) -> Bool {
-  (every _, count in @titles { count > 0 })
-    and (every _, variants in @variants { variants.size > 0 })
-    and every family: FamilyId {
-      (@titles.get(family) else 0) == title_count(catalog, listings, code, family)
-        and (@variants.get(family)?.size else 0) == variant_count(catalog, listings, code, family)
-    }
+  @has_known_titles(catalog) and every family: FamilyId {
+    @titles_for(catalog, family) == title_count(catalog, listings, code, family)
+      and @variants_for(family) == variant_count(catalog, listings, code, family)
+      and @families.has(family) == is_there(catalog, listings, code, family)
+  }
 }
 
 spec fn is_survey(pages: Map<Text, Page>, catalog: Catalog, listings: [Listing]) -> Bool {
@@ -15,12 +33,12 @@ spec fn is_survey(pages: Map<Text, Page>, catalog: Catalog, listings: [Listing])
     and every code: Text, family: FamilyId {
       pages.has(code)
         or title_count(catalog, listings, code, family) == 0
-          and variant_count(catalog, listings, code, family) == 0
+          and not is_there(catalog, listings, code, family)
     }
 }
 
 spec fn Page.has_variant(self, family: FamilyId, id: VariantId) -> Bool {
-  @variants.get(family) is some(seen) and seen.has(id)
+  @families.get(family) is some(seen) and seen.has(id)
 }
 
 spec fn has_listed_variants(pages: Map<Text, Page>, catalog: Catalog, listings: [Listing]) -> Bool {
@@ -35,7 +53,7 @@ spec fn has_listed_variants(pages: Map<Text, Page>, catalog: Catalog, listings: 
 // Whether this is the earlier page with one more listing.
 spec fn Page.follows(self, earlier: Page, catalog: Catalog, listing: Listing) -> Bool {
   identified = catalog.identify(listing.barcode)
-  every family: FamilyId {
+  (if earlier.has_known_titles(catalog) { @has_known_titles(catalog) }) and every family: FamilyId {
     own = if identified is some(id) and catalog.variants.get(Int(id))?.family == family {
       identified
     } else {
@@ -44,11 +62,10 @@ spec fn Page.follows(self, earlier: Page, catalog: Catalog, listing: Listing) ->
 
     is_named = catalog.family_named(listing.title) == family
     is_new = own is some(id) and not earlier.has_variant(family, id)
-    @titles.has(family) == (earlier.titles.has(family) or is_named)
-      and (@titles.get(family) else 0) == (earlier.titles.get(family) else 0) + Int(is_named)
-      and @variants.has(family) == (earlier.variants.has(family) or is_new)
-      and (@variants.get(family)?.size else 0)
-        == (earlier.variants.get(family)?.size else 0) + Int(is_new)
+    @titles_for(catalog, family)
+        == earlier.titles_for(catalog, family) + Int(catalog.has_name(family, listing.title))
+      and @families.has(family) == (earlier.families.has(family) or is_named or is_new)
+      and @variants_for(family) == earlier.variants_for(family) + Int(is_new)
       and every id: VariantId {
         @has_variant(family, id) == (earlier.has_variant(family, id) or own == id)
       }
@@ -79,7 +96,7 @@ proof fn survey_grows(
   prove every code: Text, family: FamilyId {
     title_count(catalog, listings, code, family)
       == title_count(catalog, earlier, code, family)
-        + Int(code == last.page and catalog.family_named(last.title) == family)
+        + Int(code == last.page and catalog.has_name(family, last.title))
   }
 
   prove every code: Text, family: FamilyId {
@@ -92,12 +109,18 @@ proof fn survey_grows(
   prove after[last.page].counts(catalog, listings, last.page)
 }
 
-spec fn Page.is_led_by(self, family: FamilyId) -> Bool {
-  if @titles.is_empty() {
-    @variants.get(family) is some(own) and every _, other in @variants { other.size <= own.size }
-  } else {
-    @titles.get(family) is some(own) and every _, other in @titles { other <= own }
-  }
+spec fn Page.is_led_by(self, catalog: Catalog, family: FamilyId) -> Bool {
+  @families.has(family)
+    and (every _, count in @titles { count <= @titles_for(catalog, family) })
+    and every other, variants in @families {
+      if @titles.is_empty() or are_namesakes(catalog, other, family) {
+        variants.size <= @variants_for(family)
+      }
+    }
+}
+
+spec fn Page.has_leader(self, catalog: Catalog) -> Bool {
+  any leader: FamilyId { @is_led_by(catalog, leader) }
 }
 
 proof fn leads_is_surveyed(
@@ -110,37 +133,42 @@ proof fn leads_is_surveyed(
   require is_survey(pages, catalog, listings)
 
   claim leads(catalog, listings, code, family)
-    == (pages.get(code) is some(page) and page.is_led_by(family))
+    == (pages.get(code) is some(page) and page.is_led_by(catalog, family))
 
   if pages.get(code) is some(page) {
     prove page.counts(catalog, listings, code)
-    spec has_titles = any other: FamilyId { title_count(catalog, listings, code, other) > 0 }
-    prove if not page.titles.is_empty() {
-      title_count(catalog, listings, code, page.titles.keys()[0]) > 0
+    prove if not page.titles.is_empty() { page.titles.has(page.titles.keys()[0]) }
+    prove every key, count in page.titles {
+      any other: FamilyId { count == title_count(catalog, listings, code, other) }
     }
 
-    prove has_titles == not page.titles.is_empty()
-    prove every other, count in page.titles { count == title_count(catalog, listings, code, other) }
-    prove every other, seen in page.variants {
+    prove every other, seen in page.families {
       seen.size == variant_count(catalog, listings, code, other)
     }
   }
 }
 
-spec fn Standing.covers(self, page: Page, family: FamilyId) -> Bool {
-  (@leads_a_page or not page.is_led_by(family))
-    and (page.variants.get(family)?.size else 0) <= @most_variants
+spec fn Standing.covers(self, catalog: Catalog, page: Page, family: FamilyId) -> Bool {
+  (@leads_a_page or not page.is_led_by(catalog, family))
+    and page.variants_for(family) <= @most_variants
 }
 
 // Whether some page gave the family this standing.
-spec fn Standing.is_earned(self, pages: Map<Text, Page>, family: FamilyId) -> Bool {
-  (not @leads_a_page or any _, page in pages { page.is_led_by(family) })
+spec fn Standing.is_earned(
+  self,
+  catalog: Catalog,
+  pages: Map<Text, Page>,
+  family: FamilyId,
+) -> Bool {
+  (not @leads_a_page or any _, page in pages { page.is_led_by(catalog, family) })
     and (@most_variants == 0
-      or any _, page in pages { page.variants.get(family)?.size == @most_variants })
+      or any _, page in pages { page.families.get(family)?.size == @most_variants })
 }
 
 spec fn Page.has_leader_in(self, catalog: Catalog, category: Str) -> Bool {
-  any leader: FamilyId { @is_led_by(leader) and catalog.is_in(leader, category) }
+  any leader: FamilyId {
+    @is_led_by(catalog, leader) and catalog.is_in(leader, category)
+  }
 }
 
 spec fn Page.admits(
@@ -149,13 +177,13 @@ spec fn Page.admits(
   standings: SideTable<FamilyId, Standing>,
   family: FamilyId,
 ) -> Bool {
-  if @is_led_by(family) { return true }
+  if @is_led_by(catalog, family) { return true }
   category = catalog.families.get(Int(family))?.category.key else return false
   standing = standings.get(family) else return false
-  (@titles.has(family) or @variants.has(family))
-    and @has_leader_in(catalog, category)
+  @families.has(family)
+    and (not @has_leader(catalog) or @has_leader_in(catalog, category))
     and not standing.leads_a_page
-    and standing.most_variants <= (@variants.get(family)?.size else 0)
+    and standing.most_variants <= @variants_for(family)
 }
 
 proof fn admits_is_page_for(
@@ -169,26 +197,27 @@ proof fn admits_is_page_for(
   require is_survey(pages, catalog, listings), pages.has(code)
   require standings.items.size == catalog.families.size
   require if standings.get(family) is some(standing) {
-    standing.is_earned(pages, family) and every _, page in pages { standing.covers(page, family) }
+    standing.is_earned(catalog, pages, family)
+      and every _, page in pages { standing.covers(catalog, page, family) }
   }
 
   claim pages[code].admits(catalog, standings, family)
     == is_page_for(catalog, listings, code, family)
 
   prove every other: Text, id: FamilyId {
-    leads(catalog, listings, other, id) == (pages.get(other) is some(page) and page.is_led_by(id))
+    leads(catalog, listings, other, id)
+      == (pages.get(other) is some(page) and page.is_led_by(catalog, id))
   } by {
     leads_is_surveyed(pages, catalog, listings, other, id)
   }
 
   prove every other: Text {
     variant_count(catalog, listings, other, family)
-      == (pages.get(other)?.variants.get(family)?.size else 0)
+      == (pages.get(other)?.families.get(family)?.size else 0)
   }
 
   spec variants = variant_count(catalog, listings, code, family)
-  prove (pages[code].titles.has(family) or pages[code].variants.has(family))
-    == (title_count(catalog, listings, code, family) + variants > 0)
+  prove pages[code].families.has(family) == is_there(catalog, listings, code, family)
   if standings.get(family) is some(standing) {
     prove standing.leads_a_page == any other: Text { leads(catalog, listings, other, family) }
     prove (standing.most_variants <= variants)
@@ -263,6 +292,11 @@ pub proof fn pages_ignore_order(catalog: Catalog, a: [Listing], b: [Listing]) {
       and variant_count(catalog, a, page, family) == variant_count(catalog, b, page, family)
   } by {
     counts_ignore_order(catalog, a, b, page, family)
+  }
+
+  permutation_has_same_items(a, b)
+  prove every page: Text, family: FamilyId {
+    is_there(catalog, a, page, family) == is_there(catalog, b, page, family)
   }
 
   prove every page: Text, family: FamilyId {

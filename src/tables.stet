@@ -41,7 +41,7 @@ fn result_of(catalog: Catalog, glossary: Glossary, listing: Listing, outcome: Ou
       if size is :means(_, :category) { "by_category_size" } else { "by_options" }
     }
     :clash(_) => "clash"
-    :wrong_page(_) | :stray_title(_) => "wrong_page"
+    :wrong_page(_) | :stray_title => "wrong_page"
     :wrong_option(_) => "wrong_option"
     :wrong_barcode(_) => "wrong_barcode"
     :not_made => "not_made"
