@@ -17,3 +17,12 @@ test "a listing needs a page" {
     message: "Sayfa is empty",
   }
 }
+
+// These were the pages 869000000001 and 869000000002.
+test "page ids that a spreadsheet rounded are refused" {
+  export = "listing;page;color;size;barcode\nL1;8,69E+11;Blue;S;1\nL2;8,69E+11;Blue;M;2"
+  expect Market.read(export) fails BadExport {
+    line: 2,
+    message: "a spreadsheet has rounded the page to 8,69E+11, so export it again as text",
+  }
+}
