@@ -30,7 +30,8 @@ A *label* is the marketplace's name for a color or a size.
 - The same family name in two categories is two families.
 - Zeros in front of a numeric barcode don't count. `-`, `yok`, `n/a`, `none`, `null` and `0` are no
   barcode. Check digits aren't tested, since sellers make up codes of their own.
-- A barcode that a spreadsheet has rounded, such as 8,69E+12, gets the export refused.
+- A barcode, an id, a family or a category that a spreadsheet has rounded, such as 8,69E+12, gets the
+  export refused.
 
 ### Pages
 - A page is led by the family that the most of its listings name in their titles. If they name none,

@@ -1,5 +1,5 @@
 // Reads barcodes, which spreadsheets and marketplaces each write in their own way.
-import ./sheet { Column, Row }
+import ./sheet { Column, Row, is_digits, is_rounded }
 
 // A barcode as it was written, and the key that it's compared by.
 pub type Barcode { pub readonly text: Text, pub readonly key: Text }
@@ -27,24 +27,10 @@ pub fn Barcode.read(row: Row, column: Column) -> Barcode? {
   claim if succeeds { (result is none) == is_placeholder(row.cell(column)) }
   claim if succeeds and result is some(barcode) { is_key_of(barcode.key, row.cell(column)) }
 
-  text = row.cell(column)
-  if is_rounded(text) {
-    fail row.error("a spreadsheet has rounded the barcode to {text}, so export it again as text")
-  }
+  text = row.code(column)
 
   // A UPC is the same as the EAN that has a zero in front, and spreadsheets drop such zeros.
   key = if is_digits(text) { text[text.skip(0, "0")..] } else { text }
   if placeholders.has(key.lower_ascii()) { return none }
   Barcode { text, key }
-}
-
-fn is_digits(text: Str) -> Bool {
-  not text.is_empty() and text.bytes.all(byte => byte.is_digit())
-}
-
-// Many different barcodes are rounded to 8,69E+12, so they'd seem to match.
-fn is_rounded(text: Str) -> Bool {
-  lowered = text.lower_ascii()
-  (number, some(exponent)) = lowered.cut_text("e+") else return false
-  is_digits(number.replace(",", "").replace(".", "")) and is_digits(exponent)
 }

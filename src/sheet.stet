@@ -88,9 +88,33 @@ pub fn Sheet.id_column(self, headings: [Str]) -> Column {
 
 pub fn Row.cell(self, column: Column) -> Str { @cells[column.position] }
 
+// A cell that tells things apart, such as an id or a barcode.
+pub fn Row.code(self, column: Column) -> Str {
+  text = @cell(column)
+  if is_rounded(text) {
+    fail @error(
+      "a spreadsheet has rounded the {column.heading} to {text}, so export it again as text"
+    )
+  }
+
+  text
+}
+
+// A code that can't be left empty.
 pub fn Row.required(self, column: Column) -> Str {
   if @cell(column).is_empty() { fail @error("{column.heading} is empty") }
-  @cell(column)
+  @code(column)
 }
 
 pub fn Row.error(self, message: Str) -> BadExport { BadExport { line: @line, message } }
+
+pub fn is_digits(text: Str) -> Bool {
+  not text.is_empty() and text.bytes.all(byte => byte.is_digit())
+}
+
+// Many different codes are rounded to 8,69E+12, so they'd seem to match.
+pub fn is_rounded(text: Str) -> Bool {
+  lowered = text.lower_ascii()
+  (number, some(exponent)) = lowered.cut_text("e+") else return false
+  is_digits(number.replace(",", "").replace(".", "")) and is_digits(exponent)
+}
