@@ -15,6 +15,11 @@ test "a heading is found in English or Turkish capitals" {
   expect cells_under("x,{heading}\n1,2", ["size", "kategori", "stok kodu"]) == ["2"]
 }
 
+test "a heading in English capitals may have any spacing, and Turkish letters" {
+  heading = each("Page  ID", "PAGE\u{a0}ID", "\"Page\nId\"", "ÇEŞIT")
+  expect cells_under("x,{heading}\n1,2", ["page id", "çeşit"]) == ["2"]
+}
+
 test "a column has to be there, and only once" {
   expect cells_under("a,b\n", ["size", "beden"]) fails BadExport {
     line: 1,
