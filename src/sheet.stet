@@ -48,10 +48,11 @@ fn read_rows(text: Str) -> List<Row> {
 
 // A heading may be English or Turkish, so both SIZE and KATEGORİ have to be found.
 fn is_heading(written: Str, wanted: Str) -> Bool {
-  a = written.replace("_", " ")
-  b = wanted.replace("_", " ")
-  key_of(a) == key_of(b) or a.equals_no_case_ascii(b)
+  (a, b) = (spaced(written), spaced(wanted))
+  key_of(a) == key_of(b) or unicode.name_key(a) == unicode.name_key(b)
 }
+
+fn spaced(heading: Str) -> Text { unicode.words(heading.replace("_", " ")).join(" ") }
 
 // Finds the column that has one of these headings.
 pub fn Sheet.optional_column(self, headings: [Str]) -> Column? {
