@@ -220,3 +220,14 @@ test "barcodes say which of two families with one name a page is for" {
   expect found_in(:wrong_page, Shop.titled(namesakes, listings))
     == ["P|x|A|Black / 42 sends Oxford (Ayakkabı) in Siyah / 42, on a page for Oxford (Gömlek)."]
 }
+
+test "the summary writes its numbers alike" {
+  Shop { catalog, market } = Shop(
+    List.filled_by(1000, at => "{at},F,C,,{at},{at + 1}").join("\n"),
+    List.filled_by(1000, at => "{at},P,,{at},{at + 1}").join("\n"),
+  )
+
+  reconciled = reconcile(catalog, market)
+  expect summary(reconciled, audit(catalog, market, reconciled))
+    == "Matched 1,000 of 1,000 listings, and found 0 problems.\n"
+}
