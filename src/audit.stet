@@ -62,5 +62,6 @@ pub fn audit(catalog: Catalog, market: Market, reconciled: Reconciliation) -> Fi
 pub fn summary(reconciled: Reconciliation, found: Findings) -> Text {
   matched = reconciled.outcomes.count(outcome => outcome is :matched(_))
   listings = reconciled.outcomes.size.with_noun("listing", "listings")
-  "Matched {matched} of {listings}, and found {found.size().with_noun("problem", "problems")}.\n"
+  problems = found.size().with_noun("problem", "problems")
+  "Matched {matched.with_commas()} of {listings}, and found {problems}.\n"
 }
