@@ -2,6 +2,9 @@
 # Runs the built program on a large shop, with one mistake of a known kind in every tenth family.
 set -e
 
+# Each run takes a few seconds at most, even in a development build.
+variants() { timeout 60 "$PROGRAM" "$@"; }
+
 families=${FAMILIES:-10000}
 awk -v families="$families" 'BEGIN {
   split("Kırmızı Mavi Yeşil Sarı", colors); split("Red Blue Green Yellow", labels)
@@ -25,7 +28,7 @@ awk -v families="$families" 'BEGIN {
 }'
 
 code=0
-"$PROGRAM" check seller.csv market.csv --csv > findings.csv || code=$?
+variants check seller.csv market.csv --csv > findings.csv || code=$?
 test "$code" = 1
 tail -n +2 findings.csv | cut -d, -f1 | tr -d '"' | sort | uniq -c | awk '{ print $2, $1 }' > counts
 for kind in duplicate missing split wrong_option wrong_page; do
@@ -38,16 +41,16 @@ awk -F, '{
   print $0 "," (NR == 1 ? "title" : "Model " family)
 }' market.csv > titled.csv
 code=0
-"$PROGRAM" check seller.csv titled.csv --csv > titled_findings.csv || code=$?
+variants check seller.csv titled.csv --csv > titled_findings.csv || code=$?
 test "$code" = 1
 cmp findings.csv titled_findings.csv
 
 # Each listing is named after its true SKU.
-"$PROGRAM" matches seller.csv market.csv > matches
+variants matches seller.csv market.csv > matches
 right=$(awk '$1 == "L" $5 || $1 == "again" $5' matches | wc -l)
 test "$right" -eq $((families * 20 - families / 25))
 
-"$PROGRAM" options seller.csv market.csv > options
+variants options seller.csv market.csv > options
 test "$(wc -l < options)" -eq $((families * 9 + 1))
 
 # The report stays small when thousands of SKUs share one combination.
@@ -60,6 +63,6 @@ awk 'BEGIN {
   }
 }'
 code=0
-"$PROGRAM" check seller.csv market.csv > report || code=$?
+variants check seller.csv market.csv > report || code=$?
 test "$code" = 1
 test "$(wc -c < report)" -lt 1000000
