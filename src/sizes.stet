@@ -1,11 +1,11 @@
 // Learns sizes. Each category is learned apart, since 38 is a shirt's M and a pair of trousers' XL.
 import ./catalog { Catalog, FamilyId }
 import ./charts {
-  Chart, Vote, charts_are_alike, has_ballot, have_same_ballots, shuffled_votes_are_the_same,
+  Chart, Entry, Vote, charts_are_alike, has_ballot, have_same_ballots, shuffled_votes_are_the_same,
 }
 import ./counting { distinct, is_counted, same_count }
 import ./evidence {
-  Reading, Sighting, family_shows_size, of_family, on_page, shows_size, shuffled_alike,
+  Reading, Sighting, Source, family_shows_size, of_family, on_page, shows_size, shuffled_alike,
 }
 import ./names { Name }
 
@@ -160,18 +160,23 @@ pub fn Sizes.read(self, catalog: Catalog, family: FamilyId, label: Name) -> Read
   }
 
   category = @categories.get(catalog.families[family].category.key) else return by_spelling
-  own = category.families.get(family)
-  if own?.chart.entries.get(label.key) is some(entry) {
-    return if entry.meaning is some(size) { :means(size, :family) } else { :disputed }
+  own = category.families.get(family) else {
+    if category.chart.entries.get(label.key) is some(entry) { return reading_of(entry, :category) }
+    return if category.keeps_spelling { by_spelling } else { :unknown }
   }
 
-  if (own?.follows_category else true) and category.chart.entries.get(label.key) is some(entry) {
+  if own.chart.entries.get(label.key) is some(entry) { return reading_of(entry, :family) }
+  if own.follows_category and category.chart.entries.get(label.key) is some(entry) {
     size = entry.meaning else return :disputed
-    if own?.chart.label_for(size) is none { return :means(size, :category) }
+    if own.chart.label_for(size) is none { return :means(size, :category) }
   }
 
   // Where the seller's M is shown as S, an L is unlikely to be an L.
-  if own?.keeps_spelling else category.keeps_spelling { by_spelling } else { :unknown }
+  if own.keeps_spelling { by_spelling } else { :unknown }
+}
+
+fn reading_of(entry: Entry, source: Source) -> Reading {
+  if entry.meaning is some(size) { :means(size, source) } else { :disputed }
 }
 
 pub fn Sizes.is_odd_page(self, catalog: Catalog, page: Str, family: FamilyId) -> Bool {
@@ -190,9 +195,11 @@ pub fn Sizes.label_for(self, catalog: Catalog, family: FamilyId, size: Name) -> 
 // What a label would mean if the family's own barcodes were left aside. When two sizes are swapped
 // in every color, those barcodes agree with each other, and only this can show it.
 pub fn Sizes.usual_meaning(self, catalog: Catalog, family: FamilyId, label: Name) -> Name? {
-  category = @categories.get(catalog.families[family].category.key)
-  if category?.chart.entries.get(label.key) is some(entry) and entry.backers >= 2 {
-    if entry.meaning is some(size) { return size }
+  if @categories.get(catalog.families[family].category.key) is some(category)
+      and category.chart.entries.get(label.key) is some(entry)
+      and entry.backers >= 2
+      and entry.meaning is some(size) {
+    return size
   }
 
   catalog.families[family].size_named(label)
