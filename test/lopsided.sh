@@ -23,3 +23,21 @@ try() {
 try 'variant("S" n ",F" n ",C,Mavi,S," n); listing("S" n ",P,Blue" n ",36," n)
   variant("M" n ",F" n ",C,Mavi,M,"); listing("M" n ",P,Mavi,38,")' \
   'Matched 150,000 of 300,000 listings, and found 300,001 problems.'
+
+# Every variant has the same options, and its listing has a barcode that the seller doesn't know.
+try 'variant(n ",F,C,,," n); listing(n ",P,,," (n == 1 ? n : "X" n))' \
+  'Matched 1 of 150,000 listings, and found 299,998 problems.'
+
+# One color has a label for every two listings, and half of its variants are missing.
+try 'variant("A" n ",F,C,Mavi,A" n "," n); listing(n ",P,Blue" int((n + 1) / 2) ",A" n "," n)
+  variant("B" n ",F,C,Mavi,B" n ",")' \
+  'Matched 150,000 of 150,000 listings, and found 150,000 problems.'
+
+# One family has a page for each color, and half of its variants are missing.
+try 'variant("S" n ",F,C,R" n ",S," n); listing(n ",P" n ",R" n ",S," n)
+  variant("M" n ",F,C,R" n ",M,")' \
+  'Matched 150,000 of 150,000 listings, and found 150,001 problems.'
+
+# Every variant has the same barcode, and a family of its own.
+try 'variant(n ",F" n ",C,,,1"); listing(n ",P,,,1")' \
+  'Matched 0 of 150,000 listings, and found 150,002 problems.'
