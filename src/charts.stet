@@ -15,7 +15,8 @@ pub data Entry {
   values: Set<Text>,  // The key of each value that got a vote.
 }
 
-// The entries are by their labels' keys, and the labels by their meanings' keys.
+// The entries are by their labels' keys. The labels are by their meanings' keys, with the best
+// attested last.
 pub type Chart { pub readonly entries: Map<Text, Entry>, labels: Map<Text, List<Text>> }
   claim every key, entry in @entries { entry.label.key == key }
   claim lists_labels(@labels, @entries)
@@ -93,6 +94,7 @@ pub fn Chart.learn(votes: [Vote]) -> Chart {
     }
 
     keys.retain(key => entries[key].meaning is not none)
+    keys.sort_by(key => (entries[key].backers, key[..]))
   }
 
   Chart { entries, labels }
@@ -167,7 +169,7 @@ pub fn Chart.meaning(self, label: Name) -> Name? { (try @entries.get(label.key))
 pub fn Chart.label_for(self, value: Name) -> Name? {
   claim (result is none) == every label: Text { not @says(label, value.key) }
 
-  key = try (try @labels.get(value.key)).max_by(key => (@entries[key].backers, key[..]))
+  key = try (try @labels.get(value.key)).last()
   @entries[key].label
 }
 

@@ -5,7 +5,7 @@ import ./evidence { Sighting, is_attested, lesson_of, lessons, lessons_ignore_or
 import ./glossary { Glossary, Translation }
 import ./market { Listing, Market }
 import ./options { Options }
-import ./outcomes { Outcome, settle }
+import ./outcomes { Combination, Outcome, combination_of, settle }
 import ./pages { Layout, may_be_on, pages_ignore_order }
 import ./sizes { in_category, only_own_category_is_read, sizes_ignore_order }
 
@@ -108,7 +108,8 @@ pub fn reconcile(catalog: Catalog, market: Market) -> Reconciliation {
   layout = Layout(catalog, market)
   glossary = Glossary.learn(catalog, market, layout)
   spec taught = lessons(catalog, market.listings)
-  proposals = market.listings.map(listing => propose(catalog, layout, glossary, listing))
+  answers = answer_all(catalog, layout, glossary, market.listings)
+  proposals = market.listings.map(listing => propose(catalog, layout, glossary, answers, listing))
   outcomes = settle(market.listings, proposals)
   prove every at in 0..market.listings.size {
     if proposals[at] is :matched(id) { is_matched_or_clashes(market.listings, outcomes, at, id) }
@@ -178,7 +179,15 @@ pub proof fn order_of_listings_is_ignored(catalog: Catalog, a: Market, b: Market
   }
 }
 
-fn propose(catalog: Catalog, layout: Layout, glossary: Glossary, listing: Listing) -> Outcome {
+fn propose(
+  catalog: Catalog,
+  layout: Layout,
+  glossary: Glossary,
+  answers: Map<Question, Outcome>,
+  listing: Listing,
+) -> Outcome {
+  proved require are_safe(catalog, layout, glossary, answers)
+
   claim if result is :matched(id) { may_carry_barcode(catalog, id, listing) }
   claim if result is :matched(id) {
     size_is_known(catalog, glossary, listing, id)
@@ -201,16 +210,14 @@ fn propose(catalog: Catalog, layout: Layout, glossary: Glossary, listing: Listin
           .contradicts(catalog.variants[id].options)
   }
 
-  claim if result is :matched(id) and catalog.identify(listing.barcode) is none {
-    fits_alone(catalog, glossary, listing, layout.residents[listing.page], id)
-  }
-
-  claim every id: VariantId {
-    if is_plainly(catalog, layout, glossary, listing, id) { result == :matched(id) }
-  }
-
-  claim every id: VariantId {
-    (result == :matched(id)) == is_proposed(catalog, layout, glossary, listing, id)
+  claim if are_answers(catalog, layout, glossary, answers) {
+    every id: VariantId {
+      (result == :matched(id)) == is_proposed(catalog, layout, glossary, listing, id)
+        and (if is_plainly(catalog, layout, glossary, listing, id) { result == :matched(id) })
+        and if result == :matched(id) and catalog.identify(listing.barcode) is none {
+          fits_alone(catalog, glossary, listing, layout.residents[listing.page], id)
+        }
+    }
   }
 
   families = layout.residents[listing.page]
@@ -221,7 +228,7 @@ fn propose(catalog: Catalog, layout: Layout, glossary: Glossary, listing: Listin
       return :stray_title
     }
 
-    return by_options(catalog, glossary, listing, families)
+    return answers[question_of(catalog, listing)]
   }
 
   variant = catalog.variants[id]
@@ -231,6 +238,58 @@ fn propose(catalog: Catalog, layout: Layout, glossary: Glossary, listing: Listin
   }
 
   :matched(id)
+}
+
+// All that `by_options` goes by.
+data Question { combination: Combination, barcode: Carried }
+
+// Any barcode that the seller doesn't know fits the same variants. A known one is held by its key.
+type Carried = nothing | unknown | known(Text)
+
+fn question_of(catalog: Catalog, listing: Listing) -> Question {
+  claim result.is_of(catalog, listing)
+
+  barcode = match listing.barcode {
+    none => Carried.nothing
+    some(listed) if catalog.with_barcode(listed).is_empty() => :unknown
+    some(listed) => :known(listed.key)
+  }
+
+  Question { combination: combination_of(listing), barcode }
+}
+
+// Each question is answered once, since that can take a look at every family on the page.
+fn answer_all(
+  catalog: Catalog,
+  layout: Layout,
+  glossary: Glossary,
+  listings: [Listing],
+) -> Map<Question, Outcome> {
+  claim are_safe(catalog, layout, glossary, result)
+  claim are_answers(catalog, layout, glossary, result)
+
+  var answers = Map<Question, Outcome>()
+  for listing in listings {
+    invariant are_safe(catalog, layout, glossary, answers)
+    invariant are_answers(catalog, layout, glossary, answers)
+
+    if catalog.identify(listing.barcode) is not none { continue }
+    question = question_of(catalog, listing)
+    if answers.has(question) { continue }
+    families = layout.residents[listing.page]
+    outcome = by_options(catalog, glossary, listing, families)
+    prove every other: Listing {
+      if question.is_of(catalog, other) { is_answer(catalog, glossary, other, families, outcome) }
+    } by {
+      if question.is_of(catalog, other) {
+        answer_is_shared(catalog, glossary, families, question, listing, other, outcome)
+      }
+    }
+
+    answers[question] = outcome
+  }
+
+  answers
 }
 
 // Matches a listing that no barcode identifies, if just one variant on its page could be meant.

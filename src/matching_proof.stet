@@ -16,6 +16,34 @@ proof fn undisputed_labels_agree(
   }
 }
 
+proof fn answer_is_shared(
+  catalog: Catalog,
+  glossary: Glossary,
+  families: Set<FamilyId>,
+  question: Question,
+  a: Listing,
+  b: Listing,
+  outcome: Outcome,
+) {
+  require question.is_of(catalog, a), question.is_of(catalog, b)
+  require is_answer(catalog, glossary, a, families, outcome)
+
+  claim is_answer(catalog, glossary, b, families, outcome)
+
+  prove every id: VariantId {
+    may_carry_barcode(catalog, id, a) == may_carry_barcode(catalog, id, b)
+  }
+
+  prove every id: VariantId {
+    fits(catalog, glossary, a, families, id) == fits(catalog, glossary, b, families, id)
+  }
+
+  prove every family: FamilyId, variant: Variant {
+    is_unread_rival(catalog, glossary, a, family, variant)
+      == is_unread_rival(catalog, glossary, b, family, variant)
+  }
+}
+
 spec fn read_alike(
   catalog: Catalog,
   first: Glossary,

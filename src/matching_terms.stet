@@ -172,6 +172,67 @@ spec fn is_only_choice(
   }
 }
 
+spec fn Question.is_of(self, catalog: Catalog, listing: Listing) -> Bool {
+  @combination.page == listing.page
+    and @combination.color == listing.options.color.key
+    and @combination.size == listing.options.size.key
+    and match @barcode {
+      :nothing => listing.barcode is none
+      :unknown => listing.barcode is some(listed)
+        and every variant in catalog.variants { not variant.has_barcode(listed.key) }
+      :known(key) => listing.barcode?.key == key
+    }
+}
+
+// Whether this is what the listing's options and barcode come to, among these families.
+spec fn is_answer(
+  catalog: Catalog,
+  glossary: Glossary,
+  listing: Listing,
+  families: Set<FamilyId>,
+  outcome: Outcome,
+) -> Bool {
+  every id: VariantId {
+    (outcome == :matched(id)) == is_only_choice(catalog, glossary, listing, families, id)
+  }
+}
+
+// Whether no answer matches a listing that asks its question against a barcode, a size or the page.
+// Unlike `are_answers`, this calls no code, so what rests on it needn't assume that a call returns.
+spec fn are_safe(
+  catalog: Catalog,
+  layout: Layout,
+  glossary: Glossary,
+  answers: Map<Question, Outcome>,
+) -> Bool {
+  every question, outcome in answers {
+    every listing: Listing {
+      if question.is_of(catalog, listing) and outcome is :matched(id) {
+        may_carry_barcode(catalog, id, listing)
+          and size_is_known(catalog, glossary, listing, id)
+          and layout.places(listing.page, catalog.variants[id].family)
+      }
+    }
+  }
+}
+
+// Whether each answer is right for any listing that asks its question.
+spec fn are_answers(
+  catalog: Catalog,
+  layout: Layout,
+  glossary: Glossary,
+  answers: Map<Question, Outcome>,
+) -> Bool {
+  every question, outcome in answers {
+    every listing: Listing {
+      if question.is_of(catalog, listing) {
+        layout.residents.get(listing.page) is some(families)
+          and is_answer(catalog, glossary, listing, families, outcome)
+      }
+    }
+  }
+}
+
 // Whether the listing would be matched to the variant, if no other looked the same.
 spec fn is_proposed(
   catalog: Catalog,
