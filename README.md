@@ -86,6 +86,8 @@ Pages:
 - A page is for the families that lead it, and for each other one there that leads no other page,
   has no more variants by barcode on another, and shares a category with a leader, if there is one.
   It's for no others.
+- A listing that a barcode identifies is taken to be on the wrong page just when its page isn't for
+  that variant's family, and `check` then reports it so.
 - A family that's outnumbered in a page's titles, and leads another page, is never accepted there,
   even if several families share the name that outnumbers it.
 - No listing is matched to a family that its page isn't for. If its title is the name of such

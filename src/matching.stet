@@ -71,6 +71,18 @@ pub fn reconcile(catalog: Catalog, market: Market) -> Reconciliation {
     }
   }
 
+  // A barcode's variant is said to be on the wrong page just when the page isn't for its family.
+  claim every at, listing in market.listings {
+    every id: VariantId {
+      (result.outcomes[at] == :wrong_page(id)) == has_strayed(catalog, result.layout, listing, id)
+    }
+  }
+
+  // Wrong options keep a variant from being missing, so they're only laid to the barcode's own.
+  claim every at, listing in market.listings {
+    if result.outcomes[at] is :wrong_option(id) { catalog.identify(listing.barcode) == id }
+  }
+
   // A listing that a barcode identifies, on one of its family's pages, is matched unless something
   // disputes its labels.
   claim every at, listing in market.listings {
@@ -202,6 +214,11 @@ fn propose(
     title_fits(catalog, layout, listing)
   }
 
+  claim every id: VariantId {
+    (result == :wrong_page(id)) == has_strayed(catalog, layout, listing, id)
+  }
+
+  claim if result is :wrong_option(id) { catalog.identify(listing.barcode) == id }
   claim if catalog.identify(listing.barcode) is some(id)
       and layout.places(listing.page, catalog.variants[id].family) {
     result == :matched(id)
@@ -299,6 +316,7 @@ fn by_options(
   listing: Listing,
   families: Set<FamilyId>,
 ) -> Outcome {
+  claim result is not :wrong_page(_) | :wrong_option(_)
   claim if result is :matched(id) { may_carry_barcode(catalog, id, listing) }
   claim if result is :matched(id) { size_is_known(catalog, glossary, listing, id) }
   claim if result is :matched(id) { families.has(catalog.variants[id].family) }

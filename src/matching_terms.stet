@@ -43,6 +43,11 @@ spec fn size_is_known(
   label == size or glossary.sizes.knows(family.category.key, label, size)
 }
 
+spec fn has_strayed(catalog: Catalog, layout: Layout, listing: Listing, id: VariantId) -> Bool {
+  variant = catalog.variants.get(Int(id)) else return false
+  catalog.identify(listing.barcode) == id and not layout.places(listing.page, variant.family)
+}
+
 // Whether the listing's title is no family's name, or that of one which its page is for.
 spec fn title_fits(catalog: Catalog, layout: Layout, listing: Listing) -> Bool {
   (every family: FamilyId { not catalog.has_name(family, listing.title) }) or any family: FamilyId {
@@ -197,7 +202,7 @@ spec fn is_answer(
   }
 }
 
-// Whether no answer matches a listing that asks its question against a barcode, a size or the page.
+// Whether no answer goes against a barcode, a size or a page, or has a fault that takes a barcode.
 // Unlike `are_answers`, this calls no code, so what rests on it needn't assume that a call returns.
 spec fn are_safe(
   catalog: Catalog,
@@ -206,7 +211,7 @@ spec fn are_safe(
   answers: Map<Question, Outcome>,
 ) -> Bool {
   every question, outcome in answers {
-    every listing: Listing {
+    (outcome is not :wrong_page(_) | :wrong_option(_)) and every listing: Listing {
       if question.is_of(catalog, listing) and outcome is :matched(id) {
         may_carry_barcode(catalog, id, listing)
           and size_is_known(catalog, glossary, listing, id)
