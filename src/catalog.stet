@@ -22,8 +22,20 @@ pub type Family {
   claim every key, size in @sizes { size.key == key }
 
 pub fn Family.text(self) -> Text { "{@name.text} ({@category.text})" }
-pub fn Family.color_named(self, name: Name) -> Name? { @colors.get(name.key) }
-pub fn Family.size_named(self, name: Name) -> Name? { @sizes.get(name.key) }
+
+pub fn Family.color_named(self, name: Name) -> Name? {
+  claim if result is some(color) { color.key == name.key }
+  claim (result is not none) == @colors.has(name.key)
+
+  @colors.get(name.key)
+}
+
+pub fn Family.size_named(self, name: Name) -> Name? {
+  claim if result is some(size) { size.key == name.key }
+  claim (result is not none) == @sizes.has(name.key)
+
+  @sizes.get(name.key)
+}
 
 pub type Catalog {
   pub readonly variants: List<Variant> = [],
@@ -87,6 +99,26 @@ pub type Catalog {
   }
 
   claim every _, ids in @by_options { is_rising(ids) }
+
+  // A family has just the colors and sizes that its variants come in.
+  claim every variant in @variants {
+    @families.get(Int(variant.family)) is some(family)
+      and family.colors.has(variant.options.color.key)
+      and family.sizes.has(variant.options.size.key)
+  }
+
+  claim every at, family in @families {
+    (every key, _ in family.colors {
+      any variant in @variants {
+        Int(variant.family) == at and variant.options.color.key == key
+      }
+    })
+      and every key, _ in family.sizes {
+        any variant in @variants {
+          Int(variant.family) == at and variant.options.size.key == key
+        }
+      }
+  }
 
 spec fn is_rising(ids: [VariantId]) -> Bool {
   every later in 0..ids.size {

@@ -16,6 +16,9 @@ spec fn dots_of(text: [u8]) -> [Bool] {
 spec fn is_dotted(code: Int) -> Bool { code == Int('i') or code == Int('İ') }
 spec fn is_dotless(code: Int) -> Bool { code == Int('ı') or code == Int('I') }
 
+// The letters that a person sees. Only claims call this, so a slip in `tidied` can't change them.
+fn as_read(text: Str) -> Text { unicode.nfc(unicode.words(text).join(" ")) }
+
 // The prover can't search Unicode's table of cases, so a test tries this on every character.
 spec fn only_i_folds_to_i() -> Bool {
   every letter: Char {
@@ -27,7 +30,7 @@ spec fn only_i_folds_to_i() -> Bool {
 // Names that count as the same have their dotted and dotless letters in the same order.
 pub proof fn dots_are_never_mixed_up(a: Str, b: Str) {
   claim if only_i_folds_to_i() and Name(a).is_same(Name(b)) {
-    dots_of(tidied(a)) == dots_of(tidied(b))
+    dots_of(as_read(a)) == dots_of(as_read(b))
   }
 }
 
@@ -46,7 +49,7 @@ table turkish_lower(letter: Char) -> Char {
 
 // Ignores case, spacing, and whether an accent was typed as a character of its own.
 pub fn key_of(text: Str) -> Text {
-  claim if only_i_folds_to_i() { dots_of(result) == dots_of(tidied(text)) }
+  claim if only_i_folds_to_i() { dots_of(result) == dots_of(as_read(text)) }
 
   var key = ""
   tidy = tidied(text)
