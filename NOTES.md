@@ -1,10 +1,22 @@
 # Notes
 
 ## Open questions
+- **Should a title choose among a merged page's families?** It doesn't. A listing there that's titled
+  Keten, and has no barcode, can be matched to an Oxford, and only the merge is reported. Refusing
+  that match is safer if each listing has its own title, but loses right ones if a page shares one.
 - **Should a title that goes against its own listing's barcode be reported?** A listing that's titled
-  Oxford, with a Chino's barcode on Chino's page, is matched by its barcode, and isn't reported.
-- **Should a title choose among a merged page's families?** It doesn't. A listing there that no
-  barcode identifies is matched by its options alone, even to another family than its title's.
+  Oxford, with a Chino's barcode on Chino's page, is matched by its barcode, and isn't reported. It
+  could be flagged as one that may send the wrong item.
+- **Should one title outweigh many that name no family?** It does. If a page's own listings say
+  "Oxford Erkek Gömlek" and one stray says "Chino", the page is Chino's, and its own listings are the
+  ones reported. Barcodes could decide wherever most titles name nothing.
+- **Should a family borrow a size that it doesn't make?** It does. If Slim comes in 38 and has no
+  barcodes, and other shirts show M as 38, Slim's 38 is reported as a combination that the seller
+  lacks, and as missing. It could be matched by its spelling, or left unmatched.
+- **Should a barcode that the seller doesn't know be reported if two variants' listings carry it?** It
+  isn't, and both are matched by their options.
+- **Should `--csv` keep a spreadsheet from changing codes?** It doesn't, so Excel shows the SKU 007 as
+  7 and the size 3-4 as a date. A ' in front would stop that, but other programs would read it too.
 
 ## Rules that must always hold
 1. Two different variants are never matched to the same color and size on a page.
@@ -24,7 +36,7 @@ A *label* is the marketplace's name for a color or a size.
 ### Reading
 - The exports are CSV, with one row for each variant or listing. The marketplace's "own option names"
   are its names for colors and sizes, each in a column of its own.
-- Names ignore case and spacing, but not accents. Case is always Turkish, so WHITE isn't White.
+- Names ignore case and extra spaces, but not accents. Case is always Turkish, so WHITE isn't White.
 - A heading is the one exception to rule 3. It may be in Turkish or English case, so SIZE is size.
 - SKUs, listing ids and page ids are compared exactly, apart from spaces around them.
 - The same family name in two categories is two families.

@@ -28,8 +28,12 @@ The first prints:
     Matched 10 of 11 listings, and found 3 problems.
 
 Add `--csv` for a spreadsheet. The exit code is 1 if `check` finds a problem, 2 if an export or the
-command line is refused, and 3 if the output can't be written. A million variants and as many
-listings take about 7 seconds and 2 GB.
+command line is refused, and 3 if the output can't be written. A closed pipe, as with `| head`, ends
+it quietly with 141.
+
+A million variants and as many listings take about 7 seconds and 2 GB. A page that merges thousands
+of families is slower if their labels all differ: 8,000 of them take about 6 seconds, and twice as
+many take four times as long. In a table, one very long cell widens every row, which `--csv` avoids.
 
 ## The exports
 Both are UTF-8 CSV with headings, separated by commas, semicolons or tabs. Other columns are ignored.
@@ -80,7 +84,7 @@ Names and barcodes:
   test tries on every character.
 - A barcode loses nothing but the zeros in front of a number, and only a placeholder counts as none.
 - A barcode identifies a variant just when no other has it. A title names a family just when no
-  other has that name.
+  other has that name. A family's colors and sizes are just those of its variants.
 
 Pages:
 - A page is for the families that lead it, and for each other one there that leads no other page,
@@ -110,19 +114,22 @@ Matching:
   barcodes dispute its labels, its color is spelled like another of the family's, or it clashes.
 - Any other listing is matched only if its translated options and its barcode fit just one variant
   of the page's families. If they do, and each of those families can translate them, it is matched,
-  unless it clashes or its title's family is on the wrong page.
+  unless it clashes or its title is the name of other families alone.
 - The order of the marketplace's rows changes no match.
 
 What `check` finds:
 - Each listing is matched, or is named in a finding of the kind for its fault. Each variant is
   matched, or is named in a finding.
-- Exactly the right pages are named as split or merged, listings as duplicates and SKUs as missing.
+- A page is named as split just when one of its families has another page, and as merged just when
+  it's for several. A listing is named as a duplicate just when another is matched to its variant.
+- A SKU is named as missing just when no listing is matched to it, clashes over it or has its barcode
+  on the wrong page or with the wrong options.
 
 ### Only tested
 Generated shops are translated, split, merged and given mistakes. On those:
 - All three commands agree with a slow model of the rules in NOTES.md. That covers what the proofs
-  leave out: whether a page, a family, a category or the spelling decides a label, which fault an
-  unmatched listing has, the other kinds of finding, and which codes go together in each finding.
+  leave out: whether a page, a family, a category or the spelling decides a label, which other fault
+  an unmatched listing has, the other kinds of finding, and which codes go together in each finding.
 - Shuffling both exports changes only the order of what each command prints.
 - Changing the case or spacing of names, or the way that barcodes are written, changes no result.
 - Adding other categories, on pages of their own, changes nothing that's said about the first ones.
@@ -130,5 +137,6 @@ Generated shops are translated, split, merged and given mistakes. On those:
 - The program prints each match, translation and finding, and `check` ends with 1 just when it has
   a finding.
 
-Reading the exports and the wording of the report have examples. A script runs the program on 200,000
-variants, with titles and without.
+Reading the exports and the wording of the report have examples, and rounded codes are tried on drawn
+numbers. Scripts run the program, within a time limit, on 200,000 variants with titles and without,
+and on shops that pile everything on one page, combination, color, family or barcode.
