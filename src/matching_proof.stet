@@ -185,6 +185,4 @@ proof fn matches_ignore_order(
   } by {
     proposed_alike(catalog, first, second, listing, id)
   }
-
-  permutation_has_same_items(a, b)
 }

@@ -239,6 +239,7 @@ fn survey(catalog: Catalog, market: Market) -> Map<Text, Page> {
 
   var pages = Map<Text, Page>()
   for at, listing in market.listings {
+    // The pages are a survey of the listings so far.
     invariant is_survey(pages, catalog, market.listings[..at])
 
     // This is what tells a variant's first listing on a page from its second.

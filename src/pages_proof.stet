@@ -217,7 +217,6 @@ proof fn admits_is_page_for(
   }
 
   spec variants = variant_count(catalog, listings, code, family)
-  prove pages[code].families.has(family) == is_there(catalog, listings, code, family)
   if standings.get(family) is some(standing) {
     prove standing.leads_a_page == any other: Text { leads(catalog, listings, other, family) }
     prove (standing.most_variants <= variants)
@@ -294,7 +293,6 @@ pub proof fn pages_ignore_order(catalog: Catalog, a: [Listing], b: [Listing]) {
     counts_ignore_order(catalog, a, b, page, family)
   }
 
-  permutation_has_same_items(a, b)
   prove every page: Text, family: FamilyId {
     is_there(catalog, a, page, family) == is_there(catalog, b, page, family)
   }
