@@ -221,6 +221,21 @@ test "barcodes say which of two families with one name a page is for" {
     == ["P|x|A|Black / 42 sends Oxford (Ayakkabı) in Siyah / 42, on a page for Oxford (Gömlek)."]
 }
 
+test "a titled listing on a merged page is explained by its own family alone" {
+  example = Shop.titled(namesakes, """
+    a,P,Oxford,Red,36,1
+    b,P,Oxford,Red,38,2
+    t,P,Keten,Blue,36,6
+    u,P,Keten,Beige,38,8
+    x,P,Keten,Beige,36,
+    y,P,Keten,Red,38,
+    """)
+
+  expect found_in(:not_made, example) == ["P|x||Beige / 36 isn't a variant of Keten (Gömlek)."]
+  expect found_in(:unmatched, example)
+    == ["P|y||Red / 38 can't be translated, since no barcode settles Red."]
+}
+
 test "the summary writes its numbers alike" {
   Shop { catalog, market } = Shop(
     List.filled_by(1000, at => "{at},F,C,,{at},{at + 1}").join("\n"),

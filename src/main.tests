@@ -287,6 +287,79 @@ test "a title outranks the page's barcodes" with scenarios {
   })
 }
 
+test "on a merged page, a listing isn't matched to a family that its title doesn't name"
+    with scenarios {
+  variants = """
+    OX-S,Oxford,Gömlek,Mavi,S,101
+    OX-M,Oxford,Gömlek,Mavi,M,102
+    OX-L,Oxford,Gömlek,Mavi,L,
+    KT-M,Keten,Gömlek,Bej,M,301
+    KT-L,Keten,Gömlek,Bej,L,302
+    """
+
+  listings = """
+    L1,P1,Oxford,Blue,36,101
+    L2,P1,Oxford,Blue,38,102
+    L3,P1,Keten,Beige,38,301
+    L4,P1,Keten,Beige,40,302
+    L5,P1,Keten,Blue,40,
+    """
+
+  with_tool(() => {
+    write_titled(variants, listings)
+    expect run_command("matches seller market --csv") == CommandResult {
+      stdout: """
+        \u{feff}listing,page,color,size,sku,result
+        L1,P1,Blue,36,OX-S,by_barcode
+        L2,P1,Blue,38,OX-M,by_barcode
+        L3,P1,Beige,38,KT-M,by_barcode
+        L4,P1,Beige,40,KT-L,by_barcode
+        L5,P1,Blue,40,,unmatched
+
+        """,
+    }
+  })
+}
+
+test "a title chooses among a merged page's families, and two that look alike still clash"
+    with scenarios {
+  variants = """
+    OX-S,Oxford,Gömlek,Mavi,S,101
+    OX-M,Oxford,Gömlek,Mavi,M,
+    OX-L,Oxford,Gömlek,Mavi,L,
+    OX-XL,Oxford,Gömlek,Mavi,XL,
+    KT-XS,Keten,Gömlek,Mavi,XS,301
+    KT-M,Keten,Gömlek,Mavi,M,
+    KT-L,Keten,Gömlek,Mavi,L,
+    KT-XL,Keten,Gömlek,Mavi,XL,
+    """
+
+  listings = """
+    L1,P1,Oxford,Blue,S,101
+    L2,P1,Keten,Blue,XS,301
+    L3,P1,KETEN,Blue,M,
+    L4,P1,Oxford,Blue,L,
+    L5,P1,Keten,Blue,L,
+    L6,P1,,Blue,XL,
+    """
+
+  with_tool(() => {
+    write_titled(variants, listings)
+    expect run_command("matches seller market --csv") == CommandResult {
+      stdout: """
+        \u{feff}listing,page,color,size,sku,result
+        L1,P1,Blue,S,OX-S,by_barcode
+        L2,P1,Blue,XS,KT-XS,by_barcode
+        L3,P1,Blue,M,KT-M,by_options
+        L4,P1,Blue,L,,clash
+        L5,P1,Blue,L,,clash
+        L6,P1,Blue,XL,,unmatched
+
+        """,
+    }
+  })
+}
+
 fn csv_rows(command: Str) -> List<List<Text>> {
   text = run_command("{command} seller market --csv").stdout
   var rows = List<List<Text>>(), reader = csv.reader(text.trim_prefix("\u{feff}"), ',')
