@@ -143,6 +143,15 @@ pub spec fn Catalog.has_name(self, id: FamilyId, name: Name?) -> Bool {
   name is some(title) and @families.get(Int(id))?.name.key == title.key
 }
 
+pub spec fn Catalog.names_a_family(self, title: Name?) -> Bool {
+  any id: FamilyId { @has_name(id, title) }
+}
+
+// Whether the title is some family's name, and isn't this one's.
+pub spec fn Catalog.names_another(self, title: Name?, id: FamilyId) -> Bool {
+  @names_a_family(title) and not @has_name(id, title)
+}
+
 // Whether this family has the name, and no other does.
 spec fn Catalog.is_only_family(self, id: FamilyId, key: Str) -> Bool {
   0 <= Int(id) < @families.size

@@ -98,6 +98,11 @@ pub fn Drawn.joined(self, other: Drawn) -> Drawn {
   Drawn { variants: @variants + other.variants, listings: @listings + other.listings }
 }
 
+// The same shop, with all of its listings on one page.
+pub fn Drawn.crowded(self) -> Drawn {
+  Drawn { variants: @variants, listings: @listings.map(row => Listing { ..row, page: "P" }) }
+}
+
 // The same shop, as exports might write it.
 pub fn Drawn.respelled(self, edit rng: Rng) -> Drawn {
   var shop = self

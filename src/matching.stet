@@ -71,6 +71,14 @@ pub fn reconcile(catalog: Catalog, market: Market) -> Reconciliation {
     }
   }
 
+  // Only a barcode can match a listing to another product than the one that its title names.
+  claim every at, listing in market.listings {
+    if result.outcomes[at] is :matched(id)
+        and catalog.names_another(listing.title, catalog.variants[id].family) {
+      catalog.identify(listing.barcode) == id
+    }
+  }
+
   // A barcode's variant is said to be on the wrong page just when the page isn't for its family.
   claim every at, listing in market.listings {
     every id: VariantId {

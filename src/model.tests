@@ -234,11 +234,9 @@ fn Model.verdict_alone(self, listing: Listing) -> Verdict {
 
   titled = named(@shop, listing.title)
   if families.is_empty() and titled.size != 1 { return Verdict { result: "unknown_page" } }
-  if not titled.is_empty() and not families.any(family => family.name == listing.title) {
-    return Verdict { result: "wrong_page" }
-  }
-
-  @verdict_by_options(listing, families)
+  if titled.is_empty() { return @verdict_by_options(listing, families) }
+  own = families.filter(family => family.name == listing.title)
+  if own.is_empty() { Verdict { result: "wrong_page" } } else { @verdict_by_options(listing, own) }
 }
 
 fn Model.verdict_by_options(self, listing: Listing, families: [Family]) -> Verdict {
@@ -279,10 +277,11 @@ fn Model.could_mean(self, listing: Listing, family: Family, rival: Variant) -> B
 }
 
 test "each listing's result and variant are the model's" (seed: u64) {
-  shop = Drawn(seed)
-  expected =
-    Model(shop).verdicts().map(verdict => (verdict.matched()?.sku else "", copy verdict.result))
-  expect shop.printed().matches.map(row => (copy row[4], copy row[5])) == expected
+  for shop in [Drawn(seed), Drawn(seed).crowded()] {
+    expected =
+      Model(shop).verdicts().map(verdict => (verdict.matched()?.sku else "", copy verdict.result))
+    expect shop.printed().matches.map(row => (copy row[4], copy row[5])) == expected
+  }
 }
 
 test "the options command shows just the model's readings" (seed: u64) {

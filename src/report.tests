@@ -142,8 +142,9 @@ fn shared_barcodes(shop: Drawn) -> List<Text> {
 }
 
 test "check reports exactly what the model finds" (seed: u64) {
-  shop = Drawn(seed)
-  expect printed_lines(shop).sorted() == expected_lines(shop).sorted()
+  for shop in [Drawn(seed), Drawn(seed).crowded()] {
+    expect printed_lines(shop).sorted() == expected_lines(shop).sorted()
+  }
 }
 
 test "just the faults that may send the wrong item are marked so" (seed: u64) {
