@@ -1,9 +1,6 @@
 # Notes
 
 ## Open questions
-- **Should a title choose among a merged page's families?** It doesn't. A listing there that's titled
-  Keten, and has no barcode, can be matched to an Oxford, and only the merge is reported. Refusing
-  that match is safer if each listing has its own title, but loses right ones if a page shares one.
 - **Should a title that goes against its own listing's barcode be reported?** A listing that's titled
   Oxford, with a Chino's barcode on Chino's page, is matched by its barcode, and isn't reported. It
   could be flagged as one that may send the wrong item.
@@ -13,13 +10,10 @@
 - **Should a family borrow a size that it doesn't make?** It does. If Slim comes in 38 and has no
   barcodes, and other shirts show M as 38, Slim's 38 is reported as a combination that the seller
   lacks, and as missing. It could be matched by its spelling, or left unmatched.
-- **Should a barcode that the seller doesn't know be reported if two variants' listings carry it?** It
-  isn't, and both are matched by their options.
-- **Should `--csv` keep a spreadsheet from changing codes?** It doesn't, so Excel shows the SKU 007 as
-  7 and the size 3-4 as a date. A ' in front would stop that, but other programs would read it too.
 
 ## Rules that must always hold
-1. Two different variants are never matched to the same color and size on a page.
+1. Two different variants are never matched to the same color and size on a page, whatever their
+   titles.
 2. What a size is called in one category is never used to match a listing in another.
 3. Changing case never mixes up dotted and dotless letters: KIR is kır, and never kir.
 4. A listing is never matched to a variant that its barcode says it isn't.
@@ -44,6 +38,7 @@ A *label* is the marketplace's name for a color or a size.
   barcode. Check digits aren't tested, since sellers make up codes of their own.
 - A barcode, an id, a family or a category that a spreadsheet has rounded, such as 8,69E+12, gets the
   export refused.
+- `--csv` writes codes unchanged, so Excel may show the SKU 007 as 7.
 
 ### Pages
 - A page is led by the family that the most of its listings name in their titles. If they name none,
@@ -75,10 +70,14 @@ A *label* is the marketplace's name for a color or a size.
 ### Matching
 - A listing that no barcode identifies is matched only if just one variant on its page could be
   meant. On a merged page, a family that can't read the labels still could be, if it has that color.
+- If such a listing's title is the name of one of its page's families, it's matched and explained as
+  if the page were only for the families of that name. It still clashes with another family's listing
+  that has the same color and size.
 - Nothing is matched by options on a page where half of the family's barcodes go against its sizes.
   A barcode that's listed twice there counts once, and goes against them if either listing does.
 - A barcode that the seller doesn't know fits only a variant that has none. One that the seller
   repeats teaches nothing, and fits only the variants that have it.
+- An unknown barcode isn't reported for being on two variants' listings.
 - A variant whose barcode identifies a faulty listing is reported with that listing, and not as missing.
 - A missing variant is reported on a page where its color is matched, or else on one of its family's.
   Of several pages, or several variants that a wrong barcode's options mean, the id that sorts first

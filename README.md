@@ -113,8 +113,8 @@ Matching:
 - A listing that a barcode identifies, on a page for its family, is matched unless the family's other
   barcodes dispute its labels, its color is spelled like another of the family's, or it clashes.
 - Any other listing is matched only if its translated options and its barcode fit just one variant
-  of the page's families. If they do, and each of those families can translate them, it is matched,
-  unless it clashes or its title is the name of other families alone.
+  of the page's families, or of those that its title names, if it's any family's name. If they do,
+  and each of those families can translate them, it is matched, unless it clashes.
 - The order of the marketplace's rows changes no match.
 
 What `check` finds:

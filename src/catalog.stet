@@ -214,6 +214,14 @@ pub fn Catalog.with_name(self, name: Name?) -> [FamilyId] {
   @by_name.get(title.key) else []
 }
 
+// The title's key, if it's the name of any family.
+pub fn Catalog.name_in(self, title: Name?) -> Str? {
+  claim result == if @names_a_family(title) { title?.key } else { none }
+
+  first = try @with_name(title).first()
+  @families[first].name.key
+}
+
 // A name that's used in several categories identifies no family.
 pub fn Catalog.family_named(self, name: Name?) -> FamilyId? {
   claim every id: FamilyId {

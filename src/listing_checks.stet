@@ -95,7 +95,6 @@ fn explain(
   }
 
   shown = listing.options.text()
-  residents = reconciled.layout.residents[listing.page]
   match outcome {
     :matched(id) => {
       label = try unsettled_label(catalog, reconciled, listing, catalog.variants[id].family)
@@ -112,7 +111,7 @@ fn explain(
     :stray_title => {
       title = listing.title else panic("only a title can make this a stray")
       family = catalog.family_named(title) else {
-        page_owner = owner(catalog, residents)
+        page_owner = owner(catalog, reconciled.layout.residents[listing.page])
         return (:wrong_page, "{shown} has the title {title.text}, on a page for {page_owner}.")
       }
 
@@ -132,12 +131,19 @@ fn explain(
       barcode = listing.barcode else panic("only a barcode can disagree")
       (:wrong_barcode, "{shown} means {catalog.describe(id)}, whose barcode isn't {barcode.text}.")
     }
-    :not_made => (:not_made, "{shown} isn't a variant of {owner(catalog, residents)}.")
+    :not_made => {
+      families = tried_families(catalog, reconciled.layout, listing)
+      (:not_made, "{shown} isn't a variant of {owner(catalog, families)}.")
+    }
     :ambiguous => (:unmatched, "{shown} could be more than one variant.")
     :unknown_options =>
       (:unmatched, "{shown} can't be translated{unread_part(catalog, reconciled, listing)}.")
     :unknown_page => (:unknown_page, "Nothing ties {listing.page} to a family.")
   }
+}
+
+fn tried_families(catalog: Catalog, layout: Layout, listing: Listing) -> read Set<FamilyId> {
+  layout.families_for(catalog, listing) else panic("a stray's options aren't tried")
 }
 
 fn misplacement(catalog: Catalog, layout: Layout, listing: Listing, family: FamilyId) -> Text {
@@ -179,9 +185,9 @@ fn unsettled_label(
 }
 
 fn unread_part(catalog: Catalog, reconciled: Reconciliation, listing: Listing) -> Text {
-  residents = reconciled.layout.residents[listing.page]
-  if residents.size > 1 { return " for each family on the page" }
-  label = unsettled_label(catalog, reconciled, listing, residents.key_at(0))
+  families = tried_families(catalog, reconciled.layout, listing)
+  if families.size > 1 { return " for each family on the page" }
+  label = unsettled_label(catalog, reconciled, listing, families.key_at(0))
     else return ", since the page's sizes don't follow the family's"
   ", since no barcode settles {label.shown()}"
 }

@@ -100,15 +100,15 @@ pub fn reconcile(catalog: Catalog, market: Market) -> Reconciliation {
     }
   }
 
-  // Any other listing is matched only if just one variant on its page fits it.
+  // Any other listing is matched only if just one variant fits it, among the families that its page
+  // and its title leave.
   claim every at, listing in market.listings {
     if result.outcomes[at] is :matched(id) and catalog.identify(listing.barcode) is none {
-      result.layout.residents.get(listing.page) is some(families)
-        and fits_alone(catalog, result.glossary, listing, families, id)
+      fits_alone(catalog, result.layout, result.glossary, listing, id)
     }
   }
 
-  // And then it is matched, if each family there can read its labels.
+  // And then it is matched, if each of those families can read its labels.
   claim every at, listing in market.listings {
     every id: VariantId {
       if is_plainly(catalog, result.layout, result.glossary, listing, id) {
@@ -218,8 +218,8 @@ fn propose(
   }
 
   claim if result is :matched(id) { layout.is_home(listing.page, catalog.variants[id].family) }
-  claim if result is :matched(_) and catalog.identify(listing.barcode) is none {
-    title_fits(catalog, layout, listing)
+  claim if result is :matched(id) and catalog.identify(listing.barcode) is none {
+    layout.may_mean(catalog, listing, catalog.variants[id].family)
   }
 
   claim every id: VariantId {
@@ -240,19 +240,14 @@ fn propose(
       (result == :matched(id)) == is_proposed(catalog, layout, glossary, listing, id)
         and (if is_plainly(catalog, layout, glossary, listing, id) { result == :matched(id) })
         and if result == :matched(id) and catalog.identify(listing.barcode) is none {
-          fits_alone(catalog, glossary, listing, layout.residents[listing.page], id)
+          fits_alone(catalog, layout, glossary, listing, id)
         }
     }
   }
 
   families = layout.residents[listing.page]
   id = catalog.identify(listing.barcode) else {
-    titled = catalog.with_name(listing.title)
-    if families.is_empty() and titled.size != 1 { return :unknown_page }
-    if not titled.is_empty() and not titled.any(family => families.has(family)) {
-      return :stray_title
-    }
-
+    if families.is_empty() and catalog.family_named(listing.title) is none { return :unknown_page }
     return answers[question_of(catalog, listing)]
   }
 
@@ -265,8 +260,9 @@ fn propose(
   :matched(id)
 }
 
-// All that `by_options` goes by.
-data Question { combination: Combination, barcode: Carried }
+// All that `by_options` goes by. A title only counts if it's a family's name, and is held by its
+// key.
+data Question { combination: Combination, title: Text?, barcode: Carried }
 
 // Any barcode that the seller doesn't know fits the same variants. A known one is held by its key.
 type Carried = nothing | unknown | known(Text)
@@ -280,7 +276,7 @@ fn question_of(catalog: Catalog, listing: Listing) -> Question {
     some(listed) => :known(listed.key)
   }
 
-  Question { combination: combination_of(listing), barcode }
+  Question { combination: combination_of(listing), title: catalog.name_in(listing.title), barcode }
 }
 
 // Each question is answered once, since that can take a look at every family on the page.
@@ -290,6 +286,8 @@ fn answer_all(
   glossary: Glossary,
   listings: [Listing],
 ) -> Map<Question, Outcome> {
+  proved require layout.has_names_of(catalog)
+
   claim are_safe(catalog, layout, glossary, result)
   claim are_answers(catalog, layout, glossary, result)
 
@@ -301,13 +299,12 @@ fn answer_all(
     if catalog.identify(listing.barcode) is not none { continue }
     question = question_of(catalog, listing)
     if answers.has(question) { continue }
-    families = layout.residents[listing.page]
-    outcome = by_options(catalog, glossary, listing, families)
+    outcome = by_options(catalog, layout, glossary, listing)
     prove every other: Listing {
-      if question.is_of(catalog, other) { is_answer(catalog, glossary, other, families, outcome) }
+      if question.is_of(catalog, other) { is_answer(catalog, layout, glossary, other, outcome) }
     } by {
       if question.is_of(catalog, other) {
-        answer_is_shared(catalog, glossary, families, question, listing, other, outcome)
+        answer_is_shared(catalog, layout, glossary, question, listing, other, outcome)
       }
     }
 
@@ -318,28 +315,29 @@ fn answer_all(
 }
 
 // Matches a listing that no barcode identifies, if just one variant on its page could be meant.
-fn by_options(
-  catalog: Catalog,
-  glossary: Glossary,
-  listing: Listing,
-  families: Set<FamilyId>,
-) -> Outcome {
+fn by_options(catalog: Catalog, layout: Layout, glossary: Glossary, listing: Listing) -> Outcome {
+  proved require layout.has_names_of(catalog)
+
   claim result is not :wrong_page(_) | :wrong_option(_)
   claim if result is :matched(id) { may_carry_barcode(catalog, id, listing) }
   claim if result is :matched(id) { size_is_known(catalog, glossary, listing, id) }
-  claim if result is :matched(id) { families.has(catalog.variants[id].family) }
-  claim if result is :matched(id) { fits_alone(catalog, glossary, listing, families, id) }
+  claim if result is :matched(id) {
+    layout.may_mean(catalog, listing, catalog.variants[id].family)
+  }
+
+  claim if result is :matched(id) { fits_alone(catalog, layout, glossary, listing, id) }
   claim every id: VariantId {
-    if all_can_read(catalog, glossary, listing, families)
-        and fits_alone(catalog, glossary, listing, families, id) {
+    if all_can_read(catalog, layout, glossary, listing)
+        and fits_alone(catalog, layout, glossary, listing, id) {
       result == :matched(id)
     }
   }
 
   claim every id: VariantId {
-    (result == :matched(id)) == is_only_choice(catalog, glossary, listing, families, id)
+    (result == :matched(id)) == is_only_choice(catalog, layout, glossary, listing, id)
   }
 
+  families = layout.families_for(catalog, listing) else return :stray_title
   var possible: VariantId? = none, ruled_out: VariantId? = none
   var unread = List<(FamilyId, Translation)>()
   for family in families {
@@ -351,11 +349,11 @@ fn by_options(
 
     invariant every id: VariantId {
       (possible == id)
-        == (fits(catalog, glossary, listing, families, id)
+        == (fits(catalog, layout, glossary, listing, id)
           and not _rest.has(catalog.variants[id].family))
     }
 
-    invariant if all_can_read(catalog, glossary, listing, families) { unread.is_empty() }
+    invariant if all_can_read(catalog, layout, glossary, listing) { unread.is_empty() }
 
     invariant every other in families {
       (not _rest.has(other) and meaning_for(catalog, glossary, listing, other) is none)
@@ -380,11 +378,11 @@ fn by_options(
     candidates = catalog.with_options(family, options)
     spec before = possible
     prove if before is some(id) {
-      fits(catalog, glossary, listing, families, id) and catalog.variants[id].family != family
+      fits(catalog, layout, glossary, listing, id) and catalog.variants[id].family != family
     }
 
     prove every id: VariantId {
-      (fits(catalog, glossary, listing, families, id) and catalog.variants[id].family == family)
+      (fits(catalog, layout, glossary, listing, id) and catalog.variants[id].family == family)
         == (candidates.has(id) and may_carry_barcode(catalog, id, listing))
     }
 
@@ -410,8 +408,8 @@ fn by_options(
       } else {
         prove possible is some(first)
           and first != id
-          and fits(catalog, glossary, listing, families, first)
-        prove fits(catalog, glossary, listing, families, id)
+          and fits(catalog, layout, glossary, listing, first)
+        prove fits(catalog, layout, glossary, listing, id)
         return :ambiguous
       }
     }

@@ -18,24 +18,24 @@ proof fn undisputed_labels_agree(
 
 proof fn answer_is_shared(
   catalog: Catalog,
+  layout: Layout,
   glossary: Glossary,
-  families: Set<FamilyId>,
   question: Question,
   a: Listing,
   b: Listing,
   outcome: Outcome,
 ) {
   require question.is_of(catalog, a), question.is_of(catalog, b)
-  require is_answer(catalog, glossary, a, families, outcome)
+  require is_answer(catalog, layout, glossary, a, outcome)
 
-  claim is_answer(catalog, glossary, b, families, outcome)
+  claim is_answer(catalog, layout, glossary, b, outcome)
 
   prove every id: VariantId {
     may_carry_barcode(catalog, id, a) == may_carry_barcode(catalog, id, b)
   }
 
   prove every id: VariantId {
-    fits(catalog, glossary, a, families, id) == fits(catalog, glossary, b, families, id)
+    fits(catalog, layout, glossary, a, id) == fits(catalog, layout, glossary, b, id)
   }
 
   prove every family: FamilyId, variant: Variant {
@@ -99,22 +99,21 @@ proof fn proposed_alike(
   claim is_proposed(catalog, first.layout, first.glossary, listing, id)
     == is_proposed(catalog, second.layout, second.glossary, listing, id)
 
-  if first.layout.residents.get(listing.page) is some(ours)
-      and second.layout.residents.get(listing.page) is some(theirs)
-      and catalog.variants.get(Int(id)) is some(variant) {
-    prove every family: FamilyId { ours.has(family) == theirs.has(family) }
+  if catalog.variants.get(Int(id)) is some(variant) {
     prove every other: VariantId {
-      fits(catalog, first.glossary, listing, ours, other)
-        == fits(catalog, second.glossary, listing, theirs, other)
+      fits(catalog, first.layout, first.glossary, listing, other)
+        == fits(catalog, second.layout, second.glossary, listing, other)
     }
 
-    prove every family in ours {
-      is_unread_rival(catalog, first.glossary, listing, family, variant)
-        == is_unread_rival(catalog, second.glossary, listing, family, variant)
+    prove every family: FamilyId {
+      if first.layout.places(listing.page, family) {
+        is_unread_rival(catalog, first.glossary, listing, family, variant)
+          == is_unread_rival(catalog, second.glossary, listing, family, variant)
+      }
     }
 
-    prove is_only_choice(catalog, first.glossary, listing, ours, id)
-      == is_only_choice(catalog, second.glossary, listing, theirs, id)
+    prove is_only_choice(catalog, first.layout, first.glossary, listing, id)
+      == is_only_choice(catalog, second.layout, second.glossary, listing, id)
   }
 }
 

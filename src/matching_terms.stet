@@ -48,13 +48,6 @@ spec fn has_strayed(catalog: Catalog, layout: Layout, listing: Listing, id: Vari
   catalog.identify(listing.barcode) == id and not layout.places(listing.page, variant.family)
 }
 
-// Whether the listing's title is no family's name, or that of one which its page is for.
-spec fn title_fits(catalog: Catalog, layout: Layout, listing: Listing) -> Bool {
-  (every family: FamilyId { not catalog.has_name(family, listing.title) }) or any family: FamilyId {
-    catalog.has_name(family, listing.title) and layout.places(listing.page, family)
-  }
-}
-
 // Whether none of the family's barcodes gives this listing's labels another meaning, and its color
 // isn't spelled like another of the family's.
 spec fn is_undisputed(catalog: Catalog, sightings: [Sighting], own: Sighting) -> Bool {
@@ -95,16 +88,16 @@ fn meaning_for(
   glossary.translate(catalog, listing, family).options()
 }
 
-// Whether the variant is of one of these families, and fits the listing's labels and barcode.
+// Whether the variant fits the listing's page, title, labels and barcode.
 spec fn fits(
   catalog: Catalog,
+  layout: Layout,
   glossary: Glossary,
   listing: Listing,
-  families: Set<FamilyId>,
   id: VariantId,
 ) -> Bool {
   variant = catalog.variants.get(Int(id)) else return false
-  families.has(variant.family)
+  layout.may_mean(catalog, listing, variant.family)
     and meaning_for(catalog, glossary, listing, variant.family) is some(meant)
     and variant.options.is_same(meant)
     and may_carry_barcode(catalog, id, listing)
@@ -112,27 +105,31 @@ spec fn fits(
 
 spec fn fits_alone(
   catalog: Catalog,
+  layout: Layout,
   glossary: Glossary,
   listing: Listing,
-  families: Set<FamilyId>,
   id: VariantId,
 ) -> Bool {
   every other: VariantId {
-    fits(catalog, glossary, listing, families, other) == (other == id)
+    fits(catalog, layout, glossary, listing, other) == (other == id)
   }
 }
 
 spec fn all_can_read(
   catalog: Catalog,
+  layout: Layout,
   glossary: Glossary,
   listing: Listing,
-  families: Set<FamilyId>,
 ) -> Bool {
-  every family in families { meaning_for(catalog, glossary, listing, family) is not none }
+  every family: FamilyId {
+    if layout.may_mean(catalog, listing, family) {
+      meaning_for(catalog, glossary, listing, family) is not none
+    }
+  }
 }
 
-// Whether the listing has only its options to go by, each family on its page can read them, and
-// they fit just this variant.
+// Whether the listing has only its options to go by, each family that it may mean can read them,
+// and they fit just this variant.
 spec fn is_plainly(
   catalog: Catalog,
   layout: Layout,
@@ -140,11 +137,9 @@ spec fn is_plainly(
   listing: Listing,
   id: VariantId,
 ) -> Bool {
-  families = layout.residents.get(listing.page) else return false
   catalog.identify(listing.barcode) is none
-    and title_fits(catalog, layout, listing)
-    and all_can_read(catalog, glossary, listing, families)
-    and fits_alone(catalog, glossary, listing, families, id)
+    and all_can_read(catalog, layout, glossary, listing)
+    and fits_alone(catalog, layout, glossary, listing, id)
 }
 
 // Whether a family that can't read the listing's labels could still have it, and not this variant.
@@ -166,14 +161,16 @@ spec fn is_unread_rival(
 
 spec fn is_only_choice(
   catalog: Catalog,
+  layout: Layout,
   glossary: Glossary,
   listing: Listing,
-  families: Set<FamilyId>,
   id: VariantId,
 ) -> Bool {
   variant = catalog.variants.get(Int(id)) else return false
-  fits_alone(catalog, glossary, listing, families, id) and every family in families {
-    not is_unread_rival(catalog, glossary, listing, family, variant)
+  fits_alone(catalog, layout, glossary, listing, id) and every family: FamilyId {
+    if layout.may_mean(catalog, listing, family) {
+      not is_unread_rival(catalog, glossary, listing, family, variant)
+    }
   }
 }
 
@@ -181,6 +178,7 @@ spec fn Question.is_of(self, catalog: Catalog, listing: Listing) -> Bool {
   @combination.page == listing.page
     and @combination.color == listing.options.color.key
     and @combination.size == listing.options.size.key
+    and @title == (if catalog.names_a_family(listing.title) { listing.title?.key } else { none })
     and match @barcode {
       :nothing => listing.barcode is none
       :unknown => listing.barcode is some(listed)
@@ -189,21 +187,22 @@ spec fn Question.is_of(self, catalog: Catalog, listing: Listing) -> Bool {
     }
 }
 
-// Whether this is what the listing's options and barcode come to, among these families.
+// Whether this is what the listing's title, options and barcode come to.
 spec fn is_answer(
   catalog: Catalog,
+  layout: Layout,
   glossary: Glossary,
   listing: Listing,
-  families: Set<FamilyId>,
   outcome: Outcome,
 ) -> Bool {
   every id: VariantId {
-    (outcome == :matched(id)) == is_only_choice(catalog, glossary, listing, families, id)
+    (outcome == :matched(id)) == is_only_choice(catalog, layout, glossary, listing, id)
   }
 }
 
-// Whether no answer goes against a barcode, a size or a page, or has a fault that takes a barcode.
-// Unlike `are_answers`, this calls no code, so what rests on it needn't assume that a call returns.
+// Whether no answer goes against a barcode, a size, a page or a title, or has a fault that takes a
+// barcode. Unlike `are_answers`, this calls no code, so what rests on it needn't assume that a call
+// returns.
 spec fn are_safe(
   catalog: Catalog,
   layout: Layout,
@@ -215,7 +214,7 @@ spec fn are_safe(
       if question.is_of(catalog, listing) and outcome is :matched(id) {
         may_carry_barcode(catalog, id, listing)
           and size_is_known(catalog, glossary, listing, id)
-          and layout.places(listing.page, catalog.variants[id].family)
+          and layout.may_mean(catalog, listing, catalog.variants[id].family)
       }
     }
   }
@@ -230,10 +229,7 @@ spec fn are_answers(
 ) -> Bool {
   every question, outcome in answers {
     every listing: Listing {
-      if question.is_of(catalog, listing) {
-        layout.residents.get(listing.page) is some(families)
-          and is_answer(catalog, glossary, listing, families, outcome)
-      }
+      if question.is_of(catalog, listing) { is_answer(catalog, layout, glossary, listing, outcome) }
     }
   }
 }
@@ -254,8 +250,7 @@ spec fn is_proposed(
       and not glossary.translate(catalog, listing, variant.family).contradicts(variant.options)
   }
 
-  title_fits(catalog, layout, listing)
-    and is_only_choice(catalog, glossary, listing, layout.residents[listing.page], id)
+  is_only_choice(catalog, layout, glossary, listing, id)
 }
 
 spec fn is_match(

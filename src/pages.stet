@@ -10,6 +10,8 @@ pub type Layout {
   pub readonly residents: Map<Text, Set<FamilyId>>,
   // The pages that are for each family. Several mean a split.
   pub readonly homes: SideTable<FamilyId, List<Text>>,
+  // The residents again, by their page and the key of their name.
+  by_name: Map<(Text, Text), Set<FamilyId>>,
 }
   claim lists_homes(@homes, @residents)
 
@@ -115,6 +117,7 @@ pub fn Layout.new(catalog: Catalog, market: Market) -> Layout {
 
   // Nor is any other family turned away.
   claim result.is_of(catalog, market.listings)
+  claim result.has_names_of(catalog)
 
   // A family that's outnumbered in a page's titles, and leads another, is never accepted there.
   claim every code: Text, family: FamilyId, rival: FamilyId {
@@ -147,7 +150,7 @@ pub fn Layout.new(catalog: Catalog, market: Market) -> Layout {
     residents[code] = families
   }
 
-  Layout { residents, homes: homes_of(catalog, residents) }
+  Layout { residents, homes: homes_of(catalog, residents), by_name: by_name_of(catalog, residents) }
 }
 
 fn Page.residents(
@@ -212,6 +215,41 @@ fn homes_of(
   homes
 }
 
+fn by_name_of(
+  catalog: Catalog,
+  residents: Map<Text, Set<FamilyId>>,
+) -> Map<(Text, Text), Set<FamilyId>> {
+  claim every page: Text, name: Text, id: FamilyId {
+    is_filed(result, page, name, id)
+      == (holds(residents, page, id) and is_name_of(catalog, name, id))
+  }
+
+  var by_name = Map<(Text, Text), Set<FamilyId>>()
+  for code, families in residents {
+    invariant every page: Text, name: Text, id: FamilyId {
+      is_filed(by_name, page, name, id)
+        == (holds(residents, page, id) and is_name_of(catalog, name, id) and not _rest.has(page))
+    }
+
+    spec before = by_name
+    for family in families {
+      invariant every page: Text, name: Text, id: FamilyId {
+        is_filed(by_name, page, name, id)
+          == (is_filed(before, page, name, id)
+            or page == code
+              and families.has(id)
+              and not _rest.has(id)
+              and is_name_of(catalog, name, id))
+      }
+
+      key = (copy code, copy catalog.families[family].name.key)
+      by_name.get_or_insert(key, Set()).add(family)
+    }
+  }
+
+  by_name
+}
+
 pub spec fn Layout.places(self, page: Str, family: FamilyId) -> Bool {
   holds(@residents, page, family)
 }
@@ -225,6 +263,24 @@ pub spec fn Layout.is_of(self, catalog: Catalog, listings: [Listing]) -> Bool {
 }
 
 pub fn Layout.is_home(self, page: Str, family: FamilyId) -> Bool { @residents[page].has(family) }
+
+// Whether the listing's page is for the family, and its title doesn't name another.
+pub spec fn Layout.may_mean(self, catalog: Catalog, listing: Listing, family: FamilyId) -> Bool {
+  @places(listing.page, family) and not catalog.names_another(listing.title, family)
+}
+
+// The families that a listing may be of, if no barcode identifies it. A title that's a family's
+// name leaves just those of that name, and the answer is none if the page is for none of them.
+pub fn Layout.families_for(self, catalog: Catalog, listing: Listing) -> read Set<FamilyId>? {
+  claim if @has_names_of(catalog) {
+    every family: FamilyId {
+      (result is some(families) and families.has(family)) == @may_mean(catalog, listing, family)
+    }
+  }
+
+  name = catalog.name_in(listing.title) else return @residents[listing.page]
+  @by_name.get((copy listing.page, copy name))
+}
 
 data Page {
   // The families that a barcode or a title identifies, each with the variants that the barcodes do.

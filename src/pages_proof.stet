@@ -6,6 +6,21 @@ spec fn is_name_of(catalog: Catalog, key: Str, family: FamilyId) -> Bool {
   catalog.families.get(Int(family))?.name.key == key
 }
 
+spec fn is_filed(
+  by_name: Map<(Text, Text), Set<FamilyId>>,
+  page: Text,
+  name: Text,
+  family: FamilyId,
+) -> Bool {
+  by_name.get((page, name)) is some(families) and families.has(family)
+}
+
+pub spec fn Layout.has_names_of(self, catalog: Catalog) -> Bool {
+  every page: Text, name: Text, id: FamilyId {
+    is_filed(@by_name, page, name, id) == (@places(page, id) and is_name_of(catalog, name, id))
+  }
+}
+
 spec fn Page.titles_for(self, catalog: Catalog, family: FamilyId) -> Int {
   named = catalog.families.get(Int(family)) else return 0
   @titles.get(named.name.key) else 0
