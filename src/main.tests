@@ -360,6 +360,71 @@ test "a title chooses among a merged page's families, and two that look alike st
   })
 }
 
+test "a title that goes against its barcode is reported as the listing spells it" with scenarios {
+  variants = """
+    OX-M,Oxford,Gömlek,Mavi,M,101
+    CH-30,Chino,Pantolon,Bej,30,201
+    CH-32,Chino,Pantolon,Bej,32,202
+    CH-34,Chino,Pantolon,Bej,34,203
+    CH-36,Chino,Pantolon,Bej,36,204
+    """
+
+  listings = """
+    L1,P1,Oxford,Blue,38,101
+    L2,P2,Chino,Beige,30,201
+    L3,P2,Chino,Beige,32,202
+    L4,P2,OXFORD,Beige,34,203
+    L5,P2,Erkek Pantolon,Beige,36,204
+    """
+
+  with_tool(() => {
+    write_titled(variants, listings)
+    expect run_command("check seller market") == CommandResult {
+      exit_code: 1,
+      stdout: """
+        Titles that name another product (1): may send the wrong item
+          Beige / 34 sends Chino (Pantolon) in Bej / 34, but its title is OXFORD.
+            page P2; listing L4; SKU CH-34
+
+        Matched 5 of 5 listings, and found 1 problem.
+
+        """,
+    }
+  })
+}
+
+test "a title that two families share is reported on a third one's listings" with scenarios {
+  variants = """
+    OX-S,Oxford,Gömlek,Mavi,S,101
+    OX-M,Oxford,Gömlek,Mavi,M,102
+    KT-S,Keten,Gömlek,Bej,S,301
+    KT-M,Keten,Gömlek,Bej,M,302
+    AY-42,Oxford,Ayakkabı,Siyah,42,401
+    """
+
+  listings = """
+    L1,P1,Oxford,Blue,S,101
+    L2,P1,Oxford,Blue,M,102
+    L3,P1,Oxford,Beige,S,301
+    L4,P1,Oxford,Beige,M,302
+    L5,P2,Oxford,Black,42,401
+    """
+
+  with_tool(() => {
+    write_titled(variants, listings)
+    expect run_command("check seller market --csv") == CommandResult {
+      exit_code: 1,
+      stdout: """
+        \u{feff}kind,wrong_item_risk,pages,listings,skus,detail
+        wrong_title,yes,P1,L3,KT-S,"Beige / S sends Keten (Gömlek) in Bej / S, but its title is Oxford."
+        wrong_title,yes,P1,L4,KT-M,"Beige / M sends Keten (Gömlek) in Bej / M, but its title is Oxford."
+        merged,no,P1,,,"One page holds Oxford (Gömlek), Keten (Gömlek)."
+
+        """,
+    }
+  })
+}
+
 fn csv_rows(command: Str) -> List<List<Text>> {
   text = run_command("{command} seller market --csv").stdout
   var rows = List<List<Text>>(), reader = csv.reader(text.trim_prefix("\u{feff}"), ',')
