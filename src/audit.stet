@@ -5,7 +5,7 @@ import ./family_checks {
   is_merged, is_missing, is_split,
 }
 import ./findings { Findings, Kind }
-import ./listing_checks { check_listings, check_unusual_options, fault_of }
+import ./listing_checks { check_listings, check_unusual_options, fault_of, has_wrong_title }
 import ./market { Market }
 import ./matching { Reconciliation }
 
@@ -45,6 +45,13 @@ pub fn audit(catalog: Catalog, market: Market, reconciled: Reconciliation) -> Fi
   claim every code: Text {
     result.names(:duplicate, :listing(code)) == any at, listing in market.listings {
       listing.code == code and is_duplicate(reconciled.outcomes, at)
+    }
+  }
+
+  // A title is reported just when its listing is matched to another product than the one it names.
+  claim every code: Text {
+    result.names(:wrong_title, :listing(code)) == any at, listing in market.listings {
+      listing.code == code and has_wrong_title(catalog, listing, reconciled.outcomes[at])
     }
   }
 

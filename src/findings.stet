@@ -10,6 +10,7 @@ pub table Kind    | heading: Str                              | risks_wrong_item
   wrong_barcode   | "Barcodes that don't fit their options"   | true
   not_made        | "Combinations that the seller lacks"      | true
   doubtful_option | "Options that the barcodes don't settle"  | true
+  wrong_title     | "Titles that name another product"        | true
   split           | "Split families"                          | false
   merged          | "Merged families"                         | false
   missing         | "Missing combinations"                    | false

@@ -192,6 +192,12 @@ fn unread_part(catalog: Catalog, reconciled: Reconciliation, listing: Listing) -
   ", since no barcode settles {label.shown()}"
 }
 
+pub spec fn has_wrong_title(catalog: Catalog, listing: Listing, outcome: Outcome) -> Bool {
+  :matched(id) = outcome else return false
+  variant = catalog.variants.get(Int(id)) else return false
+  catalog.names_another(listing.title, variant.family)
+}
+
 // Points out matches that may be right, but rest on a label that has another meaning nearby.
 pub fn check_unusual_options(
   edit found: Findings,

@@ -35,6 +35,7 @@ fn expected_lines(shop: Drawn) -> List<Text> {
   })
 
   faulty_listings(model, judged)
+    + wrong_titles(shop, judged)
     + unusual_options(model, judged)
     + splits_and_merges(model)
     + gaps(model, judged)
@@ -64,6 +65,18 @@ fn faulty_listings(model: Model, judged: [Judged]) -> List<Text> {
   }
 
   groups.map((key, group) => line_for(key.0, group))
+}
+
+fn wrong_titles(shop: Drawn, judged: [Judged]) -> List<Text> {
+  judged.filter_map(one => {
+    own = try one.verdict.matched()
+    is_a_name = shop.variants.any(variant => variant.family.name == one.listing.title)
+    if is_a_name and one.listing.title != own.family.name {
+      line_for("wrong_title", [one])
+    } else {
+      none
+    }
+  })
 }
 
 fn unusual_options(model: Model, judged: [Judged]) -> List<Text> {
@@ -150,7 +163,7 @@ test "check reports exactly what the model finds" (seed: u64) {
 test "just the faults that may send the wrong item are marked so" (seed: u64) {
   for row in Drawn(seed).printed().check {
     is_risk = row[0] is "wrong_page" | "wrong_option" | "clash" | "wrong_barcode" | "not_made"
-      | "doubtful_option"
+      | "doubtful_option" | "wrong_title"
     expect row[1] == if is_risk { "yes" } else { "no" }
   }
 }
