@@ -1,9 +1,6 @@
 # Notes
 
 ## Open questions
-- **Should a title that goes against its own listing's barcode be reported?** A listing that's titled
-  Oxford, with a Chino's barcode on Chino's page, is matched by its barcode, and isn't reported. It
-  could be flagged as one that may send the wrong item.
 - **Should one title outweigh many that name no family?** It does. If a page's own listings say
   "Oxford Erkek Gömlek" and one stray says "Chino", the page is Chino's, and its own listings are the
   ones reported. Barcodes could decide wherever most titles name nothing.
@@ -23,6 +20,8 @@
 7. A family that's outnumbered in a page's titles, and leads another page, is never accepted as
    merged there.
 8. A listing is never matched to a variant of a family that's on the wrong page there.
+9. A listing whose title names a family is never matched to a family of another name, unless its
+   barcode identifies that variant and `check` reports the title.
 
 ## Other rules
 A *label* is the marketplace's name for a color or a size.
@@ -78,6 +77,8 @@ A *label* is the marketplace's name for a color or a size.
 - A barcode that the seller doesn't know fits only a variant that has none. One that the seller
   repeats teaches nothing, and fits only the variants that have it.
 - An unknown barcode isn't reported for being on two variants' listings.
+- A listing whose title goes against its barcode keeps its match, and still teaches. The title is
+  reported once for each such listing, besides any other finding, even if several families share it.
 - A variant whose barcode identifies a faulty listing is reported with that listing, and not as missing.
 - A missing variant is reported on a page where its color is matched, or else on one of its family's.
   Of several pages, or several variants that a wrong barcode's options mean, the id that sorts first

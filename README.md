@@ -55,7 +55,7 @@ If the marketplace has other headings for its options, name them, as in
 of its listings, even with no barcodes. NOTES.md has the rules for pages, learning and matching.
 
 ## What `check` reports
-The first six may send the wrong item.
+The first seven may send the wrong item.
 
 | Kind | Meaning |
 |-|-|
@@ -65,6 +65,7 @@ The first six may send the wrong item.
 | wrong_barcode | The options mean a variant, but the barcode isn't that variant's. |
 | not_made | The options mean a combination that the seller doesn't have. |
 | doubtful_option | The listing is matched by its barcode, but other barcodes put a label in doubt. |
+| wrong_title | The listing is matched by its barcode, but its title is another family's name. |
 | split, merged | A family has several pages, or a page has several families. |
 | missing | A variant has no listing. |
 | duplicate | A variant is matched to several listings. |
@@ -120,6 +121,8 @@ Matching:
 What `check` finds:
 - Each listing is matched, or is named in a finding of the kind for its fault. Each variant is
   matched, or is named in a finding.
+- A listing is named for a wrong title just when it's matched, and its title is some family's name
+  and not that of its variant's family. Only a barcode that identifies the variant makes such a match.
 - A page is named as split just when one of its families has another page, and as merged just when
   it's for several. A listing is named as a duplicate just when another is matched to its variant.
 - A SKU is named as missing just when no listing is matched to it, clashes over it or has its barcode

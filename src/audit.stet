@@ -5,9 +5,11 @@ import ./family_checks {
   is_merged, is_missing, is_split,
 }
 import ./findings { Findings, Kind }
-import ./listing_checks { check_listings, check_unusual_options, fault_of, has_wrong_title }
+import ./listing_checks {
+  check_listings, check_titles, check_unusual_options, fault_of, has_wrong_title,
+}
 import ./market { Market }
-import ./matching { Reconciliation }
+import ./matching { Reconciliation, reconcile }
 
 pub fn audit(catalog: Catalog, market: Market, reconciled: Reconciliation) -> Findings {
   proved require reconciled.outcomes.size == market.listings.size
@@ -57,6 +59,7 @@ pub fn audit(catalog: Catalog, market: Market, reconciled: Reconciliation) -> Fi
 
   var found = Findings()
   check_listings(edit found, catalog, market, reconciled)
+  check_titles(edit found, catalog, market, reconciled)
   check_unusual_options(edit found, catalog, market, reconciled)
   check_splits(edit found, catalog, reconciled.layout)
   check_merges(edit found, catalog, reconciled.layout)
@@ -64,6 +67,21 @@ pub fn audit(catalog: Catalog, market: Market, reconciled: Reconciliation) -> Fi
   check_duplicates(edit found, catalog, market, reconciled)
   check_shared_barcodes(edit found, catalog)
   found
+}
+
+// A listing whose title names a family is never matched to a family of another name, unless its
+// barcode identifies that variant and the title is reported.
+pub proof fn no_title_is_passed_over(catalog: Catalog, market: Market) {
+  claim if reconcile(catalog, market) returns reconciled
+      and audit(catalog, market, reconciled) returns found {
+    every at, listing in market.listings {
+      if reconciled.outcomes[at] is :matched(id)
+          and catalog.names_another(listing.title, catalog.variants[id].family) {
+        catalog.identify(listing.barcode) == id
+          and found.names(:wrong_title, :listing(listing.code))
+      }
+    }
+  }
 }
 
 pub fn summary(reconciled: Reconciliation, found: Findings) -> Text {

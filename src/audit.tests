@@ -1,5 +1,4 @@
 import ./findings { Kind }
-import ./matching { reconcile }
 import ./shop { Shop }
 
 const oxford = """
@@ -234,6 +233,26 @@ test "a titled listing on a merged page is explained by its own family alone" {
   expect found_in(:not_made, example) == ["P|x||Beige / 36 isn't a variant of Keten (Gömlek)."]
   expect found_in(:unmatched, example)
     == ["P|y||Red / 38 can't be translated, since no barcode settles Red."]
+}
+
+test "a wrong title is reported besides the listing's other findings" {
+  example = Shop.titled(
+    "{namesakes}\nML,Oxford,Gömlek,Mavi,L,9",
+    """
+      {keten_page}
+      a,P,Oxford,Red,36,1
+      b,P,Oxford,Blue,36,3
+      c,P,Oxford,Blue,38,4
+      x,P,keten,Green,40,9
+      y,P,KETEN,Green,40,9
+      """,
+  )
+
+  expect found_in(:wrong_title, example) == [
+    "P|x|ML|Green / 40 sends Oxford (Gömlek) in Mavi / L, but its title is keten.",
+    "P|y|ML|Green / 40 sends Oxford (Gömlek) in Mavi / L, but its title is KETEN.",
+  ]
+  expect found_in(:doubtful_option, example).size == 2 and found_in(:duplicate, example).size == 1
 }
 
 test "the summary writes its numbers alike" {

@@ -198,6 +198,44 @@ pub spec fn has_wrong_title(catalog: Catalog, listing: Listing, outcome: Outcome
   catalog.names_another(listing.title, variant.family)
 }
 
+// A barcode outranks a title in matching, but the title is what a shopper reads.
+pub fn check_titles(
+  edit found: Findings,
+  catalog: Catalog,
+  market: Market,
+  reconciled: Reconciliation,
+) {
+  claim found.extends(old found, [:wrong_title])
+  claim every code: Text {
+    found.names(:wrong_title, :listing(code))
+      == ((old found).names(:wrong_title, :listing(code)) or any at, listing in market.listings {
+        listing.code == code and has_wrong_title(catalog, listing, reconciled.outcomes[at])
+      })
+  }
+
+  for at, listing in market.listings {
+    invariant found.extends(old found, [:wrong_title])
+    invariant at <= reconciled.outcomes.size
+    invariant every code: Text {
+      found.names(:wrong_title, :listing(code))
+        == ((old found).names(:wrong_title, :listing(code)) or any done in 0..at {
+          market.listings[done].code == code
+            and has_wrong_title(catalog, market.listings[done], reconciled.outcomes[done])
+        })
+    }
+
+    :matched(id) = reconciled.outcomes[at] else continue
+    title = listing.title else continue
+    variant = catalog.variants[id]
+    is_own = title.is_same(catalog.families[variant.family].name)
+    if is_own or catalog.name_in(title) is none { continue }
+    sends = "{listing.options.text()} sends {catalog.describe(id)}"
+    var finding = finding_on(listing, "{sends}, but its title is {title.shown()}.")
+    finding.skus.add(variant.sku)
+    found.add(:wrong_title, [listing.code], finding)
+  }
+}
+
 // Points out matches that may be right, but rest on a label that has another meaning nearby.
 pub fn check_unusual_options(
   edit found: Findings,
