@@ -425,6 +425,39 @@ test "a title that two families share is reported on a third one's listings" wit
   })
 }
 
+test "one stray with an exact title doesn't take over a page of longer titles" with scenarios {
+  variants = """
+    OX-S,Oxford,Gömlek,Mavi,S,101
+    OX-M,Oxford,Gömlek,Mavi,M,102
+    OX-L,Oxford,Gömlek,Mavi,L,103
+    CH-30,Chino,Pantolon,Bej,30,201
+    CH-32,Chino,Pantolon,Bej,32,202
+    """
+
+  listings = """
+    L1,P1,Oxford Erkek Gömlek,Blue,36,101
+    L2,P1,Oxford Erkek Gömlek,Blue,38,102
+    L3,P1,Oxford Erkek Gömlek,Blue,40,103
+    L4,P1,Chino,Beige,32,202
+    L5,P2,Chino,Beige,30,201
+    """
+
+  with_tool(() => {
+    write_titled(variants, listings)
+    expect run_command("check seller market") == CommandResult {
+      exit_code: 1,
+      stdout: """
+        Variants on the wrong page (1): may send the wrong item
+          Beige / 32 sends Chino (Pantolon) in Bej / 32, on a page for Oxford (Gömlek). It belongs on P2.
+            page P1; listing L4; SKU CH-32
+
+        Matched 4 of 5 listings, and found 1 problem.
+
+        """,
+    }
+  })
+}
+
 fn csv_rows(command: Str) -> List<List<Text>> {
   text = run_command("{command} seller market --csv").stdout
   var rows = List<List<Text>>(), reader = csv.reader(text.trim_prefix("\u{feff}"), ',')
