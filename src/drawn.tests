@@ -53,7 +53,10 @@ fn Drawn.add_family(
   size_shift: Int,
 ) {
   is_split = rng.below(3) == 0
+  fewest_listings = rng.below(2)
   barcode_odds = rng.below(5)
+  name = if rng.below(6) == 0 { tag + names[rng.below(names.size)] } else { family.name }
+  long_title_odds = [0, 0, 1, 4][rng.below(4)]
   labels = [[0, 1, 2], [3, 4, 5], [4, 5, 3], [3, 5, 5]][rng.below(4)]
   for color in 0..3 {
     for size in 0..3 {
@@ -61,11 +64,11 @@ fn Drawn.add_family(
         barcode = if rng.below(4) < barcode_odds { "{tag}{100 + @variants.size}" } else { "" }
         sku = "{tag}V{@variants.size}"
         @variants.push(Variant { sku, family, color: colors[color], size: sizes[size], barcode })
-        for _ in 0..[0, 1, 1, 1, 1, 1, 1, 2][rng.below(8)] {
+        for _ in 0..[fewest_listings, 1, 1, 1, 1, 1, 1, 2][rng.below(8)] {
           @listings.push(Listing {
             code: "{tag}L{@listings.size}",
             page: if is_split { "{page}-{color}" } else { page },
-            title: family.name,
+            title: if rng.below(4) < long_title_odds { "{name} erkek" } else { name },
             color: colors[labels[color]],
             size: sizes[size + size_shift],
             barcode: if rng.below(5) == 0 { "" } else { barcode },

@@ -49,7 +49,13 @@ fn named(shop: Drawn, title: Str) -> List<Family> {
 }
 
 fn title_count(shop: Drawn, page: Str, family: Family) -> Int {
-  shop.listings.count(listing => listing.page == page and listing.title == family.name)
+  here = shop.listings.filter(listing => listing.page == page and listing.title != "")
+  if here.all(listing => named(shop, listing.title).is_empty()) { return 0 }
+  here.count(listing => {
+    listing.title == family.name
+      or named(shop, listing.title).is_empty()
+        and identified(shop, listing)?.family.name == family.name
+  })
 }
 
 fn variant_count(shop: Drawn, page: Str, family: Family) -> Int {
@@ -62,8 +68,8 @@ fn variant_count(shop: Drawn, page: Str, family: Family) -> Int {
 }
 
 fn is_there(shop: Drawn, page: Str, family: Family) -> Bool {
-  variant_count(shop, page, family) > 0
-    or title_count(shop, page, family) > 0 and named(shop, family.name).size == 1
+  is_named = shop.listings.any(listing => listing.page == page and listing.title == family.name)
+  variant_count(shop, page, family) > 0 or is_named and named(shop, family.name).size == 1
 }
 
 fn leaders_of(shop: Drawn, families: [Family], page: Str) -> List<Family> {

@@ -38,9 +38,25 @@ spec fn lists_homes(
   }
 }
 
-// How many of the page's titles are the family's name, whether or not another family has it too.
+// Whether the title is the family's name, even if another family has it too. One that's no family's
+// name, and isn't empty, stands for that of the family that the listing's barcode identifies.
+spec fn counts_for(catalog: Catalog, listing: Listing, family: FamilyId) -> Bool {
+  if catalog.names_a_family(listing.title) { return catalog.has_name(family, listing.title) }
+  title = listing.title else return false
+  id = catalog.identify(listing.barcode) else return false
+  variant = catalog.variants.get(Int(id)) else return false
+  title.key != "" and are_namesakes(catalog, family, variant.family)
+}
+
 spec fn title_count(catalog: Catalog, listings: [Listing], page: Str, family: FamilyId) -> Int {
-  listings.count(listing => listing.page == page and catalog.has_name(family, listing.title))
+  listings.count(listing => listing.page == page and counts_for(catalog, listing, family))
+}
+
+// A page's titles are only compared if one of them names a family.
+spec fn goes_by_titles(catalog: Catalog, listings: [Listing], page: Str) -> Bool {
+  any listing in listings {
+    listing.page == page and catalog.names_a_family(listing.title)
+  }
 }
 
 spec fn is_listed(catalog: Catalog, listings: [Listing], page: Str, id: VariantId) -> Bool {
@@ -74,11 +90,12 @@ spec fn is_there(catalog: Catalog, listings: [Listing], page: Str, family: Famil
 }
 
 spec fn leads(catalog: Catalog, listings: [Listing], page: Str, family: FamilyId) -> Bool {
+  by_titles = goes_by_titles(catalog, listings, page)
   titles = title_count(catalog, listings, page, family)
   variants = variant_count(catalog, listings, page, family)
   is_there(catalog, listings, page, family) and every other: FamilyId {
-    title_count(catalog, listings, page, other) <= titles
-      and if titles == 0 or are_namesakes(catalog, other, family) {
+    (if by_titles { title_count(catalog, listings, page, other) <= titles })
+      and if not by_titles or are_namesakes(catalog, other, family) {
         variant_count(catalog, listings, page, other) <= variants
       }
   }
@@ -122,6 +139,7 @@ pub fn Layout.new(catalog: Catalog, market: Market) -> Layout {
   // A family that's outnumbered in a page's titles, and leads another, is never accepted there.
   claim every code: Text, family: FamilyId, rival: FamilyId {
     if result.places(code, family)
+        and goes_by_titles(catalog, market.listings, code)
         and title_count(catalog, market.listings, code, rival)
           > title_count(catalog, market.listings, code, family) {
       every other: Text { not leads(catalog, market.listings, other, family) }

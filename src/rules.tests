@@ -171,7 +171,9 @@ fn Rows.family_by_barcode(self, listing: ListingRow) -> Digit? {
 }
 
 fn Rows.title_count(self, page: Digit, family: Digit) -> Int {
-  @listings.count(listing => listing.page == page and @family_by_title(listing) == family)
+  here = @listings.filter(listing => listing.page == page and listing.title is not none)
+  if here.all(listing => @family_by_title(listing) is none) { return 0 }
+  here.count(listing => (@family_by_title(listing) else @family_by_barcode(listing)) == family)
 }
 
 fn Rows.variant_count(self, page: Digit, family: Digit) -> Int {
