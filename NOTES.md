@@ -1,9 +1,6 @@
 # Notes
 
 ## Open questions
-- **Should one title outweigh many that name no family?** It does. If a page's own listings say
-  "Oxford Erkek Gömlek" and one stray says "Chino", the page is Chino's, and its own listings are the
-  ones reported. Barcodes could decide wherever most titles name nothing.
 - **Should a family borrow a size that it doesn't make?** It does. If Slim comes in 38 and has no
   barcodes, and other shirts show M as 38, Slim's 38 is reported as a combination that the seller
   lacks, and as missing. It could be matched by its spelling, or left unmatched.
@@ -42,6 +39,9 @@ A *label* is the marketplace's name for a color or a size.
 ### Pages
 - A page is led by the family that the most of its listings name in their titles. If they name none,
   it's led by the one with the most variants by barcode. Equals lead together.
+- Where some title on a page names a family, each one there that names none counts as the name of the
+  family that its barcode identifies. An empty title, or one with no such barcode, counts for nothing.
+  This count only chooses the leader, and says who is outnumbered in rule 7.
 - A title that several families share is counted too, but puts none of them on the page. If it leads,
   the one with the most variants by barcode there does. If none has any, the page has no leader, and
   any category will do there.

@@ -304,8 +304,10 @@ data Page {
   // The families that a barcode or a title identifies, each with the variants that the barcodes do.
   // One that's listed twice counts once.
   families: Map<FamilyId, Set<VariantId>> = Map(),
-  // How many listings have each name as their title, by its key. Families may share a name.
+  // How many titles count as each name, by its key. Families may share a name.
   titles: Map<Text, Int> = Map(),
+  // Whether any title is itself a family's name.
+  goes_by_titles: Bool = false,
 }
 
 fn survey(catalog: Catalog, market: Market) -> Map<Text, Page> {
@@ -331,10 +333,8 @@ fn survey(catalog: Catalog, market: Market) -> Map<Text, Page> {
 fn Page.add(edit self, catalog: Catalog, listing: Listing) {
   claim @follows(old self, catalog, listing)
 
-  if listing.title is some(title) and not catalog.with_name(title).is_empty() {
-    @titles.get_or_insert(title.key, 0) += 1
-  }
-
+  if catalog.name_in(listing.title) is not none { @goes_by_titles = true }
+  if counted_name(catalog, listing) is some(name) { @titles.get_or_insert(name, 0) += 1 }
   if catalog.family_named(listing.title) is some(family) {
     _ = @families.get_or_insert(family, Set())
   }
@@ -343,12 +343,30 @@ fn Page.add(edit self, catalog: Catalog, listing: Listing) {
   @families.get_or_insert(catalog.variants[variant].family, Set()).add(variant)
 }
 
+// A title such as "Oxford Erkek Gömlek" names no family, so its barcode says whose it is.
+fn counted_name(catalog: Catalog, listing: Listing) -> Str? {
+  claim every family: FamilyId {
+    counts_for(catalog, listing, family)
+      == (result is some(key) and is_name_of(catalog, key, family))
+  }
+
+  claim if result is some(key) {
+    any family: FamilyId { is_name_of(catalog, key, family) }
+  }
+
+  if catalog.name_in(listing.title) is some(name) { return name }
+  if (try listing.title).key.is_empty() { return none }
+  variant = catalog.variants[try catalog.identify(listing.barcode)]
+  catalog.families[variant.family].name.key
+}
+
 // A shopper goes by the titles. Where those name no family, or several with one name, those with
 // the most variants lead.
 fn Page.leaders(self, catalog: Catalog) -> Set<FamilyId> {
   claim every family: FamilyId { result.has(family) == @is_led_by(catalog, family) }
 
-  most_titles = @titles.values().max() else return Set.of(@with_most_variants(@families.keys()))
+  if not @goes_by_titles { return Set.of(@with_most_variants(@families.keys())) }
+  most_titles = @titles.values().max() else panic("the title that names a family was counted")
   var leaders = Set<FamilyId>()
   by_name = @families.keys().group_by(id => copy catalog.families[id].name.key)
   prove every id, _ in @families { 0 <= Int(id) < catalog.families.size }

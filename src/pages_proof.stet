@@ -36,11 +36,13 @@ spec fn Page.has_known_titles(self, catalog: Catalog) -> Bool {
 }
 
 spec fn Page.counts(self, catalog: Catalog, listings: [Listing], code: Str) -> Bool {
-  @has_known_titles(catalog) and every family: FamilyId {
-    @titles_for(catalog, family) == title_count(catalog, listings, code, family)
-      and @variants_for(family) == variant_count(catalog, listings, code, family)
-      and @families.has(family) == is_there(catalog, listings, code, family)
-  }
+  @has_known_titles(catalog)
+    and @goes_by_titles == goes_by_titles(catalog, listings, code)
+    and every family: FamilyId {
+      @titles_for(catalog, family) == title_count(catalog, listings, code, family)
+        and @variants_for(family) == variant_count(catalog, listings, code, family)
+        and @families.has(family) == is_there(catalog, listings, code, family)
+    }
 }
 
 spec fn is_survey(pages: Map<Text, Page>, catalog: Catalog, listings: [Listing]) -> Bool {
@@ -48,6 +50,7 @@ spec fn is_survey(pages: Map<Text, Page>, catalog: Catalog, listings: [Listing])
     and every code: Text, family: FamilyId {
       pages.has(code)
         or title_count(catalog, listings, code, family) == 0
+          and not goes_by_titles(catalog, listings, code)
           and not is_there(catalog, listings, code, family)
     }
 }
@@ -68,23 +71,25 @@ spec fn has_listed_variants(pages: Map<Text, Page>, catalog: Catalog, listings: 
 // Whether this is the earlier page with one more listing.
 spec fn Page.follows(self, earlier: Page, catalog: Catalog, listing: Listing) -> Bool {
   identified = catalog.identify(listing.barcode)
-  (if earlier.has_known_titles(catalog) { @has_known_titles(catalog) }) and every family: FamilyId {
-    own = if identified is some(id) and catalog.variants.get(Int(id))?.family == family {
-      identified
-    } else {
-      none
-    }
-
-    is_named = catalog.family_named(listing.title) == family
-    is_new = own is some(id) and not earlier.has_variant(family, id)
-    @titles_for(catalog, family)
-        == earlier.titles_for(catalog, family) + Int(catalog.has_name(family, listing.title))
-      and @families.has(family) == (earlier.families.has(family) or is_named or is_new)
-      and @variants_for(family) == earlier.variants_for(family) + Int(is_new)
-      and every id: VariantId {
-        @has_variant(family, id) == (earlier.has_variant(family, id) or own == id)
+  (if earlier.has_known_titles(catalog) { @has_known_titles(catalog) })
+    and @goes_by_titles == (earlier.goes_by_titles or catalog.names_a_family(listing.title))
+    and every family: FamilyId {
+      own = if identified is some(id) and catalog.variants.get(Int(id))?.family == family {
+        identified
+      } else {
+        none
       }
-  }
+
+      is_named = catalog.family_named(listing.title) == family
+      is_new = own is some(id) and not earlier.has_variant(family, id)
+      @titles_for(catalog, family)
+          == earlier.titles_for(catalog, family) + Int(counts_for(catalog, listing, family))
+        and @families.has(family) == (earlier.families.has(family) or is_named or is_new)
+        and @variants_for(family) == earlier.variants_for(family) + Int(is_new)
+        and every id: VariantId {
+          @has_variant(family, id) == (earlier.has_variant(family, id) or own == id)
+        }
+    }
 }
 
 proof fn survey_grows(
@@ -111,7 +116,7 @@ proof fn survey_grows(
   prove every code: Text, family: FamilyId {
     title_count(catalog, listings, code, family)
       == title_count(catalog, earlier, code, family)
-        + Int(code == last.page and catalog.has_name(family, last.title))
+        + Int(code == last.page and counts_for(catalog, last, family))
   }
 
   prove every code: Text, family: FamilyId {
@@ -120,15 +125,26 @@ proof fn survey_grows(
         == variant_count(catalog, earlier, code, family)
   }
 
+  prove every code: Text {
+    goes_by_titles(catalog, listings, code)
+      == (goes_by_titles(catalog, earlier, code)
+        or code == last.page and catalog.names_a_family(last.title))
+  }
+
+  prove every code: Text, family: FamilyId {
+    code == last.page
+      or is_there(catalog, listings, code, family) == is_there(catalog, earlier, code, family)
+  }
+
   prove (before.get(last.page) else Page {}).counts(catalog, earlier, last.page)
   prove after[last.page].counts(catalog, listings, last.page)
 }
 
 spec fn Page.is_led_by(self, catalog: Catalog, family: FamilyId) -> Bool {
   @families.has(family)
-    and (every _, count in @titles { count <= @titles_for(catalog, family) })
+    and (not @goes_by_titles or every _, count in @titles { count <= @titles_for(catalog, family) })
     and every other, variants in @families {
-      if @titles.is_empty() or are_namesakes(catalog, other, family) {
+      if not @goes_by_titles or are_namesakes(catalog, other, family) {
         variants.size <= @variants_for(family)
       }
     }
@@ -152,7 +168,6 @@ proof fn leads_is_surveyed(
 
   if pages.get(code) is some(page) {
     prove page.counts(catalog, listings, code)
-    prove if not page.titles.is_empty() { page.titles.has(page.titles.keys()[0]) }
     prove every key, count in page.titles {
       any other: FamilyId { count == title_count(catalog, listings, code, other) }
     }
@@ -306,6 +321,10 @@ pub proof fn pages_ignore_order(catalog: Catalog, a: [Listing], b: [Listing]) {
       and variant_count(catalog, a, page, family) == variant_count(catalog, b, page, family)
   } by {
     counts_ignore_order(catalog, a, b, page, family)
+  }
+
+  prove every page: Text {
+    goes_by_titles(catalog, a, page) == goes_by_titles(catalog, b, page)
   }
 
   prove every page: Text, family: FamilyId {
