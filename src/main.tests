@@ -458,6 +458,32 @@ test "one stray with an exact title doesn't take over a page of longer titles" w
   })
 }
 
+test "a failed lookup is no barcode, in either export" with scenarios {
+  variants = """
+    OX-M,Oxford,Gömlek,Mavi,M,101
+    OX-L,Oxford,Gömlek,Mavi,L,#N/A
+    KT-M,Keten,Gömlek,Mavi,M,#YOK
+    KT-L,Keten,Gömlek,Mavi,L,#YOK
+    """
+
+  listings = """
+    L1,P1,Oxford,Mavi,M,101
+    L2,P1,Oxford,Mavi,L,#yok
+    L3,P2,Keten,Mavi,M,#N/A
+    L4,P2,Keten,Mavi,L,#n/a
+    """
+
+  with_tool(() => {
+    write_titled(variants, listings)
+    expect run_command("check seller market") == CommandResult {
+      stdout: """
+        Matched 4 of 4 listings, and found 0 problems.
+
+        """,
+    }
+  })
+}
+
 fn csv_rows(command: Str) -> List<List<Text>> {
   text = run_command("{command} seller market --csv").stdout
   var rows = List<List<Text>>(), reader = csv.reader(text.trim_prefix("\u{feff}"), ',')
