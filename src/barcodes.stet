@@ -19,7 +19,7 @@ spec fn is_key_of(key: [u8], text: [u8]) -> Bool {
 
 spec fn is_placeholder(text: Str) -> Bool {
   (every byte in text.bytes { byte == '0' })
-    or text.lower_ascii() is "-" | "yok" | "n/a" | "none" | "null"
+    or text.lower_ascii() is "-" | "yok" | "n/a" | "none" | "null" | "#n/a" | "#yok"
 }
 
 pub fn Barcode.read(row: Row, column: Column) -> Barcode? {

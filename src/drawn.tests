@@ -138,7 +138,7 @@ fn respelled(edit rng: Rng, key: Str) -> Text {
 
 fn rewritten(edit rng: Rng, barcode: Str) -> Text {
   if barcode == "" {
-    ["", "-", "YOK", "0"][rng.below(4)]
+    ["", "-", "YOK", "0", "#N/A", "#n/a", "#YOK", "#Yok"][rng.below(8)]
   } else {
     "0".repeat(rng.below(3)) + barcode
   }
