@@ -4,6 +4,9 @@
 - **Should a family borrow a size that it doesn't make?** It does. If Slim comes in 38 and has no
   barcodes, and other shirts show M as 38, Slim's 38 is reported as a combination that the seller
   lacks, and as missing. It could be matched by its spelling, or left unmatched.
+- **Should a spreadsheet's other errors be no barcode too?** Only `#N/A` and `#YOK` are, so `#REF!` or
+  `#DEĞER!` still counts as a barcode. And `#N/A` is an ordinary page id, so the listings that have it
+  are taken to share a page. Such exports could be refused, as those with rounded codes are.
 
 ## Rules that must always hold
 1. Two different variants are never matched to the same color and size on a page, whatever their
@@ -30,8 +33,9 @@ A *label* is the marketplace's name for a color or a size.
 - A heading is the one exception to rule 3. It may be in Turkish or English case, so SIZE is size.
 - SKUs, listing ids and page ids are compared exactly, apart from spaces around them.
 - The same family name in two categories is two families.
-- Zeros in front of a numeric barcode don't count. `-`, `yok`, `n/a`, `none`, `null` and `0` are no
-  barcode. Check digits aren't tested, since sellers make up codes of their own.
+- Zeros in front of a numeric barcode don't count. `-`, `yok`, `n/a`, `none`, `null`, `0`, `#N/A` and
+  `#YOK` are no barcode, in capitals or small letters. Check digits aren't tested, since sellers make
+  up codes of their own.
 - A barcode, an id, a family or a category that a spreadsheet has rounded, such as 8,69E+12, gets the
   export refused.
 - `--csv` writes codes unchanged, so Excel may show the SKU 007 as 7.

@@ -4,8 +4,9 @@ import ./sheet { Column, Row, is_digits, is_rounded }
 // A barcode as it was written, and the key that it's compared by.
 pub type Barcode { pub readonly text: Text, pub readonly key: Text }
 
-// What people type where a barcode is required and they have none.
-const placeholders: List<Text> = ["", "-", "yok", "n/a", "none", "null"]
+// What people type where a barcode is required and they have none, and what a spreadsheet writes
+// where a lookup has failed.
+const placeholders: List<Text> = ["", "-", "yok", "n/a", "none", "null", "#n/a", "#yok"]
 
 // Whether the key is the text itself, or for a number, its digits from the first that isn't 0.
 spec fn is_key_of(key: [u8], text: [u8]) -> Bool {
