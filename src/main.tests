@@ -484,6 +484,39 @@ test "a failed lookup is no barcode, in either export" with scenarios {
   })
 }
 
+test "a size that's spelled like the family's own isn't borrowed as one that it lacks"
+    with scenarios {
+  variants = """
+    OX-M,Oxford,Gömlek,Mavi,M,101
+    OX-L,Oxford,Gömlek,Mavi,L,102
+    SL-38,Slim,Gömlek,Mavi,38,
+    KT-M,Keten,Gömlek,Mavi,M,
+    """
+
+  listings = """
+    L1,P1,Oxford,Mavi,38,101
+    L2,P1,Oxford,Mavi,40,102
+    L3,P2,Slim,Mavi,38,
+    L4,P3,Keten,Mavi,38,
+    L5,P3,Keten,Mavi,40,
+    """
+
+  with_tool(() => {
+    write_titled(variants, listings)
+    expect run_command("matches seller market --csv") == CommandResult {
+      stdout: """
+        \u{feff}listing,page,color,size,sku,result
+        L1,P1,Mavi,38,OX-M,by_barcode
+        L2,P1,Mavi,40,OX-L,by_barcode
+        L3,P2,Mavi,38,,unmatched
+        L4,P3,Mavi,38,KT-M,by_category_size
+        L5,P3,Mavi,40,,not_made
+
+        """,
+    }
+  })
+}
+
 fn csv_rows(command: Str) -> List<List<Text>> {
   text = run_command("{command} seller market --csv").stdout
   var rows = List<List<Text>>(), reader = csv.reader(text.trim_prefix("\u{feff}"), ',')

@@ -65,6 +65,13 @@ test "a size is borrowed from the category, and from no other" {
   expect result_for("P,Red,40,", "T,Keten,Pantolon,Bej,L,9", "t,Q,Beige,40,9") == "unmatched"
 }
 
+test "a family with barcodes doesn't borrow a size that it lacks for one that it makes" {
+  variants = "T,Slim,Gömlek,Bej,S,8\nU,Slim,Gömlek,Bej,38,"
+  expect result_for("Q,Beige,38,", variants, "t,Q,Beige,36,8") == "unmatched"
+  expect result_for("Q,Beige,38,", "{variants}\nV,Slim,Gömlek,Bej,M,", "t,Q,Beige,36,8")
+    == "V by_category_size"
+}
+
 test "a listing whose labels mean another variant isn't matched" {
   expect result_for("P,Red,36,3") == "wrong_option"
   expect result_for("P,Red,36,5") == "wrong_option"
