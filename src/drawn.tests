@@ -15,7 +15,8 @@ pub data Drawn { variants: List<Variant> = [], listings: List<Listing> = [] }
 
 const names: List<Text> = ["ilgi", "ılgı", "ipek", "keten", "oxford"]
 
-// The seller uses the first three of each, and the marketplace any.
+// The seller uses the first three of each, or sizes some families in numbers. The marketplace uses
+// any.
 const colors: List<Text> = ["kır", "kir", "mavi", "gray", "brown", "blue"]
 const sizes: List<Text> = ["s", "m", "l", "36", "38", "40", "42"]
 
@@ -23,6 +24,7 @@ const sizes: List<Text> = ["s", "m", "l", "36", "38", "40", "42"]
 pub fn Drawn.new(seed: u64, tag: Str = "") -> Drawn {
   var rng = random.new(seed), drawn = Drawn {}
   has_titles = rng.below(2) == 0
+  is_complete = rng.below(8) == 0  // Each variant has a barcode, and a listing that carries it.
   usual_shifts = [[3, 3, 0, 1][rng.below(4)], 3 + rng.below(2)]
   for number in 0..1 + rng.below(names.size) {
     category = if rng.below(4) == 0 { 1 } else { 0 }
@@ -33,7 +35,7 @@ pub fn Drawn.new(seed: u64, tag: Str = "") -> Drawn {
 
     page = "{tag}P{if rng.below(4) == 0 { rng.below(number + 1) } else { number }}"
     size_shift = if rng.below(4) == 0 { rng.below(5) } else { usual_shifts[category] }
-    drawn.add_family(edit rng, tag, family, page, size_shift)
+    drawn.add_family(edit rng, tag, family, page, size_shift, is_complete)
   }
 
   for edit listing in drawn.listings {
@@ -51,10 +53,11 @@ fn Drawn.add_family(
   family: Family,
   page: Str,
   size_shift: Int,
+  is_complete: Bool,
 ) {
   is_split = rng.below(3) == 0
-  fewest_listings = rng.below(2)
-  barcode_odds = rng.below(5)
+  first_size = if rng.below(5) == 0 { 3 } else { 0 }
+  barcode_odds = if is_complete { 4 } else { rng.below(5) }
   name = if rng.below(6) == 0 { tag + names[rng.below(names.size)] } else { family.name }
   long_title_odds = [0, 0, 1, 4][rng.below(4)]
   labels = [[0, 1, 2], [3, 4, 5], [4, 5, 3], [3, 5, 5]][rng.below(4)]
@@ -63,15 +66,22 @@ fn Drawn.add_family(
       for _ in 0..[0, 0, 0, 0, 1, 1, 1, 1, 1, 1, 1, 2][rng.below(12)] {
         barcode = if rng.below(4) < barcode_odds { "{tag}{100 + @variants.size}" } else { "" }
         sku = "{tag}V{@variants.size}"
-        @variants.push(Variant { sku, family, color: colors[color], size: sizes[size], barcode })
-        for _ in 0..[fewest_listings, 1, 1, 1, 1, 1, 1, 2][rng.below(8)] {
+        @variants.push(Variant {
+          sku,
+          family,
+          color: colors[color],
+          size: sizes[first_size + size],
+          barcode,
+        })
+
+        for _ in 0..[Int(is_complete), 1, 1, 1, 1, 1, 1, 2][rng.below(8)] {
           @listings.push(Listing {
             code: "{tag}L{@listings.size}",
             page: if is_split { "{page}-{color}" } else { page },
             title: if rng.below(4) < long_title_odds { "{name} erkek" } else { name },
             color: colors[labels[color]],
             size: sizes[size + size_shift],
-            barcode: if rng.below(5) == 0 { "" } else { barcode },
+            barcode: if not is_complete and rng.below(5) == 0 { "" } else { barcode },
           })
         }
       }

@@ -182,7 +182,10 @@ pub fn Model.size(self, listing: Listing, family: Family) -> Reading {
   if has_label(wider, label)
       and settled(own).all(vote => meaning(wider, vote.label) == vote.value) {
     size = meaning(wider, label) else return :disputed
-    if not settled(own).any(vote => vote.value == size) { return :means(size, "category") }
+    if not settled(own).any(vote => vote.value == size) {
+      if @has_size(family, label) and not @has_size(family, size) { return :unknown }
+      return :means(size, "category")
+    }
   }
 
   known = settled(if own.is_empty() { wider } else { own })

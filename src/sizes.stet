@@ -153,6 +153,13 @@ pub fn Sizes.read(self, catalog: Catalog, family: FamilyId, label: Name) -> Read
     size.key == label.key or @knows(catalog.families[family].category.key, label.key, size.key)
   }
 
+  // A label that's spelled like a size that the family makes is never borrowed as one that it
+  // lacks.
+  claim if result is :means(size, :category)
+      and catalog.families[family].size_named(label) is not none {
+    catalog.families[family].size_named(size) is not none
+  }
+
   by_spelling = if catalog.families[family].size_named(label) is some(size) {
     Reading.means(size, :spelling)
   } else {
