@@ -1,9 +1,6 @@
 # Notes
 
 ## Open questions
-- **Should a family borrow a size that it doesn't make?** It does. If Slim comes in 38 and has no
-  barcodes, and other shirts show M as 38, Slim's 38 is reported as a combination that the seller
-  lacks, and as missing. It could be matched by its spelling, or left unmatched.
 - **Should a spreadsheet's other errors be no barcode too?** Only `#N/A` and `#YOK` are, so `#REF!` or
   `#DEĞER!` still counts as a barcode. And `#N/A` is an ordinary page id, so the listings that have it
   are taken to share a page. Such exports could be refused, as those with rounded codes are.
@@ -67,6 +64,8 @@ A *label* is the marketplace's name for a color or a size.
 - Two variants can give a color label a meaning of its own on their page. Sizes are family-wide.
 - A category's sizes are learned in the same way, with a vote for each family. A family borrows one
   only if all its own sizes agree with the category's, and it has no label for that size.
+- A label that would borrow a size that the family doesn't make, and is spelled like one that it does
+  make, is left untranslated.
 - A size is matched by its spelling only if none of the family's sizes is known to be translated.
   A family with no barcodes goes by its category in this.
 

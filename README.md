@@ -106,6 +106,7 @@ Learning:
   say, unless it's a second label that rests on one voter and isn't the seller's own word.
 - A listing is matched only if its size is spelled like the variant's, or a barcode in that
   variant's own category shows the same label on the same size.
+- A label that's spelled like a size that a family makes is never borrowed as one that it lacks.
 - For one seller's export, two marketplaces whose barcodes teach the same in a category get the same
   sizes there, whatever they teach in any other. Another category's listings can still take over a
   page, so that the barcodes there stop teaching, or keep a listing on a merged page from matching.

@@ -1,11 +1,11 @@
 // Learns sizes. Each category is learned apart, since 38 is a shirt's M and a pair of trousers' XL.
-import ./catalog { Catalog, FamilyId }
+import ./catalog { Catalog, Family, FamilyId }
 import ./charts {
   Chart, Entry, Vote, charts_are_alike, has_ballot, have_same_ballots, shuffled_votes_are_the_same,
 }
 import ./counting { distinct, is_counted, same_count }
 import ./evidence {
-  Reading, Sighting, Source, family_shows_size, of_family, on_page, shows_size, shuffled_alike,
+  Reading, Sighting, family_shows_size, of_family, on_page, shows_size, shuffled_alike,
 }
 import ./names { Name }
 
@@ -168,22 +168,32 @@ pub fn Sizes.read(self, catalog: Catalog, family: FamilyId, label: Name) -> Read
 
   category = @categories.get(catalog.families[family].category.key) else return by_spelling
   own = category.families.get(family) else {
-    if category.chart.entries.get(label.key) is some(entry) { return reading_of(entry, :category) }
+    if category.chart.entries.get(label.key) is some(entry) {
+      return borrowed(catalog.families[family], entry)
+    }
+
     return if category.keeps_spelling { by_spelling } else { :unknown }
   }
 
-  if own.chart.entries.get(label.key) is some(entry) { return reading_of(entry, :family) }
+  if own.chart.entries.get(label.key) is some(entry) { return own_reading(entry) }
   if own.follows_category and category.chart.entries.get(label.key) is some(entry) {
     size = entry.meaning else return :disputed
-    if own.chart.label_for(size) is none { return :means(size, :category) }
+    if own.chart.label_for(size) is none { return borrowed(catalog.families[family], entry) }
   }
 
   // Where the seller's M is shown as S, an L is unlikely to be an L.
   if own.keeps_spelling { by_spelling } else { :unknown }
 }
 
-fn reading_of(entry: Entry, source: Source) -> Reading {
-  if entry.meaning is some(size) { :means(size, source) } else { :disputed }
+fn own_reading(entry: Entry) -> Reading {
+  if entry.meaning is some(size) { :means(size, :family) } else { :disputed }
+}
+
+// If other shirts show M as 38, and this one comes in 38 but not in M, either could be meant.
+fn borrowed(family: Family, entry: Entry) -> Reading {
+  size = entry.meaning else return :disputed
+  is_in_doubt = family.size_named(size) is none and family.size_named(entry.label) is not none
+  if is_in_doubt { :unknown } else { :means(size, :category) }
 }
 
 pub fn Sizes.is_odd_page(self, catalog: Catalog, page: Str, family: FamilyId) -> Bool {
