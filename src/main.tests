@@ -89,6 +89,15 @@ test "an export that can't be read ends with 2" with scenarios {
   })
 }
 
+test "one column can't be both the color and the size" with scenarios {
+  with_tool(() => {
+    expect run_command("check seller market --color-column size") == CommandResult {
+      exit_code: 2,
+      stderr: "variants: market:1: the column \"size\" can't be both the color and the size\n",
+    }
+  })
+}
+
 test "a damaged export is read or refused, and never crashes the tool" (
   position: u16,
   byte: u8?,
