@@ -11,6 +11,23 @@ test "the option columns may have the marketplace's own headings" {
   expect read_in.listings.map(listing => listing.options.text()) == ["Navy / (blank)"]
 }
 
+test "an export is refused just when both options come to one column, however they're named" {
+  headings = ["Renk", "BEDEN", "Fit_Type"]
+  export = "listing,page,barcode,{headings.join(",")}\nL1,P1,,0,1,2"
+
+  // Each name that an option may be given, and the position of the column that it finds.
+  named: List<(Text?, Int)> = [("RENK", 0), ("Beden", 1), ("fit type", 2), ("FIT_TYPE", 2)]
+  (color, color_at) = each(named + [(none, 0)])
+  (size, size_at) = each(named + [(none, 1)])
+  if color_at == size_at {
+    expect Market.read(export, OptionHeadings { color, size }) fails BadExport(refusal)
+      and refusal.message.contains(headings[color_at])
+  } else {
+    read_in = Market.read(export, OptionHeadings { color, size })
+    expect read_in.listings[0].options.text() == "{color_at} / {size_at}"
+  }
+}
+
 test "a listing needs a page" {
   expect Market.read("İlan;Sayfa;Renk;Beden;Barkod\nL1;;Mavi;M;") fails BadExport {
     line: 2,
