@@ -51,11 +51,12 @@ Both are UTF-8 CSV with headings, separated by commas, semicolons or tabs. Other
 | both | barcode | barkod | yes |
 
 If the marketplace has other headings for its options, name them, as in
-`--color-column Shade --size-column Fit`. A page is for the family whose name is the title of the most
-of its listings, even with no barcodes. Where some title names a family, a longer one such as "Oxford
-Erkek Gömlek" counts for the family that its barcode identifies. Without barcodes, only exact titles
-count, so one stray that has an exact title can still take over such a page. NOTES.md has the rules for
-pages, learning and matching.
+`--color-column Shade --size-column Fit`. One column can't be both.
+
+A page is for the family whose name is the title of the most of its listings, even with no barcodes.
+Where some title names a family, a longer one such as "Oxford Erkek Gömlek" counts for the family that
+its barcode identifies. Without barcodes, only exact titles count, so one stray that has an exact title
+can still take over such a page. NOTES.md has the rules for pages, learning and matching.
 
 ## What `check` reports
 The first seven may send the wrong item.

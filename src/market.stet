@@ -19,6 +19,7 @@ pub fn Market.read(bytes: [u8], headings: OptionHeadings = OptionHeadings {}) ->
   title = export.optional_column(["title", "başlık", "ürün adı"])
   color = export.column(named_or(headings.color, ["color", "colour", "renk"]))
   size = export.column(named_or(headings.size, ["size", "beden"]))
+  export.check_distinct(color, size, "the color and the size")
   barcode = export.column(["barcode", "barkod"])
 
   Market {

@@ -87,6 +87,13 @@ pub fn Sheet.id_column(self, headings: [Str]) -> Column {
   column
 }
 
+// Two names can find one column, as Beden and the usual headings for sizes do.
+pub fn Sheet.check_distinct(self, a: Column, b: Column, roles: Str) {
+  if a.position == b.position {
+    fail @header.error("the column \"{a.heading}\" can't be both {roles}")
+  }
+}
+
 pub fn Row.cell(self, column: Column) -> Str { @cells[column.position] }
 
 // A cell that tells things apart, such as an id or a barcode.
