@@ -41,3 +41,8 @@ try 'variant("S" n ",F,C,R" n ",S," n); listing(n ",P" n ",R" n ",S," n)
 # Every variant has the same barcode, and a family of its own.
 try 'variant(n ",F" n ",C,,,1"); listing(n ",P,,,1")' \
   'Matched 0 of 150,000 listings, and found 150,002 problems.'
+
+# Every family is on one page, with a color and a label of its own, and one size with no barcode.
+try 'variant("S" n ",F" n ",C,R" n ",S," n); listing("S" n ",P,Red" n ",S," n)
+  variant("M" n ",F" n ",C,R" n ",M,"); listing("M" n ",P,Red" n ",M,")' \
+  'Matched 300,000 of 300,000 listings, and found 1 problem.'
