@@ -6,9 +6,10 @@ set -e
 # Takes awk statements that add the rows for each n, and the summary that check has to end with.
 try() {
   awk 'function variant(row) { print row > "seller.csv" }
-    function listing(row) { print row > "market.csv" }
+    function listing(row, title) { print row "," title > "market.csv" }
     BEGIN {
-      variant("sku,family,category,color,size,barcode"); listing("listing,page,color,size,barcode")
+      variant("sku,family,category,color,size,barcode")
+      listing("listing,page,color,size,barcode", "title")
       for (n = 1; n <= 150000; n++) { '"$1"' }
     }'
   code=0
@@ -46,3 +47,23 @@ try 'variant(n ",F" n ",C,,,1"); listing(n ",P,,,1")' \
 try 'variant("S" n ",F" n ",C,R" n ",S," n); listing("S" n ",P,Red" n ",S," n)
   variant("M" n ",F" n ",C,R" n ",M,"); listing("M" n ",P,Red" n ",M,")' \
   'Matched 300,000 of 300,000 listings, and found 1 problem.'
+
+# The same, but the families share one color, so any of them could be meant.
+try 'variant("S" n ",F" n ",C,Mavi,S," n); listing("S" n ",P,Blue" n ",S," n)
+  variant("M" n ",F" n ",C,Mavi,M,"); listing("M" n ",P,Blue" n ",M,")' \
+  'Matched 150,000 of 300,000 listings, and found 300,001 problems.'
+
+# Every family is on one page with its own color, and has a listing that fits none of them. Each
+# title is different, and names no family.
+try 'variant(n ",F" n ",C,R" n ",S," n); listing("S" n ",P,R" n ",S," n, "Shirt " n)
+  listing("M" n ",P," (n % 2 ? "R" n ",M," : "Pink" n ",S,"), "Blouse " n)' \
+  'Matched 150,000 of 300,000 listings, and found 150,001 problems.'
+
+# Every family is on one page with the same color, and only the titles tell them apart.
+try 'variant(n ",F" n ",C,Mavi,S" n ","); listing(n ",P,Mavi,S" n ",", "F" n)' \
+  'Matched 150,000 of 150,000 listings, and found 1 problem.'
+
+# Every family has the same name and color, and a category and a page of its own.
+try 'variant("S" n ",F,C" n ",Mavi,S," n); listing("S" n ",P" n ",Mavi,S," n, "F")
+  variant("M" n ",F,C" n ",Mavi,M,"); listing("M" n ",P" n ",Mavi,S,", "F")' \
+  'Matched 300,000 of 300,000 listings, and found 300,000 problems.'
