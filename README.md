@@ -31,9 +31,11 @@ Add `--csv` for a spreadsheet. The exit code is 1 if `check` finds a problem, 2 
 command line is refused, and 3 if the output can't be written. A closed pipe, as with `| head`, ends
 it quietly with 141.
 
-A million variants and as many listings take about 7 seconds and 2 GB. A page that merges thousands
-of families is slower if their labels all differ: 8,000 of them take about 6 seconds, and twice as
-many take four times as long. In a table, one very long cell widens every row, which `--csv` avoids.
+A million variants and as many listings take about 10 seconds and 2 GB. The time grows in step with
+the rows, even on a page that merges thousands of families with colors and labels of their own. The
+exception is a page where thousands of families share a color and each has its own sizes: 4,000 of
+them take 3 seconds, and twice as many take four times as long. In a table, one very long cell widens
+every row, which `--csv` avoids.
 
 ## The exports
 Both are UTF-8 CSV with headings, separated by commas, semicolons or tabs. Other columns are ignored.
@@ -147,4 +149,4 @@ Generated shops are translated, split, merged and given mistakes. On those:
 
 Reading the exports and the wording of the report have examples, and rounded codes are tried on drawn
 numbers. Scripts run the program, within a time limit, on 200,000 variants with titles and without,
-and on shops that pile everything on one page, combination, color, family or barcode.
+and on shops that pile everything on one page, combination, color, family, name or barcode.

@@ -15,7 +15,7 @@ pub spec fn Variant.has_barcode(self, key: Str) -> Bool { @barcode is some(own) 
 pub type Family {
   pub readonly name: Name,
   pub readonly category: Name,
-  colors: Map<Text, Name> = Map(),
+  pub readonly colors: Map<Text, Name> = Map(),
   sizes: Map<Text, Name> = Map(),
 }
   claim every key, color in @colors { color.key == key }

@@ -1,8 +1,9 @@
 // Decides which variant each listing offers.
 import ./catalog { Catalog, FamilyId, Variant, VariantId }
+import ./color_index { ColorIndex }
 import ./colors { colors_ignore_order }
-import ./evidence { Sighting, is_attested, lesson_of, lessons, lessons_ignore_order }
-import ./glossary { Glossary, Translation }
+import ./evidence { Reading, Sighting, is_attested, lesson_of, lessons, lessons_ignore_order }
+import ./glossary { Glossary }
 import ./market { Listing, Market }
 import ./options { Options }
 import ./outcomes { Combination, Outcome, combination_of, settle }
@@ -279,7 +280,7 @@ fn question_of(catalog: Catalog, listing: Listing) -> Question {
   Question { combination: combination_of(listing), title: catalog.name_in(listing.title), barcode }
 }
 
-// Each question is answered once, since that can take a look at every family on the page.
+// Each question is answered once, since that can take a look at every family that has its color.
 fn answer_all(
   catalog: Catalog,
   layout: Layout,
@@ -291,6 +292,7 @@ fn answer_all(
   claim are_safe(catalog, layout, glossary, result)
   claim are_answers(catalog, layout, glossary, result)
 
+  index = ColorIndex(catalog, glossary.colors)
   var answers = Map<Question, Outcome>()
   for listing in listings {
     invariant are_safe(catalog, layout, glossary, answers)
@@ -299,7 +301,7 @@ fn answer_all(
     if catalog.identify(listing.barcode) is not none { continue }
     question = question_of(catalog, listing)
     if answers.has(question) { continue }
-    outcome = by_options(catalog, layout, glossary, listing)
+    outcome = by_options(catalog, layout, glossary, index, listing)
     prove every other: Listing {
       if question.is_of(catalog, other) { is_answer(catalog, layout, glossary, other, outcome) }
     } by {
@@ -315,8 +317,14 @@ fn answer_all(
 }
 
 // Matches a listing that no barcode identifies, if just one variant on its page could be meant.
-fn by_options(catalog: Catalog, layout: Layout, glossary: Glossary, listing: Listing) -> Outcome {
-  proved require layout.has_names_of(catalog)
+fn by_options(
+  catalog: Catalog,
+  layout: Layout,
+  glossary: Glossary,
+  index: ColorIndex,
+  listing: Listing,
+) -> Outcome {
+  proved require layout.has_names_of(catalog), index.covers(catalog, glossary.colors)
 
   claim result is not :wrong_page(_) | :wrong_option(_)
   claim if result is :matched(id) { may_carry_barcode(catalog, id, listing) }
@@ -339,8 +347,9 @@ fn by_options(catalog: Catalog, layout: Layout, glossary: Glossary, listing: Lis
 
   families = layout.families_for(catalog, listing) else return :stray_title
   var possible: VariantId? = none, ruled_out: VariantId? = none
-  var unread = List<(FamilyId, Translation)>()
-  for family in families {
+  var unread = List<(FamilyId, Reading)>(), reader_count = 0
+  asked = index.shortlist(families, listing.options.color)
+  for family in asked {
     invariant if possible is some(id) {
       may_carry_barcode(catalog, id, listing)
         and size_is_known(catalog, glossary, listing, id)
@@ -356,25 +365,28 @@ fn by_options(catalog: Catalog, layout: Layout, glossary: Glossary, listing: Lis
     invariant if all_can_read(catalog, layout, glossary, listing) { unread.is_empty() }
 
     invariant every other in families {
-      (not _rest.has(other) and meaning_for(catalog, glossary, listing, other) is none)
+      (asked.has(other)
+          and not _rest.has(other)
+          and meaning_for(catalog, glossary, listing, other) is none)
         == any pair in unread { pair.0 == other }
     }
 
     invariant every pair in unread {
       families.has(pair.0)
         and 0 <= Int(pair.0) < catalog.families.size
-        and pair.1.color
-          == glossary.colors.read(catalog, listing.page, pair.0, listing.options.color)
+        and pair.1 == glossary.colors.read(catalog, listing.page, pair.0, listing.options.color)
     }
 
+    if not families.has(family) { continue }
     var translation = glossary.translate(catalog, listing, family)
     if glossary.sizes.is_odd_page(catalog, listing.page, family) { translation.size = :disputed }
     prove translation.options() == meaning_for(catalog, glossary, listing, family)
     options = translation.options() else {
-      unread.push((family, translation))
+      unread.push((family, translation.color))
       continue
     }
 
+    reader_count += 1
     candidates = catalog.with_options(family, options)
     spec before = possible
     prove if before is some(id) {
@@ -417,7 +429,14 @@ fn by_options(catalog: Catalog, layout: Layout, glossary: Glossary, listing: Lis
 
   if possible is some(id) {
     variant = catalog.variants[id]
-    has_rival = unread.any(((family, partial)) => may_also_offer(catalog, family, partial, variant))
+    has_rival = unread.any(((family, color)) => may_also_offer(catalog, family, color, variant))
+      or index.shortlist(families, variant.options.color).any(family => {
+        // A family that wasn't asked knows nothing of the color's label.
+        families.has(family)
+          and not asked.has(family)
+          and may_also_offer(catalog, family, :unknown, variant)
+      })
+
     prove every pair in unread {
       may_also_offer(catalog, pair.0, pair.1, variant)
         == is_unread_rival(catalog, glossary, listing, pair.0, variant)
@@ -429,7 +448,7 @@ fn by_options(catalog: Catalog, layout: Layout, glossary: Glossary, listing: Lis
   }
 
   if ruled_out is some(id) { return :wrong_barcode(id) }
-  if unread.is_empty() { :not_made } else { :unknown_options }
+  if reader_count == families.size { :not_made } else { :unknown_options }
 }
 
 // Chooses one to name in the report, in a way that the order of the rows can't change.
@@ -446,13 +465,8 @@ fn barcodes_agree(catalog: Catalog, listing: Listing, variant: Variant) -> Bool 
 
 // On a merged page, a family that hasn't learned a label isn't ruled out by that. The listing could
 // be its own, if it comes in the color that the label means to the other family.
-fn may_also_offer(
-  catalog: Catalog,
-  family: FamilyId,
-  partial: Translation,
-  variant: Variant,
-) -> Bool {
-  color = match partial.color {
+fn may_also_offer(catalog: Catalog, family: FamilyId, reading: Reading, variant: Variant) -> Bool {
+  color = match reading {
     :means(known, _) => known
     :unknown => variant.options.color
     :disputed => return true

@@ -1,6 +1,6 @@
 #!/bin/sh
 # Runs the built program on shops that pile everything on one page, combination or color. Each takes
-# about a second, and would take minutes if each row were compared with the whole pile.
+# a few seconds, and would take minutes if each row were compared with the whole pile.
 set -e
 
 # Takes awk statements that add the rows for each n, and the summary that check has to end with.
