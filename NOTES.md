@@ -86,3 +86,5 @@ A *label* is the marketplace's name for a color or a size.
 - A missing variant is reported on a page where its color is matched, or else on one of its family's.
   Of several pages, or several variants that a wrong barcode's options mean, the id that sorts first
   is named.
+- A missing variant is said to be perhaps one of its page's unmatched listings whenever the page has
+  any, whatever their titles.

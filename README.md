@@ -90,7 +90,7 @@ Names and barcodes:
   joined to its letter. This takes as given that Unicode folds no other character to an i, which a
   test tries on every character.
 - A barcode loses nothing but the zeros in front of a number, and only a placeholder counts as none.
-- A barcode identifies a variant just when no other has it. A title names a family just when no
+- A barcode identifies a variant just when no other has it. A title identifies a family just when no
   other has that name. A family's colors and sizes are just those of its variants.
 
 Pages:
@@ -100,7 +100,8 @@ Pages:
 - A listing that a barcode identifies is taken to be on the wrong page just when its page isn't for
   that variant's family, and `check` then reports it so.
 - A family that's outnumbered in a page's titles, and leads another page, is never accepted there,
-  even if several families share the name that outnumbers it.
+  even if several families share the name that outnumbers it. Where some title on the page names a
+  family, one that names none is counted by its barcode, both for this and for who leads.
 - No listing is matched to a family that its page isn't for. If its title is the name of such
   families alone, and no barcode identifies it, it isn't matched at all.
 
@@ -147,6 +148,8 @@ Generated shops are translated, split, merged and given mistakes. On those:
 - The program prints each match, translation and finding, and `check` ends with 1 just when it has
   a finding.
 
-Reading the exports and the wording of the report have examples, and rounded codes are tried on drawn
-numbers. Scripts run the program, within a time limit, on 200,000 variants with titles and without,
+Reading the exports and the wording of the report have examples. Rounded codes are tried on drawn
+numbers, and the color and size columns under each pair of several names.
+
+Scripts run the program, within a time limit, on 200,000 variants with titles and without,
 and on shops that pile everything on one page, combination, color, family, name or barcode.
