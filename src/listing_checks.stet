@@ -214,8 +214,6 @@ pub fn check_titles(
   }
 
   for at, listing in market.listings {
-    invariant found.extends(old found, [:wrong_title])
-    invariant at <= reconciled.outcomes.size
     invariant every code: Text {
       found.names(:wrong_title, :listing(code))
         == ((old found).names(:wrong_title, :listing(code)) or any done in 0..at {

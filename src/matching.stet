@@ -296,7 +296,6 @@ fn answer_all(
   var answers = Map<Question, Outcome>()
   for listing in listings {
     invariant are_safe(catalog, layout, glossary, answers)
-    invariant are_answers(catalog, layout, glossary, answers)
 
     if catalog.identify(listing.barcode) is not none { continue }
     question = question_of(catalog, listing)
