@@ -4,6 +4,8 @@
 - **Should a spreadsheet's other errors be no barcode too?** Only `#N/A` and `#YOK` are, so `#REF!` or
   `#DEĞER!` still counts as a barcode. And `#N/A` is an ordinary page id, so the listings that have it
   are taken to share a page. Such exports could be refused, as those with rounded codes are.
+- **Should `options` list a label as `unsettled` where the barcodes go against its given meaning?** It
+  doesn't, since there's nothing to fill in. It shows the given meaning, and `check` has the conflict.
 
 ## Rules that must always hold
 1. Two different variants are never matched to the same color and size on a page, whatever their
@@ -12,13 +14,16 @@
 3. Changing case never mixes up dotted and dotless letters: KIR is kır, and never kir.
 4. A listing is never matched to a variant that its barcode says it isn't.
 5. Nothing drops out silently: each variant and each listing is matched, or is in the report.
-6. The order of the rows in an export never changes what's matched, what's reported or what a label
+6. The order of the rows in a file never changes what's matched, what's reported or what a label
    is taken to mean. It only decides the order of what's printed, and which spelling is shown.
 7. A family that's outnumbered in a page's titles, and leads another page, is never accepted as
    merged there.
 8. A listing is never matched to a variant of a family that's on the wrong page there.
 9. A listing whose title names a family is never matched to a family of another name, unless its
    barcode identifies that variant and `check` reports the title.
+10. No listing is matched to a variant that a given meaning says it isn't, even by its barcode.
+11. A row of translations never gives a label a meaning outside its own family or category.
+12. With no file of translations, or no rows in it, `check` and `matches` go by the exports alone.
 
 ## Other rules
 A *label* is the marketplace's name for a color or a size.
@@ -68,6 +73,32 @@ A *label* is the marketplace's name for a color or a size.
   make, is left untranslated.
 - A size is matched by its spelling only if none of the family's sizes is known to be translated.
   A family with no barcodes goes by its category in this.
+
+### Given meanings
+- A row of translations with an empty `seller` is skipped before its other cells are looked at. An
+  empty `marketplace` is the blank label. `option` takes the usual headings, and not those that
+  `--color-column` or `--size-column` name.
+- The `'` that `--csv` puts before a name such as `-`, so that it can't run as a formula, is taken
+  off again in the translations. Any other `'` is part of the name.
+- A row is for its family, or with no family for each one in its category. It counts only for a
+  family that makes its color or size. A family's own rows that count for a label set its category's
+  aside. If those that are left agree, that's the label's *given* meaning in the family.
+- A color label that's spelled like one of the family's colors gets no given meaning.
+- A given meaning outranks what's learned or borrowed, and a size's spelling. It teaches nothing, so
+  pages, other labels and borrowed sizes are worked out without it. A listing that it contradicts
+  still teaches.
+- If no barcode identifies a listing, a family can't read it where its own barcodes settle a given
+  label as something else: a color on that page, or a size on any. That's as with a label in doubt,
+  and it's the reason that `check` gives, even if the other label is unknown too.
+- A label with a given meaning never causes `doubtful_option` or `unusual_option`.
+- A match is `by_category_size` if its size is borrowed, even where its color is given.
+- `options` lists an unmatched listing's labels that have no meaning, if its page and title leave
+  just one family.
+- A missing variant "would be" the one label that's given for its color or size, even if no listing
+  has it or the barcodes go against it. With none or several, it's the best learned label, unless
+  that's given as something else.
+- A row that counts for some family isn't `unused_translation`, even if it's set aside, is disagreed
+  with or has a label that no listing has. Of a repeated row, the first spelling is shown.
 
 ### Matching
 - A listing that no barcode identifies is matched only if just one variant on its page could be
