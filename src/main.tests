@@ -526,6 +526,38 @@ test "a size that's spelled like the family's own isn't borrowed as one that it 
   })
 }
 
+const unsettled_variants = """
+  OX-MAV-M,Oxford,Gömlek,Mavi,M,101
+  OX-SIY-M,Oxford,Gömlek,Siyah,M,
+  OX-SIY-L,Oxford,Gömlek,Siyah,L,
+  CH-HAK-32,Chino,Pantolon,Haki,32,
+  """
+
+const unsettled_listings = """
+  L1,P1,Oxford,Blue,38,101
+  L2,P1,Oxford,Black,38,
+  L3,P1,Oxford,Black,40,
+  L4,P2,Chino,Khaki,32,
+  L5,P3,,Green,38,
+  """
+
+test "options lists the labels that the seller has to fill in" with scenarios {
+  with_tool(() => {
+    write_titled(unsettled_variants, unsettled_listings)
+    expect run_command("options seller market --csv") == CommandResult {
+      stdout: """
+        \u{feff}family,category,option,marketplace,seller,source
+        Oxford,Gömlek,color,Black,,unsettled
+        Oxford,Gömlek,color,Blue,Mavi,family
+        Oxford,Gömlek,size,38,M,family
+        Oxford,Gömlek,size,40,,unsettled
+        Chino,Pantolon,color,Khaki,,unsettled
+
+        """,
+    }
+  })
+}
+
 fn csv_rows(command: Str) -> List<List<Text>> {
   text = run_command("{command} seller market --csv").stdout
   var rows = List<List<Text>>(), reader = csv.reader(text.trim_prefix("\u{feff}"), ',')

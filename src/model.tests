@@ -298,13 +298,22 @@ test "the options command shows just the model's readings" (seed: u64) {
   model = Model(shop)
   var expected = Set<List<Text>>()
   for at, verdict in model.verdicts() {
-    if verdict.matched() is none and verdict.result is not "clash" | "wrong_option" { continue }
     listing = shop.listings[at]
-    family = verdict.variants[0].family
+    is_unmatched = verdict.result == "unmatched"
+    families = if verdict.matched() is not none or verdict.result is "clash" | "wrong_option" {
+      verdict.variants.map(variant => copy variant.family)
+    } else {
+      model.residents[listing.page].filter(family => {
+        is_unmatched and (family.name == listing.title or named(shop, listing.title).is_empty())
+      })
+    }
+
+    [family] = families else continue
     for (option, label, reading) in [
       ("color", listing.color, model.color(listing, family)),
       ("size", listing.size, model.size(listing, family)),
     ] {
+      if is_unmatched and reading.value() is not none { continue }
       source = if reading is :means(_, source) { source[..] } else { "unsettled" }
       expected.add([family.name, family.category, option, label, reading.value() else "", source])
     }

@@ -7,6 +7,7 @@ import ./market { Listing, Market }
 import ./matching { Reconciliation }
 import ./options { Options }
 import ./outcomes { Outcome }
+import ./pages { Layout }
 
 // The first row has the headings.
 pub data Table { rows: List<List<Text>> }
@@ -50,18 +51,31 @@ fn result_of(catalog: Catalog, glossary: Glossary, listing: Listing, outcome: Ou
   }
 }
 
-// What each label was taken to mean, wherever a listing's family is known.
+fn known_family(catalog: Catalog, layout: Layout, listing: Listing, outcome: Outcome) -> FamilyId? {
+  match outcome {
+    :matched(id) | :clash(id) | :wrong_option(id) => catalog.variants[id].family
+    :ambiguous | :unknown_options => {
+      families = try layout.families_for(catalog, listing)
+      if families.size == 1 { families.key_at(0) } else { none }
+    }
+    :wrong_page(_) | :stray_title | :wrong_barcode(_) | :not_made | :unknown_page => none
+  }
+}
+
+// What each label was taken to mean, wherever a listing's family is known. An unmatched listing
+// only adds the labels that the seller has to fill in.
 pub fn of_options(catalog: Catalog, market: Market, reconciled: Reconciliation) -> Table {
   var by_topic = Map<(FamilyId, List<Text>), List<Text>>()
   for at, listing in market.listings {
-    :matched(id) | :clash(id) | :wrong_option(id) = reconciled.outcomes[at] else continue
-    family_id = catalog.variants[id].family
+    outcome = reconciled.outcomes[at]
+    family_id = known_family(catalog, reconciled.layout, listing, outcome) else continue
     family = catalog.families[family_id]
     meant = reconciled.glossary.translate(catalog, listing, family_id)
     for (option, label, reading) in [
       ("color", listing.options.color, meant.color),
       ("size", listing.options.size, meant.size),
     ] {
+      if outcome.variant() is none and reading is :means(..) { continue }
       (value, source): (Text, Text) = match reading {
         :means(value, :page) => (value.text, "page {listing.page}")
         :means(value, source) => (value.text, source.name)
