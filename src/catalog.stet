@@ -1,7 +1,7 @@
 // The seller's export: variants, grouped into families.
 import ./barcodes { Barcode }
 import ./names { Name }
-import ./options { Options }
+import ./options { Option, Options }
 import ./sheet { Sheet }
 
 pub type VariantId = index of Catalog.variants
@@ -161,13 +161,16 @@ spec fn Catalog.is_only_family(self, id: FamilyId, key: Str) -> Bool {
     }
 }
 
+pub const family_headings: List<Str> = ["family", "style", "model", "model kodu"]
+pub const category_headings: List<Str> = ["category", "kategori"]
+
 pub fn Catalog.read(bytes: [u8]) -> Catalog {
   export = Sheet.read(bytes)
   sku = export.id_column(["sku", "stok kodu"])
-  family = export.column(["family", "style", "model", "model kodu"])
-  category = export.column(["category", "kategori"])
-  color = export.column(["color", "colour", "renk"])
-  size = export.column(["size", "beden"])
+  family = export.column(family_headings)
+  category = export.column(category_headings)
+  color = export.column(Option.color.headings())
+  size = export.column(Option.size.headings())
   barcode = export.column(["barcode", "barkod"])
 
   var catalog = Catalog {}

@@ -1,7 +1,7 @@
 // The marketplace's export: listings, each on a page.
 import ./barcodes { Barcode }
 import ./names { Name }
-import ./options { Options }
+import ./options { Option, Options }
 import ./sheet { Sheet }
 
 pub type ListingId = index of Market.listings
@@ -17,8 +17,8 @@ pub fn Market.read(bytes: [u8], headings: OptionHeadings = OptionHeadings {}) ->
   code = export.id_column(["listing", "listing id", "ilan", "ilan no"])
   page = export.column(["page", "page id", "sayfa"])
   title = export.optional_column(["title", "başlık", "ürün adı"])
-  color = export.column(named_or(headings.color, ["color", "colour", "renk"]))
-  size = export.column(named_or(headings.size, ["size", "beden"]))
+  color = export.column(named_or(headings.color, Option.color.headings()))
+  size = export.column(named_or(headings.size, Option.size.headings()))
   export.check_distinct(color, size, "the color and the size")
   barcode = export.column(["barcode", "barkod"])
 

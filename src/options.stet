@@ -1,6 +1,15 @@
 // A color and a size, in the seller's words or in the marketplace's.
 import ./names { Name }
 
+pub type Option = color | size
+
+pub fn Option.headings(self) -> List<Str> {
+  match self {
+    :color => ["color", "colour", "renk"]
+    :size => ["size", "beden"]
+  }
+}
+
 pub data Options { color: Name, size: Name }
 
 pub fn Options.text(self) -> Text { "{@color.shown()} / {@size.shown()}" }

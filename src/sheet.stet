@@ -47,7 +47,7 @@ fn read_rows(text: Str) -> List<Row> {
 }
 
 // A heading may be English or Turkish, so both SIZE and KATEGORİ have to be found.
-fn is_heading(written: Str, wanted: Str) -> Bool {
+pub fn is_heading(written: Str, wanted: Str) -> Bool {
   (a, b) = (spaced(written), spaced(wanted))
   key_of(a) == key_of(b) or unicode.name_key(a) == unicode.name_key(b)
 }

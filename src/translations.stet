@@ -1,0 +1,44 @@
+// The seller's file of translations, whose rows say what the marketplace's labels mean.
+import csv
+import ./catalog { category_headings, family_headings }
+import ./names { Name }
+import ./options { Option }
+import ./sheet { Sheet, is_heading }
+
+// With no family, it's for each one in the category.
+pub data TranslationRow { family: Name?, category: Name, option: Option, label: Name, value: Name }
+
+pub fn read_translations(bytes: [u8]) -> List<TranslationRow> {
+  file = Sheet.read(bytes)
+  family = file.column(family_headings)
+  category = file.column(category_headings)
+  option = file.column(["option"])
+  label = file.column(["marketplace"])
+  value = file.column(["seller"])
+
+  file.rows.filter_map(row => {
+    if row.cell(value).is_empty() { return none }
+    TranslationRow {
+      family: if row.cell(family).is_empty() { none } else { name_in(row.code(family)) },
+      category: name_in(row.required(category)),
+      option: option_named(row.cell(option))
+        else fail row.error("the option \"{row.cell(option)}\" isn't color or size"),
+      label: name_in(row.cell(label)),
+      value: name_in(row.cell(value)),
+    }
+  })
+}
+
+fn option_named(written: Str) -> Option? {
+  Option.all.first_where(option => option.headings().any(heading => is_heading(written, heading)))
+}
+
+// The file may be what `options --csv` printed, which writes - as '- so that it isn't a formula.
+// A ' that it wouldn't have added, as in '90s, is part of the name.
+fn name_in(cell: Str) -> Name {
+  if not cell.has('\'') { return Name(cell) }
+  plain = csv.unescape_formula(cell)
+  var writer = csv.Writer.for_people(',')
+  writer.write_cell(plain)
+  Name(if writer.take_text().count("'") == cell.count("'") { plain[..] } else { cell })
+}

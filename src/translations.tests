@@ -1,0 +1,65 @@
+import ./sheet { BadExport }
+import ./tables { Table }
+
+const headings = "family,category,option,marketplace,seller\n"
+
+fn rows_in(text: Str) -> List<Text> {
+  read_translations(text).map(row => {
+    "{row.family?.text else "*"}|{row.category.text}|{row.option.name}|{row.label.text}|{row.value.text}"
+  })
+}
+
+test "the file is read like the exports" {
+  text =
+    "\u{feff}Seller;Note;MODEL;KATEGORİ;OPTION;Marketplace\r\n M ;x;;Gömlek;size;38\r\n;;;;;\r\n"
+  expect rows_in(text + "Std;;Keten;Gömlek;size;")
+    == ["*|Gömlek|size|38|M", "Keten|Gömlek|size||Std"]
+  expect rows_in(headings).is_empty()
+}
+
+test "an option is written as any of its headings may be" {
+  expect rows_in("{headings},C,{each("color", "Colour", "RENK")},a,b") == ["*|C|color|a|b"]
+  expect rows_in("{headings},C,{each("size", "SIZE", "SİZE", "Beden")},a,b") == ["*|C|size|a|b"]
+}
+
+test "a row with nothing for the seller is skipped, whatever else it has" {
+  expect rows_in("{headings}Oxford,Gömlek,color,Green,\nOxford,,fabric,Linen, ").is_empty()
+}
+
+test "each column is needed" {
+  missing = each("family", "category", "option", "marketplace", "seller")
+  expect read_translations(headings.replace(missing, "other")) fails BadExport(refusal)
+    and refusal.line == 1
+    and refusal.message.starts_with("no column is named {missing}")
+}
+
+test "a row is refused for an empty category, another option or a rounded code" {
+  (row, message) = each(
+    ("Oxford,,color,Blue,Mavi", "category is empty"),
+    (",Gömlek,fabric,Linen,Keten", "the option \"fabric\" isn't color or size"),
+    (",Gömlek,,Blue,Mavi", "the option \"\" isn't color or size"),
+    (
+      "8.69E+12,Gömlek,color,Blue,Mavi",
+      "a spreadsheet has rounded the family to 8.69E+12, so export it again as text",
+    ),
+  )
+  expect read_translations("{headings},Gömlek,size,38,M\n{row}") fails BadExport(refusal)
+    and refusal == BadExport { line: 3, message }
+}
+
+test "a name that was printed so that it isn't a formula is read as it was" {
+  name: Text = each("-", "+XL", "=A", "@a", "a,-b", "'-", "'90s", "'38", "Levi's")
+  printed = Table {
+    rows: [
+      ["family", "category", "option", "marketplace", "seller"],
+      [name, name, "size", name, name],
+    ],
+  }
+
+  expect rows_in(printed.csv()) == ["{name}|{name}|size|{name}|{name}"]
+}
+
+test "any other ' is part of the name" {
+  name = each("'90s", "'38", "Levi's")
+  expect rows_in("{headings}{name},C,size,{name},M") == ["{name}|C|size|{name}|M"]
+}
