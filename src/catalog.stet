@@ -23,6 +23,14 @@ pub type Family {
 
 pub fn Family.text(self) -> Text { "{@name.text} ({@category.text})" }
 
+// The colors or the sizes that the family makes, by their keys.
+pub fn Family.values(self, option: Option) -> read Map<Text, Name> {
+  match option {
+    :color => @colors
+    :size => @sizes
+  }
+}
+
 pub fn Family.color_named(self, name: Name) -> Name? {
   claim if result is some(color) { color.key == name.key }
   claim (result is not none) == @colors.has(name.key)

@@ -12,6 +12,13 @@ pub fn Option.headings(self) -> List<Str> {
 
 pub data Options { color: Name, size: Name }
 
+pub fn Options.of(self, option: Option) -> read Name {
+  match option {
+    :color => @color
+    :size => @size
+  }
+}
+
 pub fn Options.text(self) -> Text { "{@color.shown()} / {@size.shown()}" }
 
 pub spec fn Options.is_same(self, other: Options) -> Bool {

@@ -22,3 +22,5 @@ pub fn Shop.titled(variants: Str, listings: Str) -> Shop {
     market: Market.read(titled_headings + listings),
   }
 }
+
+pub const translation_headings = "family,category,option,marketplace,seller\n"
