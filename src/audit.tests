@@ -1,5 +1,6 @@
 import ./findings { Kind }
-import ./shop { Shop }
+import ./shop { Shop, translation_headings }
+import ./translations { read_translations }
 
 const oxford = """
   KS,Oxford,Gömlek,Kırmızı,S,1
@@ -12,14 +13,15 @@ const oxford = """
 const oxford_page = "a,P,Red,36,1\nb,P,Red,38,2\nc,P,Blue,36,3\nd,P,Blue,38,4\n"
 
 // Each finding of one kind, as its pages, listings, SKUs and detail.
-fn found_in(kind: Kind, example: Shop) -> List<Text> {
+fn found_in(kind: Kind, example: Shop, given: Str = "") -> List<Text> {
   Shop { catalog, market } = example
-  rows = audit(catalog, market, reconcile(catalog, market)).table().rows
+  reconciled = reconcile(catalog, market, read_translations(translation_headings + given))
+  rows = audit(catalog, market, reconciled).table().rows
   rows.filter(row => row[0] == kind.name).map(row => row[2..].join("|"))
 }
 
-fn found(kind: Kind, variants: Str, listings: Str) -> List<Text> {
-  found_in(kind, Shop(variants, listings))
+fn found(kind: Kind, variants: Str, listings: Str, given: Str = "") -> List<Text> {
+  found_in(kind, Shop(variants, listings), given)
 }
 
 test "a sound page has no findings" { expect found(each(Kind.all), oxford, oxford_page) == [] }
@@ -264,4 +266,36 @@ test "the summary writes its numbers alike" {
   reconciled = reconcile(catalog, market)
   expect summary(reconciled, audit(catalog, market, reconciled))
     == "Matched 1,000 of 1,000 listings, and found 0 problems.\n"
+}
+
+test "a listing that a given meaning contradicts has a wrong option, unless it's on the wrong page" {
+  variants = "{oxford}T,Keten,Gömlek,Bej,S,5\nU,Keten,Gömlek,Bej,M,"
+  listings = "a,P,Red,36,1\nb,P,Red,38,2\nx,P,Beige,36,5\ny,Q,Beige,36,5"
+  given = "Keten,Gömlek,size,36,M"
+  expect found(:wrong_option, variants, listings, given)
+    == ["Q|y|T|Beige / 36 sends Keten (Gömlek) in Bej / S, but 36 means M."]
+  expect found(:wrong_page, variants, listings, given).size == 1
+}
+
+test "a given label that the barcodes go against is named before an unknown one" {
+  expect found(
+    :unmatched,
+    oxford,
+    "{oxford_page}x,P,{each("Red", "Pink")},38,",
+    ",Gömlek,size,38,S",
+  )[0].ends_with(" / 38 can't be translated, since the barcodes go against what's given for 38.")
+}
+
+test "a label with a given meaning is neither doubtful nor unusual" {
+  (kind, listings, given) = each(
+    (Kind.doubtful_option, "a,P,Red,36,1\nb,P,Red,38,4", ",Gömlek,color,Red,Kırmızı"),
+    (
+      :unusual_option,
+      "a,P,Red,36,1\nb,P,Red,38,2\nc,Q,Red,36,3\nd,Q,Red,38,4",
+      ",Gömlek,color,Red,Mavi",
+    ),
+    (:unusual_option, "a,P,Red,M,1", ",Gömlek,size,M,S"),
+  )
+  expect not found(kind, oxford, listings).is_empty()
+  expect found(kind, oxford, listings, given).is_empty()
 }

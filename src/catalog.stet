@@ -243,6 +243,10 @@ pub fn Catalog.family_named(self, name: Name?) -> FamilyId? {
   only
 }
 
+pub fn Catalog.family_in(self, name: Name, category: Name) -> FamilyId? {
+  @family_ids.get((copy name.key, copy category.key))
+}
+
 // A seller may have several SKUs with the same options.
 pub fn Catalog.with_options(self, family: FamilyId, options: Options) -> [VariantId] {
   claim is_rising(result)

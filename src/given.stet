@@ -66,8 +66,9 @@ fn Given.add(edit self, row: TranslationRow) {
 pub fn Given.meaning(self, family: Family, option: Option, label: Name) -> Name? {
   if @rows.is_empty() or option == :color and family.colors.has(label.key) { return none }
   made = family.values(option)
-  values = try (@values.get((own_scope(family, option), copy label.key))
-    else @values.get((category_scope(family, option), copy label.key)))
+  own = own_scope(family, option)
+  scope = if @values.has((own, copy label.key)) { own } else { category_scope(family, option) }
+  values = try @values.get((scope, copy label.key))
   made[try only_shared_key(made, values)]
 }
 

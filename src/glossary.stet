@@ -2,12 +2,15 @@
 import ./catalog { Catalog, FamilyId, Variant }
 import ./colors { Colors, credible_among }
 import ./evidence { Reading, Sighting, is_attested, lessons, sightings_of }
+import ./given { Given }
 import ./market { Listing, Market }
+import ./names { Name }
 import ./options { Options }
 import ./pages { Layout }
 import ./sizes { Sizes }
+import ./translations { TranslationRow }
 
-pub data Glossary { colors: Colors, sizes: Sizes }
+pub data Glossary { colors: Colors, sizes: Sizes, given: Given }
 
 pub spec fn Glossary.rests_on(self, sightings: [Sighting]) -> Bool {
   @colors.rest_on(sightings) and @sizes.follow(sightings)
@@ -18,7 +21,12 @@ pub spec fn Glossary.is_tally_of(self, catalog: Catalog, sightings: [Sighting]) 
   @colors.are_tally_of(credible_among(catalog, sightings)) and @sizes.are_tally_of(sightings)
 }
 
-pub fn Glossary.learn(catalog: Catalog, market: Market, layout: Layout) -> Glossary {
+pub fn Glossary.learn(
+  catalog: Catalog,
+  market: Market,
+  layout: Layout,
+  rows: [TranslationRow],
+) -> Glossary {
   proved require layout.is_of(catalog, market.listings)
 
   claim result.sizes.is_learned_from(lessons(catalog, market.listings))
@@ -31,7 +39,11 @@ pub fn Glossary.learn(catalog: Catalog, market: Market, layout: Layout) -> Gloss
   }
 
   sightings = sightings_of(catalog, market, layout)
-  Glossary { colors: Colors.learn(catalog, sightings), sizes: Sizes.learn(sightings) }
+  Glossary {
+    colors: Colors.learn(catalog, sightings),
+    sizes: Sizes.learn(sightings),
+    given: Given(catalog, rows),
+  }
 }
 
 // What a listing's labels mean, if it's one of this family's.
@@ -41,6 +53,36 @@ pub fn Glossary.translate(
   listing: Listing,
   family: FamilyId,
 ) -> Translation {
+  Translation { color, size } = @learned(catalog, listing, family)
+  own = catalog.families[family]
+  Translation {
+    color: given_or(@given.meaning(own, :color, listing.options.color), color),
+    size: given_or(@given.meaning(own, :size, listing.options.size), size),
+  }
+}
+
+// The same, for a listing that has only its labels to go by. There a given meaning is in doubt if
+// the family's own barcodes settle the label as something else.
+pub fn Glossary.infer(self, catalog: Catalog, listing: Listing, family: FamilyId) -> Translation {
+  Translation { color, size } = @learned(catalog, listing, family)
+  own = catalog.families[family]
+  Translation {
+    color: weigh(@given.meaning(own, :color, listing.options.color), color),
+    size: weigh(@given.meaning(own, :size, listing.options.size), size),
+  }
+}
+
+fn given_or(given: Name?, take learned: Reading) -> Reading {
+  if given is some(value) { :means(value, :given) } else { learned }
+}
+
+fn weigh(given: Name?, take learned: Reading) -> Reading {
+  is_contested =
+    given is some(value) and learned is :means(_, :page | :family) and learned.contradicts(value)
+  if is_contested { :disputed } else { given_or(given, learned) }
+}
+
+fn Glossary.learned(self, catalog: Catalog, listing: Listing, family: FamilyId) -> Translation {
   Translation {
     color: @colors.read(catalog, listing.page, family, listing.options.color),
     size: @sizes.read(catalog, family, listing.options.size),

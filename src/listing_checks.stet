@@ -184,10 +184,28 @@ fn unsettled_label(
   if meant.size.value() is none { listing.options.size } else { none }
 }
 
+// A label that has a given meaning, which the family's own barcodes keep from being used.
+fn contested_label(
+  catalog: Catalog,
+  glossary: Glossary,
+  listing: Listing,
+  family: FamilyId,
+) -> Name? {
+  meant = glossary.translate(catalog, listing, family)
+  inferred = glossary.infer(catalog, listing, family)
+  if meant.color != inferred.color { return listing.options.color }
+  if meant.size != inferred.size { listing.options.size } else { none }
+}
+
 fn unread_part(catalog: Catalog, reconciled: Reconciliation, listing: Listing) -> Text {
   families = tried_families(catalog, reconciled.layout, listing)
   if families.size > 1 { return " for each family on the page" }
-  label = unsettled_label(catalog, reconciled, listing, families.key_at(0))
+  family = families.key_at(0)
+  if contested_label(catalog, reconciled.glossary, listing, family) is some(label) {
+    return ", since the barcodes go against what's given for {label.shown()}"
+  }
+
+  label = unsettled_label(catalog, reconciled, listing, family)
     else return ", since the page's sizes don't follow the family's"
   ", since no barcode settles {label.shown()}"
 }
@@ -269,7 +287,8 @@ fn oddities(
   Options { color, size } = listing.options
   family = catalog.families[variant.family]
   var found = List<Oddity>()
-  if glossary.colors.read(catalog, listing.page, variant.family, color) is :means(here, :page) {
+  meant = glossary.translate(catalog, listing, variant.family)
+  if meant.color is :means(here, :page) {
     found.push(Oddity {
       cause: ["color", color.key],
       detail: "{color.shown()} is {here.shown()} here, but not on every page of {family.text()}.",
@@ -277,7 +296,8 @@ fn oddities(
   }
 
   real = variant.options.size
-  if glossary.sizes.usual_meaning(catalog, variant.family, size) is some(usual)
+  if not meant.size.is_given()
+      and glossary.sizes.usual_meaning(catalog, variant.family, size) is some(usual)
       and not usual.is_same(real) {
     found.push(Oddity {
       cause: ["size", size.key, real.key],

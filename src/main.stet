@@ -1,4 +1,4 @@
-// The command line: reads both exports, and prints what was asked for.
+// The command line: reads both exports and any translations, and prints what was asked for.
 import cli
 import io
 import system
@@ -8,13 +8,15 @@ import ./market { Market, OptionHeadings }
 import ./matching
 import ./sheet { BadExport }
 import ./tables
+import ./translations { read_translations }
 
 // Reconciles a seller's product families with a marketplace's listing pages.
 data Arguments {
   command: Command,
-  csv: Bool,            // print CSV
-  color_column: Text?,  // the marketplace's heading for colors
-  size_column: Text?,   // the marketplace's heading for sizes
+  csv: Bool,                // print CSV
+  color_column: Text?,      // the marketplace's heading for colors
+  size_column: Text?,       // the marketplace's heading for sizes
+  translations: cli.File?,  // what the marketplace's labels mean
 }
 
 type Command =
@@ -26,6 +28,7 @@ Arguments is cli.Cli {
   command as "COMMAND"
   color_column as "--color-column NAME"
   size_column as "--size-column NAME"
+  translations as "--translations FILE"
 }
 
 data Unreadable { message: Text }
@@ -47,7 +50,12 @@ fn run(arguments: Arguments) -> Output {
   headings = OptionHeadings { color: arguments.color_column, size: arguments.size_column }
   catalog = read_export(seller, bytes => Catalog.read(bytes))
   market = read_export(marketplace, bytes => Market.read(bytes, headings))
-  reconciled = matching.reconcile(catalog, market)
+  rows = match arguments.translations {
+    some(file) => read_export(file, bytes => read_translations(bytes))
+    none => []
+  }
+
+  reconciled = matching.reconcile(catalog, market, rows)
 
   match arguments.command {
     :check(..) => {

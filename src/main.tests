@@ -2,7 +2,7 @@
 import csv
 import server/scenarios { CommandResult, run_command, write_file }
 import ./drawn { Drawn }
-import ./shop { market_headings, seller_headings, titled_headings }
+import ./shop { market_headings, seller_headings, titled_headings, translation_headings }
 
 const seller = seller_headings + "KS,Oxford,Gömlek,Kırmızı,S,1\nKM,Oxford,Gömlek,Kırmızı,M,2\n"
 const marketplace = market_headings + "L1,P1,Red,36,1\nL2,P1,Red,38,2\n"
@@ -555,6 +555,175 @@ test "options lists the labels that the seller has to fill in" with scenarios {
 
         """,
     }
+  })
+}
+
+test "a given color is matched in its family or category, and in no other" with scenarios {
+  variants = """
+    OX-MAV-M,Oxford,Gömlek,Mavi,M,101
+    OX-SIY-M,Oxford,Gömlek,Siyah,M,
+    KT-SIY-M,Keten,Gömlek,Siyah,M,
+    KT-ANT-M,Keten,Gömlek,Antrasit,M,
+    CH-SIY-32,Chino,Pantolon,Siyah,32,
+    """
+
+  listings = """
+    L1,P1,Oxford,Blue,38,101
+    L2,P1,Oxford,Black,38,
+    L3,P2,Keten,Black,38,
+    L4,P3,Chino,Black,32,
+    """
+
+  rows = """
+    ,GÖMLEK,color,black,SİYAH
+    Keten,Gömlek,renk,Black,Antrasit
+    """
+
+  with_tool(() => {
+    write_titled(variants, listings)
+    write_file("given", translation_headings + rows)
+    expect run_command("matches seller market --csv --translations given") == CommandResult {
+      stdout: """
+        \u{feff}listing,page,color,size,sku,result
+        L1,P1,Blue,38,OX-MAV-M,by_barcode
+        L2,P1,Black,38,OX-SIY-M,by_translation
+        L3,P2,Black,38,KT-ANT-M,by_category_size
+        L4,P3,Black,32,,unmatched
+
+        """,
+    }
+  })
+}
+
+test "what options printed can be filled in and handed back" with scenarios {
+  rows = """
+    \u{feff}family,category,option,marketplace,seller,source
+    Oxford,Gömlek,color,Black,siyah,unsettled
+    Oxford,Gömlek,color,Blue,Mavi,family
+    Oxford,Gömlek,size,38,M,family
+    Oxford,Gömlek,size,40,L,unsettled
+    Chino,Pantolon,color,Khaki,,unsettled
+    """
+
+  with_tool(() => {
+    write_titled(unsettled_variants, unsettled_listings)
+    write_file("given", rows)
+    expect run_command("options seller market --csv --translations given") == CommandResult {
+      stdout: """
+        \u{feff}family,category,option,marketplace,seller,source
+        Oxford,Gömlek,color,Black,Siyah,given
+        Oxford,Gömlek,color,Blue,Mavi,given
+        Oxford,Gömlek,size,38,M,given
+        Oxford,Gömlek,size,40,L,given
+        Chino,Pantolon,color,Khaki,,unsettled
+
+        """,
+    }
+  })
+}
+
+test "a label that's given as two colors is left to the barcodes where both are made"
+    with scenarios {
+  variants = """
+    OX-LAC-M,Oxford,Gömlek,Lacivert,M,
+    OX-LAC-L,Oxford,Gömlek,Lacivert,L,
+    KT-MAV-M,Keten,Gömlek,Mavi,M,301
+    KT-MAV-L,Keten,Gömlek,Mavi,L,
+    KT-LAC-L,Keten,Gömlek,Lacivert,L,
+    SL-MAV-M,Slim,Gömlek,Mavi,M,
+    SL-MAV-L,Slim,Gömlek,Mavi,L,
+    SL-LAC-L,Slim,Gömlek,Lacivert,L,
+    """
+
+  listings = """
+    L1,P1,Oxford,Blue,L,
+    L2,P2,Keten,Blue,M,301
+    L3,P2,Keten,Blue,L,
+    L4,P3,Slim,Blue,L,
+    L5,P3,Slim,Mavi,L,
+    """
+
+  rows = """
+    ,Gömlek,color,Blue,Mavi
+    ,Gömlek,color,Blue,Lacivert
+    ,Gömlek,color,Mavi,Lacivert
+    """
+
+  with_tool(() => {
+    write_titled(variants, listings)
+    write_file("given", translation_headings + rows)
+    expect run_command("matches seller market --csv --translations given") == CommandResult {
+      stdout: """
+        \u{feff}listing,page,color,size,sku,result
+        L1,P1,Blue,L,OX-LAC-L,by_translation
+        L2,P2,Blue,M,KT-MAV-M,by_barcode
+        L3,P2,Blue,L,KT-MAV-L,by_options
+        L4,P3,Blue,L,,unmatched
+        L5,P3,Mavi,L,SL-MAV-L,by_options
+
+        """,
+    }
+  })
+}
+
+test "a given size outranks a borrowed or spelled one, and teaches no other family" with scenarios {
+  variants = """
+    OX-M,Oxford,Gömlek,Mavi,M,101
+    SL-38,Slim,Gömlek,Mavi,38,
+    KT-M,Keten,Gömlek,Mavi,M,
+    KT-L,Keten,Gömlek,Mavi,L,
+    PP-M,Poplin,Gömlek,Mavi,M,
+    PP-L,Poplin,Gömlek,Mavi,L,
+    BS-S,Basic,Tişört,Mavi,S,
+    BS-M,Basic,Tişört,Mavi,M,
+    BS-XL,Basic,Tişört,Mavi,XL,
+    """
+
+  listings = """
+    L1,P1,Oxford,Mavi,38,101
+    L2,P2,Slim,Mavi,38,
+    L3,P3,Keten,Mavi,38,
+    L4,P4,Poplin,Mavi,38,
+    L5,P5,Basic,Mavi,S,
+    L6,P5,Basic,Mavi,XL,
+    """
+
+  rows = """
+    model;kategori;option;marketplace;seller
+    Slim;Gömlek;size;38;38
+    Keten;Gömlek;beden;38;L
+    ;Tişört;SIZE;S;M
+    """
+
+  with_tool(() => {
+    write_titled(variants, listings)
+    write_file("given", rows)
+    expect run_command("matches seller market --csv --translations given") == CommandResult {
+      stdout: """
+        \u{feff}listing,page,color,size,sku,result
+        L1,P1,Mavi,38,OX-M,by_barcode
+        L2,P2,Mavi,38,SL-38,by_translation
+        L3,P3,Mavi,38,KT-L,by_translation
+        L4,P4,Mavi,38,PP-M,by_category_size
+        L5,P5,Mavi,S,BS-M,by_translation
+        L6,P5,Mavi,XL,BS-XL,by_options
+
+        """,
+    }
+  })
+}
+
+test "each command refuses a bad file of translations, and names the line" with scenarios {
+  with_tool(() => {
+    write_file(
+      "given",
+      "{translation_headings},Gömlek,color,Blue,Mavi\n,Gömlek,fabric,Linen,Keten\n",
+    )
+    expect run_command("{each("check", "matches", "options")} seller market --translations given")
+      == CommandResult {
+        exit_code: 2,
+        stderr: "variants: given:3: the option \"fabric\" isn't color or size\n",
+      }
   })
 }
 

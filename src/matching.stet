@@ -9,13 +9,14 @@ import ./options { Options }
 import ./outcomes { Combination, Outcome, combination_of, settle }
 import ./pages { Layout, may_be_on, pages_ignore_order }
 import ./sizes { in_category, only_own_category_is_read, sizes_ignore_order }
+import ./translations { TranslationRow }
 
 part matching_terms, matching_proof
 
 // There's an outcome for each listing, in the same order.
 pub data Reconciliation { layout: Layout, glossary: Glossary, outcomes: List<Outcome> }
 
-pub fn reconcile(catalog: Catalog, market: Market) -> Reconciliation {
+pub fn reconcile(catalog: Catalog, market: Market, rows: [TranslationRow] = []) -> Reconciliation {
   claim result.outcomes.size == market.listings.size
   claim result.layout.is_of(catalog, market.listings)
   claim result.glossary.sizes.is_learned_from(lessons(catalog, market.listings))
@@ -127,7 +128,7 @@ pub fn reconcile(catalog: Catalog, market: Market) -> Reconciliation {
   }
 
   layout = Layout(catalog, market)
-  glossary = Glossary.learn(catalog, market, layout)
+  glossary = Glossary.learn(catalog, market, layout, rows)
   spec taught = lessons(catalog, market.listings)
   answers = answer_all(catalog, layout, glossary, market.listings)
   proposals = market.listings.map(listing => propose(catalog, layout, glossary, answers, listing))
@@ -292,7 +293,7 @@ fn answer_all(
   claim are_safe(catalog, layout, glossary, result)
   claim are_answers(catalog, layout, glossary, result)
 
-  index = ColorIndex(catalog, glossary.colors)
+  index = ColorIndex(catalog, glossary.colors, glossary.given)
   var answers = Map<Question, Outcome>()
   for listing in listings {
     invariant are_safe(catalog, layout, glossary, answers)
@@ -347,7 +348,8 @@ fn by_options(
   families = layout.families_for(catalog, listing) else return :stray_title
   var possible: VariantId? = none, ruled_out: VariantId? = none
   var unread = List<(FamilyId, Reading)>(), reader_count = 0
-  asked = index.shortlist(families, listing.options.color)
+  readers = index.readers(listing.options.color, families.size)
+  asked = readers else families
   for family in asked {
     invariant if possible is some(id) {
       may_carry_barcode(catalog, id, listing)
@@ -373,11 +375,11 @@ fn by_options(
     invariant every pair in unread {
       families.has(pair.0)
         and 0 <= Int(pair.0) < catalog.families.size
-        and pair.1 == glossary.colors.read(catalog, listing.page, pair.0, listing.options.color)
+        and pair.1 == glossary.infer(catalog, listing, pair.0).color
     }
 
     if not families.has(family) { continue }
-    var translation = glossary.translate(catalog, listing, family)
+    var translation = glossary.infer(catalog, listing, family)
     if glossary.sizes.is_odd_page(catalog, listing.page, family) { translation.size = :disputed }
     prove translation.options() == meaning_for(catalog, glossary, listing, family)
     options = translation.options() else {

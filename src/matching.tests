@@ -1,9 +1,11 @@
-import ./shop { Shop }
+import ./shop { Shop, translation_headings }
 import ./tables
+import ./translations { read_translations }
 
 // Each listing's SKU, if it's matched, and its result.
-fn results_of(example: Shop) -> List<Text> {
-  reconciled = reconcile(example.catalog, example.market)
+fn results_of(example: Shop, given: Str = "") -> List<Text> {
+  reconciled =
+    reconcile(example.catalog, example.market, read_translations(translation_headings + given))
   rows = tables.of_matches(example.catalog, example.market, reconciled).rows
   rows[1..].map(row => copy "{row[4]} {row[5]}".trim())
 }
@@ -133,4 +135,35 @@ test "a barcode outranks its own listing's title" {
   listings = "a,P,Oxford,Red,36,1\nb,P,Oxford,Red,38,2\nx,P,İpek,Blue,36,3\ny,Q,İpek,Sarı,36,"
   expect titled_results("{oxford}T,İpek,Gömlek,Sarı,S,", listings)
     == ["KS by_barcode", "KM by_barcode", "MS by_barcode", "T by_category_size"]
+}
+
+// The same, with rows of translations.
+fn given_results(variants: Str, listings: Str, rows: Str) -> List<Text> {
+  results_of(Shop(variants, listings), rows)
+}
+
+const swapped = "a,P,Blue,36,1\nb,P,Blue,38,2\n"
+
+test "a given meaning outranks the barcodes of a listing that one identifies" {
+  expect given_results(oxford, "{swapped}c,P,Blue,40,5\nd,P,Blue,36,3", ",Gömlek,color,Blue,Mavi")
+    == ["wrong_option", "wrong_option", "wrong_option", "MS by_barcode"]
+}
+
+test "a given meaning isn't used without a barcode where the family's own settle another" {
+  expect given_results(oxford, "{swapped}x,P,Blue,38,", ",Gömlek,color,Blue,Mavi")[2] == "unmatched"
+  expect given_results(oxford, "{swapped}x,P,Mavi,38,", ",Gömlek,size,38,S")[2] == "unmatched"
+}
+
+test "a given meaning settles a label that the barcodes leave in doubt" {
+  listings = "a,P,Blue,38,2\nb,P,Blue,36,3\nx,P,Blue,38,"
+  expect given_results(oxford, listings, ",Gömlek,color,Blue,Mavi")
+    == ["wrong_option", "MS by_barcode", "MM by_translation"]
+}
+
+test "on a crowded page, each family that a label is given for is asked" {
+  variants = List.filled_by(9, n => "S{n},F{n},C,R{n},S,{n + 1}\nM{n},F{n},C,R{n},M,").join("\n")
+  listings = List.filled_by(9, n => "{n},P,R{n},S,{n + 1}\n").join("") + "x,P,Red,M,"
+  red = each(",C,color,Red,R1", "F1,C,color,Red,R1")
+  expect given_results(variants, listings, red)[9] == "M1 by_translation"
+  expect given_results(variants, listings, "{red}\n,C,color,Red,R2")[9] == "unmatched"
 }

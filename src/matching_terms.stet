@@ -85,7 +85,7 @@ fn meaning_for(
   family: FamilyId,
 ) -> Options? {
   if glossary.sizes.is_odd_page(catalog, listing.page, family) { return none }
-  glossary.translate(catalog, listing, family).options()
+  glossary.infer(catalog, listing, family).options()
 }
 
 // Whether the variant fits the listing's page, title, labels and barcode.
@@ -152,7 +152,7 @@ spec fn is_unread_rival(
 ) -> Bool {
   rival = catalog.families.get(Int(family)) else return false
   meaning_for(catalog, glossary, listing, family) is none
-    and match glossary.colors.read(catalog, listing.page, family, listing.options.color) {
+    and match glossary.infer(catalog, listing, family).color {
       :means(color, _) => rival.color_named(color) is not none
       :unknown => rival.color_named(variant.options.color) is not none
       :disputed => true

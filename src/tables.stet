@@ -38,8 +38,9 @@ fn result_of(catalog: Catalog, glossary: Glossary, listing: Listing, outcome: Ou
   match outcome {
     :matched(id) => {
       if catalog.identify(listing.barcode) is not none { return "by_barcode" }
-      size = glossary.translate(catalog, listing, catalog.variants[id].family).size
-      if size is :means(_, :category) { "by_category_size" } else { "by_options" }
+      meant = glossary.translate(catalog, listing, catalog.variants[id].family)
+      if meant.size is :means(_, :category) { return "by_category_size" }
+      if meant.color.is_given() or meant.size.is_given() { "by_translation" } else { "by_options" }
     }
     :clash(_) => "clash"
     :wrong_page(_) | :stray_title => "wrong_page"
