@@ -299,3 +299,24 @@ test "a label with a given meaning is neither doubtful nor unusual" {
   expect not found(kind, oxford, listings).is_empty()
   expect found(kind, oxford, listings, given).is_empty()
 }
+
+// The labels that are offered for the one missing variant, which is Mavi / M.
+fn advice(given: Str) -> Text {
+  [gap] = found(:missing, oxford, "a,P,Red,36,1\nb,P,Red,38,2\nc,P,Blue,36,3", given)
+    else panic("one variant is missing")
+  gap.cut_text("It would be ").1 else ""
+}
+
+test "a missing variant would be the label that's given, if there's just one" {
+  navy = ",Gömlek,color,Navy,Mavi\n"
+  expect advice("{navy}Oxford,Gömlek,size,Medium,M") == "Navy / Medium."
+  expect advice("{navy},Gömlek,color,NAVY,Mavi\nOxford,Gömlek,color,Navy,Mavi") == "Navy / 38."
+  expect advice("{navy},Gömlek,color,Azure,Mavi") == "Blue / 38."
+  expect advice("{navy},Gömlek,color,Blue,Mavi") == "Blue / 38."
+  expect advice("{navy},Gömlek,color,Azure,Mavi\nOxford,Gömlek,color,Azure,Kırmızı") == "Navy / 38."
+}
+
+test "a missing variant isn't offered a label that means something else" {
+  expect advice(each(",Gömlek,color,Blue,Kırmızı", ",Gömlek,size,38,S")) == ""
+  expect advice(",Gömlek,color,Kırmızı,Mavi") == "Blue / 38."
+}

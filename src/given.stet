@@ -24,8 +24,9 @@ pub type Given {
   // The rows that count for some family, and the others.
   pub readonly rows: List<TranslationRow> = [],
   pub readonly unused: List<TranslationRow> = [],
-  // What the rows that count say that each label means. Labels and values are by their keys.
+  // The values that the rows that count give each label, and the other way round. All are by keys.
   values: Map<(Scope, Text), Map<Text, Name>> = Map(),
+  labels: Map<(Scope, Text), Map<Text, Name>> = Map(),
 }
 
 pub fn Given.new(catalog: Catalog, rows: [TranslationRow]) -> Given {
@@ -60,6 +61,8 @@ fn values_made(catalog: Catalog) -> Set<(Scope, Text)> {
 fn Given.add(edit self, row: TranslationRow) {
   @rows.push(row)
   @values.get_or_insert((scope_of(row), copy row.label.key), Map())[row.value.key] = row.value
+  edit labels = @labels.get_or_insert((scope_of(row), copy row.value.key), Map())
+  _ = labels.get_or_insert(row.label.key, row.label)
 }
 
 // The label's given meaning in the family, as the seller's export spells it.
@@ -70,6 +73,22 @@ pub fn Given.meaning(self, family: Family, option: Option, label: Name) -> Name?
   scope = if @values.has((own, copy label.key)) { own } else { category_scope(family, option) }
   values = try @values.get((scope, copy label.key))
   made[try only_shared_key(made, values)]
+}
+
+// The label whose given meaning in the family is this value, if there's just one.
+pub fn Given.only_label(self, family: Family, option: Option, value: Name) -> Name? {
+  if @rows.is_empty() { return none }
+  var found: Name? = none
+  for scope in [own_scope(family, option), category_scope(family, option)] {
+    labels = @labels.get((scope, copy value.key)) else continue
+    for key, label in labels {
+      if found?.key == key or @meaning(family, option, label)?.key != value.key { continue }
+      if found is not none { return none }
+      found = label
+    }
+  }
+
+  found
 }
 
 // Goes through the smaller one, since a label may be given for the colors of thousands of families.

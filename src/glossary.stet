@@ -1,11 +1,11 @@
 // Translates between the marketplace's options and the seller's.
-import ./catalog { Catalog, FamilyId, Variant }
+import ./catalog { Catalog, Family, FamilyId, Variant }
 import ./colors { Colors, credible_among }
 import ./evidence { Reading, Sighting, is_attested, lessons, sightings_of }
 import ./given { Given }
 import ./market { Listing, Market }
 import ./names { Name }
-import ./options { Options }
+import ./options { Option, Options }
 import ./pages { Layout }
 import ./sizes { Sizes }
 import ./translations { TranslationRow }
@@ -89,12 +89,28 @@ fn Glossary.learned(self, catalog: Catalog, listing: Listing, family: FamilyId) 
   }
 }
 
-// How the page would show a variant, if both of its labels have been learned.
+// How the page would show a variant, if both of its labels have been given or learned.
 pub fn Glossary.labels_for(self, catalog: Catalog, page: Str, variant: Variant) -> Options? {
+  Options { color, size } = variant.options
+  id = variant.family
+  family = catalog.families[id]
   Options {
-    color: try @colors.label_for(catalog, page, variant.family, variant.options.color),
-    size: try @sizes.label_for(catalog, variant.family, variant.options.size),
+    color: try @prefer_given(family, :color, color, @colors.label_for(catalog, page, id, color)),
+    size: try @prefer_given(family, :size, size, @sizes.label_for(catalog, id, size)),
   }
+}
+
+fn Glossary.prefer_given(
+  self,
+  family: Family,
+  option: Option,
+  value: Name,
+  learned: Name?,
+) -> Name? {
+  if @given.only_label(family, option, value) is some(label) { return label }
+  label = try learned
+  meant = @given.meaning(family, option, label) else return label
+  if meant.is_same(value) { label } else { none }
 }
 
 pub data Translation { color: Reading, size: Reading }

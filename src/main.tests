@@ -595,6 +595,55 @@ test "a given color is matched in its family or category, and in no other" with 
   })
 }
 
+test "two colors that are swapped in every size are found by their given meanings" with scenarios {
+  variants = """
+    OX-KIR-M,Oxford,Gömlek,Kırmızı,M,101
+    OX-KIR-L,Oxford,Gömlek,Kırmızı,L,
+    OX-MAV-M,Oxford,Gömlek,Mavi,M,103
+    OX-MAV-L,Oxford,Gömlek,Mavi,L,104
+    """
+
+  listings = """
+    L1,P1,Oxford,Blue,38,101
+    L2,P1,Oxford,Blue,40,
+    L3,P1,Oxford,Red,38,103
+    L4,P1,Oxford,Red,40,104
+    """
+
+  rows = """
+    ,Gömlek,color,Red,Kırmızı
+    ,Gömlek,color,Blue,Mavi
+    """
+
+  with_tool(() => {
+    write_titled(variants, listings)
+    write_file("given", translation_headings + rows)
+    expect run_command("check seller market --translations given") == CommandResult {
+      exit_code: 1,
+      stdout: """
+        Options that name another variant (3): may send the wrong item
+          Blue / 38 sends Oxford (Gömlek) in Kırmızı / M, but Blue means Mavi.
+            page P1; listing L1; SKU OX-KIR-M
+          Red / 38 sends Oxford (Gömlek) in Mavi / M, but Red means Kırmızı.
+            page P1; listing L3; SKU OX-MAV-M
+          Red / 40 sends Oxford (Gömlek) in Mavi / L, but Red means Kırmızı.
+            page P1; listing L4; SKU OX-MAV-L
+
+        Missing combinations (1)
+          Oxford (Gömlek) in Kırmızı / L has no listing. It would be Red / 40. It may be one of the page's unmatched listings.
+            page P1; SKU OX-KIR-L
+
+        Unmatched listings (1)
+          Blue / 40 can't be translated, since the barcodes go against what's given for Blue.
+            page P1; listing L2
+
+        Matched 0 of 4 listings, and found 5 problems.
+
+        """,
+    }
+  })
+}
+
 test "what options printed can be filled in and handed back" with scenarios {
   rows = """
     \u{feff}family,category,option,marketplace,seller,source
