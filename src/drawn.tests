@@ -3,15 +3,19 @@
 import random { Rng }
 import ./audit { audit }
 import ./matching { reconcile }
-import ./shop { Shop }
+import ./shop { Shop, translation_headings }
 import ./tables
+import ./translations { read_translations }
 
 pub data Family { name: Text, category: Text }
 
 // An empty barcode or title is none.
 pub data Variant { sku: Text, family: Family, color: Text, size: Text, barcode: Text }
 pub data Listing { code: Text, page: Text, title: Text, color: Text, size: Text, barcode: Text }
-pub data Drawn { variants: List<Variant> = [], listings: List<Listing> = [] }
+
+// A row of translations. If its family has no name, it's for the whole category.
+pub data Row { family: Family, option: Text, label: Text, value: Text }
+pub data Drawn { variants: List<Variant> = [], listings: List<Listing> = [], rows: List<Row> = [] }
 
 const names: List<Text> = ["ilgi", "ılgı", "ipek", "keten", "oxford"]
 
@@ -107,13 +111,52 @@ fn Drawn.add_mistakes(edit self, edit rng: Rng, tag: Str) {
   }
 }
 
+// A shop with a file of translations. A row pairs a listing with its own variant or one that's
+// near it, so many are right, and others go against the barcodes or each other, or fit nothing.
+pub fn Drawn.translated(seed: u64, tag: Str = "") -> Drawn {
+  var rng = random.new(seed), drawn = Drawn(seed, tag)
+  if drawn.listings.is_empty() { return drawn }
+  for _ in 0..rng.below(2 + drawn.listings.size) {
+    at = rng.below(drawn.listings.size)
+    listing = drawn.listings[at]
+    variant = drawn.variants.first_where(
+      own => own.barcode != "" and own.barcode == listing.barcode
+    ) else drawn.variants[at * drawn.variants.size / drawn.listings.size]
+    (option, label, value, words) = if rng.below(2) == 0 {
+      ("color", listing.color, variant.color, colors)
+    } else {
+      ("size", listing.size, variant.size, sizes)
+    }
+
+    var row = Row { family: variant.family, option, label, value }
+    match rng.below(10) {
+      0 => row.label = words[rng.below(words.size)]
+      1 => row.value = words[rng.below(words.size)]
+      2 => row.family.name = tag + names[rng.below(names.size)]
+      else => {}
+    }
+
+    if rng.below(2) == 0 { row.family.name = "" }
+    drawn.rows.push(row)
+  }
+
+  drawn
+}
+
+// A shop without a file of translations, and with one.
+pub fn both_ways(seed: u64) -> List<Drawn> { [Drawn(seed), Drawn.translated(seed)] }
+
 pub fn Drawn.joined(self, other: Drawn) -> Drawn {
-  Drawn { variants: @variants + other.variants, listings: @listings + other.listings }
+  Drawn {
+    variants: @variants + other.variants,
+    listings: @listings + other.listings,
+    rows: @rows + other.rows,
+  }
 }
 
 // The same shop, with all of its listings on one page.
 pub fn Drawn.crowded(self) -> Drawn {
-  Drawn { variants: @variants, listings: @listings.map(row => Listing { ..row, page: "P" }) }
+  Drawn { ..self, listings: @listings.map(row => Listing { ..row, page: "P" }) }
 }
 
 // The same shop, as exports might write it.
@@ -132,6 +175,14 @@ pub fn Drawn.respelled(self, edit rng: Rng) -> Drawn {
     row.color = respelled(edit rng, row.color)
     row.size = respelled(edit rng, row.size)
     row.barcode = rewritten(edit rng, row.barcode)
+  }
+
+  for edit row in shop.rows {
+    row.family.name = respelled(edit rng, row.family.name)
+    row.family.category = respelled(edit rng, row.family.category)
+    row.option = respelled(edit rng, row.option)
+    row.label = respelled(edit rng, row.label)
+    row.value = respelled(edit rng, row.value)
   }
 
   shop
@@ -168,12 +219,19 @@ pub fn Drawn.listing_lines(self) -> Text {
     .join("\n")
 }
 
+pub fn Drawn.translation_file(self) -> Text {
+  translation_headings
+    + @rows
+      .map(row => "{row.family.name},{row.family.category},{row.option},{row.label},{row.value}")
+      .join("\n")
+}
+
 // The rows of each command's table, without their headings.
 pub data Printed { matches: List<List<Text>>, options: List<List<Text>>, check: List<List<Text>> }
 
 pub fn Drawn.printed(self) -> Printed {
   Shop { catalog, market } = Shop.titled(@variant_lines(), @listing_lines())
-  reconciled = reconcile(catalog, market)
+  reconciled = reconcile(catalog, market, read_translations(@translation_file()))
   Printed {
     matches: copy tables.of_matches(catalog, market, reconciled).rows[1..],
     options: copy tables.of_options(catalog, market, reconciled).rows[1..],

@@ -1,14 +1,14 @@
 // Changes what mustn't matter in a generated shop, and expects the commands to say the same.
 import random
-import ./drawn { Drawn, Printed }
+import ./drawn { Drawn, Printed, both_ways }
 
 // The other categories have the same sizes and labels, but pair them in their own ways.
 test "no change to other categories changes what's said about this one" (
   seed: u64,
   other_seed: u64,
 ) {
-  own = Drawn(seed)
-  others = Drawn(other_seed, tag: "x")
+  own = each(both_ways(seed))
+  others = each(Drawn(other_seed, tag: "x"), Drawn.translated(other_seed, tag: "x"))
   alone = own.printed()
   for both in [own.joined(others).printed(), others.joined(own).printed()] {
     expect both.matches.filter(row => not row[0].starts_with("x")) == alone.matches
@@ -33,10 +33,11 @@ fn Printed.sorted(self) -> Printed {
 }
 
 test "the order of the rows changes only the order of what's printed" (seed: u64, order: u64) {
-  var rng = random.new(order), shop = Drawn(seed)
+  var rng = random.new(order), shop = each(both_ways(seed))
   expected = shop.printed().sorted()
   rng.shuffle(edit shop.variants)
   rng.shuffle(edit shop.listings)
+  rng.shuffle(edit shop.rows)
   expect shop.printed().sorted() == expected
 }
 
@@ -55,6 +56,20 @@ test "case, spacing and the way that a barcode is written change nothing" (
   spelling: u64,
 ) {
   var rng = random.new(spelling)
-  shop = Drawn(seed)
+  shop = each(both_ways(seed))
   expect shop.respelled(edit rng).printed().without_names() == shop.printed().without_names()
+}
+
+test "translations change no page, and no meaning but those that they give" (seed: u64) {
+  (before, after) = (Drawn(seed).printed(), Drawn.translated(seed).printed())
+  expect after.check.filter(is_about_pages) == before.check.filter(is_about_pages)
+  for row in after.options.filter(row => row[5] is "family" | "category" | "spelling") {
+    for old_row in before.options.filter(other => other[..4] == row[..4] and other[4] != "") {
+      expect old_row == row or old_row[5].starts_with("page ")
+    }
+  }
+}
+
+fn is_about_pages(row: List<Text>) -> Bool {
+  row[0] is "wrong_page" | "split" | "merged" | "unknown_page"
 }

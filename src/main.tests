@@ -1,7 +1,7 @@
 // These tests run the real main on a simulated machine.
 import csv
 import server/scenarios { CommandResult, run_command, write_file }
-import ./drawn { Drawn }
+import ./drawn { Drawn, both_ways }
 import ./shop { market_headings, seller_headings, titled_headings, translation_headings }
 
 const seller = seller_headings + "KS,Oxford,Gömlek,Kırmızı,S,1\nKM,Oxford,Gömlek,Kırmızı,M,2\n"
@@ -776,8 +776,8 @@ test "each command refuses a bad file of translations, and names the line" with 
   })
 }
 
-fn csv_rows(command: Str) -> List<List<Text>> {
-  text = run_command("{command} seller market --csv").stdout
+fn csv_rows(command: Str, inputs: Str) -> List<List<Text>> {
+  text = run_command("{command} {inputs} --csv").stdout
   var rows = List<List<Text>>(), reader = csv.reader(text.trim_prefix("\u{feff}"), ',')
   while reader.next() { rows.push(reader.row.map(cell => copy cell)) }
   copy rows[1..]
@@ -786,15 +786,22 @@ fn csv_rows(command: Str) -> List<List<Text>> {
 // The proofs end at the findings, and the model's tests at the tables.
 test "each command prints all that was found, and check ends with 1 if there's any" (seed: u64)
     with scenarios {
-  shop = Drawn(seed)
+  shop = each(both_ways(seed))
   expected = shop.printed()
   with_tool(() => {
     write_titled(shop.variant_lines(), shop.listing_lines())
-    expect csv_rows("matches") == expected.matches
-    expect csv_rows("options") == expected.options
-    expect csv_rows("check") == expected.check
+    write_file("given", shop.translation_file())
+    inputs = if shop.rows.is_empty() {
+      "seller market"
+    } else {
+      "seller market --translations given"
+    }
 
-    ran = run_command("check seller market")
+    expect csv_rows("matches", inputs) == expected.matches
+    expect csv_rows("options", inputs) == expected.options
+    expect csv_rows("check", inputs) == expected.check
+
+    ran = run_command("check {inputs}")
     expect ran.exit_code == if expected.check.is_empty() { 0 } else { 1 }
     entries =
       ran.stdout.lines().filter(line => line.starts_with("  ")).map(line => copy line.trim())
@@ -802,6 +809,19 @@ test "each command prints all that was found, and check ends with 1 if there's a
     matched = expected.matches.count(row => row[4] != "")
     expect ran.stdout.contains("Matched {matched} of {shop.listings.size} listing")
     expect ran.stdout.contains("and found {expected.check.size} problem")
+  })
+}
+
+test "a file with no rows, or none that's filled in, changes nothing" (seed: u64) with scenarios {
+  shop = Drawn(seed)
+  unfilled = shop.printed().options.map(row => "{row[..4].join(",")},\n").join("")
+  with_tool(() => {
+    write_titled(shop.variant_lines(), shop.listing_lines())
+    write_file("given", translation_headings + if seed % 2 == 0 { "" } else { unfilled[..] })
+    for command in ["check", "matches", "options"] {
+      expect run_command("{command} seller market --translations given")
+        == run_command("{command} seller market")
+    }
   })
 }
 

@@ -1,6 +1,6 @@
 // A slow model of the rules in NOTES.md for pages, learning and matching. It calls none of the
 // program's code, so that a slip there can't change it too.
-import ./drawn { Drawn, Family, Listing, Variant }
+import ./drawn { Drawn, Family, Listing, Row, Variant, both_ways }
 
 pub data Model { shop: Drawn, residents: Map<Text, List<Family>>, teachers: List<Teacher> }
 
@@ -136,7 +136,55 @@ fn Model.color_votes(self, family: Family, page: Str?) -> Set<Vote> {
   }))
 }
 
+pub fn Model.counts_for(self, row: Row, family: Family) -> Bool {
+  is_made = if row.option == "color" {
+    @has_color(family, row.value)
+  } else {
+    @has_size(family, row.value)
+  }
+
+  is_made
+    and row.family.category == family.category
+    and (row.family.name == "" or row.family.name == family.name)
+}
+
+pub fn Model.given(self, family: Family, option: Str, label: Str) -> Text? {
+  if option == "color" and @has_color(family, label) { return none }
+  rows = @shop.rows.filter(
+    row => row.option == option and row.label == label and @counts_for(row, family)
+  )
+  own = rows.filter(row => row.family.name != "")
+  [value] = Set.of((if own.is_empty() { rows } else { own }).map(row => copy row.value)).keys()
+    else return none
+  value
+}
+
 pub fn Model.color(self, listing: Listing, family: Family) -> Reading {
+  :means(
+    @given(family, "color", listing.color) else return @learned_color(listing, family),
+    "given",
+  )
+}
+
+pub fn Model.size(self, listing: Listing, family: Family) -> Reading {
+  :means(@given(family, "size", listing.size) else return @learned_size(listing, family), "given")
+}
+
+// Whether the family's own barcodes settle one of the labels as something else than is given.
+pub fn Model.is_contested(self, listing: Listing, family: Family, option: Str) -> Bool {
+  (label, learned) = if option == "color" {
+    (listing.color, @learned_color(listing, family))
+  } else {
+    (listing.size, @learned_size(listing, family))
+  }
+
+  :means(value, source) = learned else return false
+  source is not "category" | "spelling"
+    and @given(family, option, label) is some(given)
+    and given != value
+}
+
+fn Model.learned_color(self, listing: Listing, family: Family) -> Reading {
   label = listing.color
   if @has_color(family, label) { return :means(label, "spelling") }
   everywhere = @color_votes(family, none)
@@ -171,7 +219,7 @@ pub fn Model.category_votes(self, category: Str) -> Set<Vote> {
   votes
 }
 
-pub fn Model.size(self, listing: Listing, family: Family) -> Reading {
+fn Model.learned_size(self, listing: Listing, family: Family) -> Reading {
   label = listing.size
   own = @size_votes(family)
   if has_label(own, label) {
@@ -253,6 +301,7 @@ fn Model.verdict_by_options(self, listing: Listing, families: [Family]) -> Verdi
     @color(listing, family).value() is none
       or @size(listing, family).value() is none
       or @is_odd_page(listing.page, family)
+      or ["color", "size"].any(option => @is_contested(listing, family, option))
   })
 
   meant = @shop.variants.filter(variant => {
@@ -272,8 +321,16 @@ fn Model.verdict_by_options(self, listing: Listing, families: [Family]) -> Verdi
     [] if unread.is_empty() => Verdict { result: "not_made" }
     [only] if not unread.any(family => @could_mean(listing, family, only)) => {
       is_borrowed = @size(listing, only.family) is :means(_, "category")
+      is_given = @given(only.family, "color", listing.color) is not none
+        or @given(only.family, "size", listing.size) is not none
       Verdict {
-        result: if is_borrowed { "by_category_size" } else { "by_options" },
+        result: if is_borrowed {
+          "by_category_size"
+        } else if is_given {
+          "by_translation"
+        } else {
+          "by_options"
+        },
         variants: [only],
       }
     }
@@ -286,7 +343,8 @@ fn Model.could_mean(self, listing: Listing, family: Family, rival: Variant) -> B
 }
 
 test "each listing's result and variant are the model's" (seed: u64) {
-  for shop in [Drawn(seed), Drawn(seed).crowded()] {
+  drawn = each(both_ways(seed))
+  for shop in [drawn, drawn.crowded()] {
     expected =
       Model(shop).verdicts().map(verdict => (verdict.matched()?.sku else "", copy verdict.result))
     expect shop.printed().matches.map(row => (copy row[4], copy row[5])) == expected
@@ -294,7 +352,7 @@ test "each listing's result and variant are the model's" (seed: u64) {
 }
 
 test "the options command shows just the model's readings" (seed: u64) {
-  shop = Drawn(seed)
+  shop = each(both_ways(seed))
   model = Model(shop)
   var expected = Set<List<Text>>()
   for at, verdict in model.verdicts() {
@@ -335,4 +393,27 @@ test "the generated shops reach every result, and every source of a meaning" {
     "color family", "color page", "color spelling", "color unsettled", "size category",
     "size family", "size spelling", "size unsettled",
   ]
+}
+
+test "the generated translations match listings, go against barcodes and are contested" {
+  var seen = Map<Text, Int>()
+  for seed in 0..300 {
+    shop = Drawn.translated(u64(seed))
+    model = Model(shop)
+    for at, verdict in model.verdicts() {
+      listing = shop.listings[at]
+      for family in model.residents[listing.page] {
+        for (option, label) in [("color", listing.color), ("size", listing.size)] {
+          if model.given(family, option, label) is none { continue }
+          seen.increment("{option} {verdict.result} {model.is_contested(listing, family, option)}")
+        }
+      }
+    }
+  }
+
+  for option in ["color", "size"] {
+    for case in ["by_translation false", "wrong_option true", "by_barcode true", "unmatched true"] {
+      expect (seen.get("{option} {case}") else 0) >= 3
+    }
+  }
 }

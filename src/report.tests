@@ -1,5 +1,5 @@
 // Expects exactly the findings that the slow model's verdicts call for.
-import ./drawn { Drawn, Listing, Printed }
+import ./drawn { Drawn, Family, Listing, Printed, both_ways }
 import ./findings { Kind }
 import ./model { Model, Verdict, backers, meaning }
 
@@ -95,7 +95,7 @@ fn unusual_options(model: Model, judged: [Judged]) -> List<Text> {
       model.has_size(variant.family, size) and size != variant.size
     }
 
-    if is_unusual {
+    if is_unusual and model.given(variant.family, "size", size) is none {
       groups.get_or_insert("{page} {variant.family} {size} {variant.size}", []).push(one)
     }
   }
@@ -155,13 +155,14 @@ fn shared_barcodes(shop: Drawn) -> List<Text> {
 }
 
 test "check reports exactly what the model finds" (seed: u64) {
-  for shop in [Drawn(seed), Drawn(seed).crowded()] {
+  drawn = each(both_ways(seed))
+  for shop in [drawn, drawn.crowded()] {
     expect printed_lines(shop).sorted() == expected_lines(shop).sorted()
   }
 }
 
 test "just the faults that may send the wrong item are marked so" (seed: u64) {
-  for row in Drawn(seed).printed().check {
+  for row in each(both_ways(seed)).printed().check {
     is_risk = row[0] is "wrong_page" | "wrong_option" | "clash" | "wrong_barcode" | "not_made"
       | "doubtful_option" | "wrong_title"
     expect row[1] == if is_risk { "yes" } else { "no" }
@@ -179,7 +180,7 @@ test "a merge names just the families that the page is for" (seed: u64) {
 }
 
 test "the labels that are offered for a missing variant mean that variant" (seed: u64) {
-  shop = Drawn(seed)
+  shop = each(both_ways(seed))
   model = Model(shop)
   for row in shop.printed().check {
     (_, some(advice)) = row[5].cut_text("It would be ") else continue
@@ -191,8 +192,30 @@ test "the labels that are offered for a missing variant mean that variant" (seed
   }
 }
 
+fn only_label(model: Model, family: Family, option: Str, value: Str) -> Text? {
+  labels = Set.of(model.shop.rows.map(row => copy row.label)).keys()
+  [only] = labels.filter(label => model.given(family, option, label) == value) else return none
+  only
+}
+
+test "a missing variant is offered the only label that's given for its color or size" (seed: u64) {
+  shop = Drawn.translated(seed)
+  model = Model(shop)
+  for row in shop.printed().check.filter(row => row[0] == "missing" and row[2] != "") {
+    variant = shop.variants.first_where(variant => variant.sku == row[4]) else panic("it's a SKU")
+    color = only_label(model, variant.family, "color", variant.color)
+    size = only_label(model, variant.family, "size", variant.size)
+    if row[5].cut_text("It would be ").1 is some(advice) {
+      if color is some(label) { expect advice.starts_with("{label} / ") }
+      if size is some(label) { expect advice.contains(" / {label}.") }
+    } else {
+      expect color is none or size is none
+    }
+  }
+}
+
 test "a missing variant may be an unmatched listing just when its page has one" (seed: u64) {
-  Printed { matches, check, .. } = Drawn(seed).printed()
+  Printed { matches, check, .. } = each(both_ways(seed)).printed()
   for row in check.filter(row => row[0] == "missing") {
     has_unmatched = matches.any(listing => listing[1] == row[2] and listing[5] == "unmatched")
     expect row[5].contains("It may be one of the page's unmatched listings.") == has_unmatched
