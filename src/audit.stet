@@ -1,8 +1,8 @@
 // Turns a reconciliation into findings.
 import ./catalog { Catalog, FamilyId }
 import ./family_checks {
-  check_duplicates, check_merges, check_missing, check_shared_barcodes, check_splits, is_duplicate,
-  is_merged, is_missing, is_split,
+  check_duplicates, check_merges, check_missing, check_shared_barcodes, check_splits,
+  check_unused_translations, is_duplicate, is_merged, is_missing, is_split,
 }
 import ./findings { Findings, Kind }
 import ./listing_checks {
@@ -66,6 +66,7 @@ pub fn audit(catalog: Catalog, market: Market, reconciled: Reconciliation) -> Fi
   check_missing(edit found, catalog, market, reconciled)
   check_duplicates(edit found, catalog, market, reconciled)
   check_shared_barcodes(edit found, catalog)
+  check_unused_translations(edit found, reconciled.glossary.given)
   found
 }
 

@@ -320,3 +320,19 @@ test "a missing variant isn't offered a label that means something else" {
   expect advice(each(",Gömlek,color,Blue,Kırmızı", ",Gömlek,size,38,S")) == ""
   expect advice(",Gömlek,color,Kırmızı,Mavi") == "Blue / 38."
 }
+
+test "a row is unused only if it counts for no family" {
+  rows = """
+    ,Gömlek,color,Red,Mavi
+    Oxford,Gömlek,color,Red,Kırmızı
+    ,Gömlek,color,Mavi,Kırmızı
+    ,Gömlek,color,Nowhere,Mavi
+    ,Gömlek,Beden,,Mavi
+    Oxford,Pantolon,color,Blue,Mavi
+    """
+
+  expect found(:unused_translation, oxford, oxford_page, rows) == [
+    "|||(blank) is given as the size Mavi, which no variant of Gömlek has.",
+    "|||Blue is given as the color Mavi, which no variant of Oxford (Pantolon) has.",
+  ]
+}

@@ -1,6 +1,7 @@
 // Finds what's wrong with whole families and pages, and with the seller's variants.
 import ./catalog { Catalog, FamilyId, VariantId }
 import ./findings { Finding, Findings }
+import ./given { Given }
 import ./market { ListingId, Market }
 import ./matching { Reconciliation }
 import ./outcomes { Outcome }
@@ -137,6 +138,29 @@ pub fn check_shared_barcodes(edit found: Findings, catalog: Catalog) {
     if owners < 2 { continue }
     detail = "{barcode.text} is on {owners} variants, so it identifies none of them."
     found.add(:shared_barcode, [barcode.key], Finding { detail, skus: Set.of([copy variant.sku]) })
+  }
+}
+
+pub fn check_unused_translations(edit found: Findings, given: Given) {
+  claim found.extends(old found, [:unused_translation])
+
+  for row in given.unused {
+    owner = if row.family is some(family) {
+      "{family.text} ({row.category.text})"
+    } else {
+      row.category.text
+    }
+
+    meaning = "the {row.option.name} {row.value.text}"
+    detail = "{row.label.shown()} is given as {meaning}, which no variant of {owner} has."
+    topic: List<Text> = [
+      row.family?.key else "",
+      row.category.key,
+      row.option.name,
+      row.label.key,
+      row.value.key,
+    ]
+    found.add(:unused_translation, topic, Finding { detail })
   }
 }
 

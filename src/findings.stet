@@ -3,22 +3,23 @@ import printf
 import ./tables { Table }
 
 // In the order of the report, which begins with what can send a shopper the wrong item.
-pub table Kind    | heading: Str                              | risks_wrong_item: Bool {
-  wrong_page      | "Variants on the wrong page"              | true
-  wrong_option    | "Options that name another variant"       | true
-  clash           | "Different variants as one combination"   | true
-  wrong_barcode   | "Barcodes that don't fit their options"   | true
-  not_made        | "Combinations that the seller lacks"      | true
-  doubtful_option | "Options that the barcodes don't settle"  | true
-  wrong_title     | "Titles that name another product"        | true
-  split           | "Split families"                          | false
-  merged          | "Merged families"                         | false
-  missing         | "Missing combinations"                    | false
-  duplicate       | "Duplicate offers"                        | false
-  shared_barcode  | "Barcodes that the seller repeats"        | false
-  unusual_option  | "Options that mean something else nearby" | false
-  unmatched       | "Unmatched listings"                      | false
-  unknown_page    | "Unknown pages"                           | false
+pub table Kind       | heading: Str                              | risks_wrong_item: Bool {
+  wrong_page         | "Variants on the wrong page"              | true
+  wrong_option       | "Options that name another variant"       | true
+  clash              | "Different variants as one combination"   | true
+  wrong_barcode      | "Barcodes that don't fit their options"   | true
+  not_made           | "Combinations that the seller lacks"      | true
+  doubtful_option    | "Options that the barcodes don't settle"  | true
+  wrong_title        | "Titles that name another product"        | true
+  split              | "Split families"                          | false
+  merged             | "Merged families"                         | false
+  missing            | "Missing combinations"                    | false
+  duplicate          | "Duplicate offers"                        | false
+  shared_barcode     | "Barcodes that the seller repeats"        | false
+  unusual_option     | "Options that mean something else nearby" | false
+  unmatched          | "Unmatched listings"                      | false
+  unknown_page       | "Unknown pages"                           | false
+  unused_translation | "Translations that fit no variant"        | false
 }
 
 pub data Finding {
@@ -120,9 +121,9 @@ pub fn Findings.text(self) -> Text {
     warning = if kind.risks_wrong_item { ": may send the wrong item" } else { "" }
     text += "{kind.heading} ({found.size}){warning}\n"
     for finding in found {
-      for line in ["  {finding.detail}", "    {finding.references()}"] {
-        text += "{printf.replace_control_chars(line)}\n"
-      }
+      text += "  {printf.replace_control_chars(finding.detail)}\n"
+      references = finding.references()
+      if not references.is_empty() { text += "    {printf.replace_control_chars(references)}\n" }
     }
 
     text += "\n"

@@ -13,8 +13,12 @@ test "no change to other categories changes what's said about this one" (
   for both in [own.joined(others).printed(), others.joined(own).printed()] {
     expect both.matches.filter(row => not row[0].starts_with("x")) == alone.matches
     expect both.options.filter(row => not row[1].starts_with("x")) == alone.options
-    expect both.check.filter(row => not row[2..5].join("").starts_with("x")) == alone.check
+    expect both.check.filter(row => not is_about_others(row)) == alone.check
   }
+}
+
+fn is_about_others(finding: [Text]) -> Bool {
+  finding[2..5].join("").starts_with("x") or finding[5].contains("which no variant of x")
 }
 
 fn sorted_parts(cell: Str) -> Text { cell.split_text(", ").list().sorted().join(", ") }

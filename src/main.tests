@@ -762,6 +762,42 @@ test "a given size outranks a borrowed or spelled one, and teaches no other fami
   })
 }
 
+test "a row that counts for no family is reported once" with scenarios {
+  variants = """
+    OX-M,Oxford,Gömlek,Mavi,M,101
+    OX-L,Oxford,Gömlek,Mavi,L,102
+    """
+
+  listings = """
+    L1,P1,Oxford,Blue,S,101
+    L2,P1,Oxford,Blue,M,102
+    """
+
+  rows = """
+    Oxford,Gömlek,size,M,L
+    ,Gömlek,color,Black,Siyha
+    Oxfrod,Gömlek,size,S,M
+    ,gömlek,renk,BLACK,siyha
+    Oxford,Gömlek,color,Green,
+    """
+
+  with_tool(() => {
+    write_titled(variants, listings)
+    write_file("given", translation_headings + rows)
+    expect run_command("check seller market --translations given") == CommandResult {
+      exit_code: 1,
+      stdout: """
+        Translations that fit no variant (2)
+          Black is given as the color Siyha, which no variant of Gömlek has.
+          S is given as the size M, which no variant of Oxfrod (Gömlek) has.
+
+        Matched 2 of 2 listings, and found 2 problems.
+
+        """,
+    }
+  })
+}
+
 test "each command refuses a bad file of translations, and names the line" with scenarios {
   with_tool(() => {
     write_file(
@@ -805,7 +841,10 @@ test "each command prints all that was found, and check ends with 1 if there's a
     expect ran.exit_code == if expected.check.is_empty() { 0 } else { 1 }
     entries =
       ran.stdout.lines().filter(line => line.starts_with("  ")).map(line => copy line.trim())
-    expect entries == expected.check.flat_map(row => [copy row[5], references_in(row)])
+    expect entries == expected.check.flat_map(row => {
+      if row[0] == "unused_translation" { [copy row[5]] } else { [copy row[5], references_in(row)] }
+    })
+
     matched = expected.matches.count(row => row[4] != "")
     expect ran.stdout.contains("Matched {matched} of {shop.listings.size} listing")
     expect ran.stdout.contains("and found {expected.check.size} problem")

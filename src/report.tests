@@ -1,5 +1,5 @@
 // Expects exactly the findings that the slow model's verdicts call for.
-import ./drawn { Drawn, Family, Listing, Printed, both_ways }
+import ./drawn { Drawn, Family, Listing, Printed, Row, both_ways }
 import ./findings { Kind }
 import ./model { Model, Verdict, backers, meaning }
 
@@ -41,6 +41,7 @@ fn expected_lines(shop: Drawn) -> List<Text> {
     + gaps(model, judged)
     + duplicates(judged)
     + shared_barcodes(shop)
+    + unused_rows(model).map(_ => line("unused_translation", [], [], []))
 }
 
 fn faulty_listings(model: Model, judged: [Judged]) -> List<Text> {
@@ -154,6 +155,23 @@ fn shared_barcodes(shop: Drawn) -> List<Text> {
   })
 }
 
+fn unused_rows(model: Model) -> List<Row> {
+  Set.of(model.shop.rows).keys().filter(row => {
+    not model.shop.variants.any(variant => model.counts_for(row, variant.family))
+  })
+}
+
+test "check ends with just the rows that count for no family, in the file's order" (seed: u64) {
+  shop = Drawn.translated(seed)
+  expected = unused_rows(Model(shop)).map(row => {
+    Family { name, category } = row.family
+    owner = if name == "" { category } else { "{name} ({category})" }
+    "{row.label} is given as the {row.option} {row.value}, which no variant of {owner} has."
+  })
+
+  expect shop.printed().check.last_items(expected.size).map(row => copy row[5]) == expected
+}
+
 test "check reports exactly what the model finds" (seed: u64) {
   drawn = each(both_ways(seed))
   for shop in [drawn, drawn.crowded()] {
@@ -223,11 +241,15 @@ test "a missing variant may be an unmatched listing just when its page has one" 
 }
 
 test "the generated shops have every kind of finding, and often lack it too" {
+  has_file = each(false, true)
   var shops_with = Map<Text, Int>()
   for seed in 0..300 {
-    kinds = Set.of(Drawn(u64(seed)).printed().check.map(row => copy row[0]))
+    shop = if has_file { Drawn.translated(u64(seed)) } else { Drawn(u64(seed)) }
+    kinds = Set.of(shop.printed().check.map(row => copy row[0]))
     for kind in kinds { shops_with.increment(kind) }
   }
 
-  for kind in Kind.all { expect 5 <= (shops_with.get(kind.name) else 0) <= 295 }
+  for kind in Kind.all.filter(kind => has_file or kind != :unused_translation) {
+    expect 5 <= (shops_with.get(kind.name) else 0) <= 295
+  }
 }
