@@ -53,6 +53,15 @@ test "$right" -eq $((families * 20 - families / 25))
 variants options seller.csv market.csv > options
 test "$(wc -l < options)" -eq $((families * 9 + 1))
 
+# Handed back, what options printed gives the meanings that were learned, and so the same findings.
+variants options seller.csv market.csv --csv > given.csv
+code=0
+variants check seller.csv market.csv --csv --translations given.csv > given_findings.csv || code=$?
+test "$code" = 1
+cmp findings.csv given_findings.csv
+variants options seller.csv market.csv --translations given.csv > options
+test "$(grep -c 'given$' options)" -eq $((families * 9))
+
 # The report stays small when thousands of SKUs share one combination.
 awk 'BEGIN {
   print "sku,family,category,color,size,barcode" > "seller.csv"
