@@ -10,6 +10,7 @@ import ./listing_checks {
 }
 import ./market { Market }
 import ./matching { Reconciliation, reconcile }
+import ./translations { TranslationRow }
 
 pub fn audit(catalog: Catalog, market: Market, reconciled: Reconciliation) -> Findings {
   proved require reconciled.outcomes.size == market.listings.size
@@ -72,8 +73,8 @@ pub fn audit(catalog: Catalog, market: Market, reconciled: Reconciliation) -> Fi
 
 // A listing whose title names a family is never matched to a family of another name, unless its
 // barcode identifies that variant and the title is reported.
-pub proof fn no_title_is_passed_over(catalog: Catalog, market: Market) {
-  claim if reconcile(catalog, market) returns reconciled
+pub proof fn no_title_is_passed_over(catalog: Catalog, market: Market, rows: [TranslationRow]) {
+  claim if reconcile(catalog, market, rows) returns reconciled
       and audit(catalog, market, reconciled) returns found {
     every at, listing in market.listings {
       if reconciled.outcomes[at] is :matched(id)

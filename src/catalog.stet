@@ -244,6 +244,10 @@ pub fn Catalog.family_named(self, name: Name?) -> FamilyId? {
 }
 
 pub fn Catalog.family_in(self, name: Name, category: Name) -> FamilyId? {
+  claim every id: FamilyId {
+    (result == id) == (@is_in(id, category.key) and @has_name(id, name))
+  }
+
   @family_ids.get((copy name.key, copy category.key))
 }
 

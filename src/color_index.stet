@@ -1,8 +1,9 @@
 // Finds the families that might read a color's label, without asking each one on a crowded page.
 import ./catalog { Catalog, FamilyId }
 import ./colors { Colors }
-import ./given { Given }
+import ./given { Given, is_for, said_by_a_row }
 import ./names { Name }
+import ./translations { TranslationRow }
 
 // Labels and colors are by their keys.
 pub type ColorIndex {
@@ -22,14 +23,40 @@ pub spec fn ColorIndex.lists(self, label: Str, family: FamilyId) -> Bool {
   @by_label.get(label) is some(families) and families.has(family)
 }
 
-pub spec fn ColorIndex.covers(self, catalog: Catalog, colors: Colors) -> Bool {
+// Whether the family is listed under the label, or under a color that the label is given as.
+pub spec fn ColorIndex.reaches(self, label: Str, family: FamilyId) -> Bool {
+  @lists(label, family)
+    or @given_colors.get(label) is some(colors) and any color in colors { @lists(color, family) }
+}
+
+spec fn ColorIndex.has_known(self, catalog: Catalog, colors: Colors) -> Bool {
   every family: FamilyId, label: Text {
     if knows_label(catalog, colors, family, label) { @lists(label, family) }
   }
 }
 
+spec fn ColorIndex.has_row(self, catalog: Catalog, row: TranslationRow) -> Bool {
+  if row.family is none {
+    return @given_colors.get(row.label.key) is some(colors) and colors.has(row.value.key)
+  }
+
+  every id: FamilyId {
+    if catalog.families.get(Int(id)) is some(family) and is_for(row, family) {
+      @lists(row.label.key, id)
+    }
+  }
+}
+
+pub spec fn ColorIndex.covers(self, catalog: Catalog, colors: Colors, given: Given) -> Bool {
+  @has_known(catalog, colors) and every id: FamilyId, label: Text, color: Text {
+    if catalog.families.get(Int(id)) is some(family) and given.says(family, :color, label, color) {
+      @reaches(label, id)
+    }
+  }
+}
+
 pub fn ColorIndex.new(catalog: Catalog, colors: Colors, given: Given) -> ColorIndex {
-  claim result.covers(catalog, colors)
+  claim result.covers(catalog, colors, given)
 
   var index = ColorIndex {}
   for id: FamilyId, family in catalog.families {
@@ -43,7 +70,12 @@ pub fn ColorIndex.new(catalog: Catalog, colors: Colors, given: Given) -> ColorIn
     if colors.families.get(id) is some(chart) { index.add(id, chart.entries.keys()) }
   }
 
-  for row in given.rows {
+  for at, row in given.rows {
+    invariant index.has_known(catalog, colors)
+    invariant every done in given.rows[..at] {
+      if done.option == :color { index.has_row(catalog, done) }
+    }
+
     if row.option != :color { continue }
     if row.family is some(name) {
       id = catalog.family_in(name, row.category) else panic("a row that counts has a family")
@@ -51,6 +83,15 @@ pub fn ColorIndex.new(catalog: Catalog, colors: Colors, given: Given) -> ColorIn
     } else {
       index.given_colors.get_or_insert(row.label.key, Set()).add(row.value.key)
     }
+  }
+
+  prove every id: FamilyId, label: Text, color: Text {
+    if catalog.families.get(Int(id)) is some(family) and given.says(family, :color, label, color) {
+      index.reaches(label, id)
+    }
+  } by {
+    said_by_a_row(given, catalog.families[id], :color, label, color)
+    prove knows_label(catalog, colors, id, color)
   }
 
   index
@@ -82,12 +123,22 @@ const no_colors: Set<Text> = Set()
 // Has each family that knows the label, or may be given its meaning. It's none if gathering them
 // would be no quicker than asking this many families.
 pub fn ColorIndex.readers(self, label: Name, to_beat: Int) -> Set<FamilyId>? {
+  claim every family: FamilyId {
+    if result is some(readers) and @reaches(label.key, family) { readers.has(family) }
+  }
+
   colors = @given_colors.get(label.key) else no_colors
   if 1 + colors.size >= to_beat { return none }
   keys = colors.keys() + [label.key]
   if keys.sum(key => @by_label.get(key)?.size else 0) >= to_beat { return none }
   var readers = Set<FamilyId>()
-  for key in keys {
+  for at, key in keys {
+    invariant every done in keys[..at] {
+      every family: FamilyId {
+        if @lists(done, family) { readers.has(family) }
+      }
+    }
+
     if @by_label.get(key) is some(knowing) { readers.add_all(knowing) }
   }
 

@@ -4,6 +4,8 @@ import ./names { Name }
 import ./options { Option }
 import ./translations { TranslationRow }
 
+part given_proof
+
 // The colors or the sizes of a family, or with none, of its whole category. The names are keys.
 data Scope { family: Text?, category: Text, option: Option }
 
@@ -28,12 +30,19 @@ pub type Given {
   values: Map<(Scope, Text), Map<Text, Name>> = Map(),
   labels: Map<(Scope, Text), Map<Text, Name>> = Map(),
 }
+  claim indexes(@values, @rows)
 
 pub fn Given.new(catalog: Catalog, rows: [TranslationRow]) -> Given {
+  claim result.is_of(catalog, rows)
+  claim result.unused == rows.filter(row => not is_used(catalog, row))
+
   var given = Given {}
   if rows.is_empty() { return given }
   made = values_made(catalog)
-  for row in rows {
+  for at, row in rows {
+    invariant given.rows == rows[..at].filter(done => is_used(catalog, done))
+    invariant given.unused == rows[..at].filter(done => not is_used(catalog, done))
+
     if made.has((scope_of(row), copy row.value.key)) {
       given.add(row)
     } else {
@@ -41,21 +50,47 @@ pub fn Given.new(catalog: Catalog, rows: [TranslationRow]) -> Given {
     }
   }
 
+  prove every family in catalog.families {
+    every option: Option, label: Text, value: Text {
+      given.says(family, option, label, value) == gives(rows, family, option, label, value)
+    }
+  } by {
+    index_says_what_is_given(given, catalog, rows, family, option, label, value)
+  }
+
   given
 }
 
 fn values_made(catalog: Catalog) -> Set<(Scope, Text)> {
+  claim every row: TranslationRow {
+    result.has((scope_of(row), row.value.key)) == is_used(catalog, row)
+  }
+
   var made = Set<(Scope, Text)>()
-  for variant in catalog.variants {
-    family = catalog.families[variant.family]
-    for option in Option.all {
-      value = variant.options.of(option)
-      made.add((own_scope(family, option), copy value.key))
-      made.add((category_scope(family, option), copy value.key))
+  for at, family in catalog.families {
+    invariant every row: TranslationRow {
+      made.has((scope_of(row), row.value.key))
+        == any done in 0..at { counts_for(row, catalog.families[done]) }
     }
+
+    add_values(edit made, family, :color)
+    add_values(edit made, family, :size)
   }
 
   made
+}
+
+fn add_values(edit made: Set<(Scope, Text)>, family: Family, option: Option) {
+  claim every row: TranslationRow {
+    made.has((scope_of(row), row.value.key))
+      == ((old made).has((scope_of(row), row.value.key))
+        or row.option == option and counts_for(row, family))
+  }
+
+  for key, _ in family.values(option) {
+    made.add((own_scope(family, option), copy key))
+    made.add((category_scope(family, option), copy key))
+  }
 }
 
 fn Given.add(edit self, row: TranslationRow) {
@@ -67,6 +102,11 @@ fn Given.add(edit self, row: TranslationRow) {
 
 // The label's given meaning in the family, as the seller's export spells it.
 pub fn Given.meaning(self, family: Family, option: Option, label: Name) -> Name? {
+  claim if result is some(value) { @says(family, option, label.key, value.key) }
+  claim every value: Text {
+    (result?.key == value) == @says(family, option, label.key, value)
+  }
+
   if @rows.is_empty() or option == :color and family.colors.has(label.key) { return none }
   made = family.values(option)
   own = own_scope(family, option)
@@ -93,10 +133,17 @@ pub fn Given.only_label(self, family: Family, option: Option, value: Name) -> Na
 
 // Goes through the smaller one, since a label may be given for the colors of thousands of families.
 fn only_shared_key(a: Map<Text, Name>, b: Map<Text, Name>) -> Text? {
+  claim every key: Text { (result == key) == is_only_shared(a, b, key) }
+
   fewer = if a.size <= b.size { a } else { b }
   var found: Text? = none
   for key, _ in fewer {
+    invariant every done: Text {
+      (found == done) == (a.has(done) and b.has(done) and not _rest.has(done))
+    }
+
     if not a.has(key) or not b.has(key) { continue }
+    prove if found is some(first) { first != key and a.has(first) and b.has(first) }
     if found is not none { return none }
     found = key
   }

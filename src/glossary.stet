@@ -29,6 +29,7 @@ pub fn Glossary.learn(
 ) -> Glossary {
   proved require layout.is_of(catalog, market.listings)
 
+  claim result.given.is_of(catalog, rows)
   claim result.sizes.is_learned_from(lessons(catalog, market.listings))
   claim result.rests_on(lessons(catalog, market.listings))
   claim result.is_tally_of(catalog, lessons(catalog, market.listings))
@@ -114,6 +115,10 @@ fn Glossary.prefer_given(
 }
 
 pub data Translation { color: Reading, size: Reading }
+
+pub spec fn Translation.is_like(self, other: Translation) -> Bool {
+  @color.is_like(other.color) and @size.is_like(other.size)
+}
 
 pub fn Translation.options(self) -> Options? {
   Options { color: try @color.value(), size: try @size.value() }

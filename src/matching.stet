@@ -1,11 +1,12 @@
 // Decides which variant each listing offers.
-import ./catalog { Catalog, FamilyId, Variant, VariantId }
+import ./catalog { Catalog, Family, FamilyId, Variant, VariantId }
 import ./color_index { ColorIndex }
 import ./colors { colors_ignore_order }
 import ./evidence { Reading, Sighting, is_attested, lesson_of, lessons, lessons_ignore_order }
+import ./given { gives, is_for }
 import ./glossary { Glossary }
 import ./market { Listing, Market }
-import ./options { Options }
+import ./options { Option, Options }
 import ./outcomes { Combination, Outcome, combination_of, settle }
 import ./pages { Layout, may_be_on, pages_ignore_order }
 import ./sizes { in_category, only_own_category_is_read, sizes_ignore_order }
@@ -21,6 +22,7 @@ pub fn reconcile(catalog: Catalog, market: Market, rows: [TranslationRow] = []) 
   claim result.layout.is_of(catalog, market.listings)
   claim result.glossary.sizes.is_learned_from(lessons(catalog, market.listings))
   claim result.glossary.is_tally_of(catalog, lessons(catalog, market.listings))
+  claim result.glossary.given.is_of(catalog, rows)
 
   // Two different variants are never matched to the same color and size on a page.
   claim every i in 0..market.listings.size {
@@ -34,13 +36,26 @@ pub fn reconcile(catalog: Catalog, market: Market, rows: [TranslationRow] = []) 
   // What a size is called in one category is never used to match a listing in another.
   claim every at in 0..market.listings.size {
     if result.outcomes[at] is :matched(id) {
-      size_is_founded(catalog, market, market.listings[at], id)
+      size_is_founded(catalog, market, rows, market.listings[at], id)
     }
   }
 
   // A match never goes against a barcode.
   claim every at in 0..market.listings.size {
     if result.outcomes[at] is :matched(id) { may_carry_barcode(catalog, id, market.listings[at]) }
+  }
+
+  // No listing is matched to a variant that a given meaning says it isn't, even by its barcode.
+  claim every at, listing in market.listings {
+    if result.outcomes[at] is :matched(id) { not goes_against(catalog, rows, listing, id) }
+  }
+
+  // If the barcode is that variant's, on one of its family's pages, the option is called wrong.
+  claim every at, listing in market.listings {
+    if lesson_of(catalog, market.listings, listing) is some(own)
+        and goes_against(catalog, rows, listing, own.variant) {
+      result.outcomes[at] == :wrong_option(own.variant)
+    }
   }
 
   // A shopper who orders a barcode that the seller knows is sent a variant that has it.
@@ -97,7 +112,8 @@ pub fn reconcile(catalog: Catalog, market: Market, rows: [TranslationRow] = []) 
   // disputes its labels.
   claim every at, listing in market.listings {
     if lesson_of(catalog, market.listings, listing) is some(own)
-        and is_undisputed(catalog, lessons(catalog, market.listings), own) {
+        and is_undisputed(catalog, lessons(catalog, market.listings), own)
+        and not goes_against(catalog, rows, listing, own.variant) {
       is_matched_or_clashes(market.listings, result.outcomes, at, own.variant)
     }
   }
@@ -139,7 +155,8 @@ pub fn reconcile(catalog: Catalog, market: Market, rows: [TranslationRow] = []) 
 
   prove every at, listing in market.listings {
     if lesson_of(catalog, market.listings, listing) is some(own)
-        and is_undisputed(catalog, taught, own) {
+        and is_undisputed(catalog, taught, own)
+        and not goes_against(catalog, rows, listing, own.variant) {
       proposals[at] == :matched(own.variant)
     }
   } by {
@@ -166,6 +183,7 @@ pub proof fn sizes_stay_in_their_category(
   catalog: Catalog,
   a: Market,
   b: Market,
+  rows: [TranslationRow],
   category: Str,
   family: FamilyId,
 ) {
@@ -173,11 +191,12 @@ pub proof fn sizes_stay_in_their_category(
   require in_category(lessons(catalog, a.listings), category)
     == in_category(lessons(catalog, b.listings), category)
 
-  claim if reconcile(catalog, a) returns first and reconcile(catalog, b) returns second {
+  claim if reconcile(catalog, a, rows) returns first
+      and reconcile(catalog, b, rows) returns second {
     first.glossary.sizes.agrees_with(second.glossary.sizes, catalog, family)
   }
 
-  if reconcile(catalog, a) returns first and reconcile(catalog, b) returns second {
+  if reconcile(catalog, a, rows) returns first and reconcile(catalog, b, rows) returns second {
     only_own_category_is_read(
       catalog, first.glossary.sizes, second.glossary.sizes, category, family,
     )
@@ -185,19 +204,51 @@ pub proof fn sizes_stay_in_their_category(
 }
 
 // A listing is matched to the same variant, or to none, in whatever order the export has it.
-pub proof fn order_of_listings_is_ignored(catalog: Catalog, a: Market, b: Market, i: Int, j: Int) {
+pub proof fn order_of_listings_is_ignored(
+  catalog: Catalog,
+  a: Market,
+  b: Market,
+  rows: [TranslationRow],
+  i: Int,
+  j: Int,
+) {
   require is_permutation(a.listings, b.listings)
   require 0 <= i < a.listings.size, 0 <= j < b.listings.size, a.listings[i] == b.listings[j]
 
-  claim if reconcile(catalog, a) returns first and reconcile(catalog, b) returns second {
+  claim if reconcile(catalog, a, rows) returns first
+      and reconcile(catalog, b, rows) returns second {
     first.outcomes[i].matched_variant() == second.outcomes[j].matched_variant()
   }
 
-  if reconcile(catalog, a) returns first and reconcile(catalog, b) returns second {
-    matches_ignore_order(catalog, first, a.listings, second, b.listings, a.listings[i])
+  if reconcile(catalog, a, rows) returns first and reconcile(catalog, b, rows) returns second {
+    matches_ignore_order(catalog, rows, first, a.listings, second, b.listings, a.listings[i])
     prove every id: VariantId {
       (first.outcomes[i] == :matched(id)) == (second.outcomes[j] == :matched(id))
     }
+  }
+}
+
+// A row never gives a label a meaning outside its own family or category. A label that has no row
+// there is read from the exports alone, as each one is when there are no rows.
+pub proof fn rows_stay_where_they_are_given(
+  catalog: Catalog,
+  market: Market,
+  rows: [TranslationRow],
+  listing: Listing,
+  family: FamilyId,
+) {
+  require 0 <= Int(family) < catalog.families.size
+
+  claim if reconcile(catalog, market, rows) returns done
+      and done.glossary.translate(catalog, listing, family) returns meant
+      and done.glossary.infer(catalog, listing, family) returns inferred {
+    Options { color, size } = listing.options
+    (has_row(rows, catalog.families[family], :color, color.key)
+        or meant.color == done.glossary.colors.read(catalog, listing.page, family, color)
+          and inferred.color == meant.color)
+      and (has_row(rows, catalog.families[family], :size, size.key)
+        or meant.size == done.glossary.sizes.read(catalog, family, size)
+          and inferred.size == meant.size)
   }
 }
 
@@ -219,6 +270,7 @@ fn propose(
         and 0 <= Int(catalog.variants[id].family) < catalog.families.size
   }
 
+  claim if result is :matched(id) { not is_said_otherwise(catalog, glossary, listing, id) }
   claim if result is :matched(id) { layout.is_home(listing.page, catalog.variants[id].family) }
   claim if result is :matched(id) and catalog.identify(listing.barcode) is none {
     layout.may_mean(catalog, listing, catalog.variants[id].family)
@@ -250,7 +302,13 @@ fn propose(
   families = layout.residents[listing.page]
   id = catalog.identify(listing.barcode) else {
     if families.is_empty() and catalog.family_named(listing.title) is none { return :unknown_page }
-    return answers[question_of(catalog, listing)]
+    answer = answers[question_of(catalog, listing)]
+    prove if are_answers(catalog, layout, glossary, answers) {
+      is_answer(catalog, layout, glossary, listing, answer)
+    }
+
+    proof proposed_without_barcode(catalog, layout, glossary, listing)
+    return answer
   }
 
   variant = catalog.variants[id]
@@ -324,11 +382,13 @@ fn by_options(
   index: ColorIndex,
   listing: Listing,
 ) -> Outcome {
-  proved require layout.has_names_of(catalog), index.covers(catalog, glossary.colors)
+  proved require layout.has_names_of(catalog),
+    index.covers(catalog, glossary.colors, glossary.given)
 
   claim result is not :wrong_page(_) | :wrong_option(_)
   claim if result is :matched(id) { may_carry_barcode(catalog, id, listing) }
   claim if result is :matched(id) { size_is_known(catalog, glossary, listing, id) }
+  claim if result is :matched(id) { not is_said_otherwise(catalog, glossary, listing, id) }
   claim if result is :matched(id) {
     layout.may_mean(catalog, listing, catalog.variants[id].family)
   }
@@ -350,10 +410,19 @@ fn by_options(
   var unread = List<(FamilyId, Reading)>(), reader_count = 0
   readers = index.readers(listing.options.color, families.size)
   asked = readers else families
+  prove every family in families {
+    if not asked.has(family) and 0 <= Int(family) < catalog.families.size {
+      glossary.infer(catalog, listing, family).color == :unknown
+    }
+  } by {
+    unreached_label_is_unknown(catalog, glossary, index, listing, family)
+  }
+
   for family in asked {
     invariant if possible is some(id) {
       may_carry_barcode(catalog, id, listing)
         and size_is_known(catalog, glossary, listing, id)
+        and not is_said_otherwise(catalog, glossary, listing, id)
         and families.has(catalog.variants[id].family)
     }
 
@@ -409,6 +478,7 @@ fn by_options(
       invariant if possible is some(found) {
         may_carry_barcode(catalog, found, listing)
           and size_is_known(catalog, glossary, listing, found)
+          and not is_said_otherwise(catalog, glossary, listing, found)
           and families.has(catalog.variants[found].family)
       }
 

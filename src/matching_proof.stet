@@ -10,9 +10,42 @@ proof fn undisputed_labels_agree(
 ) {
   require glossary.rests_on(sightings), sightings.has(own), is_undisputed(catalog, sightings, own)
   require catalog.is_in(own.family, own.category), listing.options == own.shown
+  require catalog.variants.get(Int(own.variant)) is some(variant)
+    and variant.family == own.family
+    and variant.options == own.real
 
-  claim if glossary.translate(catalog, listing, own.family) returns meant {
+  claim if glossary.translate(catalog, listing, own.family) returns meant
+      and not is_said_otherwise(catalog, glossary, listing, own.variant) {
     not meant.contradicts(own.real)
+  }
+}
+
+proof fn unreached_label_is_unknown(
+  catalog: Catalog,
+  glossary: Glossary,
+  index: ColorIndex,
+  listing: Listing,
+  family: FamilyId,
+) {
+  require index.covers(catalog, glossary.colors, glossary.given),
+    0 <= Int(family) < catalog.families.size
+
+  claim if not index.reaches(listing.options.color.key, family) {
+    glossary.infer(catalog, listing, family).color == :unknown
+  }
+}
+
+proof fn proposed_without_barcode(
+  catalog: Catalog,
+  layout: Layout,
+  glossary: Glossary,
+  listing: Listing,
+) {
+  require catalog.identify(listing.barcode) is none
+
+  claim every id: VariantId {
+    is_proposed(catalog, layout, glossary, listing, id)
+      == is_only_choice(catalog, layout, glossary, listing, id)
   }
 }
 
@@ -51,16 +84,15 @@ spec fn read_alike(
   listing: Listing,
   family: FamilyId,
 ) -> Bool {
-  Options { color, size } = listing.options
-  first.colors.read(catalog, listing.page, family, color)
-      .is_like(second.colors.read(catalog, listing.page, family, color))
-    and first.sizes.read(catalog, family, size).is_like(second.sizes.read(catalog, family, size))
+  first.translate(catalog, listing, family).is_like(second.translate(catalog, listing, family))
+    and first.infer(catalog, listing, family).is_like(second.infer(catalog, listing, family))
     and first.sizes.is_odd_page(catalog, listing.page, family)
       == second.sizes.is_odd_page(catalog, listing.page, family)
 }
 
 proof fn readings_ignore_order(
   catalog: Catalog,
+  rows: [TranslationRow],
   first: Glossary,
   a: [Sighting],
   second: Glossary,
@@ -69,6 +101,7 @@ proof fn readings_ignore_order(
   family: FamilyId,
 ) {
   require first.is_tally_of(catalog, a), second.is_tally_of(catalog, b)
+  require first.given.is_of(catalog, rows), second.given.is_of(catalog, rows)
   require is_permutation(a, b), 0 <= Int(family) < catalog.families.size
 
   claim read_alike(catalog, first, second, listing, family)
@@ -145,6 +178,7 @@ proof fn match_has_no_rival(
 
 proof fn matches_ignore_order(
   catalog: Catalog,
+  rows: [TranslationRow],
   first: Reconciliation,
   a: [Listing],
   second: Reconciliation,
@@ -154,6 +188,7 @@ proof fn matches_ignore_order(
   require is_permutation(a, b), first.layout.is_of(catalog, a), second.layout.is_of(catalog, b)
   require first.glossary.is_tally_of(catalog, lessons(catalog, a))
   require second.glossary.is_tally_of(catalog, lessons(catalog, b))
+  require first.glossary.given.is_of(catalog, rows), second.glossary.given.is_of(catalog, rows)
 
   claim every id: VariantId {
     is_match(catalog, first.layout, first.glossary, a, own, id)
@@ -169,6 +204,7 @@ proof fn matches_ignore_order(
   } by {
     readings_ignore_order(
       catalog,
+      rows,
       first.glossary,
       lessons(catalog, a),
       second.glossary,

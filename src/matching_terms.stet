@@ -17,18 +17,73 @@ spec fn may_carry_barcode(catalog: Catalog, id: VariantId, listing: Listing) -> 
       and every other in catalog.variants { not other.has_barcode(listed.key) }
 }
 
-// Whether the listing's size is spelled like the variant's, or a barcode in the variant's own
-// category shows that the one stands for the other.
-spec fn size_is_founded(catalog: Catalog, market: Market, listing: Listing, id: VariantId) -> Bool {
+// Whether one of the listing's labels has a given meaning in the variant's family, and it isn't the
+// variant's own color or size.
+spec fn goes_against(
+  catalog: Catalog,
+  rows: [TranslationRow],
+  listing: Listing,
+  id: VariantId,
+) -> Bool {
+  variant = catalog.variants.get(Int(id)) else return false
+  family = catalog.families.get(Int(variant.family)) else return false
+  any value: Text {
+    gives(rows, family, :color, listing.options.color.key, value)
+        and value != variant.options.color.key
+      or gives(rows, family, :size, listing.options.size.key, value)
+        and value != variant.options.size.key
+  }
+}
+
+// The same, in terms of the glossary.
+spec fn is_said_otherwise(
+  catalog: Catalog,
+  glossary: Glossary,
+  listing: Listing,
+  id: VariantId,
+) -> Bool {
+  variant = catalog.variants.get(Int(id)) else return false
+  family = catalog.families.get(Int(variant.family)) else return false
+  any value: Text {
+    glossary.given.says(family, :color, listing.options.color.key, value)
+        and value != variant.options.color.key
+      or glossary.given.says(family, :size, listing.options.size.key, value)
+        and value != variant.options.size.key
+  }
+}
+
+// Whether a row about the label names the family, or is for its whole category.
+spec fn has_row(rows: [TranslationRow], family: Family, option: Option, label: Str) -> Bool {
+  any row in rows {
+    is_for(row, family) and row.option == option and row.label.key == label
+  }
+}
+
+// Whether the listing's size is spelled like the variant's, or a barcode or a row of translations
+// in the variant's own category says that the one stands for the other.
+spec fn size_is_founded(
+  catalog: Catalog,
+  market: Market,
+  rows: [TranslationRow],
+  listing: Listing,
+  id: VariantId,
+) -> Bool {
   if not catalog.has_variant(id) { return false }
   variant = catalog.variants[id]
   family = catalog.families.get(Int(variant.family)) else return false
   label = listing.options.size.key
   size = variant.options.size.key
-  label == size or is_attested(catalog, market, family.category.key, label, size)
+  label == size
+    or is_attested(catalog, market, family.category.key, label, size)
+    or any row in rows {
+      is_for(row, family)
+        and row.option == :size
+        and row.label.key == label
+        and row.value.key == size
+    }
 }
 
-// The same, in terms of what was learned.
+// The same, in terms of what was learned or given.
 spec fn size_is_known(
   catalog: Catalog,
   glossary: Glossary,
@@ -40,7 +95,9 @@ spec fn size_is_known(
   family = catalog.families.get(Int(variant.family)) else return false
   label = listing.options.size.key
   size = variant.options.size.key
-  label == size or glossary.sizes.knows(family.category.key, label, size)
+  label == size
+    or glossary.sizes.knows(family.category.key, label, size)
+    or glossary.given.says(family, :size, label, size)
 }
 
 spec fn has_strayed(catalog: Catalog, layout: Layout, listing: Listing, id: VariantId) -> Bool {
@@ -200,9 +257,9 @@ spec fn is_answer(
   }
 }
 
-// Whether no answer goes against a barcode, a size, a page or a title, or has a fault that takes a
-// barcode. Unlike `are_answers`, this calls no code, so what rests on it needn't assume that a call
-// returns.
+// Whether no answer goes against a barcode, a size, a given meaning, a page or a title, or has a
+// fault that takes a barcode. Unlike `are_answers`, this calls no code, so what rests on it needn't
+// assume that a call returns.
 spec fn are_safe(
   catalog: Catalog,
   layout: Layout,
@@ -214,6 +271,7 @@ spec fn are_safe(
       if question.is_of(catalog, listing) and outcome is :matched(id) {
         may_carry_barcode(catalog, id, listing)
           and size_is_known(catalog, glossary, listing, id)
+          and not is_said_otherwise(catalog, glossary, listing, id)
           and layout.may_mean(catalog, listing, catalog.variants[id].family)
       }
     }
