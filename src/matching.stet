@@ -414,8 +414,6 @@ fn by_options(
     if not asked.has(family) and 0 <= Int(family) < catalog.families.size {
       glossary.infer(catalog, listing, family).color == :unknown
     }
-  } by {
-    unreached_label_is_unknown(catalog, glossary, index, listing, family)
   }
 
   for family in asked {
@@ -431,8 +429,6 @@ fn by_options(
         == (fits(catalog, layout, glossary, listing, id)
           and not _rest.has(catalog.variants[id].family))
     }
-
-    invariant if all_can_read(catalog, layout, glossary, listing) { unread.is_empty() }
 
     invariant every other in families {
       (asked.has(other)
@@ -492,7 +488,6 @@ fn by_options(
         prove possible is some(first)
           and first != id
           and fits(catalog, layout, glossary, listing, first)
-        prove fits(catalog, layout, glossary, listing, id)
         return :ambiguous
       }
     }

@@ -20,21 +20,6 @@ proof fn undisputed_labels_agree(
   }
 }
 
-proof fn unreached_label_is_unknown(
-  catalog: Catalog,
-  glossary: Glossary,
-  index: ColorIndex,
-  listing: Listing,
-  family: FamilyId,
-) {
-  require index.covers(catalog, glossary.colors, glossary.given),
-    0 <= Int(family) < catalog.families.size
-
-  claim if not index.reaches(listing.options.color.key, family) {
-    glossary.infer(catalog, listing, family).color == :unknown
-  }
-}
-
 proof fn proposed_without_barcode(
   catalog: Catalog,
   layout: Layout,
@@ -62,10 +47,6 @@ proof fn answer_is_shared(
   require is_answer(catalog, layout, glossary, a, outcome)
 
   claim is_answer(catalog, layout, glossary, b, outcome)
-
-  prove every id: VariantId {
-    may_carry_barcode(catalog, id, a) == may_carry_barcode(catalog, id, b)
-  }
 
   prove every id: VariantId {
     fits(catalog, layout, glossary, a, id) == fits(catalog, layout, glossary, b, id)
