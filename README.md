@@ -27,7 +27,7 @@ The first prints:
 
     Matched 10 of 11 listings, and found 3 problems.
 
-Add `--csv` for a spreadsheet. The exit code is 1 if `check` finds a problem, 2 if an export or the
+Add `--csv` for a spreadsheet. The exit code is 1 if `check` finds a problem, 2 if a file or the
 command line is refused, and 3 if the output can't be written. A closed pipe, as with `| head`, ends
 it quietly with 141.
 
@@ -36,6 +36,15 @@ the rows, even on a page that merges thousands of families with colors and label
 exception is a page where thousands of families share a color and each has its own sizes: 4,000 of
 them take 3 seconds, and twice as many take four times as long. In a table, one very long cell widens
 every row, which `--csv` avoids.
+
+Translations grow in step too, and 450,000 rows add about 2.5 seconds to that shop. Three extreme
+files don't, and each takes up to 3 seconds at 4,000 and four times as long at twice that:
+- thousands of labels for one color, on a page that merges thousands of families that make it, where
+  thousands of listings have no title or barcode and fit none of them
+- thousands of labels that are each given as the same two colors or sizes, with thousands of missing
+  variants in families that make both
+- one label that's given as thousands of other families' colors or sizes, on thousands of listings of
+  a family that has thousands of its own.
 
 ## The exports
 Both are UTF-8 CSV with headings, separated by commas, semicolons or tabs. Other columns are ignored.
@@ -60,6 +69,23 @@ Where some title names a family, a longer one such as "Oxford Erkek Gömlek" cou
 its barcode identifies. Without barcodes, only exact titles count, so one stray that has an exact title
 can still take over such a page. NOTES.md has the rules for pages, learning and matching.
 
+## Your own translations
+Barcodes can't teach a color that has none, or show that two colors are swapped in every size. Say
+what the labels mean with `--translations FILE`, on any command:
+
+    family,category,option,marketplace,seller
+    ,Gömlek,color,Black,Siyah
+    Keten,Gömlek,color,Black,Antrasit
+
+Here Black is Siyah in each shirt that comes in Siyah, but Antrasit in Keten. The file is read like
+the exports, and `option` is color or size, written as any of their headings may be. A row with an
+empty `seller` is skipped. So you can save what `options --csv` prints, fill in its `unsettled` rows
+and hand it back.
+
+A given meaning outranks what's learned. A listing whose barcode goes against it is `wrong_option`. One
+that no barcode identifies is matched `by_translation`, unless the family's own barcodes settle the label
+as something else. `options` shows the meaning as `given`. NOTES.md says which rows count.
+
 ## What `check` reports
 The first seven may send the wrong item.
 
@@ -79,10 +105,11 @@ The first seven may send the wrong item.
 | unusual_option | A label means something else on another page, in the category or by its spelling. |
 | unmatched | A listing's options can't be translated, or fit several variants. |
 | unknown_page | No barcode or title ties the page to a family that may be there. |
+| unused_translation | A row of translations fits no variant, so it may be a typo. |
 
 ## What's proved and what's tested
-The proofs cover any two exports once they've been read, in any run that doesn't crash. They end at
-the matches and the findings, before those are printed.
+The proofs cover any two exports and any translations once they've been read, in any run that doesn't
+crash. They end at the matches and the findings, before those are printed.
 
 ### Proved
 Names and barcodes:
@@ -108,19 +135,29 @@ Pages:
 Learning:
 - Among the votes of a family, a page or a category, a label means just what two thirds of the voters
   say, unless it's a second label that rests on one voter and isn't the seller's own word.
-- A listing is matched only if its size is spelled like the variant's, or a barcode in that
-  variant's own category shows the same label on the same size.
+- A listing is matched only if its size is spelled like the variant's, a barcode in that variant's
+  own category shows the same label on the same size, or a row for its family or category says so.
 - A label that's spelled like a size that a family makes is never borrowed as one that it lacks.
-- For one seller's export, two marketplaces whose barcodes teach the same in a category get the same
+- For one seller's export, two marketplaces whose barcodes teach the same in a category learn the same
   sizes there, whatever they teach in any other. Another category's listings can still take over a
   page, so that the barcodes there stop teaching, or keep a listing on a merged page from matching.
+
+Given meanings:
+- A label has a given meaning in a family just when some rows count for it there, and those that
+  aren't set aside agree, unless it's a color label that's spelled like one of the family's colors.
+- No listing is matched to a variant that a given meaning says it isn't. If its barcode identifies
+  that variant, on a page for its family, it's reported as `wrong_option`.
+- A label that has no row for a family or its whole category is read there from the exports alone, as
+  every label is with no rows. Pages, and what the barcodes teach, never depend on the rows.
+- A row is taken to be unused just when it counts for no family. Reporting it is only tested.
 
 Matching:
 - Two different variants are never matched to the same color and size on a page.
 - A listing with a barcode that the seller knows is only matched to a variant that has it. One with
   any other barcode is only matched to a variant that has none.
 - A listing that a barcode identifies, on a page for its family, is matched unless the family's other
-  barcodes dispute its labels, its color is spelled like another of the family's, or it clashes.
+  barcodes dispute its labels, its color is spelled like another of the family's, a given meaning
+  goes against it, or it clashes.
 - Any other listing is matched only if its translated options and its barcode fit just one variant
   of the page's families, or of those that its title names, if it's any family's name. If they do,
   and each of those families can translate them, it is matched, unless it clashes.
@@ -137,19 +174,24 @@ What `check` finds:
   on the wrong page or with the wrong options.
 
 ### Only tested
-Generated shops are translated, split, merged and given mistakes. On those:
+Generated shops are translated, split, merged and given mistakes, and are tried with a drawn file of
+translations and without. On those:
 - All three commands agree with a slow model of the rules in NOTES.md. That covers what the proofs
-  leave out: whether a page, a family, a category or the spelling decides a label, which other fault
-  an unmatched listing has, the other kinds of finding, and which codes go together in each finding.
-- Shuffling both exports changes only the order of what each command prints.
+  leave out: whether a given meaning, a page, a family, a category or the spelling decides a label,
+  when barcodes keep a given meaning from being used, which other fault an unmatched listing has, the
+  other kinds of finding, and which codes go together in each finding.
+- A missing variant is only offered labels that mean it, and a given one if there's just one.
+- A file of translations with no rows, or none that's filled in, changes nothing that's printed.
+- Shuffling the files changes only the order of what each command prints.
 - Changing the case or spacing of names, or the way that barcodes are written, changes no result.
 - Adding other categories, on pages of their own, changes nothing that's said about the first ones.
 - A faithful marketplace is matched correctly.
 - The program prints each match, translation and finding, and `check` ends with 1 just when it has
   a finding.
 
-Reading the exports and the wording of the report have examples. Rounded codes are tried on drawn
+Reading the files and the wording of the report have examples. Rounded codes are tried on drawn
 numbers, and the color and size columns under each pair of several names.
 
 Scripts run the program, within a time limit, on 200,000 variants with titles and without,
-and on shops that pile everything on one page, combination, color, family, name or barcode.
+and on shops that pile everything on one page, combination, color, family, name or barcode. Others
+hand back what `options` printed, and give 100,000 rows of translations or more in several shapes.
