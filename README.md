@@ -82,9 +82,10 @@ the exports, and `option` is color or size, written as any of their headings may
 empty `seller` is skipped. So you can save what `options --csv` prints, fill in its `unsettled` rows
 and hand it back.
 
-A given meaning outranks what's learned. A listing whose barcode goes against it is `wrong_option`. One
-that no barcode identifies is matched `by_translation`, unless the family's own barcodes settle the label
-as something else. `options` shows the meaning as `given`. NOTES.md says which rows count.
+A given meaning outranks what's learned. A listing whose barcode goes against it is `wrong_option`.
+One that no barcode identifies is read by it, unless the family's own barcodes settle the label as
+something else. `matches` then says `by_translation` in place of `by_options`, and `options` shows the
+meaning as `given`. NOTES.md says which rows count.
 
 ## What `check` reports
 The first seven may send the wrong item.
