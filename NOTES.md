@@ -1,11 +1,13 @@
 # Notes
 
 ## Open questions
-- **Should a spreadsheet's other errors be no barcode too?** Only `#N/A` and `#YOK` are, so `#REF!` or
-  `#DEĞER!` still counts as a barcode. And `#N/A` is an ordinary page id, so the listings that have it
-  are taken to share a page. Such exports could be refused, as those with rounded codes are.
-- **Should `options` list a label as `unsettled` where the barcodes go against its given meaning?** It
-  doesn't, since there's nothing to fill in. It shows the given meaning, and `check` has the conflict.
+- **With `--long-titles`, what does a title with two families' names count as?** The ticket doesn't
+  say. Here "Slim Oxford Gömlek" names neither Slim nor Oxford, since a guess could match it to the
+  wrong one, so it's read as it is without the option. It can then still be matched by its options on
+  a third family's page. It could instead be limited to the two, or the longer name could win.
+- **Should a name be found in part of a longer name?** Here it isn't. If Oxford and Oxford Slim are
+  both families, "Erkek Oxford Slim Gömlek" names just Oxford Slim, which no title could name
+  otherwise.
 
 ## Rules that must always hold
 1. Two different variants are never matched to the same color and size on a page, whatever their
@@ -24,6 +26,8 @@
 10. No listing is matched to a variant that a given meaning says it isn't, even by its barcode.
 11. A row of translations never gives a label a meaning outside its own family or category.
 12. With no file of translations, or no rows in it, `check` and `matches` go by the exports alone.
+13. Without `--long-titles`, a title names a family only if it's just that name.
+14. A name is never found inside a longer word or number.
 
 ## Other rules
 A *label* is the marketplace's name for a color or a size.
@@ -41,6 +45,17 @@ A *label* is the marketplace's name for a color or a size.
 - A barcode, an id, a family or a category that a spreadsheet has rounded, such as 8,69E+12, gets the
   export refused.
 - `--csv` writes codes unchanged, so Excel may show the SKU 007 as 7.
+
+### Long titles
+These apply with `--long-titles`. The other rules then take a title to be the name that's found in it.
+- A name is found where no letter or digit is just before or after it. Punctuation ends a word or a
+  number, so "OX-7-B" names OX-7, and "M1.5" names M1.
+- Letters and digits may be of any script, and signs such as ² and ½ are digits. An accent or a soft
+  hyphen is part of the word that it follows.
+- A run of spaces counts as one, and not as none, so "OX - 7" isn't OX-7.
+- A name doesn't count where it lies within a longer name that's found. If those that are left are
+  all one name, however often, the title names it. Otherwise it names no family.
+- Names are looked for among all of the seller's families, whatever the page or the category.
 
 ### Pages
 - A page is led by the family that the most of its listings name in their titles. If they name none,
@@ -93,7 +108,8 @@ A *label* is the marketplace's name for a color or a size.
 - A label with a given meaning never causes `doubtful_option` or `unusual_option`.
 - A match is `by_category_size` if its size is borrowed, even where its color is given.
 - `options` lists an unmatched listing's labels that have no meaning, if its page and title leave
-  just one family.
+  just one family. A label that has a given meaning gets no `unsettled` row, even where the barcodes
+  go against it.
 - A missing variant "would be" the one label that's given for its color or size, even if no listing
   has it or the barcodes go against it. With none or several, it's the best learned label, unless
   that's given as something else.
