@@ -1,0 +1,67 @@
+import ./shop { seller_headings }
+
+fn catalog_of(families: [Str]) -> Catalog {
+  var export: Text = seller_headings
+  for at, name in families { export += "{at},{name},Gömlek,,,\n" }
+  Catalog.read(export)
+}
+
+fn found_in(title: Str, families: [Str]) -> Text? {
+  FamilyNames(catalog_of(families)).find(Name(title).key.char_list())?.text
+}
+
+test "a name is found wherever it stands on its own" {
+  title = each("Keten", "Keten Gömlek", "Saf keten", "Gömlek/KETEN'den", "Ketenli değil saf Keten")
+  expect found_in(title, ["Oxford", "Keten"]) == "Keten"
+}
+
+test "a name isn't found inside a longer word or number" {
+  title = each("Ketenli", "Safketen", "M12", "ÖM1", "M1ş", "2M1", "M1²", "M1٢", "ЖM1", "15010")
+  expect found_in("Erkek {title} Gömlek", ["Keten", "M1", "501"]) is none
+  expect found_in(title, ["Keten", "M1", "501"]) is none
+}
+
+test "an accent or a soft hyphen is part of the word that it follows" {
+  title = each("Keten\u{308}", "q\u{308}\u{301}Keten", "O\u{308}Keten", "Keten\u{ad}li")
+  expect found_in(title, ["Keten"]) is none
+  expect found_in("\u{2764}\u{fe0f}Keten\u{2764}\u{fe0f}", ["Keten"]) == "Keten"
+}
+
+test "case and extra spaces don't matter, but dots do" {
+  expect found_in("ERKEK DAR \u{a0} kalıp GÖMLEK", ["Dar  Kalıp"]) == "Dar  Kalıp"
+  expect found_in("KIR Gömlek", ["Kir", "Kır"]) == "Kır"
+  expect found_in("SLIM Gömlek", ["Slim"]) is none
+}
+
+test "a name's own punctuation matters" {
+  expect found_in(each("Gömlek (OX-7)", "OX-7-B"), ["OX-7"]) == "OX-7"
+  expect found_in(each("OX 7", "OX7", "OX - 7", "OX-70"), ["OX-7"]) is none
+}
+
+test "a name with punctuation at its ends has to stand on its own too" {
+  expect found_in("Gömlek,(A+).", ["(A+)"]) == "(A+)"
+  expect found_in(each("Gömlek(A+)", "(A+)1", "Gömlek A"), ["(A+)"]) is none
+}
+
+const nested: List<Str> = ["Oxford", "Oxford Slim Fit", "Slim", "Fit", "Fit Polo"]
+
+test "a name doesn't count within a longer one that's found" {
+  expect found_in(each("Oxford Slim Fit", "Erkek Oxford Slim Fit Gömlek"), nested) == nested[1]
+  expect found_in("Oxford Slimmer Fitted", nested) == "Oxford"
+}
+
+test "a name may be repeated, or shared by several families" {
+  expect found_in("Oxford Gömlek (OXFORD)", nested) == "Oxford"
+  catalog = Catalog.read("{seller_headings}A,Oxford,Gömlek,,,\nB,OXFORD,Ayakkabı,,,")
+  expect FamilyNames(catalog).find("erkek oxford".char_list())?.key == "oxford"
+}
+
+test "a title with two names has none" {
+  title = each("Slim Oxford", "Oxford Slim Oxford", "Oxford Slim Fit Polo", "Fit Polo ve Fit")
+  expect found_in(title, nested) is none
+}
+
+test "nothing is found with no title or no families" {
+  expect found_in("", nested) is none
+  expect found_in("Oxford", []) is none
+}
