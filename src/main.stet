@@ -8,6 +8,7 @@ import ./market { Market, OptionHeadings }
 import ./matching
 import ./sheet { BadExport }
 import ./tables
+import ./titles { read_long_titles }
 import ./translations { read_translations }
 
 // Reconciles a seller's product families with a marketplace's listing pages.
@@ -17,6 +18,7 @@ data Arguments {
   color_column: Text?,      // the marketplace's heading for colors
   size_column: Text?,       // the marketplace's heading for sizes
   translations: cli.File?,  // what the marketplace's labels mean
+  long_titles: Bool,        // find a family's name in a longer title
 }
 
 type Command =
@@ -49,7 +51,8 @@ fn run(arguments: Arguments) -> Output {
 
   headings = OptionHeadings { color: arguments.color_column, size: arguments.size_column }
   catalog = read_export(seller, bytes => Catalog.read(bytes))
-  market = read_export(marketplace, bytes => Market.read(bytes, headings))
+  var market = read_export(marketplace, bytes => Market.read(bytes, headings))
+  if arguments.long_titles { read_long_titles(edit market, catalog) }
   rows = match arguments.translations {
     some(file) => read_export(file, bytes => read_translations(bytes))
     none => []

@@ -1,7 +1,19 @@
 // Finds a family's name in a longer title, such as "Erkek Oxford Gömlek".
 import unicode
 import ./catalog { Catalog }
+import ./market { Market }
 import ./names { Name }
+
+// Has each title that holds a family's name count as just that name. It keeps its text, for the
+// findings that quote it.
+pub fn read_long_titles(edit market: Market, catalog: Catalog) {
+  names = FamilyNames(catalog)
+  for edit listing in market.listings {
+    title = listing.title else continue
+    name = names.find(title.key.char_list()) else continue
+    listing.title = title.counted_as(name)
+  }
+}
 
 // A title is only looked up in pieces as long as some name, so more families don't slow that down.
 type FamilyNames {
