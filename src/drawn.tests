@@ -5,6 +5,7 @@ import ./audit { audit }
 import ./matching { reconcile }
 import ./shop { Shop, translation_headings }
 import ./tables
+import ./titles { read_long_titles }
 import ./translations { read_translations }
 
 pub data Family { name: Text, category: Text }
@@ -15,7 +16,13 @@ pub data Listing { code: Text, page: Text, title: Text, color: Text, size: Text,
 
 // A row of translations. If its family has no name, it's for the whole category.
 pub data Row { family: Family, option: Text, label: Text, value: Text }
-pub data Drawn { variants: List<Variant> = [], listings: List<Listing> = [], rows: List<Row> = [] }
+
+pub data Drawn {
+  variants: List<Variant> = [],
+  listings: List<Listing> = [],
+  rows: List<Row> = [],
+  long_titles: Bool = false,  // Whether the commands get --long-titles.
+}
 
 const names: List<Text> = ["ilgi", "ılgı", "ipek", "keten", "oxford"]
 
@@ -143,14 +150,39 @@ pub fn Drawn.translated(seed: u64, tag: Str = "") -> Drawn {
   drawn
 }
 
-// A shop without a file of translations, and with one.
-pub fn both_ways(seed: u64) -> List<Drawn> { [Drawn(seed), Drawn.translated(seed)] }
+const before_name: List<Text> = ["", "", "", "erkek ", "gömlek/", "(", "ö", "7", "keten-", "ilgi "]
+const after_name: List<Text> = ["", "", "", " gömlek", "'den", ")", "li", "2", " 7", " keten"]
+
+// A shop for --long-titles. One name has another in it, and overlaps a third. What's put around a
+// title may run into its name, or make a longer name or a second one.
+pub fn Drawn.lengthened(seed: u64) -> Drawn {
+  var rng = random.new(seed), drawn = Drawn.translated(seed)
+  drawn.long_titles = true
+  for edit row in drawn.variants { row.family.name = renamed(row.family.name) }
+  for edit row in drawn.rows { row.family.name = renamed(row.family.name) }
+  for edit row in drawn.listings {
+    if row.title == "" { continue }
+    row.title = before_name[rng.below(before_name.size)]
+      + renamed(row.title)
+      + after_name[rng.below(after_name.size)]
+  }
+
+  drawn
+}
+
+fn renamed(name: Str) -> Text { name.replace("ipek", "keten-ipek").replace("ılgı", "ipek 7") }
+
+// A shop without a file of translations, with one, and with long titles too.
+pub fn all_ways(seed: u64) -> List<Drawn> {
+  [Drawn(seed), Drawn.translated(seed), Drawn.lengthened(seed)]
+}
 
 pub fn Drawn.joined(self, other: Drawn) -> Drawn {
   Drawn {
     variants: @variants + other.variants,
     listings: @listings + other.listings,
     rows: @rows + other.rows,
+    long_titles: @long_titles or other.long_titles,
   }
 }
 
@@ -230,7 +262,9 @@ pub fn Drawn.translation_file(self) -> Text {
 pub data Printed { matches: List<List<Text>>, options: List<List<Text>>, check: List<List<Text>> }
 
 pub fn Drawn.printed(self) -> Printed {
-  Shop { catalog, market } = Shop.titled(@variant_lines(), @listing_lines())
+  var shop = Shop.titled(@variant_lines(), @listing_lines())
+  if @long_titles { read_long_titles(edit shop.market, shop.catalog) }
+  Shop { catalog, market } = shop
   reconciled = reconcile(catalog, market, read_translations(@translation_file()))
   Printed {
     matches: copy tables.of_matches(catalog, market, reconciled).rows[1..],

@@ -1,13 +1,13 @@
 // Changes what mustn't matter in a generated shop, and expects the commands to say the same.
 import random
-import ./drawn { Drawn, Printed, both_ways }
+import ./drawn { Drawn, Printed, all_ways }
 
 // The other categories have the same sizes and labels, but pair them in their own ways.
 test "no change to other categories changes what's said about this one" (
   seed: u64,
   other_seed: u64,
 ) {
-  own = each(both_ways(seed))
+  own = each(all_ways(seed))
   others = each(Drawn(other_seed, tag: "x"), Drawn.translated(other_seed, tag: "x"))
   alone = own.printed()
   for both in [own.joined(others).printed(), others.joined(own).printed()] {
@@ -37,7 +37,7 @@ fn Printed.sorted(self) -> Printed {
 }
 
 test "the order of the rows changes only the order of what's printed" (seed: u64, order: u64) {
-  var rng = random.new(order), shop = each(both_ways(seed))
+  var rng = random.new(order), shop = each(all_ways(seed))
   expected = shop.printed().sorted()
   rng.shuffle(edit shop.variants)
   rng.shuffle(edit shop.listings)
@@ -60,7 +60,7 @@ test "case, spacing and the way that a barcode is written change nothing" (
   spelling: u64,
 ) {
   var rng = random.new(spelling)
-  shop = each(both_ways(seed))
+  shop = each(all_ways(seed))
   expect shop.respelled(edit rng).printed().without_names() == shop.printed().without_names()
 }
 

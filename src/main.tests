@@ -1,7 +1,7 @@
 // These tests run the real main on a simulated machine.
 import csv
 import server/scenarios { CommandResult, run_command, write_file }
-import ./drawn { Drawn, both_ways }
+import ./drawn { Drawn, all_ways }
 import ./shop { market_headings, seller_headings, titled_headings, translation_headings }
 
 const seller = seller_headings + "KS,Oxford,Gömlek,Kırmızı,S,1\nKM,Oxford,Gömlek,Kırmızı,M,2\n"
@@ -1052,17 +1052,14 @@ fn csv_rows(command: Str, inputs: Str) -> List<List<Text>> {
 // The proofs end at the findings, and the model's tests at the tables.
 test "each command prints all that was found, and check ends with 1 if there's any" (seed: u64)
     with scenarios {
-  shop = each(both_ways(seed))
+  shop = each(all_ways(seed))
   expected = shop.printed()
   with_tool(() => {
     write_titled(shop.variant_lines(), shop.listing_lines())
     write_file("given", shop.translation_file())
-    inputs = if shop.rows.is_empty() {
-      "seller market"
-    } else {
-      "seller market --translations given"
-    }
-
+    var inputs = "seller market"
+    if not shop.rows.is_empty() { inputs += " --translations given" }
+    if shop.long_titles { inputs += " --long-titles" }
     expect csv_rows("matches", inputs) == expected.matches
     expect csv_rows("options", inputs) == expected.options
     expect csv_rows("check", inputs) == expected.check

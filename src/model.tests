@@ -1,13 +1,14 @@
 // A slow model of the rules in NOTES.md for pages, learning and matching. It calls none of the
 // program's code, so that a slip there can't change it too.
-import ./drawn { Drawn, Family, Listing, Row, Variant, both_ways }
+import ./drawn { Drawn, Family, Listing, Row, Variant, all_ways }
 
 pub data Model { shop: Drawn, residents: Map<Text, List<Family>>, teachers: List<Teacher> }
 
 // A listing whose barcode identifies a variant that belongs on its page.
 pub data Teacher { listing: Listing, variant: Variant }
 
-pub fn Model.new(shop: Drawn) -> Model {
+pub fn Model.new(drawn: Drawn) -> Model {
+  shop = with_short_titles(drawn)
   pages = Set.of(shop.listings.map(listing => copy listing.page)).keys()
   families = Set.of(shop.variants.map(variant => copy variant.family)).keys()
   leaders = Map.of(pages, page => (copy page, leaders_of(shop, families, page)))
@@ -31,6 +32,45 @@ pub fn Model.new(shop: Drawn) -> Model {
     .filter_map(listing => Teacher { listing, variant: try identified(shop, listing) })
     .filter(teacher => residents[teacher.listing.page].has(teacher.variant.family))
   Model { shop, residents, teachers }
+}
+
+fn with_short_titles(take shop: Drawn) -> Drawn {
+  if not shop.long_titles { return shop }
+  names = Set.of(shop.variants.map(variant => copy variant.family.name)).keys()
+  for edit listing in shop.listings {
+    if name_in(listing.title, names) is some(name) { listing.title = name }
+  }
+
+  shop
+}
+
+// This only knows the letters that the tests draw.
+fn is_letter_or_digit(letter: Char?) -> Bool { letter is some('a'..='z' | 'ı' | 'ö' | '0'..='9') }
+
+data Place { name: Text, start: Int, end: Int }
+
+pub fn name_in(title: Str, names: [Text]) -> Text? {
+  letters = title.char_list()
+  var places = List<Place>()
+  for name in names {
+    for start in 0..=letters.size - name.char_count() {
+      end = start + name.char_count()
+      is_alone =
+        not is_letter_or_digit(letters.get(start - 1)) and not is_letter_or_digit(letters.get(end))
+      if is_alone and letters[start..end] == name.char_list() {
+        places.push(Place { name, start, end })
+      }
+    }
+  }
+
+  outermost = places.filter(place => {
+    not places.any(
+      other => other != place and other.start <= place.start and place.end <= other.end
+    )
+  })
+
+  [only] = Set.of(outermost.map(place => copy place.name)).keys() else return none
+  only
 }
 
 pub fn Model.homes(self, family: Family) -> List<Text> {
@@ -343,7 +383,7 @@ fn Model.could_mean(self, listing: Listing, family: Family, rival: Variant) -> B
 }
 
 test "each listing's result and variant are the model's" (seed: u64) {
-  drawn = each(both_ways(seed))
+  drawn = each(all_ways(seed))
   for shop in [drawn, drawn.crowded()] {
     expected =
       Model(shop).verdicts().map(verdict => (verdict.matched()?.sku else "", copy verdict.result))
@@ -352,11 +392,11 @@ test "each listing's result and variant are the model's" (seed: u64) {
 }
 
 test "the options command shows just the model's readings" (seed: u64) {
-  shop = each(both_ways(seed))
+  shop = each(all_ways(seed))
   model = Model(shop)
   var expected = Set<List<Text>>()
   for at, verdict in model.verdicts() {
-    listing = shop.listings[at]
+    listing = model.shop.listings[at]
     is_unmatched = verdict.result == "unmatched"
     families = if verdict.matched() is not none or verdict.result is "clash" | "wrong_option" {
       verdict.variants.map(variant => copy variant.family)
@@ -416,4 +456,19 @@ test "the generated translations match listings, go against barcodes and are con
       expect (seen.get("{option} {case}") else 0) >= 3
     }
   }
+}
+
+test "the generated long titles name families and fail to, and the option often changes a match" {
+  var seen = Map<Text, Int>()
+  for seed in 0..100 {
+    shop = Drawn.lengthened(u64(seed))
+    for listing in Model(shop).shop.listings.filter(listing => listing.title != "") {
+      seen.increment(if named(shop, listing.title).is_empty() { "unnamed" } else { "named" })
+    }
+
+    without = Drawn { ..shop, long_titles: false }
+    if shop.printed().matches != without.printed().matches { seen.increment("changed") }
+  }
+
+  for case in ["named", "unnamed", "changed"] { expect (seen.get(case) else 0) >= 10 }
 }

@@ -1,5 +1,5 @@
 // Expects exactly the findings that the slow model's verdicts call for.
-import ./drawn { Drawn, Family, Listing, Printed, Row, both_ways }
+import ./drawn { Drawn, Family, Listing, Printed, Row, all_ways }
 import ./findings { Kind }
 import ./model { Model, Verdict, backers, meaning }
 
@@ -30,7 +30,7 @@ fn expected_lines(shop: Drawn) -> List<Text> {
   model = Model(shop)
   verdicts = model.verdicts()
   judged = List.filled_by(verdicts.size, at => Judged {
-    listing: shop.listings[at],
+    listing: model.shop.listings[at],
     verdict: verdicts[at],
   })
 
@@ -173,14 +173,14 @@ test "check ends with just the rows that count for no family, in the file's orde
 }
 
 test "check reports exactly what the model finds" (seed: u64) {
-  drawn = each(both_ways(seed))
+  drawn = each(all_ways(seed))
   for shop in [drawn, drawn.crowded()] {
     expect printed_lines(shop).sorted() == expected_lines(shop).sorted()
   }
 }
 
 test "just the faults that may send the wrong item are marked so" (seed: u64) {
-  for row in each(both_ways(seed)).printed().check {
+  for row in each(all_ways(seed)).printed().check {
     is_risk = row[0] is "wrong_page" | "wrong_option" | "clash" | "wrong_barcode" | "not_made"
       | "doubtful_option" | "wrong_title"
     expect row[1] == if is_risk { "yes" } else { "no" }
@@ -198,7 +198,7 @@ test "a merge names just the families that the page is for" (seed: u64) {
 }
 
 test "the labels that are offered for a missing variant mean that variant" (seed: u64) {
-  shop = each(both_ways(seed))
+  shop = each(all_ways(seed))
   model = Model(shop)
   for row in shop.printed().check {
     (_, some(advice)) = row[5].cut_text("It would be ") else continue
@@ -233,7 +233,7 @@ test "a missing variant is offered the only label that's given for its color or 
 }
 
 test "a missing variant may be an unmatched listing just when its page has one" (seed: u64) {
-  Printed { matches, check, .. } = each(both_ways(seed)).printed()
+  Printed { matches, check, .. } = each(all_ways(seed)).printed()
   for row in check.filter(row => row[0] == "missing") {
     has_unmatched = matches.any(listing => listing[1] == row[2] and listing[5] == "unmatched")
     expect row[5].contains("It may be one of the page's unmatched listings.") == has_unmatched

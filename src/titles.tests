@@ -1,3 +1,5 @@
+import random { Rng }
+import ./model { name_in }
 import ./shop { seller_headings }
 
 fn catalog_of(families: [Str]) -> Catalog {
@@ -64,4 +66,24 @@ test "a title with two names has none" {
 test "nothing is found with no title or no families" {
   expect found_in("", nested) is none
   expect found_in("Oxford", []) is none
+}
+
+// There are so few of these that names often repeat, overlap and lie within one another.
+const pieces: List<Str> = ["a", "ö", "1", " ", " ", "-"]
+
+fn draw_key(edit rng: Rng, most_pieces: Int) -> Text {
+  var text = ""
+  for _ in 0..=rng.below(most_pieces) { text += pieces[rng.below(pieces.size)] }
+  text.words().list().join(" ")
+}
+
+test "the name that's found is the slow model's" (seed: u64) {
+  var rng = random.new(seed), names = List<Text>()
+  for _ in 0..rng.below(12) { names.push(draw_key(edit rng, 4)) }
+  names.retain(name => name != "")
+  families = FamilyNames(catalog_of(names.map(name => name[..])))
+  for _ in 0..50 {
+    title = draw_key(edit rng, 12)
+    expect families.find(title.char_list())?.key == name_in(title, names)
+  }
 }
