@@ -45,6 +45,13 @@ variants check seller.csv titled.csv --csv > titled_findings.csv || code=$?
 test "$code" = 1
 cmp findings.csv titled_findings.csv
 
+# And with --long-titles, when each title has other words around that name.
+sed 's/,\(Model [0-9]*\)$/,Erkek \1 Gömlek/' titled.csv > long.csv
+code=0
+variants check seller.csv long.csv --csv --long-titles > long_findings.csv || code=$?
+test "$code" = 1
+cmp findings.csv long_findings.csv
+
 # Each listing is named after its true SKU.
 variants matches seller.csv market.csv > matches
 right=$(awk '$1 == "L" $5 || $1 == "again" $5' matches | wc -l)

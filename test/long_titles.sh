@@ -1,0 +1,43 @@
+#!/bin/sh
+# Runs the built program on large shops that only their long titles can place. Each takes a few
+# seconds, and would take minutes if each title were searched for each family's name.
+set -e
+
+# Takes awk statements that add the rows for each n, and the summary that check has to end with.
+try() {
+  awk 'function variant(family, size) { print ++skus "," family ",C,Mavi," size "," > "seller.csv" }
+    function listing(page, title, size) { print ++ids "," page "," title ",Mavi," size "," > "market.csv" }
+    function repeat(text, count) { return count ? text repeat(text, count - 1) : "" }
+    BEGIN {
+      print "sku,family,category,color,size,barcode" > "seller.csv"
+      print "listing,page,title,color,size,barcode" > "market.csv"
+      for (n = 1; n <= 100000; n++) { '"$1"' }
+    }'
+  code=0
+  timeout 30 "$PROGRAM" check seller.csv market.csv --long-titles > report || code=$?
+  if [ "$code" != "$2" ] || [ "$(tail -n 1 report)" != "$3" ]; then
+    echo "expected \"$3\", but check ended with $code: $(tail -n 1 report)"
+    exit 1
+  fi
+}
+
+# Every name has the same first word, and many are the start of another, as Model 1 is of Model 12.
+try 'variant("Model " n, "S"); listing(n, "Erkek Model " n " Uzun Kollu Gömlek (S)", "S")
+  variant("Model " n, "M"); listing(n, "Gömlek/MODEL  " n "-M", "M")' \
+  0 'Matched 200,000 of 200,000 listings, and found 0 problems.'
+
+# Every family is on one page with the same options, and its name has another family's in it.
+try 'variant("Slim " n, "S" n); listing("P", "Erkek Slim " n " Gömlek", "S" n)
+  if (n == 1) { variant("Slim", "S"); listing("P", "Erkek Slim Gömlek", "S") }' \
+  1 'Matched 100,001 of 100,001 listings, and found 1 problem.'
+
+# The names have dozens of lengths.
+try 'name = repeat("ab ", n % 20) n; variant(name, "S"); listing(n, "Yeni ab " name " Gömlek", "S")' \
+  0 'Matched 100,000 of 100,000 listings, and found 0 problems.'
+
+# One name has 10,000 words, and one title has twice as many.
+try 'variant("F" n, "S"); listing(n, "Erkek F" n " Gömlek", "S")
+  if (n == 1) {
+    words = repeat(repeat(repeat("a ", 25), 20), 20)
+    variant(words "z", "S"); listing("P", words words "z Gömlek", "S")
+  }' 0 'Matched 100,001 of 100,001 listings, and found 0 problems.'
