@@ -1,48 +1,112 @@
 // Finds a family's name in a longer title, such as "Erkek Oxford Gömlek".
 import unicode
-import ./catalog { Catalog }
-import ./market { Market }
+import ./catalog { Catalog, FamilyId }
+import ./market { Listing, Market }
 import ./names { Name }
+
+part titles_proof
 
 // Has each title that holds a family's name count as just that name. It keeps its text, for the
 // findings that quote it.
 pub fn read_long_titles(edit market: Market, catalog: Catalog) {
-  names = FamilyNames(catalog)
-  for edit listing in market.listings {
-    title = listing.title else continue
-    name = names.find(title.key.char_list()) else continue
-    listing.title = title.counted_as(name)
+  claim market.listings.size == (old market).listings.size
+  claim every at, listing in (old market).listings {
+    title = market.listings[at].title
+    market.listings[at] == Listing { ..listing, title }
+      and is_read_as(catalog, listing.title, title)
   }
+
+  // A name is never found inside a longer word or number.
+  claim every at, listing in (old market).listings {
+    if listing.title is some(written) and market.listings[at].title is some(title) {
+      title == written or has_on_its_own(letters_of(written), letters_of(title))
+    }
+  }
+
+  // A title that's just a family's name keeps it, whatever other names are in that one.
+  claim every at, listing in (old market).listings {
+    if listing.title is some(written) and catalog.names_a_family(written) {
+      market.listings[at].title is some(title) and letters_of(title) == letters_of(written)
+    }
+  }
+
+  names = FamilyNames(catalog)
+  for edit listing in market.listings { listing.title = names.read(listing.title) }
 }
 
 // A title is only looked up in pieces as long as some name, so more families don't slow that down.
-type FamilyNames {
-  by_letters: Map<List<Char>, Name>,
-  sizes: List<Size>,  // Each one once, smallest first.
-}
-
-fn FamilyNames.new(catalog: Catalog) -> FamilyNames {
-  var by_letters = Map<List<Char>, Name>(), sizes = Set<Size>()
-  for family in catalog.families {
-    letters = family.name.key.char_list()
-    sizes.add(letters.size)
-    by_letters[letters] = family.name
+type FamilyNames { catalog: read Catalog, by_letters: Map<List<Char>, FamilyId>, sizes: List<Size> }
+  claim @sizes.is_sorted()
+  claim every family in @catalog.families { @by_letters.has(letters_of(family.name)) }
+  claim every letters, id in @by_letters {
+    @catalog.families.get(Int(id)) is some(family)
+      and letters_of(family.name) == letters
+      and @sizes.has(letters.size)
   }
 
-  FamilyNames { by_letters, sizes: sizes.keys().sorted() }
+fn FamilyNames.new(catalog: Catalog) -> FamilyNames {
+  claim identical(result.catalog, catalog)
+
+  var by_letters = Map<List<Char>, FamilyId>(), sizes = Set<Size>()
+  for at, family in catalog.families {
+    letters = family.name.key.char_list()
+    sizes.add(letters.size)
+    by_letters[letters] = FamilyId.at(catalog.families, at)
+  }
+
+  FamilyNames { catalog, by_letters, sizes: sizes.keys().sorted() }
 }
 
-// The title's only name, not counting any that lies within a longer one.
-fn FamilyNames.find(self, title: [Char]) -> read Name? {
+fn FamilyNames.read(self, written: Name?) -> Name? {
+  claim is_read_as(@catalog, written, result)
+  claim if written is some(whole) and @catalog.names_a_family(whole) {
+    result is some(title) and letters_of(title) == letters_of(whole)
+  }
+
+  title = try written
+  letters = title.key.char_list()
+  id = @find(letters) else return title
+  prove if @catalog.names_a_family(title) { counts_at(@catalog, letters, 0, letters.size) }
+  title.counted_as(@catalog.families[id].name)
+}
+
+// A family that has the title's only name, not counting any that lies within a longer one.
+fn FamilyNames.find(self, title: [Char]) -> FamilyId? {
+  claim if result is some(id) {
+    @catalog.families.get(Int(id)) is some(family)
+      and is_only_name(@catalog, title, letters_of(family.name))
+  } else {
+    every family in @catalog.families { not is_only_name(@catalog, title, letters_of(family.name)) }
+  }
+
   in_word = word_places(title)
-  var found: read Name? = none, reached = 0
+  var found: FamilyId? = none, reached = 0
   for start in 0..title.size {
+    invariant every from: Int, to: Int {
+      if from < start and has_name_at(@catalog, title, from, to) { to <= reached }
+    }
+
+    invariant if found is some(id) {
+      any from in 0..start {
+        counts_at(@catalog, title, from, reached) and @by_letters.get(title[from..reached]) == id
+      }
+    } else {
+      reached == 0
+    }
+
+    invariant every from: Int, to: Int {
+      if from < start and counts_at(@catalog, title, from, to) {
+        found is some(id) and @by_letters.get(title[from..to]) == id
+      }
+    }
+
     end = @longest_from(title, in_word, start) else continue
     if end <= reached { continue }
+    prove counts_at(@catalog, title, start, end)
     reached = end
-    name = @by_letters[title[start..end]]
-    if found is some(earlier) and not earlier.is_same(name) { return none }
-    found = name
+    id = @by_letters[title[start..end]]
+    if found is some(earlier) and earlier != id { return none }
+    found = id
   }
 
   found
@@ -50,12 +114,31 @@ fn FamilyNames.find(self, title: [Char]) -> read Name? {
 
 // The end of the longest name that starts here and stands on its own.
 fn FamilyNames.longest_from(self, title: [Char], in_word: [Bool], start: Size) -> Size? {
+  proved require marks_words(in_word, title)
+
+  claim if result is some(end) { has_name_at(@catalog, title, start, end) }
+  claim every to: Int {
+    if has_name_at(@catalog, title, start, to) { result is some(end) and to <= end }
+  }
+
   if in_word.get(start - 1) == true { return none }
   var longest: Size? = none
-  for size in @sizes {
+  for at, size in @sizes {
+    invariant if longest is some(end) {
+      has_name_at(@catalog, title, start, end) and @sizes[..at].has(end - start)
+    }
+
+    invariant every to: Int {
+      if has_name_at(@catalog, title, start, to) and @sizes[..at].has(to - start) {
+        longest is some(end) and to <= end
+      }
+    }
+
     if size > title.size - start { break }
     end = start + size
-    if in_word.get(end) != true and @by_letters.has(title[start..end]) { longest = end }
+    if size > 0 and in_word.get(end) != true and @by_letters.has(title[start..end]) {
+      longest = end
+    }
   }
 
   longest
@@ -63,8 +146,13 @@ fn FamilyNames.longest_from(self, title: [Char], in_word: [Bool], start: Size) -
 
 // Whether each character is part of a word or a number.
 fn word_places(title: [Char]) -> List<Bool> {
+  claim marks_words(result, title)
+
   var in_word = List<Bool>()
-  for letter in title {
+  for at, letter in title {
+    invariant in_word.size == at
+      and every done in 0..at { in_word[done] == is_in_word(title, done) }
+
     in_word.push(is_letter_or_digit(letter) or is_attached(letter) and in_word.last() == true)
   }
 
@@ -73,7 +161,8 @@ fn word_places(title: [Char]) -> List<Bool> {
 
 fn is_letter_or_digit(letter: Char) -> Bool {
   unicode.is_letter(letter)
-    or unicode.category(letter) is :decimal_number | :letter_number | :other_number
+    or unicode.is_digit(letter)
+    or unicode.category(letter) is :letter_number | :other_number
 }
 
 const soft_hyphen = '\u{ad}'

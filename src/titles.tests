@@ -9,7 +9,8 @@ fn catalog_of(families: [Str]) -> Catalog {
 }
 
 fn found_in(title: Str, families: [Str]) -> Text? {
-  FamilyNames(catalog_of(families)).find(Name(title).key.char_list())?.text
+  catalog = catalog_of(families)
+  catalog.families[try FamilyNames(catalog).find(Name(title).key.char_list())].name.text
 }
 
 test "a name is found wherever it stands on its own" {
@@ -55,7 +56,7 @@ test "a name doesn't count within a longer one that's found" {
 test "a name may be repeated, or shared by several families" {
   expect found_in("Oxford Gömlek (OXFORD)", nested) == "Oxford"
   catalog = Catalog.read("{seller_headings}A,Oxford,Gömlek,,,\nB,OXFORD,Ayakkabı,,,")
-  expect FamilyNames(catalog).find("erkek oxford".char_list())?.key == "oxford"
+  expect FamilyNames(catalog).read(Name("Erkek Oxford"))?.key == "oxford"
 }
 
 test "a title with two names has none" {
@@ -81,9 +82,8 @@ test "the name that's found is the slow model's" (seed: u64) {
   var rng = random.new(seed), names = List<Text>()
   for _ in 0..rng.below(12) { names.push(draw_key(edit rng, 4)) }
   names.retain(name => name != "")
-  families = FamilyNames(catalog_of(names.map(name => name[..])))
   for _ in 0..50 {
     title = draw_key(edit rng, 12)
-    expect families.find(title.char_list())?.key == name_in(title, names)
+    expect found_in(title, names.map(name => name[..])) == name_in(title, names)
   }
 }

@@ -1,0 +1,75 @@
+// The terms that the claims on long titles are written in. None of the code calls them.
+part of titles
+
+spec fn letters_of(name: Name) -> [Char] { name.key.chars.remaining() }
+
+// Whether the character is a letter or a number, or is an accent or a soft hyphen that follows one.
+spec fn is_in_word(title: [Char], at: Int) -> Bool {
+  letter = title.get(at) else return false
+  kind = unicode.category(letter)
+  is_mark = kind is :nonspacing_mark | :spacing_mark | :enclosing_mark or letter == '\u{ad}'
+  unicode.is_letter(letter)
+    or unicode.is_digit(letter)
+    or kind is :letter_number | :other_number
+    or is_mark and is_in_word(title, at - 1)
+}
+
+spec fn is_a_name(catalog: Catalog, letters: [Char]) -> Bool {
+  any family in catalog.families { letters_of(family.name) == letters }
+}
+
+// Whether this part of the title is a family's name, and stands on its own.
+spec fn has_name_at(catalog: Catalog, title: [Char], start: Int, end: Int) -> Bool {
+  0 <= start < end <= title.size
+    and is_a_name(catalog, title[start..end])
+    and not is_in_word(title, start - 1)
+    and not is_in_word(title, end)
+}
+
+// The same, if it doesn't lie within a longer one.
+spec fn counts_at(catalog: Catalog, title: [Char], start: Int, end: Int) -> Bool {
+  has_name_at(catalog, title, start, end) and every from: Int, to: Int {
+    if has_name_at(catalog, title, from, to) and from <= start and end <= to {
+      from == start and to == end
+    }
+  }
+}
+
+// Whether the name counts somewhere in the title, and no other does.
+spec fn is_only_name(catalog: Catalog, title: [Char], name: [Char]) -> Bool {
+  (any start: Int, end: Int { counts_at(catalog, title, start, end) })
+    and every start: Int, end: Int {
+      if counts_at(catalog, title, start, end) { title[start..end] == name }
+    }
+}
+
+// Whether the later title counts as the earlier one's only name, or is left alone for want of one.
+spec fn is_read_as(catalog: Catalog, earlier: Name?, later: Name?) -> Bool {
+  written = earlier else return later is none
+  title = later else return false
+  title.text == written.text
+      and catalog.names_a_family(title)
+      and is_only_name(catalog, letters_of(written), letters_of(title))
+    or title == written and every family in catalog.families {
+      not is_only_name(catalog, letters_of(written), letters_of(family.name))
+    }
+}
+
+spec fn is_plain_letter(letter: Char?) -> Bool {
+  letter is some(own) and (unicode.is_letter(own) or unicode.is_digit(own))
+}
+
+// Whether the text has the part somewhere, with no letter or digit just before or after it.
+spec fn has_on_its_own(text: [Char], part: [Char]) -> Bool {
+  any start: Int, end: Int {
+    0 <= start < end <= text.size
+      and text[start..end] == part
+      and not is_plain_letter(text.get(start - 1))
+      and not is_plain_letter(text.get(end))
+  }
+}
+
+spec fn marks_words(in_word: [Bool], title: [Char]) -> Bool {
+  in_word.size == title.size
+    and every at, is_marked in in_word { is_marked == is_in_word(title, at) }
+}
