@@ -102,6 +102,8 @@ fn FamilyNames.find(self, title: [Char]) -> FamilyId? {
 
     end = @longest_from(title, in_word, start) else continue
     if end <= reached { continue }
+
+    // No longer name starts here, and none that started earlier reaches this far.
     prove counts_at(@catalog, title, start, end)
     reached = end
     id = @by_letters[title[start..end]]
