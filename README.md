@@ -64,10 +64,35 @@ Both are UTF-8 CSV with headings, separated by commas, semicolons or tabs. Other
 If the marketplace has other headings for its options, name them, as in
 `--color-column Shade --size-column Fit`. One column can't be both.
 
+Of a spreadsheet's errors, only `#N/A` and `#YOK` count as no barcode. Any other, such as `#REF!`, is
+an ordinary barcode. Each error is an ordinary page id, so the listings that have it share a page.
+
 A page is for the family whose name is the title of the most of its listings, even with no barcodes.
 Where some title names a family, a longer one such as "Oxford Erkek Gömlek" counts for the family that
 its barcode identifies. Without barcodes, only exact titles count, so one stray that has an exact title
-can still take over such a page. NOTES.md has the rules for pages, learning and matching.
+can still take over such a page, unless you add `--long-titles`. NOTES.md has the rules for pages,
+learning and matching.
+
+## Long titles
+With `--long-titles`, on any command, a title that has a family's name in it counts as just that name.
+So "Erkek Oxford Gömlek" places a page that has no barcodes, and your translations work there. A
+finding that quotes the title still quotes all of it.
+
+- The name has to stand on its own, with no letter or digit just before or after it. "Gömlek (OX-7)"
+  names OX-7 and "Gömlek/KETEN'den" names Keten, but "Ketenli" doesn't, and "M12" doesn't name M1.
+- A name may have several words. Case and extra spaces don't matter, but its punctuation does, so
+  "OX 7" isn't OX-7.
+- A name doesn't count within a longer one. If Oxford and Oxford Slim are both families, "Oxford Slim
+  Gömlek" names Oxford Slim.
+- A title with no name, or with two different ones, is read as it is without the option.
+
+It's an option because some sellers have a family named by an ordinary word, such as Slim, that turns
+up in other products' titles. "Slim Erkek Gömlek" would then name Slim even on an Oxford shirt, and
+"Slim Oxford Gömlek" would name neither.
+
+The option adds about 4 seconds to a million ten-word titles with 50,000 families. That grows in step
+with the rows, though not with the length of a cell: a name of 100,000 words takes 10 seconds to find
+in a title twice as long.
 
 ## Your own translations
 Barcodes can't teach a color that has none, or show that two colors are swapped in every size. Say
@@ -120,6 +145,16 @@ Names and barcodes:
 - A barcode loses nothing but the zeros in front of a number, and only a placeholder counts as none.
 - A barcode identifies a variant just when no other has it. A title identifies a family just when no
   other has that name. A family's colors and sizes are just those of its variants.
+
+Long titles, once case and spacing have been evened out:
+- A title counts as a family's name just when that name stands on its own in it, and no other does,
+  leaving out any that lies within a longer one. Any other title is left as it was. So are each title's
+  text and the rest of its listing.
+- A name is never found with a letter or a digit just before or after it.
+- A title that's just a family's name keeps that name, whatever other names are in it.
+
+With `--long-titles`, a title below means the name that it counts as. That the option, and nothing
+else, turns this on is only tested.
 
 Pages:
 - A page is for the families that lead it, and for each other one there that leads no other page,
@@ -176,7 +211,7 @@ What `check` finds:
 
 ### Only tested
 Generated shops are translated, split, merged and given mistakes, and are tried with a drawn file of
-translations and without. On those:
+translations and without, and with `--long-titles` and drawn words around each name. On those:
 - All three commands agree with a slow model of the rules in NOTES.md. That covers what the proofs
   leave out: whether a given meaning, a page, a family, a category or the spelling decides a label,
   when barcodes keep a given meaning from being used, which other fault an unmatched listing has, the
@@ -191,8 +226,10 @@ translations and without. On those:
   a finding.
 
 Reading the files and the wording of the report have examples. Rounded codes are tried on drawn
-numbers, and the color and size columns under each pair of several names.
+numbers, and the color and size columns under each pair of several names. Finding a name in a title is
+also tried against the slow model, on drawn names that overlap and lie within one another.
 
 Scripts run the program, within a time limit, on 200,000 variants with titles and without,
 and on shops that pile everything on one page, combination, color, family, name or barcode. Others
-hand back what `options` printed, and give 100,000 rows of translations or more in several shapes.
+hand back what `options` printed, and give 100,000 rows of translations or more in several shapes. Another
+has 100,000 families that only their long titles can place.
