@@ -137,6 +137,11 @@ The first seven may send the wrong item.
 The proofs cover any two exports and any translations once they've been read, in any run that doesn't
 crash. They end at the matches and the findings, before those are printed.
 
+Several rules below depend on what a label is taken to mean. How its votes are counted is proved, but
+two steps around that are only tested: that each variant casts one vote, and whether the page, the
+family, the category or the spelling has the last word. So it isn't proved that a listing with no
+barcode gets the right color and size.
+
 ### Proved
 Names and barcodes:
 - Two names that count as the same have the same dotted and dotless letters, once each accent is
@@ -146,31 +151,35 @@ Names and barcodes:
 - A barcode identifies a variant just when no other has it. A title identifies a family just when no
   other has that name. A family's colors and sizes are just those of its variants.
 
-Long titles, once case and spacing have been evened out:
-- A title counts as a family's name just when that name stands on its own in it, and no other does,
-  leaving out any that lies within a longer one. Any other title is left as it was. So are each title's
-  text and the rest of its listing.
-- A name is never found with a letter or a digit just before or after it.
+Long titles:
+- A title counts as a family's name just when that's the only name that stands on its own in it. A
+  name within a longer name is left out. Any other title is read as it is without the option.
+- A name is never found with a letter or a digit just before or after it. A point or a comma is
+  neither, so "1.100" can still name the family 100.
 - A title that's just a family's name keeps that name, whatever other names are in it.
+- The title's text and the rest of its listing are never changed.
 
-With `--long-titles`, a title below means the name that it counts as. That the option, and nothing
-else, turns this on is only tested.
+That case and extra spaces are ignored is only tested, and so is that `--long-titles`, and nothing
+else, turns this on. With the option, a title below means the name that it counts as. One with two
+families' names counts as neither, so it may be matched to a third family with no warning.
 
 Pages:
-- A page is for the families that lead it, and for each other one there that leads no other page,
-  has no more variants by barcode on another, and shares a category with a leader, if there is one.
-  It's for no others.
+- A page is for the families that *lead* it, which are those with the most titles there. If no title
+  names a family, or several families share the leading name, the most variants by barcode decide.
+- Any other family there is accepted just when it leads no other page, has no more variants by barcode
+  on another, and shares a category with a leader, if there is one.
 - A listing that a barcode identifies is taken to be on the wrong page just when its page isn't for
   that variant's family, and `check` then reports it so.
 - A family that's outnumbered in a page's titles, and leads another page, is never accepted there,
   even if several families share the name that outnumbers it. Where some title on the page names a
   family, one that names none is counted by its barcode, both for this and for who leads.
-- No listing is matched to a family that its page isn't for. If its title is the name of such
-  families alone, and no barcode identifies it, it isn't matched at all.
+- No listing is matched to a family that its page isn't for. If its title names only such families,
+  and no barcode identifies it, it isn't matched at all.
 
 Learning:
-- Among the votes of a family, a page or a category, a label means just what two thirds of the voters
-  say, unless it's a second label that rests on one voter and isn't the seller's own word.
+- In a family, on a page or in a category, a label is learned as just what two thirds of its votes
+  say. If a color or size gets several labels that way, any with just one vote is left in doubt,
+  unless it's the seller's own word.
 - A listing is matched only if its size is spelled like the variant's, a barcode in that variant's
   own category shows the same label on the same size, or a row for its family or category says so.
 - A label that's spelled like a size that a family makes is never borrowed as one that it lacks.
@@ -194,9 +203,10 @@ Matching:
 - A listing that a barcode identifies, on a page for its family, is matched unless the family's other
   barcodes dispute its labels, its color is spelled like another of the family's, a given meaning
   goes against it, or it clashes.
-- Any other listing is matched only if its translated options and its barcode fit just one variant
-  of the page's families, or of those that its title names, if it's any family's name. If they do,
-  and each of those families can translate them, it is matched, unless it clashes.
+- A listing that no barcode identifies is matched only if just one variant fits its translated options
+  and any barcode that it has. The page's families are tried, or just those that its title names, if
+  it names any. If one variant fits, and each of those families can translate the options, it is
+  matched, unless it clashes.
 - The order of the marketplace's rows changes no match.
 
 What `check` finds:
