@@ -82,3 +82,134 @@ are first.
    Siyah, unless the seller gives translations. README.md says so.
 10. **A second row of headings is read as data.** If both files are exports joined end to end, a
     listing called "listing" is matched to the SKU "sku", and counted in the summary.
+
+## 2027-01-09, again, of f02948b
+The code is as it was for the review above, so its bug and its ten cases still stand. Three more bugs
+were found. None of them makes a wrong match.
+
+Tried:
+- 3,000 random shops that are listed faithfully, with few barcodes, judged by their known answers. No
+  match was wrong, no finding claimed a risk, and each "It would be" was right. Once the `unsettled`
+  rows were filled in, all 38,672 listings were matched correctly. Three shops were refused, as in bug 2.
+- 12,000 valid exports with notes in other columns: line breaks, quotes and the other separators.
+- Shops that pile up in two ways at once, where test/lopsided.sh piles them up in one.
+- Pages with sizes of their own, blank labels, titles on only some rows, and following the report's advice.
+- Repeated and odd options, UTF-16 and Windows-1254, a folder for a file, a closed output, control
+  characters in errors, and each command's output as another's input.
+
+### Bug 1: a barcode that agrees with the given sizes keeps its page from being matched
+seller.csv:
+
+    sku,family,category,color,size,barcode
+    M1,Oxford,Gömlek,Mavi,S,1
+    M2,Oxford,Gömlek,Mavi,M,2
+    B1,Oxford,Gömlek,Bej,S,3
+    B2,Oxford,Gömlek,Bej,M,
+
+marketplace.csv, whose second page has sizes in numbers:
+
+    listing,page,title,color,size,barcode
+    A,P1,Oxford,Blue,S,1
+    B,P1,Oxford,Blue,M,2
+    C,P2,Oxford,Beige,36,3
+    D,P2,Oxford,Beige,38,
+
+`options` lists 36 and 38 as `unsettled`, so the seller fills in both, in given.csv:
+
+    family,category,option,marketplace,seller
+    Oxford,Gömlek,size,36,S
+    Oxford,Gömlek,size,38,M
+
+Then run `tmp/main check seller.csv marketplace.csv --translations given.csv`.
+
+**Right answer:** D is B2, `by_translation`, and only the split is reported. README.md says that a
+listing with no barcode is read by a given meaning "unless the family's own barcodes settle the label
+as something else". No barcode says anything about 38. NOTES.md stops matching on a page where half of
+the barcodes go against the family's sizes, but P2's one barcode agrees with what's given.
+
+**What it did:** D is unmatched, "since the page's sizes don't follow the family's". B2 "has no
+listing. It would be Beige / 38", which is just what D shows. `options` has nothing left to fill in.
+With C's correct barcode deleted, and Beige given as Bej, all four listings are matched.
+
+The slow model has the same rule, so the tests won't show this.
+
+### Bug 2: a small, valid export is refused if a description has line breaks and commas
+marketplace.csv, with semicolons, as Excel saves it in Turkey:
+
+    listing;page;color;size;barcode;Açıklama
+    A;P1;Red;36;8690000000012;"Pamuk, keten
+    Yaz, kış"
+    B;P1;Red;38;8690000000029;"Pamuk, keten
+    Yaz, kış"
+
+Run `tmp/main matches example/seller.csv marketplace.csv`.
+
+**Right answer:** A is OX-KIR-S and B is OX-KIR-M, as they are if the commas are deleted. The quoting
+is correct, and README.md allows semicolons and says that other columns are ignored.
+
+**What it did:** it ended with 2, and "marketplace.csv:2: an unquoted cell contains a quote". No cell
+does, so the seller has nothing to mend. Tabs fail in the same way. Seventeen such rows are refused,
+and eighteen are read.
+
+### Bug 3: two shapes of shop take minutes, where a second would do
+**Right answer:** the same report in about a second. README.md says that the time grows in step with
+the rows, and neither shop is among its exceptions.
+
+The first is a family with no colors or sizes and a page for each item, on a marketplace that has put
+its own barcodes on them:
+
+    awk 'BEGIN { print "sku,family,category,color,size,barcode" > "s.csv"
+      print "listing,page,title,color,size,barcode" > "m.csv"
+      for (n = 1; n <= 100000; n++) {
+        print "S" n ",Poster,Dekor,,," n > "s.csv"
+        print "L" n ",P" n ",Poster,,,TY" n > "m.csv" } }'
+
+**What it did:** `check s.csv m.csv` took 8 seconds for 25,000 listings, 34 for 50,000 and 222 for
+100,000. With the seller's barcodes, or all on one page, 100,000 take under a second.
+
+The second is one untitled page of families that have the same color and the same three sizes, where
+each family has one barcode on two of its sizes:
+
+    awk 'BEGIN { print "sku,family,category,color,size,barcode" > "s.csv"
+      print "listing,page,color,size,barcode" > "m.csv"
+      for (n = 1; n <= 16000; n++) {
+        print "S" n ",F" n ",Gömlek,Mavi,S," n > "s.csv"
+        print "M" n ",F" n ",Gömlek,Mavi,M,X" n "\nL" n ",F" n ",Gömlek,Mavi,L,X" n > "s.csv"
+        print "A" n ",P,Mavi,S," n "\nB" n ",P,Mavi,M,X" n > "m.csv" } }'
+
+**What it did:** it took 9 seconds for 4,000 families, 43 for 8,000 and over two minutes for 16,000.
+Without the repeated barcodes on the listings, 16,000 take half a second.
+
+### More for the owner to decide
+Each of these was seen, and could be what an owner wants, but could hurt a seller. The worst are first.
+
+11. **A second `--translations` drops the first, without a word.** colors.csv shows that Black and
+    Blue are swapped, and `check` reports both. With `--translations sizes.csv` after it, `check` finds
+    0 problems and ends with 0. Should both be read, or the command be refused?
+12. **A correction that's added to a saved file is ignored, without a word.** With those colors swapped,
+    `options --csv` prints Black as Mavi. The seller adds a row that Black is Siyah, and one for Blue.
+    Rows for the category are set aside, and rows for the family disagree with the printed ones. Either
+    way, `check` finds 0 problems.
+13. **A color's page with no barcodes is called a duplicate of another color's.** Mavi is Blue on P1,
+    by its barcodes. Lacivert is Blue on P2, titled Oxford, with none. P2's listings are matched to
+    Mavi and reported as duplicates, which invites the seller to delete them.
+14. **A color's spelling wins even where its page's barcodes all go against it.** A page shows Lacivert
+    as Mavi. Its two listings with barcodes are `wrong_option`, but the third, with none, is matched
+    to the Mavi shirt and isn't reported. A row that gives Mavi as Lacivert is ignored without a word.
+15. **A stray wins where the page's other titles are empty.** P1 has three Oxford barcodes with no
+    titles, and one stray titled Chino. The three shirts are `wrong_page`, and the stray is matched.
+    If just P1's first row is titled Oxford, the stray is merged, and nothing warns of a wrong item.
+16. **Sizes that are swapped pass if the category has just two families.** Oxford shows S and M as 36
+    and 38, and Keten shows them as 38 and 36. `check` finds 0 problems.
+17. **A size that was left out is learned, and lent to the category.** One Oxford in M has an empty size
+    on its listing. A Keten listing with no size or barcode is then matched to M, and isn't reported.
+18. **"It would be" can name a combination that's taken.** On a page that merges Oxford and Keten, the
+    missing Keten "would be Blue / M", which is already an Oxford there. Listing it so makes a clash.
+19. **Two variants can be offered as what a shopper takes for one color.** WHITE / S and White / S
+    don't clash, since case is Turkish. Nor do two Blues, if one ends in a zero-width space. `check`
+    finds 0 problems.
+20. **A label can't be given as no size.** A scarf has an empty size and no barcode, and is listed as
+    Standart. `options` asks for Standart to be filled in, but a row with an empty `seller` is skipped.
+21. **`--csv` does change some codes,** though NOTES.md says that it doesn't. The listing `-Nx1` is
+    written as `'-Nx1`, and the page `@p` as `'@p`. That keeps them from running as formulas, but
+    looking them up in the export then fails.
