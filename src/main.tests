@@ -1042,6 +1042,126 @@ test "a title with two names is read as it is without --long-titles" with scenar
   })
 }
 
+test "a color that options printed for one page isn't handed back for the others" with scenarios {
+  variants = """
+    M1,Oxford,Gömlek,Mavi,S,1
+    M2,Oxford,Gömlek,Mavi,M,2
+    L1,Oxford,Gömlek,Lacivert,S,3
+    L2,Oxford,Gömlek,Lacivert,M,
+    T1,Oxford,Gömlek,Turkuaz,S,5
+    """
+
+  listings = """
+    A,P1,Oxford,Blue,S,1
+    B,P1,Oxford,Blue,M,2
+    C,P2,Oxford,Blue,S,3
+    D,P2,Oxford,Blue,M,
+    E,P3,Oxford,Blue,S,5
+    """
+
+  saved = """
+    \u{feff}family,category,option,marketplace,seller,source
+    Oxford,Gömlek,color,Blue,Mavi,page P1
+    Oxford,Gömlek,color,Blue,,unsettled
+    Oxford,Gömlek,size,M,M,family
+    Oxford,Gömlek,size,S,S,family
+    """
+
+  with_tool(() => {
+    write_titled(variants, listings)
+    write_file("saved", saved)
+    expect run_command("matches seller market --csv --translations saved") == CommandResult {
+      stdout: """
+        \u{feff}listing,page,color,size,sku,result
+        A,P1,Blue,S,M1,by_barcode
+        B,P1,Blue,M,M2,by_barcode
+        C,P2,Blue,S,L1,by_barcode
+        D,P2,Blue,M,,unmatched
+        E,P3,Blue,S,T1,by_barcode
+
+        """,
+    }
+  })
+}
+
+test "handing back what options printed doesn't silence swapped sizes" with scenarios {
+  variants = """
+    OX-S,Oxford,Gömlek,Mavi,S,1
+    OX-M,Oxford,Gömlek,Mavi,M,2
+    """
+
+  listings = """
+    A,P1,Oxford,Blue,M,1
+    B,P1,Oxford,Blue,S,2
+    """
+
+  saved = """
+    \u{feff}family,category,option,marketplace,seller,source
+    Oxford,Gömlek,color,Blue,Mavi,family
+    Oxford,Gömlek,size,M,S,family
+    Oxford,Gömlek,size,S,M,family
+    """
+
+  with_tool(() => {
+    write_titled(variants, listings)
+    write_file("saved", saved)
+    expect run_command("check seller market --translations saved") == CommandResult {
+      exit_code: 1,
+      stdout: """
+        Options that mean something else nearby (2)
+          M is S in Oxford (Gömlek), but is usually M.
+            page P1; listing A; SKU OX-S
+          S is M in Oxford (Gömlek), but is usually S.
+            page P1; listing B; SKU OX-M
+
+        Matched 2 of 2 listings, and found 2 problems.
+
+        """,
+    }
+  })
+}
+
+test "a printed row is the seller's once it's edited, and otherwise sets no correction aside"
+    with scenarios {
+  variants = """
+    M1,Oxford,Gömlek,Mavi,S,1
+    M2,Oxford,Gömlek,Mavi,M,2
+    S1,Oxford,Gömlek,Siyah,S,3
+    S2,Oxford,Gömlek,Siyah,M,4
+    """
+
+  listings = """
+    A,P1,Oxford,Black,S,1
+    B,P1,Oxford,Black,M,2
+    C,P1,Oxford,Blue,S,3
+    D,P1,Oxford,Blue,M,4
+    """
+
+  saved = """
+    \u{feff}family,category,option,marketplace,seller,source
+    Oxford,Gömlek,color,Black,Siyah,family
+    Oxford,Gömlek,color,Blue,Siyah,family
+    Oxford,Gömlek,size,M,M,family
+    Oxford,Gömlek,size,S,S,
+    ,Gömlek,color,Blue,Mavi,
+    """
+
+  with_tool(() => {
+    write_titled(variants, listings)
+    write_file("saved", saved)
+    expect run_command("options seller market --csv --translations saved") == CommandResult {
+      stdout: """
+        \u{feff}family,category,option,marketplace,seller,source
+        Oxford,Gömlek,color,Black,Siyah,given
+        Oxford,Gömlek,color,Blue,Mavi,given
+        Oxford,Gömlek,size,M,M,family
+        Oxford,Gömlek,size,S,S,given
+
+        """,
+    }
+  })
+}
+
 fn csv_rows(command: Str, inputs: Str) -> List<List<Text>> {
   text = run_command("{command} {inputs} --csv").stdout
   var rows = List<List<Text>>(), reader = csv.reader(text.trim_prefix("\u{feff}"), ',')
