@@ -3,7 +3,7 @@
 import random { Rng }
 import ./audit { audit }
 import ./matching { reconcile }
-import ./shop { Shop, translation_headings }
+import ./shop { Shop, saved_headings, translation_headings }
 import ./tables
 import ./titles { read_long_titles }
 import ./translations { read_translations }
@@ -15,7 +15,7 @@ pub data Variant { sku: Text, family: Family, color: Text, size: Text, barcode: 
 pub data Listing { code: Text, page: Text, title: Text, color: Text, size: Text, barcode: Text }
 
 // A row of translations. If its family has no name, it's for the whole category.
-pub data Row { family: Family, option: Text, label: Text, value: Text }
+pub data Row { family: Family, option: Text, label: Text, value: Text, source: Text = "" }
 
 pub data Drawn {
   variants: List<Variant> = [],
@@ -150,6 +150,16 @@ pub fn Drawn.translated(seed: u64, tag: Str = "") -> Drawn {
   drawn
 }
 
+const sources: List<Text> = ["family", "category", "spelling", "page P0", "given", "unsettled", ""]
+
+// The same shop, whose file began as what `options` printed. A row's source needn't be where its
+// meaning came from, since the row may have been edited, or the exports may have changed.
+pub fn Drawn.handed_back(seed: u64) -> Drawn {
+  var rng = random.new(seed), drawn = Drawn.translated(seed)
+  for edit row in drawn.rows { row.source = sources[rng.below(sources.size)] }
+  drawn
+}
+
 const before_name: List<Text> = ["", "", "", "erkek ", "gömlek/", "(", "ö", "7", "keten-", "ilgi "]
 const after_name: List<Text> = ["", "", "", " gömlek", "'den", ")", "li", "2", " 7", " keten"]
 
@@ -172,9 +182,9 @@ pub fn Drawn.lengthened(seed: u64) -> Drawn {
 
 fn renamed(name: Str) -> Text { name.replace("ipek", "keten-ipek").replace("ılgı", "ipek 7") }
 
-// A shop without a file of translations, with one, and with long titles too.
+// A shop without a file of translations, with one, with one that has sources, and with long titles.
 pub fn all_ways(seed: u64) -> List<Drawn> {
-  [Drawn(seed), Drawn.translated(seed), Drawn.lengthened(seed)]
+  [Drawn(seed), Drawn.translated(seed), Drawn.handed_back(seed), Drawn.lengthened(seed)]
 }
 
 pub fn Drawn.joined(self, other: Drawn) -> Drawn {
@@ -252,10 +262,13 @@ pub fn Drawn.listing_lines(self) -> Text {
 }
 
 pub fn Drawn.translation_file(self) -> Text {
-  translation_headings
-    + @rows
-      .map(row => "{row.family.name},{row.family.category},{row.option},{row.label},{row.value}")
-      .join("\n")
+  has_sources = @rows.any(row => row.source != "")
+  lines = @rows.map(row => {
+    line = "{row.family.name},{row.family.category},{row.option},{row.label},{row.value}"
+    if has_sources { "{line},{row.source}" } else { line }
+  })
+
+  (if has_sources { saved_headings } else { translation_headings }) + lines.join("\n")
 }
 
 // The rows of each command's table, without their headings.

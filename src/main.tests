@@ -1,5 +1,6 @@
 // These tests run the real main on a simulated machine.
 import csv
+import random
 import server/scenarios { CommandResult, run_command, write_file }
 import ./drawn { Drawn, all_ways }
 import ./shop { market_headings, seller_headings, titled_headings, translation_headings }
@@ -1207,6 +1208,20 @@ test "a file with no rows, or none that's filled in, changes nothing" (seed: u64
     for command in ["check", "matches", "options"] {
       expect run_command("{command} seller market --translations given")
         == run_command("{command} seller market")
+    }
+  })
+}
+
+test "handing back what options printed changes no answer" (seed: u64) with scenarios {
+  var rng = random.new(seed)
+  shop = each(Drawn(seed), Drawn(seed).crowded(), Drawn.lengthened(seed)).respelled(edit rng)
+  inputs = if shop.long_titles { "seller market --long-titles" } else { "seller market" }
+  with_tool(() => {
+    write_titled(shop.variant_lines(), shop.listing_lines())
+    write_file("saved", run_command("options {inputs} --csv").stdout)
+    for command in ["check", "matches", "options"] {
+      expect run_command("{command} {inputs} --translations saved")
+        == run_command("{command} {inputs}")
     }
   })
 }

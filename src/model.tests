@@ -31,7 +31,35 @@ pub fn Model.new(drawn: Drawn) -> Model {
   teachers = shop.listings
     .filter_map(listing => Teacher { listing, variant: try identified(shop, listing) })
     .filter(teacher => residents[teacher.listing.page].has(teacher.variant.family))
-  Model { shop, residents, teachers }
+  var model = Model { shop, residents, teachers }
+  own_rows = shop.rows.filter(row => not model.is_skipped(row))
+  model.shop.rows = own_rows.map(row => Row { ..row, source: "" })
+  model
+}
+
+// Whether the row is the program's word, and not the seller's.
+fn Model.is_skipped(self, row: Row) -> Bool {
+  if row.source.starts_with("page ") { return true }
+  if row.source is not "family" | "category" | "spelling" { return false }
+  if not @shop.variants.any(variant => variant.family == row.family) { return false }
+
+  // This page has no barcodes, so a label there means what it does in the whole family.
+  listing = Listing {
+    code: "",
+    page: "new",
+    title: "",
+    color: row.label,
+    size: row.label,
+    barcode: "",
+  }
+
+  learned = if row.option == "color" {
+    @learned_color(listing, row.family)
+  } else {
+    @learned_size(listing, row.family)
+  }
+
+  learned.value() == row.value
 }
 
 fn with_short_titles(take shop: Drawn) -> Drawn {
@@ -454,6 +482,23 @@ test "the generated translations match listings, go against barcodes and are con
   for option in ["color", "size"] {
     for case in ["by_translation false", "wrong_option true", "by_barcode true", "unmatched true"] {
       expect (seen.get("{option} {case}") else 0) >= 3
+    }
+  }
+}
+
+test "the generated rows that name a source are both skipped and kept" {
+  var seen = Map<Text, Int>()
+  for seed in 0..100 {
+    shop = Drawn.handed_back(u64(seed))
+    model = Model(shop)
+    for row in shop.rows {
+      seen.increment("{row.option} {row.source} {model.is_skipped(row)}")
+    }
+  }
+
+  for option in ["color", "size"] {
+    for source in ["family", "category", "spelling"] {
+      expect [true, false].all(skips => (seen.get("{option} {source} {skips}") else 0) >= 3)
     }
   }
 }

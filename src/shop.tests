@@ -24,3 +24,4 @@ pub fn Shop.titled(variants: Str, listings: Str) -> Shop {
 }
 
 pub const translation_headings = "family,category,option,marketplace,seller\n"
+pub const saved_headings = "family,category,option,marketplace,seller,source\n"
