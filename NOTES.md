@@ -28,6 +28,7 @@
 12. With no file of translations, or no rows in it, `check` and `matches` go by the exports alone.
 13. Without `--long-titles`, a title names a family only if it's just that name.
 14. A name is never found inside a longer word or number.
+15. Handing back, unedited, what `options --csv` printed without translations changes no answer.
 
 ## Other rules
 A *label* is the marketplace's name for a color or a size.
@@ -90,9 +91,14 @@ These apply with `--long-titles`. The other rules then take a title to be the na
   A family with no barcodes goes by its category in this.
 
 ### Given meanings
-- A row of translations with an empty `seller` is skipped before its other cells are looked at. An
-  empty `marketplace` is the blank label. `option` takes the usual headings, and not those that
-  `--color-column` or `--size-column` name.
+- A row of translations with an empty `seller`, or a page for its `source`, is skipped before its
+  other cells are looked at. An empty `marketplace` is the blank label. `option` takes the usual
+  headings, and not those that `--color-column` or `--size-column` name.
+- A `source` may be in English capitals. It's a page if it's `page`, a space and anything more,
+  whether or not the marketplace has that page.
+- A `family`, `category` or `spelling` row is compared with what its label means in the whole family,
+  and not on one page, whichever of the three taught that. One with no family is never skipped.
+- A skipped row sets no other aside, disagrees with none, and is never `unused_translation`.
 - The `'` that `--csv` puts before a name such as `-`, so that it can't run as a formula, is taken
   off again in the translations. Any other `'` is part of the name.
 - A row is for its family, or with no family for each one in its category. It counts only for a

@@ -107,6 +107,15 @@ the exports, and `option` is color or size, written as any of their headings may
 empty `seller` is skipped. So you can save what `options --csv` prints, fill in its `unsettled` rows
 and hand it back.
 
+The rows that the program filled in aren't your word, so handing them back unedited changes nothing.
+It tells them by their `source`:
+- A `family`, `category` or `spelling` row is skipped while the exports alone give its label that
+  meaning in its family. Edit its `seller`, and it's yours. So is a row that later exports no longer
+  teach, even if you never touched it.
+- A page's row, such as `page P1`, is always skipped, so it can't be edited.
+- Any other row is yours. Empty a row's `source` to make it yours, which for a page's row gives that
+  meaning on all of the family's pages.
+
 A given meaning outranks what's learned. A listing whose barcode goes against it is `wrong_option`.
 One that no barcode identifies is read by it, unless the family's own barcodes settle the label as
 something else. `matches` then says `by_translation` in place of `by_options`, and `options` shows the

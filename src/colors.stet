@@ -66,6 +66,11 @@ fn vote_of(seen: Sighting) -> Vote {
   Vote { label: seen.shown.color, value: seen.real.color, voter: Int(seen.variant) }
 }
 
+// What the label means in the family as a whole, though a page may have another meaning for it.
+pub fn Colors.family_meaning(self, catalog: Catalog, family: FamilyId, label: Name) -> Name? {
+  catalog.families[family].color_named(label) else @families.get(family)?.meaning(label)
+}
+
 pub fn Colors.read(self, catalog: Catalog, page: Str, family: FamilyId, label: Name) -> Reading {
   // A shopper who picks Mavi expects the family's Mavi, whatever the barcodes say.
   if catalog.families[family].color_named(label) is some(color) { return :means(color, :spelling) }

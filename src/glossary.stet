@@ -40,11 +40,24 @@ pub fn Glossary.learn(
   }
 
   sightings = sightings_of(catalog, market, layout)
-  Glossary {
-    colors: Colors.learn(catalog, sightings),
-    sizes: Sizes.learn(sightings),
-    given: Given(catalog, rows),
+  colors = Colors.learn(catalog, sightings)
+  sizes = Sizes.learn(sightings)
+  given = Given(catalog, rows.filter(row => not is_echo(catalog, colors, sizes, row)))
+  Glossary { colors, sizes, given }
+}
+
+// Whether `options` printed the row, and the exports still say the same. That isn't the seller's
+// word, so it mustn't outrank a barcode, silence a warning or set a correction aside.
+fn is_echo(catalog: Catalog, colors: Colors, sizes: Sizes, row: TranslationRow) -> Bool {
+  if not row.was_learned { return false }
+  name = row.family else return false
+  family = catalog.family_in(name, row.category) else return false
+  learned = match row.option {
+    :color => colors.family_meaning(catalog, family, row.label)
+    :size => sizes.read(catalog, family, row.label).value()
   }
+
+  learned?.key == row.value.key
 }
 
 // What a listing's labels mean, if it's one of this family's.

@@ -662,8 +662,8 @@ test "what options printed can be filled in and handed back" with scenarios {
       stdout: """
         \u{feff}family,category,option,marketplace,seller,source
         Oxford,Gömlek,color,Black,Siyah,given
-        Oxford,Gömlek,color,Blue,Mavi,given
-        Oxford,Gömlek,size,38,M,given
+        Oxford,Gömlek,color,Blue,Mavi,family
+        Oxford,Gömlek,size,38,M,family
         Oxford,Gömlek,size,40,L,given
         Chino,Pantolon,color,Khaki,,unsettled
 

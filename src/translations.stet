@@ -5,8 +5,17 @@ import ./names { Name }
 import ./options { Option }
 import ./sheet { Sheet, is_heading }
 
-// With no family, it's for each one in the category.
-pub data TranslationRow { family: Name?, category: Name, option: Option, label: Name, value: Name }
+pub data TranslationRow {
+  family: Name?,  // With none, it's for each family in the category.
+  category: Name,
+  option: Option,
+  label: Name,
+  value: Name,
+  // Whether its source says that `options` learned it. It may have been edited since.
+  was_learned: Bool,
+}
+
+const learned_sources: List<Str> = ["family", "category", "spelling"]
 
 pub fn read_translations(bytes: [u8]) -> List<TranslationRow> {
   file = Sheet.read(bytes)
@@ -15,9 +24,13 @@ pub fn read_translations(bytes: [u8]) -> List<TranslationRow> {
   option = file.column(["option"])
   label = file.column(["marketplace"])
   value = file.column(["seller"])
+  source = file.optional_column(["source"])
 
   file.rows.filter_map(row => {
-    if row.cell(value).is_empty() { return none }
+    origin = source.map(column => row.cell(column).lower_ascii()) else ""
+
+    // A row can't be for just one page, so a page's color would spread to the family's others.
+    if row.cell(value).is_empty() or origin.starts_with("page ") { return none }
     TranslationRow {
       family: if row.cell(family).is_empty() { none } else { name_in(row.code(family)) },
       category: name_in(row.required(category)),
@@ -25,6 +38,7 @@ pub fn read_translations(bytes: [u8]) -> List<TranslationRow> {
         else fail row.error("the option \"{row.cell(option)}\" isn't color or size"),
       label: name_in(row.cell(label)),
       value: name_in(row.cell(value)),
+      was_learned: learned_sources.has(origin),
     }
   })
 }

@@ -63,3 +63,25 @@ test "any other ' is part of the name" {
   name = each("'90s", "'38", "Levi's")
   expect rows_in("{headings}{name},C,size,{name},M") == ["{name}|C|size|{name}|M"]
 }
+
+const with_source = "family,category,option,marketplace,seller,Source\n"
+
+test "a page's row is skipped, whatever else it has" {
+  source = each("page P1", "PAGE 7", "\"page a, b\"")
+  expect rows_in("{with_source}F,C,color,Blue,Mavi,{source}\nF,,fabric,a,b,{source}").is_empty()
+}
+
+test "only the sources that options prints for a whole family mark a row as learned" {
+  (source, was_learned) = each(
+    ("family", true),
+    ("Category", true),
+    (" SPELLING", true),
+    ("", false),
+    ("given", false),
+    ("unsettled", false),
+    ("page", false),
+    ("family meeting", false),
+  )
+  expect read_translations("{with_source}F,C,size,38,M,{source}").map(row => row.was_learned)
+    == [was_learned]
+}

@@ -60,8 +60,16 @@ test "$right" -eq $((families * 20 - families / 25))
 variants options seller.csv market.csv > options
 test "$(wc -l < options)" -eq $((families * 9 + 1))
 
-# Handed back, what options printed gives the meanings that were learned, and so the same findings.
-variants options seller.csv market.csv --csv > given.csv
+# Handed back, what options printed changes nothing.
+variants options seller.csv market.csv --csv > saved.csv
+variants options seller.csv market.csv --translations saved.csv | cmp options -
+code=0
+variants check seller.csv market.csv --csv --translations saved.csv > saved_findings.csv || code=$?
+test "$code" = 1
+cmp findings.csv saved_findings.csv
+
+# Without its sources, it gives the meanings that were learned, and so the same findings.
+cut -d, -f1-5 saved.csv > given.csv
 code=0
 variants check seller.csv market.csv --csv --translations given.csv > given_findings.csv || code=$?
 test "$code" = 1
