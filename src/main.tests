@@ -1163,6 +1163,81 @@ test "a printed row is the seller's once it's edited, and otherwise sets no corr
   })
 }
 
+test "a title with two names is reported on a third family's page" with scenarios {
+  variants = """
+    OX-S,Oxford,Gömlek,Mavi,S,1
+    OX-M,Oxford,Gömlek,Mavi,M,2
+    OX-L,Oxford,Gömlek,Mavi,L,
+    OX-XL,Oxford,Gömlek,Mavi,XL,
+    KT-S,Keten,Gömlek,Bej,S,3
+    PO-S,Polo,Gömlek,Siyah,S,4
+    """
+
+  listings = """
+    A,P1,Erkek Oxford Gömlek,Mavi,S,1
+    B,P1,Polo Yaka Keten Gömlek,Mavi,M,2
+    C,P1,Polo Yaka Keten Gömlek,Mavi,L,
+    D,P1,Polo Yaka Oxford Gömlek,Mavi,XL,
+    E,P2,Keten Gömlek,Bej,S,3
+    F,P3,Polo Gömlek,Siyah,S,4
+    """
+
+  with_tool(() => {
+    write_titled(variants, listings)
+    expect run_command("check seller market --long-titles") == CommandResult {
+      exit_code: 1,
+      stdout: """
+        Variants on the wrong page (1): may send the wrong item
+          Mavi / L has the title Polo Yaka Keten Gömlek, on a page for Oxford (Gömlek).
+            page P1; listing C
+
+        Titles that name another product (1): may send the wrong item
+          Mavi / M sends Oxford (Gömlek) in Mavi / M, but its title is Polo Yaka Keten Gömlek.
+            page P1; listing B; SKU OX-M
+
+        Missing combinations (1)
+          Oxford (Gömlek) in Mavi / L has no listing.
+            page P1; SKU OX-L
+
+        Matched 5 of 6 listings, and found 3 problems.
+
+        """,
+    }
+  })
+}
+
+test "a title with two names chooses among a merged page's families, and places no page"
+    with scenarios {
+  variants = """
+    OX-S,Oxford,Gömlek,Mavi,S,1
+    OX-M,Oxford,Gömlek,Mavi,M,
+    KT-M,Keten,Gömlek,Mavi,M,
+    KT-L,Keten,Gömlek,Mavi,L,2
+    PO-S,Polo,Gömlek,Mavi,S,
+    """
+
+  listings = """
+    A,P1,Erkek Oxford Gömlek,Mavi,S,1
+    B,P1,Yazlık Keten Gömlek,Mavi,L,2
+    C,P1,Polo Yaka Keten Gömlek,Mavi,M,
+    D,P2,Polo Yaka Keten Gömlek,Mavi,S,
+    """
+
+  with_tool(() => {
+    write_titled(variants, listings)
+    expect run_command("matches seller market --csv --long-titles") == CommandResult {
+      stdout: """
+        \u{feff}listing,page,color,size,sku,result
+        A,P1,Mavi,S,OX-S,by_barcode
+        B,P1,Mavi,L,KT-L,by_barcode
+        C,P1,Mavi,M,KT-M,by_options
+        D,P2,Mavi,S,,unknown_page
+
+        """,
+    }
+  })
+}
+
 fn csv_rows(command: Str, inputs: Str) -> List<List<Text>> {
   text = run_command("{command} {inputs} --csv").stdout
   var rows = List<List<Text>>(), reader = csv.reader(text.trim_prefix("\u{feff}"), ',')
