@@ -164,7 +164,8 @@ const before_name: List<Text> = ["", "", "", "erkek ", "gömlek/", "(", "ö", "7
 const after_name: List<Text> = ["", "", "", " gömlek", "'den", ")", "li", "2", " 7", " keten"]
 
 // A shop for --long-titles. One name has another in it, and overlaps a third. What's put around a
-// title may run into its name, or make a longer name or a second one.
+// title may run into its name, or make a longer name or a second one. Some titles have any two
+// names.
 pub fn Drawn.lengthened(seed: u64) -> Drawn {
   var rng = random.new(seed), drawn = Drawn.translated(seed)
   drawn.long_titles = true
@@ -175,6 +176,11 @@ pub fn Drawn.lengthened(seed: u64) -> Drawn {
     row.title = before_name[rng.below(before_name.size)]
       + renamed(row.title)
       + after_name[rng.below(after_name.size)]
+  }
+
+  for edit row in drawn.listings {
+    if rng.below(6) > 0 { continue }
+    row.title = List.filled_by(2, _ => renamed(names[rng.below(names.size)])).join(" yaka ")
   }
 
   drawn

@@ -66,7 +66,7 @@ fn with_short_titles(take shop: Drawn) -> Drawn {
   if not shop.long_titles { return shop }
   names = Set.of(shop.variants.map(variant => copy variant.family.name)).keys()
   for edit listing in shop.listings {
-    if name_in(listing.title, names) is some(name) { listing.title = name }
+    if names_in(listing.title, names) is [name] { listing.title = name }
   }
 
   shop
@@ -77,7 +77,7 @@ fn is_letter_or_digit(letter: Char?) -> Bool { letter is some('a'..='z' | 'ı' |
 
 data Place { name: Text, start: Int, end: Int }
 
-pub fn name_in(title: Str, names: [Text]) -> Text? {
+pub fn names_in(title: Str, names: [Text]) -> List<Text> {
   letters = title.char_list()
   var places = List<Place>()
   for name in names {
@@ -97,8 +97,19 @@ pub fn name_in(title: Str, names: [Text]) -> Text? {
     )
   })
 
-  [only] = Set.of(outermost.map(place => copy place.name)).keys() else return none
-  only
+  Set.of(outermost.map(place => copy place.name)).keys()
+}
+
+// The families' names that the title has. There can only be several with --long-titles.
+pub fn title_names(shop: Drawn, title: Str) -> List<Text> {
+  names = Set.of(shop.variants.map(variant => copy variant.family.name)).keys()
+  if shop.long_titles { names_in(title, names) } else { names.filter(name => name == title) }
+}
+
+// Whether the title has some family's name, but not this one's.
+pub fn names_another(shop: Drawn, title: Str, family: Family) -> Bool {
+  names = title_names(shop, title)
+  not names.is_empty() and not names.has(family.name)
 }
 
 pub fn Model.homes(self, family: Family) -> List<Text> {
@@ -359,8 +370,7 @@ fn Model.verdict_alone(self, listing: Listing) -> Verdict {
 
   titled = named(@shop, listing.title)
   if families.is_empty() and titled.size != 1 { return Verdict { result: "unknown_page" } }
-  if titled.is_empty() { return @verdict_by_options(listing, families) }
-  own = families.filter(family => family.name == listing.title)
+  own = families.filter(family => not names_another(@shop, listing.title, family))
   if own.is_empty() { Verdict { result: "wrong_page" } } else { @verdict_by_options(listing, own) }
 }
 
@@ -419,6 +429,21 @@ test "each listing's result and variant are the model's" (seed: u64) {
   }
 }
 
+test "only a barcode matches a listing to a family that its title doesn't name, and check says so" (
+  seed: u64,
+) {
+  drawn = each(all_ways(seed))
+  for shop in [drawn, drawn.crowded()] {
+    printed = shop.printed()
+    for at, listing in shop.listings {
+      variant = shop.variants.first_where(own => own.sku == printed.matches[at][4]) else continue
+      if not names_another(shop, listing.title, variant.family) { continue }
+      expect identified(shop, listing) == variant
+      expect printed.check.any(row => row[0] == "wrong_title" and row[3] == listing.code)
+    }
+  }
+}
+
 test "the options command shows just the model's readings" (seed: u64) {
   shop = each(all_ways(seed))
   model = Model(shop)
@@ -430,7 +455,7 @@ test "the options command shows just the model's readings" (seed: u64) {
       verdict.variants.map(variant => copy variant.family)
     } else {
       model.residents[listing.page].filter(family => {
-        is_unmatched and (family.name == listing.title or named(shop, listing.title).is_empty())
+        is_unmatched and not names_another(shop, listing.title, family)
       })
     }
 
@@ -516,4 +541,23 @@ test "the generated long titles name families and fail to, and the option often 
   }
 
   for case in ["named", "unnamed", "changed"] { expect (seen.get(case) else 0) >= 10 }
+}
+
+test "the generated titles with several names are matched, turned away and reported" {
+  var seen = Map<Text, Int>()
+  for seed in 0..100 {
+    shop = Drawn.lengthened(u64(seed))
+    for at, verdict in Model(shop).verdicts() {
+      Listing { title, barcode, .. } = shop.listings[at]
+      if title_names(shop, title).size < 2 { continue }
+      if barcode == "" { seen.increment(verdict.result) }
+      if verdict.matched() is some(own) and names_another(shop, title, own.family) {
+        seen.increment("wrong_title")
+      }
+    }
+  }
+
+  for case in ["by_options", "unmatched", "wrong_page", "unknown_page", "wrong_title"] {
+    expect (seen.get(case) else 0) >= 3
+  }
 }

@@ -1,7 +1,7 @@
 // Expects exactly the findings that the slow model's verdicts call for.
 import ./drawn { Drawn, Family, Listing, Printed, Row, all_ways }
 import ./findings { Kind }
-import ./model { Model, Verdict, backers, meaning }
+import ./model { Model, Verdict, backers, meaning, names_another }
 
 // A finding's kind, pages, listings and SKUs.
 fn line(kind: Str, pages: [Text], listings: [Text], skus: [Text]) -> Text {
@@ -71,8 +71,7 @@ fn faulty_listings(model: Model, judged: [Judged]) -> List<Text> {
 fn wrong_titles(shop: Drawn, judged: [Judged]) -> List<Text> {
   judged.filter_map(one => {
     own = try one.verdict.matched()
-    is_a_name = shop.variants.any(variant => variant.family.name == one.listing.title)
-    if is_a_name and one.listing.title != own.family.name {
+    if names_another(shop, one.listing.title, own.family) {
       line_for("wrong_title", [one])
     } else {
       none

@@ -1,5 +1,5 @@
 import random { Rng }
-import ./model { name_in }
+import ./model { names_in }
 import ./shop { seller_headings }
 
 fn catalog_of(families: [Str]) -> Catalog {
@@ -84,6 +84,7 @@ test "the name that's found is the slow model's" (seed: u64) {
   names.retain(name => name != "")
   for _ in 0..50 {
     title = draw_key(edit rng, 12)
-    expect found_in(title, names.map(name => name[..])) == name_in(title, names)
+    expected = if names_in(title, names) is [only] { some(only) } else { none }
+    expect found_in(title, names.map(name => name[..])) == expected
   }
 }
