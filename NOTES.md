@@ -1,13 +1,7 @@
 # Notes
 
 ## Open questions
-- **With `--long-titles`, what does a title with two families' names count as?** The ticket doesn't
-  say. Here "Slim Oxford Gömlek" names neither Slim nor Oxford, since a guess could match it to the
-  wrong one, so it's read as it is without the option. It can then still be matched by its options on
-  a third family's page. It could instead be limited to the two, or the longer name could win.
-- **Should a name be found in part of a longer name?** Here it isn't. If Oxford and Oxford Slim are
-  both families, "Erkek Oxford Slim Gömlek" names just Oxford Slim, which no title could name
-  otherwise.
+None.
 
 ## Rules that must always hold
 1. Two different variants are never matched to the same color and size on a page, whatever their
@@ -21,7 +15,7 @@
 7. A family that's outnumbered in a page's titles, and leads another page, is never accepted as
    merged there.
 8. A listing is never matched to a variant of a family that's on the wrong page there.
-9. A listing whose title names a family is never matched to a family of another name, unless its
+9. A listing whose title names families is never matched to a family of another name, unless its
    barcode identifies that variant and `check` reports the title.
 10. No listing is matched to a variant that a given meaning says it isn't, even by its barcode.
 11. A row of translations never gives a label a meaning outside its own family or category.
@@ -55,7 +49,9 @@ These apply with `--long-titles`. The other rules then take a title to be the na
   hyphen is part of the word that it follows.
 - A run of spaces counts as one, and not as none, so "OX - 7" isn't OX-7.
 - A name doesn't count where it lies within a longer name that's found. If those that are left are
-  all one name, however often, the title names it. Otherwise it names no family.
+  all one name, however often, the title names it.
+- A title with several names left names no family in choosing a page. For a listing that no barcode
+  identifies, it's like a title that those families share, and is worded so if it's `wrong_page`.
 - Names are looked for among all of the seller's families, whatever the page or the category.
 
 ### Pages
@@ -125,9 +121,9 @@ These apply with `--long-titles`. The other rules then take a title to be the na
 ### Matching
 - A listing that no barcode identifies is matched only if just one variant on its page could be
   meant. On a merged page, a family that can't read the labels still could be, if it has that color.
-- If such a listing's title is the name of one of its page's families, it's matched and explained as
-  if the page were only for the families of that name. It still clashes with another family's listing
-  that has the same color and size.
+- If such a listing's title names any of its page's families, it's matched and explained as if the
+  page were only for those. It still clashes with another family's listing that has the same color
+  and size.
 - Nothing is matched by options on a page where half of the family's barcodes go against its sizes.
   A barcode that's listed twice there counts once, and goes against them if either listing does.
 - A barcode that the seller doesn't know fits only a variant that has none. One that the seller

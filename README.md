@@ -84,11 +84,16 @@ finding that quotes the title still quotes all of it.
   "OX 7" isn't OX-7.
 - A name doesn't count within a longer one. If Oxford and Oxford Slim are both families, "Oxford Slim
   Gömlek" names Oxford Slim.
-- A title with no name, or with two different ones, is read as it is without the option.
+- A title with no name is read as it is without the option.
+- A title with several names, such as "Polo Yaka Keten Gömlek", may be of any of those families. If no
+  barcode identifies its listing, only those of them that its page is for are tried, and on a page
+  for other families it's `wrong_page`. If its barcode matches it to another, it's `wrong_title`.
+- Titles with several names can't place a page. Pages are chosen as if they had none, so a page with
+  only such titles and no barcodes stays unknown.
 
 It's an option because some sellers have a family named by an ordinary word, such as Slim, that turns
 up in other products' titles. "Slim Erkek Gömlek" would then name Slim even on an Oxford shirt, and
-"Slim Oxford Gömlek" would name neither.
+"Slim Oxford Gömlek" couldn't place its page.
 
 The option adds about 4 seconds to a million ten-word titles with 50,000 families. That grows in step
 with the rows, though not with the length of a cell: a name of 100,000 words takes 10 seconds to find
@@ -132,7 +137,7 @@ The first seven may send the wrong item.
 | wrong_barcode | The options mean a variant, but the barcode isn't that variant's. |
 | not_made | The options mean a combination that the seller doesn't have. |
 | doubtful_option | The listing is matched by its barcode, but other barcodes put a label in doubt. |
-| wrong_title | The listing is matched by its barcode, but its title is another family's name. |
+| wrong_title | The listing is matched by its barcode, but its title names only other families. |
 | split, merged | A family has several pages, or a page has several families. |
 | missing | A variant has no listing. |
 | duplicate | A variant is matched to several listings. |
@@ -169,8 +174,8 @@ Long titles:
 - The title's text and the rest of its listing are never changed.
 
 That case and extra spaces are ignored is only tested, and so is that `--long-titles`, and nothing
-else, turns this on. With the option, a title below means the name that it counts as. One with two
-families' names counts as neither, so it may be matched to a third family with no warning.
+else, turns this on. With the option, a title below means the name that it counts as. One with
+several names counts as none in the rules for pages, and names each of them in the others.
 
 Pages:
 - A page is for the families that *lead* it, which are those with the most titles there. If no title

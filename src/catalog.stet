@@ -155,9 +155,9 @@ pub spec fn Catalog.names_a_family(self, title: Name?) -> Bool {
   any id: FamilyId { @has_name(id, title) }
 }
 
-// Whether the title is some family's name, and isn't this one's.
-pub spec fn Catalog.names_another(self, title: Name?, id: FamilyId) -> Bool {
-  @names_a_family(title) and not @has_name(id, title)
+// Whether the family's name has one of these keys.
+pub spec fn Catalog.is_among(self, id: FamilyId, names: [Text]) -> Bool {
+  @families.get(Int(id)) is some(family) and names.has(family.name.key)
 }
 
 // Whether this family has the name, and no other does.

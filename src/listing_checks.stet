@@ -213,7 +213,7 @@ fn unread_part(catalog: Catalog, reconciled: Reconciliation, listing: Listing) -
 pub spec fn has_wrong_title(catalog: Catalog, listing: Listing, outcome: Outcome) -> Bool {
   :matched(id) = outcome else return false
   variant = catalog.variants.get(Int(id)) else return false
-  catalog.names_another(listing.title, variant.family)
+  listing.names_another(catalog, variant.family)
 }
 
 // A barcode outranks a title in matching, but the title is what a shopper reads.
@@ -243,13 +243,18 @@ pub fn check_titles(
     :matched(id) = reconciled.outcomes[at] else continue
     title = listing.title else continue
     variant = catalog.variants[id]
-    is_own = title.is_same(catalog.families[variant.family].name)
-    if is_own or catalog.name_in(title) is none { continue }
+    if title_allows(catalog, listing, catalog.families[variant.family].name) { continue }
     sends = "{listing.options.text()} sends {catalog.describe(id)}"
     var finding = finding_on(listing, "{sends}, but its title is {title.shown()}.")
     finding.skus.add(variant.sku)
     found.add(:wrong_title, [listing.code], finding)
   }
+}
+
+// A title that has no family's name allows any.
+fn title_allows(catalog: Catalog, listing: Listing, name: Name) -> Bool {
+  if catalog.name_in(listing.title) is some(only) { return only == name.key }
+  listing.several_names.is_empty() or listing.several_names.has(name.key)
 }
 
 // Points out matches that may be right, but rest on a label that has another meaning nearby.

@@ -1029,7 +1029,8 @@ test "a stray's long title is quoted in full if several families have its name" 
   })
 }
 
-test "a title with two names is read as it is without --long-titles" with scenarios {
+test "a title with two names, one of them its page's, is read as it is without --long-titles"
+    with scenarios {
   listings = """
     L1,P1,Keten Oxford,Mavi,S,101
     L2,P1,Keten Oxford,Mavi,M,

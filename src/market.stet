@@ -1,12 +1,29 @@
 // The marketplace's export: listings, each on a page.
 import ./barcodes { Barcode }
+import ./catalog { Catalog, FamilyId }
 import ./names { Name }
 import ./options { Option, Options }
 import ./sheet { Sheet }
 
 pub type ListingId = index of Market.listings
 
-pub data Listing { code: Text, page: Text, title: Name?, options: Options, barcode: Barcode? }
+pub data Listing {
+  code: Text,
+  page: Text,
+  title: Name?,
+  // The keys of the families' names in a long title, if it has more than one. They limit what the
+  // listing may be, but have no say in what its page is for.
+  several_names: List<Text> = [],
+  options: Options,
+  barcode: Barcode?,
+}
+
+// Whether the title is some family's name or has several, and this family's isn't among them.
+pub spec fn Listing.names_another(self, catalog: Catalog, id: FamilyId) -> Bool {
+  if catalog.names_a_family(@title) { return not catalog.has_name(id, @title) }
+  not @several_names.is_empty() and not catalog.is_among(id, @several_names)
+}
+
 pub data Market { listings: List<Listing> }
 
 // What the marketplace calls its options, where that isn't one of the usual headings.

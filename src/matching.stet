@@ -91,7 +91,7 @@ pub fn reconcile(catalog: Catalog, market: Market, rows: [TranslationRow] = []) 
   // Only a barcode can match a listing to another product than the one that its title names.
   claim every at, listing in market.listings {
     if result.outcomes[at] is :matched(id)
-        and catalog.names_another(listing.title, catalog.variants[id].family) {
+        and listing.names_another(catalog, catalog.variants[id].family) {
       catalog.identify(listing.barcode) == id
     }
   }
@@ -320,9 +320,14 @@ fn propose(
   :matched(id)
 }
 
-// All that `by_options` goes by. A title only counts if it's a family's name, and is held by its
-// key.
-data Question { combination: Combination, title: Text?, barcode: Carried }
+// All that `by_options` goes by. A title only counts if it's a family's name or has several, which
+// are held by their keys.
+data Question {
+  combination: Combination,
+  title: Text?,
+  several_names: List<Text>,
+  barcode: Carried,
+}
 
 // Any barcode that the seller doesn't know fits the same variants. A known one is held by its key.
 type Carried = nothing | unknown | known(Text)
@@ -336,7 +341,12 @@ fn question_of(catalog: Catalog, listing: Listing) -> Question {
     some(listed) => :known(listed.key)
   }
 
-  Question { combination: combination_of(listing), title: catalog.name_in(listing.title), barcode }
+  Question {
+    combination: combination_of(listing),
+    title: catalog.name_in(listing.title),
+    several_names: listing.several_names,
+    barcode,
+  }
 }
 
 // Each question is answered once, since that can take a look at every family that has its color.

@@ -12,6 +12,8 @@ pub type Layout {
   pub readonly homes: SideTable<FamilyId, List<Text>>,
   // The residents again, by their page and the key of their name.
   by_name: Map<(Text, Text), Set<FamilyId>>,
+  // Those that have any of a title's several names, for each listing that no barcode identifies.
+  by_names: Map<(Text, List<Text>), Set<FamilyId>>,
 }
   claim lists_homes(@homes, @residents)
 
@@ -168,7 +170,9 @@ pub fn Layout.new(catalog: Catalog, market: Market) -> Layout {
     residents[code] = families
   }
 
-  Layout { residents, homes: homes_of(catalog, residents), by_name: by_name_of(catalog, residents) }
+  homes = homes_of(catalog, residents)
+  by_name = by_name_of(catalog, residents)
+  Layout { residents, homes, by_name, by_names: by_names_of(catalog, market, by_name) }
 }
 
 fn Page.residents(
@@ -268,6 +272,30 @@ fn by_name_of(
   by_name
 }
 
+fn by_names_of(
+  catalog: Catalog,
+  market: Market,
+  by_name: Map<(Text, Text), Set<FamilyId>>,
+) -> Map<(Text, List<Text>), Set<FamilyId>> {
+  var by_names = Map<(Text, List<Text>), Set<FamilyId>>()
+  for listing in market.listings {
+    if listing.several_names.is_empty() or catalog.identify(listing.barcode) is not none {
+      continue
+    }
+
+    key = (copy listing.page, copy listing.several_names)
+    if by_names.has(key) { continue }
+    var families = Set<FamilyId>()
+    for name in listing.several_names {
+      if by_name.get((copy listing.page, copy name)) is some(named) { families.add_all(named) }
+    }
+
+    by_names[key] = families
+  }
+
+  by_names
+}
+
 pub spec fn Layout.places(self, page: Str, family: FamilyId) -> Bool {
   holds(@residents, page, family)
 }
@@ -284,11 +312,11 @@ pub fn Layout.is_home(self, page: Str, family: FamilyId) -> Bool { @residents[pa
 
 // Whether the listing's page is for the family, and its title doesn't name another.
 pub spec fn Layout.may_mean(self, catalog: Catalog, listing: Listing, family: FamilyId) -> Bool {
-  @places(listing.page, family) and not catalog.names_another(listing.title, family)
+  @places(listing.page, family) and not listing.names_another(catalog, family)
 }
 
-// The families that a listing may be of, if no barcode identifies it. A title that's a family's
-// name leaves just those of that name, and the answer is none if the page is for none of them.
+// The families that a listing may be of, if no barcode identifies it. A title that names
+// families leaves just those, and the answer is none if the page is for none of them.
 pub fn Layout.families_for(self, catalog: Catalog, listing: Listing) -> read Set<FamilyId>? {
   claim if @has_names_of(catalog) {
     every family: FamilyId {
@@ -296,8 +324,13 @@ pub fn Layout.families_for(self, catalog: Catalog, listing: Listing) -> read Set
     }
   }
 
-  name = catalog.name_in(listing.title) else return @residents[listing.page]
-  @by_name.get((copy listing.page, copy name))
+  if catalog.name_in(listing.title) is some(name) {
+    return @by_name.get((copy listing.page, copy name))
+  }
+
+  if listing.several_names.is_empty() { return @residents[listing.page] }
+  families = @by_names[(copy listing.page, copy listing.several_names)]
+  if families.is_empty() { none } else { families }
 }
 
 data Page {

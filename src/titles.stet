@@ -6,14 +6,12 @@ import ./names { Name }
 
 part titles_proof
 
-// Has each title that holds a family's name count as just that name. It keeps its text, for the
-// findings that quote it.
+// Has each title that holds one family's name count as just that name, and notes the names in one
+// that holds several. A title keeps its text, for the findings that quote it.
 pub fn read_long_titles(edit market: Market, catalog: Catalog) {
   claim market.listings.size == (old market).listings.size
   claim every at, listing in (old market).listings {
-    title = market.listings[at].title
-    market.listings[at] == Listing { ..listing, title }
-      and is_read_as(catalog, listing.title, title)
+    is_read_as(catalog, listing, market.listings[at])
   }
 
   // A name is never found inside a longer word or number.
@@ -31,7 +29,7 @@ pub fn read_long_titles(edit market: Market, catalog: Catalog) {
   }
 
   names = FamilyNames(catalog)
-  for edit listing in market.listings { listing.title = names.read(listing.title) }
+  for edit listing in market.listings { names.read(edit listing) }
 }
 
 // A title is only looked up in pieces as long as some name, so more families don't slow that down.
@@ -57,46 +55,44 @@ fn FamilyNames.new(catalog: Catalog) -> FamilyNames {
   FamilyNames { catalog, by_letters, sizes: sizes.keys().sorted() }
 }
 
-fn FamilyNames.read(self, written: Name?) -> Name? {
-  claim is_read_as(@catalog, written, result)
-  claim if written is some(whole) and @catalog.names_a_family(whole) {
-    result is some(title) and letters_of(title) == letters_of(whole)
+fn FamilyNames.read(self, edit listing: Listing) {
+  claim is_read_as(@catalog, old listing, listing)
+  claim if (old listing).title is some(whole) and @catalog.names_a_family(whole) {
+    listing.title is some(title) and letters_of(title) == letters_of(whole)
   }
 
-  title = try written
+  title = listing.title else return
   letters = title.key.char_list()
-  id = @find(letters) else return title
+  found = @find(letters)
   prove if @catalog.names_a_family(title) { counts_at(@catalog, letters, 0, letters.size) }
-  title.counted_as(@catalog.families[id].name)
+  if found.size == 1 {
+    listing.title = title.counted_as(@catalog.families[found.key_at(0)].name)
+  } else {
+    listing.several_names = found.map(id => copy @catalog.families[id].name.key)
+  }
 }
 
-// A family that has the title's only name, not counting any that lies within a longer one.
-fn FamilyNames.find(self, title: [Char]) -> FamilyId? {
-  claim if result is some(id) {
-    @catalog.families.get(Int(id)) is some(family)
-      and is_only_name(@catalog, title, letters_of(family.name))
-  } else {
-    every family in @catalog.families { not is_only_name(@catalog, title, letters_of(family.name)) }
+// A family for each of the title's names, not counting any that lies within a longer one.
+fn FamilyNames.find(self, title: [Char]) -> Set<FamilyId> {
+  claim every id: FamilyId {
+    result.has(id) == any from: Int, to: Int {
+      counts_at(@catalog, title, from, to) and @by_letters.get(title[from..to]) == id
+    }
   }
 
   in_word = word_places(title)
-  var found: FamilyId? = none, reached = 0
+  var found = Set<FamilyId>(), reached = 0
   for start in 0..title.size {
     invariant every from: Int, to: Int {
       if from < start and has_name_at(@catalog, title, from, to) { to <= reached }
     }
 
-    invariant if found is some(id) {
-      any from in 0..start {
-        counts_at(@catalog, title, from, reached) and @by_letters.get(title[from..reached]) == id
-      }
-    } else {
-      reached == 0
-    }
-
-    invariant every from: Int, to: Int {
-      if from < start and counts_at(@catalog, title, from, to) {
-        found is some(id) and @by_letters.get(title[from..to]) == id
+    invariant reached == 0 or any from in 0..start { has_name_at(@catalog, title, from, reached) }
+    invariant every id: FamilyId {
+      found.has(id) == any from: Int, to: Int {
+        from < start
+          and counts_at(@catalog, title, from, to)
+          and @by_letters.get(title[from..to]) == id
       }
     }
 
@@ -106,9 +102,7 @@ fn FamilyNames.find(self, title: [Char]) -> FamilyId? {
     // No longer name starts here, and none that started earlier reaches this far.
     prove counts_at(@catalog, title, start, end)
     reached = end
-    id = @by_letters[title[start..end]]
-    if found is some(earlier) and earlier != id { return none }
-    found = id
+    found.add(@by_letters[title[start..end]])
   }
 
   found

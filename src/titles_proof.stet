@@ -43,16 +43,31 @@ spec fn is_only_name(catalog: Catalog, title: [Char], name: [Char]) -> Bool {
     }
 }
 
-// Whether the later title counts as the earlier one's only name, or is left alone for want of one.
-spec fn is_read_as(catalog: Catalog, earlier: Name?, later: Name?) -> Bool {
-  written = earlier else return later is none
-  title = later else return false
-  title.text == written.text
+spec fn counts_in(catalog: Catalog, title: [Char], name: [Char]) -> Bool {
+  any start: Int, end: Int {
+    counts_at(catalog, title, start, end) and title[start..end] == name
+  }
+}
+
+// Whether the later listing's title counts as the earlier one's only name. For want of one, it's
+// left alone, and just the names that count in it are noted. Nothing else is changed.
+spec fn is_read_as(catalog: Catalog, earlier: Listing, later: Listing) -> Bool {
+  written = earlier.title else return later == earlier
+  title = later.title else return false
+  letters = letters_of(written)
+  later == Listing { ..earlier, title }
+      and title.text == written.text
       and catalog.names_a_family(title)
-      and is_only_name(catalog, letters_of(written), letters_of(title))
-    or title == written and every family in catalog.families {
-      not is_only_name(catalog, letters_of(written), letters_of(family.name))
-    }
+      and is_only_name(catalog, letters, letters_of(title))
+    or later == Listing { ..earlier, several_names: later.several_names }
+      and (every key in later.several_names {
+        any family in catalog.families { family.name.key == key }
+      })
+      and every family in catalog.families {
+        not is_only_name(catalog, letters, letters_of(family.name))
+          and later.several_names.has(family.name.key)
+            == counts_in(catalog, letters, letters_of(family.name))
+      }
 }
 
 spec fn is_plain_letter(letter: Char?) -> Bool {

@@ -41,3 +41,22 @@ try 'variant("F" n, "S"); listing(n, "Erkek F" n " Gömlek", "S")
     words = repeat(repeat(repeat("a ", 25), 20), 20)
     variant(words "z", "S"); listing("P", words words "z Gömlek", "S")
   }' 0 'Matched 100,001 of 100,001 listings, and found 0 problems.'
+
+# Every family is on one page with the same color, and a title with two names leaves two of them.
+# One can't read the size, so it could still be meant.
+try 'variant("F" n, "S" n); listing("P", "F" n, "S" n)
+  variant("F" n, "M" n); listing("P", "F" (n % 100000 + 1) " Yaka F" n " Gömlek", "M" n)' \
+  1 'Matched 100,000 of 200,000 listings, and found 200,001 problems.'
+
+# The same, but the title's other name is that of a family with no page.
+try 'variant("F" n, "S" n); listing("P", "F" n, "S" n); variant("G" n, "S")
+  variant("F" n, "M" n); listing("P", "G" n " Yaka F" n " Gömlek", "M" n)' \
+  1 'Matched 200,000 of 200,000 listings, and found 100,001 problems.'
+
+# One title has every family's name, and any of them could be meant.
+try 'variant("F" n, "S" n); listing("P", "F" n, "S" n)
+  if (n == 100000) {
+    variant("F1", "M"); printf "all,P," > "market.csv"
+    for (m = 1; m <= n; m++) printf "F%d ", m > "market.csv"
+    print ",Mavi,M," > "market.csv"
+  }' 1 'Matched 100,000 of 100,001 listings, and found 3 problems.'
