@@ -1239,6 +1239,54 @@ test "a title with two names chooses among a merged page's families, and places 
   })
 }
 
+test "a second file of translations doesn't drop the first" with scenarios {
+  variants = """
+    M1,Oxford,Gömlek,Mavi,S,1
+    M2,Oxford,Gömlek,Mavi,M,2
+    S1,Oxford,Gömlek,Siyah,S,3
+    S2,Oxford,Gömlek,Siyah,M,4
+    B1,Oxford,Gömlek,Bej,L,
+    """
+
+  listings = """
+    A,P1,Oxford,Black,S,1
+    B,P1,Oxford,Black,M,2
+    C,P1,Oxford,Blue,S,3
+    D,P1,Oxford,Blue,M,4
+    E,P1,Oxford,Beige,40,
+    """
+
+  colors = """
+    family,category,option,marketplace,seller
+    ,Gömlek,color,Black,Siyah
+    ,Gömlek,color,Blue,Mavi
+    ,Gömlek,color,Beige,Bej
+    """
+
+  sizes = """
+    model;kategori;option;marketplace;seller
+    ;Gömlek;size;40;L
+    """
+
+  with_tool(() => {
+    write_titled(variants, listings)
+    write_file("colors", colors)
+    write_file("sizes", sizes)
+    expect run_command("matches seller market --csv --translations colors --translations sizes")
+      == CommandResult {
+        stdout: """
+          \u{feff}listing,page,color,size,sku,result
+          A,P1,Black,S,,wrong_option
+          B,P1,Black,M,,wrong_option
+          C,P1,Blue,S,,wrong_option
+          D,P1,Blue,M,,wrong_option
+          E,P1,Beige,40,B1,by_translation
+
+          """,
+      }
+  })
+}
+
 fn csv_rows(command: Str, inputs: Str) -> List<List<Text>> {
   text = run_command("{command} {inputs} --csv").stdout
   var rows = List<List<Text>>(), reader = csv.reader(text.trim_prefix("\u{feff}"), ',')
