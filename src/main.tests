@@ -1350,6 +1350,51 @@ test "handing back what options printed changes no answer" (seed: u64) with scen
   })
 }
 
+// The same table, with its columns in any order and any separator.
+fn rearranged(edit rng: random.Rng, file: Str) -> Text {
+  rows = csv.rows(file, ',')
+  var order = List.filled_by(rows[0].size, at => at)
+  rng.shuffle(edit order)
+  separator = [",", ";", "\t"][rng.below(3)]
+  rows.map(row => order.map(at => copy row[at]).join(separator)).join("\n")
+}
+
+test "rows that are spread over several files are read as if they were in one" (seed: u64)
+    with scenarios {
+  shop = each(Drawn.translated(seed), Drawn.handed_back(seed))
+  with_tool(() => {
+    write_titled(shop.variant_lines(), shop.listing_lines())
+    write_file("whole", shop.translation_file())
+    var rng = random.new(seed), inputs = "seller market", start = 0
+    for part in 1..=3 {
+      end = if part == 3 { shop.rows.size } else { start + rng.below(shop.rows.size - start + 1) }
+      file = Drawn { rows: shop.rows[start..end] }.translation_file()
+      write_file("part{part}", rearranged(edit rng, file))
+      inputs += " --translations part{part}"
+      start = end
+    }
+
+    for command in ["check", "matches", "options"] {
+      expect run_command("{command} {inputs}")
+        == run_command("{command} seller market --translations whole")
+    }
+  })
+}
+
+test "a refusal names the file of translations that's at fault, wherever it comes" with scenarios {
+  (name, message) = each(
+    ("bad", "bad:2: the option \"fabric\" isn't color or size"),
+    ("gone", "gone: no such file or folder"),
+  )
+  files = each(["good", name], [name, "good"])
+  with_tool(() => {
+    write_file("good", "{translation_headings},Gömlek,color,Red,Kırmızı\n")
+    write_file("bad", "{translation_headings},Gömlek,fabric,Linen,Keten\n")
+    expect run_command("check seller market --translations {files[0]} --translations {files[1]}")
+      == CommandResult { exit_code: 2, stderr: "variants: {message}\n" }
+  })
+}
+
 fn references_in(row: [Text]) -> Text {
   [("page", 2), ("listing", 3), ("SKU", 4)]
     .filter(((_, at)) => row[at] != "")
