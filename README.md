@@ -110,7 +110,8 @@ what the labels mean with `--translations FILE`, on any command:
 Here Black is Siyah in each shirt that comes in Siyah, but Antrasit in Keten. The file is read like
 the exports, and `option` is color or size, written as any of their headings may be. A row with an
 empty `seller` is skipped. So you can save what `options --csv` prints, fill in its `unsettled` rows
-and hand it back.
+and hand it back. Repeat `--translations` for more files. Each has its own headings and separator,
+and they're read as if all their rows were in one.
 
 The rows that the program filled in aren't your word, so handing them back unedited changes nothing.
 It tells them by their `source`:

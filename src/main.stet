@@ -14,11 +14,11 @@ import ./translations { read_translations }
 // Reconciles a seller's product families with a marketplace's listing pages.
 data Arguments {
   command: Command,
-  csv: Bool,                // print CSV
-  color_column: Text?,      // the marketplace's heading for colors
-  size_column: Text?,       // the marketplace's heading for sizes
-  translations: cli.File?,  // what the marketplace's labels mean
-  long_titles: Bool,        // find a family's name in a longer title
+  csv: Bool,                     // print CSV
+  color_column: Text?,           // the marketplace's heading for colors
+  size_column: Text?,            // the marketplace's heading for sizes
+  translations: List<cli.File>,  // what the marketplace's labels mean
+  long_titles: Bool,             // find a family's name in a longer title
 }
 
 type Command =
@@ -53,11 +53,7 @@ fn run(arguments: Arguments) -> Output {
   catalog = read_export(seller, bytes => Catalog.read(bytes))
   var market = read_export(marketplace, bytes => Market.read(bytes, headings))
   if arguments.long_titles { read_long_titles(edit market, catalog) }
-  rows = match arguments.translations {
-    some(file) => read_export(file, bytes => read_translations(bytes))
-    none => []
-  }
-
+  rows = arguments.translations.flat_map(file => read_export(file, read_translations))
   reconciled = matching.reconcile(catalog, market, rows)
 
   match arguments.command {
