@@ -1287,6 +1287,50 @@ test "a second file of translations doesn't drop the first" with scenarios {
   })
 }
 
+test "a barcode that agrees with a given size doesn't keep given sizes from being read"
+    with scenarios {
+  variants = """
+    M1,Oxford,Gömlek,Mavi,S,1
+    M2,Oxford,Gömlek,Mavi,M,2
+    M3,Oxford,Gömlek,Mavi,L,4
+    B1,Oxford,Gömlek,Bej,S,3
+    B2,Oxford,Gömlek,Bej,M,
+    B3,Oxford,Gömlek,Bej,L,
+    """
+
+  listings = """
+    A,P1,Oxford,Blue,S,1
+    B,P1,Oxford,Blue,M,2
+    C,P1,Oxford,Blue,L,4
+    D,P2,Oxford,Beige,36,3
+    E,P2,Oxford,Beige,38,
+    F,P2,Oxford,Beige,L,
+    """
+
+  given = """
+    family,category,option,marketplace,seller
+    Oxford,Gömlek,size,36,S
+    Oxford,Gömlek,size,38,M
+    """
+
+  with_tool(() => {
+    write_titled(variants, listings)
+    write_file("given", given)
+    expect run_command("matches seller market --csv --translations given") == CommandResult {
+      stdout: """
+        \u{feff}listing,page,color,size,sku,result
+        A,P1,Blue,S,M1,by_barcode
+        B,P1,Blue,M,M2,by_barcode
+        C,P1,Blue,L,M3,by_barcode
+        D,P2,Beige,36,B1,by_barcode
+        E,P2,Beige,38,B2,by_translation
+        F,P2,Beige,L,,unmatched
+
+        """,
+    }
+  })
+}
+
 fn csv_rows(command: Str, inputs: Str) -> List<List<Text>> {
   text = run_command("{command} {inputs} --csv").stdout
   var rows = List<List<Text>>(), reader = csv.reader(text.trim_prefix("\u{feff}"), ',')
