@@ -150,6 +150,36 @@ pub fn Drawn.translated(seed: u64, tag: Str = "") -> Drawn {
   drawn
 }
 
+// A shop with no mistakes, whose listings are in the order of their variants. Each color has a
+// page, which shows the sizes in any of three ways, and a row gives each label that's used.
+pub fn Drawn.resized(seed: u64) -> Drawn {
+  var rng = random.new(seed), drawn = Drawn {}
+  for name in names[..2] {
+    family = Family { name, category: "gömlek" }
+    for color in colors[..3] {
+      labels = [["s", "m", "l"], ["36", "38", "40"], ["1", "2", "3"]][rng.below(3)]
+      for at, label in labels {
+        sku = "V{drawn.variants.size}"
+        barcode = if rng.below(2) == 0 { sku[..] } else { "" }
+        drawn.variants.push(Variant { sku, family, color, size: sizes[at], barcode })
+        drawn.listings.push(Listing {
+          code: sku,
+          page: "{name}-{color}",
+          title: name,
+          color,
+          size: label,
+          barcode,
+        })
+
+        owner = Family { ..family, name: if rng.below(2) == 0 { name[..] } else { "" } }
+        drawn.rows.push(Row { family: owner, option: "size", label, value: sizes[at] })
+      }
+    }
+  }
+
+  drawn
+}
+
 const sources: List<Text> = ["family", "category", "spelling", "page P0", "given", "unsettled", ""]
 
 // The same shop, whose file began as what `options` printed. A row's source needn't be where its

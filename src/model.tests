@@ -1,5 +1,6 @@
 // A slow model of the rules in NOTES.md for pages, learning and matching. It calls none of the
 // program's code, so that a slip there can't change it too.
+import random
 import ./drawn { Drawn, Family, Listing, Row, Variant, all_ways }
 
 pub data Model { shop: Drawn, residents: Map<Text, List<Family>>, teachers: List<Teacher> }
@@ -320,10 +321,16 @@ fn Model.learned_size(self, listing: Listing, family: Family) -> Reading {
   if is_spelled { :means(label, "spelling") } else { :unknown }
 }
 
-fn Model.is_odd_page(self, page: Str, family: Family) -> Bool {
+fn Model.is_odd_page(self, listing: Listing, family: Family) -> Bool {
   votes = @size_votes(family)
-  here = @teachers.filter(seen => seen.variant.family == family and seen.listing.page == page)
-  against = here.filter(seen => meaning(votes, seen.listing.size) != seen.variant.size)
+  is_given = @given(family, "size", listing.size) is not none
+  here =
+    @teachers.filter(seen => seen.variant.family == family and seen.listing.page == listing.page)
+  against = here.filter(seen => {
+    is_excused = is_given and @given(family, "size", seen.listing.size) == seen.variant.size
+    meaning(votes, seen.listing.size) != seen.variant.size and not is_excused
+  })
+
   wrong = Set.of(against.map(seen => copy seen.listing.barcode)).size
   wrong > 0 and 2 * wrong >= Set.of(here.map(seen => copy seen.listing.barcode)).size
 }
@@ -378,7 +385,7 @@ fn Model.verdict_by_options(self, listing: Listing, families: [Family]) -> Verdi
   unread = families.filter(family => {
     @color(listing, family).value() is none
       or @size(listing, family).value() is none
-      or @is_odd_page(listing.page, family)
+      or @is_odd_page(listing, family)
       or ["color", "size"].any(option => @is_contested(listing, family, option))
   })
 
@@ -420,13 +427,15 @@ fn Model.could_mean(self, listing: Listing, family: Family, rival: Variant) -> B
   @color(listing, family) is not :unknown or @has_color(family, rival.color)
 }
 
+fn expect_same_matches(shop: Drawn) {
+  expected =
+    Model(shop).verdicts().map(verdict => (verdict.matched()?.sku else "", copy verdict.result))
+  expect shop.printed().matches.map(row => (copy row[4], copy row[5])) == expected
+}
+
 test "each listing's result and variant are the model's" (seed: u64) {
   drawn = each(all_ways(seed))
-  for shop in [drawn, drawn.crowded()] {
-    expected =
-      Model(shop).verdicts().map(verdict => (verdict.matched()?.sku else "", copy verdict.result))
-    expect shop.printed().matches.map(row => (copy row[4], copy row[5])) == expected
-  }
+  for shop in [drawn, drawn.crowded()] { expect_same_matches(shop) }
 }
 
 test "only a barcode matches a listing to a family that its title doesn't name, and check says so" (
@@ -560,4 +569,24 @@ test "the generated titles with several names are matched, turned away and repor
   for case in ["by_options", "unmatched", "wrong_page", "unknown_page", "wrong_title"] {
     expect (seen.get(case) else 0) >= 3
   }
+}
+
+// Here the true answer is known, and the model has no part in it.
+test "a faithful marketplace is fully matched once all its sizes are given" (seed: u64) {
+  shop = Drawn.resized(seed)
+  expect shop.printed().matches.map(row => copy row[4]) == shop.variants.map(own => copy own.sku)
+}
+
+test "where pages have sizes of their own, and some rows are wrong or left out, the model agrees" (
+  seed: u64,
+) {
+  var rng = random.new(seed), shop = Drawn.resized(seed)
+  shop.rows.retain(_ => rng.below(4) > 0)
+  for edit row in shop.rows {
+    if rng.below(4) == 0 {
+      row.value = shop.variants[rng.below(shop.variants.size)].size
+    }
+  }
+
+  expect_same_matches(shop)
 }
