@@ -126,6 +126,8 @@ These apply with `--long-titles`. The other rules then take a title to be the na
   and size.
 - Nothing is matched by options on a page where half of the family's barcodes go against its sizes.
   A barcode that's listed twice there counts once, and goes against them if either listing does.
+  For a listing whose size label has a given meaning, a barcode that agrees with a given size doesn't
+  go against them, though it's still one of the page's barcodes.
 - A barcode that the seller doesn't know fits only a variant that has none. One that the seller
   repeats teaches nothing, and fits only the variants that have it.
 - An unknown barcode isn't reported for being on two variants' listings.

@@ -127,6 +127,10 @@ One that no barcode identifies is read by it, unless the family's own barcodes s
 something else. `matches` then says `by_translation` in place of `by_options`, and `options` shows the
 meaning as `given`. NOTES.md says which rows count.
 
+Nothing is matched by its options on a page where half of the family's barcodes go against its sizes.
+If a page has sizes of its own, give each of them. For a listing whose size you've given, a barcode
+that agrees with a given size doesn't count against the page.
+
 ## What `check` reports
 The first seven may send the wrong item.
 

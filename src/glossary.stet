@@ -3,6 +3,7 @@ import ./catalog { Catalog, Family, FamilyId, Variant }
 import ./colors { Colors, credible_among }
 import ./evidence { Reading, Sighting, is_attested, lessons, sightings_of }
 import ./given { Given }
+import ./given_sizes { odd_despite_given }
 import ./market { Listing, Market }
 import ./names { Name }
 import ./options { Option, Options }
@@ -10,7 +11,7 @@ import ./pages { Layout }
 import ./sizes { Sizes }
 import ./translations { TranslationRow }
 
-pub data Glossary { colors: Colors, sizes: Sizes, given: Given }
+pub data Glossary { colors: Colors, sizes: Sizes, given: Given, still_odd: Set<(Text, FamilyId)> }
 
 pub spec fn Glossary.rests_on(self, sightings: [Sighting]) -> Bool {
   @colors.rest_on(sightings) and @sizes.follow(sightings)
@@ -43,7 +44,7 @@ pub fn Glossary.learn(
   colors = Colors.learn(catalog, sightings)
   sizes = Sizes.learn(sightings)
   given = Given(catalog, rows.filter(row => not is_echo(catalog, colors, sizes, row)))
-  Glossary { colors, sizes, given }
+  Glossary { colors, sizes, given, still_odd: odd_despite_given(catalog, sizes, given, sightings) }
 }
 
 // Whether `options` printed the row, and the exports still say the same. That isn't the seller's
@@ -84,6 +85,14 @@ pub fn Glossary.infer(self, catalog: Catalog, listing: Listing, family: FamilyId
     color: weigh(@given.meaning(own, :color, listing.options.color), color),
     size: weigh(@given.meaning(own, :size, listing.options.size), size),
   }
+}
+
+// Whether the page seems to have other sizes than the family's, so that this listing's can't be
+// relied on. Given sizes only vouch for a listing whose own size is given.
+pub fn Glossary.is_odd_page(self, catalog: Catalog, listing: Listing, family: FamilyId) -> Bool {
+  if not @sizes.is_odd_page(catalog, listing.page, family) { return false }
+  @given.meaning(catalog.families[family], :size, listing.options.size) is none
+    or @still_odd.has((copy listing.page, family))
 }
 
 fn given_or(given: Name?, take learned: Reading) -> Reading {

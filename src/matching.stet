@@ -455,7 +455,7 @@ fn by_options(
 
     if not families.has(family) { continue }
     var translation = glossary.infer(catalog, listing, family)
-    if glossary.sizes.is_odd_page(catalog, listing.page, family) { translation.size = :disputed }
+    if glossary.is_odd_page(catalog, listing, family) { translation.size = :disputed }
     prove translation.options() == meaning_for(catalog, glossary, listing, family)
     options = translation.options() else {
       unread.push((family, translation.color))

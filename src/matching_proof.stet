@@ -67,8 +67,7 @@ spec fn read_alike(
 ) -> Bool {
   first.translate(catalog, listing, family).is_like(second.translate(catalog, listing, family))
     and first.infer(catalog, listing, family).is_like(second.infer(catalog, listing, family))
-    and first.sizes.is_odd_page(catalog, listing.page, family)
-      == second.sizes.is_odd_page(catalog, listing.page, family)
+    and first.is_odd_page(catalog, listing, family) == second.is_odd_page(catalog, listing, family)
 }
 
 proof fn readings_ignore_order(

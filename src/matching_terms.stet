@@ -141,7 +141,7 @@ fn meaning_for(
   listing: Listing,
   family: FamilyId,
 ) -> Options? {
-  if glossary.sizes.is_odd_page(catalog, listing.page, family) { return none }
+  if glossary.is_odd_page(catalog, listing, family) { return none }
   glossary.infer(catalog, listing, family).options()
 }
 

@@ -130,13 +130,19 @@ fn odd_pages(chart: Chart, sightings: [Sighting]) -> Set<Text> {
   }))
 }
 
-// A variant that's listed twice counts once, and is wrong if either listing is.
 fn goes_against(chart: Chart, sightings: [Sighting]) -> Bool {
   claim result == is_odd(chart, sightings)
 
   wrong = sightings.filter(seen => not chart.means(seen.shown.size, seen.real.size))
   prove wrong == against(chart, sightings)
-  not wrong.is_empty() and 2 * count_variants(wrong) >= count_variants(sightings)
+  are_half(wrong, sightings)
+}
+
+// A variant that's listed twice counts once, and is wrong if either listing is.
+pub fn are_half(wrong: [Sighting], on_page: [Sighting]) -> Bool {
+  claim result == make_odd(wrong, on_page)
+
+  not wrong.is_empty() and 2 * count_variants(wrong) >= count_variants(on_page)
 }
 
 fn count_variants(sightings: [Sighting]) -> Int {
@@ -199,6 +205,12 @@ fn borrowed(family: Family, entry: Entry) -> Reading {
 pub fn Sizes.is_odd_page(self, catalog: Catalog, page: Str, family: FamilyId) -> Bool {
   category = @categories.get(catalog.families[family].category.key) else return false
   category.families.get(family) is some(own) and own.odd_pages.has(page)
+}
+
+// Whether the family's own barcodes settle the listing's label as its true size.
+pub fn Sizes.explains(self, seen: Sighting) -> Bool {
+  own = @categories.get(seen.category)?.families.get(seen.family) else return false
+  own.chart.means(seen.shown.size, seen.real.size)
 }
 
 // The label that `read` would take for this size, if one has been learned.

@@ -124,9 +124,12 @@ spec fn against(chart: Chart, sightings: [Sighting]) -> [Sighting] {
   sightings.filter(seen => not chart.says(seen.shown.size.key, seen.real.size.key))
 }
 
-spec fn is_odd(chart: Chart, on_page: [Sighting]) -> Bool {
-  wrong = against(chart, on_page)
+pub spec fn make_odd(wrong: [Sighting], on_page: [Sighting]) -> Bool {
   wrong.size > 0 and 2 * variants_in(wrong) >= variants_in(on_page)
+}
+
+spec fn is_odd(chart: Chart, on_page: [Sighting]) -> Bool {
+  make_odd(against(chart, on_page), on_page)
 }
 
 proof fn variants_ignore_order(a: [Sighting], b: [Sighting]) {

@@ -61,3 +61,10 @@ try 'variant(n ",F,C,R" n ",S" n "," n); listing(n ",P" n ",Red,Std," n)
 try 'variant(n ",F,C" n ",Mavi,S," n); listing(n ",P" n ",Blue,S," n)
   given("F,C" n ",color,Blue,Mavi"); given("F,C" n ",color,Black,Siyah")' \
   'Matched 100,000 of 100,000 listings, and found 100,000 problems.'
+
+# One family has two pages. The second has sizes of its own, which are all given.
+try 'variant("A" n ",F,C,Mavi,S" n ",A" n); listing("A" n ",P1,Mavi,S" n ",A" n)
+  variant("B" n ",F,C,Bej,S" n ",B" n); listing("B" n ",P2,Bej,N" n ",B" n)
+  variant("C" n ",F,C,Haki,S" n ","); listing("C" n ",P2,Haki,N" n ",")
+  given(",C,size,N" n ",S" n)' \
+  'Matched 300,000 of 300,000 listings, and found 1 problem.'
