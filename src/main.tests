@@ -1331,6 +1331,36 @@ test "a barcode that agrees with a given size doesn't keep given sizes from bein
   })
 }
 
+test "a short export is read though a description has commas and line breaks" with scenarios {
+  note = "\"Pamuk, keten\nYaz, kış\""
+  variants = """
+    sku\tfamily\tcategory\tcolor\tsize\tbarcode\tNot
+    M1\tOxford\tGömlek\tMavi\tS\t1\t{note}
+    M2\tOxford\tGömlek\tMavi\tM\t2\t{note}
+
+    """
+
+  listings = """
+    listing;page;color;size;barcode;Açıklama
+    A;P1;Blue;36;1;{note}
+    B;P1;Blue;38;2;{note}
+
+    """
+
+  with_tool(() => {
+    write_file("seller", variants)
+    write_file("market", listings)
+    expect run_command("matches seller market --csv") == CommandResult {
+      stdout: """
+        \u{feff}listing,page,color,size,sku,result
+        A,P1,Blue,36,M1,by_barcode
+        B,P1,Blue,38,M2,by_barcode
+
+        """,
+    }
+  })
+}
+
 fn csv_rows(command: Str, inputs: Str) -> List<List<Text>> {
   text = run_command("{command} {inputs} --csv").stdout
   var rows = List<List<Text>>(), reader = csv.reader(text.trim_prefix("\u{feff}"), ',')
