@@ -23,6 +23,7 @@ None.
 13. Without `--long-titles`, a title names a family only if it's just that name.
 14. A name is never found inside a longer word or number.
 15. Handing back, unedited, what `options --csv` printed without translations changes no answer.
+16. What's in a correctly quoted cell of an ignored column never changes an answer.
 
 ## Other rules
 A *label* is the marketplace's name for a color or a size.
@@ -30,6 +31,8 @@ A *label* is the marketplace's name for a color or a size.
 ### Reading
 - The exports are CSV, with one row for each variant or listing. The marketplace's "own option names"
   are its names for colors and sizes, each in a column of its own.
+- A file's separator is the one that gives it the most known headings. A bar, `|`, will do too.
+- A row that has nothing outside its ignored columns is skipped, as an empty one is.
 - Names ignore case and extra spaces, but not accents. Case is always Turkish, so WHITE isn't White.
 - A heading is the one exception to rule 3. It may be in Turkish or English case, so SIZE is size.
 - SKUs, listing ids and page ids are compared exactly, apart from spaces around them.

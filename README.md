@@ -47,7 +47,8 @@ files don't, and each takes up to 3 seconds at 4,000 and four times as long at t
   a family that has thousands of its own.
 
 ## The exports
-Both are UTF-8 CSV with headings, separated by commas, semicolons or tabs. Other columns are ignored.
+Both are UTF-8 CSV with headings, separated by commas, semicolons or tabs. Other columns are ignored,
+whatever their cells hold, so long as it's correctly quoted.
 
 | Export | Column | Other headings | May be empty |
 |-|-|-|-|

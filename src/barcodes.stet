@@ -1,6 +1,8 @@
 // Reads barcodes, which spreadsheets and marketplaces each write in their own way.
 import ./sheet { Column, Row, is_digits, is_rounded }
 
+pub const barcode_headings: List<Str> = ["barcode", "barkod"]
+
 // A barcode as it was written, and the key that it's compared by.
 pub type Barcode { pub readonly text: Text, pub readonly key: Text }
 

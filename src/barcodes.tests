@@ -1,7 +1,7 @@
 import ./sheet { BadExport, Sheet }
 
 fn key_in(cell: Str) -> Text? {
-  export = Sheet.read("sku;barcode\nA;{cell}\n")
+  export = Sheet.read("sku;barcode\nA;{cell}\n", ["sku", "barcode"])
   barcode = try Barcode.read(export.rows[0], export.column(["barcode"]))
   barcode.key
 }

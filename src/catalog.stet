@@ -1,5 +1,5 @@
 // The seller's export: variants, grouped into families.
-import ./barcodes { Barcode }
+import ./barcodes { Barcode, barcode_headings }
 import ./names { Name }
 import ./options { Option, Options }
 import ./sheet { Sheet }
@@ -169,17 +169,22 @@ spec fn Catalog.is_only_family(self, id: FamilyId, key: Str) -> Bool {
     }
 }
 
+const sku_headings: List<Str> = ["sku", "stok kodu"]
 pub const family_headings: List<Str> = ["family", "style", "model", "model kodu"]
 pub const category_headings: List<Str> = ["category", "kategori"]
 
 pub fn Catalog.read(bytes: [u8]) -> Catalog {
-  export = Sheet.read(bytes)
-  sku = export.id_column(["sku", "stok kodu"])
+  option_headings = Option.color.headings() + Option.size.headings()
+  export = Sheet.read(
+    bytes,
+    sku_headings + family_headings + category_headings + option_headings + barcode_headings,
+  )
+  sku = export.id_column(sku_headings)
   family = export.column(family_headings)
   category = export.column(category_headings)
   color = export.column(Option.color.headings())
   size = export.column(Option.size.headings())
-  barcode = export.column(["barcode", "barkod"])
+  barcode = export.column(barcode_headings)
 
   var catalog = Catalog {}
   for row in export.rows {

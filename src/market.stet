@@ -1,5 +1,5 @@
 // The marketplace's export: listings, each on a page.
-import ./barcodes { Barcode }
+import ./barcodes { Barcode, barcode_headings }
 import ./catalog { Catalog, FamilyId }
 import ./names { Name }
 import ./options { Option, Options }
@@ -29,15 +29,25 @@ pub data Market { listings: List<Listing> }
 // What the marketplace calls its options, where that isn't one of the usual headings.
 pub data OptionHeadings { color: Text? = none, size: Text? = none }
 
+const code_headings: List<Str> = ["listing", "listing id", "ilan", "ilan no"]
+const page_headings: List<Str> = ["page", "page id", "sayfa"]
+const title_headings: List<Str> = ["title", "başlık", "ürün adı"]
+
 pub fn Market.read(bytes: [u8], headings: OptionHeadings = OptionHeadings {}) -> Market {
-  export = Sheet.read(bytes)
-  code = export.id_column(["listing", "listing id", "ilan", "ilan no"])
-  page = export.column(["page", "page id", "sayfa"])
-  title = export.optional_column(["title", "başlık", "ürün adı"])
-  color = export.column(named_or(headings.color, Option.color.headings()))
-  size = export.column(named_or(headings.size, Option.size.headings()))
+  color_headings = named_or(headings.color, Option.color.headings())
+  size_headings = named_or(headings.size, Option.size.headings())
+  option_headings = color_headings + size_headings
+  export = Sheet.read(
+    bytes,
+    code_headings + page_headings + title_headings + option_headings + barcode_headings,
+  )
+  code = export.id_column(code_headings)
+  page = export.column(page_headings)
+  title = export.optional_column(title_headings)
+  color = export.column(color_headings)
+  size = export.column(size_headings)
   export.check_distinct(color, size, "the color and the size")
-  barcode = export.column(["barcode", "barkod"])
+  barcode = export.column(barcode_headings)
 
   Market {
     listings: export.rows.map(row => Listing {

@@ -7,12 +7,13 @@ import ./names { key_of }
 pub data BadExport { line: Int, message: Text }
 
 pub type Row { pub readonly line: Int, cells: List<Text> }
-pub type Sheet { header: Row, pub readonly rows: List<Row> }
+pub type Sheet { header: Row, columns: List<Column>, pub readonly rows: List<Row> }
 pub type Column { position: Int, heading: Text }
 
-pub fn Sheet.read(bytes: [u8]) -> Sheet {
+// Only the columns that have a known heading can be found, and the others have no say in the rest.
+pub fn Sheet.read(bytes: [u8], known: [Str]) -> Sheet {
   text = bytes.utf8() else fail not_utf8(bytes)
-  var rows = read_rows(text) catch e {
+  var rows = read_rows(text, separator_of(text, known)) catch e {
     fail BadExport { line: e.line, message: "{e.kind.message()}" }
   }
 
@@ -25,7 +26,27 @@ pub fn Sheet.read(bytes: [u8]) -> Sheet {
     fail row.error("expected {header.cells.size} cells, but found {row.cells.size}")
   }
 
-  Sheet { header, rows }
+  columns = header.columns_named(known)
+  rows.retain(row => columns.any(column => not row.cell(column).is_empty()))
+  Sheet { header, columns, rows }
+}
+
+const separators: List<csv.Separator> = [',', ';', '\t', '|']
+
+// This goes by the headings alone, since the cells below them may hold anything.
+fn separator_of(text: Str, known: [Str]) -> csv.Separator {
+  splits = separators.filter_map(separator => (separator, try split_header(text, separator)))
+  best = splits.max_by(((_, header)) => (header.columns_named(known).size, header.cells.size))
+
+  // A file whose headings can't be split is refused, so there the guess only chooses the words.
+  best?.0 else csv.guess_separator(text)
+}
+
+// The first row, if this separator splits it.
+fn split_header(text: Str, separator: csv.Separator) -> Row? {
+  var reader = csv.reader(text, separator)
+  header = try (next_row(edit reader) catch _ { none })
+  if header.cells.size > 1 { header } else { none }
 }
 
 // Guessing another encoding could turn one Turkish letter into another.
@@ -35,15 +56,20 @@ fn not_utf8(bytes: [u8]) -> BadExport {
   BadExport { line: line + 1, message: "the text isn't UTF-8, so save the file as CSV UTF-8" }
 }
 
+fn read_rows(text: Str, separator: csv.Separator) -> List<Row> {
+  var rows = List<Row>(), reader = csv.reader(text, separator)
+  while next_row(edit reader) is some(row) { rows.push(row) }
+  rows
+}
+
 // Leaves out rows of empty cells, which spreadsheets add at the end.
-fn read_rows(text: Str) -> List<Row> {
-  var rows = List<Row>(), reader = csv.reader(text, csv.guess_separator(text))
+fn next_row(edit reader: csv.Reader) -> Row? {
   while reader.next() {
     cells: List<Text> = reader.row.map(cell => copy unicode.trim(cell))
-    if cells.any(cell => not cell.is_empty()) { rows.push(Row { line: reader.line, cells }) }
+    if cells.any(cell => not cell.is_empty()) { return Row { line: reader.line, cells } }
   }
 
-  rows
+  none
 }
 
 // A heading may be English or Turkish, so both SIZE and KATEGORİ have to be found.
@@ -54,19 +80,23 @@ pub fn is_heading(written: Str, wanted: Str) -> Bool {
 
 fn spaced(heading: Str) -> Text { unicode.words(heading.replace("_", " ")).join(" ") }
 
+fn Column.is_named(self, headings: [Str]) -> Bool {
+  headings.any(wanted => is_heading(@heading, wanted))
+}
+
+fn Row.columns_named(self, headings: [Str]) -> List<Column> {
+  columns = List.filled_by(@cells.size, position => Column { position, heading: @cells[position] })
+  columns.filter(column => column.is_named(headings))
+}
+
 // Finds the column that has one of these headings.
 pub fn Sheet.optional_column(self, headings: [Str]) -> Column? {
-  var found: Column? = none
-  for position, heading in @header.cells {
-    if not headings.any(wanted => is_heading(heading, wanted)) { continue }
-    if found is some(first) {
-      fail @header.error("the columns \"{first.heading}\" and \"{heading}\" mean the same")
-    }
-
-    found = Column { position, heading }
+  found = @columns.filter(column => column.is_named(headings))
+  if found is [first, second, ..] {
+    fail @header.error("the columns \"{first.heading}\" and \"{second.heading}\" mean the same")
   }
 
-  found
+  found.first()
 }
 
 pub fn Sheet.column(self, headings: [Str]) -> Column {

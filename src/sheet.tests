@@ -1,11 +1,11 @@
 fn cells_under(text: Str, headings: [Str]) -> List<Text> {
-  sheet = Sheet.read(text)
+  sheet = Sheet.read(text, headings)
   column = sheet.column(headings)
   sheet.rows.map(row => copy row.cell(column))
 }
 
 test "any common separator will do" {
-  text = "sku|size\r\nA| M \r\n|\r\nB|\"42,5\"\r\n".replace("|", each(",", ";", "\t"))
+  text = "sku|size\r\nA| M \r\n|\r\nB|\"42,5\"\r\n".replace("|", each(",", ";", "\t", "|"))
   expect cells_under("\u{feff}{text}", ["size"]) == ["M", "42,5"]
   expect cells_under("\u{feff}{text}", ["sku"]) == ["A", "B"]
 }
@@ -33,24 +33,42 @@ test "a column has to be there, and only once" {
 }
 
 test "a damaged file is refused at its line" {
-  expect Sheet.read("") fails BadExport { line: 1, message: "the file has no headings" }
-  expect Sheet.read("a,b\n1,2\n\n3\n") fails BadExport {
+  expect Sheet.read("", ["a", "b"]) fails BadExport { line: 1, message: "the file has no headings" }
+  expect Sheet.read("a,b\n1,2\n\n3\n", ["a", "b"]) fails BadExport {
     line: 4,
     message: "expected 2 cells, but found 1",
   }
 
-  expect Sheet.read("a,b\n1,\"2\n") fails BadExport { line: 2, message: "a quote isn't closed" }
-  expect Sheet.read(concat(["a,b\n1,K", [0xfd], "r\n"])) fails BadExport { line: 2, .. }
+  expect Sheet.read("a,b\n1,\"2\n", ["a", "b"]) fails BadExport {
+    line: 2,
+    message: "a quote isn't closed",
+  }
+
+  expect Sheet.read(concat(["a,b\n1,K", [0xfd], "r\n"]), ["a", "b"]) fails BadExport { line: 2, .. }
 }
 
 test "an id is neither empty nor repeated" {
-  expect Sheet.read("id,x\n,1\n").id_column(["id"]) fails BadExport {
+  expect Sheet.read("id,x\n,1\n", ["id", "x"]).id_column(["id"]) fails BadExport {
     line: 2,
     message: "id is empty",
   }
 
-  expect Sheet.read("id,x\nA,1\nA,2\n").id_column(["id"]) fails BadExport {
+  expect Sheet.read("id,x\nA,1\nA,2\n", ["id", "x"]).id_column(["id"]) fails BadExport {
     line: 3,
     message: "id \"A\" is already on line 2",
   }
+}
+
+test "a damaged file is refused for its own fault, whatever its notes hold" {
+  (text, line, message) = each(
+    ("a;b\n1;\"x, y\nz, w\"\n2;\"x, y\nz, w\"\n3\n", 6, "expected 2 cells, but found 1"),
+    ("a;b\n1;\"x, y\nz, w\"\n2;\"x, y\n", 4, "a quote isn't closed"),
+    ("Ürünler\na;b\n1;\"x\"\n2;y\n", 2, "expected 1 cells, but found 2"),
+  )
+  expect Sheet.read(text, each(["a"], ["c"])) fails BadExport(refusal)
+    and refusal == BadExport { line, message }
+}
+
+test "the headings may come after empty rows, which don't choose the separator" {
+  expect cells_under("\n;;\n \t\nid;x;y\nA;1,2,3,4;\n", ["id"]) == ["A"]
 }

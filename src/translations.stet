@@ -18,7 +18,10 @@ pub data TranslationRow {
 const learned_sources: List<Str> = ["family", "category", "spelling"]
 
 pub fn read_translations(bytes: [u8]) -> List<TranslationRow> {
-  file = Sheet.read(bytes)
+  file = Sheet.read(
+    bytes,
+    family_headings + category_headings + ["option", "marketplace", "seller", "source"],
+  )
   family = file.column(family_headings)
   category = file.column(category_headings)
   option = file.column(["option"])
