@@ -68,6 +68,8 @@ pub proof fn colors_ignore_order(
   require is_permutation(a, b), 0 <= Int(family) < catalog.families.size
 
   claim first.read(catalog, page, family, label).is_like(second.read(catalog, page, family, label))
+  claim first.family_meaning(catalog, family, label)?.key
+    == second.family_meaning(catalog, family, label)?.key
 
   ours = credible_among(catalog, a)
   theirs = credible_among(catalog, b)

@@ -32,16 +32,16 @@ pub type Given {
 }
   claim indexes(@values, @rows)
 
-pub fn Given.new(catalog: Catalog, rows: [TranslationRow]) -> Given {
-  claim result.is_of(catalog, rows)
-  claim result.unused == rows.filter(row => not is_used(catalog, row))
+pub fn Given.new(catalog: Catalog, take rows: List<TranslationRow>) -> Given {
+  claim result.is_of(catalog, old rows)
+  claim result.unused == (old rows).filter(row => not is_used(catalog, row))
 
   var given = Given {}
   if rows.is_empty() { return given }
   made = values_made(catalog)
-  for at, row in rows {
-    invariant given.rows == rows[..at].filter(done => is_used(catalog, done))
-    invariant given.unused == rows[..at].filter(done => not is_used(catalog, done))
+  for at, row in take rows {
+    invariant given.rows == (old rows)[..at].filter(done => is_used(catalog, done))
+    invariant given.unused == (old rows)[..at].filter(done => not is_used(catalog, done))
 
     if made.has((scope_of(row), copy row.value.key)) {
       given.add(row)
@@ -52,10 +52,10 @@ pub fn Given.new(catalog: Catalog, rows: [TranslationRow]) -> Given {
 
   prove every family in catalog.families {
     every option: Option, label: Text, value: Text {
-      given.says(family, option, label, value) == gives(rows, family, option, label, value)
+      given.says(family, option, label, value) == gives(old rows, family, option, label, value)
     }
   } by {
-    index_says_what_is_given(given, catalog, rows, family, option, label, value)
+    index_says_what_is_given(given, catalog, old rows, family, option, label, value)
   }
 
   given
@@ -93,11 +93,11 @@ fn add_values(edit made: Set<(Scope, Text)>, family: Family, option: Option) {
   }
 }
 
-fn Given.add(edit self, row: TranslationRow) {
-  @rows.push(row)
+fn Given.add(edit self, take row: TranslationRow) {
   @values.get_or_insert((scope_of(row), copy row.label.key), Map())[row.value.key] = row.value
   edit labels = @labels.get_or_insert((scope_of(row), copy row.value.key), Map())
   _ = labels.get_or_insert(row.label.key, row.label)
+  @rows.push(row)
 }
 
 // The label's given meaning in the family, as the seller's export spells it.

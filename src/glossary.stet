@@ -1,14 +1,14 @@
 // Translates between the marketplace's options and the seller's.
 import ./catalog { Catalog, Family, FamilyId, Variant }
-import ./colors { Colors, credible_among }
+import ./colors { Colors, colors_ignore_order, credible_among }
 import ./evidence { Reading, Sighting, is_attested, lessons, sightings_of }
 import ./given { Given }
-import ./given_sizes { odd_despite_given }
+import ./given_sizes { lists_still_odd, odd_despite_given }
 import ./market { Listing, Market }
 import ./names { Name }
 import ./options { Option, Options }
 import ./pages { Layout }
-import ./sizes { Sizes }
+import ./sizes { Sizes, sizes_ignore_order }
 import ./translations { TranslationRow }
 
 pub data Glossary { colors: Colors, sizes: Sizes, given: Given, still_odd: Set<(Text, FamilyId)> }
@@ -22,6 +22,19 @@ pub spec fn Glossary.is_tally_of(self, catalog: Catalog, sightings: [Sighting]) 
   @colors.are_tally_of(credible_among(catalog, sightings)) and @sizes.are_tally_of(sightings)
 }
 
+// The rows that are the seller's word.
+pub spec fn Glossary.sellers_rows(
+  self,
+  catalog: Catalog,
+  rows: [TranslationRow],
+) -> [TranslationRow] {
+  rows.filter(row => not is_echo(catalog, @colors, @sizes, row))
+}
+
+pub spec fn Glossary.still_odd_is_of(self, catalog: Catalog, sightings: [Sighting]) -> Bool {
+  lists_still_odd(@still_odd, catalog, @sizes, @given, sightings)
+}
+
 pub fn Glossary.learn(
   catalog: Catalog,
   market: Market,
@@ -30,7 +43,8 @@ pub fn Glossary.learn(
 ) -> Glossary {
   proved require layout.is_of(catalog, market.listings)
 
-  claim result.given.is_of(catalog, rows)
+  claim result.given.is_of(catalog, result.sellers_rows(catalog, rows))
+  claim result.still_odd_is_of(catalog, lessons(catalog, market.listings))
   claim result.sizes.is_learned_from(lessons(catalog, market.listings))
   claim result.rests_on(lessons(catalog, market.listings))
   claim result.is_tally_of(catalog, lessons(catalog, market.listings))
@@ -148,4 +162,55 @@ pub fn Translation.options(self) -> Options? {
 
 pub fn Translation.contradicts(self, real: Options) -> Bool {
   @color.contradicts(real.color) or @size.contradicts(real.size)
+}
+
+pub proof fn sellers_rows_ignore_order(
+  catalog: Catalog,
+  rows: [TranslationRow],
+  first: Glossary,
+  a: [Sighting],
+  second: Glossary,
+  b: [Sighting],
+) {
+  require first.is_tally_of(catalog, a), second.is_tally_of(catalog, b), is_permutation(a, b)
+
+  claim first.sellers_rows(catalog, rows) == second.sellers_rows(catalog, rows)
+
+  prove every row: TranslationRow {
+    is_echo(catalog, first.colors, first.sizes, row)
+      == is_echo(catalog, second.colors, second.sizes, row)
+  } by {
+    if row.family is some(name) and catalog.family_in(name, row.category) is some(family) {
+      colors_ignore_order(catalog, first.colors, a, second.colors, b, "", family, row.label)
+      sizes_ignore_order(catalog, first.sizes, a, second.sizes, b, "", family, row.label)
+    }
+  }
+}
+
+// Whatever `options` prints for a whole family without translations is skipped when it's handed
+// back. A row with no such source, or no family, is always the seller's.
+pub proof fn printed_rows_are_not_the_sellers(
+  catalog: Catalog,
+  glossary: Glossary,
+  rows: [TranslationRow],
+  row: TranslationRow,
+  listing: Listing,
+  family: FamilyId,
+) {
+  require rows.has(row)
+
+  claim if not row.was_learned or row.family is none {
+    glossary.sellers_rows(catalog, rows).has(row)
+  }
+
+  claim if row.was_learned
+      and catalog.has_name(family, row.family)
+      and catalog.is_in(family, row.category.key)
+      and row.label.key == listing.options.of(row.option).key
+      and glossary.learned(catalog, listing, family) returns meant
+      and (if row.option == :color { meant.color } else { meant.size }) is :means(value, source)
+      and source != :page
+      and value.key == row.value.key {
+    not glossary.sellers_rows(catalog, rows).has(row)
+  }
 }

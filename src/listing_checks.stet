@@ -241,9 +241,9 @@ pub fn check_titles(
     }
 
     :matched(id) = reconciled.outcomes[at] else continue
-    title = listing.title else continue
     variant = catalog.variants[id]
     if title_allows(catalog, listing, catalog.families[variant.family].name) { continue }
+    title = listing.title else panic("only a title can name another family")
     sends = "{listing.options.text()} sends {catalog.describe(id)}"
     var finding = finding_on(listing, "{sends}, but its title is {title.shown()}.")
     finding.skus.add(variant.sku)

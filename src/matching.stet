@@ -4,7 +4,8 @@ import ./color_index { ColorIndex }
 import ./colors { colors_ignore_order }
 import ./evidence { Reading, Sighting, is_attested, lesson_of, lessons, lessons_ignore_order }
 import ./given { gives, is_for }
-import ./glossary { Glossary }
+import ./given_sizes { still_odd_ignores_order }
+import ./glossary { Glossary, sellers_rows_ignore_order }
 import ./market { Listing, Market }
 import ./options { Option, Options }
 import ./outcomes { Combination, Outcome, combination_of, settle }
@@ -22,7 +23,8 @@ pub fn reconcile(catalog: Catalog, market: Market, rows: [TranslationRow] = []) 
   claim result.layout.is_of(catalog, market.listings)
   claim result.glossary.sizes.is_learned_from(lessons(catalog, market.listings))
   claim result.glossary.is_tally_of(catalog, lessons(catalog, market.listings))
-  claim result.glossary.given.is_of(catalog, rows)
+  claim result.glossary.given.is_of(catalog, result.glossary.sellers_rows(catalog, rows))
+  claim result.glossary.still_odd_is_of(catalog, lessons(catalog, market.listings))
 
   // Two different variants are never matched to the same color and size on a page.
   claim every i in 0..market.listings.size {
@@ -47,13 +49,20 @@ pub fn reconcile(catalog: Catalog, market: Market, rows: [TranslationRow] = []) 
 
   // No listing is matched to a variant that a given meaning says it isn't, even by its barcode.
   claim every at, listing in market.listings {
-    if result.outcomes[at] is :matched(id) { not goes_against(catalog, rows, listing, id) }
+    if result.outcomes[at] is :matched(id) {
+      not goes_against(catalog, result.glossary.sellers_rows(catalog, rows), listing, id)
+    }
   }
 
   // If the barcode is that variant's, on one of its family's pages, the option is called wrong.
   claim every at, listing in market.listings {
     if lesson_of(catalog, market.listings, listing) is some(own)
-        and goes_against(catalog, rows, listing, own.variant) {
+        and goes_against(
+          catalog,
+          result.glossary.sellers_rows(catalog, rows),
+          listing,
+          own.variant,
+        ) {
       result.outcomes[at] == :wrong_option(own.variant)
     }
   }
@@ -113,7 +122,12 @@ pub fn reconcile(catalog: Catalog, market: Market, rows: [TranslationRow] = []) 
   claim every at, listing in market.listings {
     if lesson_of(catalog, market.listings, listing) is some(own)
         and is_undisputed(catalog, lessons(catalog, market.listings), own)
-        and not goes_against(catalog, rows, listing, own.variant) {
+        and not goes_against(
+          catalog,
+          result.glossary.sellers_rows(catalog, rows),
+          listing,
+          own.variant,
+        ) {
       is_matched_or_clashes(market.listings, result.outcomes, at, own.variant)
     }
   }
@@ -156,7 +170,7 @@ pub fn reconcile(catalog: Catalog, market: Market, rows: [TranslationRow] = []) 
   prove every at, listing in market.listings {
     if lesson_of(catalog, market.listings, listing) is some(own)
         and is_undisputed(catalog, taught, own)
-        and not goes_against(catalog, rows, listing, own.variant) {
+        and not goes_against(catalog, glossary.sellers_rows(catalog, rows), listing, own.variant) {
       proposals[at] == :matched(own.variant)
     }
   } by {
@@ -221,7 +235,24 @@ pub proof fn order_of_listings_is_ignored(
   }
 
   if reconcile(catalog, a, rows) returns first and reconcile(catalog, b, rows) returns second {
-    matches_ignore_order(catalog, rows, first, a.listings, second, b.listings, a.listings[i])
+    lessons_ignore_order(catalog, a.listings, b.listings)
+    sellers_rows_ignore_order(
+      catalog,
+      rows,
+      first.glossary,
+      lessons(catalog, a.listings),
+      second.glossary,
+      lessons(catalog, b.listings),
+    )
+    matches_ignore_order(
+      catalog,
+      first.glossary.sellers_rows(catalog, rows),
+      first,
+      a.listings,
+      second,
+      b.listings,
+      a.listings[i],
+    )
     prove every id: VariantId {
       (first.outcomes[i] == :matched(id)) == (second.outcomes[j] == :matched(id))
     }
@@ -249,6 +280,14 @@ pub proof fn rows_stay_where_they_are_given(
       and (has_row(rows, catalog.families[family], :size, size.key)
         or meant.size == done.glossary.sizes.read(catalog, family, size)
           and inferred.size == meant.size)
+  }
+
+  if reconcile(catalog, market, rows) returns done {
+    own = catalog.families[family]
+    prove every row in done.glossary.sellers_rows(catalog, rows) { rows.has(row) }
+    prove every option: Option, label: Text, value: Text {
+      if done.glossary.given.says(own, option, label, value) { has_row(rows, own, option, label) }
+    }
   }
 }
 

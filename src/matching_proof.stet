@@ -82,6 +82,7 @@ proof fn readings_ignore_order(
 ) {
   require first.is_tally_of(catalog, a), second.is_tally_of(catalog, b)
   require first.given.is_of(catalog, rows), second.given.is_of(catalog, rows)
+  require first.still_odd_is_of(catalog, a), second.still_odd_is_of(catalog, b)
   require is_permutation(a, b), 0 <= Int(family) < catalog.families.size
 
   claim read_alike(catalog, first, second, listing, family)
@@ -92,6 +93,7 @@ proof fn readings_ignore_order(
   sizes_ignore_order(
     catalog, first.sizes, a, second.sizes, b, listing.page, family, listing.options.size,
   )
+  still_odd_ignores_order(catalog, rows, first, a, second, b, listing.page, family)
 }
 
 proof fn proposed_alike(
@@ -169,6 +171,8 @@ proof fn matches_ignore_order(
   require first.glossary.is_tally_of(catalog, lessons(catalog, a))
   require second.glossary.is_tally_of(catalog, lessons(catalog, b))
   require first.glossary.given.is_of(catalog, rows), second.glossary.given.is_of(catalog, rows)
+  require first.glossary.still_odd_is_of(catalog, lessons(catalog, a))
+  require second.glossary.still_odd_is_of(catalog, lessons(catalog, b))
 
   claim every id: VariantId {
     is_match(catalog, first.layout, first.glossary, a, own, id)

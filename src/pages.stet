@@ -277,8 +277,12 @@ fn by_names_of(
   market: Market,
   by_name: Map<(Text, Text), Set<FamilyId>>,
 ) -> Map<(Text, List<Text>), Set<FamilyId>> {
+  claim joins_names(result, by_name)
+
   var by_names = Map<(Text, List<Text>), Set<FamilyId>>()
   for listing in market.listings {
+    invariant joins_names(by_names, by_name)
+
     if listing.several_names.is_empty() or catalog.identify(listing.barcode) is not none {
       continue
     }
@@ -286,7 +290,12 @@ fn by_names_of(
     key = (copy listing.page, copy listing.several_names)
     if by_names.has(key) { continue }
     var families = Set<FamilyId>()
-    for name in listing.several_names {
+    for at, name in listing.several_names {
+      invariant every id: FamilyId {
+        families.has(id)
+          == any done in listing.several_names[..at] { is_filed(by_name, listing.page, done, id) }
+      }
+
       if by_name.get((copy listing.page, copy name)) is some(named) { families.add_all(named) }
     }
 

@@ -15,10 +15,27 @@ spec fn is_filed(
   by_name.get((page, name)) is some(families) and families.has(family)
 }
 
-pub spec fn Layout.has_names_of(self, catalog: Catalog) -> Bool {
-  every page: Text, name: Text, id: FamilyId {
-    is_filed(@by_name, page, name, id) == (@places(page, id) and is_name_of(catalog, name, id))
+// Whether each list of names has just the families that are filed under one of them on its page.
+spec fn joins_names(
+  by_names: Map<(Text, List<Text>), Set<FamilyId>>,
+  by_name: Map<(Text, Text), Set<FamilyId>>,
+) -> Bool {
+  every key, families in by_names {
+    every id: FamilyId {
+      families.has(id) == any name in key.1 { is_filed(by_name, key.0, name, id) }
+    }
   }
+}
+
+pub spec fn Layout.has_names_of(self, catalog: Catalog) -> Bool {
+  (every page: Text, name: Text, id: FamilyId {
+    is_filed(@by_name, page, name, id) == (@places(page, id) and is_name_of(catalog, name, id))
+  })
+    and every key, families in @by_names {
+      every id: FamilyId {
+        families.has(id) == (@places(key.0, id) and catalog.is_among(id, key.1))
+      }
+    }
 }
 
 spec fn Page.titles_for(self, catalog: Catalog, family: FamilyId) -> Int {

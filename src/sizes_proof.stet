@@ -132,7 +132,18 @@ spec fn is_odd(chart: Chart, on_page: [Sighting]) -> Bool {
   make_odd(against(chart, on_page), on_page)
 }
 
-proof fn variants_ignore_order(a: [Sighting], b: [Sighting]) {
+pub spec fn Sizes.has_odd_page(self, catalog: Catalog, page: Str, id: FamilyId) -> Bool {
+  family = catalog.families.get(Int(id)) else return false
+  @categories.get(family.category.key)?.families.get(id) is some(own) and own.odd_pages.has(page)
+}
+
+// Whether the family's own chart gives the listing's label its true size.
+pub spec fn Sizes.is_own_size(self, seen: Sighting) -> Bool {
+  @categories.get(seen.category)?.families.get(seen.family) is some(own)
+    and own.chart.says(seen.shown.size.key, seen.real.size.key)
+}
+
+pub proof fn variants_ignore_order(a: [Sighting], b: [Sighting]) {
   require is_permutation(a, b)
 
   claim variants_in(a) == variants_in(b)
@@ -328,7 +339,26 @@ pub proof fn sizes_ignore_order(
   claim first.is_odd_page(catalog, page, family) == second.is_odd_page(catalog, page, family)
   claim first.read(catalog, family, label).is_like(second.read(catalog, family, label))
 
-  key = catalog.families[family].category.key
+  own_sizes_ignore_order(first, a, second, b, catalog.families[family].category.key, family, page)
+}
+
+pub proof fn own_sizes_ignore_order(
+  first: Sizes,
+  a: [Sighting],
+  second: Sizes,
+  b: [Sighting],
+  key: Str,
+  family: FamilyId,
+  page: Str,
+) {
+  require first.are_tally_of(a), second.are_tally_of(b), is_permutation(a, b)
+
+  claim if first.categories.get(key) is some(ours) {
+    second.categories.get(key) is some(theirs) and ours.is_like(theirs, family, page)
+  } else {
+    not second.categories.has(key)
+  }
+
   permutation_filter(a, b, seen => seen.category == key)
   if first.categories.get(key) is some(ours) and second.categories.get(key) is some(theirs) {
     category_ignores_order(ours, in_category(a, key), theirs, in_category(b, key), family, page)

@@ -64,11 +64,40 @@ fn FamilyNames.read(self, edit listing: Listing) {
   title = listing.title else return
   letters = title.key.char_list()
   found = @find(letters)
-  prove if @catalog.names_a_family(title) { counts_at(@catalog, letters, 0, letters.size) }
+  prove every id in found {
+    @by_letters.get(letters_of(@catalog.families[id].name)) == id
+  }
+
+  prove every family in @catalog.families {
+    counts_in(@catalog, letters, letters_of(family.name))
+      == found.has(@by_letters[letters_of(family.name)])
+  }
+
   if found.size == 1 {
+    prove every id in found { id == found.key_at(0) }
+    prove is_only_name(@catalog, letters, letters_of(@catalog.families[found.key_at(0)].name))
+    prove if @catalog.names_a_family(title) { counts_at(@catalog, letters, 0, letters.size) }
     listing.title = title.counted_as(@catalog.families[found.key_at(0)].name)
   } else {
+    prove if found.size > 1 {
+      found.key_at(0) != found.key_at(1)
+        and found.has(found.key_at(0))
+        and found.has(found.key_at(1))
+    }
+
+    prove every family in @catalog.families {
+      not is_only_name(@catalog, letters, letters_of(family.name))
+    }
+
     listing.several_names = found.map(id => copy @catalog.families[id].name.key)
+    prove every family in @catalog.families {
+      listing.several_names.has(family.name.key) == found.has(@by_letters[letters_of(family.name)])
+    } by {
+      same_letters_same_key(
+        family.name,
+        @catalog.families[@by_letters[letters_of(family.name)]].name,
+      )
+    }
   }
 }
 

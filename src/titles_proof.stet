@@ -3,6 +3,12 @@ part of titles
 
 spec fn letters_of(name: Name) -> [Char] { name.key.chars.remaining() }
 
+proof fn same_letters_same_key(a: Name, b: Name) {
+  claim (letters_of(a) == letters_of(b)) == (a.key == b.key)
+
+  utf8_back(a.key, b.key)
+}
+
 // Whether the character is a letter or a number, or is an accent or a soft hyphen that follows one.
 spec fn is_in_word(title: [Char], at: Int) -> Bool {
   letter = title.get(at) else return false
@@ -87,4 +93,33 @@ spec fn has_on_its_own(text: [Char], part: [Char]) -> Bool {
 spec fn marks_words(in_word: [Bool], title: [Char]) -> Bool {
   in_word.size == title.size
     and every at, is_marked in in_word { is_marked == is_in_word(title, at) }
+}
+
+// A title that has any names rules out just the families of other names, however many it has.
+pub proof fn names_limit_the_families(
+  catalog: Catalog,
+  earlier: Listing,
+  later: Listing,
+  id: FamilyId,
+) {
+  require is_read_as(catalog, earlier, later), earlier.several_names.is_empty()
+  require 0 <= Int(id) < catalog.families.size
+
+  claim if earlier.title is some(written) and any family in catalog.families {
+    counts_in(catalog, letters_of(written), letters_of(family.name))
+  } {
+    later.names_another(catalog, id)
+      == not counts_in(catalog, letters_of(written), letters_of(catalog.families[id].name))
+  }
+
+  prove every a: Name, b: Name { (letters_of(a) == letters_of(b)) == (a.key == b.key) } by {
+    same_letters_same_key(a, b)
+  }
+
+  if earlier.title is some(written)
+      and catalog.names_a_family(written)
+      and letters_of(written).size > 0 {
+    prove counts_at(catalog, letters_of(written), 0, letters_of(written).size)
+    prove is_only_name(catalog, letters_of(written), letters_of(written))
+  }
 }
