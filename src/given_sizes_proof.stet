@@ -100,8 +100,6 @@ pub proof fn still_odd_ignores_order(
     family,
     page,
   )
-  prove first.sizes.has_odd_page(catalog, page, family)
-    == second.sizes.has_odd_page(catalog, page, family)
   prove every seen: Sighting {
     is_explained(catalog, first.sizes, first.given, seen)
       == is_explained(catalog, second.sizes, second.given, seen)
@@ -113,9 +111,7 @@ pub proof fn still_odd_ignores_order(
     seen => not is_explained(catalog, first.sizes, first.given, seen),
     seen => not is_explained(catalog, second.sizes, second.given, seen),
   )
-  prove unexplained(catalog, first.sizes, first.given, ours) == wrong
   variants_ignore_order(wrong, unexplained(catalog, second.sizes, second.given, theirs))
-  variants_ignore_order(ours, theirs)
   prove stays_odd(catalog, first.sizes, first.given, a, page, family)
     == stays_odd(catalog, second.sizes, second.given, b, page, family)
 }

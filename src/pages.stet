@@ -281,8 +281,6 @@ fn by_names_of(
 
   var by_names = Map<(Text, List<Text>), Set<FamilyId>>()
   for listing in market.listings {
-    invariant joins_names(by_names, by_name)
-
     if listing.several_names.is_empty() or catalog.identify(listing.barcode) is not none {
       continue
     }

@@ -134,7 +134,6 @@ fn goes_against(chart: Chart, sightings: [Sighting]) -> Bool {
   claim result == is_odd(chart, sightings)
 
   wrong = sightings.filter(seen => not chart.means(seen.shown.size, seen.real.size))
-  prove wrong == against(chart, sightings)
   are_half(wrong, sightings)
 }
 

@@ -359,7 +359,6 @@ pub proof fn own_sizes_ignore_order(
     not second.categories.has(key)
   }
 
-  permutation_filter(a, b, seen => seen.category == key)
   if first.categories.get(key) is some(ours) and second.categories.get(key) is some(theirs) {
     category_ignores_order(ours, in_category(a, key), theirs, in_category(b, key), family, page)
   }

@@ -120,6 +120,5 @@ pub proof fn names_limit_the_families(
       and catalog.names_a_family(written)
       and letters_of(written).size > 0 {
     prove counts_at(catalog, letters_of(written), 0, letters_of(written).size)
-    prove is_only_name(catalog, letters_of(written), letters_of(written))
   }
 }
