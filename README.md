@@ -89,8 +89,8 @@ finding that quotes the title still quotes all of it.
 - A title with several names, such as "Polo Yaka Keten Gömlek", may be of any of those families. If no
   barcode identifies its listing, only those of them that its page is for are tried, and on a page
   for other families it's `wrong_page`. If its barcode matches it to another, it's `wrong_title`.
-- Titles with several names can't place a page. Pages are chosen as if they had none, so a page with
-  only such titles and no barcodes stays unknown.
+- Titles with several names can't place a page. In choosing a page's families they count as titles
+  with no name, so a page with only such titles and no barcodes stays unknown.
 
 It's an option because some sellers have a family named by an ordinary word, such as Slim, that turns
 up in other products' titles. "Slim Erkek Gömlek" would then name Slim even on an Oxford shirt, and
@@ -98,7 +98,9 @@ up in other products' titles. "Slim Erkek Gömlek" would then name Slim even on 
 
 The option adds about 4 seconds to a million ten-word titles with 50,000 families. That grows in step
 with the rows, though not with the length of a cell: a name of 100,000 words takes 10 seconds to find
-in a title twice as long.
+in a title twice as long. Nor does it on a page that's for thousands of families of one name, where
+thousands of titles each pair that name with a different one. There 4,000 of each take a second and
+half a gigabyte, and twice as many take four times as much.
 
 ## Your own translations
 Barcodes can't teach a color that has none, or show that two colors are swapped in every size. Say
@@ -173,11 +175,12 @@ Names and barcodes:
 
 Long titles:
 - A title counts as a family's name just when that's the only name that stands on its own in it. A
-  name within a longer name is left out. Any other title is read as it is without the option.
+  name within a longer name is left out.
+- A title in which any names are found rules out just the families that have none of them.
 - A name is never found with a letter or a digit just before or after it. A point or a comma is
   neither, so "1.100" can still name the family 100.
 - A title that's just a family's name keeps that name, whatever other names are in it.
-- The title's text and the rest of its listing are never changed.
+- The title's text and the listing's other cells are never changed.
 
 That case and extra spaces are ignored is only tested, and so is that `--long-titles`, and nothing
 else, turns this on. With the option, a title below means the name that it counts as. One with
@@ -207,7 +210,7 @@ Learning:
   sizes there, whatever they teach in any other. Another category's listings can still take over a
   page, so that the barcodes there stop teaching, or keep a listing on a merged page from matching.
 
-Given meanings:
+Given meanings, where the rows are those that aren't skipped:
 - A label has a given meaning in a family just when some rows count for it there, and those that
   aren't set aside agree, unless it's a color label that's spelled like one of the family's colors.
 - No listing is matched to a variant that a given meaning says it isn't. If its barcode identifies
@@ -215,6 +218,12 @@ Given meanings:
 - A label that has no row for a family or its whole category is read there from the exports alone, as
   every label is with no rows. Pages, and what the barcodes teach, never depend on the rows.
 - A row is taken to be unused just when it counts for no family. Reporting it is only tested.
+- A `family`, `category` or `spelling` row is skipped if it says what the exports alone make of a
+  listing's label in its family, and that isn't a page's own meaning. No row is skipped for that
+  reason if it has another source, or no family. That an edited row is kept, that a page's row is
+  skipped, and that what `options` prints is read back as it was meant, are only tested.
+- A page is taken to go against a family's given sizes just when it goes against its learned ones, and
+  half of the family's barcodes there agree with neither. Which listings that stops is only tested.
 
 Matching:
 - Two different variants are never matched to the same color and size on a page.
@@ -232,8 +241,8 @@ Matching:
 What `check` finds:
 - Each listing is matched, or is named in a finding of the kind for its fault. Each variant is
   matched, or is named in a finding.
-- A listing is named for a wrong title just when it's matched, and its title is some family's name
-  and not that of its variant's family. Only a barcode that identifies the variant makes such a match.
+- A listing is named for a wrong title just when it's matched, and its title names some families, but
+  not its variant's. Only a barcode that identifies the variant makes such a match.
 - A page is named as split just when one of its families has another page, and as merged just when
   it's for several. A listing is named as a duplicate just when another is matched to its variant.
 - A SKU is named as missing just when no listing is matched to it, clashes over it or has its barcode
@@ -241,17 +250,21 @@ What `check` finds:
 
 ### Only tested
 Generated shops are translated, split, merged and given mistakes, and are tried with a drawn file of
-translations and without, and with `--long-titles` and drawn words around each name. On those:
+translations and without, with sources in that file, and with `--long-titles` and drawn words or
+other names around each name. On those:
 - All three commands agree with a slow model of the rules in NOTES.md. That covers what the proofs
   leave out: whether a given meaning, a page, a family, a category or the spelling decides a label,
   when barcodes keep a given meaning from being used, which other fault an unmatched listing has, the
   other kinds of finding, and which codes go together in each finding.
 - A missing variant is only offered labels that mean it, and a given one if there's just one.
-- A file of translations with no rows, or none that's filled in, changes nothing that's printed.
+- A file of translations with no rows, or none that's filled in, changes nothing that's printed. Nor
+  does handing back what `options --csv` printed, or spreading the rows over several files.
+- A column of quoted notes changes nothing that's read from any of the three files.
 - Shuffling the files changes only the order of what each command prints.
 - Changing the case or spacing of names, or the way that barcodes are written, changes no result.
 - Adding other categories, on pages of their own, changes nothing that's said about the first ones.
-- A faithful marketplace is matched correctly.
+- A faithful marketplace is matched correctly. One whose pages have sizes of their own is matched in
+  full once those are given.
 - The program prints each match, translation and finding, and `check` ends with 1 just when it has
   a finding.
 
@@ -262,4 +275,4 @@ also tried against the slow model, on drawn names that overlap and lie within on
 Scripts run the program, within a time limit, on 200,000 variants with titles and without,
 and on shops that pile everything on one page, combination, color, family, name or barcode. Others
 hand back what `options` printed, and give 100,000 rows of translations or more in several shapes. Another
-has 100,000 families that only their long titles can place.
+has 100,000 families that only their long titles can place, and titles with several names.
