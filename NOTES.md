@@ -42,7 +42,8 @@ A *label* is the marketplace's name for a color or a size.
   up codes of their own.
 - A barcode, an id, a family or a category that a spreadsheet has rounded, such as 8,69E+12, gets the
   export refused.
-- `--csv` writes codes unchanged, so Excel may show the SKU 007 as 7.
+- `--csv` puts a `'` before a cell that could run as a formula, such as the listing `=A1`. It writes
+  any other code as it is, so Excel may show the SKU 007 as 7.
 
 ### Long titles
 These apply with `--long-titles`. The other rules then take a title to be the name that's found in it.
