@@ -1361,6 +1361,266 @@ test "a short export is read though a description has commas and line breaks" wi
   })
 }
 
+test "check reports each kind under its own heading, with the risks first" with scenarios {
+  variants = """
+    OX-MAV-S,Oxford,Gömlek,Mavi,S,1
+    OX-MAV-M,Oxford,Gömlek,Mavi,M,2
+    OX-BEJ-S,Oxford,Gömlek,Bej,S,3
+    KT-S,Keten,Gömlek,Bej,S,4
+    KT-M,Keten,Gömlek,Bej,M,4
+    """
+
+  listings = """
+    A,P1,Blue,36,1
+    B,P1,Blue,38,2
+    C,P2,Beige,36,3
+    D,P2,Beige,38,
+    E,P1,Blue,36,99
+    F,P3,Beige,36,4
+    """
+
+  with_tool(() => {
+    write_file("seller", seller_headings + variants)
+    write_file("market", market_headings + listings)
+    expect run_command("check seller market") == CommandResult {
+      exit_code: 1,
+      stdout: """
+        Barcodes that don't fit their options (1): may send the wrong item
+          Blue / 36 means Oxford (Gömlek) in Mavi / S, whose barcode isn't 99.
+            page P1; listing E; SKU OX-MAV-S
+
+        Combinations that the seller lacks (1): may send the wrong item
+          Beige / 38 isn't a variant of Oxford (Gömlek).
+            page P2; listing D
+
+        Split families (1)
+          Oxford (Gömlek) is spread over 2 pages.
+            pages P1, P2
+
+        Missing combinations (1)
+          No page is known for Keten (Gömlek).
+            SKUs KT-S, KT-M
+
+        Barcodes that the seller repeats (1)
+          4 is on 2 variants, so it identifies none of them.
+            SKUs KT-S, KT-M
+
+        Unknown pages (1)
+          Nothing ties P3 to a family.
+            page P3; listing F
+
+        Matched 3 of 6 listings, and found 6 problems.
+
+        """,
+    }
+  })
+}
+
+test "check --csv has a row for each finding, and joins a clash's codes" with scenarios {
+  variants = """
+    MAV-S,Oxford,Gömlek,Mavi,S,1
+    MAV-M,Oxford,Gömlek,Mavi,M,2
+    MAV-L,Oxford,Gömlek,Mavi,L,3
+    LAC-S,Oxford,Gömlek,Lacivert,S,4
+    """
+
+  listings = """
+    A,P1,Blue,S,1
+    B,P1,Sky,M,2
+    C,P1,Azure,L,3
+    D,P1,Blue,S,4
+    """
+
+  with_tool(() => {
+    write_file("seller", seller_headings + variants)
+    write_file("market", market_headings + listings)
+    expect run_command("check seller market --csv") == CommandResult {
+      exit_code: 1,
+      stdout: """
+        \u{feff}kind,wrong_item_risk,pages,listings,skus,detail
+        clash,yes,P1,"A, D","MAV-S, LAC-S",Blue / S stands for more than one variant.
+        doubtful_option,yes,P1,B,MAV-M,"Sky / M sends Oxford (Gömlek) in Mavi / M, but other barcodes leave Sky in doubt."
+        doubtful_option,yes,P1,C,MAV-L,"Azure / L sends Oxford (Gömlek) in Mavi / L, but other barcodes leave Azure in doubt."
+
+        """,
+    }
+  })
+}
+
+test "options says whether a page, a family, a category or the spelling decided a label"
+    with scenarios {
+  variants = """
+    MAV-S,Oxford,Gömlek,Mavi,S,1
+    MAV-M,Oxford,Gömlek,Mavi,M,2
+    LAC-S,Oxford,Gömlek,Lacivert,S,3
+    LAC-M,Oxford,Gömlek,Lacivert,M,4
+    KT-S,Keten,Gömlek,Bej,S,5
+    KT-M,Keten,Gömlek,Bej,M,
+    """
+
+  listings = """
+    A,P1,Blue,36,1
+    B,P1,Blue,38,2
+    C,P2,Blue,36,3
+    D,P2,Blue,38,4
+    E,P3,Bej,36,5
+    F,P3,Bej,38,
+    """
+
+  with_tool(() => {
+    write_file("seller", seller_headings + variants)
+    write_file("market", market_headings + listings)
+    expect run_command("options seller market") == CommandResult {
+      stdout: """
+        family  category  option  marketplace  seller    source
+        Oxford  Gömlek    color   Blue         Mavi      page P1
+        Oxford  Gömlek    color   Blue         Lacivert  page P2
+        Oxford  Gömlek    size    36           S         family
+        Oxford  Gömlek    size    38           M         family
+        Keten   Gömlek    color   Bej          Bej       spelling
+        Keten   Gömlek    size    36           S         family
+        Keten   Gömlek    size    38           M         category
+
+        """,
+    }
+  })
+}
+
+test "exports may have Turkish headings, their own columns for options, and a row of totals"
+    with scenarios {
+  variants = """
+    Stok Kodu;Model;KATEGORİ;Renk;Beden;Barkod
+    KIR-S;Oxford;Gömlek;Kır;S;0012
+    KIR-M;Oxford;Gömlek;Kır;M;yok
+    MAV-M;Oxford;Gömlek;Mavi;M;13
+    """
+
+  listings = """
+    İlan No|Sayfa|Ton|Kalıp|Barkod|Not
+    A|P1|KIR|36|12|
+    B|P1|Blue|38|013|
+    C|P1|KIR|38|-|yeni
+    D|P1|KİR|38||
+    |||||Toplam 4
+    """
+
+  with_tool(() => {
+    write_file("seller", variants)
+    write_file("market", listings)
+    expect run_command("matches seller market --color-column Ton --size-column Kalıp")
+      == CommandResult {
+        stdout: """
+          listing  page  color  size  sku    result
+          A        P1    KIR    36    KIR-S  by_barcode
+          B        P1    Blue   38    MAV-M  by_barcode
+          C        P1    KIR    38    KIR-M  by_options
+          D        P1    KİR    38           unmatched
+
+          """,
+      }
+  })
+}
+
+test "--csv puts a ' before a code that could run as a formula, and leaves the others"
+    with scenarios {
+  variants = """
+    OX-S,Oxford,Gömlek,Mavi,S,1
+    OX-M,Oxford,Gömlek,Mavi,M,2
+    """
+
+  listings = """
+    =A1,@p,Blue,36,1
+    007,@p,Blue,38,2
+    """
+
+  with_tool(() => {
+    write_file("seller", seller_headings + variants)
+    write_file("market", market_headings + listings)
+    expect run_command("matches seller market --csv") == CommandResult {
+      stdout: """
+        \u{feff}listing,page,color,size,sku,result
+        "'=A1","'@p","Blue","36","OX-S","by_barcode"
+        "007","'@p","Blue","38","OX-M","by_barcode"
+
+        """,
+    }
+  })
+}
+
+test "a page's own sizes stay unread while its barcode's size isn't given" with scenarios {
+  variants = """
+    MAV-S,Oxford,Gömlek,Mavi,S,1
+    MAV-M,Oxford,Gömlek,Mavi,M,2
+    MAV-L,Oxford,Gömlek,Mavi,L,3
+    BEJ-S,Oxford,Gömlek,Bej,S,4
+    BEJ-M,Oxford,Gömlek,Bej,M,
+    BEJ-L,Oxford,Gömlek,Bej,L,
+    """
+
+  listings = """
+    A,P1,Blue,S,1
+    B,P1,Blue,M,2
+    C,P1,Blue,L,3
+    D,P2,Beige,36,4
+    E,P2,Beige,38,
+    F,P2,Beige,L,
+    """
+
+  with_tool(() => {
+    write_file("seller", seller_headings + variants)
+    write_file("market", market_headings + listings)
+    write_file("given", "{translation_headings}Oxford,Gömlek,size,38,M")
+    expect run_command("check seller market --translations given") == CommandResult {
+      exit_code: 1,
+      stdout: """
+        Options that the barcodes don't settle (1): may send the wrong item
+          Beige / 36 sends Oxford (Gömlek) in Bej / S, but other barcodes leave 36 in doubt.
+            page P2; listing D; SKU BEJ-S
+
+        Split families (1)
+          Oxford (Gömlek) is spread over 2 pages.
+            pages P1, P2
+
+        Missing combinations (2)
+          Oxford (Gömlek) in Bej / M has no listing. It would be Beige / 38. It may be one of the page's unmatched listings.
+            page P2; SKU BEJ-M
+          Oxford (Gömlek) in Bej / L has no listing. It would be Beige / L. It may be one of the page's unmatched listings.
+            page P2; SKU BEJ-L
+
+        Unmatched listings (2)
+          Beige / 38 can't be translated, since the page's sizes don't follow the family's.
+            page P2; listing E
+          Beige / L can't be translated, since the page's sizes don't follow the family's.
+            page P2; listing F
+
+        Matched 4 of 6 listings, and found 6 problems.
+
+        """,
+    }
+  })
+}
+
+test "a barcode that a spreadsheet has rounded gets the export refused" with scenarios {
+  variants = """
+    sku,family,category,color,size,barcode
+    OX-S,Oxford,Gömlek,Mavi,S,8690000000012
+    """
+
+  listings = """
+    listing;page;color;size;barcode
+    A;P1;Blue;36;8,69E+12
+    """
+
+  with_tool(() => {
+    write_file("seller", variants)
+    write_file("market", listings)
+    expect run_command("check seller market") == CommandResult {
+      exit_code: 2,
+      stderr: "variants: market:2: a spreadsheet has rounded the barcode to 8,69E+12, so export it again as text\n",
+    }
+  })
+}
+
 fn csv_rows(command: Str, inputs: Str) -> List<List<Text>> {
   text = run_command("{command} {inputs} --csv").stdout
   var rows = List<List<Text>>(), reader = csv.reader(text.trim_prefix("\u{feff}"), ',')
