@@ -78,7 +78,7 @@ pub proof fn no_title_is_passed_over(catalog: Catalog, market: Market, rows: [Tr
       and audit(catalog, market, reconciled) returns found {
     every at, listing in market.listings {
       if reconciled.outcomes[at] is :matched(id)
-          and listing.names_another(catalog, catalog.variants[id].family) {
+          and listing.title.names_another(catalog, catalog.variants[id].family) {
         catalog.identify(listing.barcode) == id
           and found.names(:wrong_title, :listing(listing.code))
       }

@@ -147,12 +147,13 @@ pub spec fn Catalog.is_only_owner(self, id: VariantId, key: Str) -> Bool {
   }
 }
 
-pub spec fn Catalog.has_name(self, id: FamilyId, name: Name?) -> Bool {
-  name is some(title) and @families.get(Int(id))?.name.key == title.key
+// The name is a key, here and in the lookups by name below.
+pub spec fn Catalog.has_name(self, id: FamilyId, name: Str?) -> Bool {
+  name is some(key) and @families.get(Int(id))?.name.key == key
 }
 
-pub spec fn Catalog.names_a_family(self, title: Name?) -> Bool {
-  any id: FamilyId { @has_name(id, title) }
+pub spec fn Catalog.names_a_family(self, name: Str?) -> Bool {
+  any id: FamilyId { @has_name(id, name) }
 }
 
 // Whether the family's name has one of these keys.
@@ -223,25 +224,23 @@ fn Catalog.add_variant(edit self, variant: Variant) {
   if variant.barcode is some(barcode) { @by_barcode.get_or_insert(barcode.key, []).push(id) }
 }
 
-pub fn Catalog.with_name(self, name: Name?) -> [FamilyId] {
+fn Catalog.with_name(self, name: Str?) -> [FamilyId] {
   claim every id: FamilyId { result.has(id) == @has_name(id, name) }
 
-  title = name else return []
-  @by_name.get(title.key) else []
+  key = name else return []
+  @by_name.get(key) else []
 }
 
-// The title's key, if it's the name of any family.
-pub fn Catalog.name_in(self, title: Name?) -> Str? {
-  claim result == if @names_a_family(title) { title?.key } else { none }
+pub fn Catalog.knows_name(self, name: Str?) -> Bool {
+  claim result == @names_a_family(name)
 
-  first = try @with_name(title).first()
-  @families[first].name.key
+  not @with_name(name).is_empty()
 }
 
 // A name that's used in several categories identifies no family.
-pub fn Catalog.family_named(self, name: Name?) -> FamilyId? {
+pub fn Catalog.family_named(self, name: Str?) -> FamilyId? {
   claim every id: FamilyId {
-    (result == id) == (name is some(title) and @is_only_family(id, title.key))
+    (result == id) == (name is some(key) and @is_only_family(id, key))
   }
 
   [only] = @with_name(name) else return none
@@ -250,7 +249,7 @@ pub fn Catalog.family_named(self, name: Name?) -> FamilyId? {
 
 pub fn Catalog.family_in(self, name: Name, category: Name) -> FamilyId? {
   claim every id: FamilyId {
-    (result == id) == (@is_in(id, category.key) and @has_name(id, name))
+    (result == id) == (@is_in(id, category.key) and @has_name(id, name.key))
   }
 
   @family_ids.get((copy name.key, copy category.key))

@@ -204,7 +204,7 @@ pub proof fn printed_rows_are_not_the_sellers(
   }
 
   claim if row.was_learned
-      and catalog.has_name(family, row.family)
+      and catalog.has_name(family, row.family?.key)
       and catalog.is_in(family, row.category.key)
       and row.label.key == listing.options.of(row.option).key
       and glossary.learned(catalog, listing, family) returns meant

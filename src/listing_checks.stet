@@ -109,8 +109,8 @@ fn explain(
       (:wrong_page, "{shown} sends {catalog.describe(id)}, {place}")
     }
     :stray_title => {
-      title = listing.title else panic("only a title can make this a stray")
-      family = catalog.family_named(title) else {
+      title = listing.title
+      family = catalog.family_named(title.only_name()) else {
         page_owner = owner(catalog, reconciled.layout.residents[listing.page])
         return (:wrong_page, "{shown} has the title {title.text}, on a page for {page_owner}.")
       }
@@ -213,7 +213,7 @@ fn unread_part(catalog: Catalog, reconciled: Reconciliation, listing: Listing) -
 pub spec fn has_wrong_title(catalog: Catalog, listing: Listing, outcome: Outcome) -> Bool {
   :matched(id) = outcome else return false
   variant = catalog.variants.get(Int(id)) else return false
-  listing.names_another(catalog, variant.family)
+  listing.title.names_another(catalog, variant.family)
 }
 
 // A barcode outranks a title in matching, but the title is what a shopper reads.
@@ -242,19 +242,13 @@ pub fn check_titles(
 
     :matched(id) = reconciled.outcomes[at] else continue
     variant = catalog.variants[id]
-    if title_allows(catalog, listing, catalog.families[variant.family].name) { continue }
-    title = listing.title else panic("only a title can name another family")
+    names = listing.title.family_names(catalog)
+    if names.is_empty() or names.has(catalog.families[variant.family].name.key) { continue }
     sends = "{listing.options.text()} sends {catalog.describe(id)}"
-    var finding = finding_on(listing, "{sends}, but its title is {title.shown()}.")
+    var finding = finding_on(listing, "{sends}, but its title is {listing.title.text}.")
     finding.skus.add(variant.sku)
     found.add(:wrong_title, [listing.code], finding)
   }
-}
-
-// A title that has no family's name allows any.
-fn title_allows(catalog: Catalog, listing: Listing, name: Name) -> Bool {
-  if catalog.name_in(listing.title) is some(only) { return only == name.key }
-  listing.several_names.is_empty() or listing.several_names.has(name.key)
 }
 
 // Points out matches that may be right, but rest on a label that has another meaning nearby.

@@ -7,21 +7,42 @@ import ./sheet { Sheet }
 
 pub type ListingId = index of Market.listings
 
-pub data Listing {
-  code: Text,
-  page: Text,
-  title: Name?,
-  // The keys of the families' names in a long title, if it has more than one. They limit what the
-  // listing may be, but have no say in what its page is for.
-  several_names: List<Text> = [],
-  options: Options,
-  barcode: Barcode?,
+pub data Listing { code: Text, page: Text, title: Title, options: Options, barcode: Barcode? }
+
+pub data Title {
+  text: Text = "",
+  // The keys of the names that it counts as. That's the whole title, which may be no family's name,
+  // unless --long-titles finds some in it. An empty title has none.
+  names: List<Text> = [],
 }
 
-// Whether the title is some family's name or has several, and this family's isn't among them.
-pub spec fn Listing.names_another(self, catalog: Catalog, id: FamilyId) -> Bool {
-  if catalog.names_a_family(@title) { return not catalog.has_name(id, @title) }
-  not @several_names.is_empty() and not catalog.is_among(id, @several_names)
+pub fn Title.new(text: Str) -> Title {
+  whole = Name(text)
+  if whole.key.is_empty() { Title {} } else { Title { text: whole.text, names: [whole.key] } }
+}
+
+// A title with several names has no say in what its page is for.
+pub fn Title.only_name(self) -> Str? {
+  claim result == if @names.size == 1 { some(@names[0]) } else { none }
+
+  [name] = @names else return none
+  name
+}
+
+// The names that the listing's family has to be among. There are none if the title names no family.
+pub fn Title.family_names(self, catalog: Catalog) -> [Text] {
+  claim result == if @names_a_family(catalog) { @names } else { [] }
+
+  if @names.any(name => catalog.knows_name(name)) { @names } else { [] }
+}
+
+pub spec fn Title.names_a_family(self, catalog: Catalog) -> Bool {
+  any name in @names { catalog.names_a_family(name) }
+}
+
+// Whether the title names some families, and this isn't one of them.
+pub spec fn Title.names_another(self, catalog: Catalog, id: FamilyId) -> Bool {
+  @names_a_family(catalog) and not catalog.is_among(id, @names)
 }
 
 pub data Market { listings: List<Listing> }
@@ -53,7 +74,7 @@ pub fn Market.read(bytes: [u8], headings: OptionHeadings = OptionHeadings {}) ->
     listings: export.rows.map(row => Listing {
       code: row.cell(code),
       page: row.required(page),
-      title: title.map(column => Name(row.cell(column))),
+      title: if title is some(column) { Title(row.cell(column)) } else { Title {} },
       options: Options { color: Name(row.cell(color)), size: Name(row.cell(size)) },
       barcode: Barcode.read(row, barcode),
     }),

@@ -87,9 +87,9 @@ pub fn reconcile(catalog: Catalog, market: Market, rows: [TranslationRow] = []) 
   claim every at, listing in market.listings {
     if result.outcomes[at] is :matched(_) and catalog.identify(listing.barcode) is none {
       every named: FamilyId {
-        if catalog.has_name(named, listing.title) {
+        if catalog.has_name(named, listing.title.only_name()) {
           any family: FamilyId {
-            catalog.has_name(family, listing.title)
+            catalog.has_name(family, listing.title.only_name())
               and may_be_on(catalog, market.listings, listing.page, family)
           }
         }
@@ -100,7 +100,7 @@ pub fn reconcile(catalog: Catalog, market: Market, rows: [TranslationRow] = []) 
   // Only a barcode can match a listing to another product than the one that its title names.
   claim every at, listing in market.listings {
     if result.outcomes[at] is :matched(id)
-        and listing.names_another(catalog, catalog.variants[id].family) {
+        and listing.title.names_another(catalog, catalog.variants[id].family) {
       catalog.identify(listing.barcode) == id
     }
   }
@@ -340,7 +340,10 @@ fn propose(
 
   families = layout.residents[listing.page]
   id = catalog.identify(listing.barcode) else {
-    if families.is_empty() and catalog.family_named(listing.title) is none { return :unknown_page }
+    if families.is_empty() and catalog.family_named(listing.title.only_name()) is none {
+      return :unknown_page
+    }
+
     answer = answers[question_of(catalog, listing)]
     prove if are_answers(catalog, layout, glossary, answers) {
       is_answer(catalog, layout, glossary, listing, answer)
@@ -359,14 +362,8 @@ fn propose(
   :matched(id)
 }
 
-// All that `by_options` goes by. A title only counts if it's a family's name or has several, which
-// are held by their keys.
-data Question {
-  combination: Combination,
-  title: Text?,
-  several_names: List<Text>,
-  barcode: Carried,
-}
+// All that `by_options` goes by. Of a title, that's only the families' names that it has.
+data Question { combination: Combination, names: List<Text>, barcode: Carried }
 
 // Any barcode that the seller doesn't know fits the same variants. A known one is held by its key.
 type Carried = nothing | unknown | known(Text)
@@ -382,8 +379,7 @@ fn question_of(catalog: Catalog, listing: Listing) -> Question {
 
   Question {
     combination: combination_of(listing),
-    title: catalog.name_in(listing.title),
-    several_names: listing.several_names,
+    names: listing.title.family_names(catalog),
     barcode,
   }
 }

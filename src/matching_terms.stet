@@ -235,8 +235,7 @@ spec fn Question.is_of(self, catalog: Catalog, listing: Listing) -> Bool {
   @combination.page == listing.page
     and @combination.color == listing.options.color.key
     and @combination.size == listing.options.size.key
-    and @title == (if catalog.names_a_family(listing.title) { listing.title?.key } else { none })
-    and @several_names == listing.several_names
+    and @names == (if listing.title.names_a_family(catalog) { listing.title.names } else { [] })
     and match @barcode {
       :nothing => listing.barcode is none
       :unknown => listing.barcode is some(listed)

@@ -8,9 +8,6 @@ pub fn Name.new(text: Str) -> Name { Name { text: unicode.trim(text), key: key_o
 
 pub fn Name.is_same(self, other: Name) -> Bool { @key == other.key }
 
-// The result is still shown as this name was written.
-pub fn Name.counted_as(self, other: Name) -> Name { Name { text: @text, key: other.key } }
-
 // Whether each of the text's letters i, ı, İ and I has a dot, in order.
 spec fn dots_of(text: [u8]) -> [Bool] {
   utf8_chars(text).filter(code => is_dotted(code) or is_dotless(code)).map(code => is_dotted(code))

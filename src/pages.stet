@@ -10,10 +10,9 @@ pub type Layout {
   pub readonly residents: Map<Text, Set<FamilyId>>,
   // The pages that are for each family. Several mean a split.
   pub readonly homes: SideTable<FamilyId, List<Text>>,
-  // The residents again, by their page and the key of their name.
-  by_name: Map<(Text, Text), Set<FamilyId>>,
-  // Those that have any of a title's several names, for each listing that no barcode identifies.
-  by_names: Map<(Text, List<Text>), Set<FamilyId>>,
+  // The residents that have one of a title's names, by the page and those names. It covers each
+  // listing that no barcode identifies.
+  named: Map<(Text, List<Text>), Set<FamilyId>>,
 }
   claim lists_homes(@homes, @residents)
 
@@ -43,11 +42,11 @@ spec fn lists_homes(
 // Whether the title is the family's name, even if another family has it too. One that's no family's
 // name, and isn't empty, stands for that of the family that the listing's barcode identifies.
 spec fn counts_for(catalog: Catalog, listing: Listing, family: FamilyId) -> Bool {
-  if catalog.names_a_family(listing.title) { return catalog.has_name(family, listing.title) }
-  title = listing.title else return false
+  name = listing.title.only_name()
+  if catalog.names_a_family(name) { return catalog.has_name(family, name) }
   id = catalog.identify(listing.barcode) else return false
   variant = catalog.variants.get(Int(id)) else return false
-  title.key != "" and are_namesakes(catalog, family, variant.family)
+  listing.title.text != "" and are_namesakes(catalog, family, variant.family)
 }
 
 spec fn title_count(catalog: Catalog, listings: [Listing], page: Str, family: FamilyId) -> Int {
@@ -57,7 +56,7 @@ spec fn title_count(catalog: Catalog, listings: [Listing], page: Str, family: Fa
 // A page's titles are only compared if one of them names a family.
 spec fn goes_by_titles(catalog: Catalog, listings: [Listing], page: Str) -> Bool {
   any listing in listings {
-    listing.page == page and catalog.names_a_family(listing.title)
+    listing.page == page and catalog.names_a_family(listing.title.only_name())
   }
 }
 
@@ -81,13 +80,13 @@ spec fn variant_count(catalog: Catalog, listings: [Listing], page: Str, family: 
 }
 
 spec fn are_namesakes(catalog: Catalog, a: FamilyId, b: FamilyId) -> Bool {
-  catalog.has_name(a, catalog.families.get(Int(b))?.name)
+  catalog.has_name(a, catalog.families.get(Int(b))?.name.key)
 }
 
 // Whether a barcode on the page is the family's, or a title there names it and no other.
 spec fn is_there(catalog: Catalog, listings: [Listing], page: Str, family: FamilyId) -> Bool {
   variant_count(catalog, listings, page, family) > 0 or any listing in listings {
-    listing.page == page and catalog.family_named(listing.title) == family
+    listing.page == page and catalog.family_named(listing.title.only_name()) == family
   }
 }
 
@@ -171,8 +170,8 @@ pub fn Layout.new(catalog: Catalog, market: Market) -> Layout {
   }
 
   homes = homes_of(catalog, residents)
-  by_name = by_name_of(catalog, residents)
-  Layout { residents, homes, by_name, by_names: by_names_of(catalog, market, by_name) }
+  named = named_by_titles(catalog, market, residents)
+  Layout { residents, homes, named }
 }
 
 fn Page.residents(
@@ -237,16 +236,46 @@ fn homes_of(
   homes
 }
 
-fn by_name_of(
+fn named_by_titles(
+  catalog: Catalog,
+  market: Market,
+  residents: Map<Text, Set<FamilyId>>,
+) -> Map<(Text, List<Text>), Set<FamilyId>> {
+  claim lists_named(result, catalog, residents)
+
+  by_name = residents_by_name(catalog, residents)
+  var named = Map<(Text, List<Text>), Set<FamilyId>>()
+  for listing in market.listings {
+    names = listing.title.family_names(catalog)
+    if names.is_empty() or catalog.identify(listing.barcode) is not none { continue }
+    key = (copy listing.page, copy names)
+    if named.has(key) { continue }
+    var families = Set<FamilyId>()
+    for at, name in names {
+      invariant every id: FamilyId {
+        families.has(id) == any done in names[..at] { is_filed(by_name, listing.page, done, id) }
+      }
+
+      if by_name.get((copy listing.page, copy name)) is some(found) { families.extend(found) }
+    }
+
+    named[key] = families
+  }
+
+  named
+}
+
+// The key is a page and a name.
+fn residents_by_name(
   catalog: Catalog,
   residents: Map<Text, Set<FamilyId>>,
-) -> Map<(Text, Text), Set<FamilyId>> {
+) -> Map<(Text, Text), List<FamilyId>> {
   claim every page: Text, name: Text, id: FamilyId {
     is_filed(result, page, name, id)
       == (holds(residents, page, id) and is_name_of(catalog, name, id))
   }
 
-  var by_name = Map<(Text, Text), Set<FamilyId>>()
+  var by_name = Map<(Text, Text), List<FamilyId>>()
   for code, families in residents {
     invariant every page: Text, name: Text, id: FamilyId {
       is_filed(by_name, page, name, id)
@@ -265,42 +294,11 @@ fn by_name_of(
       }
 
       key = (copy code, copy catalog.families[family].name.key)
-      by_name.get_or_insert(key, Set()).add(family)
+      by_name.get_or_insert(key, []).push(family)
     }
   }
 
   by_name
-}
-
-fn by_names_of(
-  catalog: Catalog,
-  market: Market,
-  by_name: Map<(Text, Text), Set<FamilyId>>,
-) -> Map<(Text, List<Text>), Set<FamilyId>> {
-  claim joins_names(result, by_name)
-
-  var by_names = Map<(Text, List<Text>), Set<FamilyId>>()
-  for listing in market.listings {
-    if listing.several_names.is_empty() or catalog.identify(listing.barcode) is not none {
-      continue
-    }
-
-    key = (copy listing.page, copy listing.several_names)
-    if by_names.has(key) { continue }
-    var families = Set<FamilyId>()
-    for at, name in listing.several_names {
-      invariant every id: FamilyId {
-        families.has(id)
-          == any done in listing.several_names[..at] { is_filed(by_name, listing.page, done, id) }
-      }
-
-      if by_name.get((copy listing.page, copy name)) is some(named) { families.add_all(named) }
-    }
-
-    by_names[key] = families
-  }
-
-  by_names
 }
 
 pub spec fn Layout.places(self, page: Str, family: FamilyId) -> Bool {
@@ -319,7 +317,7 @@ pub fn Layout.is_home(self, page: Str, family: FamilyId) -> Bool { @residents[pa
 
 // Whether the listing's page is for the family, and its title doesn't name another.
 pub spec fn Layout.may_mean(self, catalog: Catalog, listing: Listing, family: FamilyId) -> Bool {
-  @places(listing.page, family) and not listing.names_another(catalog, family)
+  @places(listing.page, family) and not listing.title.names_another(catalog, family)
 }
 
 // The families that a listing may be of, if no barcode identifies it. A title that names
@@ -331,12 +329,9 @@ pub fn Layout.families_for(self, catalog: Catalog, listing: Listing) -> read Set
     }
   }
 
-  if catalog.name_in(listing.title) is some(name) {
-    return @by_name.get((copy listing.page, copy name))
-  }
-
-  if listing.several_names.is_empty() { return @residents[listing.page] }
-  families = @by_names[(copy listing.page, copy listing.several_names)]
+  names = listing.title.family_names(catalog)
+  if names.is_empty() { return @residents[listing.page] }
+  families = @named[(copy listing.page, copy names)]
   if families.is_empty() { none } else { families }
 }
 
@@ -373,9 +368,9 @@ fn survey(catalog: Catalog, market: Market) -> Map<Text, Page> {
 fn Page.add(edit self, catalog: Catalog, listing: Listing) {
   claim @follows(old self, catalog, listing)
 
-  if catalog.name_in(listing.title) is not none { @goes_by_titles = true }
+  if catalog.knows_name(listing.title.only_name()) { @goes_by_titles = true }
   if counted_name(catalog, listing) is some(name) { @titles.get_or_insert(name, 0) += 1 }
-  if catalog.family_named(listing.title) is some(family) {
+  if catalog.family_named(listing.title.only_name()) is some(family) {
     _ = @families.get_or_insert(family, Set())
   }
 
@@ -394,8 +389,8 @@ fn counted_name(catalog: Catalog, listing: Listing) -> Str? {
     any family: FamilyId { is_name_of(catalog, key, family) }
   }
 
-  if catalog.name_in(listing.title) is some(name) { return name }
-  if (try listing.title).key.is_empty() { return none }
+  if listing.title.only_name() is some(name) and catalog.knows_name(name) { return name }
+  if listing.title.text.is_empty() { return none }
   variant = catalog.variants[try catalog.identify(listing.barcode)]
   catalog.families[variant.family].name.key
 }

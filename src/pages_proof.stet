@@ -7,7 +7,7 @@ spec fn is_name_of(catalog: Catalog, key: Str, family: FamilyId) -> Bool {
 }
 
 spec fn is_filed(
-  by_name: Map<(Text, Text), Set<FamilyId>>,
+  by_name: Map<(Text, Text), List<FamilyId>>,
   page: Text,
   name: Text,
   family: FamilyId,
@@ -15,27 +15,21 @@ spec fn is_filed(
   by_name.get((page, name)) is some(families) and families.has(family)
 }
 
-// Whether each list of names has just the families that are filed under one of them on its page.
-spec fn joins_names(
-  by_names: Map<(Text, List<Text>), Set<FamilyId>>,
-  by_name: Map<(Text, Text), Set<FamilyId>>,
+// Whether each list of names has just its page's residents that have one of them.
+spec fn lists_named(
+  named: Map<(Text, List<Text>), Set<FamilyId>>,
+  catalog: Catalog,
+  residents: Map<Text, Set<FamilyId>>,
 ) -> Bool {
-  every key, families in by_names {
+  every key, families in named {
     every id: FamilyId {
-      families.has(id) == any name in key.1 { is_filed(by_name, key.0, name, id) }
+      families.has(id) == (holds(residents, key.0, id) and catalog.is_among(id, key.1))
     }
   }
 }
 
 pub spec fn Layout.has_names_of(self, catalog: Catalog) -> Bool {
-  (every page: Text, name: Text, id: FamilyId {
-    is_filed(@by_name, page, name, id) == (@places(page, id) and is_name_of(catalog, name, id))
-  })
-    and every key, families in @by_names {
-      every id: FamilyId {
-        families.has(id) == (@places(key.0, id) and catalog.is_among(id, key.1))
-      }
-    }
+  lists_named(@named, catalog, @residents)
 }
 
 spec fn Page.titles_for(self, catalog: Catalog, family: FamilyId) -> Int {
@@ -89,7 +83,8 @@ spec fn has_listed_variants(pages: Map<Text, Page>, catalog: Catalog, listings: 
 spec fn Page.follows(self, earlier: Page, catalog: Catalog, listing: Listing) -> Bool {
   identified = catalog.identify(listing.barcode)
   (if earlier.has_known_titles(catalog) { @has_known_titles(catalog) })
-    and @goes_by_titles == (earlier.goes_by_titles or catalog.names_a_family(listing.title))
+    and @goes_by_titles
+      == (earlier.goes_by_titles or catalog.names_a_family(listing.title.only_name()))
     and every family: FamilyId {
       own = if identified is some(id) and catalog.variants.get(Int(id))?.family == family {
         identified
@@ -97,7 +92,7 @@ spec fn Page.follows(self, earlier: Page, catalog: Catalog, listing: Listing) ->
         none
       }
 
-      is_named = catalog.family_named(listing.title) == family
+      is_named = catalog.family_named(listing.title.only_name()) == family
       is_new = own is some(id) and not earlier.has_variant(family, id)
       @titles_for(catalog, family)
           == earlier.titles_for(catalog, family) + Int(counts_for(catalog, listing, family))
@@ -145,7 +140,7 @@ proof fn survey_grows(
   prove every code: Text {
     goes_by_titles(catalog, listings, code)
       == (goes_by_titles(catalog, earlier, code)
-        or code == last.page and catalog.names_a_family(last.title))
+        or code == last.page and catalog.names_a_family(last.title.only_name()))
   }
 
   prove every code: Text, family: FamilyId {

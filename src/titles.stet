@@ -1,44 +1,43 @@
 // Finds a family's name in a longer title, such as "Erkek Oxford Gömlek".
 import unicode
 import ./catalog { Catalog, FamilyId }
-import ./market { Listing, Market }
-import ./names { Name }
+import ./market { Listing, Market, Title }
 
 part titles_proof
 
-// Has each title that holds one family's name count as just that name, and notes the names in one
-// that holds several. A title keeps its text, for the findings that quote it.
+// Has each title that holds any families' names count as just those. A title keeps its text, for
+// the findings that quote it.
 pub fn read_long_titles(edit market: Market, catalog: Catalog) {
   claim market.listings.size == (old market).listings.size
   claim every at, listing in (old market).listings {
-    is_read_as(catalog, listing, market.listings[at])
+    title = market.listings[at].title
+    market.listings[at] == Listing { ..listing, title }
+      and is_read_as(catalog, listing.title, title)
   }
 
   // A name is never found inside a longer word or number.
   claim every at, listing in (old market).listings {
-    if listing.title is some(written) and market.listings[at].title is some(title) {
-      title == written or has_on_its_own(letters_of(written), letters_of(title))
-    }
+    stand_on_their_own(market.listings[at].title.names, listing.title)
   }
 
   // A title that's just a family's name keeps it, whatever other names are in that one.
   claim every at, listing in (old market).listings {
-    if listing.title is some(written) and catalog.names_a_family(written) {
-      market.listings[at].title is some(title) and letters_of(title) == letters_of(written)
+    if catalog.names_a_family(listing.title.only_name()) {
+      market.listings[at].title == listing.title
     }
   }
 
   names = FamilyNames(catalog)
-  for edit listing in market.listings { names.read(edit listing) }
+  for edit listing in market.listings { names.read(edit listing.title) }
 }
 
 // A title is only looked up in pieces as long as some name, so more families don't slow that down.
 type FamilyNames { catalog: read Catalog, by_letters: Map<List<Char>, FamilyId>, sizes: List<Size> }
   claim @sizes.is_sorted()
-  claim every family in @catalog.families { @by_letters.has(letters_of(family.name)) }
+  claim every family in @catalog.families { @by_letters.has(letters_of(family.name.key)) }
   claim every letters, id in @by_letters {
     @catalog.families.get(Int(id)) is some(family)
-      and letters_of(family.name) == letters
+      and letters_of(family.name.key) == letters
       and @sizes.has(letters.size)
   }
 
@@ -55,50 +54,44 @@ fn FamilyNames.new(catalog: Catalog) -> FamilyNames {
   FamilyNames { catalog, by_letters, sizes: sizes.keys().sorted() }
 }
 
-fn FamilyNames.read(self, edit listing: Listing) {
-  claim is_read_as(@catalog, old listing, listing)
-  claim if (old listing).title is some(whole) and @catalog.names_a_family(whole) {
-    listing.title is some(title) and letters_of(title) == letters_of(whole)
-  }
+fn FamilyNames.read(self, edit title: Title) {
+  claim is_read_as(@catalog, old title, title)
+  claim stand_on_their_own(title.names, old title)
+  claim if @catalog.names_a_family((old title).only_name()) { title == old title }
 
-  title = listing.title else return
-  letters = title.key.char_list()
+  whole = title.only_name() else return
+  letters = whole.char_list()
   found = @find(letters)
   prove every id in found {
-    @by_letters.get(letters_of(@catalog.families[id].name)) == id
+    @by_letters.get(letters_of(@catalog.families[id].name.key)) == id
   }
 
   prove every family in @catalog.families {
-    counts_in(@catalog, letters, letters_of(family.name))
-      == found.has(@by_letters[letters_of(family.name)])
+    counts_in(@catalog, letters, letters_of(family.name.key))
+      == found.has(@by_letters[letters_of(family.name.key)])
   }
 
-  if found.size == 1 {
-    prove every id in found { id == found.key_at(0) }
-    prove is_only_name(@catalog, letters, letters_of(@catalog.families[found.key_at(0)].name))
-    prove if @catalog.names_a_family(title) { counts_at(@catalog, letters, 0, letters.size) }
-    listing.title = title.counted_as(@catalog.families[found.key_at(0)].name)
-  } else {
-    prove if found.size > 1 {
-      found.key_at(0) != found.key_at(1)
-        and found.has(found.key_at(0))
-        and found.has(found.key_at(1))
-    }
-
-    prove every family in @catalog.families {
-      not is_only_name(@catalog, letters, letters_of(family.name))
-    }
-
-    listing.several_names = found.map(id => copy @catalog.families[id].name.key)
-    prove every family in @catalog.families {
-      listing.several_names.has(family.name.key) == found.has(@by_letters[letters_of(family.name)])
-    } by {
-      same_letters_same_key(
-        family.name,
-        @catalog.families[@by_letters[letters_of(family.name)]].name,
-      )
-    }
+  if found.is_empty() { return }
+  names = found.map(id => copy @catalog.families[id].name.key)
+  prove every family in @catalog.families {
+    names.has(family.name.key) == found.has(@by_letters[letters_of(family.name.key)])
+  } by {
+    same_letters_same_key(
+      family.name.key,
+      @catalog.families[@by_letters[letters_of(family.name.key)]].name.key,
+    )
   }
+
+  prove found.has(found.key_at(0))
+  prove names.all_distinct(name => name)
+  prove every name in names { @catalog.names_a_family(name) }
+  prove every name in names { counts_in(@catalog, letters, letters_of(name)) }
+  prove every name in names { has_on_its_own(letters, letters_of(name)) } by {
+    counted_name_is_on_its_own(@catalog, letters, letters_of(name))
+  }
+
+  proof whole_name_is_the_only_one(@catalog, whole, names)
+  title.names = names
 }
 
 // A family for each of the title's names, not counting any that lies within a longer one.

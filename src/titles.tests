@@ -1,5 +1,6 @@
 import random { Rng }
 import ./model { names_in }
+import ./names { key_of }
 import ./shop { Shop, seller_headings }
 
 fn catalog_of(families: [Str]) -> Catalog {
@@ -10,7 +11,7 @@ fn catalog_of(families: [Str]) -> Catalog {
 
 fn found_in(title: Str, families: [Str]) -> List<Text> {
   catalog = catalog_of(families)
-  found = FamilyNames(catalog).find(Name(title).key.char_list())
+  found = FamilyNames(catalog).find(key_of(title).char_list())
   found.map(id => copy catalog.families[id].name.text)
 }
 
@@ -58,7 +59,7 @@ test "a name may be repeated, or shared by several families" {
   expect found_in("Oxford Gömlek (OXFORD)", nested) == ["Oxford"]
   var example = Shop.titled("A,Oxford,Gömlek,,,\nB,OXFORD,Ayakkabı,,,", "L,P,Erkek Oxford,,,")
   read_long_titles(edit example.market, example.catalog)
-  expect example.market.listings[0].title?.key == "oxford"
+  expect example.market.listings[0].title.names == ["oxford"]
 }
 
 test "each of a title's names is found once" {

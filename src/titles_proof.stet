@@ -1,12 +1,12 @@
 // The terms that the claims on long titles are written in. None of the code calls them.
 part of titles
 
-spec fn letters_of(name: Name) -> [Char] { name.key.chars.remaining() }
+spec fn letters_of(key: Str) -> [Char] { key.chars.remaining() }
 
-proof fn same_letters_same_key(a: Name, b: Name) {
-  claim (letters_of(a) == letters_of(b)) == (a.key == b.key)
+proof fn same_letters_same_key(a: Str, b: Str) {
+  claim (letters_of(a) == letters_of(b)) == (a == b)
 
-  utf8_back(a.key, b.key)
+  utf8_back(a, b)
 }
 
 // Whether the character is a letter or a number, or is an accent or a soft hyphen that follows one.
@@ -21,7 +21,7 @@ spec fn is_in_word(title: [Char], at: Int) -> Bool {
 }
 
 spec fn is_a_name(catalog: Catalog, letters: [Char]) -> Bool {
-  any family in catalog.families { letters_of(family.name) == letters }
+  any family in catalog.families { letters_of(family.name.key) == letters }
 }
 
 // Whether this part of the title is a family's name, and stands on its own.
@@ -41,39 +41,27 @@ spec fn counts_at(catalog: Catalog, title: [Char], start: Int, end: Int) -> Bool
   }
 }
 
-// Whether the name counts somewhere in the title, and no other does.
-spec fn is_only_name(catalog: Catalog, title: [Char], name: [Char]) -> Bool {
-  (any start: Int, end: Int { counts_at(catalog, title, start, end) })
-    and every start: Int, end: Int {
-      if counts_at(catalog, title, start, end) { title[start..end] == name }
-    }
-}
-
 spec fn counts_in(catalog: Catalog, title: [Char], name: [Char]) -> Bool {
   any start: Int, end: Int {
     counts_at(catalog, title, start, end) and title[start..end] == name
   }
 }
 
-// Whether the later listing's title counts as the earlier one's only name. For want of one, it's
-// left alone, and just the names that count in it are noted. Nothing else is changed.
-spec fn is_read_as(catalog: Catalog, earlier: Listing, later: Listing) -> Bool {
-  written = earlier.title else return later == earlier
-  title = later.title else return false
-  letters = letters_of(written)
-  later == Listing { ..earlier, title }
-      and title.text == written.text
-      and catalog.names_a_family(title)
-      and is_only_name(catalog, letters, letters_of(title))
-    or later == Listing { ..earlier, several_names: later.several_names }
-      and (every key in later.several_names {
-        any family in catalog.families { family.name.key == key }
-      })
-      and every family in catalog.families {
-        not is_only_name(catalog, letters, letters_of(family.name))
-          and later.several_names.has(family.name.key)
-            == counts_in(catalog, letters, letters_of(family.name))
-      }
+// Whether the later title has the earlier one's text, and counts as just the names that count in
+// it, each once. For want of any, it's left alone.
+spec fn is_read_as(catalog: Catalog, earlier: Title, later: Title) -> Bool {
+  [whole] = earlier.names else return later == earlier
+  letters = letters_of(whole)
+  if not any start: Int, end: Int { counts_at(catalog, letters, start, end) } {
+    return later == earlier
+  }
+
+  later.text == earlier.text
+    and later.names.all_distinct(name => name)
+    and (every name in later.names { catalog.names_a_family(name) })
+    and every family in catalog.families {
+      later.names.has(family.name.key) == counts_in(catalog, letters, letters_of(family.name.key))
+    }
 }
 
 spec fn is_plain_letter(letter: Char?) -> Bool {
@@ -90,6 +78,34 @@ spec fn has_on_its_own(text: [Char], part: [Char]) -> Bool {
   }
 }
 
+// Whether each name is all of the title, or is on its own in it.
+spec fn stand_on_their_own(names: [Text], title: Title) -> Bool {
+  every name in names {
+    title.names.has(name)
+      or title.names is [whole] and has_on_its_own(letters_of(whole), letters_of(name))
+  }
+}
+
+proof fn counted_name_is_on_its_own(catalog: Catalog, title: [Char], name: [Char]) {
+  require counts_in(catalog, title, name)
+
+  claim has_on_its_own(title, name)
+}
+
+proof fn whole_name_is_the_only_one(catalog: Catalog, whole: Str, names: [Text]) {
+  require names.size > 0, names.all_distinct(name => name)
+  require every name in names { counts_in(catalog, letters_of(whole), letters_of(name)) }
+
+  claim if catalog.names_a_family(whole) { names.size == 1 and names[0] == whole }
+
+  if catalog.names_a_family(whole) {
+    prove counts_in(catalog, letters_of(whole), letters_of(names[0]))
+    prove counts_at(catalog, letters_of(whole), 0, letters_of(whole).size)
+    prove every name in names { name == whole } by { same_letters_same_key(name, whole) }
+    prove if names.size > 1 { names[0] != names[1] }
+  }
+}
+
 spec fn marks_words(in_word: [Bool], title: [Char]) -> Bool {
   in_word.size == title.size
     and every at, is_marked in in_word { is_marked == is_in_word(title, at) }
@@ -98,27 +114,16 @@ spec fn marks_words(in_word: [Bool], title: [Char]) -> Bool {
 // A title that has any names rules out just the families of other names, however many it has.
 pub proof fn names_limit_the_families(
   catalog: Catalog,
-  earlier: Listing,
-  later: Listing,
+  earlier: Title,
+  later: Title,
   id: FamilyId,
 ) {
-  require is_read_as(catalog, earlier, later), earlier.several_names.is_empty()
-  require 0 <= Int(id) < catalog.families.size
+  require is_read_as(catalog, earlier, later), 0 <= Int(id) < catalog.families.size
 
-  claim if earlier.title is some(written) and any family in catalog.families {
-    counts_in(catalog, letters_of(written), letters_of(family.name))
+  claim if earlier.names is [whole] and any family in catalog.families {
+    counts_in(catalog, letters_of(whole), letters_of(family.name.key))
   } {
     later.names_another(catalog, id)
-      == not counts_in(catalog, letters_of(written), letters_of(catalog.families[id].name))
-  }
-
-  prove every a: Name, b: Name { (letters_of(a) == letters_of(b)) == (a.key == b.key) } by {
-    same_letters_same_key(a, b)
-  }
-
-  if earlier.title is some(written)
-      and catalog.names_a_family(written)
-      and letters_of(written).size > 0 {
-    prove counts_at(catalog, letters_of(written), 0, letters_of(written).size)
+      == not counts_in(catalog, letters_of(whole), letters_of(catalog.families[id].name.key))
   }
 }
