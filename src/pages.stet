@@ -256,7 +256,7 @@ fn named_by_titles(
         families.has(id) == any done in names[..at] { is_filed(by_name, listing.page, done, id) }
       }
 
-      if by_name.get((copy listing.page, copy name)) is some(found) { families.extend(found) }
+      if by_name.get((listing.page, name)) is some(found) { families.extend(found) }
     }
 
     named[key] = families
@@ -269,13 +269,13 @@ fn named_by_titles(
 fn residents_by_name(
   catalog: Catalog,
   residents: Map<Text, Set<FamilyId>>,
-) -> Map<(Text, Text), List<FamilyId>> {
+) -> Map<(Str, Str), List<FamilyId>> {
   claim every page: Text, name: Text, id: FamilyId {
     is_filed(result, page, name, id)
       == (holds(residents, page, id) and is_name_of(catalog, name, id))
   }
 
-  var by_name = Map<(Text, Text), List<FamilyId>>()
+  var by_name = Map<(Str, Str), List<FamilyId>>()
   for code, families in residents {
     invariant every page: Text, name: Text, id: FamilyId {
       is_filed(by_name, page, name, id)
@@ -293,8 +293,7 @@ fn residents_by_name(
               and is_name_of(catalog, name, id))
       }
 
-      key = (copy code, copy catalog.families[family].name.key)
-      by_name.get_or_insert(key, []).push(family)
+      by_name.get_or_insert((code, catalog.families[family].name.key), []).push(family)
     }
   }
 

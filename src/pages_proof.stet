@@ -7,9 +7,9 @@ spec fn is_name_of(catalog: Catalog, key: Str, family: FamilyId) -> Bool {
 }
 
 spec fn is_filed(
-  by_name: Map<(Text, Text), List<FamilyId>>,
-  page: Text,
-  name: Text,
+  by_name: Map<(Str, Str), List<FamilyId>>,
+  page: Str,
+  name: Str,
   family: FamilyId,
 ) -> Bool {
   by_name.get((page, name)) is some(families) and families.has(family)
