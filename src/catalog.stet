@@ -128,7 +128,7 @@ pub type Catalog {
       }
   }
 
-spec fn is_rising(ids: [VariantId]) -> Bool {
+pub spec fn is_rising(ids: [VariantId]) -> Bool {
   every later in 0..ids.size {
     every earlier in 0..later { ids[earlier] < ids[later] }
   }

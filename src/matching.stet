@@ -1,11 +1,11 @@
 // Decides which variant each listing offers.
-import ./catalog { Catalog, Family, FamilyId, Variant, VariantId }
+import ./catalog { Catalog, Family, FamilyId, Variant, VariantId, is_rising }
 import ./color_index { ColorIndex }
 import ./colors { colors_ignore_order }
 import ./evidence { Reading, Sighting, is_attested, lesson_of, lessons, lessons_ignore_order }
 import ./given { gives, is_for }
 import ./given_sizes { still_odd_ignores_order }
-import ./glossary { Glossary, sellers_rows_ignore_order }
+import ./glossary { Glossary, Translation, sellers_rows_ignore_order }
 import ./market { Listing, Market }
 import ./options { Option, Options }
 import ./outcomes { Combination, Outcome, combination_of, settle }
@@ -13,7 +13,7 @@ import ./pages { Layout, may_be_on, pages_ignore_order }
 import ./sizes { in_category, only_own_category_is_read, sizes_ignore_order }
 import ./translations { TranslationRow }
 
-part matching_terms, matching_proof
+part matching_options, matching_terms, matching_proof
 
 // There's an outcome for each listing, in the same order.
 pub data Reconciliation { layout: Layout, glossary: Glossary, outcomes: List<Outcome> }
@@ -360,228 +360,4 @@ fn propose(
   }
 
   :matched(id)
-}
-
-// All that `by_options` goes by. Of a title, that's only the families' names that it has.
-data Question { combination: Combination, names: List<Text>, barcode: Carried }
-
-// Any barcode that the seller doesn't know fits the same variants. A known one is held by its key.
-type Carried = nothing | unknown | known(Text)
-
-fn question_of(catalog: Catalog, listing: Listing) -> Question {
-  claim result.is_of(catalog, listing)
-
-  barcode = match listing.barcode {
-    none => Carried.nothing
-    some(listed) if catalog.with_barcode(listed).is_empty() => :unknown
-    some(listed) => :known(listed.key)
-  }
-
-  Question {
-    combination: combination_of(listing),
-    names: listing.title.family_names(catalog),
-    barcode,
-  }
-}
-
-// Each question is answered once, since that can take a look at every family that has its color.
-fn answer_all(
-  catalog: Catalog,
-  layout: Layout,
-  glossary: Glossary,
-  listings: [Listing],
-) -> Map<Question, Outcome> {
-  proved require layout.has_names_of(catalog)
-
-  claim are_safe(catalog, layout, glossary, result)
-  claim are_answers(catalog, layout, glossary, result)
-
-  index = ColorIndex(catalog, glossary.colors, glossary.given)
-  var answers = Map<Question, Outcome>()
-  for listing in listings {
-    invariant are_safe(catalog, layout, glossary, answers)
-
-    if catalog.identify(listing.barcode) is not none { continue }
-    question = question_of(catalog, listing)
-    if answers.has(question) { continue }
-    outcome = by_options(catalog, layout, glossary, index, listing)
-    prove every other: Listing {
-      if question.is_of(catalog, other) { is_answer(catalog, layout, glossary, other, outcome) }
-    } by {
-      if question.is_of(catalog, other) {
-        answer_is_shared(catalog, layout, glossary, question, listing, other, outcome)
-      }
-    }
-
-    answers[question] = outcome
-  }
-
-  answers
-}
-
-// Matches a listing that no barcode identifies, if just one variant on its page could be meant.
-fn by_options(
-  catalog: Catalog,
-  layout: Layout,
-  glossary: Glossary,
-  index: ColorIndex,
-  listing: Listing,
-) -> Outcome {
-  proved require layout.has_names_of(catalog),
-    index.covers(catalog, glossary.colors, glossary.given)
-
-  claim result is not :wrong_page(_) | :wrong_option(_)
-  claim if result is :matched(id) { may_carry_barcode(catalog, id, listing) }
-  claim if result is :matched(id) { size_is_known(catalog, glossary, listing, id) }
-  claim if result is :matched(id) { not is_said_otherwise(catalog, glossary, listing, id) }
-  claim if result is :matched(id) {
-    layout.may_mean(catalog, listing, catalog.variants[id].family)
-  }
-
-  claim if result is :matched(id) { fits_alone(catalog, layout, glossary, listing, id) }
-  claim every id: VariantId {
-    if all_can_read(catalog, layout, glossary, listing)
-        and fits_alone(catalog, layout, glossary, listing, id) {
-      result == :matched(id)
-    }
-  }
-
-  claim every id: VariantId {
-    (result == :matched(id)) == is_only_choice(catalog, layout, glossary, listing, id)
-  }
-
-  families = layout.families_for(catalog, listing) else return :stray_title
-  var possible: VariantId? = none, ruled_out: VariantId? = none
-  var unread = List<(FamilyId, Reading)>(), reader_count = 0
-  readers = index.readers(listing.options.color, families.size)
-  asked = readers else families
-  prove every family in families {
-    if not asked.has(family) and 0 <= Int(family) < catalog.families.size {
-      glossary.infer(catalog, listing, family).color == :unknown
-    }
-  }
-
-  for family in asked {
-    invariant if possible is some(id) {
-      may_carry_barcode(catalog, id, listing)
-        and size_is_known(catalog, glossary, listing, id)
-        and not is_said_otherwise(catalog, glossary, listing, id)
-        and families.has(catalog.variants[id].family)
-    }
-
-    invariant every id: VariantId {
-      (possible == id)
-        == (fits(catalog, layout, glossary, listing, id)
-          and not _rest.has(catalog.variants[id].family))
-    }
-
-    invariant every other in families {
-      (asked.has(other)
-          and not _rest.has(other)
-          and meaning_for(catalog, glossary, listing, other) is none)
-        == any pair in unread { pair.0 == other }
-    }
-
-    invariant every pair in unread {
-      families.has(pair.0)
-        and 0 <= Int(pair.0) < catalog.families.size
-        and pair.1 == glossary.infer(catalog, listing, pair.0).color
-    }
-
-    if not families.has(family) { continue }
-    var translation = glossary.infer(catalog, listing, family)
-    if glossary.is_odd_page(catalog, listing, family) { translation.size = :disputed }
-    prove translation.options() == meaning_for(catalog, glossary, listing, family)
-    options = translation.options() else {
-      unread.push((family, translation.color))
-      continue
-    }
-
-    reader_count += 1
-    candidates = catalog.with_options(family, options)
-    spec before = possible
-    prove if before is some(id) {
-      fits(catalog, layout, glossary, listing, id) and catalog.variants[id].family != family
-    }
-
-    prove every id: VariantId {
-      (fits(catalog, layout, glossary, listing, id) and catalog.variants[id].family == family)
-        == (candidates.has(id) and may_carry_barcode(catalog, id, listing))
-    }
-
-    for at, id in candidates {
-      invariant every found: VariantId {
-        (possible == found)
-          == (before == found
-            or candidates[..at].has(found) and may_carry_barcode(catalog, found, listing))
-      }
-
-      invariant if possible is some(found) {
-        may_carry_barcode(catalog, found, listing)
-          and size_is_known(catalog, glossary, listing, found)
-          and not is_said_otherwise(catalog, glossary, listing, found)
-          and families.has(catalog.variants[found].family)
-      }
-
-      prove barcodes_agree(catalog, listing, catalog.variants[id])
-        == may_carry_barcode(catalog, id, listing)
-      if not barcodes_agree(catalog, listing, catalog.variants[id]) {
-        ruled_out = first_by_sku(catalog, ruled_out else id, id)
-      } else if possible is none {
-        possible = id
-      } else {
-        prove possible is some(first)
-          and first != id
-          and fits(catalog, layout, glossary, listing, first)
-        return :ambiguous
-      }
-    }
-  }
-
-  if possible is some(id) {
-    variant = catalog.variants[id]
-    has_rival = unread.any(((family, color)) => may_also_offer(catalog, family, color, variant))
-      or index.shortlist(families, variant.options.color).any(family => {
-        // A family that wasn't asked knows nothing of the color's label.
-        families.has(family)
-          and not asked.has(family)
-          and may_also_offer(catalog, family, :unknown, variant)
-      })
-
-    prove every pair in unread {
-      may_also_offer(catalog, pair.0, pair.1, variant)
-        == is_unread_rival(catalog, glossary, listing, pair.0, variant)
-    }
-
-    prove has_rival
-      == any family in families { is_unread_rival(catalog, glossary, listing, family, variant) }
-    return if has_rival { :ambiguous } else { :matched(id) }
-  }
-
-  if ruled_out is some(id) { return :wrong_barcode(id) }
-  if reader_count == families.size { :not_made } else { :unknown_options }
-}
-
-// Chooses one to name in the report, in a way that the order of the rows can't change.
-fn first_by_sku(catalog: Catalog, a: VariantId, b: VariantId) -> VariantId {
-  if catalog.variants[a].sku <= catalog.variants[b].sku { a } else { b }
-}
-
-// A marketplace may give a barcode of its own to a variant that has none.
-fn barcodes_agree(catalog: Catalog, listing: Listing, variant: Variant) -> Bool {
-  listed = listing.barcode else return true
-  own = variant.barcode else return catalog.with_barcode(listed).is_empty()
-  own.key == listed.key
-}
-
-// On a merged page, a family that hasn't learned a label isn't ruled out by that. The listing could
-// be its own, if it comes in the color that the label means to the other family.
-fn may_also_offer(catalog: Catalog, family: FamilyId, reading: Reading, variant: Variant) -> Bool {
-  color = match reading {
-    :means(known, _) => known
-    :unknown => variant.options.color
-    :disputed => return true
-  }
-
-  catalog.families[family].color_named(color) is not none
 }

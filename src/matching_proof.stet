@@ -1,5 +1,58 @@
-// Lemmas for the claims on matching.
+// Lemmas for the claims on matching, and the terms that only its proofs need.
 part of matching
+
+spec fn fits_among(
+  catalog: Catalog,
+  glossary: Glossary,
+  listing: Listing,
+  families: Set<FamilyId>,
+  asked: Set<FamilyId>,
+  id: VariantId,
+) -> Bool {
+  family = catalog.variants.get(Int(id))?.family else return false
+  families.has(family) and asked.has(family) and fits_labels(catalog, glossary, listing, id)
+}
+
+spec fn Fit.is_safe_among(
+  self,
+  catalog: Catalog,
+  glossary: Glossary,
+  listing: Listing,
+  families: Set<FamilyId>,
+) -> Bool {
+  :only(id) = self else return true
+  is_safe_match(catalog, glossary, listing, id) and families.has(catalog.variants[id].family)
+}
+
+// Whether the variant fitted already, or is a candidate that may carry the listing's barcode.
+spec fn Fit.fits_with(
+  self,
+  catalog: Catalog,
+  listing: Listing,
+  candidates: [VariantId],
+  id: VariantId,
+) -> Bool {
+  self == :only(id) or candidates.has(id) and may_carry_barcode(catalog, id, listing)
+}
+
+spec fn Search.has_unread(self, family: FamilyId) -> Bool {
+  any pair in @unread { pair.0 == family }
+}
+
+// Whether each unread family is one of these, and has its own reading of the listing's color.
+spec fn Search.has_colors_of(
+  self,
+  catalog: Catalog,
+  glossary: Glossary,
+  listing: Listing,
+  families: Set<FamilyId>,
+) -> Bool {
+  every pair in @unread {
+    families.has(pair.0)
+      and 0 <= Int(pair.0) < catalog.families.size
+      and pair.1 == glossary.infer(catalog, listing, pair.0).color
+  }
+}
 
 proof fn undisputed_labels_agree(
   catalog: Catalog,

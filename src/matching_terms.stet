@@ -145,7 +145,15 @@ fn meaning_for(
   glossary.infer(catalog, listing, family).options()
 }
 
-// Whether the variant fits the listing's page, title, labels and barcode.
+// Whether the variant fits the listing's labels and barcode.
+spec fn fits_labels(catalog: Catalog, glossary: Glossary, listing: Listing, id: VariantId) -> Bool {
+  variant = catalog.variants.get(Int(id)) else return false
+  meaning_for(catalog, glossary, listing, variant.family) is some(meant)
+    and variant.options.is_same(meant)
+    and may_carry_barcode(catalog, id, listing)
+}
+
+// Whether it fits the listing's page and title too.
 spec fn fits(
   catalog: Catalog,
   layout: Layout,
@@ -154,10 +162,7 @@ spec fn fits(
   id: VariantId,
 ) -> Bool {
   variant = catalog.variants.get(Int(id)) else return false
-  layout.may_mean(catalog, listing, variant.family)
-    and meaning_for(catalog, glossary, listing, variant.family) is some(meant)
-    and variant.options.is_same(meant)
-    and may_carry_barcode(catalog, id, listing)
+  layout.may_mean(catalog, listing, variant.family) and fits_labels(catalog, glossary, listing, id)
 }
 
 spec fn fits_alone(
@@ -257,9 +262,33 @@ spec fn is_answer(
   }
 }
 
-// Whether no answer goes against a barcode, a size, a given meaning, a page or a title, or has a
-// fault that takes a barcode. Unlike `are_answers`, this calls no code, so what rests on it needn't
-// assume that a call returns.
+// Whether the match goes against no barcode, size or given meaning. Unlike `fits`, this calls no
+// code, so what rests on it needn't assume that a call returns.
+spec fn is_safe_match(
+  catalog: Catalog,
+  glossary: Glossary,
+  listing: Listing,
+  id: VariantId,
+) -> Bool {
+  may_carry_barcode(catalog, id, listing)
+    and size_is_known(catalog, glossary, listing, id)
+    and not is_said_otherwise(catalog, glossary, listing, id)
+}
+
+// Whether the outcome is a safe match that the page and the title allow, or else a fault that a
+// listing can have without a barcode.
+spec fn is_safe(
+  catalog: Catalog,
+  layout: Layout,
+  glossary: Glossary,
+  listing: Listing,
+  outcome: Outcome,
+) -> Bool {
+  :matched(id) = outcome else return outcome is not :wrong_page(_) | :wrong_option(_)
+  is_safe_match(catalog, glossary, listing, id)
+    and layout.may_mean(catalog, listing, catalog.variants[id].family)
+}
+
 spec fn are_safe(
   catalog: Catalog,
   layout: Layout,
@@ -267,13 +296,8 @@ spec fn are_safe(
   answers: Map<Question, Outcome>,
 ) -> Bool {
   every question, outcome in answers {
-    (outcome is not :wrong_page(_) | :wrong_option(_)) and every listing: Listing {
-      if question.is_of(catalog, listing) and outcome is :matched(id) {
-        may_carry_barcode(catalog, id, listing)
-          and size_is_known(catalog, glossary, listing, id)
-          and not is_said_otherwise(catalog, glossary, listing, id)
-          and layout.may_mean(catalog, listing, catalog.variants[id].family)
-      }
+    every listing: Listing {
+      if question.is_of(catalog, listing) { is_safe(catalog, layout, glossary, listing, outcome) }
     }
   }
 }
