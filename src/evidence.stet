@@ -119,15 +119,22 @@ pub fn sightings_of(catalog: Catalog, market: Market, layout: Layout) -> List<Si
 // What a label means in the seller's words.
 pub type Reading = means(Name, Source) | disputed | unknown
 
-// Whose barcodes taught a meaning. With :spelling, the label is the seller's own word, and with
-// :given, the seller's translations say so.
-pub type Source = page | family | category | spelling | given
+// Where a meaning comes from. The first three say whose barcodes taught it.
+pub type Source =
+  | page
+  | family
+  | category
+  | spelling   // The label is the seller's own word.
+  | given      // The seller's translations say so.
+  | contested  // They say so, but the family's own barcodes settle the label as something else.
 
 pub fn Reading.value(self) -> Name? {
   if self is :means(value, _) { value } else { none }
 }
 
-pub fn Reading.is_given(self) -> Bool { self is :means(_, :given) }
+pub fn Reading.is_given(self) -> Bool { self is :means(_, :given | :contested) }
+
+pub fn Reading.is_contested(self) -> Bool { self is :means(_, :contested) }
 
 pub fn Reading.contradicts(self, real: Name) -> Bool {
   self is :means(value, _) and not value.is_same(real)

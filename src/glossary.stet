@@ -90,17 +90,6 @@ pub fn Glossary.translate(
   }
 }
 
-// The same, for a listing that has only its labels to go by. There a given meaning is in doubt if
-// the family's own barcodes settle the label as something else.
-pub fn Glossary.infer(self, catalog: Catalog, listing: Listing, family: FamilyId) -> Translation {
-  Translation { color, size } = @learned(catalog, listing, family)
-  own = catalog.families[family]
-  Translation {
-    color: weigh(@given.meaning(own, :color, listing.options.color), color),
-    size: weigh(@given.meaning(own, :size, listing.options.size), size),
-  }
-}
-
 // Whether the page seems to have other sizes than the family's, so that this listing's can't be
 // relied on. Given sizes only vouch for a listing whose own size is given.
 pub fn Glossary.is_odd_page(self, catalog: Catalog, listing: Listing, family: FamilyId) -> Bool {
@@ -110,13 +99,9 @@ pub fn Glossary.is_odd_page(self, catalog: Catalog, listing: Listing, family: Fa
 }
 
 fn given_or(given: Name?, take learned: Reading) -> Reading {
-  if given is some(value) { :means(value, :given) } else { learned }
-}
-
-fn weigh(given: Name?, take learned: Reading) -> Reading {
-  is_contested =
-    given is some(value) and learned is :means(_, :page | :family) and learned.contradicts(value)
-  if is_contested { :disputed } else { given_or(given, learned) }
+  value = given else return learned
+  is_contested = learned is :means(_, :page | :family) and learned.contradicts(value)
+  :means(value, if is_contested { :contested } else { :given })
 }
 
 fn Glossary.learned(self, catalog: Catalog, listing: Listing, family: FamilyId) -> Translation {

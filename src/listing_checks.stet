@@ -192,9 +192,8 @@ fn contested_label(
   family: FamilyId,
 ) -> Name? {
   meant = glossary.translate(catalog, listing, family)
-  inferred = glossary.infer(catalog, listing, family)
-  if meant.color != inferred.color { return listing.options.color }
-  if meant.size != inferred.size { listing.options.size } else { none }
+  if meant.color.is_contested() { return listing.options.color }
+  if meant.size.is_contested() { listing.options.size } else { none }
 }
 
 fn unread_part(catalog: Catalog, reconciled: Reconciliation, listing: Listing) -> Text {

@@ -271,15 +271,14 @@ pub proof fn rows_stay_where_they_are_given(
   require 0 <= Int(family) < catalog.families.size
 
   claim if reconcile(catalog, market, rows) returns done
-      and done.glossary.translate(catalog, listing, family) returns meant
-      and done.glossary.infer(catalog, listing, family) returns inferred {
+      and done.glossary.translate(catalog, listing, family) returns meant {
     Options { color, size } = listing.options
     (has_row(rows, catalog.families[family], :color, color.key)
         or meant.color == done.glossary.colors.read(catalog, listing.page, family, color)
-          and inferred.color == meant.color)
+          and not meant.color.is_given())
       and (has_row(rows, catalog.families[family], :size, size.key)
         or meant.size == done.glossary.sizes.read(catalog, family, size)
-          and inferred.size == meant.size)
+          and not meant.size.is_given())
   }
 
   if reconcile(catalog, market, rows) returns done {

@@ -78,7 +78,7 @@ fn by_options(
   asked = readers else families
   prove every family in families {
     if not asked.has(family) and 0 <= Int(family) < catalog.families.size {
-      glossary.infer(catalog, listing, family).color == :unknown
+      glossary.translate(catalog, listing, family).color == :unknown
     }
   }
 
@@ -157,9 +157,10 @@ fn Search.new(
     }
 
     if not families.has(family) { continue }
-    translation = reliable_translation(catalog, glossary, listing, family)
-    prove translation.options() == meaning_for(catalog, glossary, listing, family)
-    options = translation.options() else {
+    translation = glossary.translate(catalog, listing, family)
+    reliable = reliable_options(catalog, glossary, listing, family, translation)
+    prove reliable == meaning_for(catalog, glossary, listing, family)
+    options = reliable else {
       search.unread.push((family, translation.color))
       continue
     }
@@ -179,15 +180,18 @@ fn Search.new(
   search
 }
 
-fn reliable_translation(
+// With no barcode to bear it out, a label isn't relied on where the family's barcodes contest it,
+// nor a size on a page that seems to have others.
+fn reliable_options(
   catalog: Catalog,
   glossary: Glossary,
   listing: Listing,
   family: FamilyId,
-) -> Translation {
-  var translation = glossary.infer(catalog, listing, family)
-  if glossary.is_odd_page(catalog, listing, family) { translation.size = :disputed }
-  translation
+  translation: Translation,
+) -> Options? {
+  if translation.color.is_contested() or translation.size.is_contested() { return none }
+  if glossary.is_odd_page(catalog, listing, family) { return none }
+  translation.options()
 }
 
 // Which of the variants that a listing's labels mean also agree with its barcode.
@@ -271,9 +275,9 @@ fn has_unasked_rival(
 // be its own, if it comes in the color that the label means to the other family.
 fn may_also_offer(catalog: Catalog, family: FamilyId, reading: Reading, variant: Variant) -> Bool {
   color = match reading {
+    :disputed | :means(_, :contested) => return true
     :means(known, _) => known
     :unknown => variant.options.color
-    :disputed => return true
   }
 
   catalog.families[family].color_named(color) is not none

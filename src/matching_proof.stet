@@ -50,7 +50,7 @@ spec fn Search.has_colors_of(
   every pair in @unread {
     families.has(pair.0)
       and 0 <= Int(pair.0) < catalog.families.size
-      and pair.1 == glossary.infer(catalog, listing, pair.0).color
+      and pair.1 == glossary.translate(catalog, listing, pair.0).color
   }
 }
 
@@ -119,7 +119,6 @@ spec fn read_alike(
   family: FamilyId,
 ) -> Bool {
   first.translate(catalog, listing, family).is_like(second.translate(catalog, listing, family))
-    and first.infer(catalog, listing, family).is_like(second.infer(catalog, listing, family))
     and first.is_odd_page(catalog, listing, family) == second.is_odd_page(catalog, listing, family)
 }
 

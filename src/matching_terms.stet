@@ -142,7 +142,9 @@ fn meaning_for(
   family: FamilyId,
 ) -> Options? {
   if glossary.is_odd_page(catalog, listing, family) { return none }
-  glossary.infer(catalog, listing, family).options()
+  meant = glossary.translate(catalog, listing, family)
+  if meant.color is :means(_, :contested) or meant.size is :means(_, :contested) { return none }
+  meant.options()
 }
 
 // Whether the variant fits the listing's labels and barcode.
@@ -214,8 +216,8 @@ spec fn is_unread_rival(
 ) -> Bool {
   rival = catalog.families.get(Int(family)) else return false
   meaning_for(catalog, glossary, listing, family) is none
-    and match glossary.infer(catalog, listing, family).color {
-      :means(color, _) => rival.color_named(color) is not none
+    and match glossary.translate(catalog, listing, family).color {
+      :means(color, source) => source == :contested or rival.color_named(color) is not none
       :unknown => rival.color_named(variant.options.color) is not none
       :disputed => true
     }

@@ -79,6 +79,7 @@ pub fn of_options(catalog: Catalog, market: Market, reconciled: Reconciliation) 
       if outcome.variant() is none and reading is :means(..) { continue }
       (value, source): (Text, Text) = match reading {
         :means(value, :page) => (value.text, "page {listing.page}")
+        :means(value, :contested) => (value.text, "given")
         :means(value, source) => (value.text, source.name)
         :disputed | :unknown => ("", "unsettled")
       }
