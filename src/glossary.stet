@@ -3,15 +3,15 @@ import ./catalog { Catalog, Family, FamilyId, Variant }
 import ./colors { Colors, colors_ignore_order, credible_among }
 import ./evidence { Reading, Sighting, is_attested, lessons, sightings_of }
 import ./given { Given }
-import ./given_sizes { lists_still_odd, odd_despite_given }
 import ./market { Listing, Market }
 import ./names { Name }
 import ./options { Option, Options }
+import ./page_sizes { PageSizes }
 import ./pages { Layout }
 import ./sizes { Sizes, sizes_ignore_order }
 import ./translations { TranslationRow }
 
-pub data Glossary { colors: Colors, sizes: Sizes, given: Given, still_odd: Set<(Text, FamilyId)> }
+pub data Glossary { colors: Colors, sizes: Sizes, given: Given, page_sizes: PageSizes }
 
 pub spec fn Glossary.rests_on(self, sightings: [Sighting]) -> Bool {
   @colors.rest_on(sightings) and @sizes.follow(sightings)
@@ -31,8 +31,8 @@ pub spec fn Glossary.sellers_rows(
   rows.filter(row => not is_echo(catalog, @colors, @sizes, row))
 }
 
-pub spec fn Glossary.still_odd_is_of(self, catalog: Catalog, sightings: [Sighting]) -> Bool {
-  lists_still_odd(@still_odd, catalog, @sizes, @given, sightings)
+pub spec fn Glossary.has_page_sizes_of(self, catalog: Catalog, sightings: [Sighting]) -> Bool {
+  @page_sizes.is_of(catalog, @sizes, @given, sightings)
 }
 
 pub fn Glossary.learn(
@@ -44,7 +44,7 @@ pub fn Glossary.learn(
   proved require layout.is_of(catalog, market.listings)
 
   claim result.given.is_of(catalog, result.sellers_rows(catalog, rows))
-  claim result.still_odd_is_of(catalog, lessons(catalog, market.listings))
+  claim result.has_page_sizes_of(catalog, lessons(catalog, market.listings))
   claim result.sizes.is_learned_from(lessons(catalog, market.listings))
   claim result.rests_on(lessons(catalog, market.listings))
   claim result.is_tally_of(catalog, lessons(catalog, market.listings))
@@ -58,7 +58,7 @@ pub fn Glossary.learn(
   colors = Colors.learn(catalog, sightings)
   sizes = Sizes.learn(sightings)
   given = Given(catalog, rows.filter(row => not is_echo(catalog, colors, sizes, row)))
-  Glossary { colors, sizes, given, still_odd: odd_despite_given(catalog, sizes, given, sightings) }
+  Glossary { colors, sizes, given, page_sizes: PageSizes(catalog, sizes, given, sightings) }
 }
 
 // Whether `options` printed the row, and the exports still say the same. That isn't the seller's
@@ -88,14 +88,6 @@ pub fn Glossary.translate(
     color: given_or(@given.meaning(own, :color, listing.options.color), color),
     size: given_or(@given.meaning(own, :size, listing.options.size), size),
   }
-}
-
-// Whether the page seems to have other sizes than the family's, so that this listing's can't be
-// relied on. Given sizes only vouch for a listing whose own size is given.
-pub fn Glossary.is_odd_page(self, catalog: Catalog, listing: Listing, family: FamilyId) -> Bool {
-  if not @sizes.is_odd_page(catalog, listing.page, family) { return false }
-  @given.meaning(catalog.families[family], :size, listing.options.size) is none
-    or @still_odd.has((copy listing.page, family))
 }
 
 fn given_or(given: Name?, take learned: Reading) -> Reading {
@@ -167,7 +159,7 @@ pub proof fn sellers_rows_ignore_order(
   } by {
     if row.family is some(name) and catalog.family_in(name, row.category) is some(family) {
       colors_ignore_order(catalog, first.colors, a, second.colors, b, "", family, row.label)
-      sizes_ignore_order(catalog, first.sizes, a, second.sizes, b, "", family, row.label)
+      sizes_ignore_order(catalog, first.sizes, a, second.sizes, b, family, row.label)
     }
   }
 }

@@ -4,11 +4,11 @@ import ./color_index { ColorIndex }
 import ./colors { colors_ignore_order }
 import ./evidence { Reading, Sighting, is_attested, lesson_of, lessons, lessons_ignore_order }
 import ./given { gives, is_for }
-import ./given_sizes { still_odd_ignores_order }
 import ./glossary { Glossary, Translation, sellers_rows_ignore_order }
 import ./market { Listing, Market }
 import ./options { Option, Options }
 import ./outcomes { Combination, Outcome, combination_of, settle }
+import ./page_sizes { other_sizes_ignore_order, other_sizes_stay_in_their_category }
 import ./pages { Layout, may_be_on, pages_ignore_order }
 import ./sizes { in_category, only_own_category_is_read, sizes_ignore_order }
 import ./translations { TranslationRow }
@@ -24,7 +24,7 @@ pub fn reconcile(catalog: Catalog, market: Market, rows: [TranslationRow] = []) 
   claim result.glossary.sizes.is_learned_from(lessons(catalog, market.listings))
   claim result.glossary.is_tally_of(catalog, lessons(catalog, market.listings))
   claim result.glossary.given.is_of(catalog, result.glossary.sellers_rows(catalog, rows))
-  claim result.glossary.still_odd_is_of(catalog, lessons(catalog, market.listings))
+  claim result.glossary.has_page_sizes_of(catalog, lessons(catalog, market.listings))
 
   // Two different variants are never matched to the same color and size on a page.
   claim every i in 0..market.listings.size {
@@ -207,12 +207,18 @@ pub proof fn sizes_stay_in_their_category(
 
   claim if reconcile(catalog, a, rows) returns first
       and reconcile(catalog, b, rows) returns second {
-    first.glossary.sizes.agrees_with(second.glossary.sizes, catalog, family)
+    first.glossary.sizes.agrees_with(second.glossary.sizes, catalog, family) and every page: Text {
+      first.glossary.page_sizes.differ(page, family, size_is_given: false)
+        == second.glossary.page_sizes.differ(page, family, size_is_given: false)
+    }
   }
 
   if reconcile(catalog, a, rows) returns first and reconcile(catalog, b, rows) returns second {
     only_own_category_is_read(
       catalog, first.glossary.sizes, second.glossary.sizes, category, family,
+    )
+    pages_are_judged_alike(
+      catalog, first.glossary, a.listings, second.glossary, b.listings, category, family,
     )
   }
 }

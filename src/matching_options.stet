@@ -98,6 +98,17 @@ fn by_options(
           == is_unread_rival(catalog, glossary, listing, pair.0, variant)
       }
 
+      prove search.has_unread_rival(catalog, variant) == any family in families {
+        asked.has(family) and is_unread_rival(catalog, glossary, listing, family, variant)
+      }
+
+      prove every family in families {
+        if not asked.has(family) {
+          is_unread_rival(catalog, glossary, listing, family, variant)
+            == makes_color_of(catalog, family, variant)
+        }
+      }
+
       prove has_rival
         == any family in families { is_unread_rival(catalog, glossary, listing, family, variant) }
       if has_rival { :ambiguous } else { :matched(id) }
@@ -158,7 +169,7 @@ fn Search.new(
 
     if not families.has(family) { continue }
     translation = glossary.translate(catalog, listing, family)
-    reliable = reliable_options(catalog, glossary, listing, family, translation)
+    reliable = reliable_options(translation, glossary, listing.page, family)
     prove reliable == meaning_for(catalog, glossary, listing, family)
     options = reliable else {
       search.unread.push((family, translation.color))
@@ -183,15 +194,14 @@ fn Search.new(
 // With no barcode to bear it out, a label isn't relied on where the family's barcodes contest it,
 // nor a size on a page that seems to have others.
 fn reliable_options(
-  catalog: Catalog,
+  meant: Translation,
   glossary: Glossary,
-  listing: Listing,
+  page: Str,
   family: FamilyId,
-  translation: Translation,
 ) -> Options? {
-  if translation.color.is_contested() or translation.size.is_contested() { return none }
-  if glossary.is_odd_page(catalog, listing, family) { return none }
-  translation.options()
+  if meant.color.is_contested() or meant.size.is_contested() { return none }
+  options = try meant.options()
+  if glossary.page_sizes.differ(page, family, meant.size.is_given()) { none } else { options }
 }
 
 // Which of the variants that a listing's labels mean also agree with its barcode.
@@ -264,6 +274,14 @@ fn has_unasked_rival(
   asked: Set<FamilyId>,
   variant: Variant,
 ) -> Bool {
+  proved require every family: FamilyId {
+    if makes_color_of(catalog, family, variant) { index.lists(variant.options.color.key, family) }
+  }
+
+  claim result == any family in families {
+    not asked.has(family) and makes_color_of(catalog, family, variant)
+  }
+
   index.shortlist(families, variant.options.color).any(family => {
     families.has(family)
       and not asked.has(family)

@@ -35,6 +35,10 @@ spec fn Fit.fits_with(
   self == :only(id) or candidates.has(id) and may_carry_barcode(catalog, id, listing)
 }
 
+spec fn makes_color_of(catalog: Catalog, id: FamilyId, variant: Variant) -> Bool {
+  catalog.families.get(Int(id)) is some(family) and family.colors.has(variant.options.color.key)
+}
+
 spec fn Search.has_unread(self, family: FamilyId) -> Bool {
   any pair in @unread { pair.0 == family }
 }
@@ -111,6 +115,39 @@ proof fn answer_is_shared(
   }
 }
 
+proof fn pages_are_judged_alike(
+  catalog: Catalog,
+  first: Glossary,
+  a: [Listing],
+  second: Glossary,
+  b: [Listing],
+  category: Str,
+  family: FamilyId,
+) {
+  spec ours = lessons(catalog, a)
+  spec theirs = lessons(catalog, b)
+
+  require catalog.is_in(family, category),
+    in_category(ours, category) == in_category(theirs, category)
+  require identical(first.sizes.categories.get(category), second.sizes.categories.get(category))
+  require first.has_page_sizes_of(catalog, ours), second.has_page_sizes_of(catalog, theirs)
+
+  claim every page: Text {
+    first.page_sizes.differ(page, family, false) == second.page_sizes.differ(page, family, false)
+  } by {
+    lessons_have_their_categories(catalog, a)
+    lessons_have_their_categories(catalog, b)
+    other_sizes_stay_in_their_category(
+      catalog, first.sizes, first.given, ours, second.sizes, second.given, theirs, category, page,
+      family,
+    )
+  }
+}
+
+proof fn lessons_have_their_categories(catalog: Catalog, listings: [Listing]) {
+  claim every seen in lessons(catalog, listings) { catalog.is_in(seen.family, seen.category) }
+}
+
 spec fn read_alike(
   catalog: Catalog,
   first: Glossary,
@@ -119,7 +156,10 @@ spec fn read_alike(
   family: FamilyId,
 ) -> Bool {
   first.translate(catalog, listing, family).is_like(second.translate(catalog, listing, family))
-    and first.is_odd_page(catalog, listing, family) == second.is_odd_page(catalog, listing, family)
+    and every size_is_given: Bool {
+      first.page_sizes.differ(listing.page, family, size_is_given)
+        == second.page_sizes.differ(listing.page, family, size_is_given)
+    }
 }
 
 proof fn readings_ignore_order(
@@ -134,7 +174,7 @@ proof fn readings_ignore_order(
 ) {
   require first.is_tally_of(catalog, a), second.is_tally_of(catalog, b)
   require first.given.is_of(catalog, rows), second.given.is_of(catalog, rows)
-  require first.still_odd_is_of(catalog, a), second.still_odd_is_of(catalog, b)
+  require first.has_page_sizes_of(catalog, a), second.has_page_sizes_of(catalog, b)
   require is_permutation(a, b), 0 <= Int(family) < catalog.families.size
 
   claim read_alike(catalog, first, second, listing, family)
@@ -142,10 +182,16 @@ proof fn readings_ignore_order(
   colors_ignore_order(
     catalog, first.colors, a, second.colors, b, listing.page, family, listing.options.color,
   )
-  sizes_ignore_order(
-    catalog, first.sizes, a, second.sizes, b, listing.page, family, listing.options.size,
-  )
-  still_odd_ignores_order(catalog, rows, first, a, second, b, listing.page, family)
+  sizes_ignore_order(catalog, first.sizes, a, second.sizes, b, family, listing.options.size)
+  prove every size_is_given: Bool {
+    first.page_sizes.differ(listing.page, family, size_is_given)
+      == second.page_sizes.differ(listing.page, family, size_is_given)
+  } by {
+    other_sizes_ignore_order(
+      catalog, rows, first.sizes, first.given, a, second.sizes, second.given, b, listing.page,
+      family, size_is_given,
+    )
+  }
 }
 
 proof fn proposed_alike(
@@ -223,8 +269,8 @@ proof fn matches_ignore_order(
   require first.glossary.is_tally_of(catalog, lessons(catalog, a))
   require second.glossary.is_tally_of(catalog, lessons(catalog, b))
   require first.glossary.given.is_of(catalog, rows), second.glossary.given.is_of(catalog, rows)
-  require first.glossary.still_odd_is_of(catalog, lessons(catalog, a))
-  require second.glossary.still_odd_is_of(catalog, lessons(catalog, b))
+  require first.glossary.has_page_sizes_of(catalog, lessons(catalog, a))
+  require second.glossary.has_page_sizes_of(catalog, lessons(catalog, b))
 
   claim every id: VariantId {
     is_match(catalog, first.layout, first.glossary, a, own, id)

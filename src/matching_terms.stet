@@ -141,8 +141,11 @@ fn meaning_for(
   listing: Listing,
   family: FamilyId,
 ) -> Options? {
-  if glossary.is_odd_page(catalog, listing, family) { return none }
   meant = glossary.translate(catalog, listing, family)
+  if glossary.page_sizes.differ(listing.page, family, meant.size is :means(_, :given)) {
+    return none
+  }
+
   if meant.color is :means(_, :contested) or meant.size is :means(_, :contested) { return none }
   meant.options()
 }

@@ -3,10 +3,7 @@ import ./catalog { Catalog, Family, FamilyId }
 import ./charts {
   Chart, Entry, Vote, charts_are_alike, has_ballot, have_same_ballots, shuffled_votes_are_the_same,
 }
-import ./counting { distinct, is_counted, same_count }
-import ./evidence {
-  Reading, Sighting, family_shows_size, of_family, on_page, shows_size, shuffled_alike,
-}
+import ./evidence { Reading, Sighting, family_shows_size, of_family, shows_size }
 import ./names { Name }
 
 part sizes_proof
@@ -20,13 +17,7 @@ pub data CategorySizes {
   families: Map<FamilyId, FamilySizes>,
 }
 
-pub data FamilySizes {
-  chart: Chart,
-  follows_category: Bool,
-  keeps_spelling: Bool,
-  // Pages where at least half of the barcodes contradict the chart, as if they had another.
-  odd_pages: Set<Text>,
-}
+pub data FamilySizes { chart: Chart, follows_category: Bool, keeps_spelling: Bool }
 
 pub fn Sizes.learn(sightings: [Sighting]) -> Sizes {
   claim every category: Text, label: Text, size: Text {
@@ -105,12 +96,10 @@ fn learn_category(category: Str, sightings: [Sighting]) -> CategorySizes {
     invariant every id, own in families { identical(own.chart, charts[id]) }
     invariant every id, own in families { own.is_tally_of(of_family(sightings, id), shared_chart) }
 
-    prove groups[family] == of_family(sightings, family)
     families[family] = FamilySizes {
       chart,
       follows_category: chart.is_part_of(shared_chart),
       keeps_spelling: chart.keeps_spelling(),
-      odd_pages: odd_pages(chart, groups[family]),
     }
   }
 
@@ -120,36 +109,6 @@ fn learn_category(category: Str, sightings: [Sighting]) -> CategorySizes {
 
 fn vote_of(seen: Sighting) -> Vote {
   Vote { label: seen.shown.size, value: seen.real.size, voter: Int(seen.variant) }
-}
-
-fn odd_pages(chart: Chart, sightings: [Sighting]) -> Set<Text> {
-  claim every page: Text { result.has(page) == is_odd(chart, on_page(sightings, page)) }
-
-  Set.of(sightings.group_by(seen => copy seen.page).filter_map((page, group) => {
-    if goes_against(chart, group) { copy page } else { none }
-  }))
-}
-
-fn goes_against(chart: Chart, sightings: [Sighting]) -> Bool {
-  claim result == is_odd(chart, sightings)
-
-  wrong = sightings.filter(seen => not chart.means(seen.shown.size, seen.real.size))
-  are_half(wrong, sightings)
-}
-
-// A variant that's listed twice counts once, and is wrong if either listing is.
-pub fn are_half(wrong: [Sighting], on_page: [Sighting]) -> Bool {
-  claim result == make_odd(wrong, on_page)
-
-  not wrong.is_empty() and 2 * count_variants(wrong) >= count_variants(on_page)
-}
-
-fn count_variants(sightings: [Sighting]) -> Int {
-  claim result == variants_in(sightings)
-
-  variants = Set.of(sightings.map(seen => seen.variant))
-  proof is_counted(variants.keys(), sightings.map(seen => seen.variant))
-  variants.size
 }
 
 // A family's own barcodes come first, then its category's, and then the label's spelling.
@@ -201,13 +160,10 @@ fn borrowed(family: Family, entry: Entry) -> Reading {
   if is_in_doubt { :unknown } else { :means(size, :category) }
 }
 
-pub fn Sizes.is_odd_page(self, catalog: Catalog, page: Str, family: FamilyId) -> Bool {
-  category = @categories.get(catalog.families[family].category.key) else return false
-  category.families.get(family) is some(own) and own.odd_pages.has(page)
-}
-
 // Whether the family's own barcodes settle the listing's label as its true size.
 pub fn Sizes.explains(self, seen: Sighting) -> Bool {
+  claim result == @is_own_size(seen)
+
   own = @categories.get(seen.category)?.families.get(seen.family) else return false
   own.chart.means(seen.shown.size, seen.real.size)
 }

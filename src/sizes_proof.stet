@@ -81,7 +81,7 @@ pub spec fn Sizes.is_learned_from(self, sightings: [Sighting]) -> Bool {
 
 // Whether both say the same about the family's sizes, wherever they both answer.
 pub spec fn Sizes.agrees_with(self, other: Sizes, catalog: Catalog, family: FamilyId) -> Bool {
-  (every name: Name {
+  every name: Name {
     (if @read(catalog, family, name) returns ours
         and other.read(catalog, family, name) returns theirs {
       ours == theirs
@@ -94,13 +94,7 @@ pub spec fn Sizes.agrees_with(self, other: Sizes, catalog: Catalog, family: Fami
           and other.usual_meaning(catalog, family, name) returns theirs {
             ours == theirs
           })
-  })
-    and every page: Text {
-      if @is_odd_page(catalog, page, family) returns ours
-          and other.is_odd_page(catalog, page, family) returns theirs {
-        ours == theirs
-      }
-    }
+  }
 }
 
 pub proof fn only_own_category_is_read(
@@ -116,46 +110,16 @@ pub proof fn only_own_category_is_read(
   claim a.agrees_with(b, catalog, family)
 }
 
-spec fn variants_in(sightings: [Sighting]) -> Int {
-  distinct(sightings.map(seen => seen.variant)).size
-}
-
-spec fn against(chart: Chart, sightings: [Sighting]) -> [Sighting] {
-  sightings.filter(seen => not chart.says(seen.shown.size.key, seen.real.size.key))
-}
-
-pub spec fn make_odd(wrong: [Sighting], on_page: [Sighting]) -> Bool {
-  wrong.size > 0 and 2 * variants_in(wrong) >= variants_in(on_page)
-}
-
-spec fn is_odd(chart: Chart, on_page: [Sighting]) -> Bool {
-  make_odd(against(chart, on_page), on_page)
-}
-
-pub spec fn Sizes.has_odd_page(self, catalog: Catalog, page: Str, id: FamilyId) -> Bool {
-  family = catalog.families.get(Int(id)) else return false
-  @categories.get(family.category.key)?.families.get(id) is some(own) and own.odd_pages.has(page)
-}
-
 // Whether the family's own chart gives the listing's label its true size.
 pub spec fn Sizes.is_own_size(self, seen: Sighting) -> Bool {
   @categories.get(seen.category)?.families.get(seen.family) is some(own)
     and own.chart.says(seen.shown.size.key, seen.real.size.key)
 }
 
-pub proof fn variants_ignore_order(a: [Sighting], b: [Sighting]) {
-  require is_permutation(a, b)
-
-  claim variants_in(a) == variants_in(b)
-
-  same_count(a.map(seen => seen.variant), b.map(seen => seen.variant))
-}
-
 spec fn FamilySizes.is_tally_of(self, own: [Sighting], category: Chart) -> Bool {
   @chart.is_tally_of(own.map(vote_of))
     and @follows_category == @chart.is_within(category)
     and @keeps_spelling == @chart.translates_nothing()
-    and every page: Text { @odd_pages.has(page) == is_odd(@chart, on_page(own, page)) }
 }
 
 // Whether these are the families' votes in their category.
@@ -274,27 +238,14 @@ proof fn category_charts_ignore_order(
   }
 }
 
-proof fn odd_pages_ignore_order(first: Chart, a: [Sighting], second: Chart, b: [Sighting]) {
-  require first.is_like(second), is_permutation(a, b)
-
-  claim is_odd(first, a) == is_odd(second, b)
-
-  prove against(first, a) == against(second, a)
-
-  // Neither the wrong variants nor all of them change in number.
-  variants_ignore_order(against(second, a), against(second, b))
-  variants_ignore_order(a, b)
-}
-
-// Whether all that's used for this family on this page is the same, but for order and spelling.
-spec fn CategorySizes.is_like(self, other: CategorySizes, id: FamilyId, page: Str) -> Bool {
+// Whether all that's used for this family is the same, but for order and spelling.
+spec fn CategorySizes.is_like(self, other: CategorySizes, id: FamilyId) -> Bool {
   @chart.is_like(other.chart)
     and @keeps_spelling == other.keeps_spelling
     and have_like_charts(self, other, id)
     and if @families.get(id) is some(ours) and other.families.get(id) is some(theirs) {
       ours.follows_category == theirs.follows_category
         and ours.keeps_spelling == theirs.keeps_spelling
-        and ours.odd_pages.has(page) == theirs.odd_pages.has(page)
     }
 }
 
@@ -304,23 +255,14 @@ proof fn category_ignores_order(
   second: CategorySizes,
   b: [Sighting],
   id: FamilyId,
-  page: Str,
 ) {
   require first.is_tally_of(a), second.is_tally_of(b), is_permutation(a, b)
 
-  claim first.is_like(second, id, page)
+  claim first.is_like(second, id)
 
   category_charts_ignore_order(first, a, second, b)
   family_charts_ignore_order(first, a, second, b, id)
   prove first.chart.translates_nothing() == second.chart.translates_nothing()
-  if first.families.get(id) is some(ours) and second.families.get(id) is some(theirs) {
-    odd_pages_ignore_order(
-      ours.chart,
-      on_page(of_family(a, id), page),
-      theirs.chart,
-      on_page(of_family(b, id), page),
-    )
-  }
 }
 
 pub proof fn sizes_ignore_order(
@@ -329,17 +271,15 @@ pub proof fn sizes_ignore_order(
   a: [Sighting],
   second: Sizes,
   b: [Sighting],
-  page: Str,
   family: FamilyId,
   label: Name,
 ) {
   require first.are_tally_of(a), second.are_tally_of(b)
   require is_permutation(a, b), 0 <= Int(family) < catalog.families.size
 
-  claim first.is_odd_page(catalog, page, family) == second.is_odd_page(catalog, page, family)
   claim first.read(catalog, family, label).is_like(second.read(catalog, family, label))
 
-  own_sizes_ignore_order(first, a, second, b, catalog.families[family].category.key, family, page)
+  own_sizes_ignore_order(first, a, second, b, catalog.families[family].category.key, family)
 }
 
 pub proof fn own_sizes_ignore_order(
@@ -349,17 +289,16 @@ pub proof fn own_sizes_ignore_order(
   b: [Sighting],
   key: Str,
   family: FamilyId,
-  page: Str,
 ) {
   require first.are_tally_of(a), second.are_tally_of(b), is_permutation(a, b)
 
   claim if first.categories.get(key) is some(ours) {
-    second.categories.get(key) is some(theirs) and ours.is_like(theirs, family, page)
+    second.categories.get(key) is some(theirs) and ours.is_like(theirs, family)
   } else {
     not second.categories.has(key)
   }
 
   if first.categories.get(key) is some(ours) and second.categories.get(key) is some(theirs) {
-    category_ignores_order(ours, in_category(a, key), theirs, in_category(b, key), family, page)
+    category_ignores_order(ours, in_category(a, key), theirs, in_category(b, key), family)
   }
 }
