@@ -264,30 +264,30 @@ pub fn check_unusual_options(
 
     :matched(id) = reconciled.outcomes[at] else continue
     variant = catalog.variants[id]
-    for oddity in oddities(catalog, reconciled.glossary, listing, variant) {
+    for label in unusual_labels(catalog, reconciled.glossary, listing, variant) {
       topic: List<Text> = [listing.page, "{Int(variant.family)}"]
-      var finding = finding_on(listing, oddity.detail)
+      var finding = finding_on(listing, label.detail)
       finding.skus.add(variant.sku)
-      found.add(:unusual_option, topic + oddity.cause, finding)
+      found.add(:unusual_option, topic + label.cause, finding)
     }
   }
 }
 
 // The cause is made of keys, so that it's the same however the exports spell the names.
-data Oddity { cause: List<Text>, detail: Text }
+data UnusualLabel { cause: List<Text>, detail: Text }
 
-fn oddities(
+fn unusual_labels(
   catalog: Catalog,
   glossary: Glossary,
   listing: Listing,
   variant: Variant,
-) -> List<Oddity> {
+) -> List<UnusualLabel> {
   Options { color, size } = listing.options
   family = catalog.families[variant.family]
-  var found = List<Oddity>()
+  var found = List<UnusualLabel>()
   meant = glossary.translate(catalog, listing, variant.family)
   if meant.color is :means(here, :page) {
-    found.push(Oddity {
+    found.push(UnusualLabel {
       cause: ["color", color.key],
       detail: "{color.shown()} is {here.shown()} here, but not on every page of {family.text()}.",
     })
@@ -297,7 +297,7 @@ fn oddities(
   if not meant.size.is_given()
       and glossary.sizes.usual_meaning(catalog, variant.family, size) is some(usual)
       and not usual.is_same(real) {
-    found.push(Oddity {
+    found.push(UnusualLabel {
       cause: ["size", size.key, real.key],
       detail: "{size.shown()} is {real.shown()} in {family.text()}, but is usually {usual.shown()}.",
     })

@@ -50,14 +50,14 @@ pub fn reconcile(catalog: Catalog, market: Market, rows: [TranslationRow] = []) 
   // No listing is matched to a variant that a given meaning says it isn't, even by its barcode.
   claim every at, listing in market.listings {
     if result.outcomes[at] is :matched(id) {
-      not goes_against(catalog, result.glossary.sellers_rows(catalog, rows), listing, id)
+      not is_given_otherwise(catalog, result.glossary.sellers_rows(catalog, rows), listing, id)
     }
   }
 
   // If the barcode is that variant's, on one of its family's pages, the option is called wrong.
   claim every at, listing in market.listings {
     if lesson_of(catalog, market.listings, listing) is some(own)
-        and goes_against(
+        and is_given_otherwise(
           catalog,
           result.glossary.sellers_rows(catalog, rows),
           listing,
@@ -122,7 +122,7 @@ pub fn reconcile(catalog: Catalog, market: Market, rows: [TranslationRow] = []) 
   claim every at, listing in market.listings {
     if lesson_of(catalog, market.listings, listing) is some(own)
         and is_undisputed(catalog, lessons(catalog, market.listings), own)
-        and not goes_against(
+        and not is_given_otherwise(
           catalog,
           result.glossary.sellers_rows(catalog, rows),
           listing,
@@ -170,7 +170,12 @@ pub fn reconcile(catalog: Catalog, market: Market, rows: [TranslationRow] = []) 
   prove every at, listing in market.listings {
     if lesson_of(catalog, market.listings, listing) is some(own)
         and is_undisputed(catalog, taught, own)
-        and not goes_against(catalog, glossary.sellers_rows(catalog, rows), listing, own.variant) {
+        and not is_given_otherwise(
+          catalog,
+          glossary.sellers_rows(catalog, rows),
+          listing,
+          own.variant,
+        ) {
       proposals[at] == :matched(own.variant)
     }
   } by {

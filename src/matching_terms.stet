@@ -19,7 +19,7 @@ spec fn may_carry_barcode(catalog: Catalog, id: VariantId, listing: Listing) -> 
 
 // Whether one of the listing's labels has a given meaning in the variant's family, and it isn't the
 // variant's own color or size.
-spec fn goes_against(
+spec fn is_given_otherwise(
   catalog: Catalog,
   rows: [TranslationRow],
   listing: Listing,
