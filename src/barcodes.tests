@@ -1,8 +1,8 @@
-import ./sheet { BadExport, Sheet }
+import ./sheet { BadExport, read_sheet }
 
 fn key_in(cell: Str) -> Text? {
-  export = Sheet.read("sku;barcode\nA;{cell}\n", ["sku", "barcode"])
-  barcode = try Barcode.read(export.rows[0], export.column(["barcode"]))
+  export = read_sheet("sku;barcode\nA;{cell}\n", ["sku", "barcode"], field => [field])
+  barcode = try Barcode.read(export.rows[0], export.column("barcode"))
   barcode.key
 }
 

@@ -2,7 +2,7 @@
 import ./barcodes { Barcode, barcode_headings }
 import ./names { Name }
 import ./options { Option, Options }
-import ./sheet { Sheet }
+import ./sheet { read_sheet }
 
 pub type VariantId = index of Catalog.variants
 pub type FamilyId = index of Catalog.families
@@ -170,22 +170,28 @@ spec fn Catalog.is_only_family(self, id: FamilyId, key: Str) -> Bool {
     }
 }
 
-const sku_headings: List<Str> = ["sku", "stok kodu"]
 pub const family_headings: List<Str> = ["family", "style", "model", "model kodu"]
 pub const category_headings: List<Str> = ["category", "kategori"]
 
+type Field = sku | family | category | color | size | barcode
+
+table headings_of(field: Field) -> List<Str> {
+  :sku      => ["sku", "stok kodu"]
+  :family   => family_headings
+  :category => category_headings
+  :color    => Option.color.headings()
+  :size     => Option.size.headings()
+  :barcode  => barcode_headings
+}
+
 pub fn Catalog.read(bytes: [u8]) -> Catalog {
-  option_headings = Option.color.headings() + Option.size.headings()
-  export = Sheet.read(
-    bytes,
-    sku_headings + family_headings + category_headings + option_headings + barcode_headings,
-  )
-  sku = export.id_column(sku_headings)
-  family = export.column(family_headings)
-  category = export.column(category_headings)
-  color = export.column(Option.color.headings())
-  size = export.column(Option.size.headings())
-  barcode = export.column(barcode_headings)
+  export = read_sheet(bytes, Field.all, headings_of)
+  sku = export.id_column(:sku)
+  family = export.column(:family)
+  category = export.column(:category)
+  color = export.column(:color)
+  size = export.column(:size)
+  barcode = export.column(:barcode)
 
   var catalog = Catalog {}
   for row in export.rows {

@@ -3,7 +3,7 @@ import ./barcodes { Barcode, barcode_headings }
 import ./catalog { Catalog, FamilyId }
 import ./names { Name }
 import ./options { Option, Options }
-import ./sheet { Sheet }
+import ./sheet { read_sheet }
 
 pub type ListingId = index of Market.listings
 
@@ -50,25 +50,28 @@ pub data Market { listings: List<Listing> }
 // What the marketplace calls its options, where that isn't one of the usual headings.
 pub data OptionHeadings { color: Text? = none, size: Text? = none }
 
-const code_headings: List<Str> = ["listing", "listing id", "ilan", "ilan no"]
-const page_headings: List<Str> = ["page", "page id", "sayfa"]
-const title_headings: List<Str> = ["title", "başlık", "ürün adı"]
+type Field = code | page | title | color | size | barcode
 
-pub fn Market.read(bytes: [u8], headings: OptionHeadings = OptionHeadings {}) -> Market {
-  color_headings = named_or(headings.color, Option.color.headings())
-  size_headings = named_or(headings.size, Option.size.headings())
-  option_headings = color_headings + size_headings
-  export = Sheet.read(
-    bytes,
-    code_headings + page_headings + title_headings + option_headings + barcode_headings,
-  )
-  code = export.id_column(code_headings)
-  page = export.column(page_headings)
-  title = export.optional_column(title_headings)
-  color = export.column(color_headings)
-  size = export.column(size_headings)
+fn headings_of(field: Field, named: OptionHeadings) -> List<Str> {
+  match field {
+    :code => ["listing", "listing id", "ilan", "ilan no"]
+    :page => ["page", "page id", "sayfa"]
+    :title => ["title", "başlık", "ürün adı"]
+    :color => named_or(named.color, Option.color.headings())
+    :size => named_or(named.size, Option.size.headings())
+    :barcode => barcode_headings
+  }
+}
+
+pub fn Market.read(bytes: [u8], named: OptionHeadings = OptionHeadings {}) -> Market {
+  export = read_sheet(bytes, Field.all, field => headings_of(field, named))
+  code = export.id_column(:code)
+  page = export.column(:page)
+  title = export.optional_column(:title)
+  color = export.column(:color)
+  size = export.column(:size)
   export.check_distinct(color, size, "the color and the size")
-  barcode = export.column(barcode_headings)
+  barcode = export.column(:barcode)
 
   Market {
     listings: export.rows.map(row => Listing {

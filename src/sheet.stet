@@ -7,11 +7,23 @@ import ./names { key_of }
 pub data BadExport { line: Int, message: Text }
 
 pub type Row { pub readonly line: Int, cells: List<Text> }
-pub type Sheet { header: Row, columns: List<Column>, pub readonly rows: List<Row> }
 pub type Column { position: Int, heading: Text }
 
-// Only the columns that have a known heading can be found, and the others have no say in the rest.
-pub fn Sheet.read(bytes: [u8], known: [Str]) -> Sheet {
+// A field is one of the things that a kind of file has a column for, such as a SKU.
+pub type Sheet<Field: Key + Copy> {
+  header: Row,
+  headings: Map<Field, List<Str>>,
+  columns: List<Column>,  // Those that have any field's heading.
+  pub readonly rows: List<Row>,
+}
+
+// A column that has none of the fields' headings has no say in how the rest is read.
+pub fn read_sheet<Field: Key + Copy>(
+  bytes: [u8],
+  fields: [Field],
+  headings_of: fn(Field) -> List<Str>,
+) -> Sheet<Field> {
+  known = fields.flat_map(headings_of)
   text = bytes.utf8() else fail not_utf8(bytes)
   var rows = read_rows(text, separator_of(text, known)) catch e {
     fail BadExport { line: e.line, message: "{e.kind.message()}" }
@@ -28,7 +40,8 @@ pub fn Sheet.read(bytes: [u8], known: [Str]) -> Sheet {
 
   columns = header.columns_named(known)
   rows.retain(row => columns.any(column => not row.cell(column).is_empty()))
-  Sheet { header, columns, rows }
+  headings = Map.of(fields, field => (copy field, headings_of(field)))
+  Sheet { header, headings, columns, rows }
 }
 
 const separators: List<csv.Separator> = [',', ';', '\t', '|']
@@ -89,9 +102,9 @@ fn Row.columns_named(self, headings: [Str]) -> List<Column> {
   columns.filter(column => column.is_named(headings))
 }
 
-// Finds the column that has one of these headings.
-pub fn Sheet.optional_column(self, headings: [Str]) -> Column? {
-  found = @columns.filter(column => column.is_named(headings))
+// Finds the column that has one of the field's headings.
+pub fn Sheet.optional_column(self, field: Field) -> Column? {
+  found = @columns.filter(column => column.is_named(@headings[field]))
   if found is [first, second, ..] {
     fail @header.error("the columns \"{first.heading}\" and \"{second.heading}\" mean the same")
   }
@@ -99,13 +112,14 @@ pub fn Sheet.optional_column(self, headings: [Str]) -> Column? {
   found.first()
 }
 
-pub fn Sheet.column(self, headings: [Str]) -> Column {
-  @optional_column(headings) else fail @header.error("no column is named {headings.join(" or ")}")
+pub fn Sheet.column(self, field: Field) -> Column {
+  @optional_column(field)
+    else fail @header.error("no column is named {@headings[field].join(" or ")}")
 }
 
 // Like `column`, for a column in which no value may be repeated.
-pub fn Sheet.id_column(self, headings: [Str]) -> Column {
-  column = @column(headings)
+pub fn Sheet.id_column(self, field: Field) -> Column {
+  column = @column(field)
   var first_lines = Map<Text, Int>()
   for row in @rows {
     id = row.required(column)

@@ -1,6 +1,12 @@
+// Each field has one heading, which is its own name.
+fn sheet_of(bytes: [u8], fields: [Str]) -> Sheet<Str> {
+  read_sheet(bytes, fields, field => [field])
+}
+
+// The cells of the only field, which has these headings.
 fn cells_under(text: Str, headings: [Str]) -> List<Text> {
-  sheet = Sheet.read(text, headings)
-  column = sheet.column(headings)
+  sheet = read_sheet(text, ["only"], _ => copy headings)
+  column = sheet.column("only")
   sheet.rows.map(row => copy row.cell(column))
 }
 
@@ -33,27 +39,27 @@ test "a column has to be there, and only once" {
 }
 
 test "a damaged file is refused at its line" {
-  expect Sheet.read("", ["a", "b"]) fails BadExport { line: 1, message: "the file has no headings" }
-  expect Sheet.read("a,b\n1,2\n\n3\n", ["a", "b"]) fails BadExport {
+  expect sheet_of("", ["a", "b"]) fails BadExport { line: 1, message: "the file has no headings" }
+  expect sheet_of("a,b\n1,2\n\n3\n", ["a", "b"]) fails BadExport {
     line: 4,
     message: "expected 2 cells, but found 1",
   }
 
-  expect Sheet.read("a,b\n1,\"2\n", ["a", "b"]) fails BadExport {
+  expect sheet_of("a,b\n1,\"2\n", ["a", "b"]) fails BadExport {
     line: 2,
     message: "a quote isn't closed",
   }
 
-  expect Sheet.read(concat(["a,b\n1,K", [0xfd], "r\n"]), ["a", "b"]) fails BadExport { line: 2, .. }
+  expect sheet_of(concat(["a,b\n1,K", [0xfd], "r\n"]), ["a", "b"]) fails BadExport { line: 2, .. }
 }
 
 test "an id is neither empty nor repeated" {
-  expect Sheet.read("id,x\n,1\n", ["id", "x"]).id_column(["id"]) fails BadExport {
+  expect sheet_of("id,x\n,1\n", ["id", "x"]).id_column("id") fails BadExport {
     line: 2,
     message: "id is empty",
   }
 
-  expect Sheet.read("id,x\nA,1\nA,2\n", ["id", "x"]).id_column(["id"]) fails BadExport {
+  expect sheet_of("id,x\nA,1\nA,2\n", ["id", "x"]).id_column("id") fails BadExport {
     line: 3,
     message: "id \"A\" is already on line 2",
   }
@@ -65,7 +71,7 @@ test "a damaged file is refused for its own fault, whatever its notes hold" {
     ("a;b\n1;\"x, y\nz, w\"\n2;\"x, y\n", 4, "a quote isn't closed"),
     ("Ürünler\na;b\n1;\"x\"\n2;y\n", 2, "expected 1 cells, but found 2"),
   )
-  expect Sheet.read(text, each(["a"], ["c"])) fails BadExport(refusal)
+  expect sheet_of(text, each(["a"], ["c"])) fails BadExport(refusal)
     and refusal == BadExport { line, message }
 }
 

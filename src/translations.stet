@@ -3,7 +3,7 @@ import csv
 import ./catalog { category_headings, family_headings }
 import ./names { Name }
 import ./options { Option }
-import ./sheet { Sheet, is_heading }
+import ./sheet { is_heading, read_sheet }
 
 pub data TranslationRow {
   family: Name?,  // With none, it's for each family in the category.
@@ -17,17 +17,24 @@ pub data TranslationRow {
 
 const learned_sources: List<Str> = ["family", "category", "spelling"]
 
+type Field = family | category | option | marketplace | seller | source
+
+fn headings_of(field: Field) -> List<Str> {
+  match field {
+    :family => family_headings
+    :category => category_headings
+    :option | :marketplace | :seller | :source => [field.name]
+  }
+}
+
 pub fn read_translations(bytes: [u8]) -> List<TranslationRow> {
-  file = Sheet.read(
-    bytes,
-    family_headings + category_headings + ["option", "marketplace", "seller", "source"],
-  )
-  family = file.column(family_headings)
-  category = file.column(category_headings)
-  option = file.column(["option"])
-  label = file.column(["marketplace"])
-  value = file.column(["seller"])
-  source = file.optional_column(["source"])
+  file = read_sheet(bytes, Field.all, headings_of)
+  family = file.column(:family)
+  category = file.column(:category)
+  option = file.column(:option)
+  label = file.column(:marketplace)
+  value = file.column(:seller)
+  source = file.optional_column(:source)
 
   file.rows.filter_map(row => {
     origin = source.map(column => row.cell(column).lower_ascii()) else ""
