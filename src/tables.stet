@@ -5,9 +5,10 @@ import ./catalog { Catalog, FamilyId }
 import ./glossary { Glossary }
 import ./market { Listing, Market }
 import ./matching { Reconciliation }
-import ./options { Options }
+import ./options { Option, Options }
 import ./outcomes { Outcome }
 import ./pages { Layout }
+import ./translations { printed_headings, printed_row, printed_source }
 
 // The first row has the headings.
 pub data Table { rows: List<List<Text>> }
@@ -72,24 +73,18 @@ pub fn of_options(catalog: Catalog, market: Market, reconciled: Reconciliation) 
     family_id = known_family(catalog, reconciled.layout, listing, outcome) else continue
     family = catalog.families[family_id]
     meant = reconciled.glossary.translate(catalog, listing, family_id)
-    for (option, label, reading) in [
-      ("color", listing.options.color, meant.color),
-      ("size", listing.options.size, meant.size),
-    ] {
+    for (option, reading) in [(Option.color, meant.color), (Option.size, meant.size)] {
       if outcome.variant() is none and reading is :means(..) { continue }
-      (value, source): (Text, Text) = match reading {
-        :means(value, :page) => (value.text, "page {listing.page}")
-        :means(value, :contested) => (value.text, "given")
-        :means(value, source) => (value.text, source.name)
-        :disputed | :unknown => ("", "unsettled")
-      }
-
-      row: List<Text> = [family.name.text, family.category.text, option, label.text, value, source]
-      _ = by_topic.get_or_insert((family_id, [option, label.key, source]), row)
+      label = listing.options.of(option)
+      topic: List<Text> = [option.name, label.key, printed_source(reading, listing.page)]
+      _ = by_topic.get_or_insert_by(
+        (family_id, topic),
+        () => printed_row(family, option, label, reading, listing.page),
+      )
     }
   }
 
-  var rows: List<List<Text>> = [["family", "category", "option", "marketplace", "seller", "source"]]
+  var rows: List<List<Text>> = [printed_headings()]
   for topic in by_topic.keys().sorted() { rows.push(by_topic[topic]) }
   Table { rows }
 }

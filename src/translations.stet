@@ -1,6 +1,8 @@
-// The seller's file of translations, whose rows say what the marketplace's labels mean.
+// The seller's file of translations, whose rows say what the marketplace's labels mean. It's also
+// what `options` prints, so that the seller can fill that in and hand it back.
 import csv
-import ./catalog { category_headings, family_headings }
+import ./catalog { Family, category_headings, family_headings }
+import ./evidence { Reading, Source }
 import ./names { Name }
 import ./options { Option }
 import ./sheet { is_heading, read_sheet }
@@ -15,8 +17,7 @@ pub data TranslationRow {
   was_learned: Bool,
 }
 
-const learned_sources: List<Str> = ["family", "category", "spelling"]
-
+// In the order that they're printed.
 type Field = family | category | option | marketplace | seller | source
 
 fn headings_of(field: Field) -> List<Str> {
@@ -25,6 +26,41 @@ fn headings_of(field: Field) -> List<Str> {
     :category => category_headings
     :option | :marketplace | :seller | :source => [field.name]
   }
+}
+
+pub fn printed_headings() -> List<Text> { Field.all.map(field => copy headings_of(field)[0]) }
+
+pub fn printed_row(
+  family: Family,
+  option: Option,
+  label: Name,
+  meant: Reading,
+  page: Str,
+) -> List<Text> {
+  Field.all.map(field => match field {
+    :family => copy family.name.text
+    :category => family.category.text
+    :option => option.name
+    :marketplace => label.text
+    :seller => meant.value()?.text else ""
+    :source => printed_source(meant, page)
+  })
+}
+
+const page_prefix = "page "
+
+pub fn printed_source(meant: Reading, page: Str) -> Text {
+  :means(_, source) = meant else return "unsettled"
+  match source {
+    :page => page_prefix + page
+    :family | :category | :spelling | :given => source.name
+    :contested => Source.given.name
+  }
+}
+
+// Whether it's printed for a meaning that the exports teach a whole family.
+fn is_learned_source(printed: Str) -> Bool {
+  Source.from_name(printed) is some(:family | :category | :spelling)
 }
 
 pub fn read_translations(bytes: [u8]) -> List<TranslationRow> {
@@ -40,7 +76,7 @@ pub fn read_translations(bytes: [u8]) -> List<TranslationRow> {
     origin = source.map(column => row.cell(column).lower_ascii()) else ""
 
     // A row can't be for just one page, so a page's color would spread to the family's others.
-    if row.cell(value).is_empty() or origin.starts_with("page ") { return none }
+    if row.cell(value).is_empty() or origin.starts_with(page_prefix) { return none }
     TranslationRow {
       family: if row.cell(family).is_empty() { none } else { name_in(row.code(family)) },
       category: name_in(row.required(category)),
@@ -48,7 +84,7 @@ pub fn read_translations(bytes: [u8]) -> List<TranslationRow> {
         else fail row.error("the option \"{row.cell(option)}\" isn't color or size"),
       label: name_in(row.cell(label)),
       value: name_in(row.cell(value)),
-      was_learned: learned_sources.has(origin),
+      was_learned: is_learned_source(origin),
     }
   })
 }
