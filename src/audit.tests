@@ -1,6 +1,5 @@
 import ./findings { Kind }
-import ./shop { Shop, translation_headings }
-import ./translations { read_translations }
+import ./shop { Shop }
 
 const oxford = """
   KS,Oxford,Gömlek,Kırmızı,S,1
@@ -13,15 +12,12 @@ const oxford = """
 const oxford_page = "a,P,Red,36,1\nb,P,Red,38,2\nc,P,Blue,36,3\nd,P,Blue,38,4\n"
 
 // Each finding of one kind, as its pages, listings, SKUs and detail.
-fn found_in(kind: Kind, example: Shop, given: Str = "") -> List<Text> {
-  Shop { catalog, market } = example
-  reconciled = reconcile(catalog, market, read_translations(translation_headings + given))
-  rows = audit(catalog, market, reconciled).table().rows
-  rows.filter(row => row[0] == kind.name).map(row => row[2..].join("|"))
+fn found_in(kind: Kind, example: Shop) -> List<Text> {
+  example.printed().check.filter(row => row[0] == kind.name).map(row => row[2..].join("|"))
 }
 
 fn found(kind: Kind, variants: Str, listings: Str, given: Str = "") -> List<Text> {
-  found_in(kind, Shop(variants, listings), given)
+  found_in(kind, Shop(variants, listings, given))
 }
 
 test "a sound page has no findings" { expect found(each(Kind.all), oxford, oxford_page) == [] }
@@ -258,13 +254,12 @@ test "a wrong title is reported besides the listing's other findings" {
 }
 
 test "the summary writes its numbers alike" {
-  Shop { catalog, market } = Shop(
+  example = Shop(
     List.filled_by(1000, at => "{at},F,C,,{at},{at + 1}").join("\n"),
     List.filled_by(1000, at => "{at},P,,{at},{at + 1}").join("\n"),
   )
 
-  reconciled = reconcile(catalog, market)
-  expect summary(reconciled, audit(catalog, market, reconciled))
+  expect summary(example.reconciled(), example.findings())
     == "Matched 1,000 of 1,000 listings, and found 0 problems.\n"
 }
 

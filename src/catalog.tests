@@ -1,10 +1,9 @@
 import ./sheet { BadExport }
-
-const headings = "sku,family,category,color,size,barcode\n"
+import ./shop { seller_headings }
 
 test "a family is a name within a category" {
   catalog = Catalog.read(
-    headings + """
+    seller_headings + """
       A,İpek,Gömlek,Mavi,S,
       B,İPEK,GÖMLEK,Mavi,M,
       C,IPEK,Gömlek,Mavi,M,
@@ -15,13 +14,14 @@ test "a family is a name within a category" {
 }
 
 test "only a barcode of its own identifies a variant" {
-  catalog = Catalog.read("{headings}A,F,C,Mavi,S,1\nB,F,C,Mavi,M,2\nC,F,C,Mavi,L,02\nD,F,C,,,")
+  catalog =
+    Catalog.read("{seller_headings}A,F,C,Mavi,S,1\nB,F,C,Mavi,M,2\nC,F,C,Mavi,L,02\nD,F,C,,,")
   found = catalog.variants.map(variant => catalog.identify(variant.barcode).map(id => Int(id)))
   expect found == [some(0), none, none, none]
 }
 
 test "a variant needs a family and a category" {
-  expect Catalog.read("{headings}A,,C,Mavi,S,1") fails BadExport {
+  expect Catalog.read("{seller_headings}A,,C,Mavi,S,1") fails BadExport {
     line: 2,
     message: "family is empty",
   }

@@ -12,7 +12,7 @@ const variants = """
 
 // Reads a color for the Oxford family.
 fn reading(listings: Str, page: Str, label: Str) -> Reading {
-  Shop { catalog, market } = Shop(variants, listings)
+  Shop { catalog, market, .. } = Shop(variants, listings)
   colors = Colors.learn(catalog, sightings_of(catalog, market, Layout(catalog, market)))
   colors.read(catalog, page, catalog.variants[0].family, Name(label))
 }
@@ -27,7 +27,7 @@ test "a color isn't learned from another family" {
 }
 
 test "a listing on another product's page teaches nothing" {
-  Shop { catalog, market } =
+  Shop { catalog, market, .. } =
     Shop(variants, "a,P,Navy,S,3\nb,P,Navy,M,4\nc,P,Navy,L,5\nd,Q,Blue,S,5")
   seen = sightings_of(catalog, market, Layout(catalog, market))
   expect seen.map(one => "{one.page} {one.shown.color.text}") == ["P Navy", "P Navy", "Q Blue"]

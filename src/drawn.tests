@@ -1,10 +1,7 @@
 // Generates shops with several families in a category, whose marketplace translates, splits and
 // merges them, and makes mistakes. Each name here is a key, which an export may spell in any way.
 import random { Rng }
-import ./audit { audit }
-import ./matching { reconcile }
-import ./shop { Shop, saved_headings, translation_headings }
-import ./tables
+import ./shop { Printed, Shop, saved_headings, translation_headings }
 import ./titles { read_long_titles }
 import ./translations { read_translations }
 
@@ -307,17 +304,9 @@ pub fn Drawn.translation_file(self) -> Text {
   (if has_sources { saved_headings } else { translation_headings }) + lines.join("\n")
 }
 
-// The rows of each command's table, without their headings.
-pub data Printed { matches: List<List<Text>>, options: List<List<Text>>, check: List<List<Text>> }
-
 pub fn Drawn.printed(self) -> Printed {
   var shop = Shop.titled(@variant_lines(), @listing_lines())
   if @long_titles { read_long_titles(edit shop.market, shop.catalog) }
-  Shop { catalog, market } = shop
-  reconciled = reconcile(catalog, market, read_translations(@translation_file()))
-  Printed {
-    matches: copy tables.of_matches(catalog, market, reconciled).rows[1..],
-    options: copy tables.of_options(catalog, market, reconciled).rows[1..],
-    check: copy audit(catalog, market, reconciled).table().rows[1..],
-  }
+  shop.rows = read_translations(@translation_file())
+  shop.printed()
 }

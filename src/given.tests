@@ -1,5 +1,4 @@
-import ./shop { Shop, translation_headings }
-import ./translations { read_translations }
+import ./shop { Shop }
 
 const variants = """
   1,Oxford,Gömlek,Mavi,M,
@@ -11,9 +10,9 @@ const variants = """
 
 // The label's given meaning in the Oxford shirt, the Keten shirt and the Oxford shoe.
 fn meanings(rows: Str, option: Option, label: Str) -> List<Text> {
-  catalog = Shop(variants, "").catalog
-  given = Given(catalog, read_translations(translation_headings + rows))
-  catalog.families.map(family => given.meaning(family, option, Name(label))?.text else "")
+  example = Shop(variants, "", rows)
+  given = Given(example.catalog, example.rows)
+  example.catalog.families.map(family => given.meaning(family, option, Name(label))?.text else "")
 }
 
 test "a row is for its family, or for each one in its category that makes its color or size" {

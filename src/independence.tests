@@ -1,6 +1,7 @@
 // Changes what mustn't matter in a generated shop, and expects the commands to say the same.
 import random
-import ./drawn { Drawn, Printed, all_ways }
+import ./drawn { Drawn, all_ways }
+import ./shop { Printed }
 
 // The other categories have the same sizes and labels, but pair them in their own ways.
 test "no change to other categories changes what's said about this one" (

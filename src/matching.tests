@@ -1,16 +1,13 @@
-import ./shop { Shop, translation_headings }
-import ./tables
-import ./translations { read_translations }
+import ./shop { Shop }
 
 // Each listing's SKU, if it's matched, and its result.
-fn results_of(example: Shop, given: Str = "") -> List<Text> {
-  reconciled =
-    reconcile(example.catalog, example.market, read_translations(translation_headings + given))
-  rows = tables.of_matches(example.catalog, example.market, reconciled).rows
-  rows[1..].map(row => copy "{row[4]} {row[5]}".trim())
+fn results_of(example: Shop) -> List<Text> {
+  example.printed().matches.map(row => copy "{row[4]} {row[5]}".trim())
 }
 
-fn results(variants: Str, listings: Str) -> List<Text> { results_of(Shop(variants, listings)) }
+fn results(variants: Str, listings: Str, given: Str = "") -> List<Text> {
+  results_of(Shop(variants, listings, given))
+}
 
 const two_blues = """
   MS,Oxford,Gömlek,Mavi,S,1
@@ -137,26 +134,21 @@ test "a barcode outranks its own listing's title" {
     == ["KS by_barcode", "KM by_barcode", "MS by_barcode", "T by_category_size"]
 }
 
-// The same, with rows of translations.
-fn given_results(variants: Str, listings: Str, rows: Str) -> List<Text> {
-  results_of(Shop(variants, listings), rows)
-}
-
 const swapped = "a,P,Blue,36,1\nb,P,Blue,38,2\n"
 
 test "a given meaning outranks the barcodes of a listing that one identifies" {
-  expect given_results(oxford, "{swapped}c,P,Blue,40,5\nd,P,Blue,36,3", ",Gömlek,color,Blue,Mavi")
+  expect results(oxford, "{swapped}c,P,Blue,40,5\nd,P,Blue,36,3", ",Gömlek,color,Blue,Mavi")
     == ["wrong_option", "wrong_option", "wrong_option", "MS by_barcode"]
 }
 
 test "a given meaning isn't used without a barcode where the family's own settle another" {
-  expect given_results(oxford, "{swapped}x,P,Blue,38,", ",Gömlek,color,Blue,Mavi")[2] == "unmatched"
-  expect given_results(oxford, "{swapped}x,P,Mavi,38,", ",Gömlek,size,38,S")[2] == "unmatched"
+  expect results(oxford, "{swapped}x,P,Blue,38,", ",Gömlek,color,Blue,Mavi")[2] == "unmatched"
+  expect results(oxford, "{swapped}x,P,Mavi,38,", ",Gömlek,size,38,S")[2] == "unmatched"
 }
 
 test "a given meaning settles a label that the barcodes leave in doubt" {
   listings = "a,P,Blue,38,2\nb,P,Blue,36,3\nx,P,Blue,38,"
-  expect given_results(oxford, listings, ",Gömlek,color,Blue,Mavi")
+  expect results(oxford, listings, ",Gömlek,color,Blue,Mavi")
     == ["wrong_option", "MS by_barcode", "MM by_translation"]
 }
 
@@ -164,6 +156,6 @@ test "on a crowded page, each family that a label is given for is asked" {
   variants = List.filled_by(9, n => "S{n},F{n},C,R{n},S,{n + 1}\nM{n},F{n},C,R{n},M,").join("\n")
   listings = List.filled_by(9, n => "{n},P,R{n},S,{n + 1}\n").join("") + "x,P,Red,M,"
   red = each(",C,color,Red,R1", "F1,C,color,Red,R1")
-  expect given_results(variants, listings, red)[9] == "M1 by_translation"
-  expect given_results(variants, listings, "{red}\n,C,color,Red,R2")[9] == "unmatched"
+  expect results(variants, listings, red)[9] == "M1 by_translation"
+  expect results(variants, listings, "{red}\n,C,color,Red,R2")[9] == "unmatched"
 }

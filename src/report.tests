@@ -1,7 +1,8 @@
 // Expects exactly the findings that the slow model's verdicts call for.
-import ./drawn { Drawn, Family, Listing, Printed, Row, all_ways }
+import ./drawn { Drawn, Family, Listing, Row, all_ways }
 import ./findings { Kind }
 import ./model { Model, Verdict, backers, meaning, names_another }
+import ./shop { Printed }
 
 // A finding's kind, pages, listings and SKUs.
 fn line(kind: Str, pages: [Text], listings: [Text], skus: [Text]) -> Text {

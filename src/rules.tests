@@ -1,10 +1,12 @@
-// Tries the rules in NOTES.md on generated shops, whose rows may be wrong in any way.
+// Tries the rules that must always hold on generated shops, whose rows may be wrong in any way.
+//
+// This file has its own generator and model of pages, as a second opinion. The model in model.tests
+// follows every rule on the shops of drawn.tests, so it's long, and could share a misreading with
+// the code. The shops here are three families in small numbers, with no shared names, translations
+// or long titles, so that a rule can be judged in a few lines from the rows alone.
 import random
-import ./audit { audit }
 import ./findings { Kind }
-import ./matching { reconcile }
 import ./shop { Shop }
-import ./tables
 
 // The key is written out here, so that these tests don't rely on the code that compares names.
 table Color  | text: Str | key: Str {
@@ -85,15 +87,9 @@ fn Rows.shop(self) -> Shop {
   Shop.titled(@variant_lines().join("\n"), @listing_lines().join("\n"))
 }
 
-// The rows of the `matches` table, without its headings.
-fn match_rows(example: Shop) -> List<List<Text>> {
-  reconciled = reconcile(example.catalog, example.market)
-  copy tables.of_matches(example.catalog, example.market, reconciled).rows[1..]
-}
-
 // Each matched listing, with its variant's position.
 fn Rows.matches(self) -> List<(ListingRow, Int)> {
-  match_rows(@shop()).filter_map(row => (@listings[try row[0].to_int()], try row[4].to_int()))
+  @shop().printed().matches.filter_map(row => (@listings[try row[0].to_int()], try row[4].to_int()))
 }
 
 test "two variants are never matched to one combination" (seed: u64) {
@@ -131,9 +127,9 @@ test "a match never goes against a barcode" (seed: u64) {
 
 test "every variant and listing is matched or reported" (seed: u64) {
   example = draw(seed).shop()
-  found = audit(example.catalog, example.market, reconcile(example.catalog, example.market))
+  found = example.findings()
   all_found = Kind.all.flat_map(kind => found.of_kind(kind))
-  rows = match_rows(example)
+  rows = example.printed().matches
   for row in rows {
     expect row[4] != "" or all_found.any(finding => finding.listings.has(row[0]))
   }
@@ -153,7 +149,7 @@ test "the order of the rows changes no result" (seed: u64, order: u64) {
   rng.shuffle(edit variants)
   rng.shuffle(edit listings)
   shuffled = Shop.titled(variants.join("\n"), listings.join("\n"))
-  expect match_rows(shuffled).sorted() == match_rows(rows.shop()).sorted()
+  expect shuffled.printed().matches.sorted() == rows.shop().printed().matches.sorted()
 }
 
 // A slow model of the rules for pages, which shares nothing with pages.stet.
@@ -209,10 +205,10 @@ test "a page is for its leaders, and for the families that fit and have no bette
   seed: u64,
 ) {
   rows = draw(seed)
-  Shop { catalog, market } = rows.shop()
-  residents = reconcile(catalog, market).layout.residents
+  example = rows.shop()
+  residents = example.reconciled().layout.residents
   for listing in rows.listings {
-    names = residents["P{listing.page}"].map(id => copy catalog.families[id].name.text)
+    names = residents["P{listing.page}"].map(id => copy example.catalog.families[id].name.text)
     expected = digits.filter(family => rows.place(listing.page, family) is :leading | :merged)
     expect names.sorted() == expected.map(family => "F{family}")
   }
@@ -221,8 +217,8 @@ test "a page is for its leaders, and for the families that fit and have no bette
 test "just the strays are reported as on the wrong page, by barcode or else by title" (seed: u64) {
   rows = draw(seed)
   example = rows.shop()
-  found = audit(example.catalog, example.market, reconcile(example.catalog, example.market))
-  for at, row in match_rows(example) {
+  found = example.findings()
+  for at, row in example.printed().matches {
     listing = rows.listings[at]
     family = rows.family_by_barcode(listing) else rows.family_by_title(listing)
     reports = found.of_kind(:wrong_page).filter(finding => finding.listings.has(row[0]))
@@ -259,7 +255,7 @@ test "the generated titles name families in every place, with barcodes and witho
 test "the generated shops reach every result" {
   var seen = Set<Text>()
   for seed in 0..500 {
-    for row in match_rows(draw(u64(seed)).shop()) { seen.add(row[5]) }
+    for row in draw(u64(seed)).shop().printed().matches { seen.add(row[5]) }
   }
 
   expect seen.keys().sorted() == [
@@ -292,7 +288,7 @@ test "a faithful marketplace is matched exactly, and fully once each label has a
     }
   }
 
-  for at, row in match_rows(Shop(variants, listings)) {
+  for at, row in Shop(variants, listings).printed().matches {
     (sku, is_taught) = expected[at]
     expect row[4] == sku or not is_taught and row[5] is "unmatched" | "unknown_page"
   }

@@ -15,7 +15,7 @@ fn reading(listed: Str, family: Str, label: Str) -> Reading {
 
   for word in listed.words() { listings += "{word},{word[..1]},,{word[3..]},{word[..2]}\n" }
 
-  Shop { catalog, market } = Shop(variants, listings)
+  Shop { catalog, market, .. } = Shop(variants, listings)
   sizes = Sizes.learn(sightings_of(catalog, market, Layout(catalog, market)))
   asked = catalog.variants.first_where(variant => variant.sku.starts_with(family))
     else panic("the family is one of the four")
