@@ -12,6 +12,40 @@ fn with_tool(scene: fn()) {
   scenarios.run(main, autostart: false, files: [("seller", seller), ("market", marketplace)], scene)
 }
 
+fn write_titled(variants: Str, listings: Str) {
+  write_file("seller", seller_headings + variants)
+  write_file("market", titled_headings + listings)
+}
+
+// Runs a command, such as "check --csv", on these files.
+pub fn run_on_files(
+  command: Str,
+  seller_file: Str,
+  market_file: Str,
+  translations: Str? = none,
+) -> CommandResult {
+  var ran = CommandResult {}
+  with_tool(() => {
+    write_file("seller", seller_file)
+    write_file("market", market_file)
+    if translations is some(file) { write_file("given", file) }
+    option = if translations is none { "" } else { " --translations given" }
+    ran = run_command("{command} seller market{option}")
+  })
+
+  ran
+}
+
+// The same, on the rows of both exports. The listings have titles.
+pub fn run_on(
+  command: Str,
+  variants: Str,
+  listings: Str,
+  translations: Str? = none,
+) -> CommandResult {
+  run_on_files(command, seller_headings + variants, titled_headings + listings, translations)
+}
+
 test "matches prints a table" with scenarios {
   with_tool(() => {
     expect run_command("matches seller market") == CommandResult {
@@ -135,11 +169,6 @@ const ketens = """
 
 const chinos = "CH-30,Chino,Pantolon,Haki,30,201\nCH-32,Chino,Pantolon,Haki,32,202\n"
 
-fn write_titled(variants: Str, listings: Str) {
-  write_file("seller", seller_headings + variants)
-  write_file("market", titled_headings + listings)
-}
-
 test "a stray listing that keeps its own title is on the wrong page" with scenarios {
   listings = """
     L1,P1,Oxford,Blue,S,101
@@ -149,20 +178,17 @@ test "a stray listing that keeps its own title is on the wrong page" with scenar
     L5,P2,Chino,Khaki,32,202
     """
 
-  with_tool(() => {
-    write_titled(oxfords + chinos, listings)
-    expect run_command("check seller market") == CommandResult {
-      exit_code: 1,
-      stdout: """
-        Variants on the wrong page (1): may send the wrong item
-          Blue / L sends Oxford (Gömlek) in Mavi / L, on a page for Chino (Pantolon). It belongs on P1.
-            page P2; listing L3; SKU OX-L
+  expect run_on("check", oxfords + chinos, listings) == CommandResult {
+    exit_code: 1,
+    stdout: """
+      Variants on the wrong page (1): may send the wrong item
+        Blue / L sends Oxford (Gömlek) in Mavi / L, on a page for Chino (Pantolon). It belongs on P1.
+          page P2; listing L3; SKU OX-L
 
-        Matched 4 of 5 listings, and found 1 problem.
+      Matched 4 of 5 listings, and found 1 problem.
 
-        """,
-    }
-  })
+      """,
+  }
 }
 
 test "a titled stray is on the wrong page in its own category too" with scenarios {
@@ -176,20 +202,17 @@ test "a titled stray is on the wrong page in its own category too" with scenario
     L7,P2,Keten,Blue,XL,
     """
 
-  with_tool(() => {
-    write_titled(oxfords + ketens, listings)
-    expect run_command("check seller market") == CommandResult {
-      exit_code: 1,
-      stdout: """
-        Variants on the wrong page (1): may send the wrong item
-          Navy / L sends Oxford (Gömlek) in Mavi / L, on a page for Keten (Gömlek). It belongs on P1.
-            page P2; listing L3; SKU OX-L
+  expect run_on("check", oxfords + ketens, listings) == CommandResult {
+    exit_code: 1,
+    stdout: """
+      Variants on the wrong page (1): may send the wrong item
+        Navy / L sends Oxford (Gömlek) in Mavi / L, on a page for Keten (Gömlek). It belongs on P1.
+          page P2; listing L3; SKU OX-L
 
-        Matched 6 of 7 listings, and found 1 problem.
+      Matched 6 of 7 listings, and found 1 problem.
 
-        """,
-    }
-  })
+      """,
+  }
 }
 
 test "a titled stray with no barcode isn't matched to the page's own variant" with scenarios {
@@ -202,21 +225,18 @@ test "a titled stray with no barcode isn't matched to the page's own variant" wi
     L6,P2,Keten,Blue,XL,
     """
 
-  with_tool(() => {
-    write_titled(oxfords + ketens, listings)
-    expect run_command("matches seller market --csv") == CommandResult {
-      stdout: """
-        \u{feff}listing,page,color,size,sku,result
-        L1,P1,Blue,S,OX-S,by_barcode
-        L2,P1,Blue,M,OX-M,by_barcode
-        L3,P2,Blue,L,,wrong_page
-        L4,P2,Blue,S,KT-S,by_barcode
-        L5,P2,Blue,M,KT-M,by_barcode
-        L6,P2,Blue,XL,KT-XL,by_options
+  expect run_on("matches --csv", oxfords + ketens, listings) == CommandResult {
+    stdout: """
+      \u{feff}listing,page,color,size,sku,result
+      L1,P1,Blue,S,OX-S,by_barcode
+      L2,P1,Blue,M,OX-M,by_barcode
+      L3,P2,Blue,L,,wrong_page
+      L4,P2,Blue,S,KT-S,by_barcode
+      L5,P2,Blue,M,KT-M,by_barcode
+      L6,P2,Blue,XL,KT-XL,by_options
 
-        """,
-    }
-  })
+      """,
+  }
 }
 
 test "a family that's outnumbered in the titles is merged, even with no barcodes" with scenarios {
@@ -228,9 +248,8 @@ test "a family that's outnumbered in the titles is merged, even with no barcodes
     L5,P1,Keten,Bej,M,
     """
 
-  with_tool(() => {
-    write_titled(oxfords + "KT-S,Keten,Gömlek,Bej,S,\nKT-M,Keten,Gömlek,Bej,M,\n", listings)
-    expect run_command("check seller market") == CommandResult {
+  expect run_on("check", oxfords + "KT-S,Keten,Gömlek,Bej,S,\nKT-M,Keten,Gömlek,Bej,M,\n", listings)
+    == CommandResult {
       exit_code: 1,
       stdout: """
         Merged families (1)
@@ -241,7 +260,6 @@ test "a family that's outnumbered in the titles is merged, even with no barcodes
 
         """,
     }
-  })
 }
 
 test "families that are named equally often lead together" with scenarios {
@@ -252,12 +270,12 @@ test "families that are named equally often lead together" with scenarios {
     L4,P1,Chino,Khaki,32,202
     """
 
-  with_tool(() => {
-    write_titled(
-      "OX-S,Oxford,Gömlek,Mavi,S,101\nOX-M,Oxford,Gömlek,Mavi,M,102\n" + chinos,
-      listings,
-    )
-    expect run_command("check seller market") == CommandResult {
+  expect run_on(
+    "check",
+    "OX-S,Oxford,Gömlek,Mavi,S,101\nOX-M,Oxford,Gömlek,Mavi,M,102\n" + chinos,
+    listings,
+  )
+    == CommandResult {
       exit_code: 1,
       stdout: """
         Merged families (1)
@@ -268,7 +286,6 @@ test "families that are named equally often lead together" with scenarios {
 
         """,
     }
-  })
 }
 
 test "a title outranks the page's barcodes" with scenarios {
@@ -279,9 +296,8 @@ test "a title outranks the page's barcodes" with scenarios {
     L4,P2,Chino,Blue,L,103
     """
 
-  with_tool(() => {
-    write_titled(oxfords + "CH-30,Chino,Pantolon,Haki,30,201\n", listings)
-    expect run_command("check seller market") == CommandResult {
+  expect run_on("check", oxfords + "CH-30,Chino,Pantolon,Haki,30,201\n", listings)
+    == CommandResult {
       exit_code: 1,
       stdout: """
         Variants on the wrong page (2): may send the wrong item
@@ -294,7 +310,6 @@ test "a title outranks the page's barcodes" with scenarios {
 
         """,
     }
-  })
 }
 
 test "on a merged page, a listing isn't matched to a family that its title doesn't name"
@@ -315,20 +330,17 @@ test "on a merged page, a listing isn't matched to a family that its title doesn
     L5,P1,Keten,Blue,40,
     """
 
-  with_tool(() => {
-    write_titled(variants, listings)
-    expect run_command("matches seller market --csv") == CommandResult {
-      stdout: """
-        \u{feff}listing,page,color,size,sku,result
-        L1,P1,Blue,36,OX-S,by_barcode
-        L2,P1,Blue,38,OX-M,by_barcode
-        L3,P1,Beige,38,KT-M,by_barcode
-        L4,P1,Beige,40,KT-L,by_barcode
-        L5,P1,Blue,40,,unmatched
+  expect run_on("matches --csv", variants, listings) == CommandResult {
+    stdout: """
+      \u{feff}listing,page,color,size,sku,result
+      L1,P1,Blue,36,OX-S,by_barcode
+      L2,P1,Blue,38,OX-M,by_barcode
+      L3,P1,Beige,38,KT-M,by_barcode
+      L4,P1,Beige,40,KT-L,by_barcode
+      L5,P1,Blue,40,,unmatched
 
-        """,
-    }
-  })
+      """,
+  }
 }
 
 test "a title chooses among a merged page's families, and two that look alike still clash"
@@ -353,21 +365,18 @@ test "a title chooses among a merged page's families, and two that look alike st
     L6,P1,,Blue,XL,
     """
 
-  with_tool(() => {
-    write_titled(variants, listings)
-    expect run_command("matches seller market --csv") == CommandResult {
-      stdout: """
-        \u{feff}listing,page,color,size,sku,result
-        L1,P1,Blue,S,OX-S,by_barcode
-        L2,P1,Blue,XS,KT-XS,by_barcode
-        L3,P1,Blue,M,KT-M,by_options
-        L4,P1,Blue,L,,clash
-        L5,P1,Blue,L,,clash
-        L6,P1,Blue,XL,,unmatched
+  expect run_on("matches --csv", variants, listings) == CommandResult {
+    stdout: """
+      \u{feff}listing,page,color,size,sku,result
+      L1,P1,Blue,S,OX-S,by_barcode
+      L2,P1,Blue,XS,KT-XS,by_barcode
+      L3,P1,Blue,M,KT-M,by_options
+      L4,P1,Blue,L,,clash
+      L5,P1,Blue,L,,clash
+      L6,P1,Blue,XL,,unmatched
 
-        """,
-    }
-  })
+      """,
+  }
 }
 
 test "a title that goes against its barcode is reported as the listing spells it" with scenarios {
@@ -387,20 +396,17 @@ test "a title that goes against its barcode is reported as the listing spells it
     L5,P2,Erkek Pantolon,Beige,36,204
     """
 
-  with_tool(() => {
-    write_titled(variants, listings)
-    expect run_command("check seller market") == CommandResult {
-      exit_code: 1,
-      stdout: """
-        Titles that name another product (1): may send the wrong item
-          Beige / 34 sends Chino (Pantolon) in Bej / 34, but its title is OXFORD.
-            page P2; listing L4; SKU CH-34
+  expect run_on("check", variants, listings) == CommandResult {
+    exit_code: 1,
+    stdout: """
+      Titles that name another product (1): may send the wrong item
+        Beige / 34 sends Chino (Pantolon) in Bej / 34, but its title is OXFORD.
+          page P2; listing L4; SKU CH-34
 
-        Matched 5 of 5 listings, and found 1 problem.
+      Matched 5 of 5 listings, and found 1 problem.
 
-        """,
-    }
-  })
+      """,
+  }
 }
 
 test "a title that two families share is reported on a third one's listings" with scenarios {
@@ -420,19 +426,16 @@ test "a title that two families share is reported on a third one's listings" wit
     L5,P2,Oxford,Black,42,401
     """
 
-  with_tool(() => {
-    write_titled(variants, listings)
-    expect run_command("check seller market --csv") == CommandResult {
-      exit_code: 1,
-      stdout: """
-        \u{feff}kind,wrong_item_risk,pages,listings,skus,detail
-        wrong_title,yes,P1,L3,KT-S,"Beige / S sends Keten (Gömlek) in Bej / S, but its title is Oxford."
-        wrong_title,yes,P1,L4,KT-M,"Beige / M sends Keten (Gömlek) in Bej / M, but its title is Oxford."
-        merged,no,P1,,,"One page holds Oxford (Gömlek), Keten (Gömlek)."
+  expect run_on("check --csv", variants, listings) == CommandResult {
+    exit_code: 1,
+    stdout: """
+      \u{feff}kind,wrong_item_risk,pages,listings,skus,detail
+      wrong_title,yes,P1,L3,KT-S,"Beige / S sends Keten (Gömlek) in Bej / S, but its title is Oxford."
+      wrong_title,yes,P1,L4,KT-M,"Beige / M sends Keten (Gömlek) in Bej / M, but its title is Oxford."
+      merged,no,P1,,,"One page holds Oxford (Gömlek), Keten (Gömlek)."
 
-        """,
-    }
-  })
+      """,
+  }
 }
 
 test "one stray with an exact title doesn't take over a page of longer titles" with scenarios {
@@ -452,20 +455,17 @@ test "one stray with an exact title doesn't take over a page of longer titles" w
     L5,P2,Chino,Beige,30,201
     """
 
-  with_tool(() => {
-    write_titled(variants, listings)
-    expect run_command("check seller market") == CommandResult {
-      exit_code: 1,
-      stdout: """
-        Variants on the wrong page (1): may send the wrong item
-          Beige / 32 sends Chino (Pantolon) in Bej / 32, on a page for Oxford (Gömlek). It belongs on P2.
-            page P1; listing L4; SKU CH-32
+  expect run_on("check", variants, listings) == CommandResult {
+    exit_code: 1,
+    stdout: """
+      Variants on the wrong page (1): may send the wrong item
+        Beige / 32 sends Chino (Pantolon) in Bej / 32, on a page for Oxford (Gömlek). It belongs on P2.
+          page P1; listing L4; SKU CH-32
 
-        Matched 4 of 5 listings, and found 1 problem.
+      Matched 4 of 5 listings, and found 1 problem.
 
-        """,
-    }
-  })
+      """,
+  }
 }
 
 test "a failed lookup is no barcode, in either export" with scenarios {
@@ -483,15 +483,12 @@ test "a failed lookup is no barcode, in either export" with scenarios {
     L4,P2,Keten,Mavi,L,#n/a
     """
 
-  with_tool(() => {
-    write_titled(variants, listings)
-    expect run_command("check seller market") == CommandResult {
-      stdout: """
-        Matched 4 of 4 listings, and found 0 problems.
+  expect run_on("check", variants, listings) == CommandResult {
+    stdout: """
+      Matched 4 of 4 listings, and found 0 problems.
 
-        """,
-    }
-  })
+      """,
+  }
 }
 
 test "a size that's spelled like the family's own isn't borrowed as one that it lacks"
@@ -511,20 +508,17 @@ test "a size that's spelled like the family's own isn't borrowed as one that it 
     L5,P3,Keten,Mavi,40,
     """
 
-  with_tool(() => {
-    write_titled(variants, listings)
-    expect run_command("matches seller market --csv") == CommandResult {
-      stdout: """
-        \u{feff}listing,page,color,size,sku,result
-        L1,P1,Mavi,38,OX-M,by_barcode
-        L2,P1,Mavi,40,OX-L,by_barcode
-        L3,P2,Mavi,38,,unmatched
-        L4,P3,Mavi,38,KT-M,by_category_size
-        L5,P3,Mavi,40,,not_made
+  expect run_on("matches --csv", variants, listings) == CommandResult {
+    stdout: """
+      \u{feff}listing,page,color,size,sku,result
+      L1,P1,Mavi,38,OX-M,by_barcode
+      L2,P1,Mavi,40,OX-L,by_barcode
+      L3,P2,Mavi,38,,unmatched
+      L4,P3,Mavi,38,KT-M,by_category_size
+      L5,P3,Mavi,40,,not_made
 
-        """,
-    }
-  })
+      """,
+  }
 }
 
 const unsettled_variants = """
@@ -543,20 +537,17 @@ const unsettled_listings = """
   """
 
 test "options lists the labels that the seller has to fill in" with scenarios {
-  with_tool(() => {
-    write_titled(unsettled_variants, unsettled_listings)
-    expect run_command("options seller market --csv") == CommandResult {
-      stdout: """
-        \u{feff}family,category,option,marketplace,seller,source
-        Oxford,Gömlek,color,Black,,unsettled
-        Oxford,Gömlek,color,Blue,Mavi,family
-        Oxford,Gömlek,size,38,M,family
-        Oxford,Gömlek,size,40,,unsettled
-        Chino,Pantolon,color,Khaki,,unsettled
+  expect run_on("options --csv", unsettled_variants, unsettled_listings) == CommandResult {
+    stdout: """
+      \u{feff}family,category,option,marketplace,seller,source
+      Oxford,Gömlek,color,Black,,unsettled
+      Oxford,Gömlek,color,Blue,Mavi,family
+      Oxford,Gömlek,size,38,M,family
+      Oxford,Gömlek,size,40,,unsettled
+      Chino,Pantolon,color,Khaki,,unsettled
 
-        """,
-    }
-  })
+      """,
+  }
 }
 
 test "a given color is matched in its family or category, and in no other" with scenarios {
@@ -580,20 +571,16 @@ test "a given color is matched in its family or category, and in no other" with 
     Keten,Gömlek,renk,Black,Antrasit
     """
 
-  with_tool(() => {
-    write_titled(variants, listings)
-    write_file("given", translation_headings + rows)
-    expect run_command("matches seller market --csv --translations given") == CommandResult {
-      stdout: """
-        \u{feff}listing,page,color,size,sku,result
-        L1,P1,Blue,38,OX-MAV-M,by_barcode
-        L2,P1,Black,38,OX-SIY-M,by_translation
-        L3,P2,Black,38,KT-ANT-M,by_category_size
-        L4,P3,Black,32,,unmatched
+  expect run_on("matches --csv", variants, listings, translation_headings + rows) == CommandResult {
+    stdout: """
+      \u{feff}listing,page,color,size,sku,result
+      L1,P1,Blue,38,OX-MAV-M,by_barcode
+      L2,P1,Black,38,OX-SIY-M,by_translation
+      L3,P2,Black,38,KT-ANT-M,by_category_size
+      L4,P3,Black,32,,unmatched
 
-        """,
-    }
-  })
+      """,
+  }
 }
 
 test "two colors that are swapped in every size are found by their given meanings" with scenarios {
@@ -616,33 +603,29 @@ test "two colors that are swapped in every size are found by their given meaning
     ,Gömlek,color,Blue,Mavi
     """
 
-  with_tool(() => {
-    write_titled(variants, listings)
-    write_file("given", translation_headings + rows)
-    expect run_command("check seller market --translations given") == CommandResult {
-      exit_code: 1,
-      stdout: """
-        Options that name another variant (3): may send the wrong item
-          Blue / 38 sends Oxford (Gömlek) in Kırmızı / M, but Blue means Mavi.
-            page P1; listing L1; SKU OX-KIR-M
-          Red / 38 sends Oxford (Gömlek) in Mavi / M, but Red means Kırmızı.
-            page P1; listing L3; SKU OX-MAV-M
-          Red / 40 sends Oxford (Gömlek) in Mavi / L, but Red means Kırmızı.
-            page P1; listing L4; SKU OX-MAV-L
+  expect run_on("check", variants, listings, translation_headings + rows) == CommandResult {
+    exit_code: 1,
+    stdout: """
+      Options that name another variant (3): may send the wrong item
+        Blue / 38 sends Oxford (Gömlek) in Kırmızı / M, but Blue means Mavi.
+          page P1; listing L1; SKU OX-KIR-M
+        Red / 38 sends Oxford (Gömlek) in Mavi / M, but Red means Kırmızı.
+          page P1; listing L3; SKU OX-MAV-M
+        Red / 40 sends Oxford (Gömlek) in Mavi / L, but Red means Kırmızı.
+          page P1; listing L4; SKU OX-MAV-L
 
-        Missing combinations (1)
-          Oxford (Gömlek) in Kırmızı / L has no listing. It would be Red / 40. It may be one of the page's unmatched listings.
-            page P1; SKU OX-KIR-L
+      Missing combinations (1)
+        Oxford (Gömlek) in Kırmızı / L has no listing. It would be Red / 40. It may be one of the page's unmatched listings.
+          page P1; SKU OX-KIR-L
 
-        Unmatched listings (1)
-          Blue / 40 can't be translated, since the barcodes go against what's given for Blue.
-            page P1; listing L2
+      Unmatched listings (1)
+        Blue / 40 can't be translated, since the barcodes go against what's given for Blue.
+          page P1; listing L2
 
-        Matched 0 of 4 listings, and found 5 problems.
+      Matched 0 of 4 listings, and found 5 problems.
 
-        """,
-    }
-  })
+      """,
+  }
 }
 
 test "what options printed can be filled in and handed back" with scenarios {
@@ -655,21 +638,17 @@ test "what options printed can be filled in and handed back" with scenarios {
     Chino,Pantolon,color,Khaki,,unsettled
     """
 
-  with_tool(() => {
-    write_titled(unsettled_variants, unsettled_listings)
-    write_file("given", rows)
-    expect run_command("options seller market --csv --translations given") == CommandResult {
-      stdout: """
-        \u{feff}family,category,option,marketplace,seller,source
-        Oxford,Gömlek,color,Black,Siyah,given
-        Oxford,Gömlek,color,Blue,Mavi,family
-        Oxford,Gömlek,size,38,M,family
-        Oxford,Gömlek,size,40,L,given
-        Chino,Pantolon,color,Khaki,,unsettled
+  expect run_on("options --csv", unsettled_variants, unsettled_listings, rows) == CommandResult {
+    stdout: """
+      \u{feff}family,category,option,marketplace,seller,source
+      Oxford,Gömlek,color,Black,Siyah,given
+      Oxford,Gömlek,color,Blue,Mavi,family
+      Oxford,Gömlek,size,38,M,family
+      Oxford,Gömlek,size,40,L,given
+      Chino,Pantolon,color,Khaki,,unsettled
 
-        """,
-    }
-  })
+      """,
+  }
 }
 
 test "a label that's given as two colors is left to the barcodes where both are made"
@@ -699,21 +678,17 @@ test "a label that's given as two colors is left to the barcodes where both are 
     ,Gömlek,color,Mavi,Lacivert
     """
 
-  with_tool(() => {
-    write_titled(variants, listings)
-    write_file("given", translation_headings + rows)
-    expect run_command("matches seller market --csv --translations given") == CommandResult {
-      stdout: """
-        \u{feff}listing,page,color,size,sku,result
-        L1,P1,Blue,L,OX-LAC-L,by_translation
-        L2,P2,Blue,M,KT-MAV-M,by_barcode
-        L3,P2,Blue,L,KT-MAV-L,by_options
-        L4,P3,Blue,L,,unmatched
-        L5,P3,Mavi,L,SL-MAV-L,by_options
+  expect run_on("matches --csv", variants, listings, translation_headings + rows) == CommandResult {
+    stdout: """
+      \u{feff}listing,page,color,size,sku,result
+      L1,P1,Blue,L,OX-LAC-L,by_translation
+      L2,P2,Blue,M,KT-MAV-M,by_barcode
+      L3,P2,Blue,L,KT-MAV-L,by_options
+      L4,P3,Blue,L,,unmatched
+      L5,P3,Mavi,L,SL-MAV-L,by_options
 
-        """,
-    }
-  })
+      """,
+  }
 }
 
 test "a given size outranks a borrowed or spelled one, and teaches no other family" with scenarios {
@@ -745,22 +720,18 @@ test "a given size outranks a borrowed or spelled one, and teaches no other fami
     ;Tişört;SIZE;S;M
     """
 
-  with_tool(() => {
-    write_titled(variants, listings)
-    write_file("given", rows)
-    expect run_command("matches seller market --csv --translations given") == CommandResult {
-      stdout: """
-        \u{feff}listing,page,color,size,sku,result
-        L1,P1,Mavi,38,OX-M,by_barcode
-        L2,P2,Mavi,38,SL-38,by_translation
-        L3,P3,Mavi,38,KT-L,by_translation
-        L4,P4,Mavi,38,PP-M,by_category_size
-        L5,P5,Mavi,S,BS-M,by_translation
-        L6,P5,Mavi,XL,BS-XL,by_options
+  expect run_on("matches --csv", variants, listings, rows) == CommandResult {
+    stdout: """
+      \u{feff}listing,page,color,size,sku,result
+      L1,P1,Mavi,38,OX-M,by_barcode
+      L2,P2,Mavi,38,SL-38,by_translation
+      L3,P3,Mavi,38,KT-L,by_translation
+      L4,P4,Mavi,38,PP-M,by_category_size
+      L5,P5,Mavi,S,BS-M,by_translation
+      L6,P5,Mavi,XL,BS-XL,by_options
 
-        """,
-    }
-  })
+      """,
+  }
 }
 
 test "a row that counts for no family is reported once" with scenarios {
@@ -782,21 +753,17 @@ test "a row that counts for no family is reported once" with scenarios {
     Oxford,Gömlek,color,Green,
     """
 
-  with_tool(() => {
-    write_titled(variants, listings)
-    write_file("given", translation_headings + rows)
-    expect run_command("check seller market --translations given") == CommandResult {
-      exit_code: 1,
-      stdout: """
-        Translations that fit no variant (2)
-          Black is given as the color Siyha, which no variant of Gömlek has.
-          S is given as the size M, which no variant of Oxfrod (Gömlek) has.
+  expect run_on("check", variants, listings, translation_headings + rows) == CommandResult {
+    exit_code: 1,
+    stdout: """
+      Translations that fit no variant (2)
+        Black is given as the color Siyha, which no variant of Gömlek has.
+        S is given as the size M, which no variant of Oxfrod (Gömlek) has.
 
-        Matched 2 of 2 listings, and found 2 problems.
+      Matched 2 of 2 listings, and found 2 problems.
 
-        """,
-    }
-  })
+      """,
+  }
 }
 
 test "each command refuses a bad file of translations, and names the line" with scenarios {
@@ -828,43 +795,39 @@ test "a long title places a page that has no barcodes, but only with --long-titl
     L4,P2,Yazlık Keten Gömlek,Black,38,
     """
 
-  with_tool(() => {
-    write_titled(variants, listings)
-    write_file("given", "{translation_headings},Gömlek,color,Black,Siyah")
-    expect run_command("matches seller market --csv --long-titles --translations given")
-      == CommandResult {
-        stdout: """
-          \u{feff}listing,page,color,size,sku,result
-          L1,P1,Blue,36,OX-MAV-S,by_barcode
-          L2,P1,Blue,38,OX-MAV-M,by_barcode
-          L3,P2,Black,36,KT-SIY-S,by_category_size
-          L4,P2,Black,38,KT-SIY-M,by_category_size
+  given = "{translation_headings},Gömlek,color,Black,Siyah"
+  expect run_on("matches --csv --long-titles", variants, listings, given) == CommandResult {
+    stdout: """
+      \u{feff}listing,page,color,size,sku,result
+      L1,P1,Blue,36,OX-MAV-S,by_barcode
+      L2,P1,Blue,38,OX-MAV-M,by_barcode
+      L3,P2,Black,36,KT-SIY-S,by_category_size
+      L4,P2,Black,38,KT-SIY-M,by_category_size
 
-          """,
-      }
+      """,
+  }
 
-    expect run_command("matches seller market --csv --translations given") == CommandResult {
-      stdout: """
-        \u{feff}listing,page,color,size,sku,result
-        L1,P1,Blue,36,OX-MAV-S,by_barcode
-        L2,P1,Blue,38,OX-MAV-M,by_barcode
-        L3,P2,Black,36,,unknown_page
-        L4,P2,Black,38,,unknown_page
+  expect run_on("matches --csv", variants, listings, given) == CommandResult {
+    stdout: """
+      \u{feff}listing,page,color,size,sku,result
+      L1,P1,Blue,36,OX-MAV-S,by_barcode
+      L2,P1,Blue,38,OX-MAV-M,by_barcode
+      L3,P2,Black,36,,unknown_page
+      L4,P2,Black,38,,unknown_page
 
-        """,
-    }
+      """,
+  }
 
-    expect run_command("options seller market --csv --long-titles") == CommandResult {
-      stdout: """
-        \u{feff}family,category,option,marketplace,seller,source
-        Oxford,Gömlek,color,Blue,Mavi,family
-        Oxford,Gömlek,size,36,S,family
-        Oxford,Gömlek,size,38,M,family
-        Keten,Gömlek,color,Black,,unsettled
+  expect run_on("options --csv --long-titles", variants, listings) == CommandResult {
+    stdout: """
+      \u{feff}family,category,option,marketplace,seller,source
+      Oxford,Gömlek,color,Blue,Mavi,family
+      Oxford,Gömlek,size,36,S,family
+      Oxford,Gömlek,size,38,M,family
+      Keten,Gömlek,color,Black,,unsettled
 
-        """,
-    }
-  })
+      """,
+  }
 }
 
 test "one stray barcode doesn't take over a page of long titles" with scenarios {
@@ -882,20 +845,17 @@ test "one stray barcode doesn't take over a page of long titles" with scenarios 
     L4,P2,Yazlık Keten Gömlek,Mavi,M,102
     """
 
-  with_tool(() => {
-    write_titled(variants, listings)
-    expect run_command("check seller market --long-titles") == CommandResult {
-      exit_code: 1,
-      stdout: """
-        Variants on the wrong page (1): may send the wrong item
-          Mavi / M sends Oxford (Gömlek) in Mavi / M, on a page for Keten (Gömlek). It belongs on P1.
-            page P2; listing L4; SKU OX-M
+  expect run_on("check --long-titles", variants, listings) == CommandResult {
+    exit_code: 1,
+    stdout: """
+      Variants on the wrong page (1): may send the wrong item
+        Mavi / M sends Oxford (Gömlek) in Mavi / M, on a page for Keten (Gömlek). It belongs on P1.
+          page P2; listing L4; SKU OX-M
 
-        Matched 3 of 4 listings, and found 1 problem.
+      Matched 3 of 4 listings, and found 1 problem.
 
-        """,
-    }
-  })
+      """,
+  }
 }
 
 test "a long title names a family only where the name stands on its own" with scenarios {
@@ -920,25 +880,22 @@ test "a long title names a family only where the name stands on its own" with sc
     L10,P10,Ketenli değil saf Keten,Mavi,S,
     """
 
-  with_tool(() => {
-    write_titled(variants, listings)
-    expect run_command("matches seller market --csv --long-titles") == CommandResult {
-      stdout: """
-        \u{feff}listing,page,color,size,sku,result
-        L1,P1,Mavi,S,B,by_options
-        L2,P2,Mavi,S,A,by_options
-        L3,P3,Mavi,S,C,by_options
-        L4,P4,Mavi,S,D,by_options
-        L5,P5,Mavi,S,E,by_options
-        L6,P6,Mavi,S,,unknown_page
-        L7,P7,Mavi,S,,unknown_page
-        L8,P8,Mavi,S,,unknown_page
-        L9,P9,Mavi,S,,unknown_page
-        L10,P10,Mavi,S,E,by_options
+  expect run_on("matches --csv --long-titles", variants, listings) == CommandResult {
+    stdout: """
+      \u{feff}listing,page,color,size,sku,result
+      L1,P1,Mavi,S,B,by_options
+      L2,P2,Mavi,S,A,by_options
+      L3,P3,Mavi,S,C,by_options
+      L4,P4,Mavi,S,D,by_options
+      L5,P5,Mavi,S,E,by_options
+      L6,P6,Mavi,S,,unknown_page
+      L7,P7,Mavi,S,,unknown_page
+      L8,P8,Mavi,S,,unknown_page
+      L9,P9,Mavi,S,,unknown_page
+      L10,P10,Mavi,S,E,by_options
 
-        """,
-    }
-  })
+      """,
+  }
 }
 
 test "a long title is reported as its name would be, and is quoted in full" with scenarios {
@@ -959,32 +916,29 @@ test "a long title is reported as its name would be, and is quoted in full" with
     L6,P2,Yazlık Keten Gömlek,Beige,36,201
     """
 
-  with_tool(() => {
-    write_titled(variants, listings)
-    expect run_command("check seller market --long-titles") == CommandResult {
-      exit_code: 1,
-      stdout: """
-        Variants on the wrong page (1): may send the wrong item
-          Beige / 38 has the title of Keten (Gömlek), on a page for Oxford (Gömlek). It belongs on P2.
-            page P1; listing L5
+  expect run_on("check --long-titles", variants, listings) == CommandResult {
+    exit_code: 1,
+    stdout: """
+      Variants on the wrong page (1): may send the wrong item
+        Beige / 38 has the title of Keten (Gömlek), on a page for Oxford (Gömlek). It belongs on P2.
+          page P1; listing L5
 
-        Titles that name another product (1): may send the wrong item
-          Blue / 40 sends Oxford (Gömlek) in Mavi / L, but its title is Yazlık Keten Gömlek.
-            page P1; listing L3; SKU OX-L
+      Titles that name another product (1): may send the wrong item
+        Blue / 40 sends Oxford (Gömlek) in Mavi / L, but its title is Yazlık Keten Gömlek.
+          page P1; listing L3; SKU OX-L
 
-        Missing combinations (1)
-          Keten (Gömlek) in Bej / M has no listing. It would be Beige / 38.
-            page P2; SKU KT-M
+      Missing combinations (1)
+        Keten (Gömlek) in Bej / M has no listing. It would be Beige / 38.
+          page P2; SKU KT-M
 
-        Duplicate offers (1)
-          Oxford (Gömlek) in Mavi / S is offered 2 times.
-            page P1; listings L1, L4; SKU OX-S
+      Duplicate offers (1)
+        Oxford (Gömlek) in Mavi / S is offered 2 times.
+          page P1; listings L1, L4; SKU OX-S
 
-        Matched 5 of 6 listings, and found 4 problems.
+      Matched 5 of 6 listings, and found 4 problems.
 
-        """,
-    }
-  })
+      """,
+  }
 }
 
 test "a long title chooses among a merged page's families" with scenarios {
@@ -1004,29 +958,23 @@ test "a long title chooses among a merged page's families" with scenarios {
     L4,P1,Yazlık Keten Gömlek,Mavi,XL,201
     """
 
-  with_tool(() => {
-    write_titled(variants, listings)
-    expect run_command("matches seller market --csv --long-titles") == CommandResult {
-      stdout: """
-        \u{feff}listing,page,color,size,sku,result
-        L1,P1,Mavi,S,OX-S,by_barcode
-        L2,P1,Mavi,M,OX-M,by_options
-        L3,P1,Mavi,L,KT-L,by_options
-        L4,P1,Mavi,XL,KT-XL,by_barcode
+  expect run_on("matches --csv --long-titles", variants, listings) == CommandResult {
+    stdout: """
+      \u{feff}listing,page,color,size,sku,result
+      L1,P1,Mavi,S,OX-S,by_barcode
+      L2,P1,Mavi,M,OX-M,by_options
+      L3,P1,Mavi,L,KT-L,by_options
+      L4,P1,Mavi,XL,KT-XL,by_barcode
 
-        """,
-    }
-  })
+      """,
+  }
 }
 
 test "a stray's long title is quoted in full if several families have its name" with scenarios {
   variants = "{ketens}A,Oxford,Gömlek,Mavi,S,\nB,Oxford,Ayakkabı,Mavi,40,"
   listings = "L1,P1,Saf Keten,Mavi,S,301\nL2,P1,Saf Keten,Mavi,M,302\nL3,P1,Erkek  OXFORD,Mavi,L,"
-  with_tool(() => {
-    write_titled(variants, listings)
-    expect run_command("check seller market --long-titles").stdout
-      .contains("Mavi / L has the title Erkek  OXFORD, on a page for Keten (Gömlek).")
-  })
+  expect run_on("check --long-titles", variants, listings).stdout
+    .contains("Mavi / L has the title Erkek  OXFORD, on a page for Keten (Gömlek).")
 }
 
 test "a title with two names, one of them its page's, is read as it is without --long-titles"
@@ -1037,11 +985,9 @@ test "a title with two names, one of them its page's, is read as it is without -
     L3,P2,Oxford Keten,Mavi,L,
     """
 
-  with_tool(() => {
-    write_titled(oxfords + ketens, listings)
-    command = "{each("check", "matches", "options")} seller market"
-    expect run_command("{command} --long-titles") == run_command(command)
-  })
+  command = each("check", "matches", "options")
+  expect run_on("{command} --long-titles", oxfords + ketens, listings)
+    == run_on(command, oxfords + ketens, listings)
 }
 
 test "a color that options printed for one page isn't handed back for the others" with scenarios {
@@ -1069,21 +1015,17 @@ test "a color that options printed for one page isn't handed back for the others
     Oxford,Gömlek,size,S,S,family
     """
 
-  with_tool(() => {
-    write_titled(variants, listings)
-    write_file("saved", saved)
-    expect run_command("matches seller market --csv --translations saved") == CommandResult {
-      stdout: """
-        \u{feff}listing,page,color,size,sku,result
-        A,P1,Blue,S,M1,by_barcode
-        B,P1,Blue,M,M2,by_barcode
-        C,P2,Blue,S,L1,by_barcode
-        D,P2,Blue,M,,unmatched
-        E,P3,Blue,S,T1,by_barcode
+  expect run_on("matches --csv", variants, listings, saved) == CommandResult {
+    stdout: """
+      \u{feff}listing,page,color,size,sku,result
+      A,P1,Blue,S,M1,by_barcode
+      B,P1,Blue,M,M2,by_barcode
+      C,P2,Blue,S,L1,by_barcode
+      D,P2,Blue,M,,unmatched
+      E,P3,Blue,S,T1,by_barcode
 
-        """,
-    }
-  })
+      """,
+  }
 }
 
 test "handing back what options printed doesn't silence swapped sizes" with scenarios {
@@ -1104,23 +1046,19 @@ test "handing back what options printed doesn't silence swapped sizes" with scen
     Oxford,Gömlek,size,S,M,family
     """
 
-  with_tool(() => {
-    write_titled(variants, listings)
-    write_file("saved", saved)
-    expect run_command("check seller market --translations saved") == CommandResult {
-      exit_code: 1,
-      stdout: """
-        Options that mean something else nearby (2)
-          M is S in Oxford (Gömlek), but is usually M.
-            page P1; listing A; SKU OX-S
-          S is M in Oxford (Gömlek), but is usually S.
-            page P1; listing B; SKU OX-M
+  expect run_on("check", variants, listings, saved) == CommandResult {
+    exit_code: 1,
+    stdout: """
+      Options that mean something else nearby (2)
+        M is S in Oxford (Gömlek), but is usually M.
+          page P1; listing A; SKU OX-S
+        S is M in Oxford (Gömlek), but is usually S.
+          page P1; listing B; SKU OX-M
 
-        Matched 2 of 2 listings, and found 2 problems.
+      Matched 2 of 2 listings, and found 2 problems.
 
-        """,
-    }
-  })
+      """,
+  }
 }
 
 test "a printed row is the seller's once it's edited, and otherwise sets no correction aside"
@@ -1148,20 +1086,16 @@ test "a printed row is the seller's once it's edited, and otherwise sets no corr
     ,Gömlek,color,Blue,Mavi,
     """
 
-  with_tool(() => {
-    write_titled(variants, listings)
-    write_file("saved", saved)
-    expect run_command("options seller market --csv --translations saved") == CommandResult {
-      stdout: """
-        \u{feff}family,category,option,marketplace,seller,source
-        Oxford,Gömlek,color,Black,Siyah,given
-        Oxford,Gömlek,color,Blue,Mavi,given
-        Oxford,Gömlek,size,M,M,family
-        Oxford,Gömlek,size,S,S,given
+  expect run_on("options --csv", variants, listings, saved) == CommandResult {
+    stdout: """
+      \u{feff}family,category,option,marketplace,seller,source
+      Oxford,Gömlek,color,Black,Siyah,given
+      Oxford,Gömlek,color,Blue,Mavi,given
+      Oxford,Gömlek,size,M,M,family
+      Oxford,Gömlek,size,S,S,given
 
-        """,
-    }
-  })
+      """,
+  }
 }
 
 test "a title with two names is reported on a third family's page" with scenarios {
@@ -1183,28 +1117,25 @@ test "a title with two names is reported on a third family's page" with scenario
     F,P3,Polo Gömlek,Siyah,S,4
     """
 
-  with_tool(() => {
-    write_titled(variants, listings)
-    expect run_command("check seller market --long-titles") == CommandResult {
-      exit_code: 1,
-      stdout: """
-        Variants on the wrong page (1): may send the wrong item
-          Mavi / L has the title Polo Yaka Keten Gömlek, on a page for Oxford (Gömlek).
-            page P1; listing C
+  expect run_on("check --long-titles", variants, listings) == CommandResult {
+    exit_code: 1,
+    stdout: """
+      Variants on the wrong page (1): may send the wrong item
+        Mavi / L has the title Polo Yaka Keten Gömlek, on a page for Oxford (Gömlek).
+          page P1; listing C
 
-        Titles that name another product (1): may send the wrong item
-          Mavi / M sends Oxford (Gömlek) in Mavi / M, but its title is Polo Yaka Keten Gömlek.
-            page P1; listing B; SKU OX-M
+      Titles that name another product (1): may send the wrong item
+        Mavi / M sends Oxford (Gömlek) in Mavi / M, but its title is Polo Yaka Keten Gömlek.
+          page P1; listing B; SKU OX-M
 
-        Missing combinations (1)
-          Oxford (Gömlek) in Mavi / L has no listing.
-            page P1; SKU OX-L
+      Missing combinations (1)
+        Oxford (Gömlek) in Mavi / L has no listing.
+          page P1; SKU OX-L
 
-        Matched 5 of 6 listings, and found 3 problems.
+      Matched 5 of 6 listings, and found 3 problems.
 
-        """,
-    }
-  })
+      """,
+  }
 }
 
 test "a title with two names chooses among a merged page's families, and places no page"
@@ -1224,19 +1155,16 @@ test "a title with two names chooses among a merged page's families, and places 
     D,P2,Polo Yaka Keten Gömlek,Mavi,S,
     """
 
-  with_tool(() => {
-    write_titled(variants, listings)
-    expect run_command("matches seller market --csv --long-titles") == CommandResult {
-      stdout: """
-        \u{feff}listing,page,color,size,sku,result
-        A,P1,Mavi,S,OX-S,by_barcode
-        B,P1,Mavi,L,KT-L,by_barcode
-        C,P1,Mavi,M,KT-M,by_options
-        D,P2,Mavi,S,,unknown_page
+  expect run_on("matches --csv --long-titles", variants, listings) == CommandResult {
+    stdout: """
+      \u{feff}listing,page,color,size,sku,result
+      A,P1,Mavi,S,OX-S,by_barcode
+      B,P1,Mavi,L,KT-L,by_barcode
+      C,P1,Mavi,M,KT-M,by_options
+      D,P2,Mavi,S,,unknown_page
 
-        """,
-    }
-  })
+      """,
+  }
 }
 
 test "a second file of translations doesn't drop the first" with scenarios {
@@ -1313,22 +1241,18 @@ test "a barcode that agrees with a given size doesn't keep given sizes from bein
     Oxford,Gömlek,size,38,M
     """
 
-  with_tool(() => {
-    write_titled(variants, listings)
-    write_file("given", given)
-    expect run_command("matches seller market --csv --translations given") == CommandResult {
-      stdout: """
-        \u{feff}listing,page,color,size,sku,result
-        A,P1,Blue,S,M1,by_barcode
-        B,P1,Blue,M,M2,by_barcode
-        C,P1,Blue,L,M3,by_barcode
-        D,P2,Beige,36,B1,by_barcode
-        E,P2,Beige,38,B2,by_translation
-        F,P2,Beige,L,,unmatched
+  expect run_on("matches --csv", variants, listings, given) == CommandResult {
+    stdout: """
+      \u{feff}listing,page,color,size,sku,result
+      A,P1,Blue,S,M1,by_barcode
+      B,P1,Blue,M,M2,by_barcode
+      C,P1,Blue,L,M3,by_barcode
+      D,P2,Beige,36,B1,by_barcode
+      E,P2,Beige,38,B2,by_translation
+      F,P2,Beige,L,,unmatched
 
-        """,
-    }
-  })
+      """,
+  }
 }
 
 test "a short export is read though a description has commas and line breaks" with scenarios {
@@ -1347,18 +1271,14 @@ test "a short export is read though a description has commas and line breaks" wi
 
     """
 
-  with_tool(() => {
-    write_file("seller", variants)
-    write_file("market", listings)
-    expect run_command("matches seller market --csv") == CommandResult {
-      stdout: """
-        \u{feff}listing,page,color,size,sku,result
-        A,P1,Blue,36,M1,by_barcode
-        B,P1,Blue,38,M2,by_barcode
+  expect run_on_files("matches --csv", variants, listings) == CommandResult {
+    stdout: """
+      \u{feff}listing,page,color,size,sku,result
+      A,P1,Blue,36,M1,by_barcode
+      B,P1,Blue,38,M2,by_barcode
 
-        """,
-    }
-  })
+      """,
+  }
 }
 
 test "check reports each kind under its own heading, with the risks first" with scenarios {
@@ -1379,10 +1299,8 @@ test "check reports each kind under its own heading, with the risks first" with 
     F,P3,Beige,36,4
     """
 
-  with_tool(() => {
-    write_file("seller", seller_headings + variants)
-    write_file("market", market_headings + listings)
-    expect run_command("check seller market") == CommandResult {
+  expect run_on_files("check", seller_headings + variants, market_headings + listings)
+    == CommandResult {
       exit_code: 1,
       stdout: """
         Barcodes that don't fit their options (1): may send the wrong item
@@ -1413,7 +1331,6 @@ test "check reports each kind under its own heading, with the risks first" with 
 
         """,
     }
-  })
 }
 
 test "check --csv has a row for each finding, and joins a clash's codes" with scenarios {
@@ -1431,10 +1348,8 @@ test "check --csv has a row for each finding, and joins a clash's codes" with sc
     D,P1,Blue,S,4
     """
 
-  with_tool(() => {
-    write_file("seller", seller_headings + variants)
-    write_file("market", market_headings + listings)
-    expect run_command("check seller market --csv") == CommandResult {
+  expect run_on_files("check --csv", seller_headings + variants, market_headings + listings)
+    == CommandResult {
       exit_code: 1,
       stdout: """
         \u{feff}kind,wrong_item_risk,pages,listings,skus,detail
@@ -1444,7 +1359,6 @@ test "check --csv has a row for each finding, and joins a clash's codes" with sc
 
         """,
     }
-  })
 }
 
 test "options says whether a page, a family, a category or the spelling decided a label"
@@ -1467,10 +1381,8 @@ test "options says whether a page, a family, a category or the spelling decided 
     F,P3,Bej,38,
     """
 
-  with_tool(() => {
-    write_file("seller", seller_headings + variants)
-    write_file("market", market_headings + listings)
-    expect run_command("options seller market") == CommandResult {
+  expect run_on_files("options", seller_headings + variants, market_headings + listings)
+    == CommandResult {
       stdout: """
         family  category  option  marketplace  seller    source
         Oxford  Gömlek    color   Blue         Mavi      page P1
@@ -1483,7 +1395,6 @@ test "options says whether a page, a family, a category or the spelling decided 
 
         """,
     }
-  })
 }
 
 test "exports may have Turkish headings, their own columns for options, and a row of totals"
@@ -1504,21 +1415,17 @@ test "exports may have Turkish headings, their own columns for options, and a ro
     |||||Toplam 4
     """
 
-  with_tool(() => {
-    write_file("seller", variants)
-    write_file("market", listings)
-    expect run_command("matches seller market --color-column Ton --size-column Kalıp")
-      == CommandResult {
-        stdout: """
-          listing  page  color  size  sku    result
-          A        P1    KIR    36    KIR-S  by_barcode
-          B        P1    Blue   38    MAV-M  by_barcode
-          C        P1    KIR    38    KIR-M  by_options
-          D        P1    KİR    38           unmatched
+  expect run_on_files("matches --color-column Ton --size-column Kalıp", variants, listings)
+    == CommandResult {
+      stdout: """
+        listing  page  color  size  sku    result
+        A        P1    KIR    36    KIR-S  by_barcode
+        B        P1    Blue   38    MAV-M  by_barcode
+        C        P1    KIR    38    KIR-M  by_options
+        D        P1    KİR    38           unmatched
 
-          """,
-      }
-  })
+        """,
+    }
 }
 
 test "--csv puts a ' before a code that could run as a formula, and leaves the others"
@@ -1533,10 +1440,8 @@ test "--csv puts a ' before a code that could run as a formula, and leaves the o
     007,@p,Blue,38,2
     """
 
-  with_tool(() => {
-    write_file("seller", seller_headings + variants)
-    write_file("market", market_headings + listings)
-    expect run_command("matches seller market --csv") == CommandResult {
+  expect run_on_files("matches --csv", seller_headings + variants, market_headings + listings)
+    == CommandResult {
       stdout: """
         \u{feff}listing,page,color,size,sku,result
         "'=A1","'@p","Blue","36","OX-S","by_barcode"
@@ -1544,7 +1449,6 @@ test "--csv puts a ' before a code that could run as a formula, and leaves the o
 
         """,
     }
-  })
 }
 
 test "a page's own sizes stay unread while its barcode's size isn't given" with scenarios {
@@ -1566,11 +1470,13 @@ test "a page's own sizes stay unread while its barcode's size isn't given" with 
     F,P2,Beige,L,
     """
 
-  with_tool(() => {
-    write_file("seller", seller_headings + variants)
-    write_file("market", market_headings + listings)
-    write_file("given", "{translation_headings}Oxford,Gömlek,size,38,M")
-    expect run_command("check seller market --translations given") == CommandResult {
+  expect run_on_files(
+    "check",
+    seller_headings + variants,
+    market_headings + listings,
+    "{translation_headings}Oxford,Gömlek,size,38,M",
+  )
+    == CommandResult {
       exit_code: 1,
       stdout: """
         Options that the barcodes don't settle (1): may send the wrong item
@@ -1597,7 +1503,6 @@ test "a page's own sizes stay unread while its barcode's size isn't given" with 
 
         """,
     }
-  })
 }
 
 test "a barcode that a spreadsheet has rounded gets the export refused" with scenarios {
@@ -1611,14 +1516,10 @@ test "a barcode that a spreadsheet has rounded gets the export refused" with sce
     A;P1;Blue;36;8,69E+12
     """
 
-  with_tool(() => {
-    write_file("seller", variants)
-    write_file("market", listings)
-    expect run_command("check seller market") == CommandResult {
-      exit_code: 2,
-      stderr: "variants: market:2: a spreadsheet has rounded the barcode to 8,69E+12, so export it again as text\n",
-    }
-  })
+  expect run_on_files("check", variants, listings) == CommandResult {
+    exit_code: 2,
+    stderr: "variants: market:2: a spreadsheet has rounded the barcode to 8,69E+12, so export it again as text\n",
+  }
 }
 
 fn csv_rows(command: Str, inputs: Str) -> List<List<Text>> {
