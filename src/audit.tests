@@ -1,5 +1,7 @@
+import server/scenarios { CommandResult }
 import ./findings { Kind }
-import ./shop { Shop }
+import ./main { run_on }
+import ./shop { Shop, translation_headings }
 
 const oxford = """
   KS,Oxford,Gömlek,Kırmızı,S,1
@@ -233,6 +235,65 @@ test "a titled listing on a merged page is explained by its own family alone" {
     == ["P|y||Red / 38 can't be translated, since no barcode settles Red."]
 }
 
+test "a title that goes against its barcode is reported as the listing spells it" with scenarios {
+  variants = """
+    OX-M,Oxford,Gömlek,Mavi,M,101
+    CH-30,Chino,Pantolon,Bej,30,201
+    CH-32,Chino,Pantolon,Bej,32,202
+    CH-34,Chino,Pantolon,Bej,34,203
+    CH-36,Chino,Pantolon,Bej,36,204
+    """
+
+  listings = """
+    L1,P1,Oxford,Blue,38,101
+    L2,P2,Chino,Beige,30,201
+    L3,P2,Chino,Beige,32,202
+    L4,P2,OXFORD,Beige,34,203
+    L5,P2,Erkek Pantolon,Beige,36,204
+    """
+
+  expect run_on("check", variants, listings) == CommandResult {
+    exit_code: 1,
+    stdout: """
+      Titles that name another product (1): may send the wrong item
+        Beige / 34 sends Chino (Pantolon) in Bej / 34, but its title is OXFORD.
+          page P2; listing L4; SKU CH-34
+
+      Matched 5 of 5 listings, and found 1 problem.
+
+      """,
+  }
+}
+
+test "a title that two families share is reported on a third one's listings" with scenarios {
+  variants = """
+    OX-S,Oxford,Gömlek,Mavi,S,101
+    OX-M,Oxford,Gömlek,Mavi,M,102
+    KT-S,Keten,Gömlek,Bej,S,301
+    KT-M,Keten,Gömlek,Bej,M,302
+    AY-42,Oxford,Ayakkabı,Siyah,42,401
+    """
+
+  listings = """
+    L1,P1,Oxford,Blue,S,101
+    L2,P1,Oxford,Blue,M,102
+    L3,P1,Oxford,Beige,S,301
+    L4,P1,Oxford,Beige,M,302
+    L5,P2,Oxford,Black,42,401
+    """
+
+  expect run_on("check --csv", variants, listings) == CommandResult {
+    exit_code: 1,
+    stdout: """
+      \u{feff}kind,wrong_item_risk,pages,listings,skus,detail
+      wrong_title,yes,P1,L3,KT-S,"Beige / S sends Keten (Gömlek) in Bej / S, but its title is Oxford."
+      wrong_title,yes,P1,L4,KT-M,"Beige / M sends Keten (Gömlek) in Bej / M, but its title is Oxford."
+      merged,no,P1,,,"One page holds Oxford (Gömlek), Keten (Gömlek)."
+
+      """,
+  }
+}
+
 test "a wrong title is reported besides the listing's other findings" {
   example = Shop.titled(
     "{namesakes}\nML,Oxford,Gömlek,Mavi,L,9",
@@ -330,4 +391,36 @@ test "a row is unused only if it counts for no family" {
     "|||(blank) is given as the size Mavi, which no variant of Gömlek has.",
     "|||Blue is given as the color Mavi, which no variant of Oxford (Pantolon) has.",
   ]
+}
+
+test "a row that counts for no family is reported once" with scenarios {
+  variants = """
+    OX-M,Oxford,Gömlek,Mavi,M,101
+    OX-L,Oxford,Gömlek,Mavi,L,102
+    """
+
+  listings = """
+    L1,P1,Oxford,Blue,S,101
+    L2,P1,Oxford,Blue,M,102
+    """
+
+  rows = """
+    Oxford,Gömlek,size,M,L
+    ,Gömlek,color,Black,Siyha
+    Oxfrod,Gömlek,size,S,M
+    ,gömlek,renk,BLACK,siyha
+    Oxford,Gömlek,color,Green,
+    """
+
+  expect run_on("check", variants, listings, translation_headings + rows) == CommandResult {
+    exit_code: 1,
+    stdout: """
+      Translations that fit no variant (2)
+        Black is given as the color Siyha, which no variant of Gömlek has.
+        S is given as the size M, which no variant of Oxfrod (Gömlek) has.
+
+      Matched 2 of 2 listings, and found 2 problems.
+
+      """,
+  }
 }

@@ -1,3 +1,5 @@
+import server/scenarios { CommandResult }
+import ./main { run_on }
 import ./shop { Shop }
 
 // Each listing's SKU, if it's matched, and its result.
@@ -132,6 +134,73 @@ test "a barcode outranks its own listing's title" {
   listings = "a,P,Oxford,Red,36,1\nb,P,Oxford,Red,38,2\nx,P,İpek,Blue,36,3\ny,Q,İpek,Sarı,36,"
   expect titled_results("{oxford}T,İpek,Gömlek,Sarı,S,", listings)
     == ["KS by_barcode", "KM by_barcode", "MS by_barcode", "T by_category_size"]
+}
+
+test "on a merged page, a listing isn't matched to a family that its title doesn't name"
+    with scenarios {
+  variants = """
+    OX-S,Oxford,Gömlek,Mavi,S,101
+    OX-M,Oxford,Gömlek,Mavi,M,102
+    OX-L,Oxford,Gömlek,Mavi,L,
+    KT-M,Keten,Gömlek,Bej,M,301
+    KT-L,Keten,Gömlek,Bej,L,302
+    """
+
+  listings = """
+    L1,P1,Oxford,Blue,36,101
+    L2,P1,Oxford,Blue,38,102
+    L3,P1,Keten,Beige,38,301
+    L4,P1,Keten,Beige,40,302
+    L5,P1,Keten,Blue,40,
+    """
+
+  expect run_on("matches --csv", variants, listings) == CommandResult {
+    stdout: """
+      \u{feff}listing,page,color,size,sku,result
+      L1,P1,Blue,36,OX-S,by_barcode
+      L2,P1,Blue,38,OX-M,by_barcode
+      L3,P1,Beige,38,KT-M,by_barcode
+      L4,P1,Beige,40,KT-L,by_barcode
+      L5,P1,Blue,40,,unmatched
+
+      """,
+  }
+}
+
+test "a title chooses among a merged page's families, and two that look alike still clash"
+    with scenarios {
+  variants = """
+    OX-S,Oxford,Gömlek,Mavi,S,101
+    OX-M,Oxford,Gömlek,Mavi,M,
+    OX-L,Oxford,Gömlek,Mavi,L,
+    OX-XL,Oxford,Gömlek,Mavi,XL,
+    KT-XS,Keten,Gömlek,Mavi,XS,301
+    KT-M,Keten,Gömlek,Mavi,M,
+    KT-L,Keten,Gömlek,Mavi,L,
+    KT-XL,Keten,Gömlek,Mavi,XL,
+    """
+
+  listings = """
+    L1,P1,Oxford,Blue,S,101
+    L2,P1,Keten,Blue,XS,301
+    L3,P1,KETEN,Blue,M,
+    L4,P1,Oxford,Blue,L,
+    L5,P1,Keten,Blue,L,
+    L6,P1,,Blue,XL,
+    """
+
+  expect run_on("matches --csv", variants, listings) == CommandResult {
+    stdout: """
+      \u{feff}listing,page,color,size,sku,result
+      L1,P1,Blue,S,OX-S,by_barcode
+      L2,P1,Blue,XS,KT-XS,by_barcode
+      L3,P1,Blue,M,KT-M,by_options
+      L4,P1,Blue,L,,clash
+      L5,P1,Blue,L,,clash
+      L6,P1,Blue,XL,,unmatched
+
+      """,
+  }
 }
 
 const swapped = "a,P,Blue,36,1\nb,P,Blue,38,2\n"

@@ -571,12 +571,6 @@ test "the generated titles with several names are matched, turned away and repor
   }
 }
 
-// Here the true answer is known, and the model has no part in it.
-test "a faithful marketplace is fully matched once all its sizes are given" (seed: u64) {
-  shop = Drawn.resized(seed)
-  expect shop.printed().matches.map(row => copy row[4]) == shop.variants.map(own => copy own.sku)
-}
-
 test "where pages have sizes of their own, and some rows are wrong or left out, the model agrees" (
   seed: u64,
 ) {

@@ -1,4 +1,6 @@
-import ./shop { Shop }
+import server/scenarios { CommandResult }
+import ./main { run_on }
+import ./shop { Shop, chinos, ketens, oxfords }
 
 // Families 1 to 3 are shirts and 4 is trousers. A barcode is a family's digit and a size's.
 // A title may follow it, as in 11=Shirt. Returns the families that each page is for.
@@ -57,4 +59,177 @@ test "an empty title, or one with no known barcode, counts for nothing" {
 
 test "where no title names a family, the most variants lead" {
   expect residents_of(["11=Shirt 11=Shirt 11=Shirt 41 42=Trousers"]) == ["4"]
+}
+
+test "a title outranks the page's barcodes" with scenarios {
+  listings = """
+    L1,P1,Oxford,Blue,S,101
+    L2,P2,Chino,Khaki,30,201
+    L3,P2,Chino,Blue,M,102
+    L4,P2,Chino,Blue,L,103
+    """
+
+  expect run_on("check", oxfords + "CH-30,Chino,Pantolon,Haki,30,201\n", listings)
+    == CommandResult {
+      exit_code: 1,
+      stdout: """
+        Variants on the wrong page (2): may send the wrong item
+          Blue / M sends Oxford (Gömlek) in Mavi / M, on a page for Chino (Pantolon). It belongs on P1.
+            page P2; listing L3; SKU OX-M
+          Blue / L sends Oxford (Gömlek) in Mavi / L, on a page for Chino (Pantolon). It belongs on P1.
+            page P2; listing L4; SKU OX-L
+
+        Matched 2 of 4 listings, and found 2 problems.
+
+        """,
+    }
+}
+
+test "a stray listing that keeps its own title is on the wrong page" with scenarios {
+  listings = """
+    L1,P1,Oxford,Blue,S,101
+    L2,P1,Oxford,Blue,M,102
+    L3,P2,Oxford,Blue,L,103
+    L4,P2,Chino,Khaki,30,201
+    L5,P2,Chino,Khaki,32,202
+    """
+
+  expect run_on("check", oxfords + chinos, listings) == CommandResult {
+    exit_code: 1,
+    stdout: """
+      Variants on the wrong page (1): may send the wrong item
+        Blue / L sends Oxford (Gömlek) in Mavi / L, on a page for Chino (Pantolon). It belongs on P1.
+          page P2; listing L3; SKU OX-L
+
+      Matched 4 of 5 listings, and found 1 problem.
+
+      """,
+  }
+}
+
+test "a titled stray is on the wrong page in its own category too" with scenarios {
+  listings = """
+    L1,P1,Oxford,Blue,S,101
+    L2,P1,Oxford,Blue,M,102
+    L3,P2,OXFORD,Navy,L,103
+    L4,P2,Keten,Blue,S,301
+    L5,P2,Keten,Blue,M,302
+    L6,P2,Keten,Blue,L,303
+    L7,P2,Keten,Blue,XL,
+    """
+
+  expect run_on("check", oxfords + ketens, listings) == CommandResult {
+    exit_code: 1,
+    stdout: """
+      Variants on the wrong page (1): may send the wrong item
+        Navy / L sends Oxford (Gömlek) in Mavi / L, on a page for Keten (Gömlek). It belongs on P1.
+          page P2; listing L3; SKU OX-L
+
+      Matched 6 of 7 listings, and found 1 problem.
+
+      """,
+  }
+}
+
+test "a titled stray with no barcode isn't matched to the page's own variant" with scenarios {
+  listings = """
+    L1,P1,Oxford,Blue,S,101
+    L2,P1,Oxford,Blue,M,102
+    L3,P2,Oxford,Blue,L,
+    L4,P2,Keten,Blue,S,301
+    L5,P2,Keten,Blue,M,302
+    L6,P2,Keten,Blue,XL,
+    """
+
+  expect run_on("matches --csv", oxfords + ketens, listings) == CommandResult {
+    stdout: """
+      \u{feff}listing,page,color,size,sku,result
+      L1,P1,Blue,S,OX-S,by_barcode
+      L2,P1,Blue,M,OX-M,by_barcode
+      L3,P2,Blue,L,,wrong_page
+      L4,P2,Blue,S,KT-S,by_barcode
+      L5,P2,Blue,M,KT-M,by_barcode
+      L6,P2,Blue,XL,KT-XL,by_options
+
+      """,
+  }
+}
+
+test "one stray with an exact title doesn't take over a page of longer titles" with scenarios {
+  variants = """
+    OX-S,Oxford,Gömlek,Mavi,S,101
+    OX-M,Oxford,Gömlek,Mavi,M,102
+    OX-L,Oxford,Gömlek,Mavi,L,103
+    CH-30,Chino,Pantolon,Bej,30,201
+    CH-32,Chino,Pantolon,Bej,32,202
+    """
+
+  listings = """
+    L1,P1,Oxford Erkek Gömlek,Blue,36,101
+    L2,P1,Oxford Erkek Gömlek,Blue,38,102
+    L3,P1,Oxford Erkek Gömlek,Blue,40,103
+    L4,P1,Chino,Beige,32,202
+    L5,P2,Chino,Beige,30,201
+    """
+
+  expect run_on("check", variants, listings) == CommandResult {
+    exit_code: 1,
+    stdout: """
+      Variants on the wrong page (1): may send the wrong item
+        Beige / 32 sends Chino (Pantolon) in Bej / 32, on a page for Oxford (Gömlek). It belongs on P2.
+          page P1; listing L4; SKU CH-32
+
+      Matched 4 of 5 listings, and found 1 problem.
+
+      """,
+  }
+}
+
+test "a family that's outnumbered in the titles is merged, even with no barcodes" with scenarios {
+  listings = """
+    L1,P1,Oxford,Blue,S,101
+    L2,P1,Oxford,Blue,M,102
+    L3,P1,Oxford,Blue,L,103
+    L4,P1,Keten,Bej,S,
+    L5,P1,Keten,Bej,M,
+    """
+
+  expect run_on("check", oxfords + "KT-S,Keten,Gömlek,Bej,S,\nKT-M,Keten,Gömlek,Bej,M,\n", listings)
+    == CommandResult {
+      exit_code: 1,
+      stdout: """
+        Merged families (1)
+          One page holds Oxford (Gömlek), Keten (Gömlek).
+            page P1
+
+        Matched 5 of 5 listings, and found 1 problem.
+
+        """,
+    }
+}
+
+test "families that are named equally often lead together" with scenarios {
+  listings = """
+    L1,P1,Oxford,Blue,S,101
+    L2,P1,Oxford,Blue,M,102
+    L3,P1,Chino,Khaki,30,201
+    L4,P1,Chino,Khaki,32,202
+    """
+
+  expect run_on(
+    "check",
+    "OX-S,Oxford,Gömlek,Mavi,S,101\nOX-M,Oxford,Gömlek,Mavi,M,102\n" + chinos,
+    listings,
+  )
+    == CommandResult {
+      exit_code: 1,
+      stdout: """
+        Merged families (1)
+          One page holds Oxford (Gömlek), Chino (Pantolon).
+            page P1
+
+        Matched 4 of 4 listings, and found 1 problem.
+
+        """,
+    }
 }

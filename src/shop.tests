@@ -13,6 +13,24 @@ pub const titled_headings = "listing,page,title,color,size,barcode\n"
 pub const translation_headings = "family,category,option,marketplace,seller\n"
 pub const saved_headings = "family,category,option,marketplace,seller,source\n"
 
+// Variants that several files of tests use.
+pub const oxfords = """
+  OX-S,Oxford,Gömlek,Mavi,S,101
+  OX-M,Oxford,Gömlek,Mavi,M,102
+  OX-L,Oxford,Gömlek,Mavi,L,103
+
+  """
+
+pub const ketens = """
+  KT-S,Keten,Gömlek,Mavi,S,301
+  KT-M,Keten,Gömlek,Mavi,M,302
+  KT-L,Keten,Gömlek,Mavi,L,303
+  KT-XL,Keten,Gömlek,Mavi,XL,
+
+  """
+
+pub const chinos = "CH-30,Chino,Pantolon,Haki,30,201\nCH-32,Chino,Pantolon,Haki,32,202\n"
+
 pub data Shop { catalog: Catalog, market: Market, rows: List<TranslationRow> = [] }
 
 pub fn Shop.new(variants: Str, listings: Str, given: Str = "") -> Shop {

@@ -1,4 +1,6 @@
+import server/scenarios { CommandResult }
 import ./evidence { sightings_of }
+import ./main { run_on }
 import ./pages { Layout }
 import ./shop { Shop }
 
@@ -58,4 +60,34 @@ test "another category's votes neither settle a size nor unsettle one" {
   expect reading("BM=38 CL=38 {each("TM=38", "TL=38")}", "A", "38") == :disputed
   expect reading("BM=38 TL=38", "A", "38") == :means(Name("M"), :category)
   expect reading("AS=S TM=S", "B", "L") == :means(Name("L"), :spelling)
+}
+
+test "a size that's spelled like the family's own isn't borrowed as one that it lacks"
+    with scenarios {
+  variants = """
+    OX-M,Oxford,Gömlek,Mavi,M,101
+    OX-L,Oxford,Gömlek,Mavi,L,102
+    SL-38,Slim,Gömlek,Mavi,38,
+    KT-M,Keten,Gömlek,Mavi,M,
+    """
+
+  listings = """
+    L1,P1,Oxford,Mavi,38,101
+    L2,P1,Oxford,Mavi,40,102
+    L3,P2,Slim,Mavi,38,
+    L4,P3,Keten,Mavi,38,
+    L5,P3,Keten,Mavi,40,
+    """
+
+  expect run_on("matches --csv", variants, listings) == CommandResult {
+    stdout: """
+      \u{feff}listing,page,color,size,sku,result
+      L1,P1,Mavi,38,OX-M,by_barcode
+      L2,P1,Mavi,40,OX-L,by_barcode
+      L3,P2,Mavi,38,,unmatched
+      L4,P3,Mavi,38,KT-M,by_category_size
+      L5,P3,Mavi,40,,not_made
+
+      """,
+  }
 }

@@ -1,3 +1,7 @@
+import random
+import server/scenarios { CommandResult, run_command, write_file }
+import ./drawn { Drawn }
+import ./main { run_on, with_tool, write_titled }
 import ./sheet { BadExport }
 import ./shop { saved_headings, translation_headings }
 import ./tables { Table }
@@ -82,4 +86,124 @@ test "only the sources that options prints for a whole family mark a row as lear
   )
   expect read_translations("{with_source}F,C,size,38,M,{source}").map(row => row.was_learned)
     == [was_learned]
+}
+
+test "each command refuses a bad file of translations, and names the line" with scenarios {
+  with_tool(() => {
+    write_file(
+      "given",
+      "{translation_headings},Gömlek,color,Blue,Mavi\n,Gömlek,fabric,Linen,Keten\n",
+    )
+    expect run_command("{each("check", "matches", "options")} seller market --translations given")
+      == CommandResult {
+        exit_code: 2,
+        stderr: "variants: given:3: the option \"fabric\" isn't color or size\n",
+      }
+  })
+}
+
+test "a refusal names the file of translations that's at fault, wherever it comes" with scenarios {
+  (name, message) = each(
+    ("bad", "bad:2: the option \"fabric\" isn't color or size"),
+    ("gone", "gone: no such file or folder"),
+  )
+  files = each(["good", name], [name, "good"])
+  with_tool(() => {
+    write_file("good", "{translation_headings},Gömlek,color,Red,Kırmızı\n")
+    write_file("bad", "{translation_headings},Gömlek,fabric,Linen,Keten\n")
+    expect run_command("check seller market --translations {files[0]} --translations {files[1]}")
+      == CommandResult { exit_code: 2, stderr: "variants: {message}\n" }
+  })
+}
+
+test "a file with no rows, or none that's filled in, changes nothing" (seed: u64) with scenarios {
+  shop = Drawn(seed)
+  unfilled = shop.printed().options.map(row => "{row[..4].join(",")},\n").join("")
+  with_tool(() => {
+    write_titled(shop.variant_lines(), shop.listing_lines())
+    write_file("given", translation_headings + if seed % 2 == 0 { "" } else { unfilled[..] })
+    for command in ["check", "matches", "options"] {
+      expect run_command("{command} seller market --translations given")
+        == run_command("{command} seller market")
+    }
+  })
+}
+
+test "a second file of translations doesn't drop the first" with scenarios {
+  variants = """
+    M1,Oxford,Gömlek,Mavi,S,1
+    M2,Oxford,Gömlek,Mavi,M,2
+    S1,Oxford,Gömlek,Siyah,S,3
+    S2,Oxford,Gömlek,Siyah,M,4
+    B1,Oxford,Gömlek,Bej,L,
+    """
+
+  listings = """
+    A,P1,Oxford,Black,S,1
+    B,P1,Oxford,Black,M,2
+    C,P1,Oxford,Blue,S,3
+    D,P1,Oxford,Blue,M,4
+    E,P1,Oxford,Beige,40,
+    """
+
+  colors = """
+    family,category,option,marketplace,seller
+    ,Gömlek,color,Black,Siyah
+    ,Gömlek,color,Blue,Mavi
+    ,Gömlek,color,Beige,Bej
+    """
+
+  sizes = """
+    model;kategori;option;marketplace;seller
+    ;Gömlek;size;40;L
+    """
+
+  with_tool(() => {
+    write_titled(variants, listings)
+    write_file("colors", colors)
+    write_file("sizes", sizes)
+    expect run_command("matches seller market --csv --translations colors --translations sizes")
+      == CommandResult {
+        stdout: """
+          \u{feff}listing,page,color,size,sku,result
+          A,P1,Black,S,,wrong_option
+          B,P1,Black,M,,wrong_option
+          C,P1,Blue,S,,wrong_option
+          D,P1,Blue,M,,wrong_option
+          E,P1,Beige,40,B1,by_translation
+
+          """,
+      }
+  })
+}
+
+// The same table, with its columns in any order and any separator.
+fn rearranged(edit rng: random.Rng, file: Str) -> Text {
+  rows = csv.rows(file, ',')
+  var order = List.filled_by(rows[0].size, at => at)
+  rng.shuffle(edit order)
+  separator = [",", ";", "\t"][rng.below(3)]
+  rows.map(row => order.map(at => copy row[at]).join(separator)).join("\n")
+}
+
+test "rows that are spread over several files are read as if they were in one" (seed: u64)
+    with scenarios {
+  shop = each(Drawn.translated(seed), Drawn.handed_back(seed))
+  with_tool(() => {
+    write_titled(shop.variant_lines(), shop.listing_lines())
+    write_file("whole", shop.translation_file())
+    var rng = random.new(seed), inputs = "seller market", start = 0
+    for part in 1..=3 {
+      end = if part == 3 { shop.rows.size } else { start + rng.below(shop.rows.size - start + 1) }
+      file = Drawn { rows: shop.rows[start..end] }.translation_file()
+      write_file("part{part}", rearranged(edit rng, file))
+      inputs += " --translations part{part}"
+      start = end
+    }
+
+    for command in ["check", "matches", "options"] {
+      expect run_command("{command} {inputs}")
+        == run_command("{command} seller market --translations whole")
+    }
+  })
 }
