@@ -2,24 +2,18 @@
 # Runs the built program on large shops that only their long titles can place. Each takes a few
 # seconds, and would take minutes if each title were searched for each family's name.
 set -e
+. "$(dirname "$0")/try.sh"
 
-# Takes awk statements that add the rows for each n, and the summary that check has to end with.
-try() {
-  awk 'function variant(family, size) { print ++skus "," family ",C,Mavi," size "," > "seller.csv" }
-    function listing(page, title, size) { print ++ids "," page "," title ",Mavi," size "," > "market.csv" }
-    function repeat(text, count) { return count ? text repeat(text, count - 1) : "" }
-    BEGIN {
-      print "sku,family,category,color,size,barcode" > "seller.csv"
-      print "listing,page,title,color,size,barcode" > "market.csv"
-      for (n = 1; n <= 100000; n++) { '"$1"' }
-    }'
-  code=0
-  timeout 30 "$PROGRAM" check seller.csv market.csv --long-titles > report || code=$?
-  if [ "$code" != "$2" ] || [ "$(tail -n 1 report)" != "$3" ]; then
-    echo "expected \"$3\", but check ended with $code: $(tail -n 1 report)"
-    exit 1
-  fi
-}
+count=100000
+options=--long-titles
+prelude='
+  function variant(family, size) { print ++skus "," family ",C,Mavi," size "," > "seller.csv" }
+  function listing(page, title, size) { print ++ids "," page "," title ",Mavi," size "," > "market.csv" }
+  function repeat(text, count) { return count ? text repeat(text, count - 1) : "" }
+  BEGIN {
+    print "sku,family,category,color,size,barcode" > "seller.csv"
+    print "listing,page,title,color,size,barcode" > "market.csv"
+  }'
 
 # Every name has the same first word, and many are the start of another, as Model 1 is of Model 12.
 try 'variant("Model " n, "S"); listing(n, "Erkek Model " n " Uzun Kollu Gömlek (S)", "S")
