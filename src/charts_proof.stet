@@ -253,9 +253,3 @@ pub proof fn charts_are_alike(first: Chart, a: [Vote], second: Chart, b: [Vote])
   order_of_votes_is_ignored(first, a, b)
   prove every label: Text, value: Text { first.says(label, value) == second.says(label, value) }
 }
-
-pub proof fn shuffled_votes_are_the_same(a: [Vote], b: [Vote]) {
-  require is_permutation(a, b)
-
-  claim have_same_ballots(a, b)
-}

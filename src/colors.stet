@@ -1,6 +1,6 @@
 // Learns each family's colors. One family's "Blue" says nothing about another's.
 import ./catalog { Catalog, FamilyId }
-import ./charts { Chart, Vote, charts_are_alike, shuffled_votes_are_the_same }
+import ./charts { Chart, Vote, charts_are_alike }
 import ./evidence { Reading, Sighting, family_shows_color, of_family, on_page, shuffled_alike }
 import ./names { Name }
 

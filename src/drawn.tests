@@ -179,7 +179,7 @@ pub fn Drawn.resized(seed: u64) -> Drawn {
 
 const sources: List<Text> = ["family", "category", "spelling", "page P0", "given", "unsettled", ""]
 
-// The same shop, whose file began as what `options` printed. A row's source needn't be where its
+// A translated shop whose file began as what `options` printed. A row's source needn't be where its
 // meaning came from, since the row may have been edited, or the exports may have changed.
 pub fn Drawn.handed_back(seed: u64) -> Drawn {
   var rng = random.new(seed), drawn = Drawn.translated(seed)

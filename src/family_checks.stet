@@ -2,7 +2,7 @@
 import ./catalog { Catalog, FamilyId, VariantId }
 import ./findings { Finding, Findings }
 import ./given { Given }
-import ./market { ListingId, Market }
+import ./market { Market }
 import ./matching { Reconciliation }
 import ./outcomes { Outcome }
 import ./pages { Layout }

@@ -1,7 +1,7 @@
 // Explains each listing that isn't safely matched.
-import ./catalog { Catalog, FamilyId, Variant, VariantId }
+import ./catalog { Catalog, FamilyId, Variant }
 import ./evidence { Reading }
-import ./findings { Finding, Findings, Kind, Reference }
+import ./findings { Finding, Findings, Kind }
 import ./glossary { Glossary }
 import ./market { Listing, Market }
 import ./matching { Reconciliation }

@@ -5,8 +5,6 @@ import ./names { Name }
 import ./options { Option, Options }
 import ./sheet { read_sheet }
 
-pub type ListingId = index of Market.listings
-
 pub data Listing { code: Text, page: Text, title: Title, options: Options, barcode: Barcode? }
 
 pub data Title {

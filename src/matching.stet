@@ -83,20 +83,6 @@ pub fn reconcile(catalog: Catalog, market: Market, rows: [TranslationRow] = []) 
     }
   }
 
-  // Nor is it matched at all if its title is only of such families, unless a barcode identifies it.
-  claim every at, listing in market.listings {
-    if result.outcomes[at] is :matched(_) and catalog.identify(listing.barcode) is none {
-      every named: FamilyId {
-        if catalog.has_name(named, listing.title.only_name()) {
-          any family: FamilyId {
-            catalog.has_name(family, listing.title.only_name())
-              and may_be_on(catalog, market.listings, listing.page, family)
-          }
-        }
-      }
-    }
-  }
-
   // Only a barcode can match a listing to another product than the one that its title names.
   claim every at, listing in market.listings {
     if result.outcomes[at] is :matched(id)

@@ -1,8 +1,6 @@
 // Learns sizes. Each category is learned apart, since 38 is a shirt's M and a pair of trousers' XL.
 import ./catalog { Catalog, Family, FamilyId }
-import ./charts {
-  Chart, Entry, Vote, charts_are_alike, has_ballot, have_same_ballots, shuffled_votes_are_the_same,
-}
+import ./charts { Chart, Entry, Vote, charts_are_alike, has_ballot, have_same_ballots }
 import ./evidence { Reading, Sighting, family_shows_size, of_family, shows_size }
 import ./names { Name }
 

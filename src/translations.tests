@@ -1,7 +1,7 @@
 import random
 import server/scenarios { CommandResult, run_command, write_file }
 import ./drawn { Drawn }
-import ./main { run_on, with_tool, write_titled }
+import ./main { with_tool, write_titled }
 import ./sheet { BadExport }
 import ./shop { saved_headings, translation_headings }
 import ./tables { Table }
