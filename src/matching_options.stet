@@ -38,8 +38,6 @@ fn answer_all(
   index = ColorIndex(catalog, glossary.colors, glossary.given)
   var answers = Map<Question, Outcome>()
   for listing in listings {
-    invariant are_safe(catalog, layout, glossary, answers)
-
     if catalog.identify(listing.barcode) is not none { continue }
     question = question_of(catalog, listing)
     if answers.has(question) { continue }
@@ -230,7 +228,6 @@ fn Fit.after_trying(self, catalog: Catalog, listing: Listing, candidates: [Varia
     }
 
     variant = catalog.variants[id]
-    prove barcodes_agree(catalog, listing, variant) == may_carry_barcode(catalog, id, listing)
     if barcodes_agree(catalog, listing, variant) {
       prove if fit is :only(first) {
         first != id

@@ -135,17 +135,11 @@ proof fn pages_are_judged_alike(
   claim every page: Text {
     first.page_sizes.differ(page, family, false) == second.page_sizes.differ(page, family, false)
   } by {
-    lessons_have_their_categories(catalog, a)
-    lessons_have_their_categories(catalog, b)
     other_sizes_stay_in_their_category(
       catalog, first.sizes, first.given, ours, second.sizes, second.given, theirs, category, page,
       family,
     )
   }
-}
-
-proof fn lessons_have_their_categories(catalog: Catalog, listings: [Listing]) {
-  claim every seen in lessons(catalog, listings) { catalog.is_in(seen.family, seen.category) }
 }
 
 spec fn read_alike(

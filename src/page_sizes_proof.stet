@@ -148,7 +148,6 @@ proof fn unexplained_grow(
     variants_of(after).has(id) == (variants_of(before).has(id) or is_added and id == seen.variant)
   }
 
-  prove after == if is_added { before + [seen] } else { before }
   prove variants_of(before + [seen]) == variants_of(before) + [seen.variant]
 }
 
@@ -204,11 +203,6 @@ proof fn set_counts_variants(variants: Set<VariantId>, sightings: [Sighting]) {
   claim variants.size == distinct(variants_of(sightings)).size
   claim variants.is_empty() == (sightings.size == 0)
 
-  prove if sightings.size > 0 { variants.has(variants_of(sightings)[0]) }
-  prove if variants.size > 0 { variants.has(variants.key_at(0)) }
-  prove every id in variants.keys() { variants_of(sightings).has(id) }
-  prove every id in variants_of(sightings) { variants.has(id) }
-
   is_counted(variants.keys(), variants_of(sightings))
 }
 
@@ -232,7 +226,6 @@ proof fn tallies_decide(
 
   here = on_page(of_family(sightings, family), page)
   if tallies.get((page, family)) is some(variants) {
-    prove variants.is_of(catalog, sizes, given, here)
     set_counts_variants(variants.all, here)
     set_counts_variants(variants.unlike_learned, unexplained(catalog, sizes, given, here, false))
     set_counts_variants(variants.unlike_both, unexplained(catalog, sizes, given, here, true))
@@ -284,6 +277,8 @@ pub proof fn other_sizes_ignore_order(
     seen => is_unexplained(catalog, first_sizes, first_given, seen, counts_given),
     seen => is_unexplained(catalog, second_sizes, second_given, seen, counts_given),
   )
+
+  // Neither all of the page's variants nor the unexplained ones change in number.
   variants_ignore_order(ours, theirs)
   variants_ignore_order(
     unexplained(catalog, second_sizes, second_given, ours, counts_given),
