@@ -149,6 +149,14 @@ pub fn reconcile(catalog: Catalog, market: Market, rows: [TranslationRow] = []) 
   answers = answer_all(catalog, layout, glossary, market.listings)
   proposals = market.listings.map(listing => propose(catalog, layout, glossary, answers, listing))
   outcomes = settle(market.listings, proposals)
+  prove every at, listing in market.listings {
+    if proposals[at] is :matched(id) { size_is_founded(catalog, market, rows, listing, id) }
+  } by {
+    if proposals[at] is :matched(id) {
+      known_size_is_founded(catalog, market, rows, glossary, listing, id)
+    }
+  }
+
   prove every at in 0..market.listings.size {
     if proposals[at] is :matched(id) { is_matched_or_clashes(market.listings, outcomes, at, id) }
   }

@@ -91,24 +91,9 @@ fn by_options(
       variant = catalog.variants[id]
       has_rival = search.has_unread_rival(catalog, variant)
         or has_unasked_rival(catalog, index, families, asked, variant)
-      prove every pair in search.unread {
-        may_also_offer(catalog, pair.0, pair.1, variant)
-          == is_unread_rival(catalog, glossary, listing, pair.0, variant)
-      }
-
-      prove search.has_unread_rival(catalog, variant) == any family in families {
-        asked.has(family) and is_unread_rival(catalog, glossary, listing, family, variant)
-      }
-
-      prove every family in families {
-        if not asked.has(family) {
-          is_unread_rival(catalog, glossary, listing, family, variant)
-            == makes_color_of(catalog, family, variant)
-        }
-      }
-
-      prove has_rival
-        == any family in families { is_unread_rival(catalog, glossary, listing, family, variant) }
+      proof rivals_are_unread_or_unasked(
+        catalog, glossary, listing, families, asked, search, variant,
+      )
       if has_rival { :ambiguous } else { :matched(id) }
     }
     :several => :ambiguous

@@ -58,6 +58,69 @@ spec fn Search.has_colors_of(
   }
 }
 
+proof fn rivals_are_unread_or_unasked(
+  catalog: Catalog,
+  glossary: Glossary,
+  listing: Listing,
+  families: Set<FamilyId>,
+  asked: Set<FamilyId>,
+  search: Search,
+  variant: Variant,
+) {
+  require search.has_colors_of(catalog, glossary, listing, families)
+  require every family in families {
+    search.has_unread(family)
+      == (asked.has(family) and meaning_for(catalog, glossary, listing, family) is none)
+  }
+
+  require every family in families {
+    if not asked.has(family) and 0 <= Int(family) < catalog.families.size {
+      glossary.translate(catalog, listing, family).color == :unknown
+    }
+  }
+
+  claim if search.has_unread_rival(catalog, variant) returns has_rival {
+    has_rival == any family in families {
+      asked.has(family) and is_unread_rival(catalog, glossary, listing, family, variant)
+    }
+  }
+
+  claim every family in families {
+    if not asked.has(family) {
+      is_unread_rival(catalog, glossary, listing, family, variant)
+        == makes_color_of(catalog, family, variant)
+    }
+  }
+
+  prove every pair in search.unread {
+    may_also_offer(catalog, pair.0, pair.1, variant)
+      == is_unread_rival(catalog, glossary, listing, pair.0, variant)
+  }
+}
+
+// What the glossary knows of a size comes from a barcode or a row in the variant's own category.
+proof fn known_size_is_founded(
+  catalog: Catalog,
+  market: Market,
+  rows: [TranslationRow],
+  glossary: Glossary,
+  listing: Listing,
+  id: VariantId,
+) {
+  require glossary.given.is_of(catalog, glossary.sellers_rows(catalog, rows))
+  require every category: Text, label: Text, size: Text {
+    if glossary.sizes.knows(category, label, size) {
+      is_attested(catalog, market, category, label, size)
+    }
+  }
+
+  claim if size_is_known(catalog, glossary, listing, id) {
+    size_is_founded(catalog, market, rows, listing, id)
+  }
+
+  prove every row in glossary.sellers_rows(catalog, rows) { rows.has(row) }
+}
+
 proof fn undisputed_labels_agree(
   catalog: Catalog,
   glossary: Glossary,
