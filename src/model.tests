@@ -1,5 +1,5 @@
-// A slow model of the rules in NOTES.md for pages, learning and matching. It calls none of the
-// program's code, so that a slip there can't change it too.
+// A slow model of the rules in README.md and NOTES.md for pages, learning and matching. It calls
+// none of the program's code, so that a slip there can't change it too.
 import random
 import ./drawn { Drawn, Family, Listing, Row, Variant, all_ways }
 
