@@ -2,7 +2,7 @@
 // another as 38. A listing there can't be matched by its size.
 import ./catalog { Catalog, FamilyId, VariantId }
 import ./counting { distinct, is_counted, same_count }
-import ./evidence { Sighting, of_family, on_page, shuffled_alike }
+import ./evidence { Sighting, of_family, on_page }
 import ./given { Given }
 import ./sizes { Sizes, in_category, own_sizes_ignore_order }
 import ./translations { TranslationRow }

@@ -261,7 +261,6 @@ pub proof fn other_sizes_ignore_order(
 
   ours = on_page(of_family(a, family), page)
   theirs = on_page(of_family(b, family), page)
-  shuffled_alike(a, b, family, page)
   prove every seen: Sighting {
     first_sizes.is_own_size(seen) == second_sizes.is_own_size(seen)
   } by {
